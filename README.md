@@ -1,0 +1,2 @@
+# polyforms
+Lists every connected shape of a given size on a square, triangular, hexagonal or cubic lattice.
