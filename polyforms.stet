@@ -1,3 +1,8 @@
 // Lists every connected shape of a given size on a square, triangular, hexagonal or cubic lattice.
 
 pub module
+
+import ./src/lattices
+
+pub type Cell = lattices.Cell
+pub type Lattice = lattices.Lattice

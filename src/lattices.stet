@@ -1,0 +1,56 @@
+// The four lattices, and which of their cells touch.
+
+// A cell's place on a lattice. The x axis points right.
+// - Squares and cubes: y points up, and z, which is 0 for a square, points at the viewer.
+// - Hexagons: y points up and to the right, at 60 degrees to x, and z is 0.
+// - Triangles: x and y, at 60 degrees, pick a rhombus. Its left half, which points up, has a z of
+//   0, and its right half, which points down, has a z of 1.
+pub data Cell { x: Int, y: Int, z: Int = 0 }
+
+Cell is Ordered
+
+pub type Lattice = square | triangular | hexagonal | cubic
+
+pub fn Cell.new(x: Int, y: Int, z: Int = 0) -> Cell { Cell { x, y, z } }
+
+pub fn Lattice.has(self, cell: Cell) -> Bool {
+  match self {
+    :square | :hexagonal => cell.z == 0
+    :triangular => cell.z == 0 or cell.z == 1
+    :cubic => true
+  }
+}
+
+// Returns the cells that share a side with this one, or on the cubic lattice, a face.
+pub fn Lattice.neighbors(self, cell: Cell) -> List<Cell> {
+  require @has(cell)
+
+  @steps_from(cell).map(step => cell.plus(step))
+}
+
+// Returns what to add to a cell to reach each of its neighbors. Their order decides the order of a
+// listing.
+internal fn Lattice.steps_from(self, cell: Cell) -> [Cell] {
+  match self {
+    :square => square_steps
+    :triangular => if cell.z == 0 { upward_triangle_steps } else { downward_triangle_steps }
+    :hexagonal => hexagon_steps
+    :cubic => cube_steps
+  }
+}
+
+internal fn Cell.plus(self, step: Cell) -> Cell { Cell(@x + step.x, @y + step.y, @z + step.z) }
+
+const square_steps = [Cell(1, 0), Cell(0, 1), Cell(-1, 0), Cell(0, -1)]
+const upward_triangle_steps = [Cell(0, 0, 1), Cell(-1, 0, 1), Cell(0, -1, 1)]
+const downward_triangle_steps = [Cell(0, 0, -1), Cell(1, 0, -1), Cell(0, 1, -1)]
+const hexagon_steps = [Cell(1, 0), Cell(0, 1), Cell(-1, 1), Cell(-1, 0), Cell(0, -1), Cell(1, -1)]
+
+const cube_steps = [
+  Cell(1, 0, 0),
+  Cell(0, 1, 0),
+  Cell(0, 0, 1),
+  Cell(-1, 0, 0),
+  Cell(0, -1, 0),
+  Cell(0, 0, -1),
+]

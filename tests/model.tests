@@ -1,0 +1,53 @@
+// A slow, plain version of the package, worked out from geometry. It shares the package's types,
+// and calls none of its functions.
+import polyforms { Cell, Lattice }
+
+// A point along the lattice's own axes. Where those are at 60 degrees, it's counted in thirds of a
+// step, so that a triangle's center is whole.
+pub type Point = (Int, Int, Int)
+
+fn is_slanted(lattice: Lattice) -> Bool { lattice is :triangular | :hexagonal }
+
+pub fn center(lattice: Lattice, cell: Cell) -> Point {
+  match lattice {
+    :square | :cubic => (cell.x, cell.y, cell.z)
+    :hexagonal => (3 * cell.x, 3 * cell.y, 0)
+    :triangular => (3 * cell.x + 1 + cell.z, 3 * cell.y + 1 + cell.z, 0)
+  }
+}
+
+// Two cells touch if their centers are as close as any can be.
+pub fn touch(lattice: Lattice, a: Cell, b: Cell) -> Bool {
+  (from, to) = (center(lattice, a), center(lattice, b))
+  (x, y, z) = (to.0 - from.0, to.1 - from.1, to.2 - from.2)
+  squared_distance = x * x + y * y + z * z + if is_slanted(lattice) { x * y } else { 0 }
+  squared_distance == match lattice {
+    :square | :cubic => 1
+    :hexagonal => 9
+    :triangular => 3
+  }
+}
+
+// Every cell of the lattice from one corner to another, in order.
+pub fn block(lattice: Lattice, low: Cell, high: Cell) -> List<Cell> {
+  (low_z, high_z) = match lattice {
+    :square | :hexagonal => (0, 0)
+    :triangular => (0, 1)
+    :cubic => (low.z, high.z)
+  }
+
+  var cells = List<Cell>()
+  for x in low.x..=high.x {
+    for y in low.y..=high.y {
+      for z in low_z..=high_z { cells.push(Cell { x, y, z }) }
+    }
+  }
+
+  cells
+}
+
+pub fn neighbors(lattice: Lattice, cell: Cell) -> List<Cell> {
+  low = Cell { x: cell.x - 1, y: cell.y - 1, z: cell.z - 1 }
+  high = Cell { x: cell.x + 1, y: cell.y + 1, z: cell.z + 1 }
+  block(lattice, low, high).filter(other => touch(lattice, cell, other))
+}
