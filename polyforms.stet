@@ -3,6 +3,9 @@
 pub module
 
 import ./src/lattices
+import ./src/motions
 
 pub type Cell = lattices.Cell
 pub type Lattice = lattices.Lattice
+pub type Motion = motions.Motion
+pub type Sameness = motions.Sameness

@@ -1,6 +1,6 @@
 // A slow, plain version of the package, worked out from geometry. It shares the package's types,
 // and calls none of its functions.
-import polyforms { Cell, Lattice }
+import polyforms { Cell, Lattice, Sameness }
 
 // A point along the lattice's own axes. Where those are at 60 degrees, it's counted in thirds of a
 // step, so that a triangle's center is whole.
@@ -50,4 +50,44 @@ pub fn neighbors(lattice: Lattice, cell: Cell) -> List<Cell> {
   low = Cell { x: cell.x - 1, y: cell.y - 1, z: cell.z - 1 }
   high = Cell { x: cell.x + 1, y: cell.y + 1, z: cell.z + 1 }
   block(lattice, low, high).filter(other => touch(lattice, cell, other))
+}
+
+fn cell_at(lattice: Lattice, point: Point) -> Cell {
+  (x, y, z) = point
+  match lattice {
+    :square | :cubic => Cell { x, y, z }
+    :hexagonal => Cell { x: x / 3, y: y / 3 }
+    :triangular => Cell { x: x.floor_div(3), y: y.floor_div(3), z: x.floor_mod(3) - 1 }
+  }
+}
+
+// The smallest turn about z, a quarter turn about x, and a mirror that swaps x and y.
+type Move = turn | tip | mirror
+
+fn moved(lattice: Lattice, move: Move, cell: Cell) -> Cell {
+  (x, y, z) = center(lattice, cell)
+  cell_at(lattice, match move {
+    :turn => if is_slanted(lattice) { (-y, x + y, z) } else { (-y, x, z) }
+    :tip => (x, -z, y)
+    :mirror => (y, x, z)
+  })
+}
+
+// Every list that the allowed moves make of these cells, in any number and order.
+pub fn images(lattice: Lattice, sameness: Sameness, cells: [Cell]) -> List<List<Cell>> {
+  var moves = List<Move>()
+  if sameness != :fixed { moves.push(:turn) }
+  if sameness != :fixed and lattice == :cubic { moves.push(:tip) }
+  if sameness == :free { moves.push(:mirror) }
+
+  var found = Set.of([cells.list()]), done = 0
+  while done < found.size {
+    for move in moves {
+      found.put(found.key_at(done).map(cell => moved(lattice, move, cell)))
+    }
+
+    done += 1
+  }
+
+  found.into_list()
 }

@@ -1,0 +1,140 @@
+// The ways to turn or mirror a lattice.
+//
+// Every lattice is cut into strips in three directions, and a motion shuffles those directions and
+// reverses some of them. For squares and cubes the strips are numbered by x, y and z. For triangles
+// and hexagons, the third direction is the one at 60 degrees to both of the others.
+import ./lattices { Cell, Lattice }
+
+// Which copies of a shape count as the same shape. One that has only slid along always does.
+// - fixed: no others do.
+// - one_sided: turned copies do. Flat shapes turn in their plane, and cubic ones in space.
+// - free: turned and mirrored copies do.
+pub type Sameness = fixed | one_sided | free
+
+type Axis = x | y | z
+
+// Where a motion gets one of a cell's three new strip numbers from.
+data Source { axis: Axis, is_reversed: Bool }
+
+// A turn or a mirroring about the origin, or both, or neither.
+pub type Motion { pub readonly lattice: Lattice, x: Source, y: Source, z: Source }
+  where is_motion(lattice, x, y, z)
+
+Motion is Equal
+
+fn is_motion(lattice: Lattice, x: Source, y: Source, z: Source) -> Bool {
+  x.axis != y.axis and y.axis != z.axis and z.axis != x.axis and match lattice {
+    :square => z.axis == :z and not z.is_reversed
+    :triangular | :hexagonal => x.is_reversed == y.is_reversed and y.is_reversed == z.is_reversed
+    :cubic => true
+  }
+}
+
+const every_motion = list_every_motion()
+
+fn list_every_motion() -> List<Motion> {
+  sources =
+    [false, true].flat_map(is_reversed => Axis.all.map(axis => Source { axis, is_reversed }))
+  var motions = List<Motion>()
+  for lattice in Lattice.all {
+    for x in sources {
+      for y in sources {
+        for z in sources {
+          if is_motion(lattice, x, y, z) { motions.push(Motion { lattice, x, y, z }) }
+        }
+      }
+    }
+  }
+
+  motions
+}
+
+// Returns the motions that this idea of sameness allows. The first is the one that moves nothing.
+pub fn Sameness.motions(self, lattice: Lattice) -> List<Motion> {
+  every_motion.filter(motion => motion.lattice == lattice and @allows(motion))
+}
+
+pub fn Sameness.allows(self, motion: Motion) -> Bool {
+  match self {
+    :fixed => motion == Motion.identity(motion.lattice)
+    :one_sided => not motion.is_mirroring()
+    :free => true
+  }
+}
+
+// The motion that moves nothing.
+pub fn Motion.identity(lattice: Lattice) -> Motion {
+  Motion {
+    lattice,
+    x: Source { axis: :x, is_reversed: false },
+    y: Source { axis: :y, is_reversed: false },
+    z: Source { axis: :z, is_reversed: false },
+  }
+}
+
+// Whether this motion swaps left and right, so that no turn could do the same.
+pub fn Motion.is_mirroring(self) -> Bool {
+  swaps_two_axes = (@x.axis, @y.axis) is (:x, :z) | (:y, :x) | (:z, :y)
+  match @lattice {
+    :square | :cubic => {
+      reverses_oddly = (@x.is_reversed != @y.is_reversed) != @z.is_reversed
+      swaps_two_axes != reverses_oddly
+    }
+    :triangular | :hexagonal => swaps_two_axes  // Reversing all three directions is a half turn.
+  }
+}
+
+// Returns where this motion takes a cell.
+pub fn Motion.apply(self, cell: Cell) -> Cell {
+  require @lattice.has(cell)
+
+  z = match @lattice {
+    :square | :hexagonal => 0
+    :triangular => if @z.is_reversed { 1 - cell.z } else { cell.z }
+    :cubic => @z.strip(@lattice, cell)
+  }
+
+  Cell(@x.strip(@lattice, cell), @y.strip(@lattice, cell), z)
+}
+
+fn Source.strip(self, lattice: Lattice, cell: Cell) -> Int {
+  strip = match (@axis, lattice) {
+    (:x, _) => cell.x
+    (:y, _) => cell.y
+    (:z, :square | :cubic) => cell.z
+    (:z, :hexagonal) => -cell.x - cell.y
+    (:z, :triangular) => -cell.x - cell.y - cell.z - 1
+  }
+
+  // Triangles turn about a corner, which lies between strips -1 and 0. The rest turn about the
+  // middle of a cell.
+  if not @is_reversed { strip } else if lattice == :triangular { -1 - strip } else { -strip }
+}
+
+// Returns the one motion that does this one and then `next`.
+pub fn Motion.then(self, next: Motion) -> Motion {
+  require next.lattice == @lattice
+
+  Motion { lattice: @lattice, x: @origin_of(next.x), y: @origin_of(next.y), z: @origin_of(next.z) }
+}
+
+fn Motion.origin_of(self, later: Source) -> Source {
+  earlier = match later.axis {
+    :x => @x
+    :y => @y
+    :z => @z
+  }
+
+  Source { axis: earlier.axis, is_reversed: earlier.is_reversed != later.is_reversed }
+}
+
+// Returns the motion that undoes this one.
+pub fn Motion.inverse(self) -> Motion {
+  Motion { lattice: @lattice, x: @target_of(:x), y: @target_of(:y), z: @target_of(:z) }
+}
+
+fn Motion.target_of(self, axis: Axis) -> Source {
+  if @x.axis == axis { return Source { axis: :x, is_reversed: @x.is_reversed } }
+  if @y.axis == axis { return Source { axis: :y, is_reversed: @y.is_reversed } }
+  Source { axis: :z, is_reversed: @z.is_reversed }
+}

@@ -1,0 +1,42 @@
+import polyforms { Cell, Lattice, Motion, Sameness }
+import ./model
+
+fn motion_counts(lattice: Lattice) -> List<Int> {
+  Sameness.all.map(sameness => sameness.motions(lattice).size)
+}
+
+test motion_counts {
+  :square     => [1, 4, 8]
+  :triangular => [1, 6, 12]
+  :hexagonal  => [1, 6, 12]
+  :cubic      => [1, 24, 48]
+}
+
+fn sample_cells(lattice: Lattice) -> List<Cell> {
+  model.block(lattice, Cell(-1, -1, -1), Cell(1, 2, 0))
+}
+
+test "the motions are the turns and mirrorings of geometry" {
+  (lattice, sameness) = (each(Lattice.all), each(Sameness.all))
+  cells = sample_cells(lattice)
+  images = sameness.motions(lattice).map(motion => cells.map(cell => motion.apply(cell)))
+  expect images.sorted() == model.images(lattice, sameness, cells).sorted()
+}
+
+test "the first motion moves nothing" {
+  (lattice, sameness) = (each(Lattice.all), each(Sameness.all))
+  expect sameness.motions(lattice)[0] == Motion.identity(lattice)
+  expect sample_cells(lattice).all(cell => Motion.identity(lattice).apply(cell) == cell)
+}
+
+test "motions can be chained and undone" {
+  lattice = each(Lattice.all)
+  motions = Sameness.free.motions(lattice)
+  cells = sample_cells(lattice)
+  for first in motions {
+    expect cells.all(cell => first.inverse().apply(first.apply(cell)) == cell)
+    for second in motions {
+      expect cells.all(cell => first.then(second).apply(cell) == second.apply(first.apply(cell)))
+    }
+  }
+}
