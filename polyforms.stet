@@ -4,8 +4,11 @@ pub module
 
 import ./src/lattices
 import ./src/motions
+import ./src/shapes
 
 pub type Cell = lattices.Cell
 pub type Lattice = lattices.Lattice
 pub type Motion = motions.Motion
 pub type Sameness = motions.Sameness
+pub type Shape = shapes.Shape
+pub type NotAShape = shapes.NotAShape

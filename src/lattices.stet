@@ -40,6 +40,7 @@ internal fn Lattice.steps_from(self, cell: Cell) -> [Cell] {
 }
 
 internal fn Cell.plus(self, step: Cell) -> Cell { Cell(@x + step.x, @y + step.y, @z + step.z) }
+internal fn Cell.minus(self, step: Cell) -> Cell { Cell(@x - step.x, @y - step.y, @z - step.z) }
 
 const square_steps = [Cell(1, 0), Cell(0, 1), Cell(-1, 0), Cell(0, -1)]
 const upward_triangle_steps = [Cell(0, 0, 1), Cell(-1, 0, 1), Cell(0, -1, 1)]

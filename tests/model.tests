@@ -91,3 +91,25 @@ pub fn images(lattice: Lattice, sameness: Sameness, cells: [Cell]) -> List<List<
 
   found.into_list()
 }
+
+// The cells in order, and slid up against the axes.
+pub fn slid(lattice: Lattice, cells: [Cell]) -> List<Cell> {
+  x = least(cells.map(cell => cell.x))
+  y = least(cells.map(cell => cell.y))
+  z = if lattice == :cubic { least(cells.map(cell => cell.z)) } else { 0 }
+  cells.map(cell => Cell { x: cell.x - x, y: cell.y - y, z: cell.z - z }).sorted()
+}
+
+fn least(numbers: [Int]) -> Int { numbers.sorted()[0] }
+
+// Splits cells into their connected pieces, with everything in order.
+pub fn pieces(lattice: Lattice, cells: [Cell]) -> List<List<Cell>> {
+  var found = List<List<Cell>>()
+  for cell in cells {
+    joined = found.filter(piece => piece.any(other => touch(lattice, cell, other)))
+    found.retain(piece => not joined.has(piece))
+    found.push((joined.flatten() + [cell]).sorted())
+  }
+
+  found.sorted()
+}

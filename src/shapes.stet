@@ -1,0 +1,76 @@
+// A connected set of cells, facing one way.
+import ./lattices { Cell, Lattice }
+
+// The cells are in order, and slid so that the least x and y are 0, as is the least z of cubes. So
+// two shapes are equal exactly if one slides onto the other.
+pub type Shape { pub readonly lattice: Lattice, pub readonly cells: List<Cell> }
+
+Shape is Equal
+
+pub type NotAShape = empty | off_lattice(Cell) | repeated(Cell) | disconnected
+
+NotAShape is Shown {
+  fn text(self) -> Text {
+    match self {
+      :empty => "a shape needs at least one cell"
+      :off_lattice(cell) => "{cell} isn't on the lattice"
+      :repeated(cell) => "{cell} is given twice"
+      :disconnected => "the cells aren't all in one piece"
+    }
+  }
+}
+
+// Makes a shape from cells in any order, anywhere on the lattice.
+pub fn Shape.of(lattice: Lattice, cells: [Cell]) -> Shape fails NotAShape {
+  if cells.is_empty() { fail :empty }
+
+  var given = Set<Cell>()
+  for cell in cells {
+    if not lattice.has(cell) { fail :off_lattice(cell) }
+    if not given.add(cell) { fail :repeated(cell) }
+  }
+
+  // This comes first because sliding cells that are very far apart would overflow.
+  if not cells.all(cell => is_within(cell, cells[0], cells.size)) { fail :disconnected }
+  shape = Shape.of_connected(lattice, cells)
+  if not shape.is_connected() { fail :disconnected }
+  shape
+}
+
+fn is_within(a: Cell, b: Cell, distance: Int) -> Bool {
+  [(a.x, b.x), (a.y, b.y), (a.z, b.z)].all(((from, to)) => {
+    to.checked_sub(from) is some(gap) and -distance <= gap <= distance
+  })
+}
+
+fn Shape.is_connected(self) -> Bool {
+  var unreached = Set.of(@cells[1..]), to_visit: List<Cell> = [@cells[0]]
+  while to_visit.pop() is some(cell) {
+    for neighbor in @lattice.neighbors(cell) {
+      if unreached.swap_remove(neighbor) { to_visit.push(neighbor) }
+    }
+  }
+
+  unreached.is_empty()
+}
+
+// Makes a shape from cells that are known to form one.
+internal fn Shape.of_connected(lattice: Lattice, cells: [Cell]) -> Shape {
+  corner = low_corner(lattice, cells)
+  var slid = cells.map(cell => cell.minus(corner))
+  slid.sort()
+  Shape { lattice, cells: slid }
+}
+
+// A triangle's z says which way it points, so sliding a flat shape leaves z alone.
+fn low_corner(lattice: Lattice, cells: [Cell]) -> Cell {
+  var corner = cells[0]
+  for cell in cells {
+    corner = Cell(min(corner.x, cell.x), min(corner.y, cell.y), min(corner.z, cell.z))
+  }
+
+  if lattice == :cubic { corner } else { Cell(corner.x, corner.y) }
+}
+
+// The number of cells.
+pub fn Shape.size(self) -> Int { @cells.size }

@@ -1,0 +1,29 @@
+// Shapes for the tests to try.
+import polyforms { Cell, Lattice, Shape }
+import ./model
+
+pub type Picks = List<u16> where it.size <= 12
+
+// Grows a shape from the origin, where each pick chooses one of the empty cells beside it.
+pub fn grown(lattice: Lattice, picks: [u16]) -> Shape {
+  var cells: List<Cell> = [Cell(0, 0)]
+  for pick in picks {
+    beside =
+      cells.flat_map(cell => model.neighbors(lattice, cell)).filter(cell => not cells.has(cell))
+    cells.push(beside[Int(pick) % beside.size])
+  }
+
+  Shape.of(lattice, cells)
+}
+
+// Makes a shape of squares from rows of # and ., with the top row first.
+pub fn squares(rows: [Str]) -> Shape {
+  var cells = List<Cell>()
+  for row, marks in rows {
+    for x, mark in marks.bytes {
+      if mark == '#' { cells.push(Cell(x, -row)) }
+    }
+  }
+
+  Shape.of(:square, cells)
+}
