@@ -1,5 +1,6 @@
 // A connected set of cells, facing one way.
 import ./lattices { Cell, Lattice }
+import ./motions { Motion, Sameness }
 
 // The cells are in order, and slid so that the least x and y are 0, as is the least z of cubes. So
 // two shapes are equal exactly if one slides onto the other.
@@ -74,3 +75,37 @@ fn low_corner(lattice: Lattice, cells: [Cell]) -> Cell {
 
 // The number of cells.
 pub fn Shape.size(self) -> Int { @cells.size }
+
+// Returns the shape turned or mirrored, and slid back against the axes.
+pub fn Shape.moved(self, motion: Motion) -> Shape {
+  require motion.lattice == @lattice
+
+  Shape.of_connected(@lattice, @cells.map(cell => motion.apply(cell)))
+}
+
+// Returns the one orientation that stands for all those that count as the same: the one whose list
+// of cells comes first in order.
+pub fn Shape.standard_form(self, sameness: Sameness) -> Shape {
+  var least = self
+  for motion in sameness.motions(@lattice) {
+    image = @moved(motion)
+    if image.cells < least.cells { least = image }
+  }
+
+  least
+}
+
+// Returns each different way that the allowed motions can make the shape face, in order of their
+// cells. The first is the standard form.
+pub fn Shape.orientations(self, sameness: Sameness) -> List<Shape> {
+  var images = sameness.motions(@lattice).map(motion => @moved(motion))
+  images.sort_with((a, b) => a.cells < b.cells)
+  images.dedup()
+  images
+}
+
+// Returns the turns and mirrorings that leave the shape looking as it does, starting with the one
+// that moves nothing.
+pub fn Shape.symmetries(self) -> List<Motion> {
+  Sameness.free.motions(@lattice).filter(motion => @moved(motion) == self)
+}

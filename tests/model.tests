@@ -113,3 +113,8 @@ pub fn pieces(lattice: Lattice, cells: [Cell]) -> List<List<Cell>> {
 
   found.sorted()
 }
+
+// Each different way that the cells can face, in order.
+pub fn orientations(lattice: Lattice, sameness: Sameness, cells: [Cell]) -> List<List<Cell>> {
+  Set.of(images(lattice, sameness, cells).map(image => slid(lattice, image))).into_list().sorted()
+}
