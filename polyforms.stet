@@ -2,6 +2,7 @@
 
 pub module
 
+import ./src/boxes
 import ./src/lattices
 import ./src/motions
 import ./src/shapes
@@ -12,3 +13,4 @@ pub type Motion = motions.Motion
 pub type Sameness = motions.Sameness
 pub type Shape = shapes.Shape
 pub type NotAShape = shapes.NotAShape
+pub type BoundingBox = boxes.BoundingBox

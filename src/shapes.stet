@@ -1,4 +1,6 @@
 // A connected set of cells, facing one way.
+import ./boxes { BoundingBox, Span }
+import ./holes
 import ./lattices { Cell, Lattice }
 import ./motions { Motion, Sameness }
 
@@ -57,24 +59,21 @@ fn Shape.is_connected(self) -> Bool {
 
 // Makes a shape from cells that are known to form one.
 internal fn Shape.of_connected(lattice: Lattice, cells: [Cell]) -> Shape {
-  corner = low_corner(lattice, cells)
+  corner = Span.of(cells).corner(lattice)
   var slid = cells.map(cell => cell.minus(corner))
   slid.sort()
   Shape { lattice, cells: slid }
 }
 
-// A triangle's z says which way it points, so sliding a flat shape leaves z alone.
-fn low_corner(lattice: Lattice, cells: [Cell]) -> Cell {
-  var corner = cells[0]
-  for cell in cells {
-    corner = Cell(min(corner.x, cell.x), min(corner.y, cell.y), min(corner.z, cell.z))
-  }
-
-  if lattice == :cubic { corner } else { Cell(corner.x, corner.y) }
-}
-
 // The number of cells.
 pub fn Shape.size(self) -> Int { @cells.size }
+
+// The smallest box that holds the shape as it faces now.
+pub fn Shape.bounding_box(self) -> BoundingBox { Span.of(@cells).box(@lattice) }
+
+// Returns the cells of each empty region that has no way out through the sides or faces of cells.
+// A gap at a corner isn't a way out. A cubic shape's holes are its sealed cavities.
+pub fn Shape.holes(self) -> List<List<Cell>> { holes.find(@lattice, @cells) }
 
 // Returns the shape turned or mirrored, and slid back against the axes.
 pub fn Shape.moved(self, motion: Motion) -> Shape {

@@ -118,3 +118,17 @@ pub fn pieces(lattice: Lattice, cells: [Cell]) -> List<List<Cell>> {
 pub fn orientations(lattice: Lattice, sameness: Sameness, cells: [Cell]) -> List<List<Cell>> {
   Set.of(images(lattice, sameness, cells).map(image => slid(lattice, image))).into_list().sorted()
 }
+
+// The pieces of empty space around cells that have been slid, apart from the outer one.
+pub fn holes(lattice: Lattice, cells: [Cell]) -> List<List<Cell>> {
+  far = Cell {
+    x: greatest(cells.map(cell => cell.x)) + 1,
+    y: greatest(cells.map(cell => cell.y)) + 1,
+    z: greatest(cells.map(cell => cell.z)) + 1,
+  }
+
+  space = block(lattice, Cell { x: -1, y: -1, z: -1 }, far).filter(cell => not cells.has(cell))
+  pieces(lattice, space).filter(piece => not piece.has(space[0]))
+}
+
+fn greatest(numbers: [Int]) -> Int { numbers.sorted()[numbers.size - 1] }

@@ -1,0 +1,41 @@
+// The room that cells take up.
+import ./lattices { Cell, Lattice }
+
+// A number of cells along each of x, y and z. For hexagons it's a parallelogram, and for triangles
+// it's a parallelogram of rhombi. Every flat shape has a depth of 1.
+pub data BoundingBox { width: Size, height: Size, depth: Size = 1 }
+
+// The least and greatest coordinates of some cells.
+internal data Span { low: Cell, high: Cell }
+
+internal fn Span.of(cells: [Cell]) -> Span {
+  var span = Span { low: cells[0], high: cells[0] }
+  for cell in cells { span = span.including(cell) }
+  span
+}
+
+internal fn Span.including(self, cell: Cell) -> Span {
+  Span {
+    low: Cell(min(@low.x, cell.x), min(@low.y, cell.y), min(@low.z, cell.z)),
+    high: Cell(max(@high.x, cell.x), max(@high.y, cell.y), max(@high.z, cell.z)),
+  }
+}
+
+// A triangle's z says which way it points and not where it is, so it's left out here and below.
+internal fn Span.has(self, lattice: Lattice, cell: Cell) -> Bool {
+  @low.x <= cell.x <= @high.x
+    and @low.y <= cell.y <= @high.y
+    and (lattice != :cubic or @low.z <= cell.z <= @high.z)
+}
+
+internal fn Span.corner(self, lattice: Lattice) -> Cell {
+  if lattice == :cubic { @low } else { Cell(@low.x, @low.y) }
+}
+
+internal fn Span.box(self, lattice: Lattice) -> BoundingBox {
+  BoundingBox {
+    width: @high.x - @low.x + 1,
+    height: @high.y - @low.y + 1,
+    depth: if lattice == :cubic { @high.z - @low.z + 1 } else { 1 },
+  }
+}
