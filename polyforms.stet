@@ -4,6 +4,7 @@ pub module
 
 import ./src/boxes
 import ./src/lattices
+import ./src/listings
 import ./src/motions
 import ./src/shapes
 
@@ -14,3 +15,6 @@ pub type Sameness = motions.Sameness
 pub type Shape = shapes.Shape
 pub type NotAShape = shapes.NotAShape
 pub type BoundingBox = boxes.BoundingBox
+pub type Query = listings.Query
+pub type Listing = listings.Listing
+pub type Progress = listings.Progress

@@ -132,3 +132,19 @@ pub fn holes(lattice: Lattice, cells: [Cell]) -> List<List<Cell>> {
 }
 
 fn greatest(numbers: [Int]) -> Int { numbers.sorted()[numbers.size - 1] }
+
+// Every shape of a size, facing every way, in order. It adds each possible cell to each smaller
+// shape, and drops the repeats.
+pub fn fixed_shapes(lattice: Lattice, size: Int) -> List<List<Cell>> {
+  origin = Cell { x: 0, y: 0 }
+  if size == 1 { return block(lattice, origin, origin).map(cell => [cell]) }
+
+  var found = Set<List<Cell>>()
+  for cells in fixed_shapes(lattice, size - 1) {
+    for cell in cells.flat_map(cell => neighbors(lattice, cell)) {
+      if not cells.has(cell) { found.put(slid(lattice, cells + [cell])) }
+    }
+  }
+
+  found.into_list().sorted()
+}

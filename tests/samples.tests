@@ -27,3 +27,11 @@ pub fn squares(rows: [Str]) -> Shape {
 
   Shape.of(:square, cells)
 }
+
+// The largest size whose shapes the model can list quickly.
+pub table model_limit(lattice: Lattice) -> Int {
+  :square     => 6
+  :triangular => 8
+  :hexagonal  => 5
+  :cubic      => 5
+}

@@ -1,0 +1,72 @@
+// A shape that's being grown by Redelmeier's method.
+//
+// The shape's least cell is at the origin. Each cell after the origin gets a number when it first
+// touches the shape, and cells are only placed in the order of their numbers. So a cell that's
+// passed over stays empty, and there's just one way to grow any shape that faces a given way.
+import ./lattices { Cell, Lattice }
+import ./shapes { Shape }
+
+internal type Growth {
+  lattice: Lattice,
+  full_size: Size,
+  // Whether each cell that has a number is filled. Its number is its position in the map.
+  numbered: Map<Cell, Bool>,
+  placements: List<Placement> = [],
+}
+
+// numbered_before is how many cells had numbers before this one's neighbors got theirs.
+data Placement { number: Size, cell: Cell, numbered_before: Size }
+
+const origin = Cell(0, 0)
+
+internal fn Growth.new(lattice: Lattice, full_size: Size) -> Growth {
+  var numbered = Map.of_pairs([(origin, false)])
+
+  // The least triangle may point either way. The second touches the first, so it would have been
+  // the next to get a number anyway.
+  if lattice == :triangular { numbered[Cell(0, 0, 1)] = false }
+  Growth { lattice, full_size, numbered }
+}
+
+internal fn Growth.is_empty(self) -> Bool { @placements.is_empty() }
+internal fn Growth.is_full(self) -> Bool { @placements.size == @full_size }
+
+// The lowest number that's still open.
+internal fn Growth.first_open(self) -> Size {
+  if @placements.last() is some(last) { last.number + 1 } else { 0 }
+}
+
+internal fn Growth.can_place(self, number: Size) -> Bool {
+  not @is_full() and @first_open() <= number < @numbered.size
+}
+
+internal fn Growth.place(edit self, number: Size) {
+  require @can_place(number)
+
+  cell = @numbered.key_at(number)
+  @numbered.value_at(number) = true
+  @placements.push(Placement { number, cell, numbered_before: @numbered.size })
+
+  // Most of the shapes in a search are full, and nothing will be placed beside those.
+  if @is_full() { return }
+  for step in @lattice.steps_from(cell) {
+    neighbor = cell.plus(step)
+    if neighbor > origin { _ = @numbered.position_or_insert(neighbor, false) }
+  }
+}
+
+// Undoes the last placement, and returns its number.
+internal fn Growth.take_back(edit self) -> Size {
+  last = @placements.pop() else panic("there's no cell to take back")
+  @numbered.value_at(last.number) = false
+  while @numbered.size > last.numbered_before {
+    newest = @numbered.key_at(@numbered.size - 1)
+    @numbered.swap_remove(newest)
+  }
+
+  last.number
+}
+
+internal fn Growth.shape(self) -> Shape {
+  Shape.of_connected(@lattice, @placements.map(placement => placement.cell))
+}
