@@ -28,10 +28,6 @@ internal fn Span.has(self, lattice: Lattice, cell: Cell) -> Bool {
     and (lattice != :cubic or @low.z <= cell.z <= @high.z)
 }
 
-internal fn Span.corner(self, lattice: Lattice) -> Cell {
-  if lattice == :cubic { @low } else { Cell(@low.x, @low.y) }
-}
-
 internal fn Span.box(self, lattice: Lattice) -> BoundingBox {
   BoundingBox {
     width: @high.x - @low.x + 1,

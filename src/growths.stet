@@ -4,6 +4,7 @@
 // touches the shape, and cells are only placed in the order of their numbers. So a cell that's
 // passed over stays empty, and there's just one way to grow any shape that faces a given way.
 import ./lattices { Cell, Lattice }
+import ./motions { Motion }
 import ./shapes { Shape }
 
 internal type Growth {
@@ -69,4 +70,25 @@ internal fn Growth.take_back(edit self) -> Size {
 
 internal fn Growth.shape(self) -> Shape {
   Shape.of_connected(@lattice, @placements.map(placement => placement.cell))
+}
+
+// Whether a search that tries the lowest numbers first grows the moved shape before this one.
+//
+// Two shapes' cells have the same numbers up to the first cell that only one of them fills, and
+// that one comes first. So the moved shape needn't be grown, or even built.
+internal fn Growth.comes_after_image(self, motion: Motion) -> Bool {
+  var least = motion.apply(@placements[0].cell)
+  for placement in @placements[1..] {
+    image = motion.apply(placement.cell)
+    if image < least { least = image }
+  }
+
+  shift = @lattice.slide_to(least)
+  back = motion.inverse()
+  for number in 0..@first_open() {
+    image_fills = @numbered.get(back.apply(@numbered.key_at(number).plus(shift))) == true
+    if image_fills != @numbered.value_at(number) { return image_fills }
+  }
+
+  false
 }

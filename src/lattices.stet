@@ -39,6 +39,11 @@ internal fn Lattice.steps_from(self, cell: Cell) -> [Cell] {
   }
 }
 
+// Returns the slide that takes the origin to a cell, or to a triangle's rhombus.
+internal fn Lattice.slide_to(self, cell: Cell) -> Cell {
+  if self == :cubic { cell } else { Cell(cell.x, cell.y) }
+}
+
 internal fn Cell.plus(self, step: Cell) -> Cell { Cell(@x + step.x, @y + step.y, @z + step.z) }
 internal fn Cell.minus(self, step: Cell) -> Cell { Cell(@x - step.x, @y - step.y, @z - step.z) }
 

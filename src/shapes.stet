@@ -59,7 +59,7 @@ fn Shape.is_connected(self) -> Bool {
 
 // Makes a shape from cells that are known to form one.
 internal fn Shape.of_connected(lattice: Lattice, cells: [Cell]) -> Shape {
-  corner = Span.of(cells).corner(lattice)
+  corner = lattice.slide_to(Span.of(cells).low)
   var slid = cells.map(cell => cell.minus(corner))
   slid.sort()
   Shape { lattice, cells: slid }

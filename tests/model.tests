@@ -148,3 +148,16 @@ pub fn fixed_shapes(lattice: Lattice, size: Int) -> List<List<Cell>> {
 
   found.into_list().sorted()
 }
+
+// Names each shape by its least orientation, and keeps any repeats.
+pub fn classes(lattice: Lattice, sameness: Sameness, shapes: [List<Cell>]) -> List<List<Cell>> {
+  shapes.map(cells => orientations(lattice, sameness, cells)[0]).sorted()
+}
+
+pub fn distinct_classes(
+  lattice: Lattice,
+  sameness: Sameness,
+  shapes: [List<Cell>],
+) -> List<List<Cell>> {
+  Set.of(classes(lattice, sameness, shapes)).into_list()
+}
