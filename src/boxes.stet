@@ -5,6 +5,11 @@ import ./lattices { Cell, Lattice }
 // it's a parallelogram of rhombi. Every flat shape has a depth of 1.
 pub data BoundingBox { width: Size, height: Size, depth: Size = 1 }
 
+// Whether another box fits inside this one without being turned.
+pub fn BoundingBox.holds(self, other: BoundingBox) -> Bool {
+  other.width <= @width and other.height <= @height and other.depth <= @depth
+}
+
 // The least and greatest coordinates of some cells.
 internal data Span { low: Cell, high: Cell }
 

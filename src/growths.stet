@@ -3,6 +3,7 @@
 // The shape's least cell is at the origin. Each cell after the origin gets a number when it first
 // touches the shape, and cells are only placed in the order of their numbers. So a cell that's
 // passed over stays empty, and there's just one way to grow any shape that faces a given way.
+import ./boxes { Span }
 import ./lattices { Cell, Lattice }
 import ./motions { Motion }
 import ./shapes { Shape }
@@ -15,8 +16,9 @@ internal type Growth {
   placements: List<Placement> = [],
 }
 
-// numbered_before is how many cells had numbers before this one's neighbors got theirs.
-data Placement { number: Size, cell: Cell, numbered_before: Size }
+// numbered_before is how many cells had numbers before this one's neighbors got theirs. The span
+// covers this cell and all those before it.
+data Placement { number: Size, cell: Cell, numbered_before: Size, span: Span }
 
 const origin = Cell(0, 0)
 
@@ -46,7 +48,8 @@ internal fn Growth.place(edit self, number: Size) {
 
   cell = @numbered.key_at(number)
   @numbered.value_at(number) = true
-  @placements.push(Placement { number, cell, numbered_before: @numbered.size })
+  span = if @is_empty() { Span { low: cell, high: cell } } else { @span().including(cell) }
+  @placements.push(Placement { number, cell, numbered_before: @numbered.size, span })
 
   // Most of the shapes in a search are full, and nothing will be placed beside those.
   if @is_full() { return }
@@ -67,6 +70,8 @@ internal fn Growth.take_back(edit self) -> Size {
 
   last.number
 }
+
+internal fn Growth.span(self) -> Span { @placements[@placements.size - 1].span }
 
 internal fn Growth.shape(self) -> Shape {
   Shape.of_connected(@lattice, @placements.map(placement => placement.cell))

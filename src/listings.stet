@@ -1,15 +1,20 @@
 // The search for shapes, which only runs when it's asked for the next one.
+import ./boxes { BoundingBox }
 import ./growths { Growth }
 import ./lattices { Lattice }
 import ./motions { Motion, Sameness }
 import ./shapes { Shape }
 
-// Which shapes to list.
-pub data Query { lattice: Lattice, size: Size, sameness: Sameness }
+// Which shapes to list. A shape fits the box if any orientation that counts as the same does, and
+// it's listed in one that does.
+pub data Query { lattice: Lattice, size: Size, sameness: Sameness, box: BoundingBox? = none }
+
+type Test = fn(Shape) -> Bool
 
 // A listing in progress. It's an iterator, and always gives its shapes in the same order.
 pub type Listing {
   pub readonly query: Query,
+  keep: Test?,
   // The allowed motions, without the one that moves nothing.
   motions: List<Motion>,
   growth: Growth,
@@ -23,7 +28,17 @@ pub type Progress = found(Shape) | searching | finished
 // Starts a listing.
 pub fn Listing.new(query: Query) -> Listing {
   motions = query.sameness.motions(query.lattice)[1..].list()
-  Listing { query, motions, growth: Growth(query.lattice, query.size) }
+  Listing { query, keep: none, motions, growth: Growth(query.lattice, query.size) }
+}
+
+// Starts a listing of just the shapes that pass a test. As with the box, a shape qualifies if one
+// of its orientations both fits and passes, and it's listed in one that does.
+//
+// The test also sees each unfinished shape, and nothing is grown from one that it rejects. So it
+// must pass every connected part of a shape that it passes. For a test that only suits finished
+// shapes, such as "has no holes", filter the listing.
+pub fn Listing.with_test(query: Query, take keep: fn(Shape) -> Bool) -> Listing {
+  Listing { ..Listing(query), keep }
 }
 
 pub Listing is Iterator {
@@ -47,9 +62,29 @@ pub fn Listing.step(edit self) -> Progress {
     return :searching
   }
 
-  @growth.place(@candidate)
+  is_placed = @try_place(@candidate)
   @candidate += 1
+  if not is_placed { return :searching }
   if @growth.is_full() and not @is_repeat() { :found(@growth.shape()) } else { :searching }
+}
+
+// Places a cell, unless no shape that qualifies could grow from there.
+fn Listing.try_place(edit self, number: Size) -> Bool {
+  @growth.place(number)
+  if @fits(@growth.span().box(@query.lattice)) and (@keep is none or @passes(@growth.shape())) {
+    return true
+  }
+
+  _ = @growth.take_back()
+  false
+}
+
+fn Listing.fits(self, needed: BoundingBox) -> Bool {
+  if @query.box is some(box) { box.holds(needed) } else { true }
+}
+
+fn Listing.passes(self, shape: Shape) -> Bool {
+  if @keep is some(keep) { keep(shape) } else { true }
 }
 
 // Whether the full shape has been listed already, facing another way.
@@ -57,4 +92,13 @@ pub fn Listing.step(edit self) -> Progress {
 // Listing the first orientation to be grown, and not the standard form, means that every shape
 // that's dropped is a copy of one that was listed. A search for standard forms could run for ages
 // before it met its first.
-fn Listing.is_repeat(self) -> Bool { @motions.any(motion => @growth.comes_after_image(motion)) }
+fn Listing.is_repeat(self) -> Bool {
+  @motions.any(motion => @growth.comes_after_image(motion) and @image_qualifies(motion))
+}
+
+fn Listing.image_qualifies(self, motion: Motion) -> Bool {
+  if @query.box is none and @keep is none { return true }
+
+  image = @growth.shape().moved(motion)
+  @fits(image.bounding_box()) and @passes(image)
+}

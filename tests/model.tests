@@ -1,6 +1,6 @@
 // A slow, plain version of the package, worked out from geometry. It shares the package's types,
 // and calls none of its functions.
-import polyforms { Cell, Lattice, Sameness }
+import polyforms { BoundingBox, Cell, Lattice, Sameness }
 
 // A point along the lattice's own axes. Where those are at 60 degrees, it's counted in thirds of a
 // step, so that a triangle's center is whole.
@@ -160,4 +160,12 @@ pub fn distinct_classes(
   shapes: [List<Cell>],
 ) -> List<List<Cell>> {
   Set.of(classes(lattice, sameness, shapes)).into_list()
+}
+
+// Whether cells that have been slid are all inside a box.
+pub fn fits(lattice: Lattice, box: BoundingBox, cells: [Cell]) -> Bool {
+  cells.all(cell => {
+    layer = if lattice == :cubic { cell.z } else { 0 }
+    cell.x < box.width and cell.y < box.height and layer < box.depth
+  })
 }

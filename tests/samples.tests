@@ -35,3 +35,16 @@ pub table model_limit(lattice: Lattice) -> Int {
   :hexagonal  => 5
   :cubic      => 5
 }
+
+// Tests that a user might give a listing. Only the last treats all orientations alike.
+pub type Rule = no_three_in_a_column | no_rising_diagonal | unbranched
+
+pub fn obeys(shape: Shape, rule: Rule) -> Bool {
+  cells = shape.cells
+  match rule {
+    :no_three_in_a_column => cells.all(cell => cells.count(other => other.x == cell.x) < 3)
+    :no_rising_diagonal => not cells.any(cell => cells.has(Cell(cell.x + 1, cell.y + 1, cell.z)))
+    :unbranched =>
+      cells.all(cell => cells.count(other => model.touch(shape.lattice, cell, other)) < 3)
+  }
+}

@@ -1,0 +1,63 @@
+import polyforms { BoundingBox, Cell, Lattice, Listing, Query, Sameness, Shape }
+import ./model
+import ./samples { Rule, model_limit, obeys }
+
+// Expects one of the orientations that qualify for each shape that has any.
+fn expect_just(take listing: Listing, qualifying: [List<Cell>]) {
+  (lattice, sameness) = (listing.query.lattice, listing.query.sameness)
+  listed = (take listing).map(shape => shape.cells)
+  expect Set.of(qualifying).has_all(Set.of(listed))
+  expect model.classes(lattice, sameness, listed)
+    == model.distinct_classes(lattice, sameness, qualifying)
+}
+
+test "a box keeps the shapes that fit it some way round" {
+  (lattice, sameness) = (each(Lattice.all), each(Sameness.all))
+  size = model_limit(lattice)
+  shapes = model.fixed_shapes(lattice, size)
+  for (width, height, depth) in [(1, 9, 1), (2, 2, 2), (2, 3, 1), (3, 2, 1), (4, 2, 1), (1, 2, 3)] {
+    box = BoundingBox { width, height, depth }
+    fitting = shapes.filter(cells => model.fits(lattice, box, cells))
+    expect_just(Listing(Query { lattice, size, sameness, box }), fitting)
+  }
+}
+
+test "a test keeps the shapes that pass it and fit the box the same way round" {
+  (lattice, sameness) = (each(Lattice.all), each(Sameness.all))
+  size = model_limit(lattice) - 1
+  shapes = model.fixed_shapes(lattice, size)
+  box = BoundingBox { width: 2, height: 3, depth: 2 }
+  for rule in Rule.all {
+    passing = shapes.filter(cells => obeys(Shape.of(lattice, cells), rule))
+    expect_just(Listing.with_test(Query { lattice, size, sameness }, obeys(_, rule)), passing)
+    expect_just(
+      Listing.with_test(Query { lattice, size, sameness, box }, obeys(_, rule)),
+      passing.filter(cells => model.fits(lattice, box, cells)),
+    )
+  }
+}
+
+fn is_straight(shape: Shape) -> Bool { shape.bounding_box().height == 1 }
+
+// Neither of these would ever end if every shape were grown and then judged.
+test "a branch is abandoned as soon as it leaves the box or fails the test" {
+  query = Query { lattice: :square, size: 60, sameness: :free }
+  expect Listing(Query { ..query, box: BoundingBox { width: 1, height: 60 } }).count() == 1
+  expect Listing.with_test(query, is_straight).count() == 1
+}
+
+fn has_no_holes(shape: Shape) -> Bool { shape.holes().is_empty() }
+
+test "a test that breaks the rule about parts still gives no repeats, and no shape that fails it" {
+  query = Query { lattice: :hexagonal, size: 7, sameness: :free }
+  listed = Listing.with_test(query, has_no_holes).list()
+  expect listed.size > 300 and listed.all(has_no_holes)
+  expect Set.of(listed.map(shape => shape.standard_form(:free))).size == listed.size
+}
+
+test "an empty box holds nothing, and a vast one holds everything" {
+  query = Query { lattice: each(Lattice.all), size: 4, sameness: :free }
+  vast = BoundingBox { width: 1 << 56, height: 1 << 56, depth: 1 << 56 }
+  expect Listing(Query { ..query, box: BoundingBox { ..vast, depth: 0 } }).count() == 0
+  expect Listing(Query { ..query, box: vast }).list() == Listing(query).list()
+}
