@@ -10,6 +10,17 @@ pub fn BoundingBox.holds(self, other: BoundingBox) -> Bool {
   other.width <= @width and other.height <= @height and other.depth <= @depth
 }
 
+// Returns how many cells the box has, or none if that's too many for an Int.
+internal fn BoundingBox.capacity(self, lattice: Lattice) -> Int? {
+  per_place = match lattice {
+    :square | :hexagonal => 1
+    :triangular => 2
+    :cubic => @depth
+  }
+
+  (try @width.checked_mul(@height)).checked_mul(per_place)
+}
+
 // The least and greatest coordinates of some cells.
 internal data Span { low: Cell, high: Cell }
 

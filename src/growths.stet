@@ -73,6 +73,20 @@ internal fn Growth.take_back(edit self) -> Size {
 
 internal fn Growth.span(self) -> Span { @placements[@placements.size - 1].span }
 
+// Counts the cells that were passed over and lie within the span. They stay empty, and are inside
+// the box of every shape that grows from this one.
+internal fn Growth.wasted_cells(self) -> Int {
+  span = @span()
+  var wasted = 0
+  for number in 0..@first_open() {
+    if not @numbered.value_at(number) and span.has(@lattice, @numbered.key_at(number)) {
+      wasted += 1
+    }
+  }
+
+  wasted
+}
+
 internal fn Growth.shape(self) -> Shape {
   Shape.of_connected(@lattice, @placements.map(placement => placement.cell))
 }

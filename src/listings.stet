@@ -71,12 +71,19 @@ pub fn Listing.step(edit self) -> Progress {
 // Places a cell, unless no shape that qualifies could grow from there.
 fn Listing.try_place(edit self, number: Size) -> Bool {
   @growth.place(number)
-  if @fits(@growth.span().box(@query.lattice)) and (@keep is none or @passes(@growth.shape())) {
-    return true
-  }
+  if @has_room() and (@keep is none or @passes(@growth.shape())) { return true }
 
   _ = @growth.take_back()
   false
+}
+
+// Whether the growing shape is inside the box, with enough cells left there to finish it. Without
+// the second part, nearly filling a box would mean growing every smaller shape that it holds.
+fn Listing.has_room(self) -> Bool {
+  box = @query.box else return true
+  if not box.holds(@growth.span().box(@query.lattice)) { return false }
+  capacity = box.capacity(@query.lattice) else return true
+  @query.size <= capacity - @growth.wasted_cells()
 }
 
 fn Listing.fits(self, needed: BoundingBox) -> Bool {

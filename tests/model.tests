@@ -169,3 +169,15 @@ pub fn fits(lattice: Lattice, box: BoundingBox, cells: [Cell]) -> Bool {
     cell.x < box.width and cell.y < box.height and layer < box.depth
   })
 }
+
+// Every choice of one or more of the cells.
+pub fn subsets(cells: [Cell]) -> List<List<Cell>> {
+  var found = List<List<Cell>>()
+  for cell in cells {
+    longer = found.map(subset => subset + [cell])
+    found.append(longer)
+    found.push([cell])
+  }
+
+  found
+}

@@ -61,3 +61,38 @@ test "an empty box holds nothing, and a vast one holds everything" {
   expect Listing(Query { ..query, box: BoundingBox { ..vast, depth: 0 } }).count() == 0
   expect Listing(Query { ..query, box: vast }).list() == Listing(query).list()
 }
+
+test "every way to fill or nearly fill a box is listed" {
+  (lattice, width, height, depth) = each(
+    (Lattice.square, 3, 3, 1),
+    (Lattice.triangular, 2, 2, 1),
+    (Lattice.hexagonal, 3, 3, 1),
+    (Lattice.cubic, 2, 2, 2),
+  )
+
+  box = BoundingBox { width, height, depth }
+  block = model.block(lattice, Cell(0, 0, 0), Cell(width - 1, height - 1, depth - 1))
+  connected = model.subsets(block).filter(cells => model.pieces(lattice, cells).size == 1)
+  shapes = Set.of(connected.map(cells => model.slid(lattice, cells))).into_list()
+  for size in 1..=block.size + 1 {
+    for sameness in Sameness.all {
+      expect_just(
+        Listing(Query { lattice, size, sameness, box }),
+        shapes.filter(cells => cells.size == size),
+      )
+    }
+  }
+}
+
+fn count_in_cube(size: Size, side: Size) -> Int {
+  box = BoundingBox { width: side, height: side, depth: side }
+  Listing(Query { lattice: :cubic, size, sameness: :free, box }).count()
+}
+
+// The one missing cube is at a corner, on an edge, in a face or inside.
+test count_in_cube {
+  26, 3 => 4
+  27, 3 => 1
+  28, 3 => 0
+  63, 4 => 4
+}

@@ -29,12 +29,7 @@ test "cells make a shape exactly if they're in one piece" {
     Cell(0, 0, 0),
     Cell(1, if lattice is :square | :hexagonal { 3 } else { 1 }, 1),
   )
-  for mask in 1..1 << block.size {
-    var cells = List<Cell>()
-    for bit, cell in block {
-      if (mask >> bit) % 2 == 1 { cells.push(cell) }
-    }
-
+  for cells in model.subsets(block) {
     if model.pieces(lattice, cells).size == 1 {
       expect Shape.of(lattice, cells).cells == model.slid(lattice, cells)
     } else {
