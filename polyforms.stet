@@ -18,3 +18,5 @@ pub type BoundingBox = boxes.BoundingBox
 pub type Query = listings.Query
 pub type Listing = listings.Listing
 pub type Progress = listings.Progress
+pub type Bookmark = listings.Bookmark
+pub type CannotResume = listings.CannotResume

@@ -35,12 +35,17 @@ internal fn Growth.is_empty(self) -> Bool { @placements.is_empty() }
 internal fn Growth.is_full(self) -> Bool { @placements.size == @full_size }
 
 // The lowest number that's still open.
-internal fn Growth.first_open(self) -> Size {
+fn Growth.first_open(self) -> Size {
   if @placements.last() is some(last) { last.number + 1 } else { 0 }
 }
 
 internal fn Growth.can_place(self, number: Size) -> Bool {
   not @is_full() and @first_open() <= number < @numbered.size
+}
+
+// Whether a search could be about to try this number. It's one past the last when none are left.
+internal fn Growth.can_continue_from(self, number: Size) -> Bool {
+  @first_open() <= number <= @numbered.size
 }
 
 internal fn Growth.place(edit self, number: Size) {
@@ -70,6 +75,9 @@ internal fn Growth.take_back(edit self) -> Size {
 
   last.number
 }
+
+// The numbers of the cells that have been placed, which are all that it takes to grow them again.
+internal fn Growth.path(self) -> List<Size> { @placements.map(placement => placement.number) }
 
 internal fn Growth.span(self) -> Span { @placements[@placements.size - 1].span }
 

@@ -1,4 +1,5 @@
 // The search for shapes, which only runs when it's asked for the next one.
+import json { Json }
 import ./boxes { BoundingBox }
 import ./growths { Growth }
 import ./lattices { Lattice }
@@ -108,4 +109,59 @@ fn Listing.image_qualifies(self, motion: Motion) -> Bool {
 
   image = @growth.shape().moved(motion)
   @fits(image.bounding_box()) and @passes(image)
+}
+
+// A place in a listing, which can be saved and then resumed by another run of the program.
+pub type Bookmark { pub readonly query: Query, has_test: Bool, path: List<Size>, candidate: Size }
+
+Bookmark is Equal
+pub Bookmark is Json { is_saved = true }
+
+pub type CannotResume = needs_test | had_no_test | not_in_listing
+
+CannotResume is Shown {
+  fn text(self) -> Text {
+    match self {
+      :needs_test => "the bookmark's listing had a test, and needs it to resume"
+      :had_no_test => "the bookmark's listing had no test, and can't resume with one"
+      :not_in_listing => "the bookmark is damaged, or was made with a different test"
+    }
+  }
+}
+
+pub fn Listing.bookmark(self) -> Bookmark {
+  Bookmark {
+    query: @query,
+    has_test: @keep is not none,
+    path: @growth.path(),
+    candidate: @candidate,
+  }
+}
+
+// Returns a listing of just the shapes that hadn't been listed when the bookmark was made.
+pub fn Listing.resume(bookmark: Bookmark) -> Listing fails CannotResume {
+  if bookmark.has_test { fail :needs_test }
+  Listing(bookmark.query).advanced_to(bookmark)
+}
+
+// Resumes a listing that had a test. A bookmark can't hold a function, so pass the same one again.
+pub fn Listing.resume_with_test(bookmark: Bookmark, take keep: fn(Shape) -> Bool) -> Listing
+    fails CannotResume {
+  if not bookmark.has_test { fail :had_no_test }
+  Listing.with_test(bookmark.query, keep).advanced_to(bookmark)
+}
+
+// Grows the bookmark's shape again in a new listing, and refuses any step that a search wouldn't
+// take.
+fn Listing.advanced_to(take self, bookmark: Bookmark) -> Listing fails CannotResume {
+  var listing = self
+  for number in bookmark.path {
+    if not listing.growth.can_place(number) or not listing.try_place(number) {
+      fail :not_in_listing
+    }
+  }
+
+  if not listing.growth.can_continue_from(bookmark.candidate) { fail :not_in_listing }
+  listing.candidate = bookmark.candidate
+  listing
 }

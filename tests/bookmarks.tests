@@ -1,0 +1,89 @@
+import json
+import polyforms { Bookmark, BoundingBox, Lattice, Listing, Query, Sameness, Shape }
+import ./samples { Rule, obeys }
+
+fn start(query: Query, rule: Rule?) -> Listing {
+  if rule is some(chosen) { Listing.with_test(query, obeys(_, chosen)) } else { Listing(query) }
+}
+
+fn resume(bookmark: Bookmark, rule: Rule?) -> Listing {
+  chosen = rule else return Listing.resume(bookmark)
+  Listing.resume_with_test(bookmark, obeys(_, chosen))
+}
+
+test "saving and resuming before every step changes nothing" {
+  box: BoundingBox? = each(none, some(BoundingBox { width: 2, height: 3, depth: 2 }))
+  query = Query { lattice: each(Lattice.all), size: 5, sameness: each(Sameness.all), box }
+  rule: Rule? = each(none, some(Rule.no_three_in_a_column))
+  var listing = start(query, rule), listed = List<Shape>()
+  loop {
+    listing = resume(json.decode<Bookmark>(json.encode(listing.bookmark())), rule)
+    match listing.step() {
+      :found(shape) => listed.push(shape)
+      :searching => {}
+      :finished => break
+    }
+  }
+
+  expect listed == start(query, rule).list()
+  expect resume(listing.bookmark(), rule).count() == 0
+}
+
+test "the shapes before a pause and those after it make up the whole listing" (
+  lattice: Lattice,
+  sameness: Sameness,
+  rule: Rule?,
+  pause_after: u8,
+) {
+  query = Query { lattice, size: 5, sameness }
+  var listing = start(query, rule), before = List<Shape>()
+  for _ in 0..pause_after { before.push(listing.next() else break) }
+
+  after = resume(json.decode<Bookmark>(json.encode(listing.bookmark())), rule).list()
+  expect before + after == start(query, rule).list()
+  expect (take listing).list() == after
+}
+
+fn saved(path: Str, candidate: Int) -> Bookmark {
+  query = `{"lattice":"square","size":4,"sameness":"free","box":{"width":3,"height":3,"depth":1}}`
+  json.decode<Bookmark>(
+    `{"query":` + query + `,"has_test":false,"path":` + path + `,"candidate":` + "{candidate}}"
+  )
+}
+
+test "a bookmark from a place that the search never reaches is refused" {
+  (path, candidate) = each(
+    ("[1]", 2),          // No cell has that number yet.
+    ("[0,2,1]", 3),      // The numbers are out of order.
+    ("[0,1,2,3,4]", 5),  // The shape is too large.
+    ("[0,1,3,6]", 7),    // The shape is too wide.
+    ("[0,1]", 1),        // That cell has been tried.
+    ("[0,1]", 99),
+  )
+
+  expect Listing.resume(saved(path, candidate)) fails :not_in_listing
+}
+
+test "a listing resumes with a test exactly if it had one" {
+  query = Query { lattice: :square, size: 3, sameness: :free }
+  expect resume(start(query, :unbranched).bookmark(), none) fails :needs_test
+  expect resume(start(query, none).bookmark(), :unbranched) fails :had_no_test
+}
+
+// A saved bookmark depends on the order of the search, so a change that breaks this one would make
+// users' listings skip or repeat shapes.
+test "the order of each lattice's listing doesn't change" {
+  expect Lattice.all.map(order_digest) == [876059, 557508, 66346, 141673]
+}
+
+fn order_digest(lattice: Lattice) -> Int {
+  var listing = Listing(Query { lattice, size: 5, sameness: :free }), digest = 0
+  while listing.next() is some(shape) {
+    for byte in json.encode(listing.bookmark()).bytes { digest = (digest * 31 + byte) % 1_000_003 }
+    for cell in shape.cells {
+      digest = (digest * 31 + cell.x * 25 + cell.y * 5 + cell.z) % 1_000_003
+    }
+  }
+
+  digest
+}
