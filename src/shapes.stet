@@ -1,5 +1,6 @@
 // A connected set of cells, facing one way.
 import ./boxes { BoundingBox, Span }
+import ./drawings
 import ./holes
 import ./lattices { Cell, Lattice }
 import ./motions { Motion, Sameness }
@@ -108,3 +109,6 @@ pub fn Shape.orientations(self, sameness: Sameness) -> List<Shape> {
 pub fn Shape.symmetries(self) -> List<Motion> {
   Sameness.free.motions(@lattice).filter(motion => @moved(motion) == self)
 }
+
+// Draws the shape as lines of text. A cubic shape's layers are side by side, from z = 0.
+pub fn Shape.drawing(self) -> Text { drawings.draw(@lattice, @cells) }
