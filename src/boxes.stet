@@ -25,8 +25,15 @@ internal fn BoundingBox.capacity(self, lattice: Lattice) -> Int? {
 internal data Span { low: Cell, high: Cell }
 
 internal fn Span.of(cells: [Cell]) -> Span {
+  claim is_low_corner(result.low, cells)
+
   var span = Span { low: cells[0], high: cells[0] }
-  for cell in cells { span = span.including(cell) }
+  for at, cell in cells {
+    invariant is_low_corner(span.low, cells[..max(at, 1)])
+
+    span = span.including(cell)
+  }
+
   span
 }
 
@@ -50,4 +57,11 @@ internal fn Span.box(self, lattice: Lattice) -> BoundingBox {
     height: @high.y - @low.y + 1,
     depth: if lattice == :cubic { @high.z - @low.z + 1 } else { 1 },
   }
+}
+
+internal spec fn is_low_corner(low: Cell, cells: [Cell]) -> Bool {
+  (every cell in cells { low.x <= cell.x and low.y <= cell.y and low.z <= cell.z })
+    and cells.any(cell => cell.x == low.x)
+    and cells.any(cell => cell.y == low.y)
+    and cells.any(cell => cell.z == low.z)
 }

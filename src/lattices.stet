@@ -60,3 +60,19 @@ const cube_steps = [
   Cell(0, -1, 0),
   Cell(0, 0, -1),
 ]
+
+// A cell or a slide in a claim, where coordinates have no limit.
+internal spec data Point { x: Int, y: Int, z: Int }
+
+internal spec fn point(cell: Cell) -> Point { Point { x: cell.x, y: cell.y, z: cell.z } }
+
+internal spec fn Point.plus(self, other: Point) -> Point {
+  Point { x: @x + other.x, y: @y + other.y, z: @z + other.z }
+}
+
+internal spec fn Point.minus(self, other: Point) -> Point {
+  Point { x: @x - other.x, y: @y - other.y, z: @z - other.z }
+}
+
+// Flat shapes only slide in their plane.
+internal spec fn Lattice.is_slide(self, slide: Point) -> Bool { self == :cubic or slide.z == 0 }

@@ -3,7 +3,9 @@
 // Every lattice is cut into strips in three directions, and a motion shuffles those directions and
 // reverses some of them. For squares and cubes the strips are numbered by x, y and z. For triangles
 // and hexagons, the third direction is the one at 60 degrees to both of the others.
-import ./lattices { Cell, Lattice }
+part proofs/motions
+
+import ./lattices { Cell, Lattice, Point, point }
 
 // Which copies of a shape count as the same shape. One that has only slid along always does.
 // - fixed: no others do.
@@ -30,18 +32,20 @@ fn is_motion(lattice: Lattice, x: Source, y: Source, z: Source) -> Bool {
   }
 }
 
-const every_motion = list_every_motion()
+const every_source =
+  [false, true].flat_map(is_reversed => Axis.all.map(axis => Source { axis, is_reversed }))
 
-fn list_every_motion() -> List<Motion> {
-  sources =
-    [false, true].flat_map(is_reversed => Axis.all.map(axis => Source { axis, is_reversed }))
+const square_motions = list_motions(:square)
+const triangular_motions = list_motions(:triangular)
+const hexagonal_motions = list_motions(:hexagonal)
+const cubic_motions = list_motions(:cubic)
+
+fn list_motions(lattice: Lattice) -> List<Motion> {
   var motions = List<Motion>()
-  for lattice in Lattice.all {
-    for x in sources {
-      for y in sources {
-        for z in sources {
-          if is_motion(lattice, x, y, z) { motions.push(Motion { lattice, x, y, z }) }
-        }
+  for x in every_source {
+    for y in every_source {
+      for z in every_source {
+        if is_motion(lattice, x, y, z) { motions.push(Motion { lattice, x, y, z }) }
       }
     }
   }
@@ -49,9 +53,24 @@ fn list_every_motion() -> List<Motion> {
   motions
 }
 
+fn motions_of(lattice: Lattice) -> [Motion] {
+  claim every motion: Motion { result.has(motion) == (motion.lattice == lattice) }
+
+  match lattice {
+    :square => square_motions
+    :triangular => triangular_motions
+    :hexagonal => hexagonal_motions
+    :cubic => cubic_motions
+  }
+}
+
 // Returns the motions that this idea of sameness allows. The first is the one that moves nothing.
 pub fn Sameness.motions(self, lattice: Lattice) -> List<Motion> {
-  every_motion.filter(motion => motion.lattice == lattice and @allows(motion))
+  claim every motion: Motion {
+    result.has(motion) == (motion.lattice == lattice and @allows(motion))
+  }
+
+  motions_of(lattice).filter(motion => @allows(motion))
 }
 
 pub fn Sameness.allows(self, motion: Motion) -> Bool {
@@ -88,6 +107,8 @@ pub fn Motion.is_mirroring(self) -> Bool {
 pub fn Motion.apply(self, cell: Cell) -> Cell {
   require @lattice.has(cell)
 
+  claim point(result) == @image(point(cell)) and @lattice.has(result)
+
   z = match @lattice {
     :square | :hexagonal => 0
     :triangular => if @z.is_reversed { 1 - cell.z } else { cell.z }
@@ -115,6 +136,8 @@ fn Source.strip(self, lattice: Lattice, cell: Cell) -> Int {
 pub fn Motion.then(self, next: Motion) -> Motion {
   require next.lattice == @lattice
 
+  claim never panics
+
   Motion { lattice: @lattice, x: @origin_of(next.x), y: @origin_of(next.y), z: @origin_of(next.z) }
 }
 
@@ -130,6 +153,8 @@ fn Motion.origin_of(self, later: Source) -> Source {
 
 // Returns the motion that undoes this one.
 pub fn Motion.inverse(self) -> Motion {
+  claim never panics
+
   Motion { lattice: @lattice, x: @target_of(:x), y: @target_of(:y), z: @target_of(:z) }
 }
 
@@ -137,4 +162,34 @@ fn Motion.target_of(self, axis: Axis) -> Source {
   if @x.axis == axis { return Source { axis: :x, is_reversed: @x.is_reversed } }
   if @y.axis == axis { return Source { axis: :y, is_reversed: @y.is_reversed } }
   Source { axis: :z, is_reversed: @z.is_reversed }
+}
+
+// Where a motion takes a point, for claims.
+internal spec fn Motion.image(self, at: Point) -> Point {
+  (third, reversed_zero) = match @lattice {
+    :square | :cubic => (at.z, 0)
+    :hexagonal => (-at.x - at.y, 0)
+    :triangular => (-at.x - at.y - at.z - 1, -1)
+  }
+
+  strips = Point { ..at, z: third }
+  Point {
+    x: @x.pick(strips, reversed_zero),
+    y: @y.pick(strips, reversed_zero),
+    z: match @lattice {
+      :square | :hexagonal => 0
+      :triangular => if @z.is_reversed { 1 - at.z } else { at.z }
+      :cubic => @z.pick(strips, 0)
+    },
+  }
+}
+
+spec fn Source.pick(self, strips: Point, reversed_zero: Int) -> Int {
+  strip = match @axis {
+    :x => strips.x
+    :y => strips.y
+    :z => strips.z
+  }
+
+  if @is_reversed { reversed_zero - strip } else { strip }
 }

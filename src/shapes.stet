@@ -1,13 +1,18 @@
 // A connected set of cells, facing one way.
+part proofs/shapes
+
 import ./boxes { BoundingBox, Span }
 import ./drawings
 import ./holes
-import ./lattices { Cell, Lattice }
+import ./lattices { Cell, Lattice, Point, point }
 import ./motions { Motion, Sameness }
 
 // The cells are in order, and slid so that the least x and y are 0, as is the least z of cubes. So
 // two shapes are equal exactly if one slides onto the other.
 pub type Shape { pub readonly lattice: Lattice, pub readonly cells: List<Cell> }
+  where every i in 1..cells.size { cells[i - 1] < cells[i] }
+  claim every cell in @cells { @lattice.has(cell) }
+  claim is_against_axes(@lattice, @cells)
 
 Shape is Equal
 
@@ -60,9 +65,17 @@ fn Shape.is_connected(self) -> Bool {
 
 // Makes a shape from cells that are known to form one.
 internal fn Shape.of_connected(lattice: Lattice, cells: [Cell]) -> Shape {
+  require not cells.is_empty(), cells.all(cell => lattice.has(cell))
+
+  claim result.lattice == lattice
+  claim any slide: Point {
+    lattice.is_slide(slide) and slides_onto(cells, slide, result.cells)
+  }
+
   corner = lattice.slide_to(Span.of(cells).low)
   var slid = cells.map(cell => cell.minus(corner))
   slid.sort()
+  prove slides_onto(cells, point(corner), slid)
   Shape { lattice, cells: slid }
 }
 
@@ -80,15 +93,34 @@ pub fn Shape.holes(self) -> List<List<Cell>> { holes.find(@lattice, @cells) }
 pub fn Shape.moved(self, motion: Motion) -> Shape {
   require motion.lattice == @lattice
 
+  claim takes(motion, self, result)
+
   Shape.of_connected(@lattice, @cells.map(cell => motion.apply(cell)))
 }
 
 // Returns the one orientation that stands for all those that count as the same: the one whose list
 // of cells comes first in order.
 pub fn Shape.standard_form(self, sameness: Sameness) -> Shape {
+  claim is_standard_form(sameness, self, result)
+
+  proof same_as_itself(sameness, self)
   var least = self
-  for motion in sameness.motions(@lattice) {
+  motions = sameness.motions(@lattice)
+  for at, motion in motions {
+    invariant are_same(sameness, self, least)
+    invariant every earlier in motions[..at] {
+      every other: Shape {
+        if takes(earlier, self, other) { least.cells <= other.cells }
+      }
+    }
+
     image = @moved(motion)
+    prove every other: Shape {
+      if takes(motion, self, other) { other == image }
+    } by {
+      one_image(motion, self, other, image)
+    }
+
     if image.cells < least.cells { least = image }
   }
 
@@ -112,3 +144,65 @@ pub fn Shape.symmetries(self) -> List<Motion> {
 
 // Draws the shape as lines of text. A cubic shape's layers are side by side, from z = 0.
 pub fn Shape.drawing(self) -> Text { drawings.draw(@lattice, @cells) }
+
+// Two shapes have equal standard forms exactly when an allowed motion takes one to the other.
+internal proof fn standard_forms_tell_sameness(sameness: Sameness, a: Shape, b: Shape) {
+  claim if a.standard_form(sameness) returns form_a and b.standard_form(sameness) returns form_b {
+    (form_a == form_b) == are_same(sameness, a, b)
+  }
+
+  if a.standard_form(sameness) returns form_a and b.standard_form(sameness) returns form_b {
+    forms_tell_sameness(sameness, a, b, form_a, form_b)
+  }
+}
+
+// The claims above are written in these terms.
+
+spec fn is_standard_form(sameness: Sameness, shape: Shape, form: Shape) -> Bool {
+  are_same(sameness, shape, form) and every other: Shape {
+    if are_same(sameness, shape, other) { form.cells <= other.cells }
+  }
+}
+
+// Whether an allowed motion takes one shape to the other.
+internal spec fn are_same(sameness: Sameness, from: Shape, to: Shape) -> Bool {
+  any motion: Motion { sameness.allows(motion) and takes(motion, from, to) }
+}
+
+// Whether a motion takes one shape to the other, wherever that one lies.
+spec fn takes(motion: Motion, from: Shape, to: Shape) -> Bool {
+  motion.lattice == from.lattice
+    and motion.lattice == to.lattice
+    and any slide: Point { lands_on(motion, from, slide, to) }
+}
+
+// Whether the moved cells are just those of `to`, once it has slid.
+spec fn lands_on(motion: Motion, from: Shape, slide: Point, to: Shape) -> Bool {
+  to.lattice.is_slide(slide)
+    and (every a in from.cells {
+      any b in to.cells { lands(motion, a, slide, b) }
+    })
+    and every b in to.cells {
+      any a in from.cells { lands(motion, a, slide, b) }
+    }
+}
+
+spec fn lands(motion: Motion, from: Cell, slide: Point, to: Cell) -> Bool {
+  motion.image(point(from)) == point(to).plus(slide)
+}
+
+spec fn slides_onto(from: [Cell], slide: Point, to: [Cell]) -> Bool {
+  (every a in from {
+    any b in to { point(a) == point(b).plus(slide) }
+  })
+    and every b in to {
+      any a in from { point(a) == point(b).plus(slide) }
+    }
+}
+
+spec fn is_against_axes(lattice: Lattice, cells: [Cell]) -> Bool {
+  (every cell in cells { cell.x >= 0 and cell.y >= 0 and cell.z >= 0 })
+    and cells.any(cell => cell.x == 0)
+    and cells.any(cell => cell.y == 0)
+    and (lattice != :cubic or cells.any(cell => cell.z == 0))
+}

@@ -1,0 +1,147 @@
+// Why standard forms are equal exactly when an allowed motion takes one shape to the other.
+part of shapes
+
+proof fn forms_tell_sameness(sameness: Sameness, a: Shape, b: Shape, form_a: Shape, form_b: Shape) {
+  require is_standard_form(sameness, a, form_a), is_standard_form(sameness, b, form_b)
+
+  claim (form_a == form_b) == are_same(sameness, a, b)
+
+  if are_same(sameness, a, b) {
+    same_both_ways(sameness, a, b)
+    same_in_turn(sameness, a, b, form_b)
+    same_in_turn(sameness, b, a, form_a)
+    prove form_a.cells <= form_b.cells and form_b.cells <= form_a.cells
+    order_has_no_ties(form_a.cells, form_b.cells)
+    prove form_a.lattice == form_b.lattice
+  } else if form_a == form_b {
+    same_both_ways(sameness, b, form_b)
+    same_in_turn(sameness, a, form_a, b)
+  }
+}
+
+proof fn same_as_itself(sameness: Sameness, shape: Shape) {
+  claim are_same(sameness, shape, shape)
+
+  still = Motion.identity(shape.lattice)
+  prove lands_on(still, shape, Point { x: 0, y: 0, z: 0 }, shape)
+  prove sameness.allows(still) and takes(still, shape, shape)
+}
+
+proof fn same_both_ways(sameness: Sameness, a: Shape, b: Shape) {
+  require are_same(sameness, a, b)
+
+  claim are_same(sameness, b, a)
+
+  prove every motion: Motion {
+    if sameness.allows(motion) and takes(motion, a, b) { are_same(sameness, b, a) }
+  } by {
+    motions.allowed_motions_undo(sameness, motion)
+    takes_back(motion, a, b)
+  }
+}
+
+proof fn takes_back(motion: Motion, a: Shape, b: Shape) {
+  require takes(motion, a, b)
+
+  claim takes(motion.inverse(), b, a)
+
+  prove every slide: Point {
+    if lands_on(motion, a, slide, b) { takes(motion.inverse(), b, a) }
+  } by {
+    back = motion.inverse()
+    slide_back = Point { x: 0, y: 0, z: 0 }.minus(back.turned(slide))
+    prove every from in a.cells {
+      every to in b.cells {
+        if lands(motion, from, slide, to) { lands(back, to, slide_back, from) }
+      }
+    } by {
+      motions.undone_image(motion, from)
+      motions.slid_image(back, point(to), slide)
+    }
+
+    prove a.lattice.is_slide(slide_back)
+    prove lands_on(back, b, slide_back, a)
+  }
+}
+
+proof fn same_in_turn(sameness: Sameness, a: Shape, b: Shape, c: Shape) {
+  require are_same(sameness, a, b), are_same(sameness, b, c)
+
+  claim are_same(sameness, a, c)
+
+  prove every first: Motion {
+    every second: Motion {
+      if sameness.allows(first)
+          and takes(first, a, b)
+          and sameness.allows(second)
+          and takes(second, b, c) {
+        are_same(sameness, a, c)
+      }
+    }
+  } by {
+    motions.allowed_motions_chain(sameness, first, second)
+    takes_in_turn(first, second, a, b, c)
+  }
+}
+
+proof fn takes_in_turn(first: Motion, second: Motion, a: Shape, b: Shape, c: Shape) {
+  require takes(first, a, b), takes(second, b, c)
+
+  claim takes(first.then(second), a, c)
+
+  prove every first_slide: Point {
+    every second_slide: Point {
+      if lands_on(first, a, first_slide, b) and lands_on(second, b, second_slide, c) {
+        takes(first.then(second), a, c)
+      }
+    }
+  } by {
+    both = first.then(second)
+    slide = second_slide.plus(second.turned(first_slide))
+    prove every from in a.cells {
+      every via in b.cells {
+        every to in c.cells {
+          if lands(first, from, first_slide, via) and lands(second, via, second_slide, to) {
+            lands(both, from, slide, to)
+          }
+        }
+      }
+    } by {
+      motions.chained_image(first, second, from)
+      motions.slid_image(second, point(via), first_slide)
+    }
+
+    prove c.lattice.is_slide(slide)
+    prove lands_on(both, a, slide, c)
+  }
+}
+
+// Shapes lie against the axes, so there's only one slide that can finish a motion.
+proof fn one_image(motion: Motion, shape: Shape, a: Shape, b: Shape) {
+  require takes(motion, shape, a), takes(motion, shape, b)
+
+  claim a == b
+
+  prove every slide_a: Point {
+    every slide_b: Point {
+      if lands_on(motion, shape, slide_a, a) and lands_on(motion, shape, slide_b, b) { a == b }
+    }
+  } by {
+    prove every cell in a.cells {
+      any other in b.cells { point(cell).plus(slide_a) == point(other).plus(slide_b) }
+    }
+
+    prove every cell in b.cells {
+      any other in a.cells { point(cell).plus(slide_b) == point(other).plus(slide_a) }
+    }
+
+    prove slide_a == slide_b
+    same_members_sorted(a.cells, b.cells, (p, q) => p < q)
+  }
+}
+
+proof fn order_has_no_ties(a: [Cell], b: [Cell]) {
+  require a <= b, b <= a
+
+  claim a == b
+}
