@@ -25,6 +25,10 @@ pub fn Lattice.has(self, cell: Cell) -> Bool {
 pub fn Lattice.neighbors(self, cell: Cell) -> List<Cell> {
   require @has(cell)
 
+  claim every other: Cell {
+    result.has(other) == (@has(other) and @touch(point(cell), point(other)))
+  }
+
   @steps_from(cell).map(step => cell.plus(step))
 }
 
@@ -76,3 +80,13 @@ internal spec fn Point.minus(self, other: Point) -> Point {
 
 // Flat shapes only slide in their plane.
 internal spec fn Lattice.is_slide(self, slide: Point) -> Bool { self == :cubic or slide.z == 0 }
+
+// Whether two cells share a side or a face.
+internal spec fn Lattice.touch(self, a: Point, b: Point) -> Bool {
+  Point { x, y, z } = b.minus(a)
+  match self {
+    :square | :cubic => x.abs() + y.abs() + z.abs() == 1
+    :hexagonal => x.abs() + y.abs() + (x + y).abs() == 2
+    :triangular => x.abs() + y.abs() + (x + y + z).abs() == 1
+  }
+}

@@ -193,3 +193,13 @@ spec fn Source.pick(self, strips: Point, reversed_zero: Int) -> Int {
 
   if @is_reversed { reversed_zero - strip } else { strip }
 }
+
+// A motion never tears a shape apart or folds it onto itself.
+internal proof fn motions_are_rigid(motion: Motion, a: Cell, b: Cell) {
+  require motion.lattice.has(a), motion.lattice.has(b)
+
+  spec new_a = motion.image(point(a))
+  spec new_b = motion.image(point(b))
+  claim (new_a == new_b) == (a == b)
+  claim motion.lattice.touch(new_a, new_b) == motion.lattice.touch(point(a), point(b))
+}

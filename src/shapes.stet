@@ -94,6 +94,11 @@ pub fn Shape.moved(self, motion: Motion) -> Shape {
   require motion.lattice == @lattice
 
   claim takes(motion, self, result)
+  claim every other: Shape {
+    if takes(motion, self, other) { other == result }
+  } by {
+    one_image(motion, self, other, result)
+  }
 
   Shape.of_connected(@lattice, @cells.map(cell => motion.apply(cell)))
 }
@@ -115,12 +120,6 @@ pub fn Shape.standard_form(self, sameness: Sameness) -> Shape {
     }
 
     image = @moved(motion)
-    prove every other: Shape {
-      if takes(motion, self, other) { other == image }
-    } by {
-      one_image(motion, self, other, image)
-    }
-
     if image.cells < least.cells { least = image }
   }
 
@@ -130,6 +129,8 @@ pub fn Shape.standard_form(self, sameness: Sameness) -> Shape {
 // Returns each different way that the allowed motions can make the shape face, in order of their
 // cells. The first is the standard form.
 pub fn Shape.orientations(self, sameness: Sameness) -> List<Shape> {
+  claim every other: Shape { result.has(other) == are_same(sameness, self, other) }
+
   var images = sameness.motions(@lattice).map(motion => @moved(motion))
   images.sort_with((a, b) => a.cells < b.cells)
   images.dedup()
@@ -139,6 +140,8 @@ pub fn Shape.orientations(self, sameness: Sameness) -> List<Shape> {
 // Returns the turns and mirrorings that leave the shape looking as it does, starting with the one
 // that moves nothing.
 pub fn Shape.symmetries(self) -> List<Motion> {
+  claim every motion: Motion { result.has(motion) == takes(motion, self, self) }
+
   Sameness.free.motions(@lattice).filter(motion => @moved(motion) == self)
 }
 
