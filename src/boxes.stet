@@ -28,12 +28,7 @@ internal fn Span.of(cells: [Cell]) -> Span {
   claim is_low_corner(result.low, cells)
 
   var span = Span { low: cells[0], high: cells[0] }
-  for at, cell in cells {
-    invariant is_low_corner(span.low, cells[..max(at, 1)])
-
-    span = span.including(cell)
-  }
-
+  for cell in cells { span = span.including(cell) }
   span
 }
 

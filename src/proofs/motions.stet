@@ -29,10 +29,3 @@ internal proof fn undone_image(motion: Motion, cell: Cell) {
 internal spec fn Motion.turned(self, slide: Point) -> Point {
   @image(slide).minus(@image(Point { x: 0, y: 0, z: 0 }))
 }
-
-internal proof fn slid_image(motion: Motion, at: Point, slide: Point) {
-  require motion.lattice.is_slide(slide)
-
-  claim motion.image(at.plus(slide)) == motion.image(at).plus(motion.turned(slide))
-  claim motion.lattice.is_slide(motion.turned(slide))
-}

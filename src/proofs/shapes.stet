@@ -10,11 +10,14 @@ proof fn forms_tell_sameness(sameness: Sameness, a: Shape, b: Shape, form_a: Sha
     same_both_ways(sameness, a, b)
     same_in_turn(sameness, a, b, form_b)
     same_in_turn(sameness, b, a, form_a)
+
+    // Each form is among the other shape's orientations, and is the least of its own.
     prove form_a.cells <= form_b.cells and form_b.cells <= form_a.cells
-    order_has_no_ties(form_a.cells, form_b.cells)
-    prove form_a.lattice == form_b.lattice
   } else if form_a == form_b {
+    // This can't happen, since a motion would then take that form back to b,
     same_both_ways(sameness, b, form_b)
+
+    // and so another would take a through it to b.
     same_in_turn(sameness, a, form_a, b)
   }
 }
@@ -35,7 +38,6 @@ proof fn same_both_ways(sameness: Sameness, a: Shape, b: Shape) {
   prove every motion: Motion {
     if sameness.allows(motion) and takes(motion, a, b) { are_same(sameness, b, a) }
   } by {
-    motions.allowed_motions_undo(sameness, motion)
     takes_back(motion, a, b)
   }
 }
@@ -56,10 +58,8 @@ proof fn takes_back(motion: Motion, a: Shape, b: Shape) {
       }
     } by {
       motions.undone_image(motion, from)
-      motions.slid_image(back, point(to), slide)
     }
 
-    prove a.lattice.is_slide(slide_back)
     prove lands_on(back, b, slide_back, a)
   }
 }
@@ -79,7 +79,6 @@ proof fn same_in_turn(sameness: Sameness, a: Shape, b: Shape, c: Shape) {
       }
     }
   } by {
-    motions.allowed_motions_chain(sameness, first, second)
     takes_in_turn(first, second, a, b, c)
   }
 }
@@ -108,7 +107,6 @@ proof fn takes_in_turn(first: Motion, second: Motion, a: Shape, b: Shape, c: Sha
       }
     } by {
       motions.chained_image(first, second, from)
-      motions.slid_image(second, point(via), first_slide)
     }
 
     prove c.lattice.is_slide(slide)
@@ -138,10 +136,4 @@ proof fn one_image(motion: Motion, shape: Shape, a: Shape, b: Shape) {
     prove slide_a == slide_b
     same_members_sorted(a.cells, b.cells, (p, q) => p < q)
   }
-}
-
-proof fn order_has_no_ties(a: [Cell], b: [Cell]) {
-  require a <= b, b <= a
-
-  claim a == b
 }
