@@ -12,3 +12,11 @@
 4. Pausing and resuming a listing never skips or repeats a shape.
 5. A shape's symmetries, holes and orientations are all of them, each once.
 6. I can take the first few shapes of a huge listing without waiting for the rest.
+
+## Other rules
+- Cells are connected through their sides, or a cube's faces, and never through corners. The same goes for empty cells, so a gap at a corner doesn't open a hole.
+- A one-sided flat shape turns only in its plane. A flat shape of cubes can be turned over.
+- A size of 0, or a box with a side of 0, lists nothing.
+- A standard form is the orientation whose sorted cells come first, comparing x, then y, then z.
+- A listing's order is the same in every run and has to stay so, since saved bookmarks depend on it.
+- A bookmark for a place that the search never reaches is refused. One that's been changed to another real place resumes from there.
