@@ -1,15 +1,6 @@
 import json
 import polyforms { Bookmark, BoundingBox, Lattice, Listing, Query, Sameness, Shape }
-import ./samples { Rule, obeys }
-
-fn start(query: Query, rule: Rule?) -> Listing {
-  if rule is some(chosen) { Listing.with_test(query, obeys(_, chosen)) } else { Listing(query) }
-}
-
-fn resume(bookmark: Bookmark, rule: Rule?) -> Listing {
-  chosen = rule else return Listing.resume(bookmark)
-  Listing.resume_with_test(bookmark, obeys(_, chosen))
-}
+import ./samples { Rule, resume, start }
 
 test "saving and resuming before every step changes nothing" {
   box: BoundingBox? = each(none, some(BoundingBox { width: 2, height: 3, depth: 2 }))

@@ -1,5 +1,5 @@
-// Shapes for the tests to try.
-import polyforms { Cell, Lattice, Shape }
+// Shapes and listings for the tests to try.
+import polyforms { Bookmark, Cell, Lattice, Listing, Query, Shape }
 import ./model
 
 pub type Picks = List<u16> where it.size <= 12
@@ -47,4 +47,13 @@ pub fn obeys(shape: Shape, rule: Rule) -> Bool {
     :unbranched =>
       cells.all(cell => cells.count(other => model.touch(shape.lattice, cell, other)) < 3)
   }
+}
+
+pub fn start(query: Query, rule: Rule?) -> Listing {
+  if rule is some(chosen) { Listing.with_test(query, obeys(_, chosen)) } else { Listing(query) }
+}
+
+pub fn resume(bookmark: Bookmark, rule: Rule?) -> Listing {
+  chosen = rule else return Listing.resume(bookmark)
+  Listing.resume_with_test(bookmark, obeys(_, chosen))
 }
