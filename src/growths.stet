@@ -44,8 +44,9 @@ internal fn Growth.can_place(self, number: Size) -> Bool {
 }
 
 // Whether a search could be about to try this number. It's one past the last when none are left.
+// Nothing is tried beside a full shape, so the search never gets past the first.
 internal fn Growth.can_continue_from(self, number: Size) -> Bool {
-  @first_open() <= number <= @numbered.size
+  if @is_full() { number == @first_open() } else { @first_open() <= number <= @numbered.size }
 }
 
 internal fn Growth.place(edit self, number: Size) {

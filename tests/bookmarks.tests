@@ -50,6 +50,7 @@ test "a bookmark from a place that the search never reaches is refused" {
     ("[0,1,3,6]", 7),    // The shape is too wide.
     ("[0,1]", 1),        // That cell has been tried.
     ("[0,1]", 99),
+    ("[0,1,2,3]", 5),  // The shape is full, so nothing is tried beside it.
   )
 
   expect Listing.resume(saved(path, candidate)) fails :not_in_listing
