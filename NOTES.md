@@ -4,6 +4,7 @@
 - **What is a hole in three dimensions?** We take it to be a sealed cavity. The opening in a ring of cubes leads outside, so it isn't a hole.
 - **What is a bounding box on triangles or hexagons?** We take it to be a parallelogram along the lattice's x and y axes. The user's test can ask for any other outline.
 - **Can mirrored copies count as the same while turned ones don't?** We don't offer that, since two mirrorings make a turn.
+- **Can the first shapes come soon whatever the user's test is?** No search could promise that, since a test may pass countless small shapes and no large one. So rule 6 is only as good as the test is at rejecting dead ends, and `step` lets a caller give up.
 
 ## Rules that must always hold
 1. Every shape that qualifies is listed, and none is listed twice, not even as a copy that I said counts as the same.
@@ -19,4 +20,4 @@
 - A size of 0, or a box with a side of 0, lists nothing.
 - A standard form is the orientation whose sorted cells come first, comparing x, then y, then z.
 - A listing's order is the same in every run and has to stay so, since saved bookmarks depend on it.
-- A bookmark for a place that the search never reaches is refused. One that's been changed to another real place resumes from there.
+- A bookmark for a place that the search never reaches is refused. The first version went down some empty branches that are now skipped, and its bookmarks from those still resume. One that's been changed to another real place resumes from there.

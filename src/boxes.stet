@@ -12,13 +12,16 @@ pub fn BoundingBox.holds(self, other: BoundingBox) -> Bool {
 
 // Returns how many cells the box has, or none if that's too many for an Int.
 internal fn BoundingBox.capacity(self, lattice: Lattice) -> Int? {
-  per_place = match lattice {
+  (try @width.checked_mul(@height)).checked_mul(@cells_per_place(lattice))
+}
+
+// How many of the box's cells have any one x and y.
+internal fn BoundingBox.cells_per_place(self, lattice: Lattice) -> Size {
+  match lattice {
     :square | :hexagonal => 1
     :triangular => 2
     :cubic => @depth
   }
-
-  (try @width.checked_mul(@height)).checked_mul(per_place)
 }
 
 // The least and greatest coordinates of some cells.

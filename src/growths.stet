@@ -3,7 +3,7 @@
 // The shape's least cell is at the origin. Each cell after the origin gets a number when it first
 // touches the shape, and cells are only placed in the order of their numbers. So a cell that's
 // passed over stays empty, and there's just one way to grow any shape that faces a given way.
-import ./boxes { Span }
+import ./boxes { BoundingBox, Span }
 import ./lattices { Cell, Lattice }
 import ./motions { Motion }
 import ./shapes { Shape }
@@ -94,6 +94,13 @@ internal fn Growth.wasted_cells(self) -> Int {
   }
 
   wasted
+}
+
+// Counts the cells that come before the origin in a box that holds the span. They stay empty too,
+// and sliding the box any lower would only take in more of them.
+internal fn Growth.cells_before_origin(self, box: BoundingBox) -> Int {
+  low = @span().low
+  -low.y * box.cells_per_place(@lattice) - @lattice.slide_to(low).z
 }
 
 internal fn Growth.shape(self) -> Shape {

@@ -63,28 +63,32 @@ pub fn Listing.step(edit self) -> Progress {
     return :searching
   }
 
-  is_placed = @try_place(@candidate)
+  @growth.place(@candidate)
   @candidate += 1
-  if not is_placed { return :searching }
+  if not @query.has_room(@growth, :current) or not is_kept(@keep, @growth) {
+    _ = @growth.take_back()
+    return :searching
+  }
+
   if @growth.is_full() and not @is_repeat() { :found(@growth.shape()) } else { :searching }
 }
 
-// Places a cell, unless no shape that qualifies could grow from there.
-fn Listing.try_place(edit self, number: Size) -> Bool {
-  @growth.place(number)
-  if @has_room() and (@keep is none or @passes(@growth.shape())) { return true }
-
-  _ = @growth.take_back()
-  false
-}
+// The first version of the search went down some branches that had no room for a shape. Saved
+// bookmarks may be in those, so they're judged as it would have.
+type Pruning = first | current
 
 // Whether the growing shape is inside the box, with enough cells left there to finish it. Without
 // the second part, nearly filling a box would mean growing every smaller shape that it holds.
-fn Listing.has_room(self) -> Bool {
-  box = @query.box else return true
-  if not box.holds(@growth.span().box(@query.lattice)) { return false }
-  capacity = box.capacity(@query.lattice) else return true
-  @query.size <= capacity - @growth.wasted_cells()
+fn Query.has_room(self, growth: Growth, pruning: Pruning) -> Bool {
+  box = @box else return true
+  if not box.holds(growth.span().box(@lattice)) { return false }
+  capacity = box.capacity(@lattice) else return true
+  out_of_reach = if pruning == :current { growth.cells_before_origin(box) } else { 0 }
+  @size <= capacity - growth.wasted_cells() - out_of_reach
+}
+
+fn is_kept(keep: Test?, growth: Growth) -> Bool {
+  if keep is some(test) { test(growth.shape()) } else { true }
 }
 
 fn Listing.fits(self, needed: BoundingBox) -> Bool {
@@ -156,9 +160,10 @@ pub fn Listing.resume_with_test(bookmark: Bookmark, take keep: fn(Shape) -> Bool
 fn Listing.advanced_to(take self, bookmark: Bookmark) -> Listing fails CannotResume {
   var listing = self
   for number in bookmark.path {
-    if not listing.growth.can_place(number) or not listing.try_place(number) {
-      fail :not_in_listing
-    }
+    if not listing.growth.can_place(number) { fail :not_in_listing }
+    listing.growth.place(number)
+    if not listing.query.has_room(listing.growth, :first) { fail :not_in_listing }
+    if not is_kept(listing.keep, listing.growth) { fail :not_in_listing }
   }
 
   if not listing.growth.can_continue_from(bookmark.candidate) { fail :not_in_listing }

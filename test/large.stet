@@ -1,6 +1,6 @@
 // Runs listings that are too large for the other tests.
 import json
-import polyforms { Bookmark, Lattice, Listing, Query, Sameness, Shape }
+import polyforms { Bookmark, BoundingBox, Lattice, Listing, Query, Sameness, Shape }
 
 // The counts are the published ones.
 const known_counts: List<(Lattice, Sameness, Size, Int)> = [
@@ -27,10 +27,37 @@ fn check_huge_shapes(lattice: Lattice) {
   if resumed.next() != listing.next() { panic("the resumed listing went another way") }
 }
 
+// The sizes that nearly fill a box are the ones whose shapes are hardest to find.
+fn check_crowded_box(lattice: Lattice, box: BoundingBox, capacity: Size) {
+  for size in capacity - 20..=capacity {
+    var listing = Listing(Query { lattice, size, sameness: :free, box }), found = 0, steps = 0
+    while found < 3 {
+      match listing.step() {
+        :found(_) => found += 1
+        :searching => {}
+        :finished => break
+      }
+
+      steps += 1
+      if steps > 5 * size * size {
+        panic("the first shapes of {size} cells in {box} took too long")
+      }
+    }
+
+    if found == 0 { panic("there's no shape of {size} cells in {box}") }
+  }
+}
+
 fn main() {
   for (lattice, sameness, size, count) in known_counts {
     check_count(Query { lattice, size, sameness }, count)
   }
 
   for lattice in Lattice.all { check_huge_shapes(lattice) }
+
+  check_crowded_box(:square, BoundingBox { width: 2, height: 500 }, 1000)
+  check_crowded_box(:triangular, BoundingBox { width: 4, height: 40 }, 320)
+  check_crowded_box(:hexagonal, BoundingBox { width: 12, height: 20 }, 240)
+  check_crowded_box(:cubic, BoundingBox { width: 2, height: 10, depth: 12 }, 240)
+  check_crowded_box(:cubic, BoundingBox { width: 6, height: 6, depth: 6 }, 216)
 }

@@ -154,3 +154,9 @@ test "bookmarks that were saved on each lattice, with boxes and tests, go on as 
   expect resume(bookmark, saved.rule).count() == saved.count
   expect digest(resume(bookmark, saved.rule)) == saved.digest
 }
+
+test "a bookmark from a branch that the search now skips still goes on" {
+  saved = `{"query":{"lattice":"square","size":7,"sameness":"fixed",`
+    + `"box":{"width":2,"height":4,"depth":1}},"has_test":false,"path":[0,1,2,4,5,8],"candidate":9}`
+  expect Listing.resume(json.decode<Bookmark>(saved)).count() == 7
+}

@@ -94,7 +94,7 @@ fn sample_query() -> Query {
 
 fn sample_rule() -> Rule? { each(none, some(Rule.no_three_in_a_column)) }
 
-test "a listing stops at the places of the first search" {
+test "a listing stops at the places of the first search, and only a box lets it skip any" {
   (query, rule) = (sample_query(), sample_rule())
   var listing = start(query, rule), reached = List<Bookmark>()
   loop {
@@ -102,8 +102,8 @@ test "a listing stops at the places of the first search" {
     if listing.step() == :finished { break }
   }
 
-  places = FirstSearch.run(query, rule).places.keys()
-  expect reached == places.map(place => bookmark_at(place, query, rule))
+  places = FirstSearch.run(query, rule).places.keys().map(place => bookmark_at(place, query, rule))
+  expect reached == places.filter(place => query.box is none or reached.has(place))
 }
 
 test "a bookmark for any place of the first search goes on with the shapes that it had left" {
