@@ -1,5 +1,5 @@
 // The room that cells take up.
-import ./lattices { Cell, Lattice }
+import ./lattices { Cell, Lattice, Point, point, points }
 
 // A number of cells along each of x, y and z. For hexagons it's a parallelogram, and for triangles
 // it's a parallelogram of rhombi. Every flat shape has a depth of 1.
@@ -28,7 +28,7 @@ internal fn BoundingBox.cells_per_place(self, lattice: Lattice) -> Size {
 internal data Span { low: Cell, high: Cell }
 
 internal fn Span.of(cells: [Cell]) -> Span {
-  claim is_low_corner(result.low, cells)
+  claim result.just_covers(points(cells))
 
   var span = Span { low: cells[0], high: cells[0] }
   for cell in cells { span = span.including(cell) }
@@ -57,9 +57,15 @@ internal fn Span.box(self, lattice: Lattice) -> BoundingBox {
   }
 }
 
-internal spec fn is_low_corner(low: Cell, cells: [Cell]) -> Bool {
-  (every cell in cells { low.x <= cell.x and low.y <= cell.y and low.z <= cell.z })
-    and cells.any(cell => cell.x == low.x)
-    and cells.any(cell => cell.y == low.y)
-    and cells.any(cell => cell.z == low.z)
+// Whether this is the smallest span that has all of the points.
+internal spec fn Span.just_covers(self, places: [Point]) -> Bool {
+  (every at in places {
+    @low.x <= at.x <= @high.x and @low.y <= at.y <= @high.y and @low.z <= at.z <= @high.z
+  })
+    and places.any(at => at.x == @low.x)
+    and places.any(at => at.x == @high.x)
+    and places.any(at => at.y == @low.y)
+    and places.any(at => at.y == @high.y)
+    and places.any(at => at.z == @low.z)
+    and places.any(at => at.z == @high.z)
 }

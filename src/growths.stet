@@ -4,17 +4,24 @@
 // touches the shape, and cells are only placed in the order of their numbers. So a cell that's
 // passed over stays empty, and there's just one way to grow any shape that faces a given way.
 import ./boxes { BoundingBox, Span }
-import ./lattices { Cell, Lattice }
+import ./branches { Branch }
+import ./lattices { Cell, Lattice, Point, point, points }
 import ./motions { Motion }
 import ./shapes { Shape }
 
 internal type Growth {
-  lattice: Lattice,
-  full_size: Size,
+  internal readonly lattice: Lattice,
+  internal readonly full_size: Size,
   // Whether each cell that has a number is filled. Its number is its position in the map.
   numbered: Map<Cell, Bool>,
   placements: List<Placement> = [],
 }
+  // All of it follows from the numbers that have been placed.
+  claim @placements.size <= @full_size and are_in_order(@lattice, @placements)
+  claim has_numbers(@numbered, branch_of(@lattice, @placements), @full_size)
+  claim every number in 0..@numbered.size {
+    @numbered.value_at(number) == branch_of(@lattice, @placements).path.has(number)
+  }
 
 // numbered_before is how many cells had numbers before this one's neighbors got theirs. The span
 // covers this cell and all those before it.
@@ -23,6 +30,8 @@ data Placement { number: Size, cell: Cell, numbered_before: Size, span: Span }
 const origin = Cell(0, 0)
 
 internal fn Growth.new(lattice: Lattice, full_size: Size) -> Growth {
+  claim result.lattice == lattice and result.full_size == full_size and result.branch().path == []
+
   var numbered = Map.of_pairs([(origin, false)])
 
   // The least triangle may point either way. The second touches the first, so it would have been
@@ -52,24 +61,54 @@ internal fn Growth.can_continue_from(self, number: Size) -> Bool {
 internal fn Growth.place(edit self, number: Size) {
   require @can_place(number)
 
+  claim @branch() == (old self).branch().child(number) and @full_size == old @full_size
+
   cell = @numbered.key_at(number)
-  @numbered.value_at(number) = true
   span = if @is_empty() { Span { low: cell, high: cell } } else { @span().including(cell) }
+  @numbered.value_at(number) = true
   @placements.push(Placement { number, cell, numbered_before: @numbered.size, span })
 
+  prove branch_of(@lattice, @placements).parent() == (old self).branch()
+  prove keys_of(@numbered) == (old self).branch().numbering()
+
   // Most of the shapes in a search are full, and nothing will be placed beside those.
-  if @is_full() { return }
-  for step in @lattice.steps_from(cell) {
+  if @placements.size < @full_size { number_neighbors(edit @numbered, @lattice, cell) }
+}
+
+inline fn number_neighbors(edit numbered: Map<Cell, Bool>, lattice: Lattice, cell: Cell) {
+  spec neighbors = lattice.around(point(cell))
+  claim keys_of(numbered) == branches.with_new(keys_of(old numbered), neighbors)
+  claim adds_only_empty_cells(old numbered, numbered)
+
+  for done, step in lattice.steps_from(cell) {
+    invariant keys_of(numbered) == branches.with_new(keys_of(old numbered), neighbors[..done])
+    invariant adds_only_empty_cells(old numbered, numbered)
+
     neighbor = cell.plus(step)
-    if neighbor > origin { _ = @numbered.position_or_insert(neighbor, false) }
+    spec before = keys_of(numbered)
+    prove point(neighbor) == neighbors[done] by { unfold lattice.around(point(cell)) }
+    prove before.has(point(neighbor)) == numbered.has(neighbor)
+    prove neighbors[..done + 1][..done] == neighbors[..done]
+    if neighbor > origin { _ = numbered.position_or_insert(neighbor, false) }
+    prove keys_of(numbered)
+      == if neighbor > origin and not before.has(point(neighbor)) {
+        before + [point(neighbor)]
+      } else {
+        before
+      }
   }
 }
 
 // Undoes the last placement, and returns its number.
 internal fn Growth.take_back(edit self) -> Size {
+  claim (old self).branch() == @branch().child(result) and @full_size == old @full_size
+
   last = @placements.pop() else panic("there's no cell to take back")
   @numbered.value_at(last.number) = false
+  spec before = @numbered
   while @numbered.size > last.numbered_before {
+    invariant last.numbered_before <= @numbered.size and adds_only_empty_cells(@numbered, before)
+
     newest = @numbered.key_at(@numbered.size - 1)
     @numbered.swap_remove(newest)
   }
@@ -126,4 +165,44 @@ internal fn Growth.comes_after_image(self, motion: Motion) -> Bool {
   }
 
   false
+}
+
+internal spec fn Growth.branch(self) -> Branch { branch_of(@lattice, @placements) }
+
+spec fn branch_of(lattice: Lattice, placements: [Placement]) -> Branch {
+  Branch { lattice, path: placements.map(placement => Int(placement.number)) }
+}
+
+spec fn keys_of(numbered: Map<Cell, Bool>) -> [Point] {
+  numbered.entry_list().map(entry => point(entry.key))
+}
+
+spec fn adds_only_empty_cells(before: Map<Cell, Bool>, after: Map<Cell, Bool>) -> Bool {
+  before.size <= after.size
+    and (every i in 0..before.size {
+      after.key_at(i) == before.key_at(i) and after.value_at(i) == before.value_at(i)
+    })
+    and every i in before.size..after.size { not after.value_at(i) }
+}
+
+spec fn has_numbers(numbered: Map<Cell, Bool>, branch: Branch, full_size: Int) -> Bool {
+  keys_of(numbered)
+    == if branch.path.size == full_size { branch.parent().numbering() } else { branch.numbering() }
+}
+
+spec fn are_in_order(lattice: Lattice, placements: [Placement]) -> Bool {
+  decreases placements.size
+  claim if result { branch_of(lattice, placements).is_valid() }
+  claim if result {
+    points(placements.map(placement => placement.cell)) == branch_of(lattice, placements).cells()
+  }
+
+  last = placements.last() else return true
+  earlier = placements[..placements.size - 1]
+  before = branch_of(lattice, earlier)
+  are_in_order(lattice, earlier)
+    and before.first_open() <= last.number < last.numbered_before
+    and last.numbered_before == before.numbering().size
+    and point(last.cell) == before.numbering()[last.number]
+    and last.span.just_covers(branch_of(lattice, placements).cells())
 }

@@ -70,12 +70,36 @@ internal spec data Point { x: Int, y: Int, z: Int }
 
 internal spec fn point(cell: Cell) -> Point { Point { x: cell.x, y: cell.y, z: cell.z } }
 
+internal spec fn points(cells: [Cell]) -> [Point] { cells.map(cell => point(cell)) }
+
 internal spec fn Point.plus(self, other: Point) -> Point {
   Point { x: @x + other.x, y: @y + other.y, z: @z + other.z }
 }
 
 internal spec fn Point.minus(self, other: Point) -> Point {
   Point { x: @x - other.x, y: @y - other.y, z: @z - other.z }
+}
+
+// Compares x, then y, then z, as `<` does for cells.
+internal spec fn Point.is_before(self, other: Point) -> Bool {
+  @x < other.x or (@x == other.x and (@y < other.y or (@y == other.y and @z < other.z)))
+}
+
+internal spec fn Lattice.has_point(self, at: Point) -> Bool {
+  self == :cubic or at.z == 0 or (self == :triangular and at.z == 1)
+}
+
+// The points that touch this one, in the order of `steps_from`.
+internal spec fn Lattice.around(self, at: Point) -> [Point] {
+  opaque
+
+  claim if @has_point(at) {
+    every other: Point {
+      result.has(other) == (@has_point(other) and @touch(at, other))
+    }
+  }
+
+  @steps_from(Cell(0, 0, if at.z == 0 { 0 } else { 1 })).map(step => at.plus(point(step)))
 }
 
 // Flat shapes only slide in their plane.

@@ -1,0 +1,86 @@
+// What a branch of the search is, for claims. None of this runs.
+import ./lattices { Lattice, Point }
+
+// The numbers of the cells that have been placed, in order.
+internal spec data Branch { lattice: Lattice, path: List<Int> }
+
+internal spec fn origin_point() -> Point { Point { x: 0, y: 0, z: 0 } }
+
+internal spec fn Branch.parent(self) -> Branch {
+  Branch { ..self, path: @path[..max(@path.size - 1, 0)] }
+}
+
+internal spec fn Branch.child(self, number: Int) -> Branch {
+  Branch { ..self, path: @path + [number] }
+}
+
+internal spec fn Branch.first_open(self) -> Int {
+  if @path.size == 0 { 0 } else { @path[@path.size - 1] + 1 }
+}
+
+// Whether a shape's least cell may be here.
+internal spec fn is_start(lattice: Lattice, at: Point) -> Bool {
+  at.x == 0 and at.y == 0 and (at.z == 0 or (lattice == :triangular and at.z == 1))
+}
+
+// The cells that have numbers, in the order of those.
+internal spec fn Branch.numbering(self) -> [Point] {
+  decreases @path.size
+  claim is_distinct(result)
+  claim every at in result { @lattice.has_point(at) and not at.is_before(origin_point()) }
+  claim result.size > 0 and result[0] == origin_point()
+  claim every at: Point {
+    if is_start(@lattice, at) { result.has(at) }
+  }
+
+  last = @path.last() else {
+    return [origin_point()]
+      + if @lattice == :triangular { [Point { x: 0, y: 0, z: 1 }] } else { [] }
+  }
+
+  before = @parent().numbering()
+  if 0 <= last < before.size { with_new(before, @lattice.around(before[last])) } else { before }
+}
+
+// Gives the next numbers to those of the neighbors that come after the origin and have none.
+internal spec fn with_new(numbered: [Point], neighbors: [Point]) -> [Point] {
+  decreases neighbors.size
+  claim result.size >= numbered.size and every i in 0..numbered.size { result[i] == numbered[i] }
+  claim if is_distinct(numbered) { is_distinct(result) }
+  claim every at: Point {
+    result.has(at) == (numbered.has(at) or (neighbors.has(at) and origin_point().is_before(at)))
+  }
+
+  last = neighbors.last() else return numbered
+  before = with_new(numbered, neighbors[..neighbors.size - 1])
+  if origin_point().is_before(last) and not before.has(last) { before + [last] } else { before }
+}
+
+internal spec fn is_distinct(places: [Point]) -> Bool { places.all_distinct(at => at) }
+
+// Whether each cell had its number when it was placed, and the numbers rise.
+internal spec fn Branch.is_valid(self) -> Bool {
+  decreases @path.size
+  claim if result {
+    every number in @path { 0 <= number < @first_open() }
+  }
+
+  claim if result {
+    0 <= @first_open() <= @parent().numbering().size <= @numbering().size
+  }
+
+  last = @path.last() else return true
+  @parent().is_valid() and @parent().first_open() <= last < @parent().numbering().size
+}
+
+// The cells that have been placed.
+internal spec fn Branch.cells(self) -> [Point] {
+  decreases @path.size
+  claim result.size == @path.size
+  claim if @is_valid() {
+    every i in 0..@path.size { result[i] == @numbering()[@path[i]] }
+  }
+
+  last = @path.last() else return []
+  @parent().cells() + [@parent().numbering().get(last) else origin_point()]
+}
