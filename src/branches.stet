@@ -1,5 +1,8 @@
 // What a branch of the search is, for claims. None of this runs.
+part proofs/branches
+
 import ./lattices { Lattice, Point }
+import ./pieces { is_chain, is_one_piece }
 
 // The numbers of the cells that have been placed, in order.
 internal spec data Branch { lattice: Lattice, path: List<Int> }

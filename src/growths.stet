@@ -143,6 +143,7 @@ internal fn Growth.cells_before_origin(self, box: BoundingBox) -> Int {
 }
 
 internal fn Growth.shape(self) -> Shape {
+  proof branches.cells_form_a_piece(@branch())
   Shape.of_connected(@lattice, @placements.map(placement => placement.cell))
 }
 

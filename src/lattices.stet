@@ -32,6 +32,17 @@ pub fn Lattice.neighbors(self, cell: Cell) -> List<Cell> {
   @steps_from(cell).map(step => cell.plus(step))
 }
 
+// The same, for a cell that may be at the end of Int's range. Neighbors beyond that are left out.
+internal fn Lattice.neighbors_in_range(self, cell: Cell) -> List<Cell> {
+  proved require @has(cell)
+
+  claim every other: Cell {
+    result.has(other) == (@has(other) and @touch(point(cell), point(other)))
+  }
+
+  @steps_from(cell).filter(step => cell.can_add(step)).map(step => cell.plus(step))
+}
+
 // Returns what to add to a cell to reach each of its neighbors. Their order decides the order of a
 // listing.
 internal fn Lattice.steps_from(self, cell: Cell) -> [Cell] {
@@ -50,6 +61,12 @@ internal fn Lattice.slide_to(self, cell: Cell) -> Cell {
 
 internal fn Cell.plus(self, step: Cell) -> Cell { Cell(@x + step.x, @y + step.y, @z + step.z) }
 internal fn Cell.minus(self, step: Cell) -> Cell { Cell(@x - step.x, @y - step.y, @z - step.z) }
+
+fn Cell.can_add(self, step: Cell) -> Bool {
+  @x.checked_add(step.x) is not none
+    and @y.checked_add(step.y) is not none
+    and @z.checked_add(step.z) is not none
+}
 
 const square_steps = [Cell(1, 0), Cell(0, 1), Cell(-1, 0), Cell(0, -1)]
 const upward_triangle_steps = [Cell(0, 0, 1), Cell(-1, 0, 1), Cell(0, -1, 1)]
@@ -70,7 +87,11 @@ internal spec data Point { x: Int, y: Int, z: Int }
 
 internal spec fn point(cell: Cell) -> Point { Point { x: cell.x, y: cell.y, z: cell.z } }
 
-internal spec fn points(cells: [Cell]) -> [Point] { cells.map(cell => point(cell)) }
+internal spec fn points(cells: [Cell]) -> [Point] {
+  claim every cell: Cell { result.has(point(cell)) == cells.has(cell) }
+
+  cells.map(cell => point(cell))
+}
 
 internal spec fn Point.plus(self, other: Point) -> Point {
   Point { x: @x + other.x, y: @y + other.y, z: @z + other.z }

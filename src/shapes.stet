@@ -4,8 +4,9 @@ part proofs/shapes
 import ./boxes { BoundingBox, Span }
 import ./drawings
 import ./holes
-import ./lattices { Cell, Lattice, Point, point }
+import ./lattices { Cell, Lattice, Point, point, points }
 import ./motions { Motion, Sameness }
+import ./pieces { is_one_piece }
 
 // The cells are in order, and slid so that the least x and y are 0, as is the least z of cubes. So
 // two shapes are equal exactly if one slides onto the other.
@@ -13,6 +14,7 @@ pub type Shape { pub readonly lattice: Lattice, pub readonly cells: List<Cell> }
   where every i in 1..cells.size { cells[i - 1] < cells[i] }
   claim every cell in @cells { @lattice.has(cell) }
   claim is_against_axes(@lattice, @cells)
+  claim is_one_piece(@lattice, points(@cells))
 
 Shape is Equal
 
@@ -31,51 +33,49 @@ NotAShape is Shown {
 
 // Makes a shape from cells in any order, anywhere on the lattice.
 pub fn Shape.of(lattice: Lattice, cells: [Cell]) -> Shape fails NotAShape {
+  claim succeeds
+    == (cells.size > 0
+      and cells.all(cell => lattice.has(cell))
+      and cells.all_distinct(cell => cell)
+      and is_one_piece(lattice, points(cells)))
+  claim if succeeds {
+    result.lattice == lattice and any slide: Point {
+      lattice.is_slide(slide) and slides_onto(cells, slide, result.cells)
+    }
+  }
+
   if cells.is_empty() { fail :empty }
 
   var given = Set<Cell>()
-  for cell in cells {
+  for at, cell in cells {
+    invariant given.keys() == cells[..at]
+
     if not lattice.has(cell) { fail :off_lattice(cell) }
     if not given.add(cell) { fail :repeated(cell) }
   }
 
-  // This comes first because sliding cells that are very far apart would overflow.
-  if not cells.all(cell => is_within(cell, cells[0], cells.size)) { fail :disconnected }
-  shape = Shape.of_connected(lattice, cells)
-  if not shape.is_connected() { fail :disconnected }
-  shape
-}
-
-fn is_within(a: Cell, b: Cell, distance: Int) -> Bool {
-  [(a.x, b.x), (a.y, b.y), (a.z, b.z)].all(((from, to)) => {
-    to.checked_sub(from) is some(gap) and -distance <= gap <= distance
-  })
-}
-
-fn Shape.is_connected(self) -> Bool {
-  var unreached = Set.of(@cells[1..]), to_visit: List<Cell> = [@cells[0]]
-  while to_visit.pop() is some(cell) {
-    for neighbor in @lattice.neighbors(cell) {
-      if unreached.swap_remove(neighbor) { to_visit.push(neighbor) }
-    }
-  }
-
-  unreached.is_empty()
+  if not pieces.are_connected(lattice, cells) { fail :disconnected }
+  Shape.of_connected(lattice, cells)
 }
 
 // Makes a shape from cells that are known to form one.
 internal fn Shape.of_connected(lattice: Lattice, cells: [Cell]) -> Shape {
   require not cells.is_empty(), cells.all(cell => lattice.has(cell))
+  proved require is_one_piece(lattice, points(cells))
 
-  claim result.lattice == lattice
+  claim result.lattice == lattice and result.cells.size == cells.size
   claim any slide: Point {
     lattice.is_slide(slide) and slides_onto(cells, slide, result.cells)
   }
 
   corner = lattice.slide_to(Span.of(cells).low)
+  prove cells.any(cell => cell.x == corner.x) and cells.any(cell => cell.y == corner.y)
+  prove lattice != :cubic or cells.any(cell => cell.z == corner.z)
   var slid = cells.map(cell => cell.minus(corner))
   slid.sort()
   prove slides_onto(cells, point(corner), slid)
+  proof slides_as_one_piece(lattice, cells, point(corner), slid)
+  prove is_against_axes(lattice, slid)
   Shape { lattice, cells: slid }
 }
 
@@ -100,7 +100,9 @@ pub fn Shape.moved(self, motion: Motion) -> Shape {
     one_image(motion, self, other, result)
   }
 
-  Shape.of_connected(@lattice, @cells.map(cell => motion.apply(cell)))
+  images = @cells.map(cell => motion.apply(cell))
+  proof turns_as_one_piece(motion, self, images)
+  Shape.of_connected(@lattice, images)
 }
 
 // Returns the one orientation that stands for all those that count as the same: the one whose list

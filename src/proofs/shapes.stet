@@ -137,3 +137,39 @@ proof fn one_image(motion: Motion, shape: Shape, a: Shape, b: Shape) {
     same_members_sorted(a.cells, b.cells, (p, q) => p < q)
   }
 }
+
+proof fn slides_as_one_piece(lattice: Lattice, from: [Cell], slide: Point, to: [Cell]) {
+  require is_one_piece(lattice, points(from)), slides_onto(from, slide, to)
+
+  claim is_one_piece(lattice, points(to))
+
+  prove every i in 0..from.size { points(to).has(point(from[i]).minus(slide)) }
+  prove every cell in to { points(from).map(at => at.minus(slide)).has(point(cell)) }
+
+  pieces.moves_as_one_piece(lattice, points(from), at => at.minus(slide), points(to))
+}
+
+proof fn turns_as_one_piece(motion: Motion, shape: Shape, images: [Cell]) {
+  require motion.lattice == shape.lattice, images.size == shape.cells.size
+  require every i in 0..images.size { point(images[i]) == motion.image(point(shape.cells[i])) }
+
+  claim is_one_piece(shape.lattice, points(images))
+
+  prove every a in shape.cells {
+    every b in shape.cells {
+      shape.lattice.touch(motion.image(point(a)), motion.image(point(b)))
+        == shape.lattice.touch(point(a), point(b))
+    }
+  } by {
+    motions.motions_are_rigid(motion, a, b)
+  }
+
+  prove points(shape.cells).map(at => motion.image(at)) == points(images)
+
+  pieces.moves_as_one_piece(
+    shape.lattice,
+    points(shape.cells),
+    at => motion.image(at),
+    points(images),
+  )
+}

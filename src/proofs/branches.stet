@@ -1,0 +1,40 @@
+// Facts about the branches of the search.
+part of branches
+
+// Just the starting cells and the neighbors of those that have been placed have numbers.
+internal proof fn which_are_numbered(branch: Branch, at: Point) {
+  require branch.is_valid()
+  decreases branch.path.size
+
+  spec lattice = branch.lattice
+  claim branch.numbering().has(at)
+    == (is_start(lattice, at)
+      or (lattice.has_point(at)
+        and origin_point().is_before(at)
+        and branch.cells().any(cell => lattice.touch(cell, at))))
+
+  if branch.path.size > 0 { which_are_numbered(branch.parent(), at) }
+}
+
+internal proof fn cells_form_a_piece(branch: Branch) {
+  require branch.is_valid()
+  decreases branch.path.size
+
+  claim is_chain(branch.lattice, branch.cells()) and is_distinct(branch.cells())
+  claim branch.path.size == 0 or is_start(branch.lattice, branch.cells()[0])
+  claim is_one_piece(branch.lattice, branch.cells()) by {
+    pieces.chain_is_one_piece(branch.lattice, branch.cells(), branch.cells())
+  }
+
+  if branch.path.size > 0 {
+    parent = branch.parent()
+    last = branch.cells()[branch.path.size - 1]
+    cells_form_a_piece(parent)
+    which_are_numbered(parent, last)
+    prove branch.cells() == parent.cells() + [last]
+    prove not parent.cells().has(last)
+    prove if parent.path.size > 0 {
+      any cell in parent.cells() { branch.lattice.touch(cell, last) }
+    }
+  }
+}

@@ -1,0 +1,148 @@
+// Facts about cells that are in one piece.
+part of pieces
+
+internal proof fn chain_is_one_piece(lattice: Lattice, chain: [Point], cells: [Point]) {
+  require is_chain(lattice, chain), have_same_members(chain, cells)
+
+  claim is_one_piece(lattice, cells)
+
+  order = Order { cells: chain }
+  prove have_same_members(order.cells, cells) and is_chain(lattice, order.cells)
+  unfold is_one_piece(lattice, cells)
+}
+
+// Whether no step from a cell of the region to another of the given cells leaves the region.
+internal spec fn is_closed_within(lattice: Lattice, region: [Point], cells: [Point]) -> Bool {
+  every from in cells {
+    every to in cells {
+      if region.has(from) and lattice.touch(from, to) { region.has(to) }
+    }
+  }
+}
+
+// A piece can't be split, so a closed region that has one of its cells has them all.
+internal proof fn spreads_through_piece(lattice: Lattice, cells: [Point], region: [Point]) {
+  require is_one_piece(lattice, cells), is_closed_within(lattice, region, cells)
+  require any at in cells { region.has(at) }
+
+  claim has_all(region, cells)
+
+  unfold is_one_piece(lattice, cells)
+  prove every order: Order {
+    if have_same_members(order.cells, cells) and is_chain(lattice, order.cells) {
+      has_all(region, cells)
+    }
+  } by {
+    spreads_along_chain(lattice, order.cells, region, order.cells.size)
+  }
+}
+
+proof fn spreads_along_chain(lattice: Lattice, chain: [Point], region: [Point], count: Int) {
+  require is_chain(lattice, chain),
+    is_closed_within(lattice, region, chain),
+    0 <= count <= chain.size
+  decreases count
+
+  claim every i in 0..count { region.has(chain[i]) == region.has(chain[0]) }
+
+  if count > 1 {
+    spreads_along_chain(lattice, chain, region, count - 1)
+    prove every earlier in 0..count - 1 {
+      if lattice.touch(chain[earlier], chain[count - 1]) {
+        region.has(chain[count - 1]) == region.has(chain[0])
+      }
+    } by {
+      prove lattice.touch(chain[count - 1], chain[earlier])
+    }
+  }
+}
+
+// Moving each cell keeps a piece whole, if those that touched still do.
+internal proof fn moves_as_one_piece(
+  lattice: Lattice,
+  cells: [Point],
+  move: fn(Point) -> Point,
+  moved: [Point],
+) {
+  require is_one_piece(lattice, cells), have_same_members(cells.map(at => move(at)), moved)
+  require every a in cells {
+    every b in cells {
+      if lattice.touch(a, b) { lattice.touch(move(a), move(b)) }
+    }
+  }
+
+  claim is_one_piece(lattice, moved)
+
+  unfold is_one_piece(lattice, cells)
+  prove every order: Order {
+    if have_same_members(order.cells, cells) and is_chain(lattice, order.cells) {
+      is_one_piece(lattice, moved)
+    }
+  } by {
+    chain = order.cells.map(at => move(at))
+    prove every later in 1..chain.size {
+      every earlier in 0..later {
+        if lattice.touch(order.cells[earlier], order.cells[later]) {
+          lattice.touch(chain[earlier], chain[later])
+        }
+      }
+    }
+
+    prove is_chain(lattice, chain)
+    prove have_same_members(chain, moved)
+    chain_is_one_piece(lattice, chain, moved)
+  }
+}
+
+// The cells are split between `reached` and `unreached`, and the first `done` to be reached have no
+// neighbors left.
+spec fn is_progress(
+  lattice: Lattice,
+  cells: [Cell],
+  reached: [Cell],
+  unreached: Set<Cell>,
+  done: Int,
+) -> Bool {
+  0 <= done <= reached.size
+    and reached.size > 0
+    and (every cell: Cell {
+      unreached.has(cell) == (cells.has(cell) and not reached.has(cell))
+    })
+    and (every cell in reached { cells.has(cell) })
+    and is_chain(lattice, points(reached))
+    and every i in 0..done {
+      every other in cells {
+        if lattice.touch(point(reached[i]), point(other)) { reached.has(other) }
+      }
+    }
+}
+
+proof fn reaches_all_of_a_piece(
+  lattice: Lattice,
+  cells: [Cell],
+  reached: [Cell],
+  unreached: Set<Cell>,
+) {
+  require is_progress(lattice, cells, reached, unreached, reached.size)
+
+  claim unreached.is_empty() == is_one_piece(lattice, points(cells))
+
+  if unreached.is_empty() {
+    prove every cell in cells { reached.has(cell) }
+    chain_is_one_piece(lattice, points(reached), points(cells))
+  } else if is_one_piece(lattice, points(cells)) {
+    prove cells.has(reached[0]) and points(reached).has(point(reached[0]))
+    spreads_through_piece(lattice, points(cells), points(reached))
+    prove unreached.has(unreached.key_at(0))
+  }
+}
+
+internal proof fn chain_grows(lattice: Lattice, chain: [Point], beside: Int, next: Point) {
+  require is_chain(lattice, chain), 0 <= beside < chain.size, lattice.touch(chain[beside], next)
+
+  claim is_chain(lattice, chain + [next])
+
+  longer = chain + [next]
+  prove every i in 0..chain.size { longer[i] == chain[i] }
+  prove lattice.touch(longer[beside], longer[chain.size])
+}
