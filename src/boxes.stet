@@ -69,3 +69,23 @@ internal spec fn Span.just_covers(self, places: [Point]) -> Bool {
     and places.any(at => at.z == @low.z)
     and places.any(at => at.z == @high.z)
 }
+
+// Whether the cells would all be inside this box if it were slid to the right place.
+internal spec fn BoundingBox.can_hold(self, lattice: Lattice, cells: [Point]) -> Bool {
+  every a in cells {
+    every b in cells {
+      b.x - a.x < @width
+        and b.y - a.y < @height
+        and (if lattice == :cubic { b.z - a.z } else { 0 }) < @depth
+    }
+  }
+}
+
+internal proof fn span_decides_fit(box: BoundingBox, lattice: Lattice, span: Span, cells: [Point]) {
+  require span.just_covers(cells)
+
+  claim box.can_hold(lattice, cells)
+    == (span.high.x - span.low.x < box.width
+      and span.high.y - span.low.y < box.height
+      and (if lattice == :cubic { span.high.z - span.low.z } else { 0 }) < box.depth)
+}

@@ -26,6 +26,15 @@ internal spec fn is_start(lattice: Lattice, at: Point) -> Bool {
   at.x == 0 and at.y == 0 and (at.z == 0 or (lattice == :triangular and at.z == 1))
 }
 
+// Whether the cells are those of a shape that has been slid to where the search would grow it.
+internal spec fn is_anchored(lattice: Lattice, cells: [Point]) -> Bool {
+  is_distinct(cells)
+    and is_one_piece(lattice, cells)
+    and (every at in cells { lattice.has_point(at) and not at.is_before(origin_point()) })
+    and cells.size > 0
+    and is_start(lattice, cells[0])
+}
+
 // The cells that have numbers, in the order of those.
 internal spec fn Branch.numbering(self) -> [Point] {
   decreases @path.size

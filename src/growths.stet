@@ -3,11 +3,14 @@
 // The shape's least cell is at the origin. Each cell after the origin gets a number when it first
 // touches the shape, and cells are only placed in the order of their numbers. So a cell that's
 // passed over stays empty, and there's just one way to grow any shape that faces a given way.
+part proofs/growths
+
 import ./boxes { BoundingBox, Span }
 import ./branches { Branch }
 import ./lattices { Cell, Lattice, Point, point, points }
 import ./motions { Motion }
-import ./shapes { Shape }
+import ./pieces { have_same_members }
+import ./shapes { Shape, slides_onto }
 
 internal type Growth {
   internal readonly lattice: Lattice,
@@ -119,7 +122,11 @@ internal fn Growth.take_back(edit self) -> Size {
 // The numbers of the cells that have been placed, which are all that it takes to grow them again.
 internal fn Growth.path(self) -> List<Size> { @placements.map(placement => placement.number) }
 
-internal fn Growth.span(self) -> Span { @placements[@placements.size - 1].span }
+internal fn Growth.span(self) -> Span {
+  claim result.just_covers(@branch().cells())
+
+  @placements[@placements.size - 1].span
+}
 
 // Counts the cells that were passed over and lie within the span. They stay empty, and are inside
 // the box of every shape that grows from this one.
@@ -143,8 +150,14 @@ internal fn Growth.cells_before_origin(self, box: BoundingBox) -> Int {
 }
 
 internal fn Growth.shape(self) -> Shape {
+  claim result.lattice == @lattice and result.cells.size == @branch().path.size
+  claim have_same_members(result.anchored(), @branch().cells())
+
   proof branches.cells_form_a_piece(@branch())
-  Shape.of_connected(@lattice, @placements.map(placement => placement.cell))
+  cells = @placements.map(placement => placement.cell)
+  shape = Shape.of_connected(@lattice, cells)
+  proof anchored_as_grown(@branch(), cells, shape)
+  shape
 }
 
 // Whether a search that tries the lowest numbers first grows the moved shape before this one.

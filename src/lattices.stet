@@ -123,6 +123,11 @@ internal spec fn Lattice.around(self, at: Point) -> [Point] {
   @steps_from(Cell(0, 0, if at.z == 0 { 0 } else { 1 })).map(step => at.plus(point(step)))
 }
 
+// What `slide_to` gives.
+internal spec fn Lattice.slide_to_point(self, at: Point) -> Point {
+  Point { ..at, z: if self == :cubic { at.z } else { 0 } }
+}
+
 // Flat shapes only slide in their plane.
 internal spec fn Lattice.is_slide(self, slide: Point) -> Bool { self == :cubic or slide.z == 0 }
 

@@ -2,7 +2,7 @@
 import json { Json }
 import ./boxes { BoundingBox }
 import ./growths { Growth }
-import ./lattices { Lattice }
+import ./lattices { Lattice, points }
 import ./motions { Motion, Sameness }
 import ./shapes { Shape }
 
@@ -22,6 +22,7 @@ pub type Listing {
   // The number of the cell to try next.
   candidate: Size = 0,
 }
+  claim @growth.lattice == @query.lattice and @growth.full_size == @query.size
 
 // What one step of the search came to.
 pub type Progress = found(Shape) | searching | finished
@@ -44,6 +45,9 @@ pub fn Listing.with_test(query: Query, take keep: fn(Shape) -> Bool) -> Listing 
 
 pub Listing is Iterator {
   fn next(edit self) -> Shape? {
+    claim @query == old @query and identical(@keep, old @keep)
+    claim if result is some(shape) { qualifies(@query, @keep, shape) }
+
     loop {
       match @step() {
         :found(shape) => return shape
@@ -57,6 +61,9 @@ pub Listing is Iterator {
 // Tries one cell, or takes one back. Shapes can be far apart in the search, so use this in place of
 // `next` to be able to pause between them.
 pub fn Listing.step(edit self) -> Progress {
+  claim @query == old @query and identical(@keep, old @keep)
+  claim if result is :found(shape) { qualifies(@query, @keep, shape) }
+
   if not @growth.can_place(@candidate) {
     if @growth.is_empty() { return :finished }
     @candidate = @growth.take_back() + 1
@@ -70,7 +77,11 @@ pub fn Listing.step(edit self) -> Progress {
     return :searching
   }
 
-  if @growth.is_full() and not @is_repeat() { :found(@growth.shape()) } else { :searching }
+  if not @growth.is_full() or @is_repeat() { return :searching }
+
+  shape = @growth.shape()
+  proof if @query.box is some(box) { shapes.anchoring_keeps_fit(shape, box) }
+  :found(shape)
 }
 
 // The first version of the search went down some branches that had no room for a shape. Saved
@@ -80,7 +91,10 @@ type Pruning = first | current
 // Whether the growing shape is inside the box, with enough cells left there to finish it. Without
 // the second part, nearly filling a box would mean growing every smaller shape that it holds.
 fn Query.has_room(self, growth: Growth, pruning: Pruning) -> Bool {
+  claim if result and @box is some(box) { box.can_hold(@lattice, growth.branch().cells()) }
+
   box = @box else return true
+  proof boxes.span_decides_fit(box, @lattice, growth.span(), growth.branch().cells())
   if not box.holds(growth.span().box(@lattice)) { return false }
   capacity = box.capacity(@lattice) else return true
   out_of_reach = if pruning == :current { growth.cells_before_origin(box) } else { 0 }
@@ -158,15 +172,32 @@ pub fn Listing.resume_with_test(bookmark: Bookmark, take keep: fn(Shape) -> Bool
 // Grows the bookmark's shape again in a new listing, and refuses any step that a search wouldn't
 // take.
 fn Listing.advanced_to(take self, bookmark: Bookmark) -> Listing fails CannotResume {
-  var listing = self
+  var growth = Growth(@query.lattice, @query.size)
   for number in bookmark.path {
-    if not listing.growth.can_place(number) { fail :not_in_listing }
-    listing.growth.place(number)
-    if not listing.query.has_room(listing.growth, :first) { fail :not_in_listing }
-    if not is_kept(listing.keep, listing.growth) { fail :not_in_listing }
+    if not growth.can_place(number) { fail :not_in_listing }
+    growth.place(number)
+    if not @query.has_room(growth, :first) or not is_kept(@keep, growth) { fail :not_in_listing }
   }
 
-  if not listing.growth.can_continue_from(bookmark.candidate) { fail :not_in_listing }
-  listing.candidate = bookmark.candidate
-  listing
+  if not growth.can_continue_from(bookmark.candidate) { fail :not_in_listing }
+  Listing { ..self, growth, candidate: bookmark.candidate }
+}
+
+// The claims above are written in these terms.
+
+// Whether a shape is one that was asked for, facing as it does. Its type says that it's in one
+// piece.
+spec fn qualifies(query: Query, keep: Test?, shape: Shape) -> Bool {
+  shape.lattice == query.lattice
+    and shape.cells.size == query.size
+    and (if query.box is some(box) {
+      box.can_hold(shape.lattice, points(shape.cells))
+    } else {
+      true
+    })
+    and is_passed(keep, shape)
+}
+
+spec fn is_passed(keep: Test?, shape: Shape) -> Bool {
+  if keep is some(test) { test(shape) } else { true }
 }

@@ -1,12 +1,13 @@
 // A connected set of cells, facing one way.
-part proofs/shapes
+part proofs/anchors, proofs/shapes
 
 import ./boxes { BoundingBox, Span }
+import ./branches { is_anchored }
 import ./drawings
 import ./holes
 import ./lattices { Cell, Lattice, Point, point, points }
 import ./motions { Motion, Sameness }
-import ./pieces { is_one_piece }
+import ./pieces { have_same_members, is_one_piece }
 
 // The cells are in order, and slid so that the least x and y are 0, as is the least z of cubes. So
 // two shapes are equal exactly if one slides onto the other.
@@ -83,7 +84,13 @@ internal fn Shape.of_connected(lattice: Lattice, cells: [Cell]) -> Shape {
 pub fn Shape.size(self) -> Int { @cells.size }
 
 // The smallest box that holds the shape as it faces now.
-pub fn Shape.bounding_box(self) -> BoundingBox { Span.of(@cells).box(@lattice) }
+pub fn Shape.bounding_box(self) -> BoundingBox {
+  claim every box: BoundingBox { box.holds(result) == box.can_hold(@lattice, points(@cells)) } by {
+    boxes.span_decides_fit(box, @lattice, Span.of(@cells), points(@cells))
+  }
+
+  Span.of(@cells).box(@lattice)
+}
 
 // Returns the cells of each empty region that has no way out through the sides or faces of cells.
 // A gap at a corner isn't a way out. A cubic shape's holes are its sealed cavities.
@@ -196,7 +203,7 @@ spec fn lands(motion: Motion, from: Cell, slide: Point, to: Cell) -> Bool {
   motion.image(point(from)) == point(to).plus(slide)
 }
 
-spec fn slides_onto(from: [Cell], slide: Point, to: [Cell]) -> Bool {
+internal spec fn slides_onto(from: [Cell], slide: Point, to: [Cell]) -> Bool {
   (every a in from {
     any b in to { point(a) == point(b).plus(slide) }
   })

@@ -21,7 +21,7 @@ internal proof fn cells_form_a_piece(branch: Branch) {
   decreases branch.path.size
 
   claim is_chain(branch.lattice, branch.cells()) and is_distinct(branch.cells())
-  claim branch.path.size == 0 or is_start(branch.lattice, branch.cells()[0])
+
   claim is_one_piece(branch.lattice, branch.cells()) by {
     pieces.chain_is_one_piece(branch.lattice, branch.cells(), branch.cells())
   }
@@ -31,10 +31,24 @@ internal proof fn cells_form_a_piece(branch: Branch) {
     last = branch.cells()[branch.path.size - 1]
     cells_form_a_piece(parent)
     which_are_numbered(parent, last)
+    if parent.path.size > 0 { first_cell_is_least(parent) }
     prove branch.cells() == parent.cells() + [last]
     prove not parent.cells().has(last)
     prove if parent.path.size > 0 {
       any cell in parent.cells() { branch.lattice.touch(cell, last) }
     }
+  }
+}
+
+internal proof fn first_cell_is_least(branch: Branch) {
+  require branch.is_valid(), branch.path.size > 0
+  decreases branch.path.size
+
+  claim is_start(branch.lattice, branch.cells()[0])
+  claim every at in branch.cells() { not at.is_before(branch.cells()[0]) }
+
+  if branch.path.size > 1 {
+    first_cell_is_least(branch.parent())
+    prove branch.cells()[branch.path.size - 1] != origin_point()
   }
 }
