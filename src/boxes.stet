@@ -12,6 +12,9 @@ pub fn BoundingBox.holds(self, other: BoundingBox) -> Bool {
 
 // Returns how many cells the box has, or none if that's too many for an Int.
 internal fn BoundingBox.capacity(self, lattice: Lattice) -> Int? {
+  claim if result is some(count) { count == @cell_count(lattice) }
+  claim if result is none and @depth > 0 { @cell_count(lattice) > Int.max_value() }
+
   (try @width.checked_mul(@height)).checked_mul(@cells_per_place(lattice))
 }
 
@@ -68,6 +71,10 @@ internal spec fn Span.just_covers(self, places: [Point]) -> Bool {
     and places.any(at => at.y == @high.y)
     and places.any(at => at.z == @low.z)
     and places.any(at => at.z == @high.z)
+}
+
+internal spec fn BoundingBox.cell_count(self, lattice: Lattice) -> Int {
+  @width * @height * @cells_per_place(lattice)
 }
 
 // Whether the cells would all be inside this box if it were slid to the right place.

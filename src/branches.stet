@@ -2,7 +2,7 @@
 part proofs/branches
 
 import ./lattices { Lattice, Point }
-import ./pieces { is_chain, is_one_piece }
+import ./pieces { has_all, is_chain, is_one_piece }
 
 // The numbers of the cells that have been placed, in order.
 internal spec data Branch { lattice: Lattice, path: List<Int> }
@@ -95,4 +95,36 @@ internal spec fn Branch.cells(self) -> [Point] {
 
   last = @path.last() else return []
   @parent().cells() + [@parent().numbering().get(last) else origin_point()]
+}
+
+// Whether the target has just the cells that this branch has, among the first `count` to be
+// numbered.
+internal spec fn Branch.agrees_with(self, target: [Point], count: Int) -> Bool {
+  0 <= count <= @numbering().size
+    and every number in 0..count { target.has(@numbering()[number]) == @path.has(number) }
+}
+
+// Whether growing the target would go through this branch.
+internal spec fn Branch.leads_to(self, target: [Point]) -> Bool {
+  @agrees_with(target, @first_open())
+}
+
+// Those of the first `count` cells that were passed over, and lie within the span of the others.
+internal spec fn Branch.wasted(self, count: Int) -> [Point] {
+  decreases count
+  claim result.size <= max(count, 0)
+
+  if count <= 0 { return [] }
+  at = @numbering().get(count - 1) else return @wasted(count - 1)
+  is_wasted = not @path.has(count - 1) and is_amid(@lattice, @cells(), at)
+  if is_wasted { @wasted(count - 1) + [at] } else { @wasted(count - 1) }
+}
+
+internal spec fn is_amid(lattice: Lattice, cells: [Point], at: Point) -> Bool {
+  cells.any(cell => cell.x <= at.x)
+    and cells.any(cell => at.x <= cell.x)
+    and cells.any(cell => cell.y <= at.y)
+    and cells.any(cell => at.y <= cell.y)
+    and (lattice != :cubic
+      or (cells.any(cell => cell.z <= at.z) and cells.any(cell => at.z <= cell.z)))
 }

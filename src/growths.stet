@@ -3,10 +3,10 @@
 // The shape's least cell is at the origin. Each cell after the origin gets a number when it first
 // touches the shape, and cells are only placed in the order of their numbers. So a cell that's
 // passed over stays empty, and there's just one way to grow any shape that faces a given way.
-part proofs/growths
+part proofs/growths, proofs/room
 
 import ./boxes { BoundingBox, Span }
-import ./branches { Branch }
+import ./branches { Branch, origin_point }
 import ./lattices { Cell, Lattice, Point, point, points }
 import ./motions { Motion }
 import ./pieces { have_same_members }
@@ -131,9 +131,16 @@ internal fn Growth.span(self) -> Span {
 // Counts the cells that were passed over and lie within the span. They stay empty, and are inside
 // the box of every shape that grows from this one.
 internal fn Growth.wasted_cells(self) -> Int {
+  claim result == @wasted_count()
+
   span = @span()
   var wasted = 0
   for number in 0..@first_open() {
+    invariant wasted == @branch().wasted(number).size
+
+    prove point(@numbered.key_at(number)) == @branch().numbering()[number]
+    prove span.has(@lattice, @numbered.key_at(number))
+      == branches.is_amid(@lattice, @branch().cells(), point(@numbered.key_at(number)))
     if not @numbered.value_at(number) and span.has(@lattice, @numbered.key_at(number)) {
       wasted += 1
     }
@@ -145,6 +152,8 @@ internal fn Growth.wasted_cells(self) -> Int {
 // Counts the cells that come before the origin in a box that holds the span. They stay empty too,
 // and sliding the box any lower would only take in more of them.
 internal fn Growth.cells_before_origin(self, box: BoundingBox) -> Int {
+  claim result == @count_before_origin(box)
+
   low = @span().low
   -low.y * box.cells_per_place(@lattice) - @lattice.slide_to(low).z
 }
@@ -181,7 +190,18 @@ internal fn Growth.comes_after_image(self, motion: Motion) -> Bool {
   false
 }
 
-internal spec fn Growth.branch(self) -> Branch { branch_of(@lattice, @placements) }
+internal spec fn Growth.branch(self) -> Branch {
+  claim result.lattice == @lattice and result.is_valid() and result.path.size <= @full_size
+
+  branch_of(@lattice, @placements)
+}
+
+internal spec fn Growth.wasted_count(self) -> Int { @branch().wasted(@branch().first_open()).size }
+
+internal spec fn Growth.count_before_origin(self, box: BoundingBox) -> Int {
+  last = @placements.last() else return 0
+  -last.span.low.y * box.cells_per_place(@lattice) - @lattice.slide_to_point(point(last.span.low)).z
+}
 
 spec fn branch_of(lattice: Lattice, placements: [Placement]) -> Branch {
   Branch { lattice, path: placements.map(placement => Int(placement.number)) }

@@ -1,9 +1,13 @@
 // The search for shapes, which only runs when it's asked for the next one.
+part proofs/pruning
+
 import json { Json }
 import ./boxes { BoundingBox }
+import ./branches { Branch }
 import ./growths { Growth }
 import ./lattices { Lattice, points }
 import ./motions { Motion, Sameness }
+import ./pieces { have_same_members }
 import ./shapes { Shape }
 
 // Which shapes to list. A shape fits the box if any orientation that counts as the same does, and
@@ -91,10 +95,18 @@ type Pruning = first | current
 // Whether the growing shape is inside the box, with enough cells left there to finish it. Without
 // the second part, nearly filling a box would mean growing every smaller shape that it holds.
 fn Query.has_room(self, growth: Growth, pruning: Pruning) -> Bool {
+  proved require growth.lattice == @lattice and growth.branch().path.size > 0
+
   claim if result and @box is some(box) { box.can_hold(@lattice, growth.branch().cells()) }
+  claim if not result {
+    every shape: Shape {
+      if can_become(growth.branch(), shape) { not @is_met_by(shape) }
+    }
+  }
 
   box = @box else return true
   proof boxes.span_decides_fit(box, @lattice, growth.span(), growth.branch().cells())
+  proof room_is_needed(self, box, growth)
   if not box.holds(growth.span().box(@lattice)) { return false }
   capacity = box.capacity(@lattice) else return true
   out_of_reach = if pruning == :current { growth.cells_before_origin(box) } else { 0 }
@@ -102,7 +114,16 @@ fn Query.has_room(self, growth: Growth, pruning: Pruning) -> Bool {
 }
 
 fn is_kept(keep: Test?, growth: Growth) -> Bool {
-  if keep is some(test) { test(growth.shape()) } else { true }
+  claim if not result and passes_parts(keep) {
+    every shape: Shape {
+      if can_become(growth.branch(), shape) { not is_passed(keep, shape) }
+    }
+  }
+
+  test = keep else return true
+  grown = growth.shape()
+  proof grown_shape_is_a_part(growth.branch(), grown)
+  test(grown)
 }
 
 fn Listing.fits(self, needed: BoundingBox) -> Bool {
@@ -188,16 +209,28 @@ fn Listing.advanced_to(take self, bookmark: Bookmark) -> Listing fails CannotRes
 // Whether a shape is one that was asked for, facing as it does. Its type says that it's in one
 // piece.
 spec fn qualifies(query: Query, keep: Test?, shape: Shape) -> Bool {
-  shape.lattice == query.lattice
-    and shape.cells.size == query.size
-    and (if query.box is some(box) {
-      box.can_hold(shape.lattice, points(shape.cells))
-    } else {
-      true
-    })
-    and is_passed(keep, shape)
+  query.is_met_by(shape) and is_passed(keep, shape)
+}
+
+spec fn Query.is_met_by(self, shape: Shape) -> Bool {
+  shape.lattice == @lattice
+    and shape.cells.size == @size
+    and if @box is some(box) { box.can_hold(@lattice, points(shape.cells)) } else { true }
 }
 
 spec fn is_passed(keep: Test?, shape: Shape) -> Bool {
   if keep is some(test) { test(shape) } else { true }
+}
+
+// Whether a test passes every connected part of a shape that it passes, as `with_test` asks.
+spec fn passes_parts(keep: Test?) -> Bool {
+  every whole: Shape {
+    every piece: Shape {
+      if shapes.is_part_of(piece, whole) and is_passed(keep, whole) { is_passed(keep, piece) }
+    }
+  }
+}
+
+spec fn can_become(branch: Branch, shape: Shape) -> Bool {
+  shape.lattice == branch.lattice and branch.leads_to(shape.anchored())
 }

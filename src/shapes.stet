@@ -203,6 +203,16 @@ spec fn lands(motion: Motion, from: Cell, slide: Point, to: Cell) -> Bool {
   motion.image(point(from)) == point(to).plus(slide)
 }
 
+// Whether one shape can slide, without turning, to where the other has all of its cells.
+internal spec fn is_part_of(piece: Shape, whole: Shape) -> Bool {
+  piece.lattice == whole.lattice and any slide: Point { slides_into(piece, slide, whole) }
+}
+
+spec fn slides_into(piece: Shape, slide: Point, whole: Shape) -> Bool {
+  whole.lattice.is_slide(slide)
+    and every cell in piece.cells { points(whole.cells).has(point(cell).plus(slide)) }
+}
+
 internal spec fn slides_onto(from: [Cell], slide: Point, to: [Cell]) -> Bool {
   (every a in from {
     any b in to { point(a) == point(b).plus(slide) }

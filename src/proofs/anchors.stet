@@ -63,3 +63,18 @@ internal proof fn anchored_by_least(shape: Shape, cells: [Point], slide: Point, 
       == point(shape.cells[i]).plus(slide)
   }
 }
+
+internal proof fn anchored_inside_is_part(piece: Shape, whole: Shape) {
+  require piece.lattice == whole.lattice, pieces.has_all(whole.anchored(), piece.anchored())
+
+  claim is_part_of(piece, whole)
+
+  slide = whole.anchor().minus(piece.anchor())
+  prove every i in 0..piece.cells.size {
+    points(whole.cells).has(point(piece.cells[i]).plus(slide))
+  } by {
+    prove whole.anchored().has(piece.anchored()[i])
+  }
+
+  prove slides_into(piece, slide, whole)
+}

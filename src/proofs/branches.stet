@@ -52,3 +52,31 @@ internal proof fn first_cell_is_least(branch: Branch) {
     prove branch.cells()[branch.path.size - 1] != origin_point()
   }
 }
+
+internal proof fn target_has_placed_cells(branch: Branch, target: [Point]) {
+  require branch.is_valid(), branch.leads_to(target)
+
+  claim has_all(target, branch.cells())
+
+  prove every i in 0..branch.path.size {
+    branch.path.has(branch.path[i]) and target.has(branch.numbering()[branch.path[i]])
+  }
+}
+
+internal proof fn target_avoids_wasted_cells(branch: Branch, target: [Point], count: Int) {
+  require branch.leads_to(target), 0 <= count <= branch.first_open()
+  decreases count
+
+  spec wasted = branch.wasted(count)
+  claim is_distinct(wasted)
+  claim every at in wasted {
+    not target.has(at)
+      and is_amid(branch.lattice, branch.cells(), at)
+      and any number in 0..count { at == branch.numbering()[number] }
+  }
+
+  if count > 0 {
+    target_avoids_wasted_cells(branch, target, count - 1)
+    prove not branch.wasted(count - 1).has(branch.numbering()[count - 1])
+  }
+}

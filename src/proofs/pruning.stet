@@ -1,0 +1,36 @@
+// Why an abandoned branch has no shape that qualifies.
+part of listings
+
+proof fn room_is_needed(query: Query, box: BoundingBox, growth: Growth) {
+  spec branch = growth.branch()
+
+  require query.box == box, growth.lattice == query.lattice, branch.path.size > 0
+
+  claim growth.count_before_origin(box) >= 0
+  claim every shape: Shape {
+    if can_become(branch, shape) and query.is_met_by(shape) {
+      box.can_hold(query.lattice, branch.cells())
+        and query.size + growth.wasted_count() + growth.count_before_origin(box)
+          <= box.cell_count(query.lattice)
+    }
+  } by {
+    shapes.anchoring_keeps_shape(shape)
+    shapes.anchoring_keeps_fit(shape, box)
+    growths.fitting_takes_room(box, growth, shape.anchored())
+  }
+
+  branches.first_cell_is_least(branch)
+}
+
+proof fn grown_shape_is_a_part(branch: Branch, grown: Shape) {
+  require branch.is_valid(),
+    grown.lattice == branch.lattice,
+    have_same_members(grown.anchored(), branch.cells())
+
+  claim every shape: Shape {
+    if can_become(branch, shape) { shapes.is_part_of(grown, shape) }
+  } by {
+    branches.target_has_placed_cells(branch, shape.anchored())
+    shapes.anchored_inside_is_part(grown, shape)
+  }
+}
