@@ -62,18 +62,29 @@ pub fn Shape.of(lattice: Lattice, cells: [Cell]) -> Shape fails NotAShape {
 // Makes a shape from cells that are known to form one.
 internal fn Shape.of_connected(lattice: Lattice, cells: [Cell]) -> Shape {
   require not cells.is_empty(), cells.all(cell => lattice.has(cell))
-  proved require is_one_piece(lattice, points(cells))
+  proved require branches.is_distinct(points(cells)) and is_one_piece(lattice, points(cells))
 
+  claim never panics
   claim result.lattice == lattice and result.cells.size == cells.size
   claim any slide: Point {
     lattice.is_slide(slide) and slides_onto(cells, slide, result.cells)
   }
 
+  proof pieces.piece_is_compact(lattice, points(cells))
   corner = lattice.slide_to(Span.of(cells).low)
+  prove every cell in cells {
+    points(cells).has(point(cell))
+      and cell.x - corner.x < cells.size
+      and cell.y - corner.y < cells.size
+      and cell.z - corner.z <= cells.size
+  }
+
   prove cells.any(cell => cell.x == corner.x) and cells.any(cell => cell.y == corner.y)
   prove lattice != :cubic or cells.any(cell => cell.z == corner.z)
   var slid = cells.map(cell => cell.minus(corner))
+  prove slid.all_distinct(cell => cell)
   slid.sort()
+  prove slid.all_distinct(cell => cell)
   prove slides_onto(cells, point(corner), slid)
   proof slides_as_one_piece(lattice, cells, point(corner), slid)
   prove is_against_axes(lattice, slid)
@@ -100,13 +111,16 @@ pub fn Shape.holes(self) -> List<List<Cell>> { holes.find(@lattice, @cells) }
 pub fn Shape.moved(self, motion: Motion) -> Shape {
   require motion.lattice == @lattice
 
-  claim takes(motion, self, result)
+  claim never panics
+  claim terminates
+  claim takes(motion, self, result) and result.cells.size == @cells.size
   claim every other: Shape {
     if takes(motion, self, other) { other == result }
   } by {
     one_image(motion, self, other, result)
   }
 
+  proof cells_are_near_origin(self)
   images = @cells.map(cell => motion.apply(cell))
   proof turns_as_one_piece(motion, self, images)
   Shape.of_connected(@lattice, images)

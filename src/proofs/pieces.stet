@@ -146,3 +146,47 @@ internal proof fn chain_grows(lattice: Lattice, chain: [Point], beside: Int, nex
   prove every i in 0..chain.size { longer[i] == chain[i] }
   prove lattice.touch(longer[beside], longer[chain.size])
 }
+
+// A piece has a cell in every strip that it crosses, so it's no longer than it has cells.
+internal proof fn piece_is_compact(lattice: Lattice, cells: [Point]) {
+  require is_one_piece(lattice, cells), every at in cells { lattice.has_point(at) }
+
+  claim every a in cells {
+    every b in cells {
+      b.x - a.x < cells.size and b.y - a.y < cells.size and b.z - a.z < cells.size
+    }
+  } by {
+    crosses_every_strip(lattice, cells, at => at.x, a, b)
+    crosses_every_strip(lattice, cells, at => at.y, a, b)
+    crosses_every_strip(lattice, cells, at => at.z, a, b)
+  }
+}
+
+proof fn crosses_every_strip(
+  lattice: Lattice,
+  cells: [Point],
+  strip: fn(Point) -> Int,
+  from: Point,
+  to: Point,
+) {
+  require is_one_piece(lattice, cells), cells.has(from), cells.has(to)
+  require every a in cells {
+    every b in cells {
+      if lattice.touch(a, b) { strip(b) <= strip(a) + 1 }
+    }
+  }
+
+  claim strip(to) - strip(from) < cells.size
+
+  strips = cells.map(at => strip(at))
+  prove every crossed in strip(from)..strip(to) + 1 { strips.has(crossed) } by {
+    if not strips.has(crossed) {
+      prove every at in cells { strip(at) != crossed }
+      before = cells.filter(at => strip(at) < crossed)
+      prove before.has(from) and not before.has(to)
+      spreads_through_piece(lattice, cells, before)
+    }
+  }
+
+  pigeonhole(range_list(strip(from), strip(to) + 1), crossed => crossed, strips)
+}

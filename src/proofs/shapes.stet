@@ -154,6 +154,14 @@ proof fn turns_as_one_piece(motion: Motion, shape: Shape, images: [Cell]) {
   require every i in 0..images.size { point(images[i]) == motion.image(point(shape.cells[i])) }
 
   claim is_one_piece(shape.lattice, points(images))
+  claim branches.is_distinct(points(images))
+
+  cells_are_in_order(shape)
+  prove every i in 0..images.size {
+    every j in 0..i { images[i] != images[j] }
+  } by {
+    motions.motions_are_rigid(motion, shape.cells[i], shape.cells[j])
+  }
 
   prove every a in shape.cells {
     every b in shape.cells {
@@ -172,4 +180,13 @@ proof fn turns_as_one_piece(motion: Motion, shape: Shape, images: [Cell]) {
     at => motion.image(at),
     points(images),
   )
+}
+
+proof fn cells_are_near_origin(shape: Shape) {
+  claim every cell in shape.cells {
+    cell.x < shape.cells.size and cell.y < shape.cells.size and cell.z <= shape.cells.size
+  }
+
+  pieces.piece_is_compact(shape.lattice, points(shape.cells))
+  prove every cell in shape.cells { points(shape.cells).has(point(cell)) }
 }
