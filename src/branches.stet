@@ -2,7 +2,7 @@
 part proofs/branches
 
 import ./lattices { Lattice, Point }
-import ./pieces { has_all, is_chain, is_one_piece }
+import ./pieces { has_all, have_same_members, is_chain, is_one_piece }
 
 // The numbers of the cells that have been placed, in order.
 internal spec data Branch { lattice: Lattice, path: List<Int> }
@@ -81,6 +81,10 @@ internal spec fn Branch.is_valid(self) -> Bool {
     0 <= @first_open() <= @parent().numbering().size <= @numbering().size
   }
 
+  claim if result {
+    every i in 0..@parent().numbering().size { @numbering()[i] == @parent().numbering()[i] }
+  }
+
   last = @path.last() else return true
   @parent().is_valid() and @parent().first_open() <= last < @parent().numbering().size
 }
@@ -127,4 +131,15 @@ internal spec fn is_amid(lattice: Lattice, cells: [Point], at: Point) -> Bool {
     and cells.any(cell => at.y <= cell.y)
     and (lattice != :cubic
       or (cells.any(cell => cell.z <= at.z) and cells.any(cell => at.z <= cell.z)))
+}
+
+// Whether the search grows the target before it comes to this branch. That's so if the target has
+// the first cell that they differ on.
+internal spec fn Branch.comes_after(self, target: [Point]) -> Bool {
+  any number in 0..@first_open() {
+    @agrees_with(target, number)
+      and not @path.has(number)
+      and number < @numbering().size
+      and target.has(@numbering()[number])
+  }
 }

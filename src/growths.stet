@@ -159,8 +159,7 @@ internal fn Growth.cells_before_origin(self, box: BoundingBox) -> Int {
 }
 
 internal fn Growth.shape(self) -> Shape {
-  claim result.lattice == @lattice and result.cells.size == @branch().path.size
-  claim have_same_members(result.anchored(), @branch().cells())
+  claim result.is_grown_by(@branch()) and result.cells.size == @branch().path.size
 
   proof branches.cells_form_a_piece(@branch())
   cells = @placements.map(placement => placement.cell)
@@ -174,20 +173,42 @@ internal fn Growth.shape(self) -> Shape {
 // Two shapes' cells have the same numbers up to the first cell that only one of them fills, and
 // that one comes first. So the moved shape needn't be grown, or even built.
 internal fn Growth.comes_after_image(self, motion: Motion) -> Bool {
-  var least = motion.apply(@placements[0].cell)
-  for placement in @placements[1..] {
-    image = motion.apply(placement.cell)
-    if image < least { least = image }
-  }
+  proved require motion.lattice == @lattice
 
-  shift = @lattice.slide_to(least)
+  spec branch = @branch()
+  spec target = shapes.anchored_image(motion, branch.cells())
+  claim result == branch.comes_after(target)
+
+  shift = @lattice.slide_to(@least_image(motion))
   back = motion.inverse()
   for number in 0..@first_open() {
-    image_fills = @numbered.get(back.apply(@numbered.key_at(number).plus(shift))) == true
+    invariant branch.agrees_with(target, number)
+
+    source = back.apply(@numbered.key_at(number).plus(shift))
+    image_fills = @numbered.get(source) == true
+    proof image_has_what_its_source_had(self, motion, number, shift, source)
     if image_fills != @numbered.value_at(number) { return image_fills }
   }
 
   false
+}
+
+inline fn Growth.least_image(self, motion: Motion) -> Cell {
+  spec images = @branch().cells().map(at => motion.image(at))
+  claim point(result) == shapes.least_of(images)
+
+  prove every i in 0..@placements.size { images[i] == motion.image(point(@placements[i].cell)) }
+  var least = motion.apply(@placements[0].cell)
+  for done, placement in @placements[1..] {
+    invariant images.has(point(least))
+      and every i in 0..done + 1 { not images[i].is_before(point(least)) }
+
+    image = motion.apply(placement.cell)
+    prove point(image) == images[done + 1]
+    if image < least { least = image }
+  }
+
+  least
 }
 
 internal spec fn Growth.branch(self) -> Branch {

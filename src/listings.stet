@@ -1,5 +1,5 @@
 // The search for shapes, which only runs when it's asked for the next one.
-part proofs/pruning
+part proofs/pruning, proofs/repeats
 
 import json { Json }
 import ./boxes { BoundingBox }
@@ -27,6 +27,14 @@ pub type Listing {
   candidate: Size = 0,
 }
   claim @growth.lattice == @query.lattice and @growth.full_size == @query.size
+  claim every motion in @motions {
+    motion.lattice == @query.lattice and @query.sameness.allows(motion)
+  }
+  claim every motion: Motion {
+    if motion.lattice == @query.lattice and @query.sameness.allows(motion) {
+      motion == Motion.identity(motion.lattice) or @motions.has(motion)
+    }
+  }
 
 // What one step of the search came to.
 pub type Progress = found(Shape) | searching | finished
@@ -140,14 +148,46 @@ fn Listing.passes(self, shape: Shape) -> Bool {
 // that's dropped is a copy of one that was listed. A search for standard forms could run for ages
 // before it met its first.
 fn Listing.is_repeat(self) -> Bool {
+  spec branch = @growth.branch()
+  proved require branch.path.size == @query.size
+
+  claim every grown: Shape {
+    if grown.is_grown_by(branch) and grown.cells.size == @query.size {
+      result == any other: Shape { is_earlier_copy(@query, @keep, branch, grown, other) }
+    }
+  } by {
+    earlier_copies_are_images(self, grown)
+  }
+
   @motions.any(motion => @growth.comes_after_image(motion) and @image_qualifies(motion))
 }
 
 fn Listing.image_qualifies(self, motion: Motion) -> Bool {
+  proved require @growth.branch().path.size == @query.size
+
+  claim every grown: Shape {
+    every image: Shape {
+      if grown.is_grown_by(@growth.branch())
+          and grown.cells.size == @query.size
+          and shapes.takes(motion, grown, image) {
+        result == qualifies(@query, @keep, image)
+      }
+    }
+  } by {
+    prove image == grown.moved(motion)
+  }
+
   if @query.box is none and @keep is none { return true }
 
-  image = @growth.shape().moved(motion)
-  @fits(image.bounding_box()) and @passes(image)
+  shape = @growth.shape()
+  prove every grown: Shape {
+    if grown.is_grown_by(@growth.branch()) { grown == shape }
+  } by {
+    shapes.one_shape_is_grown(@growth.branch(), grown, shape)
+  }
+
+  moved = shape.moved(motion)
+  @fits(moved.bounding_box()) and @passes(moved)
 }
 
 // A place in a listing, which can be saved and then resumed by another run of the program.

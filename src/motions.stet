@@ -70,6 +70,8 @@ pub fn Sameness.motions(self, lattice: Lattice) -> List<Motion> {
     result.has(motion) == (motion.lattice == lattice and @allows(motion))
   }
 
+  claim result.size > 0 and result[0] == Motion.identity(lattice)
+
   motions_of(lattice).filter(motion => @allows(motion))
 }
 

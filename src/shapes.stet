@@ -2,7 +2,7 @@
 part proofs/anchors, proofs/shapes
 
 import ./boxes { BoundingBox, Span }
-import ./branches { is_anchored }
+import ./branches { Branch, is_anchored }
 import ./drawings
 import ./holes
 import ./lattices { Cell, Lattice, Point, point, points }
@@ -196,7 +196,7 @@ internal spec fn are_same(sameness: Sameness, from: Shape, to: Shape) -> Bool {
 }
 
 // Whether a motion takes one shape to the other, wherever that one lies.
-spec fn takes(motion: Motion, from: Shape, to: Shape) -> Bool {
+internal spec fn takes(motion: Motion, from: Shape, to: Shape) -> Bool {
   motion.lattice == from.lattice
     and motion.lattice == to.lattice
     and any slide: Point { lands_on(motion, from, slide, to) }

@@ -78,3 +78,131 @@ internal proof fn anchored_inside_is_part(piece: Shape, whole: Shape) {
 
   prove slides_into(piece, slide, whole)
 }
+
+// Whether this is the shape that a branch has grown.
+internal spec fn Shape.is_grown_by(self, branch: Branch) -> Bool {
+  @lattice == branch.lattice and have_same_members(@anchored(), branch.cells())
+}
+
+internal proof fn one_shape_is_grown(branch: Branch, a: Shape, b: Shape) {
+  require a.is_grown_by(branch), b.is_grown_by(branch)
+
+  claim a == b
+
+  still = Motion.identity(a.lattice)
+  slide = a.anchor().minus(b.anchor())
+  prove every i in 0..a.cells.size {
+    any cell in b.cells { lands(still, a.cells[i], slide, cell) }
+  } by {
+    prove b.anchored().has(a.anchored()[i])
+  }
+
+  prove every i in 0..b.cells.size {
+    any cell in a.cells { lands(still, cell, slide, b.cells[i]) }
+  } by {
+    prove a.anchored().has(b.anchored()[i])
+  }
+
+  prove lands_on(still, a, slide, b)
+  prove lands_on(still, a, branches.origin_point(), a)
+  one_image(still, a, a, b)
+}
+
+// Where the search would grow the image of some cells.
+internal spec fn anchored_image(motion: Motion, cells: [Point]) -> [Point] {
+  opaque
+
+  images = cells.map(at => motion.image(at))
+  images.map(at => at.minus(motion.lattice.slide_to_point(least_of(images))))
+}
+
+internal spec fn least_of(cells: [Point]) -> Point {
+  decreases cells.size
+  claim cells.size == 0 or cells.has(result)
+  claim every at in cells { not at.is_before(result) }
+
+  last = cells.last() else return branches.origin_point()
+  earlier = least_of(cells[..cells.size - 1])
+  if cells.size == 1 or last.is_before(earlier) { last } else { earlier }
+}
+
+internal proof fn image_is_anchored(motion: Motion, branch: Branch, grown: Shape, image: Shape) {
+  require grown.is_grown_by(branch), takes(motion, grown, image)
+
+  claim have_same_members(image.anchored(), anchored_image(motion, branch.cells()))
+
+  images = branch.cells().map(at => motion.image(at))
+  least = least_of(images)
+  prove branch.cells().has(grown.anchored()[0])
+  prove every slide: Point {
+    if lands_on(motion, grown, slide, image) {
+      every at: Point {
+        image.anchored().has(at) == images.has(at.plus(image.lattice.slide_to_point(least)))
+      }
+    }
+  } by {
+    offset = slide.minus(motion.turned(grown.anchor()))
+    motions.image_of_slid(motion, least, grown.anchor())
+    prove image.lattice.is_slide(offset)
+    prove every i in 0..grown.cells.size {
+      motion.image(point(grown.cells[i]))
+        == motion.image(grown.anchored()[i]).plus(motion.turned(grown.anchor()))
+    } by {
+      motions.image_of_slid(motion, grown.anchored()[i], grown.anchor())
+    }
+
+    prove every at in grown.anchored() {
+      any cell in image.cells { motion.image(at) == point(cell).plus(offset) }
+    }
+
+    prove every cell in image.cells {
+      any at in grown.anchored() { motion.image(at) == point(cell).plus(offset) }
+    }
+
+    prove every at in branch.cells() { images.has(motion.image(at)) }
+    prove every at in branch.cells() {
+      any cell in image.cells { motion.image(at) == point(cell).plus(offset) }
+    }
+
+    prove every i in 0..images.size {
+      branch.cells().has(branch.cells()[i])
+        and any cell in image.cells { images[i] == point(cell).plus(offset) }
+    }
+
+    prove every at in grown.anchored() { images.has(motion.image(at)) }
+    prove every cell in image.cells { images.has(point(cell).plus(offset)) }
+    prove images.has(least)
+    anchored_by_least(image, images, offset, least)
+  }
+
+  members_of_anchored_image(motion, branch.cells())
+}
+
+internal proof fn members_of_anchored_image(motion: Motion, cells: [Point]) {
+  spec images = cells.map(at => motion.image(at))
+  spec shift = motion.lattice.slide_to_point(least_of(images))
+  claim every at: Point {
+    anchored_image(motion, cells).has(at) == images.has(at.plus(shift))
+  }
+
+  unfold anchored_image(motion, cells)
+  prove every i in 0..cells.size { anchored_image(motion, cells)[i].plus(shift) == images[i] }
+}
+
+internal proof fn has_an_image(motion: Motion, shape: Shape) {
+  require motion.lattice == shape.lattice
+
+  claim any image: Shape { takes(motion, shape, image) }
+
+  prove takes(motion, shape, shape.moved(motion))
+}
+
+internal proof fn identity_moves_nothing(shape: Shape, image: Shape) {
+  require takes(Motion.identity(shape.lattice), shape, image)
+
+  claim image == shape
+
+  prove lands_on(Motion.identity(shape.lattice), shape, branches.origin_point(), shape)
+
+  one_image(Motion.identity(shape.lattice), shape, shape, image)
+}

@@ -80,3 +80,24 @@ internal proof fn target_avoids_wasted_cells(branch: Branch, target: [Point], co
     prove not branch.wasted(count - 1).has(branch.numbering()[count - 1])
   }
 }
+
+internal proof fn only_members_matter(branch: Branch, a: [Point], b: [Point]) {
+  require have_same_members(a, b)
+
+  claim branch.comes_after(a) == branch.comes_after(b)
+
+  prove every at: Point { a.has(at) == b.has(at) }
+  prove every number in 0..branch.first_open() {
+    branch.agrees_with(a, number) == branch.agrees_with(b, number)
+  }
+}
+
+internal proof fn leads_to_own_cells(branch: Branch, target: [Point]) {
+  require branch.is_valid(), have_same_members(target, branch.cells())
+
+  claim branch.leads_to(target)
+
+  prove every number in 0..branch.first_open() {
+    branch.cells().has(branch.numbering()[number]) == branch.path.has(number)
+  }
+}

@@ -21,3 +21,52 @@ proof fn anchored_as_grown(branch: Branch, cells: [Cell], shape: Shape) {
     shapes.anchored_by_least(shape, points(cells), slide, branch.cells()[0])
   }
 }
+
+proof fn filled_cells_are_placed(growth: Growth, cell: Cell) {
+  claim (growth.numbered.get(cell) == true) == growth.branch().cells().has(point(cell))
+
+  branch = growth.branch()
+  prove every number in 0..growth.numbered.size {
+    point(growth.numbered.key_at(number)) == branch.numbering()[number]
+  }
+
+  prove every i in 0..branch.path.size {
+    number = branch.path[i]
+    branch.path.has(number)
+      and number < growth.numbered.size
+      and growth.numbered.value_at(number)
+      and point(growth.numbered.key_at(number)) == branch.cells()[i]
+  }
+}
+
+proof fn image_has_what_its_source_had(
+  growth: Growth,
+  motion: Motion,
+  number: Int,
+  shift: Cell,
+  source: Cell,
+) {
+  spec branch = growth.branch()
+  spec images = branch.cells().map(at => motion.image(at))
+
+  require motion.lattice == growth.lattice,
+    0 <= number < branch.first_open(),
+    number < growth.numbered.size
+  require point(shift) == growth.lattice.slide_to_point(shapes.least_of(images))
+  require point(source)
+    == motion.inverse().image(point(growth.numbered.key_at(number)).plus(point(shift)))
+
+  claim (growth.numbered.get(source) == true)
+    == shapes.anchored_image(motion, branch.cells()).has(branch.numbering()[number])
+
+  shifted = branch.numbering()[number].plus(point(shift))
+  prove point(growth.numbered.key_at(number)) == branch.numbering()[number]
+  filled_cells_are_placed(growth, source)
+  shapes.members_of_anchored_image(motion, branch.cells())
+  motions.undone_image(motion, shifted)
+  prove every at in branch.cells() { motion.inverse().image(motion.image(at)) == at } by {
+    motions.undone_image(motion, at)
+  }
+
+  prove images.has(shifted) == branch.cells().has(point(source))
+}

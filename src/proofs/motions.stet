@@ -19,13 +19,21 @@ internal proof fn chained_image(first: Motion, second: Motion, cell: Cell) {
   claim first.then(second).image(point(cell)) == second.image(first.image(point(cell)))
 }
 
-internal proof fn undone_image(motion: Motion, cell: Cell) {
-  require motion.lattice.has(cell)
+internal proof fn undone_image(motion: Motion, at: Point) {
+  require motion.lattice.has_point(at)
 
-  claim motion.inverse().image(motion.image(point(cell))) == point(cell)
+  claim motion.inverse().image(motion.image(at)) == at
+    and motion.image(motion.inverse().image(at)) == at
 }
 
 // What a slide becomes when a motion follows it.
 internal spec fn Motion.turned(self, slide: Point) -> Point {
   @image(slide).minus(@image(Point { x: 0, y: 0, z: 0 }))
+}
+
+internal proof fn image_of_slid(motion: Motion, at: Point, slide: Point) {
+  require motion.lattice.is_slide(slide)
+
+  claim motion.image(at.plus(slide)) == motion.image(at).plus(motion.turned(slide))
+  claim motion.lattice.is_slide(motion.turned(slide))
 }

@@ -57,7 +57,7 @@ proof fn takes_back(motion: Motion, a: Shape, b: Shape) {
         if lands(motion, from, slide, to) { lands(back, to, slide_back, from) }
       }
     } by {
-      motions.undone_image(motion, from)
+      motions.undone_image(motion, point(from))
     }
 
     prove lands_on(back, b, slide_back, a)
