@@ -1,5 +1,5 @@
 // What a branch of the search is, for claims. None of this runs.
-part proofs/branches
+part proofs/branches, proofs/order
 
 import ./lattices { Lattice, Point }
 import ./pieces { has_all, have_same_members, is_chain, is_one_piece }
@@ -142,4 +142,21 @@ internal spec fn Branch.comes_after(self, target: [Point]) -> Bool {
       and number < @numbering().size
       and target.has(@numbering()[number])
   }
+}
+
+// Whether a search that's about to try the candidate has yet to grow the target, if it abandons
+// nothing. It finishes this branch, and then takes the last cell back and tries the next.
+internal spec fn Branch.has_ahead(self, candidate: Int, target: [Point]) -> Bool {
+  decreases @path.size
+
+  (@path.size < target.size and @agrees_with(target, candidate))
+    or (@path.size > 0 and @parent().has_ahead(@first_open(), target))
+}
+
+// Whether the search could be about to try the candidate.
+internal spec fn Branch.is_place(self, candidate: Int, full_size: Int) -> Bool {
+  @is_valid()
+    and @path.size <= full_size
+    and @first_open() <= candidate
+    and candidate <= if @path.size == full_size { @first_open() } else { @numbering().size }
 }

@@ -52,12 +52,18 @@ fn Growth.first_open(self) -> Size {
 }
 
 internal fn Growth.can_place(self, number: Size) -> Bool {
+  claim result
+    == (@branch().path.size < @full_size
+      and @branch().first_open() <= number < @branch().numbering().size)
+
   not @is_full() and @first_open() <= number < @numbered.size
 }
 
 // Whether a search could be about to try this number. It's one past the last when none are left.
 // Nothing is tried beside a full shape, so the search never gets past the first.
 internal fn Growth.can_continue_from(self, number: Size) -> Bool {
+  claim result == @branch().is_place(number, @full_size)
+
   if @is_full() { number == @first_open() } else { @first_open() <= number <= @numbered.size }
 }
 

@@ -1,5 +1,5 @@
 // The search for shapes, which only runs when it's asked for the next one.
-part proofs/pruning, proofs/repeats
+part proofs/pruning, proofs/repeats, proofs/steps
 
 import json { Json }
 import ./boxes { BoundingBox }
@@ -27,6 +27,7 @@ pub type Listing {
   candidate: Size = 0,
 }
   claim @growth.lattice == @query.lattice and @growth.full_size == @query.size
+  claim @growth.branch().is_place(@candidate, @query.size)
   claim every motion in @motions {
     motion.lattice == @query.lattice and @query.sameness.allows(motion)
   }
@@ -41,6 +42,8 @@ pub type Progress = found(Shape) | searching | finished
 
 // Starts a listing.
 pub fn Listing.new(query: Query) -> Listing {
+  claim result.search().is_at_start(query, none)
+
   motions = query.sameness.motions(query.lattice)[1..].list()
   Listing { query, keep: none, motions, growth: Growth(query.lattice, query.size) }
 }
@@ -52,15 +55,19 @@ pub fn Listing.new(query: Query) -> Listing {
 // must pass every connected part of a shape that it passes. For a test that only suits finished
 // shapes, such as "has no holes", filter the listing.
 pub fn Listing.with_test(query: Query, take keep: fn(Shape) -> Bool) -> Listing {
+  claim result.search().is_at_start(query, keep)
+
   Listing { ..Listing(query), keep }
 }
 
 pub Listing is Iterator {
   fn next(edit self) -> Shape? {
-    claim @query == old @query and identical(@keep, old @keep)
-    claim if result is some(shape) { qualifies(@query, @keep, shape) }
+    claim (old self).search().goes_on_to(@search(), result)
+    claim if result is none { @search().is_finished() }
 
     loop {
+      invariant (old self).search().goes_on_to(@search(), none)
+
       match @step() {
         :found(shape) => return shape
         :searching => {}
@@ -73,26 +80,47 @@ pub Listing is Iterator {
 // Tries one cell, or takes one back. Shapes can be far apart in the search, so use this in place of
 // `next` to be able to pause between them.
 pub fn Listing.step(edit self) -> Progress {
-  claim @query == old @query and identical(@keep, old @keep)
-  claim if result is :found(shape) { qualifies(@query, @keep, shape) }
+  spec before = (old self).search()
+  claim if result is :found(shape) {
+    before.goes_on_to(@search(), shape)
+  } else {
+    before.goes_on_to(@search(), none)
+  }
+
+  claim if result is :finished { @search().is_finished() }
 
   if not @growth.can_place(@candidate) {
+    proof taking_back_loses_nothing(before)
     if @growth.is_empty() { return :finished }
     @candidate = @growth.take_back() + 1
+    prove identical(@search(), before.taken_back())
     return :searching
   }
 
   @growth.place(@candidate)
   @candidate += 1
   if not @query.has_room(@growth, :current) or not is_kept(@keep, @growth) {
+    proof abandoning_loses_nothing(before)
     _ = @growth.take_back()
+    prove @growth.branch() == before.branch
+    prove identical(@search(), before.passed_over())
     return :searching
   }
 
-  if not @growth.is_full() or @is_repeat() { return :searching }
+  prove identical(@search(), before.placed())
+  if not @growth.is_full() {
+    proof placing_loses_nothing(before)
+    return :searching
+  }
+
+  if @is_repeat() {
+    proof dropping_a_repeat_loses_nothing(before)
+    return :searching
+  }
 
   shape = @growth.shape()
   proof if @query.box is some(box) { shapes.anchoring_keeps_fit(shape, box) }
+  proof finding_lists_one_shape(before, shape)
   :found(shape)
 }
 
@@ -245,6 +273,66 @@ fn Listing.advanced_to(take self, bookmark: Bookmark) -> Listing fails CannotRes
 }
 
 // The claims above are written in these terms.
+
+// All that decides what a listing has left.
+spec data Search { query: Query, keep: Test?, branch: Branch, candidate: Int }
+
+spec fn Listing.search(self) -> Search {
+  Search { query: @query, keep: @keep, branch: @growth.branch(), candidate: @candidate }
+}
+
+// Whether a shape is still to be listed, facing any way that counts as the same.
+spec fn Search.has_left(self, shape: Shape) -> Bool {
+  opaque
+
+  has_qualifying_copy(@query, @keep, shape) and every other: Shape {
+    if shapes.are_same(@query.sameness, shape, other) and qualifies(@query, @keep, other) {
+      @has_ahead(other)
+    }
+  }
+}
+
+spec fn Search.has_ahead(self, shape: Shape) -> Bool {
+  @branch.has_ahead(@candidate, shape.anchored())
+}
+
+spec fn Search.is_at_start(self, query: Query, keep: Test?) -> Bool {
+  @query == query
+    and identical(@keep, keep)
+    and @branch.lattice == query.lattice
+    and @branch.path == []
+    and @candidate == 0
+}
+
+spec fn Search.is_finished(self) -> Bool {
+  every shape: Shape { not @has_left(shape) }
+}
+
+// Whether going from here to a later place uses up the shape that's listed on the way, if there is
+// one, and no other.
+spec fn Search.goes_on_to(self, later: Search, listed: Shape?) -> Bool {
+  later.query == @query
+    and identical(later.keep, @keep)
+    and (if listed is some(shape) {
+      qualifies(@query, @keep, shape) and @has_left(shape) and not later.has_left(shape)
+    } else {
+      true
+    })
+    and (every shape: Shape {
+      if later.has_left(shape) { @has_left(shape) }
+    })
+    and (not passes_parts(@keep) or every shape: Shape {
+      if @has_left(shape) and not later.has_left(shape) {
+        listed is some(found) and shapes.are_same(@query.sameness, shape, found)
+      }
+    })
+}
+
+spec fn has_qualifying_copy(query: Query, keep: Test?, shape: Shape) -> Bool {
+  any other: Shape {
+    shapes.are_same(query.sameness, shape, other) and qualifies(query, keep, other)
+  }
+}
 
 // Whether a shape is one that was asked for, facing as it does. Its type says that it's in one
 // piece.

@@ -22,7 +22,7 @@ proof fn forms_tell_sameness(sameness: Sameness, a: Shape, b: Shape, form_a: Sha
   }
 }
 
-proof fn same_as_itself(sameness: Sameness, shape: Shape) {
+internal proof fn same_as_itself(sameness: Sameness, shape: Shape) {
   claim are_same(sameness, shape, shape)
 
   still = Motion.identity(shape.lattice)
@@ -30,7 +30,7 @@ proof fn same_as_itself(sameness: Sameness, shape: Shape) {
   prove sameness.allows(still) and takes(still, shape, shape)
 }
 
-proof fn same_both_ways(sameness: Sameness, a: Shape, b: Shape) {
+internal proof fn same_both_ways(sameness: Sameness, a: Shape, b: Shape) {
   require are_same(sameness, a, b)
 
   claim are_same(sameness, b, a)
@@ -64,7 +64,7 @@ proof fn takes_back(motion: Motion, a: Shape, b: Shape) {
   }
 }
 
-proof fn same_in_turn(sameness: Sameness, a: Shape, b: Shape, c: Shape) {
+internal proof fn same_in_turn(sameness: Sameness, a: Shape, b: Shape, c: Shape) {
   require are_same(sameness, a, b), are_same(sameness, b, c)
 
   claim are_same(sameness, a, c)
