@@ -1,5 +1,5 @@
 // The search for shapes, which only runs when it's asked for the next one.
-part proofs/pruning, proofs/repeats, proofs/steps
+part laws, proofs/pruning, proofs/repeats, proofs/steps
 
 import json { Json }
 import ./boxes { BoundingBox }
@@ -87,7 +87,11 @@ pub fn Listing.step(edit self) -> Progress {
     before.goes_on_to(@search(), none)
   }
 
-  claim if result is :finished { @search().is_finished() }
+  claim if result is :finished {
+    @search().is_finished()
+  } else {
+    @search().steps_left() < before.steps_left()
+  }
 
   if not @growth.can_place(@candidate) {
     proof taking_back_loses_nothing(before)
@@ -97,6 +101,7 @@ pub fn Listing.step(edit self) -> Progress {
     return :searching
   }
 
+  proof branches.trying_a_cell_is_progress(before.branch, before.candidate, @query.size)
   @growth.place(@candidate)
   @candidate += 1
   if not @query.has_room(@growth, :current) or not is_kept(@keep, @growth) {
@@ -306,6 +311,14 @@ spec fn Search.is_at_start(self, query: Query, keep: Test?) -> Bool {
 
 spec fn Search.is_finished(self) -> Bool {
   every shape: Shape { not @has_left(shape) }
+}
+
+// The most steps that it could take to finish. It's never negative, so a listing can't go on
+// forever.
+spec fn Search.steps_left(self) -> Int {
+  claim result > 0
+
+  @branch.steps_left(@candidate, @query.size)
 }
 
 // Whether going from here to a later place uses up the shape that's listed on the way, if there is

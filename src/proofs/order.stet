@@ -144,3 +144,33 @@ internal proof fn full_branch_leads_to_itself(branch: Branch, target: [Point]) {
   cells_form_a_piece(branch)
   pigeonhole(branch.cells(), at => at, target)
 }
+
+// How many steps the search has left if it abandons nothing.
+internal spec fn Branch.steps_left(self, candidate: Int, full_size: Int) -> Int {
+  decreases @path.size
+  claim result > 0
+
+  later = if @path.size == 0 { 0 } else { @parent().steps_left(@first_open(), full_size) }
+  @steps_within(candidate, full_size) + later
+}
+
+spec fn Branch.steps_within(self, candidate: Int, full_size: Int) -> Int {
+  decreases (max(full_size - @path.size, 0), max(@numbering().size - candidate, 0))
+  claim result > 0
+
+  if @path.size >= full_size or candidate >= @numbering().size { return 1 }
+  1
+    + @child(candidate).steps_within(candidate + 1, full_size)
+    + @steps_within(candidate + 1, full_size)
+}
+
+internal proof fn trying_a_cell_is_progress(branch: Branch, candidate: Int, full_size: Int) {
+  require branch.path.size < full_size, candidate < branch.numbering().size
+
+  spec before = branch.steps_left(candidate, full_size)
+  claim branch.steps_left(candidate + 1, full_size) < before
+  claim branch.child(candidate).steps_left(candidate + 1, full_size) < before
+
+  prove branch.child(candidate).parent() == branch
+  unfold branch.steps_within(candidate, full_size)
+}

@@ -233,3 +233,56 @@ proof fn copies_are_left_together(search: Search, a: Shape, b: Shape) {
   unfold search.has_left(a)
   unfold search.has_left(b)
 }
+
+// Whether each shape that qualifies is either left or has been listed, and none is both.
+spec fn Search.is_rest_of(self, query: Query, keep: Test?, listed: [Shape]) -> Bool {
+  @query == query
+    and identical(@keep, keep)
+    and (every shape in listed { qualifies(query, keep, shape) and not @has_left(shape) })
+    and has_no_copies(query.sameness, listed)
+    and (not passes_parts(keep) or every shape: Shape {
+      if qualifies(query, keep, shape) {
+        @has_left(shape) or has_copy(query.sameness, listed, shape)
+      }
+    })
+}
+
+proof fn all_is_left_at_start(search: Search, query: Query, keep: Test?) {
+  require search.is_at_start(query, keep)
+
+  claim search.is_rest_of(query, keep, [])
+
+  prove every shape: Shape { search.has_ahead(shape) }
+  prove every shape: Shape {
+    if qualifies(query, keep, shape) { search.has_left(shape) }
+  } by {
+    shapes.same_as_itself(query.sameness, shape)
+    unfold search.has_left(shape)
+  }
+}
+
+proof fn going_on_keeps_the_rest(before: Search, after: Search, listed: [Shape], next: Shape?) {
+  require before.is_rest_of(before.query, before.keep, listed), before.goes_on_to(after, next)
+
+  claim after.is_rest_of(
+    before.query,
+    before.keep,
+    if next is some(shape) { listed + [shape] } else { listed },
+  )
+
+  if next is some(shape) {
+    sameness = before.query.sameness
+    prove every earlier in listed { not shapes.are_same(sameness, earlier, shape) } by {
+      if shapes.are_same(sameness, earlier, shape) {
+        copies_are_left_together(before, earlier, shape)
+      }
+    }
+
+    prove has_no_copies(sameness, listed + [shape])
+    prove every other: Shape {
+      if has_copy(sameness, listed, other) or shapes.are_same(sameness, other, shape) {
+        has_copy(sameness, listed + [shape], other)
+      }
+    }
+  }
+}
