@@ -17,6 +17,10 @@ internal spec fn Branch.child(self, number: Int) -> Branch {
   Branch { ..self, path: @path + [number] }
 }
 
+internal spec fn Branch.first(self, count: Int) -> Branch {
+  Branch { ..self, path: @path[..max(0, min(count, @path.size))] }
+}
+
 internal spec fn Branch.first_open(self) -> Int {
   if @path.size == 0 { 0 } else { @path[@path.size - 1] + 1 }
 }

@@ -126,7 +126,11 @@ internal fn Growth.take_back(edit self) -> Size {
 }
 
 // The numbers of the cells that have been placed, which are all that it takes to grow them again.
-internal fn Growth.path(self) -> List<Size> { @placements.map(placement => placement.number) }
+internal fn Growth.path(self) -> List<Size> {
+  claim @branch() == Branch { lattice: @lattice, path: result }
+
+  @placements.map(placement => placement.number)
+}
 
 internal fn Growth.span(self) -> Span {
   claim result.just_covers(@branch().cells())

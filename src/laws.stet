@@ -5,8 +5,7 @@ part of listings
 internal fn list_all(query: Query, keep: Test?) -> List<Shape> {
   claim is_right_list(query, keep, result)
 
-  var listing = if keep is some(test) { Listing.with_test(query, test) } else { Listing(query) }
-  var listed = List<Shape>()
+  var listing = start_listing(query, keep), listed = List<Shape>()
   proof all_is_left_at_start(listing.search(), query, keep)
   loop {
     invariant listing.search().is_rest_of(query, keep, listed)
@@ -16,6 +15,41 @@ internal fn list_all(query: Query, keep: Test?) -> List<Shape> {
     proof going_on_keeps_the_rest(before, listing.search(), listed, next)
     listed.push(next else return listed)
   }
+}
+
+// The same, but it saves the listing and resumes it before any steps that it's told to.
+internal fn list_with_pauses(query: Query, keep: Test?, pauses: Set<Int>) -> List<Shape>
+    fails CannotResume {
+  claim succeeds and is_right_list(query, keep, result)
+
+  var listing = start_listing(query, keep), listed = List<Shape>(), steps = 0
+  proof all_is_left_at_start(listing.search(), query, keep)
+  loop {
+    invariant listing.search().is_rest_of(query, keep, listed)
+
+    if pauses.has(steps) { listing = saved_and_resumed(listing) }
+    steps += 1
+    spec before = listing.search()
+    progress = listing.step()
+    next: Shape? = if progress is :found(shape) { shape } else { none }
+    proof going_on_keeps_the_rest(before, listing.search(), listed, next)
+    if progress is :finished { return listed }
+    if next is some(shape) { listed.push(shape) }
+  }
+}
+
+fn start_listing(query: Query, keep: Test?) -> Listing {
+  claim result.search().is_at_start(query, keep)
+
+  if keep is some(test) { Listing.with_test(query, test) } else { Listing(query) }
+}
+
+fn saved_and_resumed(take listing: Listing) -> Listing fails CannotResume {
+  claim succeeds and identical(result.search(), listing.search())
+
+  bookmark = json.try_decode<Bookmark>(json.encode(listing.bookmark())) else fail :not_in_listing
+  test = listing.keep else return Listing.resume(bookmark)
+  Listing.resume_with_test(bookmark, test)
 }
 
 // Each shape qualifies, no two count as the same, and each shape that qualifies counts as one of

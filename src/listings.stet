@@ -1,5 +1,5 @@
 // The search for shapes, which only runs when it's asked for the next one.
-part laws, proofs/pruning, proofs/repeats, proofs/steps
+part laws, proofs/pauses, proofs/pruning, proofs/repeats, proofs/steps
 
 import json { Json }
 import ./boxes { BoundingBox }
@@ -28,6 +28,7 @@ pub type Listing {
 }
   claim @growth.lattice == @query.lattice and @growth.full_size == @query.size
   claim @growth.branch().is_place(@candidate, @query.size)
+  claim is_admitted(@query, @keep, @growth.branch())
   claim every motion in @motions {
     motion.lattice == @query.lattice and @query.sameness.allows(motion)
   }
@@ -138,7 +139,7 @@ type Pruning = first | current
 fn Query.has_room(self, growth: Growth, pruning: Pruning) -> Bool {
   proved require growth.lattice == @lattice and growth.branch().path.size > 0
 
-  claim if result and @box is some(box) { box.can_hold(@lattice, growth.branch().cells()) }
+  claim if pruning == :first or result { result == @had_room_for(growth.branch()) }
   claim if not result {
     every shape: Shape {
       if can_become(growth.branch(), shape) { not @is_met_by(shape) }
@@ -155,6 +156,7 @@ fn Query.has_room(self, growth: Growth, pruning: Pruning) -> Bool {
 }
 
 fn is_kept(keep: Test?, growth: Growth) -> Bool {
+  claim result == is_kept_on(keep, growth.branch())
   claim if not result and passes_parts(keep) {
     every shape: Shape {
       if can_become(growth.branch(), shape) { not is_passed(keep, shape) }
@@ -164,6 +166,12 @@ fn is_kept(keep: Test?, growth: Growth) -> Bool {
   test = keep else return true
   grown = growth.shape()
   proof grown_shape_is_a_part(growth.branch(), grown)
+  prove every other: Shape {
+    if other.is_grown_by(growth.branch()) { other == grown }
+  } by {
+    shapes.one_shape_is_grown(growth.branch(), other, grown)
+  }
+
   test(grown)
 }
 
@@ -242,6 +250,9 @@ CannotResume is Shown {
 }
 
 pub fn Listing.bookmark(self) -> Bookmark {
+  claim result.has_test == (@keep is not none) and identical(result.search(@keep), @search())
+  claim @search().is_reachable()
+
   Bookmark {
     query: @query,
     has_test: @keep is not none,
@@ -252,6 +263,9 @@ pub fn Listing.bookmark(self) -> Bookmark {
 
 // Returns a listing of just the shapes that hadn't been listed when the bookmark was made.
 pub fn Listing.resume(bookmark: Bookmark) -> Listing fails CannotResume {
+  claim succeeds == (not bookmark.has_test and bookmark.search(none).is_reachable())
+  claim if succeeds { identical(result.search(), bookmark.search(none)) }
+
   if bookmark.has_test { fail :needs_test }
   Listing(bookmark.query).advanced_to(bookmark)
 }
@@ -259,6 +273,9 @@ pub fn Listing.resume(bookmark: Bookmark) -> Listing fails CannotResume {
 // Resumes a listing that had a test. A bookmark can't hold a function, so pass the same one again.
 pub fn Listing.resume_with_test(bookmark: Bookmark, take keep: fn(Shape) -> Bool) -> Listing
     fails CannotResume {
+  claim succeeds == (bookmark.has_test and bookmark.search(keep).is_reachable())
+  claim if succeeds { identical(result.search(), bookmark.search(keep)) }
+
   if not bookmark.has_test { fail :had_no_test }
   Listing.with_test(bookmark.query, keep).advanced_to(bookmark)
 }
@@ -266,13 +283,24 @@ pub fn Listing.resume_with_test(bookmark: Bookmark, take keep: fn(Shape) -> Bool
 // Grows the bookmark's shape again in a new listing, and refuses any step that a search wouldn't
 // take.
 fn Listing.advanced_to(take self, bookmark: Bookmark) -> Listing fails CannotResume {
+  proved require @query == bookmark.query
+
+  spec goal = bookmark.search(old @keep)
+  claim succeeds == goal.is_reachable()
+  claim if succeeds { identical(result.search(), goal) }
+
   var growth = Growth(@query.lattice, @query.size)
-  for number in bookmark.path {
+  for done, number in bookmark.path {
+    invariant growth.branch() == goal.branch.first(done) and growth.full_size == @query.size
+    invariant is_admitted(@query, @keep, growth.branch())
+
+    proof reached_on_the_way(goal, done)
     if not growth.can_place(number) { fail :not_in_listing }
     growth.place(number)
     if not @query.has_room(growth, :first) or not is_kept(@keep, growth) { fail :not_in_listing }
   }
 
+  prove growth.branch() == goal.branch
   if not growth.can_continue_from(bookmark.candidate) { fail :not_in_listing }
   Listing { ..self, growth, candidate: bookmark.candidate }
 }
@@ -284,6 +312,42 @@ spec data Search { query: Query, keep: Test?, branch: Branch, candidate: Int }
 
 spec fn Listing.search(self) -> Search {
   Search { query: @query, keep: @keep, branch: @growth.branch(), candidate: @candidate }
+}
+
+spec fn Bookmark.search(self, keep: Test?) -> Search {
+  Search {
+    query: @query,
+    keep,
+    branch: Branch { lattice: @query.lattice, path: @path },
+    candidate: @candidate,
+  }
+}
+
+// Whether the first version of the search stops here. It's every place that this one does, and some
+// more.
+spec fn Search.is_reachable(self) -> Bool {
+  @branch.is_place(@candidate, @query.size) and is_admitted(@query, @keep, @branch)
+}
+
+spec fn is_admitted(query: Query, keep: Test?, branch: Branch) -> Bool {
+  decreases branch.path.size
+
+  branch.path.size == 0
+    or (is_admitted(query, keep, branch.parent())
+      and query.had_room_for(branch)
+      and is_kept_on(keep, branch))
+}
+
+spec fn Query.had_room_for(self, branch: Branch) -> Bool {
+  box = @box else return true
+  box.can_hold(@lattice, branch.cells())
+    and @size + branch.wasted(branch.first_open()).size <= box.cell_count(@lattice)
+}
+
+spec fn is_kept_on(keep: Test?, branch: Branch) -> Bool {
+  every grown: Shape {
+    if grown.is_grown_by(branch) { is_passed(keep, grown) }
+  }
 }
 
 // Whether a shape is still to be listed, facing any way that counts as the same.

@@ -1,0 +1,31 @@
+// Why a bookmark's shape can be grown again.
+part of listings
+
+proof fn reached_on_the_way(goal: Search, done: Int) {
+  require 0 <= done < goal.branch.path.size
+
+  spec before = goal.branch.first(done)
+  spec after = goal.branch.first(done + 1)
+  claim after == before.child(goal.branch.path[done]) and after.parent() == before
+  claim if goal.is_reachable() {
+    after.is_valid() and is_admitted(goal.query, goal.keep, after)
+  }
+
+  if goal.is_reachable() {
+    earlier_cells_are_admitted(goal.query, goal.keep, goal.branch, done + 1)
+  }
+}
+
+proof fn earlier_cells_are_admitted(query: Query, keep: Test?, branch: Branch, count: Int) {
+  require branch.is_valid(), is_admitted(query, keep, branch), 0 <= count <= branch.path.size
+  decreases branch.path.size
+
+  claim branch.first(count).is_valid() and is_admitted(query, keep, branch.first(count))
+
+  if count == branch.path.size {
+    prove branch.first(count) == branch
+  } else {
+    earlier_cells_are_admitted(query, keep, branch.parent(), count)
+    prove branch.parent().first(count) == branch.first(count)
+  }
+}
