@@ -3,8 +3,9 @@
 // Every lattice is cut into strips in three directions, and a motion shuffles those directions and
 // reverses some of them. For squares and cubes the strips are numbered by x, y and z. For triangles
 // and hexagons, the third direction is the one at 60 degrees to both of the others.
-part proofs/motions
+part proofs/matrices, proofs/motions
 
+import ./geometry { Matrix, center, dot }
 import ./lattices { Cell, Lattice, Point, point }
 
 // Which copies of a shape count as the same shape. One that has only slid along always does.
@@ -204,4 +205,39 @@ internal proof fn motions_are_rigid(motion: Motion, a: Cell, b: Cell) {
   spec new_b = motion.image(point(b))
   claim (new_a == new_b) == (a == b)
   claim motion.lattice.touch(new_a, new_b) == motion.lattice.touch(point(a), point(b))
+}
+
+// The turns and mirrorings of geometry that count under this idea of sameness.
+internal spec fn Sameness.admits(self, lattice: Lattice, matrix: Matrix) -> Bool {
+  matrix.is_rigid(lattice) and match self {
+    :fixed => matrix == geometry.unit_matrix()
+    :one_sided => matrix.determinant() > 0
+    :free => true
+  }
+}
+
+// Each motion is a turn or a mirroring, and is allowed exactly if geometry says so.
+internal proof fn motion_is_geometric(sameness: Sameness, motion: Motion) {
+  spec lattice = motion.lattice
+  claim sameness.allows(motion) == sameness.admits(lattice, motion.matrix())
+  claim motion.is_mirroring() == (motion.matrix().determinant() < 0)
+  claim every at: Point {
+    if lattice.has_point(at) {
+      center(lattice, motion.image(at)) == motion.matrix().apply(center(lattice, at))
+    }
+  } by {
+    matrix_moves_centers(motion, at)
+  }
+
+  matrix_is_rigid(motion)
+}
+
+// No turn or mirroring of a lattice is missing from its motions.
+internal proof fn no_motion_is_missing(lattice: Lattice, matrix: Matrix) {
+  require matrix.is_rigid(lattice)
+
+  claim any motion: Motion { motion.lattice == lattice and motion.matrix() == matrix }
+
+  rigid_matrix_is_small(lattice, matrix)
+  small_matrix_is_a_motion(lattice, matrix)
 }

@@ -1,9 +1,10 @@
 // A connected set of cells, facing one way.
-part proofs/anchors, proofs/shapes
+part proofs/anchors, proofs/congruence, proofs/shapes
 
 import ./boxes { BoundingBox, Span }
 import ./branches { Branch, is_anchored }
 import ./drawings
+import ./geometry { Matrix, center }
 import ./holes
 import ./lattices { Cell, Lattice, Point, point, points }
 import ./motions { Motion, Sameness }
@@ -171,18 +172,46 @@ pub fn Shape.symmetries(self) -> List<Motion> {
 // Draws the shape as lines of text. A cubic shape's layers are side by side, from z = 0.
 pub fn Shape.drawing(self) -> Text { drawings.draw(@lattice, @cells) }
 
-// Two shapes have equal standard forms exactly when an allowed motion takes one to the other.
+// Two shapes have equal standard forms exactly when an allowed motion takes one to the other. Here
+// those are the motions of geometry, and not whichever the code happens to list.
 internal proof fn standard_forms_tell_sameness(sameness: Sameness, a: Shape, b: Shape) {
   claim if a.standard_form(sameness) returns form_a and b.standard_form(sameness) returns form_b {
-    (form_a == form_b) == are_same(sameness, a, b)
+    (form_a == form_b) == are_congruent(sameness, a, b)
   }
+
+  sameness_is_congruence(sameness, a, b)
 
   if a.standard_form(sameness) returns form_a and b.standard_form(sameness) returns form_b {
     forms_tell_sameness(sameness, a, b, form_a, form_b)
   }
 }
 
+// So wherever a claim says that two shapes count as the same, geometry agrees.
+internal proof fn sameness_is_congruence(sameness: Sameness, a: Shape, b: Shape) {
+  claim are_same(sameness, a, b) == are_congruent(sameness, a, b)
+
+  if are_same(sameness, a, b) { same_shapes_are_congruent(sameness, a, b) }
+  if are_congruent(sameness, a, b) { congruent_shapes_are_same(sameness, a, b) }
+}
+
 // The claims above are written in these terms.
+
+// Whether a turn or a mirroring that counts, and then a slide, takes one shape's centers to the
+// other's.
+spec fn are_congruent(sameness: Sameness, from: Shape, to: Shape) -> Bool {
+  from.lattice == to.lattice and any matrix: Matrix {
+    sameness.admits(to.lattice, matrix)
+      and any slide: Point { maps_centers(matrix, from, slide, to) }
+  }
+}
+
+spec fn maps_centers(matrix: Matrix, from: Shape, slide: Point, to: Shape) -> Bool {
+  to.lattice.is_slide(slide)
+    and have_same_members(
+      from.cells.map(cell => matrix.apply(center(from.lattice, point(cell)))),
+      to.cells.map(cell => center(to.lattice, point(cell).plus(slide))),
+    )
+}
 
 spec fn is_standard_form(sameness: Sameness, shape: Shape, form: Shape) -> Bool {
   are_same(sameness, shape, form) and every other: Shape {
