@@ -106,7 +106,15 @@ pub fn Shape.bounding_box(self) -> BoundingBox {
 
 // Returns the cells of each empty region that has no way out through the sides or faces of cells.
 // A gap at a corner isn't a way out. A cubic shape's holes are its sealed cavities.
-pub fn Shape.holes(self) -> List<List<Cell>> { holes.find(@lattice, @cells) }
+pub fn Shape.holes(self) -> List<List<Cell>> {
+  claim every region: List<Cell> {
+    result.has(region) == holes.is_hole(@lattice, @cells, region)
+  }
+
+  claim result.all_distinct(hole => hole)
+
+  holes.find(@lattice, @cells)
+}
 
 // Returns the shape turned or mirrored, and slid back against the axes.
 pub fn Shape.moved(self, motion: Motion) -> Shape {
