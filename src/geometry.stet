@@ -53,3 +53,20 @@ internal spec fn Matrix.determinant(self) -> Int {
     - @x.y * (@y.x * @z.z - @y.z * @z.x)
     + @x.z * (@y.x * @z.y - @y.y * @z.x)
 }
+
+// Two cells touch exactly if their centers are as near as two can be.
+internal proof fn nearest_cells_touch(lattice: Lattice, a: Point, b: Point) {
+  require lattice.has_point(a), lattice.has_point(b), a != b
+
+  spec gap = center(lattice, b).minus(center(lattice, a))
+  spec least = if lattice == :triangular { 6 } else { 2 }
+  claim if lattice.touch(a, b) {
+    dot(lattice, gap, gap) == least
+  } else {
+    dot(lattice, gap, gap) > least
+  }
+
+  Point { x, y, z } = gap
+  prove (x + y) * (x + y) >= 0 and x * x >= 0 and y * y >= 0 and z * z >= 0
+  if dot(lattice, gap, gap) <= least { prove -2 <= x <= 2 and -2 <= y <= 2 and -2 <= z <= 2 }
+}

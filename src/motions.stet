@@ -56,6 +56,7 @@ fn list_motions(lattice: Lattice) -> List<Motion> {
 
 fn motions_of(lattice: Lattice) -> [Motion] {
   claim every motion: Motion { result.has(motion) == (motion.lattice == lattice) }
+  claim result.all_distinct(motion => motion)
 
   match lattice {
     :square => square_motions
@@ -71,7 +72,9 @@ pub fn Sameness.motions(self, lattice: Lattice) -> List<Motion> {
     result.has(motion) == (motion.lattice == lattice and @allows(motion))
   }
 
-  claim result.size > 0 and result[0] == Motion.identity(lattice)
+  claim result.size > 0
+    and result[0] == Motion.identity(lattice)
+    and result.all_distinct(motion => motion)
 
   motions_of(lattice).filter(motion => @allows(motion))
 }

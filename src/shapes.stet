@@ -162,9 +162,14 @@ pub fn Shape.standard_form(self, sameness: Sameness) -> Shape {
 // cells. The first is the standard form.
 pub fn Shape.orientations(self, sameness: Sameness) -> List<Shape> {
   claim every other: Shape { result.has(other) == are_same(sameness, self, other) }
+  claim are_in_order(result)
 
   var images = sameness.motions(@lattice).map(motion => @moved(motion))
+  prove every other: Shape { images.has(other) == are_same(sameness, self, other) }
+  proof cells_give_an_order(images)
   images.sort_with((a, b) => a.cells < b.cells)
+  prove every other: Shape { images.has(other) == are_same(sameness, self, other) }
+  proof dropping_repeats_leaves_order(@lattice, images)
   images.dedup()
   images
 }
@@ -173,6 +178,7 @@ pub fn Shape.orientations(self, sameness: Sameness) -> List<Shape> {
 // that moves nothing.
 pub fn Shape.symmetries(self) -> List<Motion> {
   claim every motion: Motion { result.has(motion) == takes(motion, self, self) }
+  claim result.all_distinct(motion => motion)
 
   Sameness.free.motions(@lattice).filter(motion => @moved(motion) == self)
 }
@@ -219,6 +225,13 @@ spec fn maps_centers(matrix: Matrix, from: Shape, slide: Point, to: Shape) -> Bo
       from.cells.map(cell => matrix.apply(center(from.lattice, point(cell)))),
       to.cells.map(cell => center(to.lattice, point(cell).plus(slide))),
     )
+}
+
+// Each comes strictly before the next, so none is there twice.
+spec fn are_in_order(shapes: [Shape]) -> Bool {
+  every later in 0..shapes.size {
+    every earlier in 0..later { shapes[earlier].cells < shapes[later].cells }
+  }
 }
 
 spec fn is_standard_form(sameness: Sameness, shape: Shape, form: Shape) -> Bool {

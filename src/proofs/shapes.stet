@@ -190,3 +190,41 @@ proof fn cells_are_near_origin(shape: Shape) {
   pieces.piece_is_compact(shape.lattice, points(shape.cells))
   prove every cell in shape.cells { points(shape.cells).has(point(cell)) }
 }
+
+proof fn dropping_repeats_leaves_order(lattice: Lattice, sorted: [Shape]) {
+  require every shape in sorted { shape.lattice == lattice }
+  require every later in 0..sorted.size {
+    every earlier in 0..later { not (sorted[later].cells < sorted[earlier].cells) }
+  }
+
+  decreases sorted.size
+
+  claim are_in_order(sorted.deduped())
+  claim every shape: Shape { sorted.deduped().has(shape) == sorted.has(shape) }
+
+  if sorted.last() is some(last) {
+    earlier = sorted[..sorted.size - 1]
+    kept = earlier.deduped()
+    dropping_repeats_leaves_order(lattice, earlier)
+    unfold sorted.deduped()
+    prove every shape in kept {
+      earlier.has(shape) and shape.lattice == lattice and not (last.cells < shape.cells)
+    }
+
+    prove every shape in kept { shape == last or shape.cells < last.cells }
+    prove if kept.has(last) { kept[kept.size - 1] == last }
+  }
+}
+
+proof fn cells_give_an_order(shapes: [Shape]) {
+  claim is_strict_weak_order(shapes, (a, b) => a.cells < b.cells)
+
+  prove every a in shapes {
+    every b in shapes {
+      every c in shapes {
+        not (a.cells < b.cells and b.cells < a.cells)
+          and (not (a.cells < c.cells) or a.cells < b.cells or b.cells < c.cells)
+      }
+    }
+  }
+}
