@@ -87,12 +87,3 @@ internal spec fn BoundingBox.can_hold(self, lattice: Lattice, cells: [Point]) ->
     }
   }
 }
-
-internal proof fn span_decides_fit(box: BoundingBox, lattice: Lattice, span: Span, cells: [Point]) {
-  require span.just_covers(cells)
-
-  claim box.can_hold(lattice, cells)
-    == (span.high.x - span.low.x < box.width
-      and span.high.y - span.low.y < box.height
-      and (if lattice == :cubic { span.high.z - span.low.z } else { 0 }) < box.depth)
-}

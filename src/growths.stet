@@ -91,20 +91,12 @@ inline fn number_neighbors(edit numbered: Map<Cell, Bool>, lattice: Lattice, cel
 
   for done, step in lattice.steps_from(cell) {
     invariant keys_of(numbered) == branches.with_new(keys_of(old numbered), neighbors[..done])
-    invariant adds_only_empty_cells(old numbered, numbered)
 
     neighbor = cell.plus(step)
     spec before = keys_of(numbered)
-    prove point(neighbor) == neighbors[done] by { unfold lattice.around(point(cell)) }
+    prove point(neighbor) == neighbors[done]
     prove before.has(point(neighbor)) == numbered.has(neighbor)
-    prove neighbors[..done + 1][..done] == neighbors[..done]
     if neighbor > origin { _ = numbered.position_or_insert(neighbor, false) }
-    prove keys_of(numbered)
-      == if neighbor > origin and not before.has(point(neighbor)) {
-        before + [point(neighbor)]
-      } else {
-        before
-      }
   }
 }
 
@@ -149,8 +141,6 @@ internal fn Growth.wasted_cells(self) -> Int {
     invariant wasted == @branch().wasted(number).size
 
     prove point(@numbered.key_at(number)) == @branch().numbering()[number]
-    prove span.has(@lattice, @numbered.key_at(number))
-      == branches.is_amid(@lattice, @branch().cells(), point(@numbered.key_at(number)))
     if not @numbered.value_at(number) and span.has(@lattice, @numbered.key_at(number)) {
       wasted += 1
     }
@@ -214,7 +204,6 @@ inline fn Growth.least_image(self, motion: Motion) -> Cell {
       and every i in 0..done + 1 { not images[i].is_before(point(least)) }
 
     image = motion.apply(placement.cell)
-    prove point(image) == images[done + 1]
     if image < least { least = image }
   }
 

@@ -29,7 +29,7 @@ pub fn Lattice.neighbors(self, cell: Cell) -> List<Cell> {
     result.has(other) == (@has(other) and @touch(point(cell), point(other)))
   }
 
-  claim points(result) == @around(point(cell)) by { unfold @around(point(cell)) }
+  claim points(result) == @around(point(cell))
 
   @steps_from(cell).map(step => cell.plus(step))
 }

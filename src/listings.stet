@@ -147,7 +147,6 @@ fn Query.has_room(self, growth: Growth, pruning: Pruning) -> Bool {
   }
 
   box = @box else return true
-  proof boxes.span_decides_fit(box, @lattice, growth.span(), growth.branch().cells())
   proof room_is_needed(self, box, growth)
   if not box.holds(growth.span().box(@lattice)) { return false }
   capacity = box.capacity(@lattice) else return true
@@ -251,7 +250,7 @@ CannotResume is Shown {
 
 pub fn Listing.bookmark(self) -> Bookmark {
   claim result.has_test == (@keep is not none) and identical(result.search(@keep), @search())
-  claim @search().is_reachable()
+  claim result.search(@keep).is_reachable()
 
   Bookmark {
     query: @query,

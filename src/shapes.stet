@@ -97,9 +97,7 @@ pub fn Shape.size(self) -> Int { @cells.size }
 
 // The smallest box that holds the shape as it faces now.
 pub fn Shape.bounding_box(self) -> BoundingBox {
-  claim every box: BoundingBox { box.holds(result) == box.can_hold(@lattice, points(@cells)) } by {
-    boxes.span_decides_fit(box, @lattice, Span.of(@cells), points(@cells))
-  }
+  claim every box: BoundingBox { box.holds(result) == box.can_hold(@lattice, points(@cells)) }
 
   Span.of(@cells).box(@lattice)
 }
@@ -168,7 +166,6 @@ pub fn Shape.orientations(self, sameness: Sameness) -> List<Shape> {
   prove every other: Shape { images.has(other) == are_same(sameness, self, other) }
   proof cells_give_an_order(images)
   images.sort_with((a, b) => a.cells < b.cells)
-  prove every other: Shape { images.has(other) == are_same(sameness, self, other) }
   proof dropping_repeats_leaves_order(@lattice, images)
   images.dedup()
   images

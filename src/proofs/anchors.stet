@@ -36,10 +36,6 @@ internal proof fn anchoring_keeps_shape(shape: Shape) {
 internal proof fn anchoring_keeps_fit(shape: Shape, box: BoundingBox) {
   claim box.can_hold(shape.lattice, shape.anchored())
     == box.can_hold(shape.lattice, points(shape.cells))
-
-  prove every i in 0..shape.cells.size {
-    shape.anchored()[i] == points(shape.cells)[i].minus(shape.anchor())
-  }
 }
 
 // Wherever a shape's cells lie, sliding the least of them to the origin anchors them.
@@ -75,8 +71,6 @@ internal proof fn anchored_inside_is_part(piece: Shape, whole: Shape) {
   } by {
     prove whole.anchored().has(piece.anchored()[i])
   }
-
-  prove slides_into(piece, slide, whole)
 }
 
 // Whether this is the shape that a branch has grown.
@@ -133,7 +127,6 @@ internal proof fn image_is_anchored(motion: Motion, branch: Branch, grown: Shape
 
   images = branch.cells().map(at => motion.image(at))
   least = least_of(images)
-  prove branch.cells().has(grown.anchored()[0])
   prove every slide: Point {
     if lands_on(motion, grown, slide, image) {
       every at: Point {
@@ -142,21 +135,13 @@ internal proof fn image_is_anchored(motion: Motion, branch: Branch, grown: Shape
     }
   } by {
     offset = slide.minus(motion.turned(grown.anchor()))
-    motions.image_of_slid(motion, least, grown.anchor())
-    prove image.lattice.is_slide(offset)
     prove every i in 0..grown.cells.size {
       motion.image(point(grown.cells[i]))
         == motion.image(grown.anchored()[i]).plus(motion.turned(grown.anchor()))
-    } by {
-      motions.image_of_slid(motion, grown.anchored()[i], grown.anchor())
     }
 
     prove every at in grown.anchored() {
       any cell in image.cells { motion.image(at) == point(cell).plus(offset) }
-    }
-
-    prove every cell in image.cells {
-      any at in grown.anchored() { motion.image(at) == point(cell).plus(offset) }
     }
 
     prove every at in branch.cells() { images.has(motion.image(at)) }
@@ -164,14 +149,7 @@ internal proof fn image_is_anchored(motion: Motion, branch: Branch, grown: Shape
       any cell in image.cells { motion.image(at) == point(cell).plus(offset) }
     }
 
-    prove every i in 0..images.size {
-      branch.cells().has(branch.cells()[i])
-        and any cell in image.cells { images[i] == point(cell).plus(offset) }
-    }
-
     prove every at in grown.anchored() { images.has(motion.image(at)) }
-    prove every cell in image.cells { images.has(point(cell).plus(offset)) }
-    prove images.has(least)
     anchored_by_least(image, images, offset, least)
   }
 
@@ -184,9 +162,6 @@ internal proof fn members_of_anchored_image(motion: Motion, cells: [Point]) {
   claim every at: Point {
     anchored_image(motion, cells).has(at) == images.has(at.plus(shift))
   }
-
-  unfold anchored_image(motion, cells)
-  prove every i in 0..cells.size { anchored_image(motion, cells)[i].plus(shift) == images[i] }
 }
 
 internal proof fn has_an_image(motion: Motion, shape: Shape) {

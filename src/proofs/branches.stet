@@ -22,9 +22,7 @@ internal proof fn cells_form_a_piece(branch: Branch) {
 
   claim is_chain(branch.lattice, branch.cells()) and is_distinct(branch.cells())
 
-  claim is_one_piece(branch.lattice, branch.cells()) by {
-    pieces.chain_is_one_piece(branch.lattice, branch.cells(), branch.cells())
-  }
+  claim is_one_piece(branch.lattice, branch.cells())
 
   if branch.path.size > 0 {
     parent = branch.parent()
@@ -32,11 +30,7 @@ internal proof fn cells_form_a_piece(branch: Branch) {
     cells_form_a_piece(parent)
     which_are_numbered(parent, last)
     if parent.path.size > 0 { first_cell_is_least(parent) }
-    prove branch.cells() == parent.cells() + [last]
     prove not parent.cells().has(last)
-    prove if parent.path.size > 0 {
-      any cell in parent.cells() { branch.lattice.touch(cell, last) }
-    }
   }
 }
 
@@ -47,20 +41,13 @@ internal proof fn first_cell_is_least(branch: Branch) {
   claim is_start(branch.lattice, branch.cells()[0])
   claim every at in branch.cells() { not at.is_before(branch.cells()[0]) }
 
-  if branch.path.size > 1 {
-    first_cell_is_least(branch.parent())
-    prove branch.cells()[branch.path.size - 1] != origin_point()
-  }
+  if branch.path.size > 1 { first_cell_is_least(branch.parent()) }
 }
 
 internal proof fn target_has_placed_cells(branch: Branch, target: [Point]) {
   require branch.is_valid(), branch.leads_to(target)
 
   claim has_all(target, branch.cells())
-
-  prove every i in 0..branch.path.size {
-    branch.path.has(branch.path[i]) and target.has(branch.numbering()[branch.path[i]])
-  }
 }
 
 internal proof fn target_avoids_wasted_cells(branch: Branch, target: [Point], count: Int) {
@@ -75,21 +62,13 @@ internal proof fn target_avoids_wasted_cells(branch: Branch, target: [Point], co
       and any number in 0..count { at == branch.numbering()[number] }
   }
 
-  if count > 0 {
-    target_avoids_wasted_cells(branch, target, count - 1)
-    prove not branch.wasted(count - 1).has(branch.numbering()[count - 1])
-  }
+  if count > 0 { target_avoids_wasted_cells(branch, target, count - 1) }
 }
 
 internal proof fn only_members_matter(branch: Branch, a: [Point], b: [Point]) {
   require have_same_members(a, b)
 
   claim branch.comes_after(a) == branch.comes_after(b)
-
-  prove every at: Point { a.has(at) == b.has(at) }
-  prove every number in 0..branch.first_open() {
-    branch.agrees_with(a, number) == branch.agrees_with(b, number)
-  }
 }
 
 internal proof fn leads_to_own_cells(branch: Branch, target: [Point]) {

@@ -64,9 +64,6 @@ proof fn image_has_what_its_source_had(
   filled_cells_are_placed(growth, source)
   shapes.members_of_anchored_image(motion, branch.cells())
   motions.undone_image(motion, shifted)
-  prove every at in branch.cells() { motion.inverse().image(motion.image(at)) == at } by {
-    motions.undone_image(motion, at)
-  }
 
   prove images.has(shifted) == branch.cells().has(point(source))
 }

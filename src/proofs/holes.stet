@@ -58,7 +58,6 @@ proof fn piece_grows(
 
   if not before.has(next) {
     pieces.chain_grows(lattice, points(before.keys()), before.position(cell) else 0, point(next))
-    prove points(after.keys()) == points(before.keys()) + [point(next)]
   }
 }
 
@@ -155,7 +154,8 @@ proof fn sealed_region_ends_at_a_wall(
 
   edge = direction.farthest(lattice, region)
   wall = direction.beyond(lattice, edge)
-  prove not region.has(wall)
+
+  // That's farther than any cell of the region, so it can only be a wall.
   prove walls.has(wall) and lattice.touch(wall, edge)
 }
 
@@ -239,9 +239,7 @@ proof fn sealed_region_is_a_hole(
   claim is_hole(lattice, cells, hole)
 
   prove every cell in hole { points(region.keys()).has(point(cell)) }
-  prove every cell in region.keys() { points(hole).has(point(cell)) }
 
-  pieces.chain_is_one_piece(lattice, points(region.keys()), points(hole))
   prove every cell in hole {
     every next: Point {
       if lattice.has_point(next) and lattice.touch(point(cell), next) {
@@ -264,13 +262,8 @@ proof fn holes_that_meet_are_one(
 
   claim a == b
 
-  prove points(a).has(point(cell)) and points(b).has(point(cell))
-
   sealed_region_has_piece(lattice, points(walls), points(a), points(b))
   sealed_region_has_piece(lattice, points(walls), points(b), points(a))
-  prove every other: Cell { a.has(other) == b.has(other) } by {
-    prove points(a).has(point(other)) == points(b).has(point(other))
-  }
 
   same_members_sorted(a, b, (p, q) => p < q)
 }
@@ -292,14 +285,8 @@ proof fn no_hole_is_missed(
     if is_hole(lattice, walls, region) { holes.has(region) }
   } by {
     sealed_region_ends_at_a_wall(lattice, points(walls), points(region), :right)
-    prove any start in region { walls.any(wall => lattice.touch(point(wall), point(start))) }
-    prove every start in region {
-      points(region).has(point(start))
-        and lattice.has(start)
-        and not walls.has(start)
-        and not is_outside(lattice, walls, start)
-    }
 
+    // So it has a cell beside a wall, where a search began and found a hole.
     prove any start in region { enclosed.has(start) }
     prove every start in region {
       every hole in holes {

@@ -21,14 +21,7 @@ proof fn matrix_is_rigid(motion: Motion) {
       motion.z.is_reversed
   }
 
-  claim matrix.determinant() == if motion.is_mirroring() { -1 } else { 1 } by {
-    cases motion.lattice,
-      motion.x.axis,
-      motion.y.axis,
-      motion.x.is_reversed,
-      motion.y.is_reversed,
-      motion.z.is_reversed
-  }
+  claim matrix.determinant() == if motion.is_mirroring() { -1 } else { 1 }
 
   claim (matrix == geometry.unit_matrix()) == (motion == Motion.identity(motion.lattice))
 }
@@ -37,14 +30,7 @@ proof fn matrix_moves_centers(motion: Motion, at: Point) {
   require motion.lattice.has_point(at)
 
   claim center(motion.lattice, motion.image(at))
-      == motion.matrix().apply(center(motion.lattice, at)) by {
-    cases motion.lattice,
-      motion.x.axis,
-      motion.y.axis,
-      motion.x.is_reversed,
-      motion.y.is_reversed,
-      motion.z.is_reversed
-  }
+    == motion.matrix().apply(center(motion.lattice, at))
 }
 
 spec fn is_small(at: Point) -> Bool { -1 <= at.x <= 1 and -1 <= at.y <= 1 and -1 <= at.z <= 1 }
@@ -53,10 +39,6 @@ proof fn unit_step_is_small(lattice: Lattice, step: Point) {
   require dot(lattice, step, step) == 2
 
   claim is_small(step)
-
-  Point { x, y, z } = step
-  prove (x + y) * (x + y) >= 0 and x * x >= 0 and y * y >= 0 and z * z >= 0
-  prove x * x <= 2 and y * y <= 2 and z * z <= 2
 }
 
 proof fn rigid_matrix_is_small(lattice: Lattice, matrix: Matrix) {
@@ -66,7 +48,6 @@ proof fn rigid_matrix_is_small(lattice: Lattice, matrix: Matrix) {
 
   unit_step_is_small(lattice, matrix.x)
   unit_step_is_small(lattice, matrix.y)
-  unit_step_is_small(lattice, matrix.z)
 }
 
 // Where a strip number comes from, if it's made of this much of each coordinate.

@@ -30,10 +30,3 @@ internal proof fn undone_image(motion: Motion, at: Point) {
 internal spec fn Motion.turned(self, slide: Point) -> Point {
   @image(slide).minus(@image(Point { x: 0, y: 0, z: 0 }))
 }
-
-internal proof fn image_of_slid(motion: Motion, at: Point, slide: Point) {
-  require motion.lattice.is_slide(slide)
-
-  claim motion.image(at.plus(slide)) == motion.image(at).plus(motion.turned(slide))
-  claim motion.lattice.is_slide(motion.turned(slide))
-}

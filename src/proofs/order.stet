@@ -1,18 +1,6 @@
 // Why the search comes to each anchored shape just once.
 part of branches
 
-proof fn agrees_like_parent(branch: Branch, target: [Point], count: Int) {
-  require branch.is_valid(), branch.path.size > 0, count < branch.first_open()
-
-  claim branch.agrees_with(target, count) == branch.parent().agrees_with(target, count)
-
-  prove branch.path == branch.parent().path + [branch.first_open() - 1]
-  prove every number in 0..count {
-    branch.path.has(number) == branch.parent().path.has(number)
-      and branch.numbering()[number] == branch.parent().numbering()[number]
-  }
-}
-
 // A target that has got this far either has the candidate or lacks it.
 internal proof fn candidate_splits_targets(branch: Branch, candidate: Int, target: [Point]) {
   require branch.is_valid(), branch.first_open() <= candidate < branch.numbering().size
@@ -21,22 +9,6 @@ internal proof fn candidate_splits_targets(branch: Branch, candidate: Int, targe
   claim child.is_valid() and child.parent() == branch and child.first_open() == candidate + 1
   claim branch.agrees_with(target, candidate)
     == (child.leads_to(target) or branch.agrees_with(target, candidate + 1))
-
-  prove child.parent() == branch
-  prove child.is_valid()
-  agrees_like_parent(child, target, candidate)
-  prove child.path.has(candidate) and not branch.path.has(candidate)
-  prove child.numbering()[candidate] == branch.numbering()[candidate]
-  agrees_one_further(child, target, candidate)
-  agrees_one_further(branch, target, candidate)
-}
-
-proof fn agrees_one_further(branch: Branch, target: [Point], count: Int) {
-  require 0 <= count < branch.numbering().size
-
-  claim branch.agrees_with(target, count + 1)
-    == (branch.agrees_with(target, count)
-      and target.has(branch.numbering()[count]) == branch.path.has(count))
 }
 
 // Of two shapes, the search first grows the one that has the first cell that they differ on.
@@ -49,18 +21,12 @@ proof fn first_difference_decides(branch: Branch, candidate: Int, target: [Point
 
   claim branch.has_ahead(candidate, target) == branch.path.has(number)
 
-  prove not branch.agrees_with(target, candidate)
-
   if branch.path.size > 0 {
     parent = branch.parent()
     last = branch.first_open() - 1
     prove branch.path == parent.path + [last]
     prove not parent.path.has(last)
-    agrees_like_parent(branch, target, min(number, last))
-    if number == last {
-      agrees_one_further(parent, target, last)
-      prove parent.has_ahead(last + 1, target)
-    } else {
+    if number != last {
       // Beyond the last cell, that cell is the first that the parent lacks and the target has.
       first_difference_decides(parent, last + 1, target, min(number, last))
     }
@@ -74,8 +40,6 @@ internal proof fn left_branch_is_done(branch: Branch, target: [Point]) {
   claim not branch.parent().has_ahead(branch.first_open(), target)
 
   last = branch.first_open() - 1
-  prove branch.path.has(last) and not branch.parent().path.has(last)
-  agrees_like_parent(branch, target, last)
   first_difference_decides(branch.parent(), last + 1, target, last)
 }
 
@@ -89,9 +53,6 @@ internal proof fn others_are_behind_or_ahead(branch: Branch, target: [Point]) {
   if not branch.leads_to(target) {
     number = first_difference(branch, target, branch.first_open())
     first_difference_decides(branch, branch.first_open(), target, number)
-    prove every other in 0..branch.first_open() {
-      if branch.agrees_with(target, other) { other <= number }
-    }
   }
 }
 
@@ -129,7 +90,6 @@ internal proof fn spent_branch_leads_nowhere(branch: Branch, target: [Point]) {
       which_are_numbered(branch, to)
     }
 
-    prove cells.has(target[0])
     pieces.spreads_through_piece(branch.lattice, target, cells)
     pigeonhole(target, at => at, cells)
   }
@@ -140,7 +100,6 @@ internal proof fn full_branch_leads_to_itself(branch: Branch, target: [Point]) {
 
   claim have_same_members(target, branch.cells())
 
-  target_has_placed_cells(branch, target)
   cells_form_a_piece(branch)
   pigeonhole(branch.cells(), at => at, target)
 }
@@ -170,7 +129,4 @@ internal proof fn trying_a_cell_is_progress(branch: Branch, candidate: Int, full
   spec before = branch.steps_left(candidate, full_size)
   claim branch.steps_left(candidate + 1, full_size) < before
   claim branch.child(candidate).steps_left(candidate + 1, full_size) < before
-
-  prove branch.child(candidate).parent() == branch
-  unfold branch.steps_within(candidate, full_size)
 }

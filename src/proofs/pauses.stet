@@ -22,10 +22,7 @@ proof fn earlier_cells_are_admitted(query: Query, keep: Test?, branch: Branch, c
 
   claim branch.first(count).is_valid() and is_admitted(query, keep, branch.first(count))
 
-  if count == branch.path.size {
-    prove branch.first(count) == branch
-  } else {
+  if count < branch.path.size {
     earlier_cells_are_admitted(query, keep, branch.parent(), count)
-    prove branch.parent().first(count) == branch.first(count)
   }
 }

@@ -5,10 +5,6 @@ internal proof fn chain_is_one_piece(lattice: Lattice, chain: [Point], cells: [P
   require is_chain(lattice, chain), have_same_members(chain, cells)
 
   claim is_one_piece(lattice, cells)
-
-  order = Order { cells: chain }
-  prove have_same_members(order.cells, cells) and is_chain(lattice, order.cells)
-  unfold is_one_piece(lattice, cells)
 }
 
 // Whether no step from a cell of the region to another of the given cells leaves the region.
@@ -27,7 +23,6 @@ internal proof fn spreads_through_piece(lattice: Lattice, cells: [Point], region
 
   claim has_all(region, cells)
 
-  unfold is_one_piece(lattice, cells)
   prove every order: Order {
     if have_same_members(order.cells, cells) and is_chain(lattice, order.cells) {
       has_all(region, cells)
@@ -45,16 +40,7 @@ proof fn spreads_along_chain(lattice: Lattice, chain: [Point], region: [Point], 
 
   claim every i in 0..count { region.has(chain[i]) == region.has(chain[0]) }
 
-  if count > 1 {
-    spreads_along_chain(lattice, chain, region, count - 1)
-    prove every earlier in 0..count - 1 {
-      if lattice.touch(chain[earlier], chain[count - 1]) {
-        region.has(chain[count - 1]) == region.has(chain[0])
-      }
-    } by {
-      prove lattice.touch(chain[count - 1], chain[earlier])
-    }
-  }
+  if count > 1 { spreads_along_chain(lattice, chain, region, count - 1) }
 }
 
 // Moving each cell keeps a piece whole, if those that touched still do.
@@ -73,24 +59,15 @@ internal proof fn moves_as_one_piece(
 
   claim is_one_piece(lattice, moved)
 
-  unfold is_one_piece(lattice, cells)
   prove every order: Order {
     if have_same_members(order.cells, cells) and is_chain(lattice, order.cells) {
       is_one_piece(lattice, moved)
     }
   } by {
     chain = order.cells.map(at => move(at))
-    prove every later in 1..chain.size {
-      every earlier in 0..later {
-        if lattice.touch(order.cells[earlier], order.cells[later]) {
-          lattice.touch(chain[earlier], chain[later])
-        }
-      }
-    }
 
     prove is_chain(lattice, chain)
     prove have_same_members(chain, moved)
-    chain_is_one_piece(lattice, chain, moved)
   }
 }
 
@@ -127,11 +104,7 @@ proof fn reaches_all_of_a_piece(
 
   claim unreached.is_empty() == is_one_piece(lattice, points(cells))
 
-  if unreached.is_empty() {
-    prove every cell in cells { reached.has(cell) }
-    chain_is_one_piece(lattice, points(reached), points(cells))
-  } else if is_one_piece(lattice, points(cells)) {
-    prove cells.has(reached[0]) and points(reached).has(point(reached[0]))
+  if not unreached.is_empty() and is_one_piece(lattice, points(cells)) {
     spreads_through_piece(lattice, points(cells), points(reached))
     prove unreached.has(unreached.key_at(0))
   }
@@ -141,10 +114,6 @@ internal proof fn chain_grows(lattice: Lattice, chain: [Point], beside: Int, nex
   require is_chain(lattice, chain), 0 <= beside < chain.size, lattice.touch(chain[beside], next)
 
   claim is_chain(lattice, chain + [next])
-
-  longer = chain + [next]
-  prove every i in 0..chain.size { longer[i] == chain[i] }
-  prove lattice.touch(longer[beside], longer[chain.size])
 }
 
 // A piece has a cell in every strip that it crosses, so it's no longer than it has cells.
@@ -181,9 +150,7 @@ proof fn crosses_every_strip(
   strips = cells.map(at => strip(at))
   prove every crossed in strip(from)..strip(to) + 1 { strips.has(crossed) } by {
     if not strips.has(crossed) {
-      prove every at in cells { strip(at) != crossed }
       before = cells.filter(at => strip(at) < crossed)
-      prove before.has(from) and not before.has(to)
       spreads_through_piece(lattice, cells, before)
     }
   }

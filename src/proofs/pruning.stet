@@ -15,7 +15,6 @@ proof fn room_is_needed(query: Query, box: BoundingBox, growth: Growth) {
     }
   } by {
     shapes.anchoring_keeps_shape(shape)
-    shapes.anchoring_keeps_fit(shape, box)
     growths.fitting_takes_room(box, growth, shape.anchored())
   }
 
@@ -30,7 +29,6 @@ proof fn grown_shape_is_a_part(branch: Branch, grown: Shape) {
   claim every shape: Shape {
     if can_become(branch, shape) { shapes.is_part_of(grown, shape) }
   } by {
-    branches.target_has_placed_cells(branch, shape.anchored())
     shapes.anchored_inside_is_part(grown, shape)
   }
 }

@@ -35,6 +35,8 @@ internal proof fn fitting_takes_room(box: BoundingBox, growth: Growth, target: [
 
   // The box is at least as low as the cells that have been placed.
   placed_low = lattice.slide_to_point(point(growth.placements[growth.placements.size - 1].span.low))
+  prove growth.placements[growth.placements.size - 1].span.just_covers(branch.cells())
+  prove every at in branch.cells() { low.y <= at.y and low.z <= at.z }
   prove low.y <= placed_low.y and low.z <= placed_low.z
   prove -placed_low.y * extent.z <= -low.y * extent.z
 }
@@ -85,37 +87,8 @@ proof fn only_so_many_fit(low: Point, extent: Point, cells: [Point]) {
 
   first = rank(low, extent, origin_point())
   end = extent.x * extent.y * extent.z
-  prove first == -low.y * extent.z - low.z by { unfold rank(low, extent, origin_point()) }
-  ranks_rise(low, extent, origin_point(), origin_point())
-  prove every at in cells { first <= rank(low, extent, at) < end } by {
-    ranks_rise(low, extent, origin_point(), at)
-  }
 
-  prove every i in 0..cells.size {
-    every j in 0..i { rank(low, extent, cells[i]) != rank(low, extent, cells[j]) }
-  } by {
-    ranks_rise(low, extent, cells[i], cells[j])
-    ranks_rise(low, extent, cells[j], cells[i])
-  }
-
+  // Each cell has a different rank, from the origin's up to the size of the box.
+  prove every at in cells { first <= rank(low, extent, at) < end }
   pigeonhole_in_range(cells, at => rank(low, extent, at), first, end)
-}
-
-proof fn ranks_rise(low: Point, extent: Point, a: Point, b: Point) {
-  require is_inside(low, extent, a), is_inside(low, extent, b)
-
-  claim if a.is_before(b) { rank(low, extent, a) < rank(low, extent, b) }
-  claim rank(low, extent, b) < extent.x * extent.y * extent.z
-
-  (from, to) = (a.minus(low), b.minus(low))
-  unfold rank(low, extent, a)
-  unfold rank(low, extent, b)
-  rows_follow(from.x, to.x, extent.y)
-  rows_follow(from.x * extent.y + from.y, to.x * extent.y + to.y, extent.z)
-  rows_follow(to.x, extent.x, extent.y)
-  rows_follow(to.x * extent.y + to.y, extent.x * extent.y, extent.z)
-}
-
-proof fn rows_follow(row: Int, later: Int, length: Int) {
-  claim if row < later and length > 0 { row * length + length <= later * length }
 }

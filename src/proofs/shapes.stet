@@ -27,7 +27,6 @@ internal proof fn same_as_itself(sameness: Sameness, shape: Shape) {
 
   still = Motion.identity(shape.lattice)
   prove lands_on(still, shape, Point { x: 0, y: 0, z: 0 }, shape)
-  prove sameness.allows(still) and takes(still, shape, shape)
 }
 
 internal proof fn same_both_ways(sameness: Sameness, a: Shape, b: Shape) {
@@ -143,9 +142,6 @@ proof fn slides_as_one_piece(lattice: Lattice, from: [Cell], slide: Point, to: [
 
   claim is_one_piece(lattice, points(to))
 
-  prove every i in 0..from.size { points(to).has(point(from[i]).minus(slide)) }
-  prove every cell in to { points(from).map(at => at.minus(slide)).has(point(cell)) }
-
   pieces.moves_as_one_piece(lattice, points(from), at => at.minus(slide), points(to))
 }
 
@@ -156,7 +152,6 @@ proof fn turns_as_one_piece(motion: Motion, shape: Shape, images: [Cell]) {
   claim is_one_piece(shape.lattice, points(images))
   claim branches.is_distinct(points(images))
 
-  cells_are_in_order(shape)
   prove every i in 0..images.size {
     every j in 0..i { images[i] != images[j] }
   } by {
@@ -188,7 +183,6 @@ proof fn cells_are_near_origin(shape: Shape) {
   }
 
   pieces.piece_is_compact(shape.lattice, points(shape.cells))
-  prove every cell in shape.cells { points(shape.cells).has(point(cell)) }
 }
 
 proof fn dropping_repeats_leaves_order(lattice: Lattice, sorted: [Shape]) {
@@ -206,25 +200,14 @@ proof fn dropping_repeats_leaves_order(lattice: Lattice, sorted: [Shape]) {
     earlier = sorted[..sorted.size - 1]
     kept = earlier.deduped()
     dropping_repeats_leaves_order(lattice, earlier)
-    unfold sorted.deduped()
     prove every shape in kept {
       earlier.has(shape) and shape.lattice == lattice and not (last.cells < shape.cells)
     }
 
     prove every shape in kept { shape == last or shape.cells < last.cells }
-    prove if kept.has(last) { kept[kept.size - 1] == last }
   }
 }
 
 proof fn cells_give_an_order(shapes: [Shape]) {
   claim is_strict_weak_order(shapes, (a, b) => a.cells < b.cells)
-
-  prove every a in shapes {
-    every b in shapes {
-      every c in shapes {
-        not (a.cells < b.cells and b.cells < a.cells)
-          and (not (a.cells < c.cells) or a.cells < b.cells or b.cells < c.cells)
-      }
-    }
-  }
 }

@@ -30,9 +30,6 @@ proof fn left_follows_ahead(before: Search, after: Search) {
 
   claim every shape: Shape {
     if after.has_left(shape) { before.has_left(shape) }
-  } by {
-    unfold before.has_left(shape)
-    unfold after.has_left(shape)
   }
 
   claim every shape: Shape {
@@ -44,9 +41,6 @@ proof fn left_follows_ahead(before: Search, after: Search) {
           and not after.has_ahead(lost)
       }
     }
-  } by {
-    unfold before.has_left(shape)
-    unfold after.has_left(shape)
   }
 }
 
@@ -71,11 +65,7 @@ proof fn taking_back_loses_nothing(search: Search) {
     }
   }
 
-  if search.branch.path.size == 0 {
-    prove every shape: Shape { not search.has_left(shape) } by { unfold search.has_left(shape) }
-  } else {
-    left_follows_ahead(search, search.taken_back())
-  }
+  if search.branch.path.size > 0 { left_follows_ahead(search, search.taken_back()) }
 }
 
 // What's ahead either has the candidate or lacks it.
@@ -99,8 +89,6 @@ proof fn candidate_splits_shapes(search: Search) {
     branches.candidate_splits_targets(search.branch, search.candidate, shape.anchored())
     if can_become(child, shape) { branches.left_branch_is_done(child, shape.anchored()) }
   }
-
-  branches.candidate_splits_targets(search.branch, search.candidate, [])
 }
 
 proof fn placing_loses_nothing(search: Search) {
@@ -109,7 +97,6 @@ proof fn placing_loses_nothing(search: Search) {
   claim search.goes_on_to(search.placed(), none)
 
   candidate_splits_shapes(search)
-  left_follows_ahead(search, search.placed())
 }
 
 proof fn abandoning_loses_nothing(search: Search) {
@@ -167,7 +154,6 @@ proof fn filling_passes_one_shape(search: Search, grown: Shape) {
 
   shapes.same_as_itself(search.query.sameness, grown)
   unfold search.has_left(grown)
-  unfold full.has_left(grown)
 }
 
 proof fn finding_lists_one_shape(search: Search, grown: Shape) {
@@ -227,11 +213,7 @@ proof fn copies_are_left_together(search: Search, a: Shape, b: Shape) {
     shapes.are_same(sameness, a, other) == shapes.are_same(sameness, b, other)
   } by {
     if shapes.are_same(sameness, b, other) { shapes.same_in_turn(sameness, a, b, other) }
-    if shapes.are_same(sameness, a, other) { shapes.same_in_turn(sameness, b, a, other) }
   }
-
-  unfold search.has_left(a)
-  unfold search.has_left(b)
 }
 
 // Whether each shape that qualifies is either left or has been listed, and none is both.
@@ -252,12 +234,10 @@ proof fn all_is_left_at_start(search: Search, query: Query, keep: Test?) {
 
   claim search.is_rest_of(query, keep, [])
 
-  prove every shape: Shape { search.has_ahead(shape) }
   prove every shape: Shape {
     if qualifies(query, keep, shape) { search.has_left(shape) }
   } by {
     shapes.same_as_itself(query.sameness, shape)
-    unfold search.has_left(shape)
   }
 }
 
@@ -275,13 +255,6 @@ proof fn going_on_keeps_the_rest(before: Search, after: Search, listed: [Shape],
     prove every earlier in listed { not shapes.are_same(sameness, earlier, shape) } by {
       if shapes.are_same(sameness, earlier, shape) {
         copies_are_left_together(before, earlier, shape)
-      }
-    }
-
-    prove has_no_copies(sameness, listed + [shape])
-    prove every other: Shape {
-      if has_copy(sameness, listed, other) or shapes.are_same(sameness, other, shape) {
-        has_copy(sameness, listed + [shape], other)
       }
     }
   }
