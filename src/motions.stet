@@ -244,3 +244,10 @@ internal proof fn no_motion_is_missing(lattice: Lattice, matrix: Matrix) {
   rigid_matrix_is_small(lattice, matrix)
   small_matrix_is_a_motion(lattice, matrix)
 }
+
+// Nor is any there twice, under two names.
+internal proof fn motions_are_different(a: Motion, b: Motion) {
+  require a.lattice == b.lattice
+
+  claim (a.matrix() == b.matrix()) == (a == b)
+}
