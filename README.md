@@ -69,15 +69,31 @@ Squares are `Cell(x, y)` and cubes are `Cell(x, y, z)`. Hexagons are `Cell(x, y)
 There's no limit on size, but each extra cell multiplies the number of shapes by 3 to 8. On one core, listing the 901,971 free shapes of 14 squares takes about 2 seconds, and the 346,543 one-sided shapes of 10 cubes about the same.
 
 ## What's proved
-These hold for every call that returns. They don't rule out a panic, such as for a motion of the wrong lattice.
+**Listings.** src/laws.stet states these of a whole listing, on every lattice, at every size and with any box.
+- Every shape that's listed has the size that you asked for, is in one piece, fits your box and passes your test.
+- No two shapes in a listing count as the same.
+- Every shape that qualifies is listed, facing one of the ways that count as the same. This one needs your test to pass every connected part of a shape that it passes, which nothing checks.
+- All of that still holds if you save a bookmark as JSON before any steps that you like, and resume from it with the same test. A bookmark that a listing made is never refused.
+- Each step brings a listing nearer to its end, so it can't go on forever.
+
+**Shapes.**
+- A shape's cells are on its lattice, distinct, in order and in one piece. `Shape.of` accepts exactly the lists of cells that are a shape, and only slides and sorts them.
 - Two shapes have equal standard forms exactly when an allowed motion takes one to the other.
-- `orientations` has just the shapes that the allowed motions give, and `symmetries` has just the motions that take a shape to itself.
-- The allowed motions can be chained and undone. None of them merges two cells, or changes which cells touch.
+- `orientations` has just the shapes that the allowed motions give, and `symmetries` has just the motions that take a shape to itself. Neither has repeats.
+- `holes` has just the finite pieces of empty space that have no way out, each once.
+- `bounding_box` is the smallest box that holds the shape.
+
+**Motions.** The allowed motions are just those of geometry: the maps of a lattice that keep lengths and angles, without the mirrorings for `:one_sided`, and only slides for `:fixed`. Cells touch exactly if their centers are as near as two can be. The definitions in src/geometry.stet use none of the motions' code.
+
+**Where the proofs stop.** They're about calls that return, and suppose that your test does. They don't rule out a panic, such as for a motion of the wrong lattice, and say nothing about time or memory. The proof about pausing covers one version of the package, and ends at the bookmark's JSON text.
 
 ## What's only tested
-- That a listing has every qualifying shape once, and nothing else. Small sizes are compared with a slow model, with and without boxes and tests, and larger ones with published counts.
-- That pausing never skips or repeats a shape. The tests save and resume before every step of small listings.
-- That the allowed motions are the right turns and mirrorings, and that `orientations` and `symmetries` have no repeats.
-- Holes, bounding boxes, drawings, what `Shape.of` refuses, and that a huge listing's first shapes come at once.
+- That a listing's order never changes, and that bookmarks saved by the first version go on as they did. The tests hold that version's answers, with boxes and tests on every lattice, and some of its bookmarks as text.
+- That a bookmark is refused if neither this version's search nor the first one's comes to its place. Small listings are compared with a plain model of the first search, at every place and at the near misses.
+- That the first shapes of a huge listing come soon. The tests count steps for every size in narrow, flat and square boxes of about 50 cells, and for nearly full ones of up to 1,000. With a test, it depends on how soon yours rejects a dead end.
+- Drawings, which reason is given for a refusal, and the order of holes and of symmetries.
 
-That a shape's cells are distinct and in order is checked each time that one is made.
+Listings, motions and holes are also compared with a slow model and with published counts, in case a claim is wrong.
+
+## What's checked at run time
+A cell that's given to `neighbors` or `apply` has to be on the lattice, and a motion that's given to `moved` or `then` has to be of the same lattice. Otherwise the call panics, as it does if a coordinate would overflow.
