@@ -26,6 +26,12 @@ test "shapes come as soon in a tall box as in a wide one" {
   expect take_within(Listing(query), 5, 2000) == 5
 }
 
+test "the next few shapes that nearly fill a box come about as soon as the first" {
+  box = BoundingBox { width: 10, height: 10, depth: 10 }
+  query = Query { lattice: :cubic, size: 999, sameness: :free, box }
+  expect take_within(Listing(query), 5, 10_000) == 5
+}
+
 test "the first shapes come soon at every size that a box holds" {
   (lattice, width, height, depth) = each(
     (Lattice.square, 2, 30, 1),
