@@ -39,7 +39,7 @@ fn check_crowded_box(lattice: Lattice, box: BoundingBox, capacity: Size) {
       }
 
       steps += 1
-      if steps > 5 * size * size {
+      if steps > 25 * size {
         panic("the first shapes of {size} cells in {box} took too long")
       }
     }
@@ -60,4 +60,6 @@ fn main() {
   check_crowded_box(:hexagonal, BoundingBox { width: 12, height: 20 }, 240)
   check_crowded_box(:cubic, BoundingBox { width: 2, height: 10, depth: 12 }, 240)
   check_crowded_box(:cubic, BoundingBox { width: 6, height: 6, depth: 6 }, 216)
+  check_crowded_box(:square, BoundingBox { width: 50, height: 50 }, 2500)
+  check_crowded_box(:cubic, BoundingBox { width: 12, height: 12, depth: 12 }, 1728)
 }

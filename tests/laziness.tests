@@ -49,8 +49,30 @@ test "the first shapes come soon at every size that a box holds" {
   for size in 1..=width * height * if lattice == :triangular { 2 } else { depth } {
     query = Query { lattice, size, sameness: :free, box }
     expect take_within(Listing(query), 1, 10 * size) == 1
-    expect take_within(Listing(query), 3, 5 * size * size + 100) > 0
+    expect take_within(Listing(query), 3, 25 * size + 100) > 0
   }
+}
+
+type Side = Int where 1 <= it <= 8
+type Spare = Int where 0 <= it <= 70
+
+// The search is the same for every sameness, and `:fixed` shows each shape that it comes to.
+test "in any crowded box, the first shapes take only a few steps for each cell" (
+  lattice: Lattice,
+  width: Side,
+  height: Side,
+  depth: Side,
+  spare: Spare,
+) {
+  box = if lattice == :cubic {
+    BoundingBox { width, height, depth }
+  } else {
+    BoundingBox { width, height: height * depth }
+  }
+
+  capacity = width * height * depth * if lattice == :triangular { 2 } else { 1 }
+  size = max(1, capacity - spare)
+  expect take_within(Listing(Query { lattice, size, sameness: :fixed, box }), 5, 25 * size) > 0
 }
 
 test "a box that's too small says so at once" {
