@@ -73,6 +73,12 @@ internal spec fn Span.just_covers(self, places: [Point]) -> Bool {
     and places.any(at => at.z == @high.z)
 }
 
+internal spec fn Span.has_point(self, lattice: Lattice, at: Point) -> Bool {
+  @low.x <= at.x <= @high.x
+    and @low.y <= at.y <= @high.y
+    and (lattice != :cubic or @low.z <= at.z <= @high.z)
+}
+
 internal spec fn BoundingBox.cell_count(self, lattice: Lattice) -> Int {
   @width * @height * @cells_per_place(lattice)
 }

@@ -32,6 +32,9 @@ data Placement { number: Size, cell: Cell, numbered_before: Size, span: Span }
 
 const origin = Cell(0, 0)
 
+// With this many cells left to place, trying them is quicker than looking ahead for a dead end.
+const quick_finish = 3
+
 internal fn Growth.new(lattice: Lattice, full_size: Size) -> Growth {
   claim result.lattice == lattice and result.full_size == full_size and result.branch().path == []
 
@@ -136,22 +139,60 @@ internal fn Growth.wasted_cells(self) -> Int {
   claim result == @wasted_count()
 
   span = @span()
-  var wasted = 0
-  for number in 0..@first_open() {
-    invariant wasted == @branch().wasted(number).size
+  proof wasted_cells_are_in_span(@branch(), span, @first_open())
+  @count_empty(span, @first_open())
+}
+
+// Whether the box is sure to have too few cells left to finish the shape, now that all those before
+// the candidate have been placed or passed over. Without this, nearly filling a box would mean
+// growing many of the smaller shapes that it holds.
+internal fn Growth.is_dead_end(self, box: BoundingBox, candidate: Size) -> Bool {
+  proved require @branch().is_place(candidate, @full_size)
+
+  claim if result { @branch().path.size > 0 and @has_no_way_on(box, candidate) }
+
+  if @is_empty() or @full_size - @placements.size <= quick_finish { return false }
+  capacity = box.capacity(@lattice) else return false
+  spare = capacity - @full_size - @cells_before_origin(box)
+  passed_over = candidate - @placements.size
+  if passed_over <= spare { return false }
+
+  covered = @surely_covered(box, spare)
+  proof crowded_branch_leads_nowhere(box, self, covered, candidate)
+  @count_empty(covered, candidate) > spare
+}
+
+// Returns what the box covers wherever it ends up. It starts at the origin's x, and each step that
+// it slides down or back from the span costs one of the spare cells.
+inline fn Growth.surely_covered(self, box: BoundingBox, spare: Int) -> Span {
+  Span { low, high } = @span()
+  top = max(high.y, low.y + box.height - 1 - spare)
+  front = max(high.z, low.z + box.depth - 1 - spare)
+  Span { low, high: Cell(box.width - 1, top, front) }
+}
+
+// Counts the empty cells in a span, among the first `count` to be numbered.
+fn Growth.count_empty(self, span: Span, count: Size) -> Int {
+  proved require count <= @numbered.size
+
+  claim result == empty_cells(@branch(), span, count).size
+
+  var empty = 0
+  for number in 0..count {
+    invariant empty == empty_cells(@branch(), span, number).size
 
     prove point(@numbered.key_at(number)) == @branch().numbering()[number]
     if not @numbered.value_at(number) and span.has(@lattice, @numbered.key_at(number)) {
-      wasted += 1
+      empty += 1
     }
   }
 
-  wasted
+  empty
 }
 
 // Counts the cells that come before the origin in a box that holds the span. They stay empty too,
 // and sliding the box any lower would only take in more of them.
-internal fn Growth.cells_before_origin(self, box: BoundingBox) -> Int {
+fn Growth.cells_before_origin(self, box: BoundingBox) -> Int {
   claim result == @count_before_origin(box)
 
   low = @span().low
@@ -218,7 +259,29 @@ internal spec fn Growth.branch(self) -> Branch {
 
 internal spec fn Growth.wasted_count(self) -> Int { @branch().wasted(@branch().first_open()).size }
 
-internal spec fn Growth.count_before_origin(self, box: BoundingBox) -> Int {
+// Whether no full shape that fits the box has just these of the cells before the candidate.
+internal spec fn Growth.has_no_way_on(self, box: BoundingBox, candidate: Int) -> Bool {
+  every shape: Shape {
+    if shape.lattice == @lattice
+        and shape.cells.size == @full_size
+        and box.can_hold(@lattice, points(shape.cells)) {
+      not @branch().agrees_with(shape.anchored(), candidate)
+    }
+  }
+}
+
+spec fn empty_cells(branch: Branch, span: Span, count: Int) -> [Point] {
+  decreases count
+  claim result.size <= max(count, 0)
+
+  if count <= 0 { return [] }
+  earlier = empty_cells(branch, span, count - 1)
+  at = branch.numbering().get(count - 1) else return earlier
+  is_counted = not branch.path.has(count - 1) and span.has_point(branch.lattice, at)
+  if is_counted { earlier + [at] } else { earlier }
+}
+
+spec fn Growth.count_before_origin(self, box: BoundingBox) -> Int {
   last = @placements.last() else return 0
   -last.span.low.y * box.cells_per_place(@lattice) - @lattice.slide_to_point(point(last.span.low)).z
 }

@@ -94,7 +94,8 @@ pub fn Listing.step(edit self) -> Progress {
     @search().steps_left() < before.steps_left()
   }
 
-  if not @growth.can_place(@candidate) {
+  if not @growth.can_place(@candidate)
+      or (@query.box is some(box) and @growth.is_dead_end(box, @candidate)) {
     proof taking_back_loses_nothing(before)
     if @growth.is_empty() { return :finished }
     @candidate = @growth.take_back() + 1
@@ -105,7 +106,7 @@ pub fn Listing.step(edit self) -> Progress {
   proof branches.trying_a_cell_is_progress(before.branch, before.candidate, @query.size)
   @growth.place(@candidate)
   @candidate += 1
-  if not @query.has_room(@growth, :current) or not is_kept(@keep, @growth) {
+  if not @query.has_room(@growth) or not is_kept(@keep, @growth) {
     proof abandoning_loses_nothing(before)
     _ = @growth.take_back()
     prove @growth.branch() == before.branch
@@ -130,16 +131,13 @@ pub fn Listing.step(edit self) -> Progress {
   :found(shape)
 }
 
-// The first version of the search went down some branches that had no room for a shape. Saved
-// bookmarks may be in those, so they're judged as it would have.
-type Pruning = first | current
-
-// Whether the growing shape is inside the box, with enough cells left there to finish it. Without
-// the second part, nearly filling a box would mean growing every smaller shape that it holds.
-fn Query.has_room(self, growth: Growth, pruning: Pruning) -> Bool {
+// Whether the growing shape is inside the box, and hasn't left too many gaps there to be finished.
+// Bookmarks are judged by this, so making it stricter would refuse some that have been saved. New
+// ways to abandon a branch belong in `is_dead_end`.
+fn Query.has_room(self, growth: Growth) -> Bool {
   proved require growth.lattice == @lattice and growth.branch().path.size > 0
 
-  claim if pruning == :first or result { result == @had_room_for(growth.branch()) }
+  claim result == @had_room_for(growth.branch())
   claim if not result {
     every shape: Shape {
       if can_become(growth.branch(), shape) { not @is_met_by(shape) }
@@ -150,8 +148,7 @@ fn Query.has_room(self, growth: Growth, pruning: Pruning) -> Bool {
   proof room_is_needed(self, box, growth)
   if not box.holds(growth.span().box(@lattice)) { return false }
   capacity = box.capacity(@lattice) else return true
-  out_of_reach = if pruning == :current { growth.cells_before_origin(box) } else { 0 }
-  @size <= capacity - growth.wasted_cells() - out_of_reach
+  @size <= capacity - growth.wasted_cells()
 }
 
 fn is_kept(keep: Test?, growth: Growth) -> Bool {
@@ -296,7 +293,7 @@ fn Listing.advanced_to(take self, bookmark: Bookmark) -> Listing fails CannotRes
     proof reached_on_the_way(goal, done)
     if not growth.can_place(number) { fail :not_in_listing }
     growth.place(number)
-    if not @query.has_room(growth, :first) or not is_kept(@keep, growth) { fail :not_in_listing }
+    if not @query.has_room(growth) or not is_kept(@keep, growth) { fail :not_in_listing }
   }
 
   prove growth.branch() == goal.branch

@@ -50,21 +50,6 @@ internal proof fn target_has_placed_cells(branch: Branch, target: [Point]) {
   claim has_all(target, branch.cells())
 }
 
-internal proof fn target_avoids_wasted_cells(branch: Branch, target: [Point], count: Int) {
-  require branch.leads_to(target), 0 <= count <= branch.first_open()
-  decreases count
-
-  spec wasted = branch.wasted(count)
-  claim is_distinct(wasted)
-  claim every at in wasted {
-    not target.has(at)
-      and is_amid(branch.lattice, branch.cells(), at)
-      and any number in 0..count { at == branch.numbering()[number] }
-  }
-
-  if count > 0 { target_avoids_wasted_cells(branch, target, count - 1) }
-}
-
 internal proof fn only_members_matter(branch: Branch, a: [Point], b: [Point]) {
   require have_same_members(a, b)
 

@@ -6,19 +6,15 @@ proof fn room_is_needed(query: Query, box: BoundingBox, growth: Growth) {
 
   require query.box == box, growth.lattice == query.lattice, branch.path.size > 0
 
-  claim growth.count_before_origin(box) >= 0
   claim every shape: Shape {
     if can_become(branch, shape) and query.is_met_by(shape) {
       box.can_hold(query.lattice, branch.cells())
-        and query.size + growth.wasted_count() + growth.count_before_origin(box)
-          <= box.cell_count(query.lattice)
+        and query.size + growth.wasted_count() <= box.cell_count(query.lattice)
     }
   } by {
     shapes.anchoring_keeps_shape(shape)
     growths.fitting_takes_room(box, growth, shape.anchored())
   }
-
-  branches.first_cell_is_least(branch)
 }
 
 proof fn grown_shape_is_a_part(branch: Branch, grown: Shape) {

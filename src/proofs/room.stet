@@ -12,33 +12,125 @@ internal proof fn fitting_takes_room(box: BoundingBox, growth: Growth, target: [
   require branches.is_anchored(lattice, target), box.can_hold(lattice, target)
 
   claim box.can_hold(lattice, branch.cells())
-  claim target.size + growth.wasted_count() + growth.count_before_origin(box)
-    <= box.cell_count(lattice)
+  claim target.size + growth.wasted_count() <= box.cell_count(lattice)
+
+  span = growth.last_span()
+  branches.target_has_placed_cells(branch, target)
+  branches.first_cell_is_least(branch)
+  wasted_cells_are_in_span(branch, span, branch.first_open())
+  empty_cells_take_room(box, growth, target, span, branch.first_open())
+  prove growth.count_before_origin(box) >= 0
+}
+
+proof fn crowded_branch_leads_nowhere(box: BoundingBox, growth: Growth, span: Span, count: Int) {
+  spec branch = growth.branch()
+  spec spare = box.cell_count(growth.lattice) - growth.full_size - growth.count_before_origin(box)
+
+  require branch.path.size > 0, branch.first_open() <= count
+  require growth.is_surely_in(box, spare, span)
+
+  claim every shape: Shape {
+    if empty_cells(branch, span, count).size > spare
+        and shape.lattice == growth.lattice
+        and shape.cells.size == growth.full_size
+        and box.can_hold(growth.lattice, points(shape.cells)) {
+      not branch.agrees_with(shape.anchored(), count)
+    }
+  } by {
+    shapes.anchoring_keeps_shape(shape)
+    shapes.anchoring_keeps_fit(shape, box)
+    if branch.agrees_with(shape.anchored(), count) {
+      empty_cells_take_room(box, growth, shape.anchored(), span, count)
+    }
+  }
+}
+
+spec fn Growth.last_span(self) -> Span {
+  require @placements.size > 0
+  claim result.just_covers(@branch().cells())
+
+  @placements[@placements.size - 1].span
+}
+
+// Whether the box covers a span wherever it slides, with this many cells to spare.
+spec fn Growth.is_surely_in(self, box: BoundingBox, spare: Int, span: Span) -> Bool {
+  require @placements.size > 0
+
+  Span { low, high } = @last_span()
+  span.low == low
+    and span.high.x <= max(high.x, box.width - 1)
+    and span.high.y <= max(high.y, low.y + box.height - 1 - spare)
+    and span.high.z <= max(high.z, low.z + box.depth - 1 - spare)
+}
+
+proof fn empty_cells_take_room(
+  box: BoundingBox,
+  growth: Growth,
+  target: [Point],
+  span: Span,
+  count: Int,
+) {
+  spec lattice = growth.lattice
+  spec branch = growth.branch()
+  spec spare = box.cell_count(lattice) - target.size - growth.count_before_origin(box)
+
+  require branch.path.size > 0, branch.first_open() <= count, branch.agrees_with(target, count)
+  require branches.is_anchored(lattice, target), box.can_hold(lattice, target)
+  require growth.is_surely_in(box, spare, span)
+
+  claim empty_cells(branch, span, count).size <= spare
 
   branches.target_has_placed_cells(branch, target)
-  branches.target_avoids_wasted_cells(branch, target, branch.first_open())
-  wasted = branch.wasted(branch.first_open())
+  target_avoids_empty_cells(branch, target, span, count)
+  empty = empty_cells(branch, span, count)
   low = lattice.slide_to_point(low_corner(target))
   extent = Point { x: box.width, y: box.height, z: box.cells_per_place(lattice) }
   prove low.x == 0
   prove every at in target { is_inside(low, extent, at) }
-  prove every at in wasted {
-    is_inside(low, extent, at) and not at.is_before(origin_point())
-  } by {
-    amid_is_inside(lattice, branch.cells(), low, extent, at)
-  }
-
-  prove branches.is_distinct(target + wasted)
   prove is_inside(low, extent, target[0])
   prove is_inside(low, extent, origin_point())
-  only_so_many_fit(low, extent, target + wasted)
+  only_so_many_fit(low, extent, target)
 
-  // The box is at least as low as the cells that have been placed.
-  placed_low = lattice.slide_to_point(point(growth.placements[growth.placements.size - 1].span.low))
-  prove growth.placements[growth.placements.size - 1].span.just_covers(branch.cells())
-  prove every at in branch.cells() { low.y <= at.y and low.z <= at.z }
-  prove low.y <= placed_low.y and low.z <= placed_low.z
-  prove -placed_low.y * extent.z <= -low.y * extent.z
+  // The box is at least as low as the cells that have been placed, and lower by at most the spare.
+  placed = growth.last_span()
+  placed_low = lattice.slide_to_point(point(placed.low))
+  prove every at in branch.cells() { is_inside(low, extent, at) }
+  prove low.x <= placed_low.x and low.y <= placed_low.y and low.z <= placed_low.z
+  prove placed.high.x < extent.x and placed.high.y < low.y + extent.y
+  prove lattice != :cubic or placed.high.z < low.z + extent.z
+  prove placed_low.y - low.y <= placed_low.y * extent.z - low.y * extent.z
+  prove (placed_low.y - low.y) + (placed_low.z - low.z) <= spare
+
+  prove every at in empty {
+    is_inside(low, extent, at) and not at.is_before(origin_point())
+  }
+
+  prove branches.is_distinct(target + empty)
+  only_so_many_fit(low, extent, target + empty)
+}
+
+proof fn target_avoids_empty_cells(branch: Branch, target: [Point], span: Span, count: Int) {
+  require branch.agrees_with(target, count)
+  decreases count
+
+  spec empty = empty_cells(branch, span, count)
+  claim branches.is_distinct(empty)
+  claim every at in empty {
+    not target.has(at)
+      and span.has_point(branch.lattice, at)
+      and any number in 0..count { at == branch.numbering()[number] }
+  }
+
+  if count > 0 { target_avoids_empty_cells(branch, target, span, count - 1) }
+}
+
+proof fn wasted_cells_are_in_span(branch: Branch, span: Span, count: Int) {
+  require span.just_covers(branch.cells())
+  decreases max(count, 0)
+
+  claim branch.wasted(count) == empty_cells(branch, span, count)
+
+  if count > 0 { wasted_cells_are_in_span(branch, span, count - 1) }
 }
 
 spec fn low_corner(cells: [Point]) -> Point {
@@ -58,15 +150,6 @@ spec fn low_corner(cells: [Point]) -> Point {
 spec fn is_inside(low: Point, extent: Point, at: Point) -> Bool {
   Point { x, y, z } = at.minus(low)
   0 <= x < extent.x and 0 <= y < extent.y and 0 <= z < extent.z
-}
-
-proof fn amid_is_inside(lattice: Lattice, cells: [Point], low: Point, extent: Point, at: Point) {
-  require every cell in cells { is_inside(low, extent, cell) }
-  require branches.is_amid(lattice, cells, at), lattice.has_point(at)
-  require lattice == :cubic
-    or (low.z == 0 and extent.z == if lattice == :triangular { 2 } else { 1 })
-
-  claim is_inside(low, extent, at)
 }
 
 // How many of a box's cells come before this one.

@@ -45,7 +45,12 @@ proof fn left_follows_ahead(before: Search, after: Search) {
 }
 
 proof fn taking_back_loses_nothing(search: Search) {
-  require search.is_valid(), not search.can_place()
+  require search.is_valid()
+  require not search.can_place() or every shape: Shape {
+    if search.query.is_met_by(shape) {
+      not search.branch.agrees_with(shape.anchored(), search.candidate)
+    }
+  }
 
   claim if search.branch.path.size == 0 {
     search.is_finished() and search.goes_on_to(search, none)
@@ -60,7 +65,7 @@ proof fn taking_back_loses_nothing(search: Search) {
     }
   } by {
     shapes.anchoring_keeps_shape(shape)
-    if search.branch.path.size < search.query.size {
+    if search.branch.path.size < search.query.size and not search.can_place() {
       branches.spent_branch_leads_nowhere(search.branch, shape.anchored())
     }
   }
