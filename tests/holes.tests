@@ -1,5 +1,6 @@
 import polyforms { BoundingBox, Cell, Lattice, Shape }
 import random
+import tasks
 import ./model
 import ./samples { squares }
 
@@ -34,6 +35,21 @@ test "a block with cells knocked out has the holes that filling its surroundings
   }
 
   expect hole_count > 0
+}
+
+// Fails if finding the holes takes more than a kilobyte for each of so many cells.
+fn holes_within(shape: Shape, cell_count: Int) -> List<List<Cell>> {
+  limits = tasks.Limits { memory: (1 << 20) + 1024 * cell_count }
+  tasks.isolated(limits, f: () => shape.holes())
+}
+
+test "a long staircase, or a ring with a gap, has no holes, and that takes little memory to find" {
+  stairs = List.filled_by(2000, i => Cell(i / 2, -((i + 1) / 2)))
+  sides = List.filled_by(500, i => [Cell(i, 0), Cell(500, i), Cell(i + 1, 500), Cell(0, i + 1)])
+  cells = each(stairs, sides.flat_map(side => side.list()).filter(cell => cell != Cell(250, 500)))
+  for shape in Shape.of(:square, cells).orientations(:free) {
+    expect holes_within(shape, shape.size()).is_empty()
+  }
 }
 
 test "a bounding box counts cells, or rhombi of triangles" {
