@@ -52,6 +52,32 @@ test "a long staircase, or a ring with a gap, has no holes, and that takes littl
   }
 }
 
+// A long stretch of wire, which steps to one neighbor and then another, over and over.
+data Leg { first: u8, second: u8 }
+type Legs = List<Leg> where it.size <= 6
+
+fn wire(lattice: Lattice, legs: [Leg]) -> Shape {
+  var at = Cell(0, 0), cells = Set.of([Cell(0, 0)])
+  for leg in legs {
+    for step in 0..400 {
+      neighbors = lattice.neighbors(at)
+      at = neighbors[Int(if step % 2 == 0 { leg.first } else { leg.second }) % neighbors.size]
+      cells.put(at)
+    }
+  }
+
+  Shape.of(lattice, cells.keys())
+}
+
+test "the memory that holes take to find goes by their cells and the shape's, and not by its box" (
+  lattice: Lattice,
+  legs: Legs,
+) {
+  shape = wire(lattice, legs)
+  holes = shape.holes()
+  expect holes_within(shape, shape.size() + holes.sum(hole => hole.size)) == holes
+}
+
 test "a bounding box counts cells, or rhombi of triangles" {
   expect squares(["###", "..#"]).bounding_box() == BoundingBox { width: 3, height: 2 }
   rhombus = Shape.of(:triangular, [Cell(0, 0, 0), Cell(0, 0, 1)])
