@@ -15,8 +15,7 @@ internal fn find(lattice: Lattice, cells: [Cell]) -> List<List<Cell>> {
   walls = Set.of(cells)
   span = Span.of(cells)
 
-  // Every hole touches the shape. Starting there, and stopping at the first way out, saves filling
-  // the whole box of a long thin shape.
+  // Every hole touches the shape, so each search starts there, and stops at the first way out.
   var holes = List<List<Cell>>(), enclosed = Set<Cell>(), outside = Set<Cell>()
   starts = neighbors_of_all(lattice, cells)
   for done, start in starts {
@@ -58,6 +57,8 @@ fn neighbors_of_all(lattice: Lattice, cells: [Cell]) -> List<Cell> {
 // An open region has only the cells that were seen before its way out.
 data Region { cells: Set<Cell>, is_open: Bool }
 
+// The cells beside the walls are visited first. Following those leads out of any open region, so
+// only a hole is filled, and never the empty box around a long thin shape.
 fn explore(lattice: Lattice, start: Cell, walls: Set<Cell>, is_exit: fn(Cell) -> Bool) -> Region {
   proved require lattice.has(start) and not walls.has(start)
 
@@ -75,8 +76,8 @@ fn explore(lattice: Lattice, start: Cell, walls: Set<Cell>, is_exit: fn(Cell) ->
     every cell in result.cells { is_shut_in(lattice, walls, result.cells, cell) }
   }
 
-  var cells = Set.of([start]), to_visit: List<Cell> = [start]
-  while to_visit.pop() is some(cell) {
+  var cells = Set.of([start]), to_visit = Deque.of([start])
+  while to_visit.pop_back() is some(cell) {
     invariant is_empty_piece(lattice, walls, cells) and cells.has(start)
     invariant every waiting in to_visit { cells.has(waiting) }
     invariant every seen in cells {
@@ -97,7 +98,14 @@ fn explore(lattice: Lattice, start: Cell, walls: Set<Cell>, is_exit: fn(Cell) ->
       if walls.has(neighbor) { continue }
       if is_exit(neighbor) { return Region { cells, is_open: true } }
       spec before = cells
-      if cells.add(neighbor) { to_visit.push(neighbor) }
+      if cells.add(neighbor) {
+        if is_beside(lattice, walls, neighbor) {
+          to_visit.push_back(neighbor)
+        } else {
+          to_visit.push_front(neighbor)
+        }
+      }
+
       proof piece_grows(lattice, walls, before, cells, cell, neighbor)
     }
 
@@ -105,6 +113,26 @@ fn explore(lattice: Lattice, start: Cell, walls: Set<Cell>, is_exit: fn(Cell) ->
   }
 
   Region { cells, is_open: false }
+}
+
+// Whether a wall is at most one step away along each axis. That takes in the walls that only meet
+// the cell at a corner, which a search has to get round.
+fn is_beside(lattice: Lattice, walls: Set<Cell>, cell: Cell) -> Bool {
+  (low_z, high_z) = match lattice {
+    :square | :hexagonal => (0, 0)
+    :triangular => (0, 1)
+    :cubic => (cell.z - 1, cell.z + 1)
+  }
+
+  for x in cell.x - 1..=cell.x + 1 {
+    for y in cell.y - 1..=cell.y + 1 {
+      for z in low_z..=high_z {
+        if walls.has(Cell(x, y, z)) { return true }
+      }
+    }
+  }
+
+  false
 }
 
 // A hole is a finite piece of empty cells that has no way out. Its cells are in order.
