@@ -40,3 +40,14 @@ test "motions can be chained and undone" {
     }
   }
 }
+
+test "a motion that takes a cell to the end of Int's range can be undone" {
+  cell = Cell(Int.max_value(), 1)
+  turned = Cell(Int.min_value(), Int.max_value())
+  turn = Sameness.one_sided.motions(:hexagonal)
+      .first_where(motion => motion.apply(Cell(1, 0)) == Cell(-1, 1))
+    else panic("there's no turn of 120 degrees")
+
+  expect turn.apply(cell) == turned
+  expect turn.inverse().apply(turned) == cell
+}
