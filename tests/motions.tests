@@ -51,3 +51,31 @@ test "a motion that takes a cell to the end of Int's range can be undone" {
   expect turn.apply(cell) == turned
   expect turn.inverse().apply(turned) == cell
 }
+
+// A motion is linear, so where it takes any cell follows from where it takes those by the origin.
+fn exact_image(motion: Motion, cell: Cell, coordinate: fn(Cell) -> Int) -> i128 {
+  base = coordinate(motion.apply(Cell(0, 0)))
+  var sum = i128(base)
+  for (amount, unit) in [(cell.x, Cell(1, 0)), (cell.y, Cell(0, 1)), (cell.z, Cell(0, 0, 1))] {
+    if amount != 0 {
+      sum += i128(amount) * (coordinate(motion.apply(unit)) - base)
+    }
+  }
+
+  sum
+}
+
+test "every motion moves every cell whose new place fits in an Int" {
+  lattice = each(Lattice.all)
+  (low, high) = (Int.min_value(), Int.max_value())
+  edges = [low, low + 1, low / 2, -2, -1, 0, 1, 2, high / 2 + 1, high - 1, high]
+  cells = edges.flat_map(x => edges.flat_map(y => [low, 0, 1, high].map(z => Cell(x, y, z))))
+  for motion in Sameness.free.motions(lattice) {
+    for cell in cells.filter(cell => lattice.has(cell)) {
+      x = Int.of(exact_image(motion, cell, image => image.x)) else continue
+      y = Int.of(exact_image(motion, cell, image => image.y)) else continue
+      z = Int.of(exact_image(motion, cell, image => image.z)) else continue
+      expect motion.apply(cell) == Cell(x, y, z)
+    }
+  }
+}
