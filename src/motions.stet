@@ -129,8 +129,10 @@ fn Source.strip(self, lattice: Lattice, cell: Cell) -> Int {
     (:x, _) => cell.x
     (:y, _) => cell.y
     (:z, :square | :cubic) => cell.z
-    (:z, :hexagonal) => -cell.x - cell.y
-    (:z, :triangular) => -cell.x - cell.y - cell.z - 1
+    // In these orders, a sum only overflows if the answer doesn't fit in an Int.
+    (:z, :hexagonal) if @is_reversed => return cell.x + cell.y
+    (:z, :hexagonal) => -max(cell.x, cell.y) - min(cell.x, cell.y)
+    (:z, :triangular) => -1 - min(cell.x, cell.y) - cell.z - max(cell.x, cell.y)
   }
 
   // Triangles turn about a corner, which lies between strips -1 and 0. The rest turn about the
