@@ -35,6 +35,7 @@ NotAShape is Shown {
 
 // Makes a shape from cells in any order, anywhere on the lattice.
 pub fn Shape.of(lattice: Lattice, cells: [Cell]) -> Shape fails NotAShape {
+  claim never panics
   claim succeeds
     == (cells.size > 0
       and cells.all(cell => lattice.has(cell))
@@ -136,6 +137,7 @@ pub fn Shape.moved(self, motion: Motion) -> Shape {
 // Returns the one orientation that stands for all those that count as the same: the one whose list
 // of cells comes first in order.
 pub fn Shape.standard_form(self, sameness: Sameness) -> Shape {
+  claim never panics
   claim is_standard_form(sameness, self, result)
 
   proof same_as_itself(sameness, self)
@@ -159,6 +161,7 @@ pub fn Shape.standard_form(self, sameness: Sameness) -> Shape {
 // Returns each different way that the allowed motions can make the shape face, in order of their
 // cells. The first is the standard form.
 pub fn Shape.orientations(self, sameness: Sameness) -> List<Shape> {
+  claim never panics
   claim every other: Shape { result.has(other) == are_same(sameness, self, other) }
   claim are_in_order(result)
 
@@ -174,6 +177,7 @@ pub fn Shape.orientations(self, sameness: Sameness) -> List<Shape> {
 // Returns the turns and mirrorings that leave the shape looking as it does, starting with the one
 // that moves nothing.
 pub fn Shape.symmetries(self) -> List<Motion> {
+  claim never panics
   claim every motion: Motion { result.has(motion) == takes(motion, self, self) }
   claim result.all_distinct(motion => motion)
 
