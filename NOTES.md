@@ -5,6 +5,8 @@
 - **What is a bounding box on triangles or hexagons?** We take it to be a parallelogram along the lattice's x and y axes. The user's test can ask for any other outline.
 - **Can mirrored copies count as the same while turned ones don't?** We don't offer that, since two mirrorings make a turn.
 - **Can the first shapes come soon whatever the user's test is?** No search could promise that, since a test may pass countless small shapes and no large one. So rule 6 is only as good as the test is at rejecting dead ends, and `step` lets a caller give up.
+- **Should a shape be listed if it passes the test, but one of its parts doesn't?** The spec abandons branches that fail the test, so such a shape may be missed, and nothing says so. With "is symmetric" as the test, 6 of the 53 symmetric free shapes of 8 squares are listed. The alternative is a second test, which only sees finished shapes.
+- **Should a bookmark know which test it was made with?** It only knows that there was one, so resuming with another can skip or repeat shapes unnoticed. The alternative is for callers to name their test, and for bookmarks to hold the name, which would change the saved format.
 
 ## Rules that must always hold
 1. Every shape that qualifies is listed, and none is listed twice, not even as a copy that I said counts as the same.

@@ -23,7 +23,7 @@ demo/main.stet is a longer tour.
 | `sameness` | `:fixed` if turned and mirrored copies are different shapes, `:one_sided` if turned copies are the same, or `:free` if mirrored ones are too |
 | `box` | Optionally, a `BoundingBox { width, height, depth }`, whose depth is 1 if it's left out |
 
-`Listing.with_test(query, keep)` also abandons each growing shape that `keep` rejects. **The test must pass every connected part of a shape that it passes,** or shapes will be missed. "No cell has three neighbors" is such a test. "Has no holes" isn't, since a later cell can fill a hole, so use the listing's `filter` for that.
+`Listing.with_test(query, keep)` also abandons each growing shape that `keep` rejects. **The test must pass every connected part of a shape that it passes,** or shapes will be missed. "No cell has three neighbors" is such a test. "Has no holes" isn't, since a later cell can fill a hole, and nor is "is symmetric". For those, skip the shapes that you don't want with an `if` as they come. The listing's `filter` also works, but like its `map`, `list` and `count`, it runs the whole listing before it returns.
 
 A shape qualifies if some orientation that counts as the same both fits the box and passes the test, and it's listed facing such a way. That needn't be its standard form.
 
@@ -58,7 +58,7 @@ A listing only works while you ask it for shapes. `bookmark()` gives its place, 
 | `cells`, `size()`, `bounding_box()` | Its cells, in order and slid against the axes, how many there are and the room that they take |
 | `standard_form(sameness)` | The one orientation that stands for all that count as the same. It can be a Set's or a Map's key |
 | `orientations(sameness)` | Each different way that it can face |
-| `symmetries()` | Each `Motion` that leaves it looking the same, including the one that moves nothing. A motion has `is_mirroring()`, `apply(cell)`, `then(next)` and `inverse()` |
+| `symmetries()` | Each `Motion` that leaves it looking the same, including the one that moves nothing. A motion has `is_mirroring()`, `apply(cell)`, `then(next)` and `inverse()`. `apply` turns about the origin, and doesn't slide the cell back onto the shape |
 | `moved(motion)` | The shape turned or mirrored by one of `sameness.motions(lattice)` |
 | `holes()` | The cells of each enclosed region |
 | `drawing()` | A picture in text |
@@ -66,7 +66,7 @@ A listing only works while you ask it for shapes. `bookmark()` gives its place, 
 Squares are `Cell(x, y)` and cubes are `Cell(x, y, z)`. Hexagons are `Cell(x, y)`, with the y axis at 60 degrees to x. Triangles use those axes to pick a rhombus, whose halves are `Cell(x, y, 0)`, pointing up, and `Cell(x, y, 1)`, pointing down.
 
 ## Speed
-There's no limit on size, but each extra cell multiplies the number of shapes by 3 to 8. On one core, listing the 901,971 free shapes of 14 squares takes about 2 seconds, and the 346,543 one-sided shapes of 10 cubes about the same.
+There's no limit on size, but each extra cell multiplies the number of shapes by 3 to 8. On one core, listing the 901,971 free shapes of 14 squares takes about 2 seconds, and the 346,543 one-sided shapes of 10 cubes about the same. With a box or a test, a step takes time in proportion to the size.
 
 ## What's proved
 **Listings.** src/laws.stet states these of a whole listing, on every lattice, at every size and with any box.
@@ -85,15 +85,17 @@ There's no limit on size, but each extra cell multiplies the number of shapes by
 
 **Motions.** The allowed motions are just those of geometry: the maps of a lattice that keep lengths and angles, without the mirrorings for `:one_sided`, and only slides for `:fixed`. Cells touch exactly if their centers are as near as two can be. The definitions in src/geometry.stet use none of the motions' code.
 
-**Where the proofs stop.** They're about calls that return, and suppose that your test does. They don't rule out a panic, such as for a motion of the wrong lattice, and say nothing about time or memory. The proof about pausing covers one version of the package, and ends at the bookmark's JSON text.
+**Where the proofs stop.** They're about calls that return, and suppose that your test does. `Shape.of`, `standard_form`, `orientations` and `symmetries` are proved not to panic, but listings, `holes` and the rest aren't. Nothing is proved about time or memory. The proof about pausing covers one version of the package, and ends at the bookmark's JSON text.
 
 ## What's only tested
 - That a listing's order never changes, and that bookmarks saved by the first version go on as they did. The tests hold that version's answers, with boxes and tests on every lattice, and some of its bookmarks as text.
 - That a bookmark is refused if neither this version's search nor the first one's comes to its place. Small listings are compared with a plain model of the first search, at every place and at the near misses.
-- That the first shapes of a huge listing come soon. The tests count steps for every size in narrow, flat and square boxes of about 50 cells, and for nearly full ones of up to 1,000. With a test, it depends on how soon yours rejects a dead end.
+- That the first shapes of a huge listing come soon. The tests count steps for every size in narrow, flat and square boxes of about 50 cells, and for nearly full ones of up to 2,500, and allow about 25 for each cell. With a test, it depends on how soon yours rejects a dead end.
+- That a listing doesn't panic. The tests step, save and resume queries and boxes from the smallest to the largest.
+- That `holes` takes memory in proportion to the shape and its holes, however large its box is.
 - Drawings, which reason is given for a refusal, and the order of holes and of symmetries.
 
 Listings, motions and holes are also compared with a slow model and with published counts, in case a claim is wrong.
 
 ## What's checked at run time
-A cell that's given to `neighbors` or `apply` has to be on the lattice, and a motion that's given to `moved` or `then` has to be of the same lattice. Otherwise the call panics, as it does if a coordinate would overflow.
+A cell that's given to `neighbors` or `apply` has to be on the lattice, and a motion that's given to `moved` or `then` has to be of the same lattice. Otherwise the call panics, as it does if a coordinate of its answer wouldn't fit in an Int.
