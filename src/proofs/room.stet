@@ -19,7 +19,6 @@ internal proof fn fitting_takes_room(box: BoundingBox, growth: Growth, target: [
   branches.first_cell_is_least(branch)
   wasted_cells_are_in_span(branch, span, branch.first_open())
   empty_cells_take_room(box, growth, target, span, branch.first_open())
-  prove growth.count_before_origin(box) >= 0
 }
 
 proof fn crowded_branch_leads_nowhere(box: BoundingBox, growth: Growth, span: Span, count: Int) {
@@ -38,7 +37,6 @@ proof fn crowded_branch_leads_nowhere(box: BoundingBox, growth: Growth, span: Sp
     }
   } by {
     shapes.anchoring_keeps_shape(shape)
-    shapes.anchoring_keeps_fit(shape, box)
     if branch.agrees_with(shape.anchored(), count) {
       empty_cells_take_room(box, growth, shape.anchored(), span, count)
     }
@@ -85,10 +83,7 @@ proof fn empty_cells_take_room(
   empty = empty_cells(branch, span, count)
   low = lattice.slide_to_point(low_corner(target))
   extent = Point { x: box.width, y: box.height, z: box.cells_per_place(lattice) }
-  prove low.x == 0
   prove every at in target { is_inside(low, extent, at) }
-  prove is_inside(low, extent, target[0])
-  prove is_inside(low, extent, origin_point())
   only_so_many_fit(low, extent, target)
 
   // The box is at least as low as the cells that have been placed, and lower by at most the spare.
@@ -96,14 +91,8 @@ proof fn empty_cells_take_room(
   placed_low = lattice.slide_to_point(point(placed.low))
   prove every at in branch.cells() { is_inside(low, extent, at) }
   prove low.x <= placed_low.x and low.y <= placed_low.y and low.z <= placed_low.z
-  prove placed.high.x < extent.x and placed.high.y < low.y + extent.y
-  prove lattice != :cubic or placed.high.z < low.z + extent.z
   prove placed_low.y - low.y <= placed_low.y * extent.z - low.y * extent.z
   prove (placed_low.y - low.y) + (placed_low.z - low.z) <= spare
-
-  prove every at in empty {
-    is_inside(low, extent, at) and not at.is_before(origin_point())
-  }
 
   prove branches.is_distinct(target + empty)
   only_so_many_fit(low, extent, target + empty)
