@@ -1,12 +1,7 @@
 # Notes
 
 ## Open questions
-- **What is a hole in three dimensions?** We take it to be a sealed cavity. The opening in a ring of cubes leads outside, so it isn't a hole.
-- **What is a bounding box on triangles or hexagons?** We take it to be a parallelogram along the lattice's x and y axes. The user's test can ask for any other outline.
-- **Can mirrored copies count as the same while turned ones don't?** We don't offer that, since two mirrorings make a turn.
-- **Can the first shapes come soon whatever the user's test is?** No search could promise that, since a test may pass countless small shapes and no large one. So rule 6 is only as good as the test is at rejecting dead ends, and `step` lets a caller give up.
-- **Should a shape be listed if it passes the test, but one of its parts doesn't?** The spec abandons branches that fail the test, so such a shape may be missed, and nothing says so. With "is symmetric" as the test, 6 of the 53 symmetric free shapes of 8 squares are listed. The alternative is a second test, which only sees finished shapes.
-- **Should a bookmark know which test it was made with?** It only knows that there was one, so resuming with another can skip or repeat shapes unnoticed. The alternative is for callers to name their test, and for bookmarks to hold the name, which would change the saved format.
+None.
 
 ## Rules that must always hold
 1. Every shape that qualifies is listed, and none is listed twice, not even as a copy that I said counts as the same.
@@ -15,11 +10,29 @@
 4. Pausing and resuming a listing never skips or repeats a shape.
 5. A shape's symmetries, holes and orientations are all of them, each once.
 6. I can take the first few shapes of a huge listing without waiting for the rest.
+7. Every filling that's listed covers my tray exactly, with my pieces, handled only as I allowed.
+8. Every way to fill my tray is listed exactly once, under the sameness that I chose.
+9. Pausing and resuming never skips or repeats a filling.
 
 ## Other rules
+### Shapes
+- A hole in three dimensions is a sealed cavity. The opening in a ring of cubes leads outside, so it isn't a hole.
+- A bounding box on triangles or hexagons is a parallelogram along the lattice's x and y axes. The user's test can ask for any other outline.
+- Mirrored copies can't count as the same while turned ones don't, since two mirrorings make a turn.
+- A test can make the first shape slow, since it may pass countless small shapes and no large one. So rule 6 is only as good as the test is at rejecting dead ends, and `step` lets a caller give up.
+- There's no second test for finished shapes. A shape that passes the test may be missed if one of its parts doesn't, and nothing says so.
+- A bookmark knows that there was a test, and doesn't name it. Resuming with another can skip or repeat shapes unnoticed.
 - Cells are connected through their sides, or a cube's faces, and never through corners. The same goes for empty cells, so a gap at a corner doesn't open a hole.
 - A one-sided flat shape turns only in its plane. A flat shape of cubes can be turned over.
 - A size of 0, or a box with a side of 0, lists nothing.
 - A standard form is the orientation whose sorted cells come first, comparing x, then y, then z.
 - A listing's order is the same in every run and has to stay so, since saved bookmarks depend on it.
 - A bookmark for a place that the search never reaches is refused. The first version went down some empty branches that are now skipped, and its bookmarks from those still resume. One that's been changed to another real place resumes from there.
+
+### Fillings
+- Two fillings are compared by their places alone, and not by which piece is in each. A motion moves a tray's parts together, as one rigid thing.
+- Of the fillings that count as the same, the one that's listed is the first that the search comes to. So the first few never wait for the rest.
+- The order of fillings is the same in every run and has to stay so, since saved bookmarks depend on it.
+- A puzzle is checked before anything is listed, so a piece of another lattice is refused even with an empty tray. The reason is the first bad cell of the tray, or else the first bad piece.
+- Spare copies of a piece add no steps to the search.
+- A bookmark holds its whole puzzle. It's refused unless that puzzle's search stops at its place. One that's been changed to another real place, or to another puzzle's, resumes from there.
