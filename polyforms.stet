@@ -1,11 +1,15 @@
-// Lists every connected shape of a given size on a square, triangular, hexagonal or cubic lattice.
+// Lists every connected shape of a given size on a square, triangular, hexagonal or cubic lattice,
+// and every way to fill a tray with such shapes.
 
 pub module
 
 import ./src/boxes
+import ./src/filling_listings
+import ./src/fillings
 import ./src/lattices
 import ./src/listings
 import ./src/motions
+import ./src/puzzles
 import ./src/shapes
 
 pub type Cell = lattices.Cell
@@ -20,3 +24,10 @@ pub type Listing = listings.Listing
 pub type Progress = listings.Progress
 pub type Bookmark = listings.Bookmark
 pub type CannotResume = listings.CannotResume
+
+pub type Puzzle = puzzles.Puzzle
+pub type NotAPuzzle = puzzles.NotAPuzzle
+pub type Filling = fillings.Filling
+pub type PlacedPiece = fillings.PlacedPiece
+pub type FillingListing = filling_listings.FillingListing
+pub type FillingProgress = filling_listings.FillingProgress

@@ -64,7 +64,7 @@ internal fn Lattice.slide_to(self, cell: Cell) -> Cell {
 internal fn Cell.plus(self, step: Cell) -> Cell { Cell(@x + step.x, @y + step.y, @z + step.z) }
 internal fn Cell.minus(self, step: Cell) -> Cell { Cell(@x - step.x, @y - step.y, @z - step.z) }
 
-fn Cell.can_add(self, step: Cell) -> Bool {
+internal fn Cell.can_add(self, step: Cell) -> Bool {
   @x.checked_add(step.x) is not none
     and @y.checked_add(step.y) is not none
     and @z.checked_add(step.z) is not none
