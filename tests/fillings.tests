@@ -1,5 +1,6 @@
-import polyforms { Cell, FillingListing, NotAPuzzle, PlacedPiece, Shape }
-import ./puzzles { dominoes, every_shape, puzzle, rectangle, steps_for }
+import polyforms { Cell, FillingListing, Lattice, NotAPuzzle, PlacedPiece, Sameness, Shape }
+import ./filling_model
+import ./puzzles { dominoes, every_shape, made_up, puzzle, rectangle, steps_for }
 import ./samples { squares }
 
 test "a filling gives each piece's position and cells, in the list's order" {
@@ -66,4 +67,11 @@ test "a bad puzzle is refused, with the reason" {
 test "each reason for a refusal has its own words" {
   reasons = [NotAPuzzle.repeated(Cell(0, 0)), :off_lattice(Cell(0, 0)), :piece_of_other_lattice(0)]
   expect Set.of(reasons.map(reason => "{reason}")).size == 3
+}
+
+test "a listing has just the model's fillings" (lattice: Lattice, handling: Sameness, seed: u32) {
+  given = made_up(lattice, handling, seed)
+  listed = FillingListing(given).map(filling => filling.pieces)
+  expected = filling_model.fillings(given)
+  expect listed.size == expected.size and Set.of(listed) == Set.of(expected)
 }

@@ -1,5 +1,6 @@
 // Trays, pieces and puzzles for the tests to try.
 import polyforms { Cell, FillingListing, Lattice, Listing, Puzzle, Query, Sameness, Shape }
+import random { Rng }
 import ./model
 import ./samples { squares }
 
@@ -36,4 +37,63 @@ pub fn steps_for(given: Puzzle, wanted: Int = Int.max_value()) -> Int {
   }
 
   steps
+}
+
+// Makes a small puzzle. Its tray is often symmetric or in several parts. Its pieces are cut from
+// that tray, and then some are turned, mirrored or repeated, so it can often be filled, but not
+// always in every way that the tray can face.
+pub fn made_up(lattice: Lattice, handling: Sameness, seed: u32) -> Puzzle {
+  var rng = random.new(seed)
+  tray = made_up_tray(lattice, edit rng)
+  var pieces = List<Shape>()
+  for _ in 0..=rng.below(2) {
+    for cells in cut_up(lattice, tray, edit rng) {
+      images = model.images(lattice, if rng.below(4) == 0 { :free } else { handling }, cells)
+      piece = Shape.of(lattice, images[rng.below(images.size)])
+      pieces.grow_by(if rng.below(4) == 0 { 2 } else { 1 }, piece)
+    }
+  }
+
+  rng.shuffle(edit pieces)
+  puzzle(tray, pieces, handling, lattice)
+}
+
+fn made_up_tray(lattice: Lattice, edit rng: Rng) -> List<Cell> {
+  nearby = model.block(lattice, Cell(-2, -1, 0), Cell(1, 1, 1))
+  motions = Sameness.free.motions(lattice)
+  symmetries = List.filled_by(rng.below(3), _ => motions[rng.below(motions.size)])
+  var tray = Set<Cell>()
+  for _ in 0..12 {
+    var larger = copy tray, done = 0
+    larger.put(nearby[rng.below(nearby.size)])
+    while done < larger.size {
+      for motion in symmetries { larger.put(motion.apply(larger.key_at(done))) }
+      done += 1
+    }
+
+    if larger.size <= 12 { tray = larger }
+  }
+
+  slide = Cell(rng.below(9) - 4, rng.below(9) - 4, if lattice == :cubic { rng.below(9) } else { 0 })
+  slid_by(tray.keys(), slide)
+}
+
+fn cut_up(lattice: Lattice, tray: [Cell], edit rng: Rng) -> List<List<Cell>> {
+  var uncut = tray.list(), parts = List<List<Cell>>()
+  rng.shuffle(edit uncut)
+  while uncut.pop() is some(first) {
+    var cells: List<Cell> = [first]
+    for _ in 0..=rng.below(4) {
+      at = uncut.find_where(cell => cells.any(other => model.touch(lattice, cell, other))) else break
+      cells.push(uncut.remove(at))
+    }
+
+    parts.push(cells)
+  }
+
+  parts
+}
+
+pub fn slid_by(cells: [Cell], slide: Cell) -> List<Cell> {
+  cells.map(cell => Cell(cell.x + slide.x, cell.y + slide.y, cell.z + slide.z))
 }

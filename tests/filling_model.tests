@@ -1,0 +1,48 @@
+// A slow, plain way to fill a tray, which calls none of the package's functions.
+import polyforms { Cell, Lattice, PlacedPiece, Puzzle }
+import ./model
+
+// The cells of each piece's place, with everything in order.
+pub type Layout = List<List<Cell>>
+
+// Each way that a piece may face.
+type Outlines = List<List<Cell>>
+
+// Every filling, without regard to which count as the same. It cuts the tray into the pieces'
+// outlines in every way, and keeps those that there are enough pieces for.
+pub fn fillings(puzzle: Puzzle) -> List<List<PlacedPiece>> {
+  if puzzle.tray.is_empty() { return [] }
+
+  lattice = puzzle.lattice
+  pieces = puzzle.pieces.map(piece => model.orientations(lattice, puzzle.handling, piece.cells))
+  outlines = Set.of(pieces.flatten()).into_list()
+  cuts(lattice, puzzle.tray.sorted(), outlines).filter_map(cut => with_pieces(lattice, cut, pieces))
+}
+
+fn cuts(lattice: Lattice, cells: [Cell], outlines: Outlines) -> List<Layout> {
+  first = cells.first() else return [[]]
+  var found = List<Layout>()
+  for outline in outlines {
+    (x, y) = (first.x - outline[0].x, first.y - outline[0].y)
+    z = if lattice == :cubic { first.z - outline[0].z } else { 0 }
+    place = outline.map(cell => Cell { x: cell.x + x, y: cell.y + y, z: cell.z + z })
+    if not place.has(first) or not place.all(cell => cells.has(cell)) { continue }
+
+    rest = cells.filter(cell => not place.has(cell))
+    for layout in cuts(lattice, rest, outlines) { found.push([place] + layout) }
+  }
+
+  found
+}
+
+// Each piece in turn takes the first empty place that it can.
+fn with_pieces(lattice: Lattice, layout: Layout, pieces: [Outlines]) -> List<PlacedPiece>? {
+  var empty = copy layout, placed = List<PlacedPiece>()
+  for position, outlines in pieces {
+    if empty.find_where(place => outlines.has(model.slid(lattice, place))) is some(at) {
+      placed.push(PlacedPiece { position, cells: empty.remove(at) })
+    }
+  }
+
+  if empty.is_empty() { placed } else { none }
+}
