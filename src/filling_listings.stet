@@ -47,5 +47,7 @@ pub fn FillingListing.step(edit self) -> FillingProgress {
   @cover.lay(option)
   @candidate = 0
   if not @cover.is_full() { return :searching }
-  :found(@cover.board.filling(@cover.places()))
+
+  places = @cover.places()
+  if @cover.board.is_repeat(places) { :searching } else { :found(@cover.board.filling(places)) }
 }

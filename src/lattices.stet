@@ -9,6 +9,11 @@ pub data Cell { x: Int, y: Int, z: Int = 0 }
 
 Cell is Ordered
 
+// A cell whose coordinates may be beyond Int's range.
+internal data FarCell { x: i128, y: i128, z: i128 }
+
+FarCell is Ordered
+
 pub type Lattice = square | triangular | hexagonal | cubic
 
 pub fn Cell.new(x: Int, y: Int, z: Int = 0) -> Cell { Cell { x, y, z } }

@@ -6,7 +6,7 @@
 part proofs/matrices, proofs/motions
 
 import ./geometry { Matrix, center, dot }
-import ./lattices { Cell, Lattice, Point, point }
+import ./lattices { Cell, FarCell, Lattice, Point, point }
 
 // Which copies of a shape count as the same shape. One that has only slid along always does.
 // - fixed: no others do.
@@ -137,6 +137,40 @@ fn Source.strip(self, lattice: Lattice, cell: Cell) -> Int {
 
   // Triangles turn about a corner, which lies between strips -1 and 0. The rest turn about the
   // middle of a cell.
+  if not @is_reversed { strip } else if lattice == :triangular { -1 - strip } else { -strip }
+}
+
+// What `apply` gives, for a cell whose image may not fit in an Int.
+internal fn Motion.apply_far(self, cell: Cell) -> FarCell {
+  (x, y, z) = (i128(cell.x), i128(cell.y), i128(cell.z))
+  strips = FarCell {
+    x,
+    y,
+    z: match @lattice {
+      :square | :cubic => z
+      :hexagonal => -x - y
+      :triangular => -1 - x - y - z
+    },
+  }
+
+  FarCell {
+    x: @x.far_strip(@lattice, strips),
+    y: @y.far_strip(@lattice, strips),
+    z: match @lattice {
+      :square | :hexagonal => 0
+      :triangular => if @z.is_reversed { 1 - z } else { z }
+      :cubic => @z.far_strip(@lattice, strips)
+    },
+  }
+}
+
+fn Source.far_strip(self, lattice: Lattice, strips: FarCell) -> i128 {
+  strip = match @axis {
+    :x => strips.x
+    :y => strips.y
+    :z => strips.z
+  }
+
   if not @is_reversed { strip } else if lattice == :triangular { -1 - strip } else { -strip }
 }
 

@@ -11,6 +11,9 @@ pub data Puzzle {
   pieces: List<Shape>,
   // Whether pieces may only be slid (fixed), also turned (one_sided) or also mirrored (free).
   handling: Sameness,
+  // Whether a filling counts as the same when it's turned (one_sided), also mirrored (free) or
+  // neither (fixed).
+  sameness: Sameness,
 }
 
 // A piece of another lattice is named by its position in the list.

@@ -23,3 +23,8 @@ internal fn Stock.new(pieces: [Shape], handling: Sameness) -> Stock {
 
   Stock { kinds, orientations }
 }
+
+// How many pieces may face just as this shape does.
+internal fn Stock.count_of(self, shape: Shape) -> Size {
+  if @orientations.get(shape) is some(kind) { @kinds[kind].size } else { 0 }
+}

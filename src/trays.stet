@@ -1,5 +1,6 @@
 // A tray's cells, numbered in the order in which the search covers them.
 import ./lattices { Cell, Lattice }
+import ./motions { Motion }
 import ./shapes { Shape }
 
 // A cell's number is its position in the set.
@@ -62,5 +63,26 @@ internal fn Tray.covered_by(self, shape: Shape, first: Size) -> List<Size>? {
   }
 
   numbers.sort()
+  numbers
+}
+
+// If a motion and a slide take the tray onto itself, returns the number that each cell goes to.
+internal fn Tray.images_under(self, motion: Motion) -> List<Size>? {
+  // The tray's parts may be at opposite ends of Int's range, so the images may be beyond it.
+  images = @numbered.map(cell => motion.apply_far(cell))
+
+  // Only one slide could work, since it has to take the least image to the least cell.
+  from = try images.min()
+  to = try @numbered.keys().min()
+  if @lattice != :cubic and from.z != to.z { return none }
+
+  var numbers = List<Size>()
+  for image in images {
+    x = try Int.of(image.x - from.x + to.x)
+    y = try Int.of(image.y - from.y + to.y)
+    z = try Int.of(image.z - from.z + to.z)
+    numbers.push(try @numbered.position(Cell(x, y, z)))
+  }
+
   numbers
 }

@@ -46,3 +46,27 @@ fn with_pieces(lattice: Lattice, layout: Layout, pieces: [Outlines]) -> List<Pla
 
   if empty.is_empty() { placed } else { none }
 }
+
+// Names a filling by the least of its images, so two have the same name just if they count as the
+// same.
+pub fn class_of(puzzle: Puzzle, filling: [PlacedPiece]) -> Layout {
+  cells = filling.flat_map(piece => piece.cells)
+  images = model.images(puzzle.lattice, puzzle.sameness, cells)
+  images.map(image => as_layout(puzzle.lattice, image, filling)).sorted()[0]
+}
+
+// Slides a filling's moved cells against the axes, and splits them into its places again.
+fn as_layout(lattice: Lattice, image: [Cell], filling: [PlacedPiece]) -> Layout {
+  (from, to) = (image.sorted()[0], model.slid(lattice, image)[0])
+  slid = image.map(cell => {
+    Cell { x: cell.x - from.x + to.x, y: cell.y - from.y + to.y, z: cell.z - from.z + to.z }
+  })
+
+  var layout = Layout(), done = 0
+  for piece in filling {
+    layout.push(slid[done..done + piece.cells.size].sorted())
+    done += piece.cells.size
+  }
+
+  layout.sorted()
+}

@@ -1,4 +1,4 @@
-import polyforms { Cell, FillingListing, Lattice, NotAPuzzle, PlacedPiece, Sameness, Shape }
+import polyforms { Cell, FillingListing, Lattice, NotAPuzzle, PlacedPiece, Puzzle, Sameness, Shape }
 import ./filling_model
 import ./puzzles { dominoes, every_shape, made_up, puzzle, rectangle, steps_for }
 import ./samples { squares }
@@ -35,11 +35,13 @@ test "of interchangeable pieces, an earlier one takes the place whose first cell
 
 test "pieces with too few cells list nothing, at once" {
   (side, count) = each((4, 7), (40, 799))
-  expect FillingListing(puzzle(rectangle(side, side), dominoes(count))).step() == :finished
+  given = Puzzle { ..puzzle(rectangle(side, side), dominoes(count)), sameness: each(Sameness.all) }
+  expect FillingListing(given).step() == :finished
 }
 
 test "an empty tray lists nothing" {
-  expect FillingListing(puzzle([], dominoes(each(0, 3)))).step() == :finished
+  given = Puzzle { ..puzzle([], dominoes(each(0, 3))), sameness: each(Sameness.all) }
+  expect FillingListing(given).step() == :finished
 }
 
 test "the search is as short whichever way round the tray lies" {

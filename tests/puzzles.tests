@@ -21,7 +21,25 @@ pub fn puzzle(
   handling: Sameness = :free,
   lattice: Lattice = :square,
 ) -> Puzzle {
-  Puzzle { lattice, tray, pieces, handling }
+  Puzzle { lattice, tray, pieces, handling, sameness: :fixed }
+}
+
+// How many fillings there are when they're the same if fixed, one-sided and free.
+pub fn counts(given: Puzzle) -> List<Int> {
+  Sameness.all.map(sameness => FillingListing(Puzzle { ..given, sameness }).count())
+}
+
+// The bent shape of three cubes, and the shapes of four that aren't a plain block.
+pub fn soma_cube() -> Puzzle {
+  pieces =
+    [3, 4].flat_map(size => Listing(Query { lattice: :cubic, size, sameness: :one_sided }).list())
+  tray = model.block(:cubic, Cell(0, 0, 0), Cell(2, 2, 2))
+  puzzle(tray, pieces.filter(piece => not is_block(piece)), :one_sided, :cubic)
+}
+
+fn is_block(shape: Shape) -> Bool {
+  box = shape.bounding_box()
+  box.width * box.height * box.depth == shape.size()
 }
 
 // How many steps it takes to find this many fillings, or else to finish.
@@ -84,7 +102,8 @@ fn cut_up(lattice: Lattice, tray: [Cell], edit rng: Rng) -> List<List<Cell>> {
   while uncut.pop() is some(first) {
     var cells: List<Cell> = [first]
     for _ in 0..=rng.below(4) {
-      at = uncut.find_where(cell => cells.any(other => model.touch(lattice, cell, other))) else break
+      at = uncut.find_where(cell => cells.any(other => model.touch(lattice, cell, other)))
+        else break
       cells.push(uncut.remove(at))
     }
 
