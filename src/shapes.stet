@@ -185,7 +185,9 @@ pub fn Shape.symmetries(self) -> List<Motion> {
 }
 
 // Draws the shape as lines of text. A cubic shape's layers are side by side, from z = 0.
-pub fn Shape.drawing(self) -> Text { drawings.draw(@lattice, @cells) }
+pub fn Shape.drawing(self) -> Text {
+  drawings.draw(@lattice, @cells, at => drawings.symbol(@lattice, @cells[at]))
+}
 
 // Two shapes have equal standard forms exactly when an allowed motion takes one to the other. Here
 // those are the motions of geometry, and not whichever the code happens to list.
