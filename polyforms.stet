@@ -31,3 +31,5 @@ pub type Filling = fillings.Filling
 pub type PlacedPiece = fillings.PlacedPiece
 pub type FillingListing = filling_listings.FillingListing
 pub type FillingProgress = filling_listings.FillingProgress
+pub type FillingBookmark = filling_listings.FillingBookmark
+pub type DamagedBookmark = filling_listings.DamagedBookmark

@@ -50,6 +50,16 @@ internal fn Cover.next_fit(self, from: Size) -> Size? {
   none
 }
 
+// Returns the cells of one of the options at the gap.
+internal fn Cover.cells_of(self, option: Size) -> List<Size> {
+  options_at(@options, @gap)[option].cells
+}
+
+// Returns the option at the gap that has these cells, if it has room and a piece to spare.
+internal fn Cover.find_fit(self, cells: [Size]) -> Size? {
+  options_at(@options, @gap).find_where(place => place.cells == cells and @fits(place))
+}
+
 fn Cover.fits(self, place: Place) -> Bool {
   @spare[place.kind] > 0 and not place.cells.any(number => @is_covered[number])
 }

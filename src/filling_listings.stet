@@ -1,8 +1,9 @@
 // The search for a tray's fillings, which only runs when it's asked for the next one.
+import json { Json }
 import ./boards { Board }
 import ./covers { Cover }
 import ./fillings { Filling }
-import ./puzzles { NotAPuzzle, Puzzle }
+import ./puzzles { NotAPuzzle, Puzzle, SavedPuzzle }
 
 // A listing in progress. It's an iterator, and always gives its fillings in the same order.
 pub type FillingListing {
@@ -50,4 +51,48 @@ pub fn FillingListing.step(edit self) -> FillingProgress {
 
   places = @cover.places()
   if @cover.board.is_repeat(places) { :searching } else { :found(@cover.board.filling(places)) }
+}
+
+// A place in a listing, which can be saved and then resumed by another run of the program.
+pub type FillingBookmark {
+  puzzle: SavedPuzzle,
+  // The numbers of the cells that each piece covers, in the order in which they were laid.
+  laid: List<List<Size>>,
+  // The same for the piece that the last step took back. It's empty if that step laid one.
+  taken_back: List<Size>,
+}
+
+FillingBookmark is Equal
+pub FillingBookmark is Json { is_saved = true }
+
+pub data DamagedBookmark {}
+
+DamagedBookmark is Shown {
+  fn text(self) -> Text { "the bookmark is damaged" }
+}
+
+pub fn FillingListing.bookmark(self) -> FillingBookmark {
+  FillingBookmark {
+    puzzle: @cover.board.puzzle.saved(),
+    laid: @cover.places().map(place => place.cells),
+    taken_back: if @candidate == 0 { [] } else { @cover.cells_of(@candidate - 1) },
+  }
+}
+
+// Returns a listing of just the fillings that hadn't been listed when the bookmark was made. It
+// lays the bookmark's pieces again, and refuses any step that a search wouldn't take.
+pub fn FillingListing.resume(bookmark: FillingBookmark) -> FillingListing fails DamagedBookmark {
+  puzzle = bookmark.puzzle.restored() else fail DamagedBookmark {}
+  var listing = FillingListing(puzzle) catch _ { fail DamagedBookmark {} }
+  for cells in bookmark.laid { listing.cover.lay(listing.option_with(cells)) }
+  if not bookmark.taken_back.is_empty() {
+    listing.candidate = listing.option_with(bookmark.taken_back) + 1
+  }
+
+  listing
+}
+
+fn FillingListing.option_with(self, cells: [Size]) -> Size fails DamagedBookmark {
+  if not @is_worth_searching { fail DamagedBookmark {} }
+  @cover.find_fit(cells) else fail DamagedBookmark {}
 }

@@ -45,3 +45,30 @@ internal fn Puzzle.check(self) fails NotAPuzzle {
 internal fn Puzzle.is_worth_searching(self) -> Bool {
   0 < @tray.size <= @pieces.sum(piece => piece.size())
 }
+
+// A puzzle as a bookmark holds it. Saved cells may not be a shape, so they're checked when it's
+// restored.
+internal data SavedPuzzle {
+  lattice: Lattice,
+  tray: List<Cell>,
+  pieces: List<List<Cell>>,
+  handling: Sameness,
+  sameness: Sameness,
+}
+
+internal fn Puzzle.saved(self) -> SavedPuzzle {
+  pieces = @pieces.map(piece => piece.cells)
+  SavedPuzzle { lattice: @lattice, tray: @tray, pieces, handling: @handling, sameness: @sameness }
+}
+
+// Returns none unless each piece has just the cells of a shape, in their order.
+internal fn SavedPuzzle.restored(self) -> Puzzle? {
+  var pieces = List<Shape>()
+  for cells in @pieces {
+    piece = Shape.of(@lattice, cells) catch _ { return none }
+    if piece.cells != cells { return none }
+    pieces.push(piece)
+  }
+
+  Puzzle { lattice: @lattice, tray: @tray, pieces, handling: @handling, sameness: @sameness }
+}

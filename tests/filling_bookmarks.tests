@@ -1,0 +1,168 @@
+import json
+import polyforms {
+  Cell, DamagedBookmark, Filling, FillingBookmark, FillingListing, Lattice, Puzzle, Sameness,
+}
+import ./model
+import ./puzzles { dominoes, every_shape, made_up, puzzle, rectangle, slid_by, soma_cube }
+
+fn resumed(saved: Str) -> FillingListing {
+  FillingListing.resume(json.decode<FillingBookmark>(saved))
+}
+
+fn list_with_pauses(given: Puzzle, steps_between: Int) -> List<Filling> {
+  var listing = FillingListing(given), listed = List<Filling>()
+  loop {
+    listing = resumed(json.encode(listing.bookmark()))
+    for _ in 0..steps_between {
+      match listing.step() {
+        :found(filling) => listed.push(filling)
+        :searching => {}
+        :finished => {
+          expect resumed(json.encode(listing.bookmark())).step() == :finished
+          return listed
+        }
+      }
+    }
+  }
+}
+
+test "saving and resuming before every step changes no filling" (
+  lattice: Lattice,
+  handling: Sameness,
+  sameness: Sameness,
+  seed: u32,
+) {
+  var listing = FillingListing(Puzzle { ..made_up(lattice, handling, seed), sameness })
+  var paused = copy listing
+  for _ in 0..60 {
+    paused = resumed(json.encode(paused.bookmark()))
+    expect paused.step() == listing.step() and paused.bookmark() == listing.bookmark()
+  }
+}
+
+test "a listing that's paused at every step runs to its end, wherever its tray lies" {
+  slide = each(Cell(0, 0), Cell(Int.max_value() - 3, Int.min_value()))
+  tray = slid_by(rectangle(each(0, 4), 4), slide)
+  given = Puzzle { ..puzzle(tray, dominoes(each(7, 20))), sameness: each(Sameness.all) }
+  expect list_with_pauses(given, 1) == FillingListing(given).list()
+}
+
+test "the Soma cube has the same solutions when it's paused every 1,000 steps" {
+  set_time_limit(120s)
+  soma = Puzzle { ..soma_cube(), sameness: :free }
+  expect list_with_pauses(soma, 1_000) == FillingListing(soma).list()
+}
+
+// Every bookmark that a puzzle's listing comes to.
+fn every_bookmark(given: Puzzle) -> Set<Text> {
+  var listing = FillingListing(given), saved = Set<Text>()
+  loop {
+    saved.put(json.encode(listing.bookmark()))
+    if listing.step() is :finished { return saved }
+  }
+}
+
+fn at_place(given: Puzzle, laid: [List<Int>], taken_back: [Int]) -> Text {
+  (head, _) = json.encode(FillingListing(given).bookmark()).cut_text(`"laid"`)
+  head + `"laid":` + json.encode(laid) + `,"taken_back":` + json.encode(taken_back) + "}"
+}
+
+test "a bookmark is refused unless the search comes to its place" {
+  singles = List.filled(each(0, 1, 2), every_shape(:square, 1)[0])
+  given = puzzle(rectangle(2, 2), dominoes(each(1, 2)) + singles, each(Sameness.fixed, :free))
+  real = every_bookmark(given)
+  places: List<List<Int>> = [
+    [],
+    [0],
+    [1],
+    [2],
+    [3],
+    [4],
+    [0, 1],
+    [1, 0],
+    [0, 2],
+    [0, 3],
+    [1, 3],
+    [2, 3],
+    [3, 4],
+  ]
+
+  // Each real place is tried with one more piece, so every way to leave the search is tried.
+  var paths: List<List<List<Int>>> = [[]], accepted = Set<Text>()
+  while paths.pop() is some(laid) {
+    for taken_back in places {
+      saved = at_place(given, laid, taken_back)
+      if not real.has(saved) {
+        expect resumed(saved) fails DamagedBookmark {}
+        continue
+      }
+
+      accepted.put(json.encode(resumed(saved).bookmark()))
+      if taken_back.is_empty() { paths.append(places.map(place => laid + [place])) }
+    }
+  }
+
+  expect accepted == real
+}
+
+// The search of a 3 by 2 tray, just after it has taken a domino back.
+const sample = `{"puzzle":{"lattice":"square","tray":[{"x":0,"y":0,"z":0},{"x":0,"y":1,"z":0},`
+  + `{"x":1,"y":0,"z":0},{"x":1,"y":1,"z":0},{"x":2,"y":0,"z":0},{"x":2,"y":1,"z":0}],"pieces":[`
+  + `[{"x":0,"y":0,"z":0},{"x":1,"y":0,"z":0}],[{"x":0,"y":0,"z":0},{"x":1,"y":0,"z":0}],`
+  + `[{"x":0,"y":0,"z":0},{"x":1,"y":0,"z":0}]],"handling":"free","sameness":"fixed"},`
+  + `"laid":[[0,1]],"taken_back":[2,3]}`
+
+test "a bookmark that was saved as text goes on with the rest of its fillings" {
+  expect resumed(sample).map(filling => filling.drawing()) == ["A C C\nA B B", "B B C\nA A C"]
+}
+
+test "a bookmark with a damaged puzzle is refused" {
+  (right, wrong) = each(
+    (`{"x":2,"y":1,"z":0}`, `{"x":2,"y":0,"z":0}`),  // A tray cell is repeated,
+    (`{"x":2,"y":1,"z":0}`, `{"x":2,"y":1,"z":1}`),  // or off the lattice.
+    (`{"x":1,"y":0,"z":0}]]`, `{"x":2,"y":0,"z":0}]]`),  // A piece is in two parts,
+    (`{"x":1,"y":0,"z":0}]]`, `{"x":-1,"y":0,"z":0}]]`),  // or isn't against the axes,
+    (`]],"handling"`, `],[]],"handling"`),  // or has no cells.
+    (`,{"x":1,"y":0,"z":0}]]`, "]]"),  // The pieces have too few cells to be tried.
+    (`"free"`, `"fixed"`),  // The domino that's laid has been turned.
+  )
+
+  expect sample.contains(right)
+  expect resumed(sample.replace(right, wrong)) fails DamagedBookmark {}
+}
+
+test "a bookmark with any digit changed is refused, or is a place in its own puzzle's search" {
+  for at, byte in sample.bytes {
+    if not byte.is_digit() { continue }
+    for number in ["0", "1", "2", "5", "-1", "{Int.max_value()}", "{Int.min_value()}"] {
+      saved = "{sample[..at]}{number}{sample[at + 1..]}"
+      listing = resumed(saved) catch _ { continue }
+      expect json.encode(listing.bookmark()) == saved
+
+      (head, _) = saved.cut_text(`"laid"`)
+      var fresh = resumed(head + `"laid":[],"taken_back":[]}`)
+      while fresh.bookmark() != listing.bookmark() { expect fresh.step() != :finished }
+    }
+  }
+}
+
+// A saved bookmark depends on the order of the search, so a change that breaks this one would make
+// users' listings skip or repeat fillings.
+test "the order of each lattice's fillings doesn't change" {
+  expect Lattice.all.map(order_digest) == [328433, 679, 472779, 208679]
+}
+
+fn order_digest(lattice: Lattice) -> Int {
+  pieces = [1, 2, 3, 4].flat_map(size => every_shape(lattice, size))
+  var digest = 0
+  for far in [Cell(1, 2, 3), Cell(3, 1, 2), Cell(2, 3, 1), Cell(2, 2, 2)] {
+    tray = model.block(lattice, Cell(1, 1, 1), far)
+    var listing = FillingListing(Puzzle { ..puzzle(tray, pieces, :free, lattice), sameness: :free })
+    while listing.next() is some(filling) {
+      text = json.encode(listing.bookmark()) + filling.drawing()
+      for byte in text.bytes { digest = (digest * 31 + byte) % 1_000_003 }
+    }
+  }
+
+  digest
+}
