@@ -1,0 +1,61 @@
+// Fills trays that are too large for the other tests.
+import json
+import polyforms { Cell, FillingBookmark, FillingListing, Listing, Puzzle, Query, Sameness, Shape }
+
+fn rectangle(width: Int, height: Int) -> List<Cell> {
+  List.filled_by(width * height, at => Cell(at % width, at / width))
+}
+
+// The search is held to a number of steps, which is the same on any machine. This many take about 5
+// seconds.
+const step_limit = 55_000_000
+
+fn check_pentominoes(take tray: List<Cell>, sameness: Sameness, expected: Int) {
+  pieces = Listing(Query { lattice: :square, size: 5, sameness: :free }).list()
+  var listing = FillingListing(Puzzle { lattice: :square, tray, pieces, handling: :free, sameness })
+  var count = 0
+  for _ in 0..step_limit {
+    match listing.step() {
+      :found(_) => count += 1
+      :searching => {}
+      :finished if count == expected => return
+      :finished => panic("listed {count} fillings, and not {expected}")
+    }
+  }
+
+  panic("listing {expected} fillings took too long")
+}
+
+// Takes the first filling of a square tray, and then checks that a bookmark goes on in the same
+// way.
+fn check_large_tray(side: Int, piece: [Cell]) {
+  tray = rectangle(side, side)
+  pieces = List.filled(tray.size / piece.size, Shape.of(:square, piece))
+  var listing =
+    FillingListing(Puzzle { lattice: :square, tray, pieces, handling: :free, sameness: :free })
+  first = listing.next() else panic("there's no first filling")
+  if first.pieces.flat_map(placed => placed.cells).sorted() != tray.sorted() {
+    panic("the first filling doesn't cover the tray")
+  }
+
+  if first.drawing().lines().size != side { panic("the drawing is the wrong height") }
+
+  var resumed = FillingListing.resume(json.decode<FillingBookmark>(json.encode(listing.bookmark())))
+  for _ in 0..2 {
+    if resumed.next() != listing.next() { panic("the resumed listing went another way") }
+  }
+}
+
+fn main() {
+  check_pentominoes(rectangle(6, 10), :fixed, 9_356)
+  check_pentominoes(rectangle(10, 6), :one_sided, 4_678)
+  check_pentominoes(rectangle(10, 6), :free, 2_339)
+
+  frame = rectangle(8, 8).filter(cell => not (3 <= cell.x <= 4 and 3 <= cell.y <= 4))
+  check_pentominoes(frame, :fixed, 520)
+  check_pentominoes(frame, :one_sided, 130)
+  check_pentominoes(frame, :free, 65)
+
+  check_large_tray(400, rectangle(2, 1))
+  check_large_tray(400, rectangle(200, 100))
+}
