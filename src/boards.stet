@@ -1,7 +1,11 @@
 // A puzzle in the terms that the search uses: numbered cells, and kinds of piece.
+part proofs/boards
+
 import ./fillings { Filling, PlacedPiece }
+import ./lattices { Cell }
 import ./motions { Motion }
-import ./puzzles { NotAPuzzle, Puzzle }
+import ./puzzles { NotAPuzzle, Puzzle, are_apart, are_in_order, lies_on }
+import ./shapes { Shape }
 import ./stocks { Stock }
 import ./trays { Tray }
 
@@ -11,6 +15,9 @@ internal type Board {
   internal readonly stock: Stock,
   symmetries: List<Symmetry>,
 }
+  claim @puzzle.is_sound() and @stock.is_of(@puzzle.pieces, @puzzle.handling)
+  claim @tray.lattice == @puzzle.lattice
+  claim every cell: Cell { @tray.has(cell) == @puzzle.tray.has(cell) }
 
 // A motion that the sameness allows, and that takes the tray onto itself.
 data Symmetry {
@@ -24,6 +31,9 @@ data Symmetry {
 internal data Place { cells: List<Size>, kind: Size }
 
 internal fn Board.new(take puzzle: Puzzle) -> Board fails NotAPuzzle {
+  claim succeeds == (old puzzle).is_sound()
+  claim if succeeds { result.puzzle == old puzzle }
+
   puzzle.check()
   tray = Tray(puzzle.lattice, puzzle.tray)
   stock = Stock(puzzle.pieces, puzzle.handling)
@@ -43,10 +53,20 @@ fn symmetry_of(motion: Motion, puzzle: Puzzle, tray: Tray, stock: Stock) -> Symm
 
 // Returns the places whose first cell has this number, in order of their cells.
 internal fn Board.places_from(self, first: Size) -> List<Place> {
+  proved require first <= @tray.size()
+
+  claim @are_places_from(first, result)
+
   var places = List<Place>()
   if first == @tray.size() { return places }
 
   for shape, kind in @stock.orientations {
+    invariant every place in places { @has_place(place) and place.cells[0] == first }
+
+    prove shape.lattice == @puzzle.lattice by {
+      prove shapes.are_same(@puzzle.handling, @puzzle.pieces[@stock.kinds[kind][0]], shape)
+    }
+
     if @tray.covered_by(shape, first) is some(cells) { places.push(Place { cells, kind }) }
   }
 
@@ -84,16 +104,165 @@ fn Symmetry.moved(self, layout: [List<Size>]) -> List<List<Size>> {
 
 // Gives each place a piece. Of each kind, the earliest piece takes the place that comes first.
 internal fn Board.filling(self, places: [Place]) -> Filling {
-  var located =
-    places.map(place => (place.cells.map(number => @tray.cell(number)).sorted(), place.kind))
-  located.sort()
+  proved require @is_cover(places)
 
-  var used = List<Size>.filled(@stock.kinds.size, 0), pieces = List<PlacedPiece>()
-  for (cells, kind) in take located {
-    pieces.push(PlacedPiece { position: @stock.kinds[kind][used[kind]], cells })
-    used[kind] += 1
+  claim result.lattice == @puzzle.lattice and @puzzle.is_filled_by(result.pieces)
+
+  proof start_has_no_overlap(self, places)
+  var spots = places.map(place => @spot(place))
+  proof spots_fill_the_tray(self, places, spots)
+  spec unsorted = spots
+  spots.sort_with((a, b) => a.cells < b.cells)
+  proof permutation_all_pairs(spots, unsorted, (a, b) => are_apart(a.cells, b.cells))
+  prove @are_right_spots(spots)
+
+  var pieces = @with_pieces(spots)
+  spec given = pieces
+  pieces.sort_by(piece => piece.position)
+  proof sorting_makes_a_filling(self, spots, given, pieces)
+  Filling(@puzzle.lattice, pieces)
+}
+
+// A place in the tray's own coordinates.
+data Spot { cells: List<Cell>, kind: Size }
+
+fn Board.spot(self, place: Place) -> Spot {
+  proved require @has_place(place)
+
+  claim @has_spot(result) and result.kind == place.kind
+  claim every cell: Cell {
+    result.cells.has(cell) == @tray.cells_at(place.cells).has(cell)
   }
 
-  pieces.sort_by(piece => piece.position)
-  Filling(@puzzle.lattice, pieces)
+  var cells = place.cells.map(number => @tray.cell(number))
+  prove cells == @tray.cells_at(place.cells)
+  prove cells.all_distinct(cell => cell)
+  cells.sort()
+  prove cells.all_distinct(cell => cell)
+  prove every cell: Cell { cells.has(cell) == @tray.cells_at(place.cells).has(cell) }
+  prove every shape: Shape {
+    if @tray.holds(shape, place.cells) { lies_on(shape, cells) }
+  } by {
+    puzzles.order_does_not_matter(shape, @tray.cells_at(place.cells), cells)
+  }
+
+  Spot { cells, kind: place.kind }
+}
+
+// Gives each spot in turn the earliest piece of its kind that's left.
+fn Board.with_pieces(self, spots: [Spot]) -> List<PlacedPiece> {
+  proved require every spot in spots { @has_spot(spot) }
+
+  claim result.size == spots.size and result.all_distinct(piece => piece.position)
+  claim every i in 0..spots.size {
+    result[i].cells == spots[i].cells and @puzzle.allows(result[i])
+  }
+
+  var used = List<Size>.filled(@stock.kinds.size, 0), pieces = List<PlacedPiece>()
+  for at, spot in spots {
+    invariant pieces.size == at and used.size == @stock.kinds.size
+    invariant pieces.all_distinct(piece => piece.position)
+    invariant every i in 0..at {
+      pieces[i].cells == spots[i].cells and @puzzle.allows(pieces[i])
+    }
+
+    invariant every piece in pieces {
+      any kind in 0..used.size {
+        any n in 0..@stock.kinds[kind].size {
+          n < used[kind] and @stock.kinds[kind][n] == piece.position
+        }
+      }
+    }
+
+    position = @stock.kinds[spot.kind][used[spot.kind]]
+    proof stocks.no_piece_is_there_twice(
+      @stock,
+      @puzzle.pieces,
+      @puzzle.handling,
+      spot.kind,
+      used[spot.kind],
+    )
+    piece = PlacedPiece { position, cells: spot.cells }
+    proof any_piece_of_its_kind_will_do(self, spot, piece)
+    pieces.push(piece)
+    used[spot.kind] += 1
+  }
+
+  pieces
+}
+
+// The claims above are written in these terms.
+
+// Whether a piece of the place's kind can lie there.
+internal spec fn Board.has_place(self, place: Place) -> Bool {
+  opaque
+
+  claim if result {
+    @tray.has_numbers(place.cells) and place.kind < @stock.kinds.size
+  }
+
+  any shape: Shape {
+    @stock.orientations.get(shape) == place.kind and @tray.holds(shape, place.cells)
+  }
+}
+
+spec fn Board.has_spot(self, spot: Spot) -> Bool {
+  opaque
+
+  claim if result { spot.kind < @stock.kinds.size and spot.cells.size > 0 }
+
+  are_in_order(spot.cells)
+    and (every cell in spot.cells { @puzzle.tray.has(cell) })
+    and any shape: Shape {
+      @stock.orientations.get(shape) == spot.kind and lies_on(shape, spot.cells)
+    }
+}
+
+spec fn Board.are_right_spots(self, spots: [Spot]) -> Bool {
+  (every spot in spots { @has_spot(spot) })
+    and (every cell in @puzzle.tray {
+      any spot in spots { spot.cells.has(cell) }
+    })
+    and every later in 0..spots.size {
+      every earlier in 0..later { are_apart(spots[earlier].cells, spots[later].cells) }
+    }
+}
+
+internal spec fn Board.are_places_from(self, first: Int, places: [Place]) -> Bool {
+  opaque
+
+  claim if result {
+    every place in places { @has_place(place) and place.cells[0] == first }
+  }
+
+  every place in places { @has_place(place) and place.cells[0] == first }
+}
+
+// Whether the search could lay pieces in these places, in this order.
+internal spec fn Board.is_start(self, laid: [Place]) -> Bool {
+  opaque
+
+  every at in 0..laid.size { @can_add(laid[..at], laid[at]) }
+}
+
+// Whether a place covers the first gap, has room, and has a piece to spare.
+internal spec fn Board.can_add(self, laid: [Place], place: Place) -> Bool {
+  @has_place(place)
+    and (every number in 0..place.cells[0] { is_taken(laid, number) })
+    and (every number in place.cells { not is_taken(laid, number) })
+    and count_of_kind(laid, place.kind) < @stock.kinds[place.kind].size
+}
+
+internal spec fn Board.is_cover(self, laid: [Place]) -> Bool {
+  laid.size > 0 and @is_start(laid) and every number in 0..@tray.size() { is_taken(laid, number) }
+}
+
+internal spec fn is_taken(laid: [Place], number: Int) -> Bool {
+  any place in laid {
+    any other in place.cells { other == number }
+  }
+}
+
+internal spec fn count_of_kind(laid: [Place], kind: Int) -> Int {
+  laid.count(place => place.kind == kind)
 }

@@ -2,7 +2,7 @@
 //
 // Each piece covers the first gap, which is the empty cell with the least number. So there's just
 // one order in which any filling's pieces can be laid.
-import ./boards { Board, Place }
+import ./boards { Board, Place, count_of_kind, is_taken }
 
 internal type Cover {
   internal readonly board: Board,
@@ -15,12 +15,25 @@ internal type Cover {
   moves: List<Move> = [],
   // The first gap's number, or the tray's size if it's full.
   gap: Size = 0,
+  internal readonly laid: ProofOnly<List<Place>> = proof_only([]),
 }
+  // All of it follows from the places that have been laid.
+  claim @board.is_start(@laid) and are_moves(@options, @moves, @laid)
+  claim are_options(@board, @options) and @gap <= @board.tray.size() and @options[@gap] is not none
+  claim @is_covered.size == @board.tray.size() and @spare.size == @board.stock.kinds.size
+  claim every number in 0..@is_covered.size { @is_covered[number] == is_taken(@laid, number) }
+  claim every kind in 0..@spare.size {
+    @spare[kind] == @board.stock.kinds[kind].size - count_of_kind(@laid, kind)
+  }
+  claim every number in 0..@gap { @is_covered[number] }
+  claim @gap == @is_covered.size or not @is_covered[@gap]
 
 // A piece was laid in this one of the options at this gap.
 data Move { gap: Size, option: Size }
 
 internal fn Cover.new(take board: Board) -> Cover {
+  claim identical(result.board, old board) and result.laid == []
+
   var options = List<List<Place>?>.filled(board.tray.size() + 1, none)
   options[0] = board.places_from(0)
   is_covered = List.filled(board.tray.size(), false)
@@ -28,11 +41,22 @@ internal fn Cover.new(take board: Board) -> Cover {
   Cover { board, options, is_covered, spare }
 }
 
-internal fn Cover.is_empty(self) -> Bool { @moves.is_empty() }
-internal fn Cover.is_full(self) -> Bool { @gap == @is_covered.size }
+internal fn Cover.is_empty(self) -> Bool {
+  claim result == (@laid.size == 0)
+
+  @moves.is_empty()
+}
+
+internal fn Cover.is_full(self) -> Bool {
+  claim if @laid.size > 0 { result == @board.is_cover(@laid) }
+
+  @gap == @is_covered.size
+}
 
 // The places that have a piece, in the order in which they were laid.
 internal fn Cover.places(self) -> List<Place> {
+  claim result == @laid
+
   @moves.map(move => options_at(@options, move.gap)[move.option])
 }
 
@@ -42,6 +66,8 @@ fn options_at(options: [List<Place>?], gap: Size) -> [Place] {
 
 // Returns the first option at the gap, from this one on, that has room and a piece to spare.
 internal fn Cover.next_fit(self, from: Size) -> Size? {
+  claim if result is some(option) { @can_lay(option) }
+
   places = options_at(@options, @gap)
   for option in from..places.size {
     if @fits(places[option]) { return option }
@@ -57,29 +83,86 @@ internal fn Cover.cells_of(self, option: Size) -> List<Size> {
 
 // Returns the option at the gap that has these cells, if it has room and a piece to spare.
 internal fn Cover.find_fit(self, cells: [Size]) -> Size? {
+  claim if result is some(option) { @can_lay(option) }
+
   options_at(@options, @gap).find_where(place => place.cells == cells and @fits(place))
 }
 
 fn Cover.fits(self, place: Place) -> Bool {
+  proved require @board.has_place(place) and place.cells[0] == @gap
+
+  claim result == @board.can_add(@laid, place)
+
   @spare[place.kind] > 0 and not place.cells.any(number => @is_covered[number])
 }
 
 internal fn Cover.lay(edit self, option: Size) {
+  proved require @can_lay(option)
+
+  claim identical(@board, old @board) and @laid == old @laid + [(old self).choices()[option]]
+
   place = options_at(@options, @gap)[option]
-  for number in place.cells { @is_covered[number] = true }
+  proof boards.start_grows(@board, @laid, place)
+  @laid = proof_only(@laid + [place])
+  mark(edit @is_covered, place.cells, true)
   @spare[place.kind] -= 1
   @moves.push(Move { gap: @gap, option })
 
-  while @gap < @is_covered.size and @is_covered[@gap] { @gap += 1 }
+  while @gap < @is_covered.size and @is_covered[@gap] {
+    invariant @gap <= @is_covered.size and every number in 0..@gap { @is_covered[number] }
+
+    @gap += 1
+  }
+
   if @options[@gap] is none { @options[@gap] = @board.places_from(@gap) }
 }
 
 // Takes back the last piece, and returns which option it was in.
 internal fn Cover.take_back(edit self) -> Size {
+  claim identical(@board, old @board)
+    and @can_lay(result)
+    and old @laid == @laid + [@choices()[result]]
+
   last = @moves.pop() else panic("there's no piece to take back")
   place = options_at(@options, last.gap)[last.option]
-  for number in place.cells { @is_covered[number] = false }
+  spec before = @laid
+  @laid = proof_only(@laid[..@laid.size - 1])
+  prove before == @laid + [place]
+  proof boards.start_grows(@board, @laid, place)
+  mark(edit @is_covered, place.cells, false)
   @spare[place.kind] += 1
   @gap = last.gap
   last.option
+}
+
+fn mark(edit is_covered: [Bool], numbers: [Size], value: Bool) {
+  claim every at in 0..is_covered.size {
+    is_covered[at] == if numbers.has(at) { value } else { (old is_covered)[at] }
+  }
+
+  for number in numbers { is_covered[number] = value }
+}
+
+// The claims above are written in these terms.
+
+// The options at the gap.
+internal spec fn Cover.choices(self) -> [Place] { @options[@gap] else [] }
+
+internal spec fn Cover.can_lay(self, option: Int) -> Bool {
+  0 <= option < @choices().size and @board.can_add(@laid, @choices()[option])
+}
+
+spec fn are_options(board: Board, options: [List<Place>?]) -> Bool {
+  options.size == board.tray.size() + 1 and every gap in 0..options.size {
+    if options[gap] is some(places) { board.are_places_from(gap, places) }
+  }
+}
+
+spec fn are_moves(options: [List<Place>?], moves: [Move], laid: [Place]) -> Bool {
+  moves.size == laid.size and every at in 0..moves.size {
+    moves[at].gap < options.size
+      and options[moves[at].gap] is some(places)
+      and moves[at].option < places.size
+      and places[moves[at].option] == laid[at]
+  }
 }

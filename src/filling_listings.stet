@@ -18,13 +18,21 @@ pub type FillingProgress = found(Filling) | searching | finished
 
 // Starts a listing of the ways to fill a puzzle's tray.
 pub fn FillingListing.new(take puzzle: Puzzle) -> FillingListing fails NotAPuzzle {
+  claim succeeds == (old puzzle).is_sound()
+  claim if succeeds { result.puzzle() == old puzzle }
+
   is_worth_searching = puzzle.is_worth_searching()
   FillingListing { cover: Cover(Board(puzzle)), is_worth_searching }
 }
 
 pub FillingListing is Iterator {
   fn next(edit self) -> Filling? {
+    claim @puzzle() == (old self).puzzle()
+    claim if result is some(filling) { @puzzle().is_filled_by(filling.pieces) }
+
     loop {
+      invariant @puzzle() == (old self).puzzle()
+
       match @step() {
         :found(filling) => return filling
         :searching => {}
@@ -37,6 +45,9 @@ pub FillingListing is Iterator {
 // Lays one piece, or takes one back. Fillings can be far apart in the search, so use this in place
 // of `next` to be able to pause between them.
 pub fn FillingListing.step(edit self) -> FillingProgress {
+  claim @puzzle() == (old self).puzzle()
+  claim if result is :found(filling) { @puzzle().is_filled_by(filling.pieces) }
+
   if not @is_worth_searching { return :finished }
 
   option = @cover.next_fit(@candidate) else {
@@ -93,6 +104,12 @@ pub fn FillingListing.resume(bookmark: FillingBookmark) -> FillingListing fails 
 }
 
 fn FillingListing.option_with(self, cells: [Size]) -> Size fails DamagedBookmark {
+  claim if succeeds { @cover.can_lay(result) }
+
   if not @is_worth_searching { fail DamagedBookmark {} }
   @cover.find_fit(cells) else fail DamagedBookmark {}
 }
+
+// The claims above are written in these terms.
+
+spec fn FillingListing.puzzle(self) -> Puzzle { @cover.board.puzzle }

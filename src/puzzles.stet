@@ -1,5 +1,6 @@
 // A tray, and the pieces that may fill it.
-import ./lattices { Cell, Lattice }
+import ./fillings { PlacedPiece }
+import ./lattices { Cell, Lattice, Point }
 import ./motions { Sameness }
 import ./shapes { Shape }
 
@@ -30,8 +31,12 @@ NotAPuzzle is Shown {
 }
 
 internal fn Puzzle.check(self) fails NotAPuzzle {
+  claim succeeds == @is_sound()
+
   var given = Set<Cell>()
-  for cell in @tray {
+  for at, cell in @tray {
+    invariant given.keys() == @tray[..at]
+
     if not @lattice.has(cell) { fail :off_lattice(cell) }
     if not given.add(cell) { fail :repeated(cell) }
   }
@@ -71,4 +76,64 @@ internal fn SavedPuzzle.restored(self) -> Puzzle? {
   }
 
   Puzzle { lattice: @lattice, tray: @tray, pieces, handling: @handling, sameness: @sameness }
+}
+
+// Claims about fillings are written in these terms.
+
+internal spec fn Puzzle.is_sound(self) -> Bool {
+  @tray.all(cell => @lattice.has(cell))
+    and @tray.all_distinct(cell => cell)
+    and @pieces.all(piece => piece.lattice == @lattice)
+}
+
+// Whether these pieces cover each cell of the tray once, and nothing else. They have to come in the
+// list's order, so none is used twice.
+internal spec fn Puzzle.is_filled_by(self, placed: [PlacedPiece]) -> Bool {
+  (every piece in placed { @allows(piece) })
+    and (every cell in @tray {
+      any piece in placed { piece.cells.has(cell) }
+    })
+    and every later in 0..placed.size {
+      every earlier in 0..later {
+        placed[earlier].position < placed[later].position
+          and are_apart(placed[earlier].cells, placed[later].cells)
+      }
+    }
+}
+
+// Whether it's one of the pieces, lying in the tray and facing a way that the handling allows.
+internal spec fn Puzzle.allows(self, piece: PlacedPiece) -> Bool {
+  piece.position < @pieces.size
+    and are_in_order(piece.cells)
+    and (every cell in piece.cells { @tray.has(cell) })
+    and any shape: Shape {
+      shapes.are_same(@handling, @pieces[piece.position], shape) and lies_on(shape, piece.cells)
+    }
+}
+
+// Whether a shape can slide to cover just these cells.
+internal spec fn lies_on(shape: Shape, cells: [Cell]) -> Bool {
+  any slide: Point {
+    shape.lattice.is_slide(slide) and shapes.slides_onto(cells, slide, shape.cells)
+  }
+}
+
+internal spec fn are_apart(a: [Cell], b: [Cell]) -> Bool {
+  every cell in a { not b.has(cell) }
+}
+
+internal spec fn are_in_order(cells: [Cell]) -> Bool {
+  every later in 0..cells.size {
+    every earlier in 0..later { cells[earlier] < cells[later] }
+  }
+}
+
+internal proof fn order_does_not_matter(shape: Shape, a: [Cell], b: [Cell]) {
+  require lies_on(shape, a), every cell: Cell { a.has(cell) == b.has(cell) }
+
+  claim lies_on(shape, b)
+
+  prove every slide: Point {
+    if shapes.slides_onto(a, slide, shape.cells) { shapes.slides_onto(b, slide, shape.cells) }
+  }
 }

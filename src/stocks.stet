@@ -1,7 +1,8 @@
 // A puzzle's pieces, sorted into kinds. Those of one kind count as the same under the handling, so
 // the search only has to choose a kind, however many copies of it there are.
 import ./motions { Sameness }
-import ./shapes { Shape }
+import ./shapes { Shape, are_same }
+import ./trays { is_rising }
 
 internal type Stock {
   // For each kind, its pieces' positions in the puzzle's list, in order.
@@ -11,12 +12,37 @@ internal type Stock {
 }
 
 internal fn Stock.new(pieces: [Shape], handling: Sameness) -> Stock {
+  claim result.is_of(pieces, handling)
+
   var kinds = List<List<Size>>(), orientations = Map<Shape, Size>()
   for position, piece in pieces {
+    invariant are_kinds_of(kinds, orientations, pieces, handling, position)
+
     if orientations.get(piece) is some(kind) {
+      proof shares_its_kind(handling, pieces[kinds[kind][0]], piece)
       kinds[kind].push(position)
     } else {
-      for shape in piece.orientations(handling) { orientations[shape] = kinds.size }
+      proof shapes.same_as_itself(handling, piece)
+      prove every shape: Shape {
+        if orientations.has(shape) { not are_same(handling, piece, shape) }
+      } by {
+        if orientations.get(shape) is some(kind) and are_same(handling, piece, shape) {
+          shapes.same_both_ways(handling, piece, shape)
+          shapes.same_in_turn(handling, pieces[kinds[kind][0]], shape, piece)
+        }
+      }
+
+      spec known = orientations
+      ways = piece.orientations(handling)
+      for done, shape in ways {
+        invariant every other: Shape {
+          orientations.get(other)
+            == if ways[..done].has(other) { some(kinds.size) } else { known.get(other) }
+        }
+
+        orientations[shape] = kinds.size
+      }
+
       kinds.push([position])
     }
   }
@@ -27,4 +53,64 @@ internal fn Stock.new(pieces: [Shape], handling: Sameness) -> Stock {
 // How many pieces may face just as this shape does.
 internal fn Stock.count_of(self, shape: Shape) -> Size {
   if @orientations.get(shape) is some(kind) { @kinds[kind].size } else { 0 }
+}
+
+internal spec fn Stock.is_of(self, pieces: [Shape], handling: Sameness) -> Bool {
+  are_kinds_of(@kinds, @orientations, pieces, handling, pieces.size)
+}
+
+// Whether the first few pieces have been sorted into kinds.
+spec fn are_kinds_of(
+  kinds: [List<Size>],
+  orientations: Map<Shape, Size>,
+  pieces: [Shape],
+  handling: Sameness,
+  count: Int,
+) -> Bool {
+  count <= pieces.size
+    and (every positions in kinds { positions.size > 0 and is_rising(positions) })
+    and (every shape: Shape {
+      if orientations.get(shape) is some(kind) { kind < kinds.size }
+    })
+    and (every kind in 0..kinds.size {
+      every position in kinds[kind] {
+        position < count and every shape: Shape {
+          (orientations.get(shape) == kind) == are_same(handling, pieces[position], shape)
+        }
+      }
+    })
+    and every position in 0..count {
+      orientations.get(pieces[position]) is some(kind) and kinds[kind].has(position)
+    }
+}
+
+internal proof fn shares_its_kind(handling: Sameness, a: Shape, b: Shape) {
+  require are_same(handling, a, b)
+
+  claim every shape: Shape { are_same(handling, a, shape) == are_same(handling, b, shape) } by {
+    shapes.same_both_ways(handling, a, b)
+    if are_same(handling, a, shape) { shapes.same_in_turn(handling, b, a, shape) }
+    if are_same(handling, b, shape) { shapes.same_in_turn(handling, a, b, shape) }
+  }
+}
+
+internal proof fn no_piece_is_there_twice(
+  stock: Stock,
+  pieces: [Shape],
+  handling: Sameness,
+  kind: Int,
+  at: Int,
+) {
+  require stock.is_of(pieces, handling),
+    0 <= kind < stock.kinds.size,
+    0 <= at < stock.kinds[kind].size
+
+  spec position = stock.kinds[kind][at]
+  claim every other in 0..stock.kinds.size {
+    every n in 0..stock.kinds[other].size {
+      if stock.kinds[other][n] == position { other == kind and n == at }
+    }
+  }
+
+  shapes.same_as_itself(handling, pieces[position])
 }

@@ -1,10 +1,16 @@
 // A tray's cells, numbered in the order in which the search covers them.
-import ./lattices { Cell, Lattice }
+import ./lattices { Cell, Lattice, Point, point }
 import ./motions { Motion }
+import ./puzzles { lies_on }
 import ./shapes { Shape }
 
 // A cell's number is its position in the set.
 internal type Tray { internal readonly lattice: Lattice, sweep: Sweep, numbered: Set<Cell> }
+  claim every later in 0..@numbered.size {
+    every earlier in 0..later {
+      @sweep.key(@numbered.key_at(earlier)) < @sweep.key(@numbered.key_at(later))
+    }
+  }
 
 // The order in which cells' coordinates are compared.
 type Sweep = xyz | xzy | yxz | yzx | zxy | zyx
@@ -39,6 +45,10 @@ fn crowding(coordinates: [Int]) -> Int {
 }
 
 internal fn Tray.new(lattice: Lattice, cells: [Cell]) -> Tray {
+  proved require cells.all_distinct(cell => cell)
+
+  claim result.lattice == lattice and every cell: Cell { result.has(cell) == cells.has(cell) }
+
   sweep = narrowest_sweep(cells)
   Tray { lattice, sweep, numbered: Set.of(cells.sorted_by(cell => sweep.key(cell))) }
 }
@@ -49,20 +59,45 @@ internal fn Tray.cell(self, number: Size) -> Cell { @numbered.key_at(number) }
 // Slides a shape so that the sweep meets it at the cell with this number. Returns the numbers that
 // it then covers, in order, or none if it isn't all in the tray.
 internal fn Tray.covered_by(self, shape: Shape, first: Size) -> List<Size>? {
+  proved require shape.lattice == @lattice and first < @size()
+
+  claim if result is some(numbers) { @holds(shape, numbers) and numbers[0] == first }
+
   lead = try shape.cells.min_by(cell => @sweep.key(cell))
   target = @cell(first)
 
   // No slide takes a triangle that points up to one that points down.
   if @lattice != :cubic and lead.z != target.z { return none }
 
+  spec slide = point(target).minus(point(lead))
   var numbers = List<Size>()
-  for cell in shape.cells {
+  for at, cell in shape.cells {
+    invariant numbers.size == at
+    invariant every i in 0..at {
+      numbers[i] < @size() and point(@cell(numbers[i])) == point(shape.cells[i]).plus(slide)
+    }
+
     step = cell.minus(lead)
     if not target.can_add(step) { return none }
     numbers.push(try @numbered.position(target.plus(step)))
   }
 
+  prove numbers.all_distinct(number => number)
+  prove numbers.has(first) and every number in numbers { first <= number < @size() }
+  prove every i in 0..numbers.size {
+    point(@cells_at(numbers)[i]) == point(shape.cells[i]).plus(slide)
+  }
+
+  prove shapes.slides_onto(@cells_at(numbers), slide, shape.cells)
+  spec unsorted = numbers
   numbers.sort()
+  prove numbers.all_distinct(number => number)
+  prove every number: Size { numbers.has(number) == unsorted.has(number) }
+  prove every cell: Cell {
+    @cells_at(numbers).has(cell) == @cells_at(unsorted).has(cell)
+  }
+
+  proof puzzles.order_does_not_matter(shape, @cells_at(unsorted), @cells_at(numbers))
   numbers
 }
 
@@ -85,4 +120,47 @@ internal fn Tray.images_under(self, motion: Motion) -> List<Size>? {
   }
 
   numbers
+}
+
+// The claims above are written in these terms.
+
+internal spec fn Tray.has(self, cell: Cell) -> Bool { @numbered.has(cell) }
+
+// Whether these are the numbers of some of the tray's cells, in order.
+internal spec fn Tray.has_numbers(self, numbers: [Size]) -> Bool {
+  numbers.size > 0 and is_rising(numbers) and every number in numbers { number < @size() }
+}
+
+internal spec fn Tray.cells_at(self, numbers: [Size]) -> [Cell] {
+  claim result.size == numbers.size
+  claim every i in 0..numbers.size {
+    if numbers[i] < @size() { result[i] == @cell(numbers[i]) }
+  }
+
+  numbers.map(number => if number < @size() { @cell(number) } else { Cell(0, 0) })
+}
+
+// Whether a shape can slide to cover just the cells with these numbers.
+internal spec fn Tray.holds(self, shape: Shape, numbers: [Size]) -> Bool {
+  @has_numbers(numbers) and lies_on(shape, @cells_at(numbers))
+}
+
+internal spec fn is_rising(numbers: [Size]) -> Bool {
+  every later in 0..numbers.size {
+    every earlier in 0..later { numbers[earlier] < numbers[later] }
+  }
+}
+
+internal proof fn cells_go_by_number(tray: Tray, numbers: [Size]) {
+  require tray.has_numbers(numbers)
+
+  claim every number in 0..tray.size() {
+    tray.cells_at(numbers).has(tray.cell(number)) == numbers.has(number)
+  }
+}
+
+internal proof fn every_cell_has_a_number(tray: Tray) {
+  claim every cell: Cell {
+    tray.has(cell) == any number in 0..tray.size() { tray.cell(number) == cell }
+  }
 }

@@ -1,0 +1,100 @@
+// Why a cover of the tray's numbers gives a filling of the puzzle.
+part of boards
+
+internal proof fn start_grows(board: Board, laid: [Place], place: Place) {
+  spec longer = laid + [place]
+  claim board.is_start(longer) == (board.is_start(laid) and board.can_add(laid, place))
+  claim every number: Size {
+    is_taken(longer, number) == (is_taken(laid, number) or place.cells.has(number))
+  }
+
+  prove longer[..laid.size] == laid and longer[laid.size] == place
+  prove every at in 0..laid.size { longer[..at] == laid[..at] and longer[at] == laid[at] }
+}
+
+proof fn start_has_no_overlap(board: Board, laid: [Place]) {
+  require board.is_start(laid)
+
+  claim every place in laid { board.has_place(place) }
+  claim every later in 0..laid.size {
+    every earlier in 0..later {
+      every number in laid[later].cells { not laid[earlier].cells.has(number) }
+    }
+  } by {
+    prove board.can_add(laid[..later], laid[later])
+    prove laid[..later][earlier] == laid[earlier]
+  }
+}
+
+proof fn spots_fill_the_tray(board: Board, places: [Place], spots: [Spot]) {
+  require board.is_cover(places), spots.size == places.size
+  require every i in 0..spots.size {
+    board.has_spot(spots[i]) and every cell: Cell {
+      spots[i].cells.has(cell) == board.tray.cells_at(places[i].cells).has(cell)
+    }
+  }
+
+  claim board.are_right_spots(spots)
+
+  start_has_no_overlap(board, places)
+  prove every i in 0..spots.size {
+    every number in 0..board.tray.size() {
+      spots[i].cells.has(board.tray.cell(number)) == places[i].cells.has(number)
+    }
+  } by {
+    trays.cells_go_by_number(board.tray, places[i].cells)
+  }
+
+  trays.every_cell_has_a_number(board.tray)
+  prove every number in 0..board.tray.size() {
+    any spot in spots { spot.cells.has(board.tray.cell(number)) }
+  } by {
+    prove is_taken(places, number)
+  }
+
+  prove every later in 0..spots.size {
+    every earlier in 0..later { are_apart(spots[earlier].cells, spots[later].cells) }
+  } by {
+    prove every cell in spots[earlier].cells { board.tray.has(cell) }
+  }
+}
+
+proof fn any_piece_of_its_kind_will_do(board: Board, spot: Spot, piece: PlacedPiece) {
+  require board.has_spot(spot),
+    board.stock.kinds[spot.kind].has(piece.position),
+    piece.cells == spot.cells
+
+  claim board.puzzle.allows(piece)
+}
+
+proof fn sorting_makes_a_filling(
+  board: Board,
+  spots: [Spot],
+  given: [PlacedPiece],
+  sorted: [PlacedPiece],
+) {
+  require board.are_right_spots(spots), given.size == spots.size
+  require given.all_distinct(piece => piece.position)
+  require every i in 0..spots.size {
+    given[i].cells == spots[i].cells and board.puzzle.allows(given[i])
+  }
+
+  require is_permutation(sorted, given)
+  require every later in 0..sorted.size {
+    every earlier in 0..later { sorted[earlier].position <= sorted[later].position }
+  }
+
+  claim board.puzzle.is_filled_by(sorted)
+
+  permutation_distinct(sorted, given, piece => piece.position)
+  permutation_all_pairs(sorted, given, (a, b) => are_apart(a.cells, b.cells))
+  prove every piece: PlacedPiece { sorted.has(piece) == given.has(piece) }
+  prove every piece in sorted { board.puzzle.allows(piece) }
+  prove every cell in board.puzzle.tray {
+    any piece in given { piece.cells.has(cell) }
+  }
+
+  prove every cell in board.puzzle.tray {
+    any piece in sorted { piece.cells.has(cell) }
+  }
+}
