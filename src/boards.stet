@@ -3,7 +3,6 @@ part proofs/boards
 
 import ./fillings { Filling, PlacedPiece }
 import ./lattices { Cell }
-import ./motions { Motion }
 import ./puzzles { NotAPuzzle, Puzzle, are_apart, are_in_order, lies_on }
 import ./shapes { Shape }
 import ./stocks { Stock }
@@ -13,22 +12,15 @@ internal type Board {
   internal readonly puzzle: Puzzle,
   internal readonly tray: Tray,
   internal readonly stock: Stock,
-  symmetries: List<Symmetry>,
 }
   claim @puzzle.is_sound() and @stock.is_of(@puzzle.pieces, @puzzle.handling)
   claim @tray.lattice == @puzzle.lattice
   claim every cell: Cell { @tray.has(cell) == @puzzle.tray.has(cell) }
 
-// A motion that the sameness allows, and that takes the tray onto itself.
-data Symmetry {
-  // The number that each cell goes to.
-  images: List<Size>,
-  // For each kind, how many pieces could take the places that its own pieces go to.
-  stand_ins: List<Size>,
-}
-
 // Somewhere that a piece can lie: the numbers of the cells that it covers, in order, and its kind.
 internal data Place { cells: List<Size>, kind: Size }
+
+Place is Ordered
 
 internal fn Board.new(take puzzle: Puzzle) -> Board fails NotAPuzzle {
   claim succeeds == (old puzzle).is_sound()
@@ -37,21 +29,10 @@ internal fn Board.new(take puzzle: Puzzle) -> Board fails NotAPuzzle {
   puzzle.check()
   tray = Tray(puzzle.lattice, puzzle.tray)
   stock = Stock(puzzle.pieces, puzzle.handling)
-
-  // The first motion moves nothing.
-  motions = puzzle.sameness.motions(puzzle.lattice)[1..]
-  symmetries = motions.filter_map(motion => symmetry_of(motion, puzzle, tray, stock))
-  Board { puzzle, tray, stock, symmetries }
+  Board { puzzle, tray, stock }
 }
 
-fn symmetry_of(motion: Motion, puzzle: Puzzle, tray: Tray, stock: Stock) -> Symmetry? {
-  images = try tray.images_under(motion)
-  stand_ins: List<Size> =
-    stock.kinds.map(positions => stock.count_of(puzzle.pieces[positions[0]].moved(motion)))
-  Symmetry { images, stand_ins }
-}
-
-// Returns the places whose first cell has this number, in order of their cells.
+// Returns the places whose first cell has this number, in order.
 internal fn Board.places_from(self, first: Size) -> List<Place> {
   proved require first <= @tray.size()
 
@@ -70,36 +51,18 @@ internal fn Board.places_from(self, first: Size) -> List<Place> {
     if @tray.covered_by(shape, first) is some(cells) { places.push(Place { cells, kind }) }
   }
 
-  places.sort_with((a, b) => a.cells < b.cells)
+  places.sort()
   places
 }
 
-// Whether a filling that counts as the same has been found already. The search finds fillings in
-// order of their places' cells.
-internal fn Board.is_repeat(self, places: [Place]) -> Bool {
-  if @symmetries.is_empty() { return false }
-
-  layout = places.map(place => place.cells)
-  var used = List<Size>.filled(@stock.kinds.size, 0)
-  for place in places { used[place.kind] += 1 }
-  @symmetries.any(symmetry => symmetry.has_pieces_for(used) and symmetry.moved(layout) < layout)
-}
-
-// Whether the image of a filling that uses this many of each kind is itself a filling. No two kinds
-// have the same stand-ins, so each can be judged alone.
-fn Symmetry.has_pieces_for(self, used: [Size]) -> Bool {
-  for kind, count in used {
-    if count > @stand_ins[kind] { return false }
+internal fn Board.has_pieces_for(self, places: [Place]) -> Bool {
+  var spare: List<Size> = @stock.kinds.map(positions => positions.size)
+  for place in places {
+    if spare[place.kind] == 0 { return false }
+    spare[place.kind] -= 1
   }
 
   true
-}
-
-fn Symmetry.moved(self, layout: [List<Size>]) -> List<List<Size>> {
-  var moved = layout.map(cells => cells.map(number => @images[number]))
-  for edit cells in moved { cells.sort() }
-  moved.sort()
-  moved
 }
 
 // Gives each place a piece. Of each kind, the earliest piece takes the place that comes first.

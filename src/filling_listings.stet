@@ -4,10 +4,12 @@ import ./boards { Board }
 import ./covers { Cover }
 import ./fillings { Filling }
 import ./puzzles { NotAPuzzle, Puzzle, SavedPuzzle }
+import ./symmetries { Symmetry }
 
 // A listing in progress. It's an iterator, and always gives its fillings in the same order.
 pub type FillingListing {
   cover: Cover,
+  symmetries: List<Symmetry>,
   is_worth_searching: Bool,
   // The option to try next at the cover's first gap.
   candidate: Size = 0,
@@ -22,7 +24,8 @@ pub fn FillingListing.new(take puzzle: Puzzle) -> FillingListing fails NotAPuzzl
   claim if succeeds { result.puzzle() == old puzzle }
 
   is_worth_searching = puzzle.is_worth_searching()
-  FillingListing { cover: Cover(Board(puzzle)), is_worth_searching }
+  board = Board(puzzle)
+  FillingListing { symmetries: symmetries.of_board(board), cover: Cover(board), is_worth_searching }
 }
 
 pub FillingListing is Iterator {
@@ -61,7 +64,8 @@ pub fn FillingListing.step(edit self) -> FillingProgress {
   if not @cover.is_full() { return :searching }
 
   places = @cover.places()
-  if @cover.board.is_repeat(places) { :searching } else { :found(@cover.board.filling(places)) }
+  if symmetries.is_repeat(@cover.board, @symmetries, places) { return :searching }
+  :found(@cover.board.filling(places))
 }
 
 // A place in a listing, which can be saved and then resumed by another run of the program.

@@ -50,11 +50,6 @@ internal fn Stock.new(pieces: [Shape], handling: Sameness) -> Stock {
   Stock { kinds, orientations }
 }
 
-// How many pieces may face just as this shape does.
-internal fn Stock.count_of(self, shape: Shape) -> Size {
-  if @orientations.get(shape) is some(kind) { @kinds[kind].size } else { 0 }
-}
-
 internal spec fn Stock.is_of(self, pieces: [Shape], handling: Sameness) -> Bool {
   are_kinds_of(@kinds, @orientations, pieces, handling, pieces.size)
 }
