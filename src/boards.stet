@@ -3,7 +3,8 @@ part proofs/boards
 
 import ./fillings { Filling, PlacedPiece }
 import ./lattices { Cell }
-import ./puzzles { NotAPuzzle, Puzzle, are_apart, are_in_order, lies_on }
+import ./layouts { lies_on }
+import ./puzzles { NotAPuzzle, Puzzle, are_apart, are_in_order }
 import ./shapes { Shape }
 import ./stocks { Stock }
 import ./trays { Tray }
@@ -41,17 +42,41 @@ internal fn Board.places_from(self, first: Size) -> List<Place> {
   var places = List<Place>()
   if first == @tray.size() { return places }
 
+  proof orientations_are_on_the_lattice(self)
   for shape, kind in @stock.orientations {
     invariant every place in places { @has_place(place) and place.cells[0] == first }
-
-    prove shape.lattice == @puzzle.lattice by {
-      prove shapes.are_same(@puzzle.handling, @puzzle.pieces[@stock.kinds[kind][0]], shape)
+    invariant every place: Place {
+      places.has(place) == any done: Shape {
+        not _rest.has(done) and @takes_place(done, place) and place.cells[0] == first
+      }
     }
 
-    if @tray.covered_by(shape, first) is some(cells) { places.push(Place { cells, kind }) }
+    invariant places.all_distinct(place => place)
+
+    if @tray.covered_by(shape, first) is some(cells) {
+      place = Place { cells, kind }
+      prove every other: Shape {
+        if @takes_place(other, place) { other == shape }
+      } by {
+        layouts.one_shape_lies_on(other, shape, @tray.cells_at(place.cells))
+      }
+
+      places.push(place)
+    }
   }
 
+  prove every place: Place {
+    places.has(place) == (@has_place(place) and place.cells[0] == first)
+  }
+
+  proof places_give_an_order(places)
   places.sort()
+  prove places.all_distinct(place => place)
+  prove every place: Place {
+    places.has(place) == (@has_place(place) and place.cells[0] == first)
+  }
+
+  prove are_rising(places)
   places
 }
 
@@ -106,7 +131,7 @@ fn Board.spot(self, place: Place) -> Spot {
   prove every shape: Shape {
     if @tray.holds(shape, place.cells) { lies_on(shape, cells) }
   } by {
-    puzzles.order_does_not_matter(shape, @tray.cells_at(place.cells), cells)
+    layouts.order_does_not_matter(shape, @tray.cells_at(place.cells), cells)
   }
 
   Spot { cells, kind: place.kind }
@@ -164,9 +189,11 @@ internal spec fn Board.has_place(self, place: Place) -> Bool {
     @tray.has_numbers(place.cells) and place.kind < @stock.kinds.size
   }
 
-  any shape: Shape {
-    @stock.orientations.get(shape) == place.kind and @tray.holds(shape, place.cells)
-  }
+  any shape: Shape { @takes_place(shape, place) }
+}
+
+internal spec fn Board.takes_place(self, shape: Shape, place: Place) -> Bool {
+  @stock.orientations.get(shape) == place.kind and @tray.holds(shape, place.cells)
 }
 
 spec fn Board.has_spot(self, spot: Spot) -> Bool {
@@ -198,7 +225,15 @@ internal spec fn Board.are_places_from(self, first: Int, places: [Place]) -> Boo
     every place in places { @has_place(place) and place.cells[0] == first }
   }
 
-  every place in places { @has_place(place) and place.cells[0] == first }
+  are_rising(places) and every place: Place {
+    places.has(place) == (@has_place(place) and place.cells[0] == first)
+  }
+}
+
+internal spec fn are_rising(places: [Place]) -> Bool {
+  every later in 0..places.size {
+    every earlier in 0..later { places[earlier] < places[later] }
+  }
 }
 
 // Whether the search could lay pieces in these places, in this order.

@@ -66,10 +66,13 @@ fn options_at(options: [List<Place>?], gap: Size) -> [Place] {
 
 // Returns the first option at the gap, from this one on, that has room and a piece to spare.
 internal fn Cover.next_fit(self, from: Size) -> Size? {
-  claim if result is some(option) { @can_lay(option) }
+  claim if result is some(option) { from <= option and @can_lay(option) }
+  claim every option in from..(result else @choices().size) { not @can_lay(option) }
 
   places = options_at(@options, @gap)
   for option in from..places.size {
+    invariant every earlier in from..option { not @can_lay(earlier) }
+
     if @fits(places[option]) { return option }
   }
 
@@ -150,6 +153,18 @@ internal spec fn Cover.choices(self) -> [Place] { @options[@gap] else [] }
 
 internal spec fn Cover.can_lay(self, option: Int) -> Bool {
   0 <= option < @choices().size and @board.can_add(@laid, @choices()[option])
+}
+
+// The options are in order, and have every place that could come next.
+internal proof fn no_option_is_missing(cover: Cover) {
+  claim boards.are_rising(cover.choices())
+  claim every place: Place {
+    if cover.board.can_add(cover.laid, place) { cover.choices().has(place) }
+  } by {
+    prove place.cells[0] == cover.gap
+  }
+
+  prove cover.board.are_places_from(cover.gap, cover.choices())
 }
 
 spec fn are_options(board: Board, options: [List<Place>?]) -> Bool {

@@ -1,6 +1,7 @@
 // A tray, and the pieces that may fill it.
 import ./fillings { PlacedPiece }
-import ./lattices { Cell, Lattice, Point }
+import ./lattices { Cell, Lattice }
+import ./layouts { lies_on }
 import ./motions { Sameness }
 import ./shapes { Shape }
 
@@ -111,13 +112,6 @@ internal spec fn Puzzle.allows(self, piece: PlacedPiece) -> Bool {
     }
 }
 
-// Whether a shape can slide to cover just these cells.
-internal spec fn lies_on(shape: Shape, cells: [Cell]) -> Bool {
-  any slide: Point {
-    shape.lattice.is_slide(slide) and shapes.slides_onto(cells, slide, shape.cells)
-  }
-}
-
 internal spec fn are_apart(a: [Cell], b: [Cell]) -> Bool {
   every cell in a { not b.has(cell) }
 }
@@ -125,15 +119,5 @@ internal spec fn are_apart(a: [Cell], b: [Cell]) -> Bool {
 internal spec fn are_in_order(cells: [Cell]) -> Bool {
   every later in 0..cells.size {
     every earlier in 0..later { cells[earlier] < cells[later] }
-  }
-}
-
-internal proof fn order_does_not_matter(shape: Shape, a: [Cell], b: [Cell]) {
-  require lies_on(shape, a), every cell: Cell { a.has(cell) == b.has(cell) }
-
-  claim lies_on(shape, b)
-
-  prove every slide: Point {
-    if shapes.slides_onto(a, slide, shape.cells) { shapes.slides_onto(b, slide, shape.cells) }
   }
 }

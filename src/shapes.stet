@@ -256,7 +256,7 @@ internal spec fn takes(motion: Motion, from: Shape, to: Shape) -> Bool {
 }
 
 // Whether the moved cells are just those of `to`, once it has slid.
-spec fn lands_on(motion: Motion, from: Shape, slide: Point, to: Shape) -> Bool {
+internal spec fn lands_on(motion: Motion, from: Shape, slide: Point, to: Shape) -> Bool {
   to.lattice.is_slide(slide)
     and (every a in from.cells {
       any b in to.cells { lands(motion, a, slide, b) }

@@ -1,7 +1,9 @@
 // A tray's cells, numbered in the order in which the search covers them.
+part proofs/trays
+
 import ./lattices { Cell, Lattice, Point, point }
+import ./layouts { lies_on }
 import ./motions { Motion }
-import ./puzzles { lies_on }
 import ./shapes { Shape }
 
 // A cell's number is its position in the set.
@@ -62,9 +64,19 @@ internal fn Tray.covered_by(self, shape: Shape, first: Size) -> List<Size>? {
   proved require shape.lattice == @lattice and first < @size()
 
   claim if result is some(numbers) { @holds(shape, numbers) and numbers[0] == first }
+  claim every numbers: List<Size> {
+    if @holds(shape, numbers) and numbers[0] == first { result == numbers }
+  } by {
+    if result is some(found) { first_cell_decides(self, shape, numbers, found) }
+  }
 
   lead = try shape.cells.min_by(cell => @sweep.key(cell))
   target = @cell(first)
+  prove every numbers: List<Size> {
+    if @holds(shape, numbers) and numbers[0] == first { @has_room_for(shape, lead, first) }
+  } by {
+    lead_lands_first(self, shape, lead, numbers)
+  }
 
   // No slide takes a triangle that points up to one that points down.
   if @lattice != :cubic and lead.z != target.z { return none }
@@ -97,7 +109,7 @@ internal fn Tray.covered_by(self, shape: Shape, first: Size) -> List<Size>? {
     @cells_at(numbers).has(cell) == @cells_at(unsorted).has(cell)
   }
 
-  proof puzzles.order_does_not_matter(shape, @cells_at(unsorted), @cells_at(numbers))
+  proof layouts.order_does_not_matter(shape, @cells_at(unsorted), @cells_at(numbers))
   numbers
 }
 
@@ -148,19 +160,5 @@ internal spec fn Tray.holds(self, shape: Shape, numbers: [Size]) -> Bool {
 internal spec fn is_rising(numbers: [Size]) -> Bool {
   every later in 0..numbers.size {
     every earlier in 0..later { numbers[earlier] < numbers[later] }
-  }
-}
-
-internal proof fn cells_go_by_number(tray: Tray, numbers: [Size]) {
-  require tray.has_numbers(numbers)
-
-  claim every number in 0..tray.size() {
-    tray.cells_at(numbers).has(tray.cell(number)) == numbers.has(number)
-  }
-}
-
-internal proof fn every_cell_has_a_number(tray: Tray) {
-  claim every cell: Cell {
-    tray.has(cell) == any number in 0..tray.size() { tray.cell(number) == cell }
   }
 }

@@ -98,3 +98,27 @@ proof fn sorting_makes_a_filling(
     any piece in sorted { piece.cells.has(cell) }
   }
 }
+
+internal proof fn orientations_are_on_the_lattice(board: Board) {
+  claim every shape: Shape {
+    if board.stock.orientations.has(shape) { shape.lattice == board.puzzle.lattice }
+  } by {
+    if board.stock.orientations.get(shape) is some(kind) {
+      prove shapes.are_same(
+        board.puzzle.handling,
+        board.puzzle.pieces[board.stock.kinds[kind][0]],
+        shape,
+      )
+    }
+  }
+}
+
+internal proof fn places_are_ordered(a: Place, b: Place, c: Place) {
+  claim (a < b) == (a.cells < b.cells or (a.cells == b.cells and a.kind < b.kind))
+  claim not (a < b and b < a) and (a < b or b < a or a == b)
+  claim if a < b and b < c { a < c }
+}
+
+internal proof fn places_give_an_order(places: [Place]) {
+  claim is_strict_weak_order(places, (a, b) => a < b)
+}

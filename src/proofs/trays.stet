@@ -1,0 +1,94 @@
+// Why a shape has just one place that starts at any cell.
+part of trays
+
+internal proof fn cells_go_by_number(tray: Tray, numbers: [Size]) {
+  require tray.has_numbers(numbers)
+
+  claim every number in 0..tray.size() {
+    tray.cells_at(numbers).has(tray.cell(number)) == numbers.has(number)
+  }
+}
+
+internal proof fn every_cell_has_a_number(tray: Tray) {
+  claim every cell: Cell {
+    tray.has(cell) == any number in 0..tray.size() { tray.cell(number) == cell }
+  }
+}
+
+// Whether the shape is all in the tray once its lead cell has slid to this one.
+spec fn Tray.has_room_for(self, shape: Shape, lead: Cell, first: Size) -> Bool {
+  first < @size()
+    and @lattice.is_slide(point(@cell(first)).minus(point(lead)))
+    and every cell in shape.cells {
+      any number in 0..@size() {
+        point(@cell(number)) == point(cell).plus(point(@cell(first)).minus(point(lead)))
+      }
+    }
+}
+
+spec fn Tray.is_lead(self, shape: Shape, lead: Cell) -> Bool {
+  shape.cells.has(lead) and every cell in shape.cells { not (@sweep.key(cell) < @sweep.key(lead)) }
+}
+
+proof fn lead_decides_slide(tray: Tray, shape: Shape, lead: Cell, numbers: [Size], slide: Point) {
+  require tray.has_numbers(numbers), tray.is_lead(shape, lead)
+  require shapes.slides_onto(tray.cells_at(numbers), slide, shape.cells)
+
+  claim slide == point(tray.cell(numbers[0])).minus(point(lead))
+
+  cells = tray.cells_at(numbers)
+  prove every i in 0..cells.size { not (tray.sweep.key(cells[i]) < tray.sweep.key(cells[0])) }
+  prove any cell in shape.cells { point(cells[0]) == point(cell).plus(slide) }
+  prove any cell in cells { point(cell) == point(lead).plus(slide) }
+}
+
+proof fn lead_lands_first(tray: Tray, shape: Shape, lead: Cell, numbers: [Size]) {
+  require shape.lattice == tray.lattice, tray.holds(shape, numbers), tray.is_lead(shape, lead)
+
+  claim tray.has_room_for(shape, lead, numbers[0])
+
+  prove every slide: Point {
+    if tray.lattice.is_slide(slide)
+        and shapes.slides_onto(tray.cells_at(numbers), slide, shape.cells) {
+      tray.has_room_for(shape, lead, numbers[0])
+    }
+  } by {
+    lead_decides_slide(tray, shape, lead, numbers, slide)
+  }
+}
+
+proof fn first_cell_decides(tray: Tray, shape: Shape, a: [Size], b: [Size]) {
+  require tray.holds(shape, a), tray.holds(shape, b), a[0] == b[0]
+
+  claim a == b
+
+  if shape.cells.min_by(cell => tray.sweep.key(cell)) is some(lead) {
+    prove every slide_a: Point {
+      every slide_b: Point {
+        if shapes.slides_onto(tray.cells_at(a), slide_a, shape.cells)
+            and shapes.slides_onto(tray.cells_at(b), slide_b, shape.cells) {
+          a == b
+        }
+      }
+    } by {
+      lead_decides_slide(tray, shape, lead, a, slide_a)
+      lead_decides_slide(tray, shape, lead, b, slide_b)
+      prove every cell in tray.cells_at(a) { tray.cells_at(b).has(cell) }
+      prove every cell in tray.cells_at(b) { tray.cells_at(a).has(cell) }
+      cells_decide_numbers(tray, a, b)
+    }
+  }
+}
+
+internal proof fn cells_decide_numbers(tray: Tray, a: [Size], b: [Size]) {
+  require tray.has_numbers(a), tray.has_numbers(b)
+  require every cell: Cell { tray.cells_at(a).has(cell) == tray.cells_at(b).has(cell) }
+
+  claim a == b
+
+  cells_go_by_number(tray, a)
+  cells_go_by_number(tray, b)
+  prove every number in a { b.has(number) }
+  prove every number in b { a.has(number) }
+  same_members_sorted(a, b, (x, y) => x < y)
+}
