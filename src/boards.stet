@@ -81,8 +81,15 @@ internal fn Board.places_from(self, first: Size) -> List<Place> {
 }
 
 internal fn Board.has_pieces_for(self, places: [Place]) -> Bool {
+  claim result == @is_stocked_for(places)
+
   var spare: List<Size> = @stock.kinds.map(positions => positions.size)
-  for place in places {
+  for at, place in places {
+    invariant spare.size == @stock.kinds.size and every kind in 0..spare.size {
+      spare[kind] == @stock.kinds[kind].size - count_of_kind(places[..at], kind)
+    }
+
+    prove count_of_kind(places, place.kind) > count_of_kind(places[..at], place.kind)
     if spare[place.kind] == 0 { return false }
     spare[place.kind] -= 1
   }
@@ -253,6 +260,38 @@ internal spec fn Board.can_add(self, laid: [Place], place: Place) -> Bool {
 
 internal spec fn Board.is_cover(self, laid: [Place]) -> Bool {
   laid.size > 0 and @is_start(laid) and every number in 0..@tray.size() { is_taken(laid, number) }
+}
+
+// Whether the places, in any order, have each of the tray's cells once.
+internal spec fn Board.is_split_into(self, places: [Place]) -> Bool {
+  places.size > 0
+    and (every place in places { @has_place(place) })
+    and (every number in 0..@tray.size() { is_taken(places, number) })
+    and have_no_overlap(places)
+}
+
+internal spec fn have_no_overlap(places: [Place]) -> Bool {
+  every later in 0..places.size {
+    every earlier in 0..later { share_no_cell(places[earlier], places[later]) }
+  }
+}
+
+internal spec fn share_no_cell(a: Place, b: Place) -> Bool {
+  every number in a.cells { not b.cells.has(number) }
+}
+
+internal spec fn Board.is_stocked_for(self, places: [Place]) -> Bool {
+  every kind in 0..@stock.kinds.size { count_of_kind(places, kind) <= @stock.kinds[kind].size }
+}
+
+// The places in the tray's own coordinates.
+internal spec fn Board.layout(self, places: [Place]) -> [[Cell]] {
+  opaque
+
+  claim result.size == places.size
+    and every i in 0..places.size { result[i] == @tray.cells_at(places[i].cells) }
+
+  places.map(place => @tray.cells_at(place.cells))
 }
 
 internal spec fn is_taken(laid: [Place], number: Int) -> Bool {

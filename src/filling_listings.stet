@@ -14,6 +14,7 @@ pub type FillingListing {
   // The option to try next at the cover's first gap.
   candidate: Size = 0,
 }
+  claim symmetries.are_of(@cover.board, @symmetries)
 
 // What one step of the search came to.
 pub type FillingProgress = found(Filling) | searching | finished

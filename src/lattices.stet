@@ -94,6 +94,8 @@ internal spec data Point { x: Int, y: Int, z: Int }
 
 internal spec fn point(cell: Cell) -> Point { Point { x: cell.x, y: cell.y, z: cell.z } }
 
+internal spec fn FarCell.point(self) -> Point { Point { x: @x, y: @y, z: @z } }
+
 internal spec fn points(cells: [Cell]) -> [Point] {
   claim every cell: Cell { result.has(point(cell)) == cells.has(cell) }
 

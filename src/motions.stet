@@ -142,6 +142,8 @@ fn Source.strip(self, lattice: Lattice, cell: Cell) -> Int {
 
 // What `apply` gives, for a cell whose image may not fit in an Int.
 internal fn Motion.apply_far(self, cell: Cell) -> FarCell {
+  claim result.point() == @image(point(cell))
+
   (x, y, z) = (i128(cell.x), i128(cell.y), i128(cell.z))
   strips = FarCell {
     x,

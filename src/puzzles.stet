@@ -2,7 +2,7 @@
 import ./fillings { PlacedPiece }
 import ./lattices { Cell, Lattice }
 import ./layouts { lies_on }
-import ./motions { Sameness }
+import ./motions { Motion, Sameness }
 import ./shapes { Shape }
 
 pub data Puzzle {
@@ -110,6 +110,15 @@ internal spec fn Puzzle.allows(self, piece: PlacedPiece) -> Bool {
     and any shape: Shape {
       shapes.are_same(@handling, @pieces[piece.position], shape) and lies_on(shape, piece.cells)
     }
+}
+
+// Whether two fillings, given by their pieces' places, count as the same.
+internal spec fn Puzzle.are_alike(self, a: [[Cell]], b: [[Cell]]) -> Bool {
+  layouts.are_alike(@lattice, @sameness, a, b)
+}
+
+internal spec fn Puzzle.counts_as_same(self, motion: Motion) -> Bool {
+  motion.lattice == @lattice and @sameness.allows(motion)
 }
 
 internal spec fn are_apart(a: [Cell], b: [Cell]) -> Bool {

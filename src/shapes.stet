@@ -266,7 +266,7 @@ internal spec fn lands_on(motion: Motion, from: Shape, slide: Point, to: Shape) 
     }
 }
 
-spec fn lands(motion: Motion, from: Cell, slide: Point, to: Cell) -> Bool {
+internal spec fn lands(motion: Motion, from: Cell, slide: Point, to: Cell) -> Bool {
   motion.image(point(from)) == point(to).plus(slide)
 }
 

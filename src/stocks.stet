@@ -109,3 +109,24 @@ internal proof fn no_piece_is_there_twice(
 
   shapes.same_as_itself(handling, pieces[position])
 }
+
+internal proof fn same_shapes_have_one_kind(
+  stock: Stock,
+  pieces: [Shape],
+  handling: Sameness,
+  a: Shape,
+  b: Shape,
+) {
+  require stock.is_of(pieces, handling), are_same(handling, a, b)
+
+  claim stock.orientations.get(a) == stock.orientations.get(b)
+
+  shapes.same_both_ways(handling, a, b)
+  if stock.orientations.get(a) is some(kind) {
+    shapes.same_in_turn(handling, pieces[stock.kinds[kind][0]], a, b)
+  }
+
+  if stock.orientations.get(b) is some(kind) {
+    shapes.same_in_turn(handling, pieces[stock.kinds[kind][0]], b, a)
+  }
+}

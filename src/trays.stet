@@ -115,27 +115,58 @@ internal fn Tray.covered_by(self, shape: Shape, first: Size) -> List<Size>? {
 
 // If a motion and a slide take the tray onto itself, returns the number that each cell goes to.
 internal fn Tray.images_under(self, motion: Motion) -> List<Size>? {
+  claim if result is some(numbers) {
+    any slide: Point { @is_mapped(motion, slide, numbers) }
+  }
+
+  claim every slide: Point {
+    if @is_kept(motion, slide) {
+      result is some(numbers) and @is_mapped(motion, slide, numbers)
+    }
+  }
+
   // The tray's parts may be at opposite ends of Int's range, so the images may be beyond it.
-  images = @numbered.map(cell => motion.apply_far(cell))
+  cells = @numbered.keys()
+  images = cells.map(cell => motion.apply_far(cell))
 
   // Only one slide could work, since it has to take the least image to the least cell.
   from = try images.min()
-  to = try @numbered.keys().min()
+  to = try cells.min()
+  spec slide = from.point().minus(point(to))
+  prove every other: Point {
+    if @is_kept(motion, other) { other == slide }
+  } by {
+    prove any cell in cells { motion.image(point(cell)) == point(to).plus(other) }
+    prove any image in images { image.point() == point(to).plus(other) }
+    prove any cell in cells { from.point() == point(cell).plus(other) }
+  }
+
   if @lattice != :cubic and from.z != to.z { return none }
 
   var numbers = List<Size>()
-  for image in images {
+  for at, image in images {
+    invariant numbers.size == at
+    invariant every i in 0..at {
+      numbers[i] < @size() and images[i].point() == point(@cell(numbers[i])).plus(slide)
+    }
+
+    prove if @is_kept(motion, slide) {
+      any cell in cells { image.point() == point(cell).plus(slide) }
+    }
+
     x = try Int.of(image.x - from.x + to.x)
     y = try Int.of(image.y - from.y + to.y)
     z = try Int.of(image.z - from.z + to.z)
     numbers.push(try @numbered.position(Cell(x, y, z)))
   }
 
+  prove @is_mapped(motion, slide, numbers)
   numbers
 }
 
 // The claims above are written in these terms.
 
+internal spec fn Tray.cells(self) -> [Cell] { @numbered.keys() }
 internal spec fn Tray.has(self, cell: Cell) -> Bool { @numbered.has(cell) }
 
 // Whether these are the numbers of some of the tray's cells, in order.
@@ -155,6 +186,24 @@ internal spec fn Tray.cells_at(self, numbers: [Size]) -> [Cell] {
 // Whether a shape can slide to cover just the cells with these numbers.
 internal spec fn Tray.holds(self, shape: Shape, numbers: [Size]) -> Bool {
   @has_numbers(numbers) and lies_on(shape, @cells_at(numbers))
+}
+
+// Whether a motion and a slide take the tray onto itself.
+internal spec fn Tray.is_kept(self, motion: Motion, slide: Point) -> Bool {
+  @size() > 0 and @lattice.is_slide(slide) and layouts.maps(motion, slide, @cells(), @cells())
+}
+
+// Whether they take each cell to the one with its number in `images`.
+internal spec fn Tray.is_mapped(self, motion: Motion, slide: Point, images: [Size]) -> Bool {
+  @lattice.is_slide(slide) and images.size == @size() and every number in 0..images.size {
+    images[number] < @size() and shapes.lands(motion, @cell(number), slide, @cell(images[number]))
+  }
+}
+
+internal spec fn are_images(images: [Size], from: [Size], to: [Size]) -> Bool {
+  (every number in from { number < images.size and to.has(images[number]) }) and every image in to {
+    any number in from { number < images.size and images[number] == image }
+  }
 }
 
 internal spec fn is_rising(numbers: [Size]) -> Bool {

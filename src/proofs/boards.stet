@@ -122,3 +122,126 @@ internal proof fn places_are_ordered(a: Place, b: Place, c: Place) {
 internal proof fn places_give_an_order(places: [Place]) {
   claim is_strict_weak_order(places, (a, b) => a < b)
 }
+
+internal proof fn cover_is_a_split(board: Board, laid: [Place]) {
+  require board.is_cover(laid)
+
+  claim board.is_split_into(laid) and are_rising(laid) and board.is_stocked_for(laid)
+
+  start_has_no_overlap(board, laid)
+  start_is_stocked(board, laid)
+  prove every later in 0..laid.size {
+    every earlier in 0..later { laid[earlier] < laid[later] }
+  } by {
+    prove board.can_add(laid[..earlier], laid[earlier])
+      and board.can_add(laid[..later], laid[later])
+    first = laid[later].cells[0]
+    prove not is_taken(laid[..later], first)
+    prove every at in 0..=earlier {
+      laid[..later][at] == laid[at] and not laid[at].cells.has(first)
+    }
+
+    prove not is_taken(laid[..earlier], first)
+    prove laid[earlier].cells[0] < first
+  }
+}
+
+proof fn start_is_stocked(board: Board, laid: [Place]) {
+  require board.is_start(laid)
+  decreases laid.size
+
+  claim board.is_stocked_for(laid)
+
+  if laid.last() is some(last) {
+    earlier = laid[..laid.size - 1]
+    prove laid == earlier + [last]
+    start_grows(board, earlier, last)
+    start_is_stocked(board, earlier)
+  }
+}
+
+internal proof fn sorted_split_is_a_cover(board: Board, places: [Place]) {
+  require board.is_split_into(places), are_sorted(places)
+
+  claim are_rising(places)
+  claim if board.is_stocked_for(places) { board.is_cover(places) }
+
+  prove every later in 0..places.size {
+    every earlier in 0..later {
+      places[earlier].cells[0] < places[later].cells[0] and places[earlier] < places[later]
+    }
+  } by {
+    prove share_no_cell(places[earlier], places[later])
+    prove places[earlier].cells[0] != places[later].cells[0]
+  }
+
+  if board.is_stocked_for(places) {
+    prove every at in 0..places.size { board.can_add(places[..at], places[at]) } by {
+      place = places[at]
+      prove every number in 0..place.cells[0] { is_taken(places[..at], number) } by {
+        prove is_taken(places, number)
+        prove every later in at..places.size {
+          every other in places[later].cells { other > number }
+        }
+
+        prove every i in 0..at { places[..at][i] == places[i] }
+      }
+
+      prove every number in place.cells { not is_taken(places[..at], number) }
+      prove count_of_kind(places, place.kind) > count_of_kind(places[..at], place.kind)
+    }
+  }
+}
+
+internal spec fn are_sorted(places: [Place]) -> Bool {
+  every later in 0..places.size {
+    every earlier in 0..later { not (places[later] < places[earlier]) }
+  }
+}
+
+// No two places have just the same cells.
+internal proof fn cells_decide_place(board: Board, a: Place, b: Place) {
+  require board.has_place(a), board.has_place(b), a.cells == b.cells
+
+  claim a == b
+
+  orientations_are_on_the_lattice(board)
+  prove every shape_a: Shape {
+    every shape_b: Shape {
+      if board.takes_place(shape_a, a) and board.takes_place(shape_b, b) { a == b }
+    }
+  } by {
+    layouts.one_shape_lies_on(shape_a, shape_b, board.tray.cells_at(a.cells))
+  }
+}
+
+internal proof fn members_decide_order(a: [Place], b: [Place]) {
+  require are_rising(a),
+    are_rising(b),
+    every place in a { b.has(place) },
+    every place in b { a.has(place) }
+
+  claim a == b
+
+  same_members_sorted(a, b, (x, y) => x < y)
+}
+
+internal proof fn layout_has_the_tray(board: Board, places: [Place]) {
+  require board.is_split_into(places)
+
+  claim layouts.make_up(board.layout(places), board.tray.cells())
+
+  layout = board.layout(places)
+  prove every i in 0..places.size {
+    every cell in layout[i] { board.tray.cells().has(cell) }
+  }
+
+  prove every number in 0..board.tray.size() {
+    any cells in layout { cells.has(board.tray.cell(number)) }
+  } by {
+    prove is_taken(places, number)
+    prove every i in 0..places.size {
+      if places[i].cells.has(number) { layout[i].has(board.tray.cell(number)) }
+    }
+  }
+}

@@ -13,6 +13,16 @@ internal proof fn allowed_motions_undo(sameness: Sameness, motion: Motion) {
   claim sameness.allows(motion.inverse())
 }
 
+internal proof fn allowed_motions_can_be_moved(
+  sameness: Sameness,
+  allowed: Motion,
+  motion: Motion,
+) {
+  require allowed.lattice == motion.lattice, sameness.allows(allowed)
+
+  claim sameness.allows(motion.inverse().then(allowed).then(motion))
+}
+
 internal proof fn chained_image(first: Motion, second: Motion, cell: Cell) {
   require first.lattice == second.lattice, first.lattice.has(cell)
 

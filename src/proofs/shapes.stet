@@ -211,3 +211,26 @@ proof fn dropping_repeats_leaves_order(lattice: Lattice, sorted: [Shape]) {
 proof fn cells_give_an_order(shapes: [Shape]) {
   claim is_strict_weak_order(shapes, (a, b) => a.cells < b.cells)
 }
+
+// Any motion at all takes shapes that count as the same to shapes that do.
+internal proof fn images_are_same(
+  sameness: Sameness,
+  motion: Motion,
+  a: Shape,
+  b: Shape,
+  image_a: Shape,
+  image_b: Shape,
+) {
+  require are_same(sameness, a, b), takes(motion, a, image_a), takes(motion, b, image_b)
+
+  claim are_same(sameness, image_a, image_b)
+
+  prove every between: Motion {
+    if sameness.allows(between) and takes(between, a, b) { are_same(sameness, image_a, image_b) }
+  } by {
+    takes_back(motion, a, image_a)
+    takes_in_turn(motion.inverse(), between, image_a, a, b)
+    takes_in_turn(motion.inverse().then(between), motion, image_a, b, image_b)
+    motions.allowed_motions_can_be_moved(sameness, between, motion)
+  }
+}

@@ -92,3 +92,80 @@ internal proof fn cells_decide_numbers(tray: Tray, a: [Size], b: [Size]) {
   prove every number in b { a.has(number) }
   same_members_sorted(a, b, (x, y) => x < y)
 }
+
+internal proof fn images_are_a_shuffle(tray: Tray, motion: Motion, slide: Point, images: [Size]) {
+  require tray.is_mapped(motion, slide, images),
+    every number in 0..tray.size() { motion.lattice.has(tray.cell(number)) }
+
+  claim images.all_distinct(image => image)
+  claim every number in 0..tray.size() { images.has(number) }
+
+  prove every i in 0..images.size {
+    every j in 0..i { images[i] != images[j] }
+  } by {
+    motions.motions_are_rigid(motion, tray.cell(i), tray.cell(j))
+  }
+
+  pigeonhole_in_range(images, image => image, 0, tray.size())
+}
+
+// A tray can't slide onto itself.
+internal proof fn no_slide_keeps(tray: Tray, slide: Point) {
+  require tray.is_kept(Motion.identity(tray.lattice), slide)
+
+  claim slide == Point { x: 0, y: 0, z: 0 }
+
+  cells = tray.numbered.keys()
+  if cells.min() is some(least) {
+    prove any cell in cells { point(least) == point(cell).plus(slide) }
+    prove any cell in cells { point(cell) == point(least).plus(slide) }
+  }
+}
+
+// Whether a motion takes some of the tray's cells to others can be told from their numbers.
+internal proof fn maps_by_number(
+  tray: Tray,
+  motion: Motion,
+  slide: Point,
+  images: [Size],
+  a: [Size],
+  b: [Size],
+) {
+  require tray.is_mapped(motion, slide, images),
+    every number in 0..tray.size() { motion.lattice.has(tray.cell(number)) }
+  require tray.has_numbers(a), tray.has_numbers(b)
+
+  claim layouts.maps(motion, slide, tray.cells_at(a), tray.cells_at(b)) == are_images(images, a, b)
+
+  (from, to) = (tray.cells_at(a), tray.cells_at(b))
+  prove every i in 0..a.size {
+    every j in 0..b.size {
+      shapes.lands(motion, from[i], slide, to[j]) == (images[a[i]] == b[j])
+    }
+  } by {
+    prove shapes.lands(motion, from[i], slide, tray.cell(images[a[i]]))
+    prove (tray.cell(images[a[i]]) == to[j]) == (images[a[i]] == b[j])
+  }
+
+  prove every cell in from { motion.lattice.has(cell) }
+  prove every cell in to { motion.lattice.has(cell) }
+  if are_images(images, a, b) {
+    prove every i in 0..a.size {
+      any cell in to { shapes.lands(motion, from[i], slide, cell) }
+    }
+
+    prove every j in 0..b.size {
+      any cell in from { shapes.lands(motion, cell, slide, to[j]) }
+    }
+  }
+
+  if layouts.maps(motion, slide, from, to) {
+    prove every i in 0..a.size {
+      any j in 0..b.size { shapes.lands(motion, from[i], slide, to[j]) }
+    }
+
+    prove every j in 0..b.size {
+      any i in 0..a.size { shapes.lands(motion, from[i], slide, to[j]) }
+    }
+  }
+}
