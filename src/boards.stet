@@ -2,9 +2,10 @@
 part proofs/boards
 
 import ./fillings { Filling, PlacedPiece }
-import ./lattices { Cell }
+import ./lattices { Cell, Point }
 import ./layouts { lies_on }
-import ./puzzles { NotAPuzzle, Puzzle, are_apart, are_in_order }
+import ./motions { Motion }
+import ./puzzles { NotAPuzzle, Puzzle, are_apart, are_in_order, places_of }
 import ./shapes { Shape }
 import ./stocks { Stock }
 import ./trays { Tray }
@@ -102,6 +103,7 @@ internal fn Board.filling(self, places: [Place]) -> Filling {
   proved require @is_cover(places)
 
   claim result.lattice == @puzzle.lattice and @puzzle.is_filled_by(result.pieces)
+  claim @puzzle.are_alike(@layout(places), places_of(result.pieces))
 
   proof start_has_no_overlap(self, places)
   var spots = places.map(place => @spot(place))
@@ -115,6 +117,21 @@ internal fn Board.filling(self, places: [Place]) -> Filling {
   spec given = pieces
   pieces.sort_by(piece => piece.position)
   proof sorting_makes_a_filling(self, spots, given, pieces)
+  prove every i in 0..places.size {
+    any piece in pieces { piece.cells == unsorted[i].cells }
+  } by {
+    prove spots.has(unsorted[i])
+    prove any piece in given { piece.cells == unsorted[i].cells }
+  }
+
+  prove every piece in pieces {
+    any i in 0..places.size { piece.cells == unsorted[i].cells }
+  } by {
+    prove given.has(piece)
+    prove any spot in spots { piece.cells == spot.cells }
+  }
+
+  proof same_cells_are_alike(self, places, pieces)
   Filling(@puzzle.lattice, pieces)
 }
 

@@ -1,9 +1,13 @@
 // The search for a tray's fillings, which only runs when it's asked for the next one.
+part filling_laws, proofs/filling_steps
+
 import json { Json }
-import ./boards { Board }
+import ./boards { Board, Place }
 import ./covers { Cover }
-import ./fillings { Filling }
-import ./puzzles { NotAPuzzle, Puzzle, SavedPuzzle }
+import ./fillings { Filling, PlacedPiece }
+import ./lattices { Cell }
+import ./layouts
+import ./puzzles { NotAPuzzle, Puzzle, SavedPuzzle, places_of }
 import ./symmetries { Symmetry }
 
 // A listing in progress. It's an iterator, and always gives its fillings in the same order.
@@ -15,6 +19,8 @@ pub type FillingListing {
   candidate: Size = 0,
 }
   claim symmetries.are_of(@cover.board, @symmetries)
+  claim @is_worth_searching == @cover.board.puzzle.has_enough_cells()
+  claim @candidate == 0 or @cover.can_lay(@candidate - 1)
 
 // What one step of the search came to.
 pub type FillingProgress = found(Filling) | searching | finished
@@ -22,7 +28,7 @@ pub type FillingProgress = found(Filling) | searching | finished
 // Starts a listing of the ways to fill a puzzle's tray.
 pub fn FillingListing.new(take puzzle: Puzzle) -> FillingListing fails NotAPuzzle {
   claim succeeds == (old puzzle).is_sound()
-  claim if succeeds { result.puzzle() == old puzzle }
+  claim if succeeds { result.search().is_at_start(old puzzle) }
 
   is_worth_searching = puzzle.is_worth_searching()
   board = Board(puzzle)
@@ -31,11 +37,11 @@ pub fn FillingListing.new(take puzzle: Puzzle) -> FillingListing fails NotAPuzzl
 
 pub FillingListing is Iterator {
   fn next(edit self) -> Filling? {
-    claim @puzzle() == (old self).puzzle()
-    claim if result is some(filling) { @puzzle().is_filled_by(filling.pieces) }
+    claim (old self).search().goes_on_to(@search(), result)
+    claim if result is none { @search().is_finished() }
 
     loop {
-      invariant @puzzle() == (old self).puzzle()
+      invariant (old self).search().goes_on_to(@search(), none)
 
       match @step() {
         :found(filling) => return filling
@@ -49,24 +55,46 @@ pub FillingListing is Iterator {
 // Lays one piece, or takes one back. Fillings can be far apart in the search, so use this in place
 // of `next` to be able to pause between them.
 pub fn FillingListing.step(edit self) -> FillingProgress {
-  claim @puzzle() == (old self).puzzle()
-  claim if result is :found(filling) { @puzzle().is_filled_by(filling.pieces) }
+  spec before = (old self).search()
+  claim if result is :found(filling) {
+    before.goes_on_to(@search(), filling)
+  } else {
+    before.goes_on_to(@search(), none)
+  }
+
+  claim if result is :finished { @search().is_finished() }
 
   if not @is_worth_searching { return :finished }
 
+  proof covers.no_option_is_missing(@cover)
   option = @cover.next_fit(@candidate) else {
+    prove every place: Place { not before.has_yet_to_try(place) }
+    proof taking_back_loses_nothing(before)
     if @cover.is_empty() { return :finished }
     @candidate = @cover.take_back() + 1
+    prove identical(@search(), before.taken_back())
     return :searching
   }
 
+  spec place = @cover.choices()[option]
+  prove before.tries_next(place)
   @cover.lay(option)
   @candidate = 0
-  if not @cover.is_full() { return :searching }
+  prove identical(@search(), before.with_laid(place))
+  if not @cover.is_full() {
+    proof laying_loses_nothing(before, place)
+    return :searching
+  }
 
   places = @cover.places()
-  if symmetries.is_repeat(@cover.board, @symmetries, places) { return :searching }
-  :found(@cover.board.filling(places))
+  if symmetries.is_repeat(@cover.board, @symmetries, places) {
+    proof dropping_a_repeat_loses_nothing(before, place, places)
+    return :searching
+  }
+
+  filling = @cover.board.filling(places)
+  proof finding_lists_one_filling(before, place, places, filling)
+  :found(filling)
 }
 
 // A place in a listing, which can be saved and then resumed by another run of the program.
@@ -117,4 +145,70 @@ fn FillingListing.option_with(self, cells: [Size]) -> Size fails DamagedBookmark
 
 // The claims above are written in these terms.
 
-spec fn FillingListing.puzzle(self) -> Puzzle { @cover.board.puzzle }
+// All that decides what a listing has left. `tried` is the place that the last step took back.
+spec data Search { board: Board, laid: List<Place>, tried: Place? }
+
+spec fn FillingListing.search(self) -> Search {
+  tried: Place? = if @candidate == 0 { none } else { @cover.choices().get(@candidate - 1) }
+  Search { board: @cover.board, laid: @cover.laid, tried }
+}
+
+spec fn Search.is_at_start(self, puzzle: Puzzle) -> Bool {
+  @board.puzzle == puzzle and @laid == [] and @tried is none
+}
+
+// Whether a filling with these places is still to be listed, as itself or as one that counts as the
+// same.
+spec fn Search.has_left(self, layout: [[Cell]]) -> Bool {
+  opaque
+
+  @board.puzzle.has_enough_cells()
+    and (any cover: List<Place> { is_copy(@board, cover, layout) })
+    and every cover: List<Place> {
+      if is_copy(@board, cover, layout) { @has_ahead(cover) }
+    }
+}
+
+spec fn is_copy(board: Board, cover: [Place], layout: [[Cell]]) -> Bool {
+  board.is_cover(cover) and board.puzzle.are_alike(board.layout(cover), layout)
+}
+
+// Whether the search has still to come to a cover.
+spec fn Search.has_ahead(self, cover: [Place]) -> Bool {
+  opaque
+
+  branches_off_later(@laid, cover)
+    or (cover.size > @laid.size and cover[..@laid.size] == @laid and @is_untried(cover[@laid.size]))
+}
+
+spec fn branches_off_later(laid: [Place], cover: [Place]) -> Bool {
+  any at in 0..min(laid.size, cover.size) { cover[..at] == laid[..at] and laid[at] < cover[at] }
+}
+
+spec fn Search.is_untried(self, place: Place) -> Bool {
+  if @tried is some(last) { last < place } else { true }
+}
+
+spec fn Search.is_finished(self) -> Bool {
+  every placed: List<PlacedPiece> { not @has_left(places_of(placed)) }
+}
+
+// Whether going from here to a later place uses up the filling that's listed on the way, if there
+// is one, with those that count as the same, and no other.
+spec fn Search.goes_on_to(self, later: Search, listed: Filling?) -> Bool {
+  puzzle = @board.puzzle
+  identical(later.board, @board)
+    and if listed is some(filling) {
+      puzzle.is_filled_by(filling.pieces)
+        and @has_left(places_of(filling.pieces))
+        and every placed: List<PlacedPiece> {
+          later.has_left(places_of(placed))
+            == (@has_left(places_of(placed))
+              and not puzzle.are_alike(places_of(filling.pieces), places_of(placed)))
+        }
+    } else {
+      every placed: List<PlacedPiece> {
+        later.has_left(places_of(placed)) == @has_left(places_of(placed))
+      }
+    }
+}

@@ -1,6 +1,8 @@
 // A tray, and the pieces that may fill it.
+part proofs/puzzles
+
 import ./fillings { PlacedPiece }
-import ./lattices { Cell, Lattice }
+import ./lattices { Cell, Lattice, Point, point, points }
 import ./layouts { lies_on }
 import ./motions { Motion, Sameness }
 import ./shapes { Shape }
@@ -49,6 +51,8 @@ internal fn Puzzle.check(self) fails NotAPuzzle {
 
 // Whether there's a tray to fill, and the pieces have enough cells for it.
 internal fn Puzzle.is_worth_searching(self) -> Bool {
+  claim result == @has_enough_cells()
+
   0 < @tray.size <= @pieces.sum(piece => piece.size())
 }
 
@@ -87,6 +91,10 @@ internal spec fn Puzzle.is_sound(self) -> Bool {
     and @pieces.all(piece => piece.lattice == @lattice)
 }
 
+internal spec fn Puzzle.has_enough_cells(self) -> Bool {
+  0 < @tray.size <= @pieces.sum(piece => piece.cells.size)
+}
+
 // Whether these pieces cover each cell of the tray once, and nothing else. They have to come in the
 // list's order, so none is used twice.
 internal spec fn Puzzle.is_filled_by(self, placed: [PlacedPiece]) -> Bool {
@@ -116,6 +124,8 @@ internal spec fn Puzzle.allows(self, piece: PlacedPiece) -> Bool {
 internal spec fn Puzzle.are_alike(self, a: [[Cell]], b: [[Cell]]) -> Bool {
   layouts.are_alike(@lattice, @sameness, a, b)
 }
+
+internal spec fn places_of(placed: [PlacedPiece]) -> [[Cell]] { placed.map(piece => piece.cells) }
 
 internal spec fn Puzzle.counts_as_same(self, motion: Motion) -> Bool {
   motion.lattice == @lattice and @sameness.allows(motion)

@@ -245,3 +245,166 @@ internal proof fn layout_has_the_tray(board: Board, places: [Place]) {
     }
   }
 }
+
+spec fn Board.has_cells(self, place: Place, piece: PlacedPiece) -> Bool {
+  every cell: Cell {
+    piece.cells.has(cell) == @tray.cells_at(place.cells).has(cell)
+  }
+}
+
+proof fn same_cells_are_alike(board: Board, places: [Place], placed: [PlacedPiece]) {
+  require every piece in placed { board.puzzle.allows(piece) }
+  require every place in places {
+    any piece in placed { board.has_cells(place, piece) }
+  }
+
+  require every piece in placed {
+    any place in places { board.has_cells(place, piece) }
+  }
+
+  claim board.puzzle.are_alike(board.layout(places), places_of(placed))
+
+  (still, nowhere) = (Motion.identity(board.puzzle.lattice), Point { x: 0, y: 0, z: 0 })
+  (a, b) = (board.layout(places), places_of(placed))
+  prove every i in 0..a.size {
+    every j in 0..b.size {
+      if board.has_cells(places[i], placed[j]) { layouts.maps(still, nowhere, a[i], b[j]) }
+    }
+  } by {
+    prove every cell in b[j] { board.puzzle.lattice.has(cell) }
+    layouts.stillness_keeps_cells(board.puzzle.lattice, a[i], b[j])
+  }
+
+  prove every i in 0..a.size {
+    any j in 0..b.size { layouts.maps(still, nowhere, a[i], b[j]) }
+  }
+
+  prove every j in 0..b.size {
+    any i in 0..a.size { layouts.maps(still, nowhere, a[i], b[j]) }
+  }
+
+  prove layouts.maps_all(still, nowhere, a, b) and board.puzzle.sameness.allows(still)
+}
+
+// Every filling is one of the covers that the search goes through.
+internal proof fn filling_has_a_cover(board: Board, placed: List<PlacedPiece>) {
+  require board.puzzle.tray.size > 0, board.puzzle.is_filled_by(placed)
+
+  claim any cover: List<Place> {
+    board.is_cover(cover) and board.puzzle.are_alike(board.layout(cover), places_of(placed))
+  }
+
+  places = placed.map(piece => board.place_of(piece))
+  prove every i in 0..placed.size { board.is_place_of(places[i], placed[i]) } by {
+    piece_has_a_place(board, placed[i])
+  }
+
+  places_split_the_tray(board, places, placed)
+  places_are_stocked(board, places, placed)
+
+  cover = in_order(places)
+  prove every place: Place { cover.has(place) == places.has(place) }
+  permutation_all_pairs(cover, places, (a, b) => share_no_cell(a, b))
+  prove board.is_split_into(cover) and board.is_stocked_for(cover)
+  sorted_split_is_a_cover(board, cover)
+  same_cells_are_alike(board, cover, placed)
+}
+
+spec fn in_order(places: [Place]) -> [Place] {
+  opaque
+
+  claim is_permutation(result, places) and result.size == places.size and are_sorted(result) by {
+    places_give_an_order(places)
+  }
+
+  places.sorted()
+}
+
+spec fn Board.place_of(self, piece: PlacedPiece) -> Place {
+  shape = @puzzle.pieces.get(piece.position) else return Place { cells: [], kind: 0 }
+  Place {
+    cells: @tray.numbers_of(piece.cells, @tray.size()),
+    kind: @stock.orientations.get(shape) else 0,
+  }
+}
+
+spec fn Board.is_place_of(self, place: Place, piece: PlacedPiece) -> Bool {
+  @has_place(place) and @has_cells(place, piece) and @stock.kinds[place.kind].has(piece.position)
+}
+
+proof fn piece_has_a_place(board: Board, piece: PlacedPiece) {
+  require board.puzzle.allows(piece)
+
+  claim board.is_place_of(board.place_of(piece), piece)
+
+  place = board.place_of(piece)
+  prove piece.cells.size > 0 and board.tray.has(piece.cells[0])
+  trays.every_cell_has_a_number(board.tray)
+  prove board.tray.has_numbers(place.cells)
+  trays.cells_go_by_number(board.tray, place.cells)
+  prove board.has_cells(place, piece)
+  prove board.stock.kinds[place.kind].has(piece.position)
+  prove every shape: Shape {
+    if shapes.are_same(board.puzzle.handling, board.puzzle.pieces[piece.position], shape)
+        and lies_on(shape, piece.cells) {
+      board.takes_place(shape, place)
+    }
+  } by {
+    layouts.order_does_not_matter(shape, piece.cells, board.tray.cells_at(place.cells))
+  }
+}
+
+proof fn places_split_the_tray(board: Board, places: [Place], placed: [PlacedPiece]) {
+  require board.puzzle.tray.size > 0, board.puzzle.is_filled_by(placed), places.size == placed.size
+  require every i in 0..placed.size { board.is_place_of(places[i], placed[i]) }
+
+  claim board.is_split_into(places)
+
+  prove every i in 0..places.size {
+    every number in 0..board.tray.size() {
+      placed[i].cells.has(board.tray.cell(number)) == places[i].cells.has(number)
+    }
+  } by {
+    trays.cells_go_by_number(board.tray, places[i].cells)
+  }
+
+  prove any piece in placed { piece.cells.has(board.puzzle.tray[0]) }
+  prove every number in 0..board.tray.size() { is_taken(places, number) } by {
+    prove board.puzzle.tray.has(board.tray.cell(number))
+    prove any i in 0..places.size { places[i].cells.has(number) }
+  }
+
+  prove have_no_overlap(places)
+}
+
+proof fn places_are_stocked(board: Board, places: [Place], placed: [PlacedPiece]) {
+  require board.puzzle.is_filled_by(placed), places.size == placed.size
+  require every i in 0..placed.size { board.is_place_of(places[i], placed[i]) }
+
+  claim board.is_stocked_for(places)
+
+  prove every kind in 0..board.stock.kinds.size {
+    count_of_kind(places, kind) <= board.stock.kinds[kind].size
+  } by {
+    used = positions_of_kind(places, placed, kind, places.size)
+    prove places[..places.size] == places
+    pigeonhole(used, position => position, board.stock.kinds[kind])
+  }
+}
+
+// The positions of the pieces in those of the first few places that are of one kind.
+spec fn positions_of_kind(places: [Place], placed: [PlacedPiece], kind: Int, count: Int) -> [Size] {
+  decreases count
+  claim if 0 <= count <= places.size and places.size == placed.size {
+    result.size == count_of_kind(places[..count], kind)
+      and (every position in result {
+        any i in 0..count { places[i].kind == kind and placed[i].position == position }
+      })
+      and (not placed.all_distinct(piece => piece.position)
+        or result.all_distinct(position => position))
+  }
+
+  if not (0 < count <= places.size and places.size == placed.size) { return [] }
+  earlier = positions_of_kind(places, placed, kind, count - 1)
+  if places[count - 1].kind == kind { earlier + [placed[count - 1].position] } else { earlier }
+}

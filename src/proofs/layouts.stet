@@ -257,3 +257,25 @@ internal proof fn stillness_keeps_cells(lattice: Lattice, a: [Cell], b: [Cell]) 
     }
   }
 }
+
+internal proof fn alike_are_interchangeable(
+  lattice: Lattice,
+  sameness: Sameness,
+  a: [[Cell]],
+  b: [[Cell]],
+  other: [[Cell]],
+) {
+  require are_alike(lattice, sameness, a, b)
+
+  spec is_alike = are_alike(lattice, sameness, a, other)
+  claim are_alike(lattice, sameness, b, other) == is_alike
+    and are_alike(lattice, sameness, other, b) == is_alike
+
+  alike_both_ways(lattice, sameness, a, b)
+  if is_alike { alike_in_turn(lattice, sameness, b, a, other) }
+  if are_alike(lattice, sameness, other, b) { alike_both_ways(lattice, sameness, other, b) }
+  if are_alike(lattice, sameness, b, other) {
+    alike_in_turn(lattice, sameness, a, b, other)
+    alike_both_ways(lattice, sameness, b, other)
+  }
+}

@@ -169,3 +169,19 @@ internal proof fn maps_by_number(
     }
   }
 }
+
+// The numbers of those of the tray's first few cells that are among these.
+internal spec fn Tray.numbers_of(self, cells: [Cell], count: Int) -> [Size] {
+  decreases count
+  claim result.size <= max(0, min(count, @size())) and is_rising(result)
+  claim if count <= @size() {
+    every number: Size {
+      result.has(number) == (number < count and cells.has(@cell(number)))
+    }
+  }
+
+  if not (0 < count <= @size()) { return [] }
+  earlier = @numbers_of(cells, count - 1)
+  last: Size = count - 1
+  if cells.has(@cell(last)) { earlier + [last] } else { earlier }
+}

@@ -1,0 +1,39 @@
+// The rules about a whole listing of fillings. Nothing calls these functions, which use a listing
+// as a caller would.
+part of filling_listings
+
+internal fn list_all(puzzle: Puzzle) -> List<Filling> fails NotAPuzzle {
+  claim succeeds == puzzle.is_sound()
+  claim if succeeds { is_right_list(puzzle, result) }
+
+  var listing = FillingListing(puzzle), listed = List<Filling>()
+  proof all_is_left_at_start(listing.search(), puzzle)
+  loop {
+    invariant listing.search().is_rest_of(puzzle, listed)
+
+    spec before = listing.search()
+    next = listing.next()
+    proof going_on_keeps_the_rest(before, listing.search(), puzzle, listed, next)
+    listed.push(next else return listed)
+  }
+}
+
+// Each is a filling of the puzzle, no two count as the same, and each way to fill the tray counts
+// as one of them. An empty tray has none.
+spec fn is_right_list(puzzle: Puzzle, listed: [Filling]) -> Bool {
+  (every filling in listed { puzzle.tray.size > 0 and puzzle.is_filled_by(filling.pieces) })
+    and has_no_copies(puzzle, listed)
+    and every placed: List<PlacedPiece> {
+      if puzzle.tray.size > 0 and puzzle.is_filled_by(placed) { has_copy(puzzle, listed, placed) }
+    }
+}
+
+spec fn has_no_copies(puzzle: Puzzle, listed: [Filling]) -> Bool {
+  every later in 0..listed.size { not has_copy(puzzle, listed[..later], listed[later].pieces) }
+}
+
+spec fn has_copy(puzzle: Puzzle, listed: [Filling], placed: [PlacedPiece]) -> Bool {
+  any filling in listed {
+    puzzle.are_alike(places_of(filling.pieces), places_of(placed))
+  }
+}

@@ -1,0 +1,74 @@
+// Why pieces with too few cells can't fill a tray.
+part of puzzles
+
+internal proof fn filling_needs_enough_cells(puzzle: Puzzle, placed: [PlacedPiece]) {
+  require puzzle.is_sound(), puzzle.tray.size > 0, puzzle.is_filled_by(placed)
+
+  claim puzzle.has_enough_cells()
+
+  covered = cells_of(placed)
+  prove every cell in puzzle.tray { covered.has(cell) }
+  pigeonhole(puzzle.tray, cell => cell, covered)
+  prove every piece in placed { piece.cells.size <= puzzle.pieces[piece.position].cells.size } by {
+    place_is_no_larger(puzzle, piece)
+  }
+
+  places_are_no_larger(puzzle.pieces, placed, puzzle.pieces.size)
+  prove puzzle.pieces[..puzzle.pieces.size] == puzzle.pieces
+}
+
+spec fn cells_of(placed: [PlacedPiece]) -> [Cell] {
+  decreases placed.size
+  claim every piece in placed {
+    every cell in piece.cells { result.has(cell) }
+  }
+
+  last = placed.last() else return []
+  cells_of(placed[..placed.size - 1]) + last.cells
+}
+
+proof fn place_is_no_larger(puzzle: Puzzle, piece: PlacedPiece) {
+  require puzzle.allows(piece)
+
+  spec given = puzzle.pieces[piece.position]
+  claim piece.cells.size <= given.cells.size
+
+  prove every shape: Shape {
+    every motion: Motion {
+      every slide: Point {
+        if shapes.takes(motion, given, shape)
+            and shapes.slides_onto(piece.cells, slide, shape.cells) {
+          piece.cells.size <= given.cells.size
+        }
+      }
+    }
+  } by {
+    prove shape == given.moved(motion)
+    prove every cell in piece.cells { points(shape.cells).has(point(cell).minus(slide)) }
+    pigeonhole(piece.cells, cell => point(cell).minus(slide), points(shape.cells))
+  }
+}
+
+proof fn places_are_no_larger(pieces: [Shape], placed: [PlacedPiece], count: Int) {
+  require 0 <= count <= pieces.size
+  require every piece in placed {
+    piece.position < count and piece.cells.size <= pieces[piece.position].cells.size
+  }
+
+  require every later in 0..placed.size {
+    every earlier in 0..later { placed[earlier].position < placed[later].position }
+  }
+
+  decreases count
+
+  claim cells_of(placed).size <= pieces[..count].sum(piece => piece.cells.size)
+
+  if placed.last() is some(last) {
+    prove pieces[..count] == pieces[..count - 1] + [pieces[count - 1]]
+    places_are_no_larger(
+      pieces,
+      if last.position == count - 1 { placed[..placed.size - 1] } else { placed },
+      count - 1,
+    )
+  }
+}
