@@ -18,6 +18,9 @@ internal type Board {
   claim @puzzle.is_sound() and @stock.is_of(@puzzle.pieces, @puzzle.handling)
   claim @tray.lattice == @puzzle.lattice
   claim every cell: Cell { @tray.has(cell) == @puzzle.tray.has(cell) }
+  // A puzzle has just one board, so a bookmark's numbers mean the same in every run.
+  claim identical(@tray, Tray(@puzzle.lattice, @puzzle.tray))
+  claim identical(@stock, Stock(@puzzle.pieces, @puzzle.handling))
 
 // Somewhere that a piece can lie: the numbers of the cells that it covers, in order, and its kind.
 internal data Place { cells: List<Size>, kind: Size }

@@ -81,12 +81,22 @@ internal fn Cover.next_fit(self, from: Size) -> Size? {
 
 // Returns the cells of one of the options at the gap.
 internal fn Cover.cells_of(self, option: Size) -> List<Size> {
+  claim option < @choices().size and result == @choices()[option].cells
+
   options_at(@options, @gap)[option].cells
 }
 
 // Returns the option at the gap that has these cells, if it has room and a piece to spare.
 internal fn Cover.find_fit(self, cells: [Size]) -> Size? {
-  claim if result is some(option) { @can_lay(option) }
+  claim if result is some(option) { @can_lay(option) and @choices()[option].cells == cells }
+  claim every place: Place {
+    if @board.can_add(@laid, place) and place.cells == cells {
+      result is some(option) and @choices()[option] == place
+    }
+  } by {
+    no_option_is_missing(self)
+    if result is some(option) { boards.cells_decide_place(@board, place, @choices()[option]) }
+  }
 
   options_at(@options, @gap).find_where(place => place.cells == cells and @fits(place))
 }

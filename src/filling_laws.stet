@@ -18,6 +18,35 @@ internal fn list_all(puzzle: Puzzle) -> List<Filling> fails NotAPuzzle {
   }
 }
 
+// The same, but it saves the listing and resumes it before any steps that it's told to.
+internal fn list_with_pauses(puzzle: Puzzle, pauses: Set<Int>) -> List<Filling>
+    fails NotAPuzzle | DamagedBookmark {
+  claim succeeds == puzzle.is_sound()
+  claim if succeeds { is_right_list(puzzle, result) }
+
+  var listing = FillingListing(puzzle), listed = List<Filling>(), steps = 0
+  proof all_is_left_at_start(listing.search(), puzzle)
+  loop {
+    invariant listing.search().is_rest_of(puzzle, listed)
+
+    if pauses.has(steps) { listing = saved_and_resumed(listing) }
+    steps += 1
+    spec before = listing.search()
+    progress = listing.step()
+    next: Filling? = if progress is :found(filling) { filling } else { none }
+    proof going_on_keeps_the_rest(before, listing.search(), puzzle, listed, next)
+    if progress is :finished { return listed }
+    if next is some(filling) { listed.push(filling) }
+  }
+}
+
+fn saved_and_resumed(take listing: FillingListing) -> FillingListing fails DamagedBookmark {
+  claim succeeds and identical(result.search(), listing.search())
+
+  saved = json.encode(listing.bookmark())
+  FillingListing.resume(json.try_decode<FillingBookmark>(saved) else fail DamagedBookmark {})
+}
+
 // Each is a filling of the puzzle, no two count as the same, and each way to fill the tray counts
 // as one of them. An empty tray has none.
 spec fn is_right_list(puzzle: Puzzle, listed: [Filling]) -> Bool {

@@ -20,6 +20,7 @@ pub type FillingListing {
 }
   claim symmetries.are_of(@cover.board, @symmetries)
   claim @is_worth_searching == @cover.board.puzzle.has_enough_cells()
+  claim @is_worth_searching or (@cover.laid == [] and @candidate == 0)
   claim @candidate == 0 or @cover.can_lay(@candidate - 1)
 
 // What one step of the search came to.
@@ -116,6 +117,8 @@ DamagedBookmark is Shown {
 }
 
 pub fn FillingListing.bookmark(self) -> FillingBookmark {
+  claim result.is_at(@search()) and @search().is_reachable()
+
   FillingBookmark {
     puzzle: @cover.board.puzzle.saved(),
     laid: @cover.places().map(place => place.cells),
@@ -126,9 +129,36 @@ pub fn FillingListing.bookmark(self) -> FillingBookmark {
 // Returns a listing of just the fillings that hadn't been listed when the bookmark was made. It
 // lays the bookmark's pieces again, and refuses any step that a search wouldn't take.
 pub fn FillingListing.resume(bookmark: FillingBookmark) -> FillingListing fails DamagedBookmark {
+  claim if succeeds {
+    bookmark.is_at(result.search()) and result.search().is_reachable()
+  }
+
+  claim every goal: Search {
+    if bookmark.is_at(goal) and goal.is_reachable() {
+      succeeds and identical(result.search(), goal)
+    }
+  }
+
   puzzle = bookmark.puzzle.restored() else fail DamagedBookmark {}
   var listing = FillingListing(puzzle) catch _ { fail DamagedBookmark {} }
-  for cells in bookmark.laid { listing.cover.lay(listing.option_with(cells)) }
+  for done, cells in bookmark.laid {
+    invariant bookmark.puzzle.is_of(listing.cover.board.puzzle) and listing.candidate == 0
+    invariant have_cells(listing.cover.laid, bookmark.laid[..done])
+    invariant every goal: Search {
+      if bookmark.is_at(goal) and goal.is_reachable() {
+        identical(listing.cover.board, goal.board) and listing.cover.laid == goal.laid[..done]
+      }
+    }
+
+    prove every goal: Search {
+      if bookmark.is_at(goal) and goal.is_reachable() {
+        goal.board.can_add(goal.laid[..done], goal.laid[done]) and goal.laid[done].cells == cells
+      }
+    }
+
+    listing.cover.lay(listing.option_with(cells))
+  }
+
   if not bookmark.taken_back.is_empty() {
     listing.candidate = listing.option_with(bookmark.taken_back) + 1
   }
@@ -137,7 +167,15 @@ pub fn FillingListing.resume(bookmark: FillingBookmark) -> FillingListing fails 
 }
 
 fn FillingListing.option_with(self, cells: [Size]) -> Size fails DamagedBookmark {
-  claim if succeeds { @cover.can_lay(result) }
+  claim if succeeds {
+    @is_worth_searching and @cover.can_lay(result) and @cover.choices()[result].cells == cells
+  }
+
+  claim every place: Place {
+    if @is_worth_searching and @cover.board.can_add(@cover.laid, place) and place.cells == cells {
+      succeeds and @cover.choices()[result] == place
+    }
+  }
 
   if not @is_worth_searching { fail DamagedBookmark {} }
   @cover.find_fit(cells) else fail DamagedBookmark {}
@@ -151,6 +189,23 @@ spec data Search { board: Board, laid: List<Place>, tried: Place? }
 spec fn FillingListing.search(self) -> Search {
   tried: Place? = if @candidate == 0 { none } else { @cover.choices().get(@candidate - 1) }
   Search { board: @cover.board, laid: @cover.laid, tried }
+}
+
+// Whether the search stops here. It lays each piece that it can, unless it never starts.
+spec fn Search.is_reachable(self) -> Bool {
+  @board.is_start(@laid)
+    and (if @tried is some(place) { @board.can_add(@laid, place) } else { true })
+    and (@board.puzzle.has_enough_cells() or (@laid == [] and @tried is none))
+}
+
+spec fn FillingBookmark.is_at(self, search: Search) -> Bool {
+  @puzzle.is_of(search.board.puzzle)
+    and have_cells(search.laid, @laid)
+    and if search.tried is some(place) { @taken_back == place.cells } else { @taken_back == [] }
+}
+
+spec fn have_cells(places: [Place], cells: [List<Size>]) -> Bool {
+  places.size == cells.size and every i in 0..places.size { places[i].cells == cells[i] }
 }
 
 spec fn Search.is_at_start(self, puzzle: Puzzle) -> Bool {

@@ -67,15 +67,36 @@ internal data SavedPuzzle {
 }
 
 internal fn Puzzle.saved(self) -> SavedPuzzle {
+  claim result.is_of(self)
+
   pieces = @pieces.map(piece => piece.cells)
   SavedPuzzle { lattice: @lattice, tray: @tray, pieces, handling: @handling, sameness: @sameness }
 }
 
 // Returns none unless each piece has just the cells of a shape, in their order.
 internal fn SavedPuzzle.restored(self) -> Puzzle? {
+  claim if result is some(puzzle) { @is_of(puzzle) }
+  claim every puzzle: Puzzle {
+    if puzzle.is_sound() and @is_of(puzzle) { result == puzzle }
+  }
+
   var pieces = List<Shape>()
-  for cells in @pieces {
+  for at, cells in @pieces {
+    invariant pieces.size == at and every i in 0..at {
+      pieces[i].lattice == @lattice and pieces[i].cells == @pieces[i]
+    }
+
+    prove every shape: Shape {
+      if shape.lattice == @lattice and shape.cells == cells { cells.all_distinct(cell => cell) }
+    }
+
     piece = Shape.of(@lattice, cells) catch _ { return none }
+    prove every shape: Shape {
+      if shape.lattice == @lattice and shape.cells == cells { piece == shape }
+    } by {
+      shape_is_made_again(shape, piece)
+    }
+
     if piece.cells != cells { return none }
     pieces.push(piece)
   }
@@ -84,6 +105,15 @@ internal fn SavedPuzzle.restored(self) -> Puzzle? {
 }
 
 // Claims about fillings are written in these terms.
+
+internal spec fn SavedPuzzle.is_of(self, puzzle: Puzzle) -> Bool {
+  @lattice == puzzle.lattice
+    and @tray == puzzle.tray
+    and @handling == puzzle.handling
+    and @sameness == puzzle.sameness
+    and @pieces.size == puzzle.pieces.size
+    and every i in 0..@pieces.size { @pieces[i] == puzzle.pieces[i].cells }
+}
 
 internal spec fn Puzzle.is_sound(self) -> Bool {
   @tray.all(cell => @lattice.has(cell))

@@ -1,4 +1,4 @@
-// Why pieces with too few cells can't fill a tray.
+// Why pieces with too few cells can't fill a tray, and why saved pieces come back as they were.
 part of puzzles
 
 internal proof fn filling_needs_enough_cells(puzzle: Puzzle, placed: [PlacedPiece]) {
@@ -71,4 +71,14 @@ proof fn places_are_no_larger(pieces: [Shape], placed: [PlacedPiece], count: Int
       count - 1,
     )
   }
+}
+
+proof fn shape_is_made_again(shape: Shape, again: Shape) {
+  require again.lattice == shape.lattice, lies_on(again, shape.cells)
+
+  claim again == shape
+
+  prove shapes.slides_onto(shape.cells, Point { x: 0, y: 0, z: 0 }, shape.cells)
+
+  layouts.one_shape_lies_on(shape, again, shape.cells)
 }
