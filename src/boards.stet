@@ -93,7 +93,6 @@ internal fn Board.has_pieces_for(self, places: [Place]) -> Bool {
       spare[kind] == @stock.kinds[kind].size - count_of_kind(places[..at], kind)
     }
 
-    prove count_of_kind(places, place.kind) > count_of_kind(places[..at], place.kind)
     if spare[place.kind] == 0 { return false }
     spare[place.kind] -= 1
   }
@@ -108,12 +107,10 @@ internal fn Board.filling(self, places: [Place]) -> Filling {
   claim result.lattice == @puzzle.lattice and @puzzle.is_filled_by(result.pieces)
   claim @puzzle.are_alike(@layout(places), places_of(result.pieces))
 
-  proof start_has_no_overlap(self, places)
   var spots = places.map(place => @spot(place))
   proof spots_fill_the_tray(self, places, spots)
   spec unsorted = spots
   spots.sort_with((a, b) => a.cells < b.cells)
-  proof permutation_all_pairs(spots, unsorted, (a, b) => are_apart(a.cells, b.cells))
   prove @are_right_spots(spots)
 
   var pieces = @with_pieces(spots)
@@ -176,11 +173,6 @@ fn Board.with_pieces(self, spots: [Spot]) -> List<PlacedPiece> {
   var used = List<Size>.filled(@stock.kinds.size, 0), pieces = List<PlacedPiece>()
   for at, spot in spots {
     invariant pieces.size == at and used.size == @stock.kinds.size
-    invariant pieces.all_distinct(piece => piece.position)
-    invariant every i in 0..at {
-      pieces[i].cells == spots[i].cells and @puzzle.allows(pieces[i])
-    }
-
     invariant every piece in pieces {
       any kind in 0..used.size {
         any n in 0..@stock.kinds[kind].size {

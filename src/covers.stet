@@ -71,8 +71,6 @@ internal fn Cover.next_fit(self, from: Size) -> Size? {
 
   places = options_at(@options, @gap)
   for option in from..places.size {
-    invariant every earlier in from..option { not @can_lay(earlier) }
-
     if @fits(places[option]) { return option }
   }
 
@@ -138,9 +136,7 @@ internal fn Cover.take_back(edit self) -> Size {
 
   last = @moves.pop() else panic("there's no piece to take back")
   place = options_at(@options, last.gap)[last.option]
-  spec before = @laid
   @laid = proof_only(@laid[..@laid.size - 1])
-  prove before == @laid + [place]
   proof boards.start_grows(@board, @laid, place)
   mark(edit @is_covered, place.cells, false)
   @spare[place.kind] += 1
@@ -170,11 +166,7 @@ internal proof fn no_option_is_missing(cover: Cover) {
   claim boards.are_rising(cover.choices())
   claim every place: Place {
     if cover.board.can_add(cover.laid, place) { cover.choices().has(place) }
-  } by {
-    prove place.cells[0] == cover.gap
   }
-
-  prove cover.board.are_places_from(cover.gap, cover.choices())
 }
 
 spec fn are_options(board: Board, options: [List<Place>?]) -> Bool {

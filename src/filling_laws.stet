@@ -9,6 +9,7 @@ internal fn list_all(puzzle: Puzzle) -> List<Filling> fails NotAPuzzle {
   var listing = FillingListing(puzzle), listed = List<Filling>()
   proof all_is_left_at_start(listing.search(), puzzle)
   loop {
+    // What's been listed and what's left make up the whole, with nothing in both.
     invariant listing.search().is_rest_of(puzzle, listed)
 
     spec before = listing.search()
@@ -27,6 +28,7 @@ internal fn list_with_pauses(puzzle: Puzzle, pauses: Set<Int>) -> List<Filling>
   var listing = FillingListing(puzzle), listed = List<Filling>(), steps = 0
   proof all_is_left_at_start(listing.search(), puzzle)
   loop {
+    // What's been listed and what's left make up the whole, with nothing in both.
     invariant listing.search().is_rest_of(puzzle, listed)
 
     if pauses.has(steps) { listing = saved_and_resumed(listing) }

@@ -69,11 +69,9 @@ pub fn FillingListing.step(edit self) -> FillingProgress {
 
   proof covers.no_option_is_missing(@cover)
   option = @cover.next_fit(@candidate) else {
-    prove every place: Place { not before.has_yet_to_try(place) }
     proof taking_back_loses_nothing(before)
     if @cover.is_empty() { return :finished }
     @candidate = @cover.take_back() + 1
-    prove identical(@search(), before.taken_back())
     return :searching
   }
 
@@ -81,7 +79,6 @@ pub fn FillingListing.step(edit self) -> FillingProgress {
   prove before.tries_next(place)
   @cover.lay(option)
   @candidate = 0
-  prove identical(@search(), before.with_laid(place))
   if not @cover.is_full() {
     proof laying_loses_nothing(before, place)
     return :searching

@@ -86,10 +86,6 @@ internal fn SavedPuzzle.restored(self) -> Puzzle? {
       pieces[i].lattice == @lattice and pieces[i].cells == @pieces[i]
     }
 
-    prove every shape: Shape {
-      if shape.lattice == @lattice and shape.cells == cells { cells.all_distinct(cell => cell) }
-    }
-
     piece = Shape.of(@lattice, cells) catch _ { return none }
     prove every shape: Shape {
       if shape.lattice == @lattice and shape.cells == cells { piece == shape }

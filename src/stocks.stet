@@ -85,7 +85,6 @@ internal proof fn shares_its_kind(handling: Sameness, a: Shape, b: Shape) {
   claim every shape: Shape { are_same(handling, a, shape) == are_same(handling, b, shape) } by {
     shapes.same_both_ways(handling, a, b)
     if are_same(handling, a, shape) { shapes.same_in_turn(handling, b, a, shape) }
-    if are_same(handling, b, shape) { shapes.same_in_turn(handling, a, b, shape) }
   }
 }
 
@@ -106,8 +105,6 @@ internal proof fn no_piece_is_there_twice(
       if stock.kinds[other][n] == position { other == kind and n == at }
     }
   }
-
-  shapes.same_as_itself(handling, pieces[position])
 }
 
 internal proof fn same_shapes_have_one_kind(

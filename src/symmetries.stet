@@ -81,10 +81,7 @@ internal fn is_repeat(board: Board, symmetries: [Symmetry], places: [Place]) -> 
 
     image = symmetry.moved(places) else continue
     proof image_is_alike(board, symmetry, places, image)
-    if image < places and board.has_pieces_for(image) {
-      prove is_earlier_copy(board, places, image)
-      return true
-    }
+    if image < places and board.has_pieces_for(image) { return true }
 
     prove every other: List<Place> {
       if board.is_cover(other) and symmetry.takes_all(places, other) { other == image }
@@ -92,9 +89,7 @@ internal fn is_repeat(board: Board, symmetries: [Symmetry], places: [Place]) -> 
       one_image(board, symmetry, places, image, other)
     }
 
-    prove if board.is_cover(image) { board.is_stocked_for(image) } by {
-      boards.cover_is_a_split(board, image)
-    }
+    prove if board.is_cover(image) { board.is_stocked_for(image) }
   }
 
   prove every other: List<Place> { not is_earlier_copy(board, places, other) } by {
@@ -123,17 +118,10 @@ fn Symmetry.moved(self, places: [Place]) -> List<Place>? {
     images.push(try @moved_place(place))
   }
 
-  prove every later in 0..images.size {
-    every earlier in 0..later { share_no_cell(images[earlier], images[later]) }
-  } by {
-    images_stay_apart(self, places[earlier], places[later], images[earlier], images[later])
-  }
-
   spec unsorted = images
   proof boards.places_give_an_order(images)
   images.sort()
   proof permutation_all_pairs(images, unsorted, (a, b) => share_no_cell(a, b))
-  prove every place: Place { images.has(place) == unsorted.has(place) }
   images
 }
 
@@ -148,11 +136,7 @@ fn Symmetry.moved_place(self, place: Place) -> Place? {
 
   kind = try @kinds[place.kind]
   var cells = place.cells.map(number => @cells[number])
-  prove cells.all_distinct(number => number) and are_images(@cells, place.cells, cells)
-  spec unsorted = cells
   cells.sort()
-  prove cells.all_distinct(number => number)
-  prove every number: Size { cells.has(number) == unsorted.has(number) }
   Place { cells, kind }
 }
 

@@ -7,9 +7,6 @@ internal proof fn start_grows(board: Board, laid: [Place], place: Place) {
   claim every number: Size {
     is_taken(longer, number) == (is_taken(laid, number) or place.cells.has(number))
   }
-
-  prove longer[..laid.size] == laid and longer[laid.size] == place
-  prove every at in 0..laid.size { longer[..at] == laid[..at] and longer[at] == laid[at] }
 }
 
 proof fn start_has_no_overlap(board: Board, laid: [Place]) {
@@ -20,9 +17,6 @@ proof fn start_has_no_overlap(board: Board, laid: [Place]) {
     every earlier in 0..later {
       every number in laid[later].cells { not laid[earlier].cells.has(number) }
     }
-  } by {
-    prove board.can_add(laid[..later], laid[later])
-    prove laid[..later][earlier] == laid[earlier]
   }
 }
 
@@ -46,16 +40,9 @@ proof fn spots_fill_the_tray(board: Board, places: [Place], spots: [Spot]) {
   }
 
   trays.every_cell_has_a_number(board.tray)
-  prove every number in 0..board.tray.size() {
-    any spot in spots { spot.cells.has(board.tray.cell(number)) }
-  } by {
-    prove is_taken(places, number)
-  }
 
   prove every later in 0..spots.size {
     every earlier in 0..later { are_apart(spots[earlier].cells, spots[later].cells) }
-  } by {
-    prove every cell in spots[earlier].cells { board.tray.has(cell) }
   }
 }
 
@@ -87,12 +74,7 @@ proof fn sorting_makes_a_filling(
   claim board.puzzle.is_filled_by(sorted)
 
   permutation_distinct(sorted, given, piece => piece.position)
-  permutation_all_pairs(sorted, given, (a, b) => are_apart(a.cells, b.cells))
-  prove every piece: PlacedPiece { sorted.has(piece) == given.has(piece) }
   prove every piece in sorted { board.puzzle.allows(piece) }
-  prove every cell in board.puzzle.tray {
-    any piece in given { piece.cells.has(cell) }
-  }
 
   prove every cell in board.puzzle.tray {
     any piece in sorted { piece.cells.has(cell) }
@@ -133,16 +115,9 @@ internal proof fn cover_is_a_split(board: Board, laid: [Place]) {
   prove every later in 0..laid.size {
     every earlier in 0..later { laid[earlier] < laid[later] }
   } by {
-    prove board.can_add(laid[..earlier], laid[earlier])
-      and board.can_add(laid[..later], laid[later])
     first = laid[later].cells[0]
-    prove not is_taken(laid[..later], first)
-    prove every at in 0..=earlier {
-      laid[..later][at] == laid[at] and not laid[at].cells.has(first)
-    }
 
     prove not is_taken(laid[..earlier], first)
-    prove laid[earlier].cells[0] < first
   }
 }
 
@@ -154,8 +129,6 @@ proof fn start_is_stocked(board: Board, laid: [Place]) {
 
   if laid.last() is some(last) {
     earlier = laid[..laid.size - 1]
-    prove laid == earlier + [last]
-    start_grows(board, earlier, last)
     start_is_stocked(board, earlier)
   }
 }
@@ -170,9 +143,6 @@ internal proof fn sorted_split_is_a_cover(board: Board, places: [Place]) {
     every earlier in 0..later {
       places[earlier].cells[0] < places[later].cells[0] and places[earlier] < places[later]
     }
-  } by {
-    prove share_no_cell(places[earlier], places[later])
-    prove places[earlier].cells[0] != places[later].cells[0]
   }
 
   if board.is_stocked_for(places) {
@@ -180,15 +150,7 @@ internal proof fn sorted_split_is_a_cover(board: Board, places: [Place]) {
       place = places[at]
       prove every number in 0..place.cells[0] { is_taken(places[..at], number) } by {
         prove is_taken(places, number)
-        prove every later in at..places.size {
-          every other in places[later].cells { other > number }
-        }
-
-        prove every i in 0..at { places[..at][i] == places[i] }
       }
-
-      prove every number in place.cells { not is_taken(places[..at], number) }
-      prove count_of_kind(places, place.kind) > count_of_kind(places[..at], place.kind)
     }
   }
 }
@@ -234,15 +196,6 @@ internal proof fn layout_has_the_tray(board: Board, places: [Place]) {
   layout = board.layout(places)
   prove every i in 0..places.size {
     every cell in layout[i] { board.tray.cells().has(cell) }
-  }
-
-  prove every number in 0..board.tray.size() {
-    any cells in layout { cells.has(board.tray.cell(number)) }
-  } by {
-    prove is_taken(places, number)
-    prove every i in 0..places.size {
-      if places[i].cells.has(number) { layout[i].has(board.tray.cell(number)) }
-    }
   }
 }
 
@@ -303,8 +256,6 @@ internal proof fn filling_has_a_cover(board: Board, placed: List<PlacedPiece>) {
   places_are_stocked(board, places, placed)
 
   cover = in_order(places)
-  prove every place: Place { cover.has(place) == places.has(place) }
-  permutation_all_pairs(cover, places, (a, b) => share_no_cell(a, b))
   prove board.is_split_into(cover) and board.is_stocked_for(cover)
   sorted_split_is_a_cover(board, cover)
   same_cells_are_alike(board, cover, placed)
@@ -387,7 +338,6 @@ proof fn places_are_stocked(board: Board, places: [Place], placed: [PlacedPiece]
     count_of_kind(places, kind) <= board.stock.kinds[kind].size
   } by {
     used = positions_of_kind(places, placed, kind, places.size)
-    prove places[..places.size] == places
     pigeonhole(used, position => position, board.stock.kinds[kind])
   }
 }

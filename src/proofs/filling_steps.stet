@@ -31,18 +31,6 @@ proof fn branching_off(laid: [Place], place: Place, cover: [Place]) {
     == (branches_off_later(laid, cover) or (is_below and place < cover[laid.size]))
   claim (cover.size >= longer.size and cover[..longer.size] == longer)
     == (is_below and cover[laid.size] == place)
-
-  prove longer[..laid.size] == laid and longer[laid.size] == place
-  prove every at in 0..laid.size { longer[..at] == laid[..at] and longer[at] == laid[at] }
-}
-
-proof fn cover_goes_on(board: Board, cover: [Place], at: Int) {
-  require board.is_cover(cover), 0 <= at < cover.size
-
-  claim board.can_add(cover[..at], cover[at]) and not board.is_cover(cover[..at])
-
-  prove board.can_add(cover[..at], cover[at])
-  prove not boards.is_taken(cover[..at], cover[at].cells[0])
 }
 
 proof fn taking_back_loses_nothing(search: Search) {
@@ -56,19 +44,12 @@ proof fn taking_back_loses_nothing(search: Search) {
     if search.board.is_cover(cover) {
       search.has_ahead(cover) == branches_off_later(search.laid, cover)
     }
-  } by {
-    if cover.size > search.laid.size {
-      cover_goes_on(search.board, cover, search.laid.size)
-      prove not search.has_yet_to_try(cover[search.laid.size])
-    }
   }
 
   if search.laid.last() is some(last) {
     prove search.laid == later.laid + [last]
     prove every cover: List<Place> {
       if search.board.is_cover(cover) { later.has_ahead(cover) == search.has_ahead(cover) }
-    } by {
-      branching_off(later.laid, last, cover)
     }
   }
 }
@@ -85,11 +66,9 @@ proof fn laying_passes_one_path(search: Search, place: Place) {
     branching_off(search.laid, place, cover)
     if cover.size > search.laid.size and cover[..search.laid.size] == search.laid {
       next = cover[search.laid.size]
-      cover_goes_on(search.board, cover, search.laid.size)
       boards.places_are_ordered(search.tried else place, place, next)
       boards.places_are_ordered(place, next, next)
       prove search.is_untried(next) == search.has_yet_to_try(next)
-      prove search.is_untried(next) == (place < next or place == next)
     }
   }
 }
@@ -110,25 +89,12 @@ proof fn greater_covers_are_ahead(search: Search, other: [Place]) {
 
   laid = search.laid
   at = shared_start(laid, other)
-  if at < other.size { cover_goes_on(search.board, other, at) }
-  if at < laid.size { cover_goes_on(search.board, laid, at) }
-  prove laid[..laid.size] == laid and other[..other.size] == other
   if at < laid.size and at < other.size {
     boards.places_are_ordered(laid[at], other[at], other[at])
-    prove (other < laid) == (other[at] < laid[at])
-    prove every later in at + 1..=min(laid.size, other.size) {
-      other[..later] != laid[..later]
-    } by {
-      prove other[..later][at] != laid[..later][at]
-    }
 
     prove every earlier in 0..at {
       laid[earlier] == other[earlier] and not (laid[earlier] < other[earlier])
     }
-
-    prove search.has_ahead(other) == (laid[at] < other[at])
-  } else {
-    prove other == laid
   }
 }
 
@@ -255,10 +221,6 @@ proof fn all_is_left_at_start(search: Search, puzzle: Puzzle) {
 
   claim search.is_rest_of(puzzle, [])
 
-  prove every cover: List<Place> {
-    if search.board.is_cover(cover) { search.has_ahead(cover) }
-  }
-
   prove every placed: List<PlacedPiece> {
     if puzzle.tray.size > 0 and puzzle.is_filled_by(placed) { search.has_left(places_of(placed)) }
   } by {
@@ -287,13 +249,6 @@ proof fn going_on_keeps_the_rest(
   if next is some(filling) {
     longer = listed + [filling]
     prove puzzle.tray.size > 0 and not has_copy(puzzle, listed, filling.pieces)
-    prove longer[..listed.size] == listed
-      and every at in 0..listed.size { longer[..at] == listed[..at] }
     prove has_no_copies(puzzle, longer)
-    prove every placed: List<PlacedPiece> {
-      has_copy(puzzle, longer, placed)
-        == (has_copy(puzzle, listed, placed)
-          or puzzle.are_alike(places_of(filling.pieces), places_of(placed)))
-    }
   }
 }

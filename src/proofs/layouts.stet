@@ -48,7 +48,6 @@ internal proof fn alike_both_ways(lattice: Lattice, sameness: Sameness, a: [[Cel
   } by {
     back = motion.inverse()
     slide_back = Point { x: 0, y: 0, z: 0 }.minus(back.turned(slide))
-    motions.allowed_motions_undo(sameness, motion)
     prove every from in a {
       every to in b {
         if maps(motion, slide, from, to) { maps(back, slide_back, to, from) }
@@ -72,8 +71,6 @@ proof fn maps_back(motion: Motion, slide: Point, a: [Cell], b: [Cell]) {
     every to in b {
       if lands(motion, from, slide, to) { lands(back, to, slide_back, from) }
     }
-  } by {
-    motions.undone_image(motion, point(from))
   }
 }
 
@@ -108,7 +105,6 @@ internal proof fn alike_in_turn(
   } by {
     both = first.then(second)
     slide = second_slide.plus(second.turned(first_slide))
-    motions.allowed_motions_chain(sameness, first, second)
     prove every from in a {
       every via in b {
         every to in c {
@@ -207,8 +203,6 @@ internal proof fn image_lies_on(
     prove every cell in image.cells {
       any to in b { point(to) == point(cell).plus(offset) }
     }
-
-    prove image.lattice.is_slide(offset) and slides_onto(b, offset, image.cells)
   }
 }
 
@@ -237,25 +231,11 @@ internal proof fn whole_is_mapped(
       motion.lattice.has(a) and any b in whole { lands(motion, a, slide, b) }
     }
   }
-
-  prove every cells in to {
-    every b in cells {
-      any a in whole { lands(motion, a, slide, b) }
-    }
-  }
 }
 
 internal proof fn stillness_keeps_cells(lattice: Lattice, a: [Cell], b: [Cell]) {
   claim maps(Motion.identity(lattice), Point { x: 0, y: 0, z: 0 }, a, b)
     == ((every cell in a { lattice.has(cell) and b.has(cell) }) and every cell in b { a.has(cell) })
-
-  prove every from in a {
-    every to in b {
-      if lattice.has(from) {
-        lands(Motion.identity(lattice), from, Point { x: 0, y: 0, z: 0 }, to) == (from == to)
-      }
-    }
-  }
 }
 
 internal proof fn alike_are_interchangeable(
@@ -273,9 +253,4 @@ internal proof fn alike_are_interchangeable(
 
   alike_both_ways(lattice, sameness, a, b)
   if is_alike { alike_in_turn(lattice, sameness, b, a, other) }
-  if are_alike(lattice, sameness, other, b) { alike_both_ways(lattice, sameness, other, b) }
-  if are_alike(lattice, sameness, b, other) {
-    alike_in_turn(lattice, sameness, a, b, other)
-    alike_both_ways(lattice, sameness, b, other)
-  }
 }

@@ -7,14 +7,12 @@ internal proof fn filling_needs_enough_cells(puzzle: Puzzle, placed: [PlacedPiec
   claim puzzle.has_enough_cells()
 
   covered = cells_of(placed)
-  prove every cell in puzzle.tray { covered.has(cell) }
   pigeonhole(puzzle.tray, cell => cell, covered)
   prove every piece in placed { piece.cells.size <= puzzle.pieces[piece.position].cells.size } by {
     place_is_no_larger(puzzle, piece)
   }
 
   places_are_no_larger(puzzle.pieces, placed, puzzle.pieces.size)
-  prove puzzle.pieces[..puzzle.pieces.size] == puzzle.pieces
 }
 
 spec fn cells_of(placed: [PlacedPiece]) -> [Cell] {
@@ -44,7 +42,6 @@ proof fn place_is_no_larger(puzzle: Puzzle, piece: PlacedPiece) {
     }
   } by {
     prove shape == given.moved(motion)
-    prove every cell in piece.cells { points(shape.cells).has(point(cell).minus(slide)) }
     pigeonhole(piece.cells, cell => point(cell).minus(slide), points(shape.cells))
   }
 }
@@ -64,7 +61,6 @@ proof fn places_are_no_larger(pieces: [Shape], placed: [PlacedPiece], count: Int
   claim cells_of(placed).size <= pieces[..count].sum(piece => piece.cells.size)
 
   if placed.last() is some(last) {
-    prove pieces[..count] == pieces[..count - 1] + [pieces[count - 1]]
     places_are_no_larger(
       pieces,
       if last.position == count - 1 { placed[..placed.size - 1] } else { placed },

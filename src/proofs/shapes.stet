@@ -229,7 +229,6 @@ internal proof fn images_are_same(
     if sameness.allows(between) and takes(between, a, b) { are_same(sameness, image_a, image_b) }
   } by {
     takes_back(motion, a, image_a)
-    takes_in_turn(motion.inverse(), between, image_a, a, b)
     takes_in_turn(motion.inverse().then(between), motion, image_a, b, image_b)
     motions.allowed_motions_can_be_moved(sameness, between, motion)
   }

@@ -24,12 +24,6 @@ proof fn one_piece_speaks_for_its_kind(board: Board, motion: Motion, kind: Int, 
   }
 }
 
-proof fn images_stay_apart(symmetry: Symmetry, a: Place, b: Place, image_a: Place, image_b: Place) {
-  require share_no_cell(a, b), symmetry.takes(a, image_a), symmetry.takes(b, image_b)
-
-  claim share_no_cell(image_a, image_b)
-}
-
 // A symmetry takes one place to another exactly if its motion does.
 proof fn place_is_moved(
   board: Board,
@@ -58,7 +52,6 @@ proof fn place_is_moved(
       } by {
         image = shape.moved(motion)
         layouts.image_lies_on(motion, slide, shape, image, a, b)
-        prove board.stock.orientations.get(image) == symmetry.kinds[from.kind]
         prove every other: Shape {
           if board.takes_place(other, to) { other == image }
         } by {
@@ -95,7 +88,6 @@ proof fn image_is_alike(board: Board, symmetry: Symmetry, places: [Place], image
     prove every number in 0..board.tray.size() {
       boards.is_taken(images, symmetry.cells[number])
     } by {
-      prove boards.is_taken(places, number)
       prove every from in places {
         every to in images {
           if symmetry.takes(from, to) and from.cells.has(number) {
@@ -106,8 +98,6 @@ proof fn image_is_alike(board: Board, symmetry: Symmetry, places: [Place], image
     }
 
     prove every number in 0..board.tray.size() { boards.is_taken(images, number) }
-    prove board.is_split_into(images)
-    prove board.puzzle.lattice.is_slide(slide)
   }
 
   boards.sorted_split_is_a_cover(board, images)
@@ -133,42 +123,6 @@ proof fn places_are_moved(
     }
   } by {
     place_is_moved(board, symmetry, motion, slide, from[i], to[j])
-  }
-
-  if symmetry.takes_all(from, to) {
-    prove every i in 0..from.size {
-      any j in 0..to.size { symmetry.takes(from[i], to[j]) }
-    }
-
-    prove every i in 0..from.size {
-      any cells in b { maps(motion, slide, a[i], cells) }
-    }
-
-    prove every j in 0..to.size {
-      any i in 0..from.size { symmetry.takes(from[i], to[j]) }
-    }
-
-    prove every j in 0..to.size {
-      board.has_place(to[j]) and any cells in a { maps(motion, slide, cells, b[j]) }
-    }
-  }
-
-  if maps_all(motion, slide, a, b) and every place in to { board.has_place(place) } {
-    prove every i in 0..from.size {
-      any j in 0..to.size { maps(motion, slide, a[i], b[j]) }
-    }
-
-    prove every i in 0..from.size {
-      any place in to { symmetry.takes(from[i], place) }
-    }
-
-    prove every j in 0..to.size {
-      any i in 0..from.size { maps(motion, slide, a[i], b[j]) }
-    }
-
-    prove every j in 0..to.size {
-      any place in from { symmetry.takes(place, to[j]) }
-    }
   }
 }
 
@@ -204,7 +158,6 @@ proof fn copy_is_an_image(
 
   claim any symmetry in symmetries { symmetry.gives_earlier_copy(board, places) }
 
-  boards.cover_is_a_split(board, places)
   boards.cover_is_a_split(board, other)
   prove every motion: Motion {
     every slide: Point {
@@ -220,7 +173,6 @@ proof fn copy_is_an_image(
       trays.no_slide_keeps(board.tray, slide)
       stillness_keeps_a_cover(board, places, other)
     } else {
-      prove has_motion(board, symmetries, motion)
       prove every symmetry in symmetries {
         if symmetry.is_made_by(board, motion, slide) { symmetry.takes_all(places, other) }
       } by {
@@ -237,7 +189,6 @@ proof fn tray_is_kept(board: Board, motion: Motion, slide: Point, from: [Place],
   claim board.tray.is_kept(motion, slide)
 
   boards.layout_has_the_tray(board, from)
-  boards.layout_has_the_tray(board, to)
   layouts.whole_is_mapped(motion, slide, board.layout(from), board.layout(to), board.tray.cells())
 }
 
@@ -265,14 +216,6 @@ proof fn stillness_keeps_a_cover(board: Board, from: [Place], to: [Place]) {
     layouts.stillness_keeps_cells(board.puzzle.lattice, a[i], b[j])
     trays.cells_decide_numbers(board.tray, from[i].cells, to[j].cells)
     boards.cells_decide_place(board, from[i], to[j])
-  }
-
-  prove every i in 0..from.size {
-    any j in 0..to.size { maps(still, nowhere, a[i], b[j]) }
-  }
-
-  prove every j in 0..to.size {
-    any i in 0..from.size { maps(still, nowhere, a[i], b[j]) }
   }
 
   boards.members_decide_order(from, to)

@@ -38,8 +38,6 @@ proof fn lead_decides_slide(tray: Tray, shape: Shape, lead: Cell, numbers: [Size
 
   cells = tray.cells_at(numbers)
   prove every i in 0..cells.size { not (tray.sweep.key(cells[i]) < tray.sweep.key(cells[0])) }
-  prove any cell in shape.cells { point(cells[0]) == point(cell).plus(slide) }
-  prove any cell in cells { point(cell) == point(lead).plus(slide) }
 }
 
 proof fn lead_lands_first(tray: Tray, shape: Shape, lead: Cell, numbers: [Size]) {
@@ -73,8 +71,6 @@ proof fn first_cell_decides(tray: Tray, shape: Shape, a: [Size], b: [Size]) {
     } by {
       lead_decides_slide(tray, shape, lead, a, slide_a)
       lead_decides_slide(tray, shape, lead, b, slide_b)
-      prove every cell in tray.cells_at(a) { tray.cells_at(b).has(cell) }
-      prove every cell in tray.cells_at(b) { tray.cells_at(a).has(cell) }
       cells_decide_numbers(tray, a, b)
     }
   }
@@ -89,8 +85,6 @@ internal proof fn cells_decide_numbers(tray: Tray, a: [Size], b: [Size]) {
   cells_go_by_number(tray, a)
   cells_go_by_number(tray, b)
   prove every number in a { b.has(number) }
-  prove every number in b { a.has(number) }
-  same_members_sorted(a, b, (x, y) => x < y)
 }
 
 internal proof fn images_are_a_shuffle(tray: Tray, motion: Motion, slide: Point, images: [Size]) {
@@ -141,31 +135,6 @@ internal proof fn maps_by_number(
   prove every i in 0..a.size {
     every j in 0..b.size {
       shapes.lands(motion, from[i], slide, to[j]) == (images[a[i]] == b[j])
-    }
-  } by {
-    prove shapes.lands(motion, from[i], slide, tray.cell(images[a[i]]))
-    prove (tray.cell(images[a[i]]) == to[j]) == (images[a[i]] == b[j])
-  }
-
-  prove every cell in from { motion.lattice.has(cell) }
-  prove every cell in to { motion.lattice.has(cell) }
-  if are_images(images, a, b) {
-    prove every i in 0..a.size {
-      any cell in to { shapes.lands(motion, from[i], slide, cell) }
-    }
-
-    prove every j in 0..b.size {
-      any cell in from { shapes.lands(motion, cell, slide, to[j]) }
-    }
-  }
-
-  if layouts.maps(motion, slide, from, to) {
-    prove every i in 0..a.size {
-      any j in 0..b.size { shapes.lands(motion, from[i], slide, to[j]) }
-    }
-
-    prove every j in 0..b.size {
-      any i in 0..a.size { shapes.lands(motion, from[i], slide, to[j]) }
     }
   }
 }
