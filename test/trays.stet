@@ -46,6 +46,35 @@ fn check_large_tray(side: Int, piece: [Cell]) {
   }
 }
 
+// The published counts on two more lattices: pentominoes in a box, and hexiamonds in a rhombus.
+fn check_other_lattices() {
+  flat = Listing(Query { lattice: :square, size: 5, sameness: :free })
+    .map(shape => Shape.of(:cubic, shape.cells))
+  box = Puzzle {
+    lattice: :cubic,
+    tray: layers(rectangle(3, 10)),
+    pieces: flat,
+    handling: :one_sided,
+    sameness: :free,
+  }
+
+  if FillingListing(box).count() != 12 { panic("the box should have 12 fillings") }
+
+  pieces = Listing(Query { lattice: :triangular, size: 6, sameness: :free }).list()
+  rhombus = Puzzle {
+    lattice: :triangular,
+    tray: layers(rectangle(6, 6)),
+    pieces,
+    handling: :free,
+    sameness: :free,
+  }
+
+  if FillingListing(rhombus).count() != 156 { panic("the rhombus should have 156 fillings") }
+}
+
+// The cells with a z of 0 and of 1.
+fn layers(cells: [Cell]) -> List<Cell> { cells + cells.map(cell => Cell { ..cell, z: 1 }) }
+
 fn main() {
   check_pentominoes(rectangle(6, 10), :fixed, 9_356)
   check_pentominoes(rectangle(10, 6), :one_sided, 4_678)
@@ -56,6 +85,7 @@ fn main() {
   check_pentominoes(frame, :one_sided, 130)
   check_pentominoes(frame, :free, 65)
 
+  check_other_lattices()
   check_large_tray(400, rectangle(2, 1))
   check_large_tray(400, rectangle(200, 100))
 }
