@@ -34,5 +34,5 @@ None.
 - Of the fillings that count as the same, the one that's listed is the first that the search comes to. So the first few never wait for the rest.
 - The order of fillings is the same in every run and has to stay so, since saved bookmarks depend on it.
 - A puzzle is checked before anything is listed, so a piece of another lattice is refused even with an empty tray. The reason is the first bad cell of the tray, or else the first bad piece.
-- Spare copies of a piece add no steps to the search.
+- Copies of a piece add no steps to the search, once there are as many as the tray could hold.
 - A bookmark holds its whole puzzle. It's refused unless that puzzle's search stops at its place. One that's been changed to another real place, or to another puzzle's, resumes from there.

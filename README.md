@@ -1,5 +1,5 @@
 # polyforms
-Lists every connected shape of a given size on a square, triangular, hexagonal or cubic lattice: polyominoes, polyiamonds, polyhexes and polycubes. It grows them one at a time by Redelmeier's method, so it never has to remember the shapes that it has listed.
+Lists every connected shape of a given size on a square, triangular, hexagonal or cubic lattice: polyominoes, polyiamonds, polyhexes and polycubes. It grows them one at a time by Redelmeier's method, so it never has to remember the shapes that it has listed. It also lists every way to [fill a tray](#filling-a-tray) with such shapes.
 
 Add it to a program with `stet add PATH/TO/THIS/FOLDER local/polyforms`. Then this draws the 12 pentominoes:
 
@@ -65,16 +65,62 @@ A listing only works while you ask it for shapes. `bookmark()` gives its place, 
 
 Squares are `Cell(x, y)` and cubes are `Cell(x, y, z)`. Hexagons are `Cell(x, y)`, with the y axis at 60 degrees to x. Triangles use those axes to pick a rhombus, whose halves are `Cell(x, y, 0)`, pointing up, and `Cell(x, y, 1)`, pointing down.
 
+## Filling a tray
+This draws the two really different ways to fill a 20 by 3 tray with the pentominoes, and pauses between them:
+
+```stet
+import json
+import local/polyforms { Cell, FillingBookmark, FillingListing, Listing, Puzzle, Query }
+
+fn main() {
+  tray = List.filled_by(60, at => Cell(at % 20, at / 20))
+  pieces = Listing(Query { lattice: :square, size: 5, sameness: :free }).list()
+  puzzle = Puzzle { lattice: :square, tray, pieces, handling: :free, sameness: :free }
+  var listing = FillingListing(puzzle)
+  if listing.next() is some(first) { Console.print("{first.drawing()}\n") }
+
+  // This text holds the whole puzzle, so another run needs nothing else.
+  saved = json.encode(listing.bookmark())
+  for filling in FillingListing.resume(json.decode<FillingBookmark>(saved)) {
+    Console.print("{filling.drawing()}\n")
+  }
+}
+```
+
+| A `Puzzle` has | Which is |
+|-|-|
+| `lattice` | Any of the four |
+| `tray` | The cells to cover. It may have any outline, have holes, be in several parts and lie anywhere |
+| `pieces` | A list of shapes. Each is used at most once, so repeat a shape for each copy that you have. Some may be left over |
+| `handling` | `:fixed` if pieces may only be slid, `:one_sided` if they may also be turned, or `:free` if also mirrored |
+| `sameness` | `:fixed`, `:one_sided` or `:free`. Two fillings count as the same if such a motion, with a slide, takes the pieces' places in one onto those in the other. Just one of them is listed, and it's one that your pieces can make |
+
+`FillingListing(puzzle)` fails with `NotAPuzzle` if a tray cell is repeated or off the lattice, or a piece is of another lattice. An empty tray lists nothing, and so do pieces with fewer cells in all than the tray.
+
+A filling's `pieces` has a `PlacedPiece` for each piece that it uses, in the list's order. That gives its `position` in the list, from 0, and the `cells` of the tray that it covers, in order. Pieces that count as the same under the handling are interchangeable: the earliest are used, and an earlier one takes the place whose first cell comes first.
+
+`drawing()` shows the first piece in the list as A, on to Z and then A again, with the small letter for a triangle that points down. It draws the tray's whole bounding box, so it doesn't suit a tray whose parts are very far apart.
+
+`next`, `step`, `bookmark` and `resume` work as they do for shapes. A step lays one piece or takes one back. `resume` fails with `DamagedBookmark` unless the bookmark is a real place in some puzzle's search.
+
 ## Speed
 There's no limit on size, but each extra cell multiplies the number of shapes by 3 to 8. On one core, listing the 901,971 free shapes of 14 squares takes about 2 seconds, and the 346,543 one-sided shapes of 10 cubes about the same. With a box or a test, a step takes time in proportion to the size.
 
+Listing all 9,356 fillings of a 6 by 10 tray with the pentominoes takes about 5 seconds, whichever way round it lies, and no less when some count as the same. The first fillings of a 40 by 40 tray with dominoes take a few milliseconds, and those of a 1,000 by 1,000 tray about 3 seconds. The search tries each kind of piece once at each gap, however many copies you have. It doesn't look ahead, so a large tray that can't be filled, or only with difficulty, can take longer than anyone would wait. Use `step` to be able to give up.
+
 ## What's proved
-**Listings.** src/laws.stet states these of a whole listing, on every lattice, at every size and with any box.
+**Listings of shapes.** src/laws.stet states these of a whole listing, on every lattice, at every size and with any box.
 - Every shape that's listed has the size that you asked for, is in one piece, fits your box and passes your test.
 - No two shapes in a listing count as the same.
 - Every shape that qualifies is listed, facing one of the ways that count as the same. This one needs your test to pass every connected part of a shape that it passes, which nothing checks.
 - All of that still holds if you save a bookmark as JSON before any steps that you like, and resume from it with the same test. A bookmark that a listing made is never refused.
 - Each step brings a listing nearer to its end, so it can't go on forever.
+
+**Fillings.** src/filling_laws.stet states these of a whole listing, for every puzzle on every lattice.
+- A puzzle is refused exactly if a tray cell is repeated or off the lattice, or a piece is of another lattice.
+- Every filling that's listed covers each cell of your tray once, and nothing else. It uses each piece at most once, facing a way that the handling allows. Its pieces and their cells are in order.
+- No two fillings in a listing count as the same, and every way to fill the tray counts as the same as one that's listed. An empty tray lists nothing.
+- All of that still holds if you save a bookmark as JSON before any steps that you like, and resume from it. A bookmark that a listing made is never refused, and resumes at just the place where it was made.
 
 **Shapes.**
 - A shape's cells are on its lattice, distinct, in order and in one piece. `Shape.of` accepts exactly the lists of cells that are a shape, and only slides and sorts them.
@@ -85,17 +131,21 @@ There's no limit on size, but each extra cell multiplies the number of shapes by
 
 **Motions.** The allowed motions are just those of geometry: the maps of a lattice that keep lengths and angles, without the mirrorings for `:one_sided`, and only slides for `:fixed`. Cells touch exactly if their centers are as near as two can be. The definitions in src/geometry.stet use none of the motions' code.
 
-**Where the proofs stop.** They're about calls that return, and suppose that your test does. `Shape.of`, `standard_form`, `orientations` and `symmetries` are proved not to panic, but listings, `holes` and the rest aren't. Nothing is proved about time or memory. The proof about pausing covers one version of the package, and ends at the bookmark's JSON text.
+**Where the proofs stop.** They're about calls that return, and suppose that your test does. `Shape.of`, `standard_form`, `orientations` and `symmetries` are proved not to panic, but listings, `holes` and the rest aren't. Nothing is proved about time or memory, or that a listing of fillings comes to an end. The proofs about pausing cover one version of the package, and end at the bookmark's JSON text.
 
 ## What's only tested
-- That a listing's order never changes, and that bookmarks saved by the first version go on as they did. The tests hold that version's answers, with boxes and tests on every lattice, and some of its bookmarks as text.
-- That a bookmark is refused if neither this version's search nor the first one's comes to its place. Small listings are compared with a plain model of the first search, at every place and at the near misses.
+- That the order of a listing of shapes never changes, and that bookmarks saved by the first version go on as they did. The tests hold that version's answers, with boxes and tests on every lattice, and some of its bookmarks as text.
+- That a bookmark for shapes is refused if neither this version's search nor the first one's comes to its place. Small listings are compared with a plain model of the first search, at every place and at the near misses.
 - That the first shapes of a huge listing come soon. The tests count steps for every size in narrow, flat and square boxes of about 50 cells, and for nearly full ones of up to 2,500, and allow about 25 for each cell. With a test, it depends on how soon yours rejects a dead end.
-- That a listing doesn't panic. The tests step, save and resume queries and boxes from the smallest to the largest.
+- That a listing of shapes doesn't panic. The tests step, save and resume queries and boxes from the smallest to the largest.
 - That `holes` takes memory in proportion to the shape and its holes, however large its box is.
+- That the order of fillings never changes, and which of several interchangeable pieces takes each place.
+- That a bookmark for fillings is refused unless the search comes to its place. Small searches are tried at every place and at the near misses.
+- That a listing of fillings doesn't panic, even with a tray at the ends of Int's range.
+- How many steps the searches for fillings take: the pentomino trays, the first fillings of a large tray, spare copies, and pieces with too few cells.
 - Drawings, which reason is given for a refusal, and the order of holes and of symmetries.
 
-Listings, motions and holes are also compared with a slow model and with published counts, in case a claim is wrong.
+Listings of shapes and of fillings, motions and holes are also compared with a slow model and with published counts, in case a claim is wrong.
 
 ## What's checked at run time
 A cell that's given to `neighbors` or `apply` has to be on the lattice, and a motion that's given to `moved` or `then` has to be of the same lattice. Otherwise the call panics, as it does if a coordinate of its answer wouldn't fit in an Int.

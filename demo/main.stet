@@ -1,6 +1,7 @@
-// A tour of the package: a puzzle's pieces, some shelves, and a listing that's paused and resumed.
+// A tour of the package: a puzzle's pieces, some shelves, a wall that's filled with modules, and a
+// listing that's paused and resumed.
 import json
-import polyforms { Bookmark, BoundingBox, Cell, Listing, Query, Shape }
+import polyforms { Bookmark, BoundingBox, Cell, FillingListing, Listing, Puzzle, Query, Shape }
 
 fn show(shape: Shape) {
   ways = shape.orientations(:free).size.with_noun("orientation", "orientations")
@@ -24,6 +25,21 @@ fn main() {
   wall = BoundingBox { width: 3, height: 3 }
   shelves = Query { lattice: :square, size: 8, sameness: :fixed, box: wall }
   for shape in Listing.with_test(shelves, has_no_block) { show(shape) }
+
+  Console.print("Each different way to fill a wall around its window, with four bent modules:\n")
+  tray = List
+    .filled_by(16, at => Cell(at % 4, at / 4))
+    .filter(cell => cell.x % 3 == 0 or cell.y % 3 == 0)
+  bent = Shape.of(:square, [Cell(0, 0), Cell(1, 0), Cell(0, 1)])
+  puzzle = Puzzle {
+    lattice: :square,
+    tray,
+    pieces: List.filled(4, bent),
+    handling: :one_sided,
+    sameness: :free,
+  }
+
+  for filling in FillingListing(puzzle) { Console.print("{filling.drawing()}\n") }
 
   Console.print("The first piece of six cubes:\n")
   var listing = Listing(Query { lattice: :cubic, size: 6, sameness: :one_sided })

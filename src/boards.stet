@@ -84,6 +84,7 @@ internal fn Board.places_from(self, first: Size) -> List<Place> {
   places
 }
 
+// Whether there are enough pieces of each kind for these places.
 internal fn Board.has_pieces_for(self, places: [Place]) -> Bool {
   claim result == @is_stocked_for(places)
 
@@ -270,6 +271,7 @@ internal spec fn Board.can_add(self, laid: [Place], place: Place) -> Bool {
     and count_of_kind(laid, place.kind) < @stock.kinds[place.kind].size
 }
 
+// Whether they also fill the tray.
 internal spec fn Board.is_cover(self, laid: [Place]) -> Bool {
   laid.size > 0 and @is_start(laid) and every number in 0..@tray.size() { is_taken(laid, number) }
 }

@@ -7,6 +7,7 @@ import ./layouts { lies_on }
 import ./motions { Motion, Sameness }
 import ./shapes { Shape }
 
+// Which tray to fill, and with what.
 pub data Puzzle {
   lattice: Lattice,
   // The cells to cover, in any order. They may lie anywhere, and needn't be in one piece.
@@ -111,6 +112,7 @@ internal spec fn SavedPuzzle.is_of(self, puzzle: Puzzle) -> Bool {
     and every i in 0..@pieces.size { @pieces[i] == puzzle.pieces[i].cells }
 }
 
+// Whether none of the reasons to refuse a puzzle applies.
 internal spec fn Puzzle.is_sound(self) -> Bool {
   @tray.all(cell => @lattice.has(cell))
     and @tray.all_distinct(cell => cell)
@@ -151,6 +153,7 @@ internal spec fn Puzzle.are_alike(self, a: [[Cell]], b: [[Cell]]) -> Bool {
   layouts.are_alike(@lattice, @sameness, a, b)
 }
 
+// The cells of each piece, without regard to which piece it is.
 internal spec fn places_of(placed: [PlacedPiece]) -> [[Cell]] { placed.map(piece => piece.cells) }
 
 internal spec fn Puzzle.counts_as_same(self, motion: Motion) -> Bool {
