@@ -11,8 +11,10 @@ None.
 5. A shape's symmetries, holes and orientations are all of them, each once.
 6. I can take the first few shapes of a huge listing without waiting for the rest.
 7. Every filling that's listed covers my tray exactly, with my pieces, handled only as I allowed.
-8. Every way to fill my tray is listed exactly once, under the sameness that I chose.
+8. Every way to fill my tray that keeps my pins is listed exactly once, under the sameness that I chose.
 9. Pausing and resuming never skips or repeats a filling.
+10. Every filling that's listed has my pinned pieces just where I put them.
+11. A puzzle without pins lists the same fillings as it did before there were pins, in the same order and as fast, and the bookmarks that I've saved still resume.
 
 ## Other rules
 ### Shapes
@@ -33,6 +35,11 @@ None.
 - Two fillings are compared by their places alone, and not by which piece is in each. A motion moves a tray's parts together, as one rigid thing.
 - Of the fillings that count as the same, the one that's listed is the first that the search comes to. So the first few never wait for the rest.
 - The order of fillings is the same in every run and has to stay so, since saved bookmarks depend on it.
-- A puzzle is checked before anything is listed, so a piece of another lattice is refused even with an empty tray. The reason is the first bad cell of the tray, or else the first bad piece.
+- A puzzle is checked before anything is listed, so a piece of another lattice is refused even with an empty tray. The reason is the first bad cell of the tray, or else the first bad piece, or else the first bad pin.
 - Copies of a piece add no steps to the search, once there are as many as the tray could hold.
-- A bookmark holds its whole puzzle. It's refused unless that puzzle's search stops at its place. One that's been changed to another real place, or to another puzzle's, resumes from there.
+- A bookmark holds its whole puzzle, with its pins. It's refused unless that puzzle's search stops at its place. One that's been changed to another real place, or to another puzzle's, resumes from there.
+
+### Pins
+- Pins choose the fillings, and the sameness then applies among those. So a filling is never dropped for a copy that breaks a pin. Two that keep the pins are still compared by their places alone, and the motion between them needn't take a pin to a pin.
+- A pin with several faults is refused for its position first, then for the first of its cells that's outside the tray or in an earlier pin, and then for its shape. A position is a Size, so it can't be negative.
+- The search lays the pins first, at a step each, and then fills what's left as it would fill that tray with the other pieces. So pins can change the order of fillings, but the order in which they're given can't.
