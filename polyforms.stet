@@ -27,6 +27,7 @@ pub type CannotResume = listings.CannotResume
 
 pub type Puzzle = puzzles.Puzzle
 pub type NotAPuzzle = puzzles.NotAPuzzle
+pub type PinFault = puzzles.PinFault
 pub type Filling = fillings.Filling
 pub type PlacedPiece = fillings.PlacedPiece
 pub type FillingListing = filling_listings.FillingListing

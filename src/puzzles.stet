@@ -19,10 +19,23 @@ pub data Puzzle {
   // Whether a filling counts as the same when it's turned (one_sided), also mirrored (free) or
   // neither (fixed).
   sameness: Sameness,
+  // The pieces that have to lie on just these cells. Pins and their cells may be in any order.
+  pins: List<PlacedPiece> = [],
 }
 
-// A piece of another lattice is named by its position in the list.
-pub type NotAPuzzle = off_lattice(Cell) | repeated(Cell) | piece_of_other_lattice(Size)
+// A piece of another lattice, or a bad pin, is named by where it is in its own list, from 0.
+pub type NotAPuzzle =
+  | off_lattice(Cell)
+  | repeated(Cell)
+  | piece_of_other_lattice(Size)
+  | bad_pin(Size, PinFault)
+
+pub type PinFault =
+  | no_such_piece
+  | piece_already_pinned
+  | outside_tray(Cell)
+  | cell_already_pinned(Cell)
+  | wrong_shape
 
 NotAPuzzle is Shown {
   fn text(self) -> Text {
@@ -30,6 +43,19 @@ NotAPuzzle is Shown {
       :off_lattice(cell) => "the tray's {cell} isn't on the lattice"
       :repeated(cell) => "the tray has {cell} twice"
       :piece_of_other_lattice(position) => "the piece at position {position} is of another lattice"
+      :bad_pin(index, fault) => "the pin at index {index} is refused, since {fault}"
+    }
+  }
+}
+
+PinFault is Shown {
+  fn text(self) -> Text {
+    match self {
+      :no_such_piece => "there's no piece at its position"
+      :piece_already_pinned => "an earlier pin has its piece"
+      :outside_tray(cell) => "its {cell} isn't in the tray"
+      :cell_already_pinned(cell) => "its {cell} is in an earlier pin"
+      :wrong_shape => "its cells aren't its piece's, each once, facing a way that's allowed"
     }
   }
 }
@@ -48,6 +74,30 @@ internal fn Puzzle.check(self) fails NotAPuzzle {
   if @pieces.find_where(piece => piece.lattice != @lattice) is some(position) {
     fail :piece_of_other_lattice(position)
   }
+
+  @check_pins(given)
+}
+
+fn Puzzle.check_pins(self, tray: Set<Cell>) fails NotAPuzzle {
+  var positions = Set<Size>(), pinned = Set<Cell>()
+  for index, pin in @pins {
+    piece = @pieces.get(pin.position) else fail :bad_pin(index, :no_such_piece)
+    if not positions.add(pin.position) { fail :bad_pin(index, :piece_already_pinned) }
+
+    for cell in pin.cells {
+      if not tray.has(cell) { fail :bad_pin(index, :outside_tray(cell)) }
+      if pinned.has(cell) { fail :bad_pin(index, :cell_already_pinned(cell)) }
+    }
+
+    if not can_cover(piece, @handling, pin.cells) { fail :bad_pin(index, :wrong_shape) }
+    pinned.extend(pin.cells)
+  }
+}
+
+// Whether the cells are the piece's, each once, facing a way that the handling allows.
+fn can_cover(piece: Shape, handling: Sameness, cells: [Cell]) -> Bool {
+  shape = Shape.of(piece.lattice, cells) catch _ { return false }
+  piece.orientations(handling).has(shape)
 }
 
 // Whether there's a tray to fill, and the pieces have enough cells for it.

@@ -1,5 +1,7 @@
 // Trays, pieces and puzzles for the tests to try.
-import polyforms { Cell, FillingListing, Lattice, Listing, Puzzle, Query, Sameness, Shape }
+import polyforms {
+  Cell, FillingListing, Lattice, Listing, PlacedPiece, Puzzle, Query, Sameness, Shape,
+}
 import random { Rng }
 import ./model
 import ./samples { squares }
@@ -22,6 +24,16 @@ pub fn puzzle(
   lattice: Lattice = :square,
 ) -> Puzzle {
   Puzzle { lattice, tray, pieces, handling, sameness: :fixed }
+}
+
+// A pin on cells whose z is 0.
+pub fn pin(position: Size, cells: [(Int, Int)]) -> PlacedPiece {
+  PlacedPiece { position, cells: cells.map(((x, y)) => Cell(x, y)) }
+}
+
+// Eight dominoes in a 4 by 4 tray.
+pub fn pinned_dominoes(take pins: List<PlacedPiece>) -> Puzzle {
+  Puzzle { ..puzzle(rectangle(4, 4), dominoes(8)), pins }
 }
 
 // How many fillings there are when they're the same if fixed, one-sided and free.
