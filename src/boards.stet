@@ -5,6 +5,7 @@ import ./fillings { Filling, PlacedPiece }
 import ./lattices { Cell, Point }
 import ./layouts { lies_on }
 import ./motions { Motion }
+import ./pins { Pins }
 import ./puzzles { NotAPuzzle, Puzzle, are_apart, are_in_order, places_of }
 import ./shapes { Shape }
 import ./stocks { Stock }
@@ -14,13 +15,15 @@ internal type Board {
   internal readonly puzzle: Puzzle,
   internal readonly tray: Tray,
   internal readonly stock: Stock,
+  pins: Pins,
 }
   claim @puzzle.is_sound() and @stock.is_of(@puzzle.pieces, @puzzle.handling)
   claim @tray.lattice == @puzzle.lattice
   claim every cell: Cell { @tray.has(cell) == @puzzle.tray.has(cell) }
   // A puzzle has just one board, so a bookmark's numbers mean the same in every run.
-  claim identical(@tray, Tray(@puzzle.lattice, @puzzle.tray))
+  claim identical(@tray, Tray(@puzzle.lattice, @puzzle.tray, @pins.by_cell))
   claim identical(@stock, Stock(@puzzle.pieces, @puzzle.handling))
+  claim identical(@pins, Pins(@puzzle.pins))
 
 // Somewhere that a piece can lie: the numbers of the cells that it covers, in order, and its kind.
 internal data Place { cells: List<Size>, kind: Size }
@@ -32,12 +35,13 @@ internal fn Board.new(take puzzle: Puzzle) -> Board fails NotAPuzzle {
   claim if succeeds { result.puzzle == old puzzle }
 
   puzzle.check()
-  tray = Tray(puzzle.lattice, puzzle.tray)
+  pins = Pins(puzzle.pins)
+  tray = Tray(puzzle.lattice, puzzle.tray, pins.by_cell)
   stock = Stock(puzzle.pieces, puzzle.handling)
-  Board { puzzle, tray, stock }
+  Board { puzzle, tray, stock, pins }
 }
 
-// Returns the places whose first cell has this number, in order.
+// Returns the places whose first cell has this number, in order. A pinned cell only has its pin's.
 internal fn Board.places_from(self, first: Size) -> List<Place> {
   proved require first <= @tray.size()
 
@@ -45,6 +49,11 @@ internal fn Board.places_from(self, first: Size) -> List<Place> {
 
   var places = List<Place>()
   if first == @tray.size() { return places }
+  if first < @tray.pinned_count {
+    place = @pinned_place(first)
+    if place.cells[0] == first { places.push(place) }
+    return places
+  }
 
   proof orientations_are_on_the_lattice(self)
   for shape, kind in @stock.orientations {
@@ -84,6 +93,13 @@ internal fn Board.places_from(self, first: Size) -> List<Place> {
   places
 }
 
+// Returns the place of the pin that has the cell with this number.
+fn Board.pinned_place(self, number: Size) -> Place {
+  pin = @puzzle.pins[@pins.by_cell[@tray.cell(number)]]
+  cells = pin.cells.map(cell => @tray.number(cell)).sorted()
+  Place { cells, kind: @stock.orientations[@puzzle.pieces[pin.position]] }
+}
+
 // Whether there are enough pieces of each kind for these places.
 internal fn Board.has_pieces_for(self, places: [Place]) -> Bool {
   claim result == @is_stocked_for(places)
@@ -101,7 +117,8 @@ internal fn Board.has_pieces_for(self, places: [Place]) -> Bool {
   true
 }
 
-// Gives each place a piece. Of each kind, the earliest piece takes the place that comes first.
+// Gives each place a piece. Of each kind, the earliest piece that isn't pinned takes the place that
+// comes first.
 internal fn Board.filling(self, places: [Place]) -> Filling {
   proved require @is_cover(places)
 
@@ -162,7 +179,7 @@ fn Board.spot(self, place: Place) -> Spot {
   Spot { cells, kind: place.kind }
 }
 
-// Gives each spot in turn the earliest piece of its kind that's left.
+// Gives each spot in turn its pinned piece, or else the earliest of its kind that's left.
 fn Board.with_pieces(self, spots: [Spot]) -> List<PlacedPiece> {
   proved require every spot in spots { @has_spot(spot) }
 
@@ -182,7 +199,14 @@ fn Board.with_pieces(self, spots: [Spot]) -> List<PlacedPiece> {
       }
     }
 
-    position = @stock.kinds[spot.kind][used[spot.kind]]
+    if @pins.by_cell.get(spot.cells[0]) is some(index) {
+      pieces.push(PlacedPiece { position: @puzzle.pins[index].position, cells: spot.cells })
+      continue
+    }
+
+    positions = @stock.kinds[spot.kind]
+    while @pins.positions.has(positions[used[spot.kind]]) { used[spot.kind] += 1 }
+    position = positions[used[spot.kind]]
     proof stocks.no_piece_is_there_twice(
       @stock,
       @puzzle.pieces,

@@ -6,10 +6,17 @@ import ./layouts { lies_on }
 import ./motions { Motion }
 import ./shapes { Shape }
 
-// A cell's number is its position in the set.
-internal type Tray { internal readonly lattice: Lattice, sweep: Sweep, numbered: Set<Cell> }
-  claim every later in 0..@numbered.size {
-    every earlier in 0..later {
+// A cell's number is its position in the set. The pinned cells come first, so the search lays every
+// pin before it has a choice to make, and can't spend a pin's piece or cells on anything else.
+internal type Tray {
+  internal readonly lattice: Lattice,
+  internal readonly pinned_count: Size,
+  // The order of the cells that aren't pinned.
+  sweep: Sweep,
+  numbered: Set<Cell>,
+}
+  claim every later in @pinned_count..@numbered.size {
+    every earlier in @pinned_count..later {
       @sweep.key(@numbered.key_at(earlier)) < @sweep.key(@numbered.key_at(later))
     }
   }
@@ -46,22 +53,28 @@ fn crowding(coordinates: [Int]) -> Int {
   counts.values().sum(count => count * (count - 1) / 2)
 }
 
-internal fn Tray.new(lattice: Lattice, cells: [Cell]) -> Tray {
+internal fn Tray.new(lattice: Lattice, cells: [Cell], pinned: Map<Cell, Size>) -> Tray {
   proved require cells.all_distinct(cell => cell)
 
   claim result.lattice == lattice and every cell: Cell { result.has(cell) == cells.has(cell) }
 
-  sweep = narrowest_sweep(cells)
-  Tray { lattice, sweep, numbered: Set.of(cells.sorted_by(cell => sweep.key(cell))) }
+  var open = cells.filter(cell => not pinned.has(cell))
+  sweep = narrowest_sweep(open)
+  open.sort_by(cell => sweep.key(cell))
+  Tray { lattice, pinned_count: pinned.size, sweep, numbered: Set.of(pinned.keys() + open) }
 }
 
 internal fn Tray.size(self) -> Size { @numbered.size }
 internal fn Tray.cell(self, number: Size) -> Cell { @numbered.key_at(number) }
 
+internal fn Tray.number(self, cell: Cell) -> Size {
+  @numbered.position(cell) else panic("the cell isn't in the tray")
+}
+
 // Slides a shape so that the sweep meets it at the cell with this number. Returns the numbers that
-// it then covers, in order, or none if it isn't all in the tray.
+// it then covers, in order, or none if it isn't all in the tray and clear of the pins.
 internal fn Tray.covered_by(self, shape: Shape, first: Size) -> List<Size>? {
-  proved require shape.lattice == @lattice and first < @size()
+  proved require shape.lattice == @lattice and @pinned_count <= first < @size()
 
   claim if result is some(numbers) { @holds(shape, numbers) and numbers[0] == first }
   claim every numbers: List<Size> {
@@ -91,7 +104,9 @@ internal fn Tray.covered_by(self, shape: Shape, first: Size) -> List<Size>? {
 
     step = cell.minus(lead)
     if not target.can_add(step) { return none }
-    numbers.push(try @numbered.position(target.plus(step)))
+    number = try @numbered.position(target.plus(step))
+    if number < @pinned_count { return none }
+    numbers.push(number)
   }
 
   prove numbers.all_distinct(number => number)

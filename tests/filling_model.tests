@@ -9,14 +9,14 @@ pub type Layout = List<List<Cell>>
 type Outlines = List<List<Cell>>
 
 // Every filling, without regard to which count as the same. It cuts the tray into the pieces'
-// outlines in every way, and keeps those that there are enough pieces for.
+// outlines in every way, and keeps those that have the pins' places and enough pieces for the rest.
 pub fn fillings(puzzle: Puzzle) -> List<List<PlacedPiece>> {
   if puzzle.tray.is_empty() { return [] }
 
   lattice = puzzle.lattice
   pieces = puzzle.pieces.map(piece => model.orientations(lattice, puzzle.handling, piece.cells))
   outlines = Set.of(pieces.flatten()).into_list()
-  cuts(lattice, puzzle.tray.sorted(), outlines).filter_map(cut => with_pieces(lattice, cut, pieces))
+  cuts(lattice, puzzle.tray.sorted(), outlines).filter_map(cut => with_pieces(puzzle, cut, pieces))
 }
 
 fn cuts(lattice: Lattice, cells: [Cell], outlines: Outlines) -> List<Layout> {
@@ -35,16 +35,23 @@ fn cuts(lattice: Lattice, cells: [Cell], outlines: Outlines) -> List<Layout> {
   found
 }
 
-// Each piece in turn takes the first empty place that it can.
-fn with_pieces(lattice: Lattice, layout: Layout, pieces: [Outlines]) -> List<PlacedPiece>? {
+// Each pinned piece takes its own place. Then each of the others in turn takes the first empty
+// place that it can.
+fn with_pieces(puzzle: Puzzle, layout: Layout, pieces: [Outlines]) -> List<PlacedPiece>? {
   var empty = copy layout, placed = List<PlacedPiece>()
+  for pin in puzzle.pins {
+    at = try empty.find(pin.cells.sorted())
+    placed.push(PlacedPiece { position: pin.position, cells: empty.remove(at) })
+  }
+
   for position, outlines in pieces {
-    if empty.find_where(place => outlines.has(model.slid(lattice, place))) is some(at) {
+    if puzzle.pins.any(pin => pin.position == position) { continue }
+    if empty.find_where(place => outlines.has(model.slid(puzzle.lattice, place))) is some(at) {
       placed.push(PlacedPiece { position, cells: empty.remove(at) })
     }
   }
 
-  if empty.is_empty() { placed } else { none }
+  if empty.is_empty() { placed.sorted_by(piece => piece.position) } else { none }
 }
 
 // Names a filling by the least of its images, so two have the same name just if they count as the

@@ -3,6 +3,7 @@ import polyforms {
   Cell, FillingListing, Lattice, Listing, PlacedPiece, Puzzle, Query, Sameness, Shape,
 }
 import random { Rng }
+import ./filling_model
 import ./model
 import ./samples { squares }
 
@@ -86,6 +87,30 @@ pub fn made_up(lattice: Lattice, handling: Sameness, seed: u32) -> Puzzle {
 
   rng.shuffle(edit pieces)
   puzzle(tray, pieces, handling, lattice)
+}
+
+// The same, with some pins. Each is taken from any one of the puzzle's fillings, so together they
+// may leave no way to finish. It's moved to any of the pieces that could take its place.
+pub fn made_up_with_pins(lattice: Lattice, handling: Sameness, seed: u32) -> Puzzle {
+  var given = made_up(lattice, handling, seed), rng = random.new(seed)
+  fillings = filling_model.fillings(given)
+  if fillings.is_empty() { return given }
+
+  for _ in 0..=rng.below(4) {
+    filling = fillings[rng.below(fillings.size)]
+    var cells = copy filling[rng.below(filling.size)].cells
+    if given.pins.any(other => other.cells.any(cell => cells.has(cell))) { continue }
+
+    outlines = model.orientations(lattice, handling, cells)
+    positions = List.filled_by(given.pieces.size, at => at).filter(at => {
+      outlines.has(given.pieces[at].cells) and not given.pins.any(other => other.position == at)
+    })
+
+    rng.shuffle(edit cells)
+    given.pins.push(PlacedPiece { position: rng.choice(positions) else continue, cells })
+  }
+
+  given
 }
 
 fn made_up_tray(lattice: Lattice, edit rng: Rng) -> List<Cell> {

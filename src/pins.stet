@@ -1,0 +1,20 @@
+// A puzzle's pins, as the search looks them up.
+import ./fillings { PlacedPiece }
+import ./lattices { Cell }
+
+internal type Pins {
+  // Each pinned cell, and where its pin is in the puzzle's list.
+  internal readonly by_cell: Map<Cell, Size>,
+  // The pinned pieces' positions.
+  internal readonly positions: Set<Size>,
+}
+
+internal fn Pins.new(pins: [PlacedPiece]) -> Pins {
+  var by_cell = Map<Cell, Size>(), positions = Set<Size>()
+  for index, pin in pins {
+    for cell in pin.cells { by_cell[cell] = index }
+    positions.put(pin.position)
+  }
+
+  Pins { by_cell, positions }
+}
