@@ -100,6 +100,14 @@ fn Board.pinned_place(self, number: Size) -> Place {
   Place { cells, kind: @stock.orientations[@puzzle.pieces[pin.position]] }
 }
 
+// Whether each of these places is a pin's, or else is clear of the pins.
+internal fn Board.keeps_pins(self, places: [Place]) -> Bool {
+  places.all(place => {
+    first = place.cells[0]
+    first >= @tray.pinned_count or place == @pinned_place(first)
+  })
+}
+
 // Whether there are enough pieces of each kind for these places.
 internal fn Board.has_pieces_for(self, places: [Place]) -> Bool {
   claim result == @is_stocked_for(places)

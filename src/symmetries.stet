@@ -68,8 +68,8 @@ fn Symmetry.of(board: Board, motion: Motion) -> Symmetry? {
 }
 
 // Whether a filling that counts as the same has been found already. The search finds fillings in
-// order of their places. An image that needs pieces which aren't there is no filling, and so is
-// never found.
+// order of their places. An image that needs pieces which aren't there, or that breaks a pin, is no
+// filling, and so is never found.
 internal fn is_repeat(board: Board, symmetries: [Symmetry], places: [Place]) -> Bool {
   proved require are_of(board, symmetries) and board.is_cover(places)
 
@@ -81,7 +81,7 @@ internal fn is_repeat(board: Board, symmetries: [Symmetry], places: [Place]) -> 
 
     image = symmetry.moved(places) else continue
     proof image_is_alike(board, symmetry, places, image)
-    if image < places and board.has_pieces_for(image) { return true }
+    if image < places and board.has_pieces_for(image) and board.keeps_pins(image) { return true }
 
     prove every other: List<Place> {
       if board.is_cover(other) and symmetry.takes_all(places, other) { other == image }

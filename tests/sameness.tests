@@ -3,7 +3,8 @@ import polyforms { Cell, FillingListing, Lattice, Puzzle, Sameness, Shape }
 import ./filling_model { class_of }
 import ./model
 import ./puzzles {
-  counts, dominoes, every_shape, made_up, puzzle, rectangle, slid_by, soma_cube, steps_for,
+  counts, dominoes, every_shape, made_up, made_up_with_pins, pin, puzzle, rectangle, slid_by,
+  soma_cube, steps_for,
 }
 import ./samples { squares }
 
@@ -31,6 +32,19 @@ test "a filling is listed even if its mirror image needs pieces that aren't ther
   expect counts(puzzle(tray, [l, j, j], :one_sided)) == [1, 1, 1]
   expect counts(puzzle(tray, [l, l, j, j], :one_sided)) == [2, 2, 1]
   expect [(l, l), (j, j), (l, j)].all(((a, b)) => counts(puzzle(tray, [a, b])) == [2, 2, 1])
+}
+
+test "a filling is listed even if a copy that breaks a pin would come first" {
+  row = puzzle(rectangle(3, 1), [squares(["##"]), squares(["#"])])
+  pinned = each(pin(0, [(0, 0), (1, 0)]), pin(0, [(1, 0), (2, 0)]), pin(1, [(2, 0)]))
+  expect counts(Puzzle { ..row, pins: [pinned] }) == [1, 1, 1]
+}
+
+test "fillings that keep the pins are compared by their places alone" {
+  // Two of them are each other's images, by motions that take the pin to the tray's other end.
+  x = each(0, 4)
+  given = Puzzle { ..puzzle(rectangle(5, 2), dominoes(5)), pins: [pin(2, [(x, 0), (x, 1)])] }
+  expect counts(given) == [5, 4, 4]
 }
 
 test "rhombi fill a hexagon of triangles" {
@@ -106,17 +120,24 @@ test "of the model's fillings that count as the same, just the first to be found
   seed: u32,
 ) {
   for lattice in Lattice.all {
-    for handling in Sameness.all {
-      fixed = made_up(lattice, handling, seed)
-      every_filling = FillingListing(fixed).map(filling => filling.pieces)
-      expect Set.of(every_filling) == Set.of(filling_model.fillings(fixed))
+    for handling in Sameness.all { expect_firsts(made_up(lattice, handling, seed)) }
+  }
+}
 
-      for sameness in Sameness.all {
-        given = Puzzle { ..fixed, sameness }
-        var seen = Set<filling_model.Layout>()
-        firsts = every_filling.filter(filling => seen.add(class_of(given, filling)))
-        expect FillingListing(given).map(filling => filling.pieces) == firsts
-      }
-    }
+test "the same holds of the fillings that keep some pins" (seed: u32) {
+  for lattice in Lattice.all {
+    for handling in Sameness.all { expect_firsts(made_up_with_pins(lattice, handling, seed)) }
+  }
+}
+
+fn expect_firsts(fixed: Puzzle) {
+  every_filling = FillingListing(fixed).map(filling => filling.pieces)
+  expect Set.of(every_filling) == Set.of(filling_model.fillings(fixed))
+
+  for sameness in Sameness.all {
+    given = Puzzle { ..fixed, sameness }
+    var seen = Set<filling_model.Layout>()
+    firsts = every_filling.filter(filling => seen.add(class_of(given, filling)))
+    expect FillingListing(given).map(filling => filling.pieces) == firsts
   }
 }
