@@ -1,6 +1,7 @@
 // A tray, and the pieces that may fill it.
 part proofs/puzzles
 
+import json { Json }
 import ./fillings { PlacedPiece }
 import ./lattices { Cell, Lattice, Point, point, points }
 import ./layouts { lies_on }
@@ -115,13 +116,24 @@ internal data SavedPuzzle {
   pieces: List<List<Cell>>,
   handling: Sameness,
   sameness: Sameness,
+  pins: List<PlacedPiece> = [],
 }
+
+// A puzzle without pins is saved as it was before there were any.
+SavedPuzzle is Json { omits_defaults = true }
 
 internal fn Puzzle.saved(self) -> SavedPuzzle {
   claim result.is_of(self)
 
   pieces = @pieces.map(piece => piece.cells)
-  SavedPuzzle { lattice: @lattice, tray: @tray, pieces, handling: @handling, sameness: @sameness }
+  SavedPuzzle {
+    lattice: @lattice,
+    tray: @tray,
+    pieces,
+    handling: @handling,
+    sameness: @sameness,
+    pins: @pins,
+  }
 }
 
 // Returns none unless each piece has just the cells of a shape, in their order.
@@ -148,7 +160,14 @@ internal fn SavedPuzzle.restored(self) -> Puzzle? {
     pieces.push(piece)
   }
 
-  Puzzle { lattice: @lattice, tray: @tray, pieces, handling: @handling, sameness: @sameness }
+  Puzzle {
+    lattice: @lattice,
+    tray: @tray,
+    pieces,
+    handling: @handling,
+    sameness: @sameness,
+    pins: @pins,
+  }
 }
 
 // Claims about fillings are written in these terms.
@@ -158,6 +177,7 @@ internal spec fn SavedPuzzle.is_of(self, puzzle: Puzzle) -> Bool {
     and @tray == puzzle.tray
     and @handling == puzzle.handling
     and @sameness == puzzle.sameness
+    and @pins == puzzle.pins
     and @pieces.size == puzzle.pieces.size
     and every i in 0..@pieces.size { @pieces[i] == puzzle.pieces[i].cells }
 }

@@ -3,7 +3,10 @@ import polyforms {
   Cell, DamagedBookmark, Filling, FillingBookmark, FillingListing, Lattice, Puzzle, Sameness,
 }
 import ./model
-import ./puzzles { dominoes, every_shape, made_up, puzzle, rectangle, slid_by, soma_cube }
+import ./puzzles {
+  dominoes, every_shape, made_up, made_up_with_pins, pin, pinned_dominoes, puzzle, rectangle,
+  slid_by, soma_cube,
+}
 
 fn resumed(saved: Str) -> FillingListing {
   FillingListing.resume(json.decode<FillingBookmark>(saved))
@@ -32,7 +35,15 @@ test "saving and resuming before every step changes no filling" (
   sameness: Sameness,
   seed: u32,
 ) {
-  var listing = FillingListing(Puzzle { ..made_up(lattice, handling, seed), sameness })
+  expect_same_steps(Puzzle { ..made_up(lattice, handling, seed), sameness })
+}
+
+test "nor does it with pins" (lattice: Lattice, handling: Sameness, sameness: Sameness, seed: u32) {
+  expect_same_steps(Puzzle { ..made_up_with_pins(lattice, handling, seed), sameness })
+}
+
+fn expect_same_steps(given: Puzzle) {
+  var listing = FillingListing(given)
   var paused = copy listing
   for _ in 0..60 {
     paused = resumed(json.encode(paused.bookmark()))
@@ -45,6 +56,15 @@ test "a listing that's paused at every step runs to its end, wherever its tray l
   tray = slid_by(rectangle(each(0, 4), 4), slide)
   given = Puzzle { ..puzzle(tray, dominoes(each(7, 20))), sameness: each(Sameness.all) }
   expect list_with_pauses(given, 1) == FillingListing(given).list()
+}
+
+test "a paused listing keeps its pins, and lists a tray that they cover just once" {
+  pins =
+    List.filled_by(each(1, 8), at => pin(7 - at, [(at % 4, at / 4 * 2), (at % 4, at / 4 * 2 + 1)]))
+  given = Puzzle { ..pinned_dominoes(pins), sameness: each(Sameness.all) }
+  listed = list_with_pauses(given, 1)
+  expect listed == FillingListing(given).list()
+  expect (listed.size == 1) == (pins.size == 8)
 }
 
 test "the Soma cube has the same solutions when it's paused every 1,000 steps" {
@@ -69,7 +89,8 @@ fn at_place(given: Puzzle, laid: [List<Int>], taken_back: [Int]) -> Text {
 
 test "a bookmark is refused unless the search comes to its place" {
   singles = List.filled(each(0, 1, 2), every_shape(:square, 1)[0])
-  given = puzzle(rectangle(2, 2), dominoes(each(1, 2)) + singles, each(Sameness.fixed, :free))
+  unpinned = puzzle(rectangle(2, 2), dominoes(each(1, 2)) + singles, each(Sameness.fixed, :free))
+  given = each(unpinned, Puzzle { ..unpinned, pins: [pin(0, [(1, 1), (0, 1)])] })
   real = every_bookmark(given)
   places: List<List<Int>> = [
     [],
@@ -131,11 +152,37 @@ test "a bookmark with a damaged puzzle is refused" {
   expect resumed(sample.replace(right, wrong)) fails DamagedBookmark {}
 }
 
+// The same puzzle with its first piece pinned at the right, just after the pin has been laid.
+fn pinned_sample() -> Text {
+  (head, _) = sample.cut_text(`},"laid"`)
+  head
+    + `,"pins":[{"position":0,"cells":[{"x":2,"y":1,"z":0},{"x":2,"y":0,"z":0}]}]},`
+    + `"laid":[[0,1]],"taken_back":[]}`
+}
+
+test "a bookmark with pins that was saved as text goes on with its fillings" {
+  expect resumed(pinned_sample()).map(filling => filling.drawing())
+    == ["B C A\nB C A", "C C A\nB B A"]
+}
+
+test "a bookmark with a bad pin, or with a piece where its pin should be, is refused" {
+  (right, wrong) = each(
+    (`"position":0`, `"position":3`),
+    (`{"x":2,"y":0,"z":0}]}]`, `{"x":0,"y":0,"z":0}]}]`),
+    (`"laid":[[0,1]]`, `"laid":[[2,3]]`),
+    (`"laid":[[0,1]]`, `"laid":[[0,5]]`),
+  )
+
+  expect pinned_sample().contains(right)
+  expect resumed(pinned_sample().replace(right, wrong)) fails DamagedBookmark {}
+}
+
 test "a bookmark with any digit changed is refused, or is a place in its own puzzle's search" {
-  for at, byte in sample.bytes {
+  text: Text = each(sample, pinned_sample())
+  for at, byte in text.bytes {
     if not byte.is_digit() { continue }
     for number in ["0", "1", "2", "5", "-1", "{Int.max_value()}", "{Int.min_value()}"] {
-      saved = "{sample[..at]}{number}{sample[at + 1..]}"
+      saved = "{text[..at]}{number}{text[at + 1..]}"
       listing = resumed(saved) catch _ { continue }
       expect json.encode(listing.bookmark()) == saved
 
@@ -149,15 +196,24 @@ test "a bookmark with any digit changed is refused, or is a place in its own puz
 // A saved bookmark depends on the order of the search, so a change that breaks this one would make
 // users' listings skip or repeat fillings.
 test "the order of each lattice's fillings doesn't change" {
-  expect Lattice.all.map(order_digest) == [328433, 679, 472779, 208679]
+  expect Lattice.all.map(lattice => order_digest(lattice, 0)) == [328433, 679, 472779, 208679]
 }
 
-fn order_digest(lattice: Lattice) -> Int {
+test "nor does their order with a pin" {
+  expect Lattice.all.map(lattice => order_digest(lattice, 1)) == [410313, 694061, 623996, 663836]
+}
+
+// The pins are taken from the first filling that's listed without them.
+fn order_digest(lattice: Lattice, pin_count: Int) -> Int {
   pieces = [1, 2, 3, 4].flat_map(size => every_shape(lattice, size))
   var digest = 0
   for far in [Cell(1, 2, 3), Cell(3, 1, 2), Cell(2, 3, 1), Cell(2, 2, 2)] {
     tray = model.block(lattice, Cell(1, 1, 1), far)
-    var listing = FillingListing(Puzzle { ..puzzle(tray, pieces, :free, lattice), sameness: :free })
+    var given = Puzzle { ..puzzle(tray, pieces, :free, lattice), sameness: :free }
+    var unpinned = FillingListing(given)
+    if unpinned.next() is some(first) { given.pins = first.pieces.first_items(pin_count).list() }
+
+    var listing = FillingListing(given)
     while listing.next() is some(filling) {
       text = json.encode(listing.bookmark()) + filling.drawing()
       for byte in text.bytes { digest = (digest * 31 + byte) % 1_000_003 }
