@@ -207,13 +207,13 @@ fn Board.with_pieces(self, spots: [Spot]) -> List<PlacedPiece> {
       }
     }
 
-    if @pins.by_cell.get(spot.cells[0]) is some(index) {
+    if @pins.index_at(spot.cells[0]) is some(index) {
       pieces.push(PlacedPiece { position: @puzzle.pins[index].position, cells: spot.cells })
       continue
     }
 
     positions = @stock.kinds[spot.kind]
-    while @pins.positions.has(positions[used[spot.kind]]) { used[spot.kind] += 1 }
+    while @pins.has_piece(positions[used[spot.kind]]) { used[spot.kind] += 1 }
     position = positions[used[spot.kind]]
     proof stocks.no_piece_is_there_twice(
       @stock,

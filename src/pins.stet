@@ -6,7 +6,7 @@ internal type Pins {
   // Each pinned cell, and where its pin is in the puzzle's list.
   internal readonly by_cell: Map<Cell, Size>,
   // The pinned pieces' positions.
-  internal readonly positions: Set<Size>,
+  positions: Set<Size>,
 }
 
 internal fn Pins.new(pins: [PlacedPiece]) -> Pins {
@@ -17,4 +17,14 @@ internal fn Pins.new(pins: [PlacedPiece]) -> Pins {
   }
 
   Pins { by_cell, positions }
+}
+
+// These two are asked about every piece of every filling, so they hash nothing if there are no
+// pins.
+internal fn Pins.index_at(self, cell: Cell) -> Size? {
+  if @by_cell.is_empty() { none } else { @by_cell.get(cell) }
+}
+
+internal fn Pins.has_piece(self, position: Size) -> Bool {
+  not @positions.is_empty() and @positions.has(position)
 }
