@@ -1,6 +1,8 @@
 // Fills trays that are too large for the other tests.
 import json
-import polyforms { Cell, FillingBookmark, FillingListing, Listing, Puzzle, Query, Sameness, Shape }
+import polyforms {
+  Cell, FillingBookmark, FillingListing, Listing, PlacedPiece, Puzzle, Query, Sameness, Shape,
+}
 
 fn rectangle(width: Int, height: Int) -> List<Cell> {
   List.filled_by(width * height, at => Cell(at % width, at / width))
@@ -46,6 +48,38 @@ fn check_large_tray(side: Int, piece: [Cell]) {
   }
 }
 
+// Pins copies of a block all over a square tray, from the last piece to the first, and leaves out
+// the last few. Each tray here has just one way to finish.
+fn check_large_pins(side: Int, width: Int, height: Int, unpinned: Int) {
+  (block, across) = (rectangle(width, height), side / width)
+  count = across * (side / height)
+  pins = List.filled_by(count - unpinned, at => {
+    cells = block.map(cell => Cell(cell.x + at % across * width, cell.y + at / across * height))
+    PlacedPiece { position: count - 1 - at, cells }
+  })
+
+  pieces = List.filled(count, Shape.of(:square, block))
+  tray = rectangle(side, side)
+  var listing = FillingListing(Puzzle {
+    lattice: :square,
+    tray,
+    pieces,
+    handling: :free,
+    sameness: :free,
+    pins,
+  })
+
+  first = listing.next() else panic("there's no way to finish")
+  if not pins.all(pin => first.pieces[pin.position].cells == pin.cells.sorted()) {
+    panic("a pinned piece has moved")
+  }
+
+  var resumed = FillingListing.resume(json.decode<FillingBookmark>(json.encode(listing.bookmark())))
+  if listing.next() is not none or resumed.next() is not none {
+    panic("there's a second way to finish")
+  }
+}
+
 // The published counts on two more lattices: pentominoes in a box, and hexiamonds in a rhombus.
 fn check_other_lattices() {
   flat = Listing(Query { lattice: :square, size: 5, sameness: :free })
@@ -88,4 +122,7 @@ fn main() {
   check_other_lattices()
   check_large_tray(400, rectangle(2, 1))
   check_large_tray(400, rectangle(200, 100))
+  check_large_pins(400, 2, 1, 0)
+  check_large_pins(400, 2, 1, 200)
+  check_large_pins(400, 200, 100, 1)
 }
