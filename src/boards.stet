@@ -1,12 +1,12 @@
 // A puzzle in the terms that the search uses: numbered cells, and kinds of piece.
-part proofs/boards
+part proofs/boards, proofs/pins
 
 import ./fillings { Filling, PlacedPiece }
 import ./lattices { Cell, Point }
 import ./layouts { lies_on }
 import ./motions { Motion }
 import ./pins { Pins }
-import ./puzzles { NotAPuzzle, Puzzle, are_apart, are_in_order, places_of }
+import ./puzzles { NotAPuzzle, Puzzle, are_apart, are_in_order, have_same_cells, places_of }
 import ./shapes { Shape }
 import ./stocks { Stock }
 import ./trays { Tray }
@@ -20,6 +20,7 @@ internal type Board {
   claim @puzzle.is_sound() and @stock.is_of(@puzzle.pieces, @puzzle.handling)
   claim @tray.lattice == @puzzle.lattice
   claim every cell: Cell { @tray.has(cell) == @puzzle.tray.has(cell) }
+  claim @pins.is_of(@puzzle.pins) and @tray.begins_with(@pins.by_cell)
   // A puzzle has just one board, so a bookmark's numbers mean the same in every run.
   claim identical(@tray, Tray(@puzzle.lattice, @puzzle.tray, @pins.by_cell))
   claim identical(@stock, Stock(@puzzle.pieces, @puzzle.handling))
@@ -89,19 +90,42 @@ internal fn Board.places_from(self, first: Size) -> List<Place> {
     places.has(place) == (@has_place(place) and place.cells[0] == first)
   }
 
+  prove every place in places { @suits_pins(place) } by { open_place_suits_pins(self, place) }
+
   prove are_rising(places)
   places
 }
 
 // Returns the place of the pin that has the cell with this number.
 fn Board.pinned_place(self, number: Size) -> Place {
+  proved require number < @tray.pinned_count
+
+  claim @has_place(result) and @suits_pins(result)
+  claim every place: Place {
+    if @has_place(place) and @suits_pins(place) and place.cells[0] == number { place == result }
+  }
+
   pin = @puzzle.pins[@pins.by_cell[@tray.cell(number)]]
-  cells = pin.cells.map(cell => @tray.number(cell)).sorted()
-  Place { cells, kind: @stock.orientations[@puzzle.pieces[pin.position]] }
+  prove @puzzle.pins.has(pin) and pin.cells.has(@tray.cell(number))
+  proof puzzles.pins_are_apart(@puzzle)
+  cells = @tray.numbers(pin.cells)
+  place = Place { cells, kind: @stock.orientations[@puzzle.pieces[pin.position]] }
+  proof pin_has_one_place(self, pin, place, number)
+  place
 }
 
 // Whether each of these places is a pin's, or else is clear of the pins.
 internal fn Board.keeps_pins(self, places: [Place]) -> Bool {
+  proved require every place in places { @has_place(place) }
+
+  claim result == @all_suit_pins(places)
+
+  prove every place in places {
+    if place.cells[0] >= @tray.pinned_count { @suits_pins(place) }
+  } by {
+    open_place_suits_pins(self, place)
+  }
+
   places.all(place => {
     first = place.cells[0]
     first >= @tray.pinned_count or place == @pinned_place(first)
@@ -165,7 +189,7 @@ internal fn Board.filling(self, places: [Place]) -> Filling {
 data Spot { cells: List<Cell>, kind: Size }
 
 fn Board.spot(self, place: Place) -> Spot {
-  proved require @has_place(place)
+  proved require @has_place(place) and @suits_pins(place)
 
   claim @has_spot(result) and result.kind == place.kind
   claim every cell: Cell {
@@ -184,23 +208,29 @@ fn Board.spot(self, place: Place) -> Spot {
     layouts.order_does_not_matter(shape, @tray.cells_at(place.cells), cells)
   }
 
+  prove @puzzle.suits_pins(cells)
   Spot { cells, kind: place.kind }
 }
 
 // Gives each spot in turn its pinned piece, or else the earliest of its kind that's left.
 fn Board.with_pieces(self, spots: [Spot]) -> List<PlacedPiece> {
-  proved require every spot in spots { @has_spot(spot) }
+  proved require @are_right_spots(spots)
 
   claim result.size == spots.size and result.all_distinct(piece => piece.position)
   claim every i in 0..spots.size {
-    result[i].cells == spots[i].cells and @puzzle.allows(result[i])
+    result[i].cells == spots[i].cells and @puzzle.allows(result[i]) and @obeys_pins(result[i])
   }
 
   var used = List<Size>.filled(@stock.kinds.size, 0), pieces = List<PlacedPiece>()
   for at, spot in spots {
     invariant pieces.size == at and used.size == @stock.kinds.size
+    invariant every i in 0..at {
+      pieces[i].cells == spots[i].cells and @puzzle.allows(pieces[i]) and @obeys_pins(pieces[i])
+    }
+
+    invariant pieces.all_distinct(piece => piece.position)
     invariant every piece in pieces {
-      any kind in 0..used.size {
+      @pins.has_piece(piece.position) or any kind in 0..used.size {
         any n in 0..@stock.kinds[kind].size {
           n < used[kind] and @stock.kinds[kind][n] == piece.position
         }
@@ -208,24 +238,22 @@ fn Board.with_pieces(self, spots: [Spot]) -> List<PlacedPiece> {
     }
 
     if @pins.index_at(spot.cells[0]) is some(index) {
-      pieces.push(PlacedPiece { position: @puzzle.pins[index].position, cells: spot.cells })
+      piece = PlacedPiece { position: @puzzle.pins[index].position, cells: spot.cells }
+      proof pinned_piece_will_do(self, spot, piece, index)
+      pieces.push(piece)
       continue
     }
 
     positions = @stock.kinds[spot.kind]
-    while @pins.has_piece(positions[used[spot.kind]]) { used[spot.kind] += 1 }
-    position = positions[used[spot.kind]]
-    proof stocks.no_piece_is_there_twice(
-      @stock,
-      @puzzle.pieces,
-      @puzzle.handling,
-      spot.kind,
-      used[spot.kind],
-    )
+    var next = used[spot.kind]
+    while @pins.has_piece(positions[next]) { next += 1 }
+    position = positions[next]
+    proof stocks.no_piece_is_there_twice(@stock, @puzzle.pieces, @puzzle.handling, spot.kind, next)
     piece = PlacedPiece { position, cells: spot.cells }
     proof any_piece_of_its_kind_will_do(self, spot, piece)
+    proof unpinned_piece_will_do(self, spot, piece)
     pieces.push(piece)
-    used[spot.kind] += 1
+    used[spot.kind] = next + 1
   }
 
   pieces
@@ -248,12 +276,37 @@ internal spec fn Board.takes_place(self, shape: Shape, place: Place) -> Bool {
   @stock.orientations.get(shape) == place.kind and @tray.holds(shape, place.cells)
 }
 
+// Whether a place is a pin's, or else is clear of the pins.
+internal spec fn Board.suits_pins(self, place: Place) -> Bool {
+  opaque
+
+  @puzzle.suits_pins(@tray.cells_at(place.cells))
+}
+
+internal spec fn Board.all_suit_pins(self, places: [Place]) -> Bool {
+  every place in places { @suits_pins(place) }
+}
+
+// Whether a piece is on each pin's cells if it's that pin's, and otherwise clear of them.
+spec fn Board.obeys_pins(self, piece: PlacedPiece) -> Bool {
+  opaque
+
+  every pin in @puzzle.pins {
+    if piece.position == pin.position {
+      have_same_cells(piece.cells, pin.cells)
+    } else {
+      are_apart(piece.cells, pin.cells)
+    }
+  }
+}
+
 spec fn Board.has_spot(self, spot: Spot) -> Bool {
   opaque
 
   claim if result { spot.kind < @stock.kinds.size and spot.cells.size > 0 }
 
   are_in_order(spot.cells)
+    and @puzzle.suits_pins(spot.cells)
     and (every cell in spot.cells { @puzzle.tray.has(cell) })
     and any shape: Shape {
       @stock.orientations.get(shape) == spot.kind and lies_on(shape, spot.cells)
@@ -274,11 +327,13 @@ internal spec fn Board.are_places_from(self, first: Int, places: [Place]) -> Boo
   opaque
 
   claim if result {
-    every place in places { @has_place(place) and place.cells[0] == first }
+    every place in places {
+      @has_place(place) and @suits_pins(place) and place.cells[0] == first
+    }
   }
 
   are_rising(places) and every place: Place {
-    places.has(place) == (@has_place(place) and place.cells[0] == first)
+    places.has(place) == (@has_place(place) and @suits_pins(place) and place.cells[0] == first)
   }
 }
 
@@ -295,9 +350,10 @@ internal spec fn Board.is_start(self, laid: [Place]) -> Bool {
   every at in 0..laid.size { @can_add(laid[..at], laid[at]) }
 }
 
-// Whether a place covers the first gap, has room, and has a piece to spare.
+// Whether a place covers the first gap, suits the pins, has room, and has a piece to spare.
 internal spec fn Board.can_add(self, laid: [Place], place: Place) -> Bool {
   @has_place(place)
+    and @suits_pins(place)
     and (every number in 0..place.cells[0] { is_taken(laid, number) })
     and (every number in place.cells { not is_taken(laid, number) })
     and count_of_kind(laid, place.kind) < @stock.kinds[place.kind].size

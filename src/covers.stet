@@ -100,7 +100,7 @@ internal fn Cover.find_fit(self, cells: [Size]) -> Size? {
 }
 
 fn Cover.fits(self, place: Place) -> Bool {
-  proved require @board.has_place(place) and place.cells[0] == @gap
+  proved require @board.has_place(place) and @board.suits_pins(place) and place.cells[0] == @gap
 
   claim result == @board.can_add(@laid, place)
 

@@ -49,8 +49,8 @@ fn saved_and_resumed(take listing: FillingListing) -> FillingListing fails Damag
   FillingListing.resume(json.try_decode<FillingBookmark>(saved) else fail DamagedBookmark {})
 }
 
-// Each is a filling of the puzzle, no two count as the same, and each way to fill the tray counts
-// as one of them. An empty tray has none.
+// Each is a filling of the puzzle that keeps its pins, no two count as the same, and each such
+// filling counts as one of them. An empty tray has none.
 spec fn is_right_list(puzzle: Puzzle, listed: [Filling]) -> Bool {
   (every filling in listed { puzzle.tray.size > 0 and puzzle.is_filled_by(filling.pieces) })
     and has_no_copies(puzzle, listed)
@@ -66,5 +66,27 @@ spec fn has_no_copies(puzzle: Puzzle, listed: [Filling]) -> Bool {
 spec fn has_copy(puzzle: Puzzle, listed: [Filling], placed: [PlacedPiece]) -> Bool {
   any filling in listed {
     puzzle.are_alike(places_of(filling.pieces), places_of(placed))
+  }
+}
+
+// No filling of such a list leaves out a pinned piece or moves it, and no other piece has any of
+// its cells.
+internal proof fn pins_stay_put(
+  puzzle: Puzzle,
+  listed: [Filling],
+  filling: Filling,
+  pin: PlacedPiece,
+) {
+  require is_right_list(puzzle, listed), listed.has(filling), puzzle.pins.has(pin)
+
+  claim any piece in filling.pieces { piece.position == pin.position }
+  claim every piece in filling.pieces {
+    every cell: Cell {
+      if piece.position == pin.position {
+        piece.cells.has(cell) == pin.cells.has(cell)
+      } else {
+        not (piece.cells.has(cell) and pin.cells.has(cell))
+      }
+    }
   }
 }

@@ -6,6 +6,7 @@ import ./fillings { PlacedPiece }
 import ./lattices { Cell, Lattice, Point, point, points }
 import ./layouts { lies_on }
 import ./motions { Motion, Sameness }
+import ./pieces as connected
 import ./shapes { Shape }
 
 // Which tray to fill, and with what.
@@ -80,8 +81,21 @@ internal fn Puzzle.check(self) fails NotAPuzzle {
 }
 
 fn Puzzle.check_pins(self, tray: Set<Cell>) fails NotAPuzzle {
+  proved require every cell: Cell { tray.has(cell) == @tray.has(cell) }
+
+  claim succeeds == @can_pin_all(@pins)
+
   var positions = Set<Size>(), pinned = Set<Cell>()
   for index, pin in @pins {
+    invariant @can_pin_all(@pins[..index])
+    invariant every position: Size {
+      positions.has(position) == any earlier in 0..index { @pins[earlier].position == position }
+    }
+
+    invariant every cell: Cell {
+      pinned.has(cell) == any earlier in 0..index { @pins[earlier].cells.has(cell) }
+    }
+
     piece = @pieces.get(pin.position) else fail :bad_pin(index, :no_such_piece)
     if not positions.add(pin.position) { fail :bad_pin(index, :piece_already_pinned) }
 
@@ -97,7 +111,25 @@ fn Puzzle.check_pins(self, tray: Set<Cell>) fails NotAPuzzle {
 
 // Whether the cells are the piece's, each once, facing a way that the handling allows.
 fn can_cover(piece: Shape, handling: Sameness, cells: [Cell]) -> Bool {
+  claim result == is_outline(piece, handling, cells)
+
+  prove every other: Shape {
+    if lies_on(other, cells) and other.lattice == piece.lattice {
+      cells.size > 0
+        and cells.all(cell => piece.lattice.has(cell))
+        and connected.is_one_piece(piece.lattice, points(cells))
+    }
+  } by {
+    place_is_a_shape(other, cells)
+  }
+
   shape = Shape.of(piece.lattice, cells) catch _ { return false }
+  prove every other: Shape {
+    if lies_on(other, cells) and other.lattice == piece.lattice { other == shape }
+  } by {
+    layouts.one_shape_lies_on(other, shape, cells)
+  }
+
   piece.orientations(handling).has(shape)
 }
 
@@ -187,16 +219,45 @@ internal spec fn Puzzle.is_sound(self) -> Bool {
   @tray.all(cell => @lattice.has(cell))
     and @tray.all_distinct(cell => cell)
     and @pieces.all(piece => piece.lattice == @lattice)
+    and @can_pin_all(@pins)
+}
+
+// Whether each pin has a piece and cells of its own, and that piece can lie there.
+internal spec fn Puzzle.can_pin_all(self, pins: [PlacedPiece]) -> Bool {
+  opaque
+
+  (every pin in pins { @can_pin(pin) }) and every later in 0..pins.size {
+    every earlier in 0..later {
+      pins[earlier].position != pins[later].position
+        and are_apart(pins[earlier].cells, pins[later].cells)
+    }
+  }
+}
+
+internal spec fn Puzzle.can_pin(self, pin: PlacedPiece) -> Bool {
+  pin.position < @pieces.size
+    and (every cell in pin.cells { @tray.has(cell) })
+    and is_outline(@pieces[pin.position], @handling, pin.cells)
+}
+
+// Whether these are a piece's cells, each once, facing a way that the handling allows.
+internal spec fn is_outline(piece: Shape, handling: Sameness, cells: [Cell]) -> Bool {
+  opaque
+
+  cells.all_distinct(cell => cell) and any shape: Shape {
+    shapes.are_same(handling, piece, shape) and lies_on(shape, cells)
+  }
 }
 
 internal spec fn Puzzle.has_enough_cells(self) -> Bool {
   0 < @tray.size <= @pieces.sum(piece => piece.cells.size)
 }
 
-// Whether these pieces cover each cell of the tray once, and nothing else. They have to come in the
-// list's order, so none is used twice.
+// Whether these pieces cover each cell of the tray once, and nothing else, and keep the pins. They
+// have to come in the list's order, so none is used twice.
 internal spec fn Puzzle.is_filled_by(self, placed: [PlacedPiece]) -> Bool {
   (every piece in placed { @allows(piece) })
+    and @has_pins_in(placed)
     and (every cell in @tray {
       any piece in placed { piece.cells.has(cell) }
     })
@@ -206,6 +267,26 @@ internal spec fn Puzzle.is_filled_by(self, placed: [PlacedPiece]) -> Bool {
           and are_apart(placed[earlier].cells, placed[later].cells)
       }
     }
+}
+
+// Whether each pinned piece is among these, on just its pin's cells.
+internal spec fn Puzzle.has_pins_in(self, placed: [PlacedPiece]) -> Bool {
+  opaque
+
+  every pin in @pins {
+    any piece in placed {
+      piece.position == pin.position and have_same_cells(piece.cells, pin.cells)
+    }
+  }
+}
+
+// Whether a place with these cells has either all of a pin's and no others, or none of them.
+internal spec fn Puzzle.suits_pins(self, cells: [Cell]) -> Bool {
+  opaque
+
+  every pin in @pins {
+    have_same_cells(cells, pin.cells) or are_apart(cells, pin.cells)
+  }
 }
 
 // Whether it's one of the pieces, lying in the tray and facing a way that the handling allows.
@@ -232,6 +313,10 @@ internal spec fn Puzzle.counts_as_same(self, motion: Motion) -> Bool {
 
 internal spec fn are_apart(a: [Cell], b: [Cell]) -> Bool {
   every cell in a { not b.has(cell) }
+}
+
+internal spec fn have_same_cells(a: [Cell], b: [Cell]) -> Bool {
+  every cell: Cell { a.has(cell) == b.has(cell) }
 }
 
 internal spec fn are_in_order(cells: [Cell]) -> Bool {

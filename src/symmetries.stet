@@ -89,7 +89,7 @@ internal fn is_repeat(board: Board, symmetries: [Symmetry], places: [Place]) -> 
       one_image(board, symmetry, places, image, other)
     }
 
-    prove if board.is_cover(image) { board.is_stocked_for(image) }
+    prove if board.is_cover(image) { board.is_stocked_for(image) and board.all_suit_pins(image) }
   }
 
   prove every other: List<Place> { not is_earlier_copy(board, places, other) } by {

@@ -15,6 +15,7 @@ internal type Tray {
   sweep: Sweep,
   numbered: Set<Cell>,
 }
+  claim @pinned_count <= @numbered.size
   claim every later in @pinned_count..@numbered.size {
     every earlier in @pinned_count..later {
       @sweep.key(@numbered.key_at(earlier)) < @sweep.key(@numbered.key_at(later))
@@ -55,20 +56,45 @@ fn crowding(coordinates: [Int]) -> Int {
 
 internal fn Tray.new(lattice: Lattice, cells: [Cell], pinned: Map<Cell, Size>) -> Tray {
   proved require cells.all_distinct(cell => cell)
+  proved require every cell: Cell {
+    if pinned.has(cell) { cells.has(cell) }
+  }
 
   claim result.lattice == lattice and every cell: Cell { result.has(cell) == cells.has(cell) }
+  claim result.begins_with(pinned)
 
   var open = cells.filter(cell => not pinned.has(cell))
   sweep = narrowest_sweep(open)
   open.sort_by(cell => sweep.key(cell))
+  prove open.all_distinct(cell => cell)
+  prove every cell: Cell { open.has(cell) == (cells.has(cell) and not pinned.has(cell)) }
+  prove (pinned.keys() + open).all_distinct(cell => cell)
   Tray { lattice, pinned_count: pinned.size, sweep, numbered: Set.of(pinned.keys() + open) }
 }
 
 internal fn Tray.size(self) -> Size { @numbered.size }
 internal fn Tray.cell(self, number: Size) -> Cell { @numbered.key_at(number) }
 
-internal fn Tray.number(self, cell: Cell) -> Size {
-  @numbered.position(cell) else panic("the cell isn't in the tray")
+// Returns the numbers of some of the tray's cells, in order.
+internal fn Tray.numbers(self, cells: [Cell]) -> List<Size> {
+  proved require cells.size > 0 and cells.all_distinct(cell => cell)
+
+  claim @has_numbers(result)
+  claim every cell: Cell { @cells_at(result).has(cell) == cells.has(cell) }
+
+  var numbers: List<Size> =
+    cells.map(cell => @numbered.position(cell) else panic("the cell isn't in the tray"))
+  prove @cells_at(numbers) == cells
+  prove numbers.all_distinct(number => number)
+  spec unsorted = numbers
+  numbers.sort()
+  prove numbers.all_distinct(number => number)
+  prove every number: Size { numbers.has(number) == unsorted.has(number) }
+  prove every cell: Cell {
+    @cells_at(numbers).has(cell) == @cells_at(unsorted).has(cell)
+  }
+
+  numbers
 }
 
 // Slides a shape so that the sweep meets it at the cell with this number. Returns the numbers that
@@ -99,7 +125,8 @@ internal fn Tray.covered_by(self, shape: Shape, first: Size) -> List<Size>? {
   for at, cell in shape.cells {
     invariant numbers.size == at
     invariant every i in 0..at {
-      numbers[i] < @size() and point(@cell(numbers[i])) == point(shape.cells[i]).plus(slide)
+      @pinned_count <= numbers[i] < @size()
+        and point(@cell(numbers[i])) == point(shape.cells[i]).plus(slide)
     }
 
     step = cell.minus(lead)
@@ -183,6 +210,13 @@ internal fn Tray.images_under(self, motion: Motion) -> List<Size>? {
 
 internal spec fn Tray.cells(self) -> [Cell] { @numbered.keys() }
 internal spec fn Tray.has(self, cell: Cell) -> Bool { @numbered.has(cell) }
+
+// Whether the cells that are counted as pinned are just these.
+internal spec fn Tray.begins_with(self, pinned: Map<Cell, Size>) -> Bool {
+  opaque
+
+  every number in 0..@size() { (number < @pinned_count) == pinned.has(@cell(number)) }
+}
 
 // Whether these are the numbers of some of the tray's cells, in order.
 internal spec fn Tray.has_numbers(self, numbers: [Size]) -> Bool {

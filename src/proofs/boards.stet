@@ -12,7 +12,7 @@ internal proof fn start_grows(board: Board, laid: [Place], place: Place) {
 proof fn start_has_no_overlap(board: Board, laid: [Place]) {
   require board.is_start(laid)
 
-  claim every place in laid { board.has_place(place) }
+  claim every place in laid { board.has_place(place) and board.suits_pins(place) }
   claim every later in 0..laid.size {
     every earlier in 0..later {
       every number in laid[later].cells { not laid[earlier].cells.has(number) }
@@ -63,7 +63,9 @@ proof fn sorting_makes_a_filling(
   require board.are_right_spots(spots), given.size == spots.size
   require given.all_distinct(piece => piece.position)
   require every i in 0..spots.size {
-    given[i].cells == spots[i].cells and board.puzzle.allows(given[i])
+    given[i].cells == spots[i].cells
+      and board.puzzle.allows(given[i])
+      and board.obeys_pins(given[i])
   }
 
   require is_permutation(sorted, given)
@@ -79,6 +81,9 @@ proof fn sorting_makes_a_filling(
   prove every cell in board.puzzle.tray {
     any piece in sorted { piece.cells.has(cell) }
   }
+
+  prove every piece in sorted { board.obeys_pins(piece) }
+  pins_are_kept(board, sorted)
 }
 
 internal proof fn orientations_are_on_the_lattice(board: Board) {
@@ -109,6 +114,7 @@ internal proof fn cover_is_a_split(board: Board, laid: [Place]) {
   require board.is_cover(laid)
 
   claim board.is_split_into(laid) and are_rising(laid) and board.is_stocked_for(laid)
+  claim board.all_suit_pins(laid)
 
   start_has_no_overlap(board, laid)
   start_is_stocked(board, laid)
@@ -137,7 +143,7 @@ internal proof fn sorted_split_is_a_cover(board: Board, places: [Place]) {
   require board.is_split_into(places), are_sorted(places)
 
   claim are_rising(places)
-  claim if board.is_stocked_for(places) { board.is_cover(places) }
+  claim if board.is_stocked_for(places) and board.all_suit_pins(places) { board.is_cover(places) }
 
   prove every later in 0..places.size {
     every earlier in 0..later {
@@ -145,7 +151,7 @@ internal proof fn sorted_split_is_a_cover(board: Board, places: [Place]) {
     }
   }
 
-  if board.is_stocked_for(places) {
+  if board.is_stocked_for(places) and board.all_suit_pins(places) {
     prove every at in 0..places.size { board.can_add(places[..at], places[at]) } by {
       place = places[at]
       prove every number in 0..place.cells[0] { is_taken(places[..at], number) } by {
@@ -254,9 +260,10 @@ internal proof fn filling_has_a_cover(board: Board, placed: List<PlacedPiece>) {
 
   places_split_the_tray(board, places, placed)
   places_are_stocked(board, places, placed)
+  places_suit_pins(board, places, placed)
 
   cover = in_order(places)
-  prove board.is_split_into(cover) and board.is_stocked_for(cover)
+  prove board.is_split_into(cover) and board.is_stocked_for(cover) and board.all_suit_pins(cover)
   sorted_split_is_a_cover(board, cover)
   same_cells_are_alike(board, cover, placed)
 }

@@ -78,3 +78,41 @@ proof fn shape_is_made_again(shape: Shape, again: Shape) {
 
   layouts.one_shape_lies_on(shape, again, shape.cells)
 }
+
+proof fn place_is_a_shape(shape: Shape, cells: [Cell]) {
+  require lies_on(shape, cells)
+
+  claim cells.size > 0 and cells.all(cell => shape.lattice.has(cell))
+  claim connected.is_one_piece(shape.lattice, points(cells))
+
+  prove every slide: Point {
+    if shapes.slides_onto(cells, slide, shape.cells) {
+      connected.is_one_piece(shape.lattice, points(cells))
+    }
+  } by {
+    shapes.slides_as_one_piece(
+      shape.lattice,
+      shape.cells,
+      Point { x: 0, y: 0, z: 0 }.minus(slide),
+      cells,
+    )
+  }
+}
+
+// Two pins that share a piece or a cell are the same pin.
+internal proof fn pins_are_apart(puzzle: Puzzle) {
+  require puzzle.can_pin_all(puzzle.pins)
+
+  claim every pin in puzzle.pins { puzzle.can_pin(pin) and pin.cells.size > 0 }
+  claim every a in puzzle.pins {
+    every b in puzzle.pins {
+      a == b or (a.position != b.position and are_apart(a.cells, b.cells))
+    }
+  }
+}
+
+internal proof fn filling_suits_pins(puzzle: Puzzle, placed: [PlacedPiece]) {
+  require puzzle.is_filled_by(placed)
+
+  claim every piece in placed { puzzle.suits_pins(piece.cells) }
+}

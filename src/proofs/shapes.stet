@@ -137,7 +137,7 @@ proof fn one_image(motion: Motion, shape: Shape, a: Shape, b: Shape) {
   }
 }
 
-proof fn slides_as_one_piece(lattice: Lattice, from: [Cell], slide: Point, to: [Cell]) {
+internal proof fn slides_as_one_piece(lattice: Lattice, from: [Cell], slide: Point, to: [Cell]) {
   require is_one_piece(lattice, points(from)), slides_onto(from, slide, to)
 
   claim is_one_piece(lattice, points(to))

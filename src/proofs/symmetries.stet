@@ -73,7 +73,11 @@ proof fn image_is_alike(board: Board, symmetry: Symmetry, places: [Place], image
   claim board.is_split_into(images)
     and board.puzzle.are_alike(board.layout(places), board.layout(images))
   claim boards.are_rising(images)
-    and if board.is_stocked_for(images) { board.is_cover(images) } else { true }
+    and if board.is_stocked_for(images) and board.all_suit_pins(images) {
+      board.is_cover(images)
+    } else {
+      true
+    }
 
   prove every motion: Motion {
     every slide: Point {

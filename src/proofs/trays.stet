@@ -20,7 +20,7 @@ spec fn Tray.has_room_for(self, shape: Shape, lead: Cell, first: Size) -> Bool {
   first < @size()
     and @lattice.is_slide(point(@cell(first)).minus(point(lead)))
     and every cell in shape.cells {
-      any number in 0..@size() {
+      any number in @pinned_count..@size() {
         point(@cell(number)) == point(cell).plus(point(@cell(first)).minus(point(lead)))
       }
     }
@@ -31,7 +31,7 @@ spec fn Tray.is_lead(self, shape: Shape, lead: Cell) -> Bool {
 }
 
 proof fn lead_decides_slide(tray: Tray, shape: Shape, lead: Cell, numbers: [Size], slide: Point) {
-  require tray.has_numbers(numbers), tray.is_lead(shape, lead)
+  require tray.has_numbers(numbers), numbers[0] >= tray.pinned_count, tray.is_lead(shape, lead)
   require shapes.slides_onto(tray.cells_at(numbers), slide, shape.cells)
 
   claim slide == point(tray.cell(numbers[0])).minus(point(lead))
@@ -42,6 +42,7 @@ proof fn lead_decides_slide(tray: Tray, shape: Shape, lead: Cell, numbers: [Size
 
 proof fn lead_lands_first(tray: Tray, shape: Shape, lead: Cell, numbers: [Size]) {
   require shape.lattice == tray.lattice, tray.holds(shape, numbers), tray.is_lead(shape, lead)
+  require numbers[0] >= tray.pinned_count
 
   claim tray.has_room_for(shape, lead, numbers[0])
 
@@ -56,7 +57,7 @@ proof fn lead_lands_first(tray: Tray, shape: Shape, lead: Cell, numbers: [Size])
 }
 
 proof fn first_cell_decides(tray: Tray, shape: Shape, a: [Size], b: [Size]) {
-  require tray.holds(shape, a), tray.holds(shape, b), a[0] == b[0]
+  require tray.holds(shape, a), tray.holds(shape, b), a[0] == b[0], a[0] >= tray.pinned_count
 
   claim a == b
 

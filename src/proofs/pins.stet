@@ -1,0 +1,114 @@
+// Why the covers that the search goes through are just those that keep the pins.
+part of boards
+
+proof fn open_place_suits_pins(board: Board, place: Place) {
+  require board.has_place(place), place.cells[0] >= board.tray.pinned_count
+
+  claim board.suits_pins(place)
+
+  cells = board.tray.cells_at(place.cells)
+  prove every i in 0..cells.size { not board.pins.by_cell.has(cells[i]) }
+  prove every pin in board.puzzle.pins { are_apart(cells, pin.cells) }
+}
+
+// A pin's place is the only one that suits the pins and starts at any of its cells.
+proof fn pin_has_one_place(board: Board, pin: PlacedPiece, place: Place, number: Size) {
+  require board.puzzle.pins.has(pin), board.puzzle.can_pin(pin)
+  require number < board.tray.size(), pin.cells.has(board.tray.cell(number))
+  require board.tray.has_numbers(place.cells), board.has_cells(place, pin)
+  require board.stock.orientations.get(board.puzzle.pieces[pin.position]) == place.kind
+
+  claim board.has_place(place) and board.suits_pins(place)
+  claim every other: Place {
+    if board.has_place(other) and board.suits_pins(other) and other.cells[0] == number {
+      other == place
+    }
+  } by {
+    prove board.tray.cells_at(other.cells).has(board.tray.cell(number))
+    prove have_same_cells(board.tray.cells_at(other.cells), pin.cells)
+    trays.cells_decide_numbers(board.tray, other.cells, place.cells)
+    cells_decide_place(board, other, place)
+  }
+
+  piece = board.puzzle.pieces[pin.position]
+  prove every shape: Shape {
+    if shapes.are_same(board.puzzle.handling, piece, shape) and lies_on(shape, pin.cells) {
+      board.takes_place(shape, place)
+    }
+  } by {
+    layouts.order_does_not_matter(shape, pin.cells, board.tray.cells_at(place.cells))
+    stocks.same_shapes_have_one_kind(
+      board.stock, board.puzzle.pieces, board.puzzle.handling, piece, shape,
+    )
+  }
+
+  prove board.has_place(place)
+  puzzles.pins_are_apart(board.puzzle)
+  prove board.puzzle.suits_pins(board.tray.cells_at(place.cells))
+}
+
+proof fn pinned_piece_will_do(board: Board, spot: Spot, piece: PlacedPiece, index: Size) {
+  require board.has_spot(spot), board.pins.by_cell.get(spot.cells[0]) == index
+  require index < board.puzzle.pins.size, piece.position == board.puzzle.pins[index].position
+  require piece.cells == spot.cells
+
+  spec pin = board.puzzle.pins[index]
+  claim board.puzzle.allows(piece) and board.obeys_pins(piece)
+  claim board.pins.has_piece(piece.position)
+  claim every other: PlacedPiece {
+    if board.obeys_pins(other) and other.position == piece.position {
+      other.cells.has(spot.cells[0])
+    }
+  }
+
+  puzzles.pins_are_apart(board.puzzle)
+  prove board.puzzle.pins.has(pin) and pin.cells.has(spot.cells[0])
+  prove have_same_cells(spot.cells, pin.cells)
+  prove every shape: Shape {
+    if lies_on(shape, pin.cells) { lies_on(shape, spot.cells) }
+  } by {
+    layouts.order_does_not_matter(shape, pin.cells, spot.cells)
+  }
+}
+
+proof fn unpinned_piece_will_do(board: Board, spot: Spot, piece: PlacedPiece) {
+  require board.has_spot(spot), not board.pins.by_cell.has(spot.cells[0])
+  require not board.pins.has_piece(piece.position), piece.cells == spot.cells
+
+  claim board.obeys_pins(piece)
+
+  prove every pin in board.puzzle.pins {
+    pin.position != piece.position and not pin.cells.has(spot.cells[0])
+  }
+}
+
+// Some piece has a pin's first cell, and only the pinned one may.
+proof fn pins_are_kept(board: Board, placed: [PlacedPiece]) {
+  require every piece in placed { board.obeys_pins(piece) }
+  require every cell in board.puzzle.tray {
+    any piece in placed { piece.cells.has(cell) }
+  }
+
+  claim board.puzzle.has_pins_in(placed)
+
+  puzzles.pins_are_apart(board.puzzle)
+  prove every pin in board.puzzle.pins {
+    any piece in placed {
+      piece.position == pin.position and have_same_cells(piece.cells, pin.cells)
+    }
+  } by {
+    prove any piece in placed { piece.cells.has(pin.cells[0]) }
+  }
+}
+
+proof fn places_suit_pins(board: Board, places: [Place], placed: [PlacedPiece]) {
+  require board.puzzle.is_filled_by(placed), places.size == placed.size
+  require every i in 0..placed.size { board.has_cells(places[i], placed[i]) }
+
+  claim board.all_suit_pins(places)
+
+  puzzles.filling_suits_pins(board.puzzle, placed)
+  prove every i in 0..places.size { board.suits_pins(places[i]) } by {
+    prove board.puzzle.suits_pins(placed[i].cells)
+  }
+}
