@@ -162,6 +162,8 @@ proof fn copy_is_an_image(
 
   claim any symmetry in symmetries { symmetry.gives_earlier_copy(board, places) }
 
+  // Both have each of the tray's cells, so a motion between them takes the tray onto itself.
+  boards.cover_is_a_split(board, places)
   boards.cover_is_a_split(board, other)
   prove every motion: Motion {
     every slide: Point {
