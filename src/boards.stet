@@ -106,7 +106,6 @@ fn Board.pinned_place(self, number: Size) -> Place {
   }
 
   pin = @puzzle.pins[@pins.by_cell[@tray.cell(number)]]
-  prove @puzzle.pins.has(pin) and pin.cells.has(@tray.cell(number))
   proof puzzles.pins_are_apart(@puzzle)
   cells = @tray.numbers(pin.cells)
   place = Place { cells, kind: @stock.orientations[@puzzle.pieces[pin.position]] }
@@ -122,8 +121,6 @@ internal fn Board.keeps_pins(self, places: [Place]) -> Bool {
 
   prove every place in places {
     if place.cells[0] >= @tray.pinned_count { @suits_pins(place) }
-  } by {
-    open_place_suits_pins(self, place)
   }
 
   places.all(place => {
@@ -161,7 +158,6 @@ internal fn Board.filling(self, places: [Place]) -> Filling {
   proof spots_fill_the_tray(self, places, spots)
   spec unsorted = spots
   spots.sort_with((a, b) => a.cells < b.cells)
-  prove @are_right_spots(spots)
 
   var pieces = @with_pieces(spots)
   spec given = pieces
@@ -170,14 +166,12 @@ internal fn Board.filling(self, places: [Place]) -> Filling {
   prove every i in 0..places.size {
     any piece in pieces { piece.cells == unsorted[i].cells }
   } by {
-    prove spots.has(unsorted[i])
     prove any piece in given { piece.cells == unsorted[i].cells }
   }
 
   prove every piece in pieces {
     any i in 0..places.size { piece.cells == unsorted[i].cells }
   } by {
-    prove given.has(piece)
     prove any spot in spots { piece.cells == spot.cells }
   }
 
@@ -198,9 +192,7 @@ fn Board.spot(self, place: Place) -> Spot {
 
   var cells = place.cells.map(number => @tray.cell(number))
   prove cells == @tray.cells_at(place.cells)
-  prove cells.all_distinct(cell => cell)
   cells.sort()
-  prove cells.all_distinct(cell => cell)
   prove every cell: Cell { cells.has(cell) == @tray.cells_at(place.cells).has(cell) }
   prove every shape: Shape {
     if @tray.holds(shape, place.cells) { lies_on(shape, cells) }
@@ -250,7 +242,6 @@ fn Board.with_pieces(self, spots: [Spot]) -> List<PlacedPiece> {
     position = positions[next]
     proof stocks.no_piece_is_there_twice(@stock, @puzzle.pieces, @puzzle.handling, spot.kind, next)
     piece = PlacedPiece { position, cells: spot.cells }
-    proof any_piece_of_its_kind_will_do(self, spot, piece)
     proof unpinned_piece_will_do(self, spot, piece)
     pieces.push(piece)
     used[spot.kind] = next + 1

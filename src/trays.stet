@@ -85,11 +85,8 @@ internal fn Tray.numbers(self, cells: [Cell]) -> List<Size> {
   var numbers: List<Size> =
     cells.map(cell => @numbered.position(cell) else panic("the cell isn't in the tray"))
   prove @cells_at(numbers) == cells
-  prove numbers.all_distinct(number => number)
   spec unsorted = numbers
   numbers.sort()
-  prove numbers.all_distinct(number => number)
-  prove every number: Size { numbers.has(number) == unsorted.has(number) }
   prove every cell: Cell {
     @cells_at(numbers).has(cell) == @cells_at(unsorted).has(cell)
   }

@@ -46,14 +46,6 @@ proof fn spots_fill_the_tray(board: Board, places: [Place], spots: [Spot]) {
   }
 }
 
-proof fn any_piece_of_its_kind_will_do(board: Board, spot: Spot, piece: PlacedPiece) {
-  require board.has_spot(spot),
-    board.stock.kinds[spot.kind].has(piece.position),
-    piece.cells == spot.cells
-
-  claim board.puzzle.allows(piece)
-}
-
 proof fn sorting_makes_a_filling(
   board: Board,
   spots: [Spot],
@@ -75,14 +67,6 @@ proof fn sorting_makes_a_filling(
 
   claim board.puzzle.is_filled_by(sorted)
 
-  permutation_distinct(sorted, given, piece => piece.position)
-  prove every piece in sorted { board.puzzle.allows(piece) }
-
-  prove every cell in board.puzzle.tray {
-    any piece in sorted { piece.cells.has(cell) }
-  }
-
-  prove every piece in sorted { board.obeys_pins(piece) }
   pins_are_kept(board, sorted)
 }
 

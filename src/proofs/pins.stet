@@ -5,10 +5,6 @@ proof fn open_place_suits_pins(board: Board, place: Place) {
   require board.has_place(place), place.cells[0] >= board.tray.pinned_count
 
   claim board.suits_pins(place)
-
-  cells = board.tray.cells_at(place.cells)
-  prove every i in 0..cells.size { not board.pins.by_cell.has(cells[i]) }
-  prove every pin in board.puzzle.pins { are_apart(cells, pin.cells) }
 }
 
 // A pin's place is the only one that suits the pins and starts at any of its cells.
@@ -42,7 +38,6 @@ proof fn pin_has_one_place(board: Board, pin: PlacedPiece, place: Place, number:
     )
   }
 
-  prove board.has_place(place)
   puzzles.pins_are_apart(board.puzzle)
   prove board.puzzle.suits_pins(board.tray.cells_at(place.cells))
 }
@@ -96,8 +91,6 @@ proof fn pins_are_kept(board: Board, placed: [PlacedPiece]) {
     any piece in placed {
       piece.position == pin.position and have_same_cells(piece.cells, pin.cells)
     }
-  } by {
-    prove any piece in placed { piece.cells.has(pin.cells[0]) }
   }
 }
 
@@ -107,6 +100,7 @@ proof fn places_suit_pins(board: Board, places: [Place], placed: [PlacedPiece]) 
 
   claim board.all_suit_pins(places)
 
+  // A piece is either a pin's own, or apart from the one that is.
   puzzles.filling_suits_pins(board.puzzle, placed)
   prove every i in 0..places.size { board.suits_pins(places[i]) } by {
     prove board.puzzle.suits_pins(placed[i].cells)
