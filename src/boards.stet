@@ -214,6 +214,7 @@ fn Board.with_pieces(self, spots: [Spot]) -> List<PlacedPiece> {
   }
 
   var used = List<Size>.filled(@stock.kinds.size, 0), pieces = List<PlacedPiece>()
+  pieces.reserve(spots.size)
   for at, spot in spots {
     invariant pieces.size == at and used.size == @stock.kinds.size
     invariant every i in 0..at {
