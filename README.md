@@ -94,19 +94,59 @@ fn main() {
 | `pieces` | A list of shapes. Each is used at most once, so repeat a shape for each copy that you have. Some may be left over |
 | `handling` | `:fixed` if pieces may only be slid, `:one_sided` if they may also be turned, or `:free` if also mirrored |
 | `sameness` | `:fixed`, `:one_sided` or `:free`. Two fillings count as the same if such a motion, with a slide, takes the pieces' places in one onto those in the other. Just one of them is listed, and it's one that your pieces can make |
+| `pins` | Optionally, some pieces that are [already in the tray](#pinning-pieces) |
 
-`FillingListing(puzzle)` fails with `NotAPuzzle` if a tray cell is repeated or off the lattice, or a piece is of another lattice. An empty tray lists nothing, and so do pieces with fewer cells in all than the tray.
+`FillingListing(puzzle)` fails with `NotAPuzzle` if a tray cell is repeated or off the lattice, a piece is of another lattice, or a pin is bad. An empty tray lists nothing, and so do pieces with fewer cells in all than the tray.
 
-A filling's `pieces` has a `PlacedPiece` for each piece that it uses, in the list's order. That gives its `position` in the list, from 0, and the `cells` of the tray that it covers, in order. Pieces that count as the same under the handling are interchangeable: the earliest are used, and an earlier one takes the place whose first cell comes first.
+A filling's `pieces` has a `PlacedPiece` for each piece that it uses, in the list's order. That gives its `position` in the list, from 0, and the `cells` of the tray that it covers, in order. Pieces that count as the same under the handling are interchangeable, unless they're pinned: the earliest are used, and an earlier one takes the place whose first cell comes first.
 
 `drawing()` shows the first piece in the list as A, on to Z and then A again, with the small letter for a triangle that points down. It draws the tray's whole bounding box, so it doesn't suit a tray whose parts are very far apart.
 
 `next`, `step`, `bookmark` and `resume` work as they do for shapes. A step lays one piece or takes one back. `resume` fails with `DamagedBookmark` unless the bookmark is a real place in some puzzle's search.
 
+## Pinning pieces
+A pin is a `PlacedPiece`, like those in a filling: a piece's `position` in the list, and the `cells` of the tray that it has to cover. This pins the last of four dominoes across the middle of a 4 by 2 tray's top row, and draws the one way to finish:
+
+```stet
+import local/polyforms { Cell, FillingListing, PlacedPiece, Puzzle, Shape }
+
+fn main() {
+  puzzle = Puzzle {
+    lattice: :square,
+    tray: List.filled_by(8, at => Cell(at % 4, at / 4)),
+    pieces: List.filled(4, Shape.of(:square, [Cell(0, 0), Cell(1, 0)])),
+    handling: :free,
+    sameness: :fixed,
+    pins: [PlacedPiece { position: 3, cells: [Cell(1, 1), Cell(2, 1)] }],
+  }
+
+  for filling in FillingListing(puzzle) { Console.print(filling.drawing()) }
+}
+```
+
+```
+A D D C
+A B B C
+```
+
+Only the fillings that have each pinned piece on just its cells are listed, and `sameness` applies among those. Pins, and a pin's cells, may come in any order. Pins that cover the whole tray give that one filling, and pins that leave no way to finish list nothing. A bookmark keeps its puzzle's pins.
+
+If the tray and the pieces are sound, the first bad pin is refused with `:bad_pin(index, fault)`, where `index` is its place in `pins`, from 0.
+
+| The `PinFault` | Means that |
+|-|-|
+| `:no_such_piece` | Its position isn't in the list |
+| `:piece_already_pinned` | An earlier pin has its position |
+| `:outside_tray(cell)` | One of its cells isn't in the tray |
+| `:cell_already_pinned(cell)` | One of its cells is in an earlier pin |
+| `:wrong_shape` | Its cells aren't that piece's, each once, facing a way that the handling allows |
+
 ## Speed
 There's no limit on size, but each extra cell multiplies the number of shapes by 3 to 8. On one core, listing the 901,971 free shapes of 14 squares takes about 2 seconds, and the 346,543 one-sided shapes of 10 cubes about the same. With a box or a test, a step takes time in proportion to the size.
 
 Listing all 9,356 fillings of a 6 by 10 tray with the pentominoes takes about 5 seconds, whichever way round it lies, and no less when some count as the same. The first fillings of a 40 by 40 tray with dominoes take a few milliseconds, and those of a 1,000 by 1,000 tray about 3 seconds. The search tries each kind of piece once at each gap, however many copies you have. It doesn't look ahead, so a large tray that can't be filled, or only with difficulty, can take longer than anyone would wait. Use `step` to be able to give up.
+
+Pins are laid first, so the search is that of the cells and pieces that are left. With the cross pinned, the 6 by 10 tray takes about a tenth of a second, and with three pins a few milliseconds.
 
 ## What's proved
 **Listings of shapes.** src/laws.stet states these of a whole listing, on every lattice, at every size and with any box.
@@ -116,10 +156,11 @@ Listing all 9,356 fillings of a 6 by 10 tray with the pentominoes takes about 5 
 - All of that still holds if you save a bookmark as JSON before any steps that you like, and resume from it with the same test. A bookmark that a listing made is never refused.
 - Each step brings a listing nearer to its end, so it can't go on forever.
 
-**Fillings.** src/filling_laws.stet states these of a whole listing, for every puzzle on every lattice.
-- A puzzle is refused exactly if a tray cell is repeated or off the lattice, or a piece is of another lattice.
+**Fillings.** src/filling_laws.stet states these of a whole listing, for every puzzle on every lattice, with or without pins.
+- A puzzle is refused exactly if a tray cell is repeated or off the lattice, a piece is of another lattice, or a pin has one of the faults above.
 - Every filling that's listed covers each cell of your tray once, and nothing else. It uses each piece at most once, facing a way that the handling allows. Its pieces and their cells are in order.
-- No two fillings in a listing count as the same, and every way to fill the tray counts as the same as one that's listed. An empty tray lists nothing.
+- Every filling that's listed has each pinned piece, on just the cells that you pinned it to.
+- No two fillings in a listing count as the same, and every way to fill the tray that keeps your pins counts as the same as one that's listed. An empty tray lists nothing.
 - All of that still holds if you save a bookmark as JSON before any steps that you like, and resume from it. A bookmark that a listing made is never refused, and resumes at just the place where it was made.
 
 **Shapes.**
@@ -139,11 +180,11 @@ Listing all 9,356 fillings of a 6 by 10 tray with the pentominoes takes about 5 
 - That the first shapes of a huge listing come soon. The tests count steps for every size in narrow, flat and square boxes of about 50 cells, and for nearly full ones of up to 2,500, and allow about 25 for each cell. With a test, it depends on how soon yours rejects a dead end.
 - That a listing of shapes doesn't panic. The tests step, save and resume queries and boxes from the smallest to the largest.
 - That `holes` takes memory in proportion to the shape and its holes, however large its box is.
-- That the order of fillings never changes, and which of several interchangeable pieces takes each place.
+- That the order of fillings never changes, and which of several interchangeable pieces takes each place. The tests hold the order of some puzzles without pins, and the text of their bookmarks, from before there were pins.
 - That a bookmark for fillings is refused unless the search comes to its place. Small searches are tried at every place and at the near misses.
 - That a listing of fillings doesn't panic, even with a tray at the ends of Int's range.
-- How many steps the searches for fillings take: the pentomino trays, the first fillings of a large tray, spare copies, and pieces with too few cells.
-- Drawings, which reason is given for a refusal, and the order of holes and of symmetries.
+- How many steps the searches for fillings take: the pentomino trays, with and without pins, the first fillings of a large tray, spare copies, and pieces with too few cells.
+- Drawings, which reason is given for a refusal and which pin it names, and the order of holes and of symmetries.
 
 Listings of shapes and of fillings, motions and holes are also compared with a slow model and with published counts, in case a claim is wrong.
 
