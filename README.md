@@ -152,7 +152,7 @@ Pins are laid first, so the search is that of the cells and pieces that are left
 **Listings of shapes.** src/laws.stet states these of a whole listing, on every lattice, at every size and with any box.
 - Every shape that's listed has the size that you asked for, is in one piece, fits your box and passes your test.
 - No two shapes in a listing count as the same.
-- Every shape that qualifies is listed, facing one of the ways that count as the same. This one needs your test to pass every connected part of a shape that it passes, which nothing checks.
+- Every shape that qualifies is listed, facing one of the ways that count as the same. This only holds if, whenever your test passes a shape, it also passes each connected part of it. Nothing checks that for you.
 - All of that still holds if you save a bookmark as JSON before any steps that you like, and resume from it with the same test. A bookmark that a listing made is never refused.
 - Each step brings a listing nearer to its end, so it can't go on forever.
 
@@ -170,9 +170,12 @@ Pins are laid first, so the search is that of the cells and pieces that are left
 - `holes` has just the finite pieces of empty space that have no way out, each once.
 - `bounding_box` is the smallest box that holds the shape.
 
-**Motions.** The allowed motions are just those of geometry: the maps of a lattice that keep lengths and angles, without the mirrorings for `:one_sided`, and only slides for `:fixed`. Cells touch exactly if their centers are as near as two can be. The definitions in src/geometry.stet use none of the motions' code.
+**Motions.** The allowed motions are just those of geometry: the maps of a lattice that keep lengths and angles, without the mirrorings for `:one_sided`, and only slides for `:fixed`. Two cells are neighbors exactly if no two cells of the lattice have nearer centers. src/geometry.stet defines these terms without using the motions' code.
 
-**Where the proofs stop.** They're about calls that return, and suppose that your test does. `Shape.of`, `standard_form`, `orientations` and `symmetries` are proved not to panic, but listings, `holes` and the rest aren't. Nothing is proved about time or memory, or that a listing of fillings comes to an end. The proofs about pausing cover one version of the package, and end at the bookmark's JSON text.
+**Where the proofs stop.**
+- They say that an answer is right if it comes, and not how much time or memory it takes. A listing of fillings isn't proved to end, and may search for longer than you can wait before its next filling. If you give a test, the proofs suppose that it always returns.
+- `Shape.of`, `standard_form`, `orientations` and `symmetries` are proved not to panic. Listings, `holes` and drawings aren't.
+- Pausing is proved for a bookmark whose JSON text comes back unchanged, to the same version of the package. Damaged text isn't always refused: a bookmark that has lost its pins, for example, may resume without them.
 
 ## What's only tested
 - That the order of a listing of shapes never changes, and that bookmarks saved by the first version go on as they did. The tests hold that version's answers, with boxes and tests on every lattice, and some of its bookmarks as text.
