@@ -2,10 +2,12 @@ import json
 import polyforms {
   Cell, DamagedBookmark, Filling, FillingBookmark, FillingListing, Lattice, Puzzle, Sameness,
 }
+import ./filling_model { Layout }
 import ./model
+import ./plain_search { PlainSearch }
 import ./puzzles {
-  dominoes, every_shape, made_up, made_up_with_pins, pin, pinned_dominoes, puzzle, rectangle,
-  slid_by, soma_cube,
+  dominoes, every_shape, made_up, made_up_wall, made_up_wall_with_module, made_up_with_pins, pin,
+  pinned_dominoes, puzzle, rectangle, slid_by, soma_cube,
 }
 
 fn resumed(saved: Str) -> FillingListing {
@@ -40,6 +42,13 @@ test "saving and resuming before every step changes no filling" (
 
 test "nor does it with pins" (lattice: Lattice, handling: Sameness, sameness: Sameness, seed: u32) {
   expect_same_steps(Puzzle { ..made_up_with_pins(lattice, handling, seed), sameness })
+}
+
+test "nor does it in a wall" (sameness: Sameness, seed: u32) {
+  expect_same_steps(Puzzle {
+    ..each(made_up_wall(6, seed), made_up_wall_with_module(seed)),
+    sameness,
+  })
 }
 
 fn expect_same_steps(given: Puzzle) {
@@ -85,6 +94,34 @@ fn every_bookmark(given: Puzzle) -> Set<Text> {
 fn at_place(given: Puzzle, laid: [List<Int>], taken_back: [Int]) -> Text {
   (head, _) = json.encode(FillingListing(given).bookmark()).cut_text(`"laid"`)
   head + `"laid":` + json.encode(laid) + `,"taken_back":` + json.encode(taken_back) + "}"
+}
+
+test "a listing keeps the first search's order, and resumes from that search's stops" (
+  lattice: Lattice,
+  handling: Sameness,
+  seed: u32,
+) {
+  expect_first_search(
+    each(made_up(lattice, handling, seed), made_up_with_pins(lattice, handling, seed))
+  )
+}
+
+test "so does that of a wall" (seed: u32) {
+  expect_first_search(each(made_up_wall(5, seed), made_up_wall_with_module(seed)))
+}
+
+fn expect_first_search(given: Puzzle) {
+  search = PlainSearch.run(given)
+  expect layouts(FillingListing(given)) == search.layouts
+  for at in 0..search.stops.size by 1 + search.stops.size / 8 {
+    stop = search.stops.key_at(at)
+    rest = resumed(at_place(given, stop.laid, stop.taken_back))
+    expect layouts(rest) == search.layouts[search.stops[stop]..]
+  }
+}
+
+fn layouts(take listing: FillingListing) -> List<Layout> {
+  (take listing).map(filling => filling.pieces.map(piece => piece.cells).sorted())
 }
 
 test "a bookmark is refused unless the search comes to its place" {

@@ -5,7 +5,7 @@ import polyforms {
 import random { Rng }
 import ./filling_model
 import ./model
-import ./samples { squares }
+import ./samples { grown, squares }
 
 pub fn rectangle(width: Int, height: Int) -> List<Cell> {
   model.block(:square, Cell(0, 0), Cell(width - 1, height - 1))
@@ -111,6 +111,48 @@ pub fn made_up_with_pins(lattice: Lattice, handling: Sameness, seed: u32) -> Puz
   }
 
   given
+}
+
+// Makes a wall of dominoes, up to this many cells each way. It has some windows and pinned pieces,
+// and may have a few dominoes too many or too few. It can often be filled, and often only just.
+pub fn made_up_wall(side: Int, seed: u32) -> Puzzle {
+  var rng = random.new(seed)
+  (width, height) = (side - rng.below(side / 2), side - rng.below(side / 2))
+  var open = Set.of(rectangle(width, height))
+  var given = puzzle([], [], [Sameness.one_sided, :free][rng.below(2)])
+  for _ in 0..rng.below(1 + open.size / 6) {
+    piece = if rng.below(open.size) < 2 { made_up_piece(edit rng) } else { pair(edit rng) }
+    cells = slid_by(piece.cells, Cell(rng.below(width), rng.below(height)))
+    if not cells.all(cell => open.has(cell)) { continue }
+
+    for cell in cells { open.swap_remove(cell) }
+    if rng.below(2) == 0 {
+      given.pins.push(PlacedPiece { position: given.pieces.size, cells })
+      given.pieces.push(piece)
+    }
+  }
+
+  if open.size % 2 == 1 and rng.below(4) > 0 { open.swap_remove(open.key_at(rng.below(open.size))) }
+  given.tray = open.keys() + given.pins.flat_map(other => other.cells)
+  given.pieces.append(dominoes(max(0, open.size / 2 + [-1, 0, 0, 0, 1, 9][rng.below(6)])))
+  given
+}
+
+// A small wall that has one more piece in place of some of its dominoes.
+pub fn made_up_wall_with_module(seed: u32) -> Puzzle {
+  var given = made_up_wall(5, seed), rng = random.new(seed)
+  module = made_up_piece(edit rng)
+  given.pieces.truncate(max(given.pins.size, given.pieces.size - module.size() / 2))
+  given.pieces.push(module)
+  given
+}
+
+fn pair(edit rng: Rng) -> Shape {
+  squares(if rng.below(2) == 0 { ["##"] } else { ["#", "#"] })
+}
+
+fn made_up_piece(edit rng: Rng) -> Shape {
+  grown(:square, List.filled_by(rng.below(6), _ => u16(rng.below(1_000))))
 }
 
 fn made_up_tray(lattice: Lattice, edit rng: Rng) -> List<Cell> {
