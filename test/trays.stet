@@ -80,6 +80,30 @@ fn check_large_pins(side: Int, width: Int, height: Int, unpinned: Int) {
   }
 }
 
+// Pins a large block in the corner of a wall of dominoes. Steps don't show what that costs, so it's
+// timed against the same wall with the corner cut out, with plenty to spare for a busy machine.
+fn check_pinned_block() {
+  (wall, block) = (rectangle(400, 400), rectangle(100, 100))
+  cut_out = Puzzle {
+    lattice: :square,
+    tray: wall.filter(cell => cell.x >= 100 or cell.y >= 100),
+    pieces: List.filled(75_000, Shape.of(:square, rectangle(2, 1))),
+    handling: :free,
+    sameness: :fixed,
+  }
+
+  pins: List<PlacedPiece> = [PlacedPiece { position: 0, cells: block.sorted() }]
+  pieces = [Shape.of(:square, block)] + cut_out.pieces
+  var listing = FillingListing(cut_out)
+  start = Clock.monotonic()
+  _ = listing.next()
+  middle = Clock.monotonic()
+  listing = FillingListing(Puzzle { ..cut_out, tray: wall, pieces, pins })
+  first = listing.next() else panic("there's no first filling")
+  if first.pieces.size != 75_001 or first.pieces[0] != pins[0] { panic("the block has moved") }
+  if Clock.monotonic() - middle > (middle - start) * 10 + 2s { panic("the pin took too long") }
+}
+
 // The published counts on two more lattices: pentominoes in a box, and hexiamonds in a rhombus.
 fn check_other_lattices() {
   flat = Listing(Query { lattice: :square, size: 5, sameness: :free })
@@ -125,4 +149,5 @@ fn main() {
   check_large_pins(400, 2, 1, 0)
   check_large_pins(400, 2, 1, 200)
   check_large_pins(400, 200, 100, 1)
+  check_pinned_block()
 }
