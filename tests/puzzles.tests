@@ -37,6 +37,17 @@ pub fn pinned_dominoes(take pins: List<PlacedPiece>) -> Puzzle {
   Puzzle { ..puzzle(rectangle(4, 4), dominoes(8)), pins }
 }
 
+// The same puzzle without its pinned pieces, or the cells that they cover.
+pub fn with_pins_cut_out(given: Puzzle) -> Puzzle {
+  var rest = Puzzle { ..given, pins: [] }
+  for pinned in reverse given.pins.sorted_by(other => other.position) {
+    rest.tray.retain(cell => not pinned.cells.has(cell))
+    _ = rest.pieces.remove(pinned.position)
+  }
+
+  rest
+}
+
 // How many fillings there are when they're the same if fixed, one-sided and free.
 pub fn counts(given: Puzzle) -> List<Int> {
   Sameness.all.map(sameness => FillingListing(Puzzle { ..given, sameness }).count())
