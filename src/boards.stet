@@ -9,12 +9,14 @@ import ./pins { Pins }
 import ./puzzles { NotAPuzzle, Puzzle, are_apart, are_in_order, have_same_cells, places_of }
 import ./shapes { Shape }
 import ./stocks { Stock }
+import ./supplies { Supply }
 import ./trays { Tray }
 
 internal type Board {
   internal readonly puzzle: Puzzle,
   internal readonly tray: Tray,
   internal readonly stock: Stock,
+  internal readonly supply: Supply,
   pins: Pins,
 }
   claim @puzzle.is_sound() and @stock.is_of(@puzzle.pieces, @puzzle.handling)
@@ -25,6 +27,7 @@ internal type Board {
   claim identical(@tray, Tray(@puzzle.lattice, @puzzle.tray, @pins.by_cell))
   claim identical(@stock, Stock(@puzzle.pieces, @puzzle.handling))
   claim identical(@pins, Pins(@puzzle.pins))
+  claim identical(@supply, Supply(@stock, @pins))
 
 // Somewhere that a piece can lie: the numbers of the cells that it covers, in order, and its kind.
 internal data Place { cells: List<Size>, kind: Size }
@@ -39,10 +42,12 @@ internal fn Board.new(take puzzle: Puzzle) -> Board fails NotAPuzzle {
   pins = Pins(puzzle.pins)
   tray = Tray(puzzle.lattice, puzzle.tray, pins.by_cell)
   stock = Stock(puzzle.pieces, puzzle.handling)
-  Board { puzzle, tray, stock, pins }
+  supply = Supply(stock, pins)
+  Board { puzzle, tray, stock, supply, pins }
 }
 
-// Returns the places whose first cell has this number, in order. A pinned cell only has its pin's.
+// Returns the places whose first cell has this number, in order. A pinned cell only has its pin's,
+// and any other only has those of the pieces in the supply.
 internal fn Board.places_from(self, first: Size) -> List<Place> {
   proved require first <= @tray.size()
 
@@ -57,7 +62,7 @@ internal fn Board.places_from(self, first: Size) -> List<Place> {
   }
 
   proof orientations_are_on_the_lattice(self)
-  for shape, kind in @stock.orientations {
+  for shape, kind in @supply.orientations {
     invariant every place in places { @has_place(place) and place.cells[0] == first }
     invariant every place: Place {
       places.has(place) == any done: Shape {
