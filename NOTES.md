@@ -36,7 +36,7 @@ None.
 - Of the fillings that count as the same, the one that's listed is the first that the search comes to. So the first few never wait for the rest.
 - The order of fillings is the same in every run and has to stay so, since saved bookmarks depend on it.
 - A puzzle is checked before anything is listed, so a piece of another lattice is refused even with an empty tray. The reason is the first bad cell of the tray, or else the first bad piece, or else the first bad pin.
-- Copies of a piece add no steps to the search, once there are as many as the tray could hold.
+- Copies of a piece add no steps to the search, once there are as many as the tray could hold. That's counted by cells: those that aren't pinned, divided by the piece's, and rounded down.
 - A bookmark holds its whole puzzle, with its pins. It's refused unless that puzzle's search stops at its place. One that's been changed to another real place, or to another puzzle's, resumes from there.
 
 ### Pins

@@ -27,7 +27,7 @@ internal type Board {
   claim identical(@tray, Tray(@puzzle.lattice, @puzzle.tray, @pins.by_cell))
   claim identical(@stock, Stock(@puzzle.pieces, @puzzle.handling))
   claim identical(@pins, Pins(@puzzle.pins))
-  claim identical(@supply, Supply(@stock, @pins))
+  claim identical(@supply, Supply(@puzzle.pieces, @stock, @pins, @tray.open_count()))
 
 // Somewhere that a piece can lie: the numbers of the cells that it covers, in order, and its kind.
 internal data Place { cells: List<Size>, kind: Size }
@@ -42,9 +42,12 @@ internal fn Board.new(take puzzle: Puzzle) -> Board fails NotAPuzzle {
   pins = Pins(puzzle.pins)
   tray = Tray(puzzle.lattice, puzzle.tray, pins.by_cell)
   stock = Stock(puzzle.pieces, puzzle.handling)
-  supply = Supply(stock, pins)
+  supply = Supply(puzzle.pieces, stock, pins, tray.open_count())
   Board { puzzle, tray, stock, supply, pins }
 }
+
+// Whether the supply has too few cells for the tray.
+internal fn Board.is_short_of_pieces(self) -> Bool { @supply.area < @tray.open_count() }
 
 // Returns the places whose first cell has this number, in order. A pinned cell only has its pin's,
 // and any other only has those of the pieces in the supply.

@@ -14,6 +14,7 @@ import ./symmetries { Symmetry }
 pub type FillingListing {
   cover: Cover,
   symmetries: List<Symmetry>,
+  // This counts every spare copy, since saved bookmarks come from any search that passed it.
   is_worth_searching: Bool,
   // The option to try next at the cover's first gap.
   candidate: Size = 0,
@@ -65,7 +66,7 @@ pub fn FillingListing.step(edit self) -> FillingProgress {
 
   claim if result is :finished { @search().is_finished() }
 
-  if not @is_worth_searching { return :finished }
+  if not @is_worth_searching or @cover.board.is_short_of_pieces() { return :finished }
 
   proof covers.no_option_is_missing(@cover)
   option = @cover.next_fit(@candidate) else {

@@ -73,6 +73,7 @@ internal fn Tray.new(lattice: Lattice, cells: [Cell], pinned: Map<Cell, Size>) -
 }
 
 internal fn Tray.size(self) -> Size { @numbered.size }
+internal fn Tray.open_count(self) -> Size { @numbered.size - @pinned_count }
 internal fn Tray.cell(self, number: Size) -> Cell { @numbered.key_at(number) }
 
 // Returns the numbers of some of the tray's cells, in order.

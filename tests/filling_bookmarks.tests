@@ -174,6 +174,13 @@ test "a bookmark that was saved as text goes on with the rest of its fillings" {
   expect resumed(sample).map(filling => filling.drawing()) == ["A C C\nA B B", "B B C\nA A C"]
 }
 
+test "a bookmark from a search that's now skipped still resumes, and lists nothing" {
+  given = puzzle(rectangle(5, 5), dominoes(13))
+  stop = PlainSearch.run(given).stops.key_at(100)
+  expect stop.laid.size == 10
+  expect resumed(at_place(given, stop.laid, stop.taken_back)).count() == 0
+}
+
 test "a bookmark with a damaged puzzle is refused" {
   (right, wrong) = each(
     (`{"x":2,"y":1,"z":0}`, `{"x":2,"y":0,"z":0}`),  // A tray cell is repeated,
