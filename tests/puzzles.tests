@@ -11,6 +11,12 @@ pub fn rectangle(width: Int, height: Int) -> List<Cell> {
   model.block(:square, Cell(0, 0), Cell(width - 1, height - 1))
 }
 
+// The Aztec diamond that's this many cells across.
+pub fn diamond(across: Int) -> List<Cell> {
+  square = slid_by(rectangle(across, across), Cell(-across / 2, -across / 2))
+  square.filter(cell => (2 * cell.x + 1).abs() + (2 * cell.y + 1).abs() <= across)
+}
+
 pub fn every_shape(lattice: Lattice, size: Size) -> List<Shape> {
   Listing(Query { lattice, size, sameness: :free }).list()
 }

@@ -1,0 +1,70 @@
+// Trays of dominoes, which have to be quick.
+import polyforms { Cell, Filling, FillingListing, Puzzle }
+import ./filling_model { Layout }
+import ./puzzles { diamond, dominoes, pin, puzzle, rectangle }
+
+// The first few fillings, or all if there are fewer. The search may take 3 steps a cell for each.
+fn first_fillings(given: Puzzle, wanted: Int) -> List<Filling> {
+  var listing = FillingListing(given), listed = List<Filling>()
+  for _ in 0..=3 * given.tray.size * wanted {
+    match listing.step() {
+      :found(filling) => listed.push(filling)
+      :searching => {}
+      :finished => return listed
+    }
+
+    if listed.size == wanted { return listed }
+  }
+
+  panic("the search stalled after {listed.size} fillings")
+}
+
+fn pinned_wall() -> Puzzle {
+  pins = [pin(0, [(39, 19), (39, 20)]), pin(1, [(37, 18), (38, 18)])]
+  Puzzle { ..puzzle(rectangle(40, 40), dominoes(800)), pins }
+}
+
+fn places(filling: Filling) -> Layout { filling.pieces.map(piece => piece.cells).sorted() }
+
+test "a wall with two pins near its edge gives ten fillings" {
+  given = pinned_wall()
+  fillings = first_fillings(given, 10)
+  expect Set.of(fillings.map(places)).size == 10
+  expect fillings.all(filling => filling.pieces[..2] == given.pins)
+}
+
+test "a wall with three pins gives the first filling that it always did" {
+  pins = [pin(0, [(13, 3), (13, 4)]), pin(1, [(12, 2), (12, 3)]), pin(2, [(10, 2), (11, 2)])]
+  given = Puzzle { ..puzzle(rectangle(14, 14), dominoes(98)), pins }
+  drawing = first_fillings(given, 1)[0].drawing()
+  expect drawing.lines()[0] == "J Q X E L S Z G O O C C O O"
+  expect drawing.lines()[13] == "D K R Y F M T A H H W W J J"
+}
+
+test "a diamond gives ten fillings, and the second turns two dominoes of the first" {
+  layouts = first_fillings(puzzle(diamond(32), dominoes(272)), 10).map(places)
+  expect Set.of(layouts).size == 10
+  expect layouts[0].filter(place => not layouts[1].has(place))
+    == [[Cell(-1, 14), Cell(-1, 15)], [Cell(0, 14), Cell(0, 15)]]
+  expect layouts[1].filter(place => not layouts[0].has(place))
+    == [[Cell(-1, 14), Cell(0, 14)], [Cell(-1, 15), Cell(0, 15)]]
+}
+
+// The digest is of the order from before the search looked ahead.
+test "a small diamond has its published count of fillings, in the order that it always had" {
+  expect count_and_digest(puzzle(diamond(10), dominoes(30))) == (32_768, 247_032)
+}
+
+fn count_and_digest(given: Puzzle) -> (Int, Int) {
+  var count = 0, digest = 0
+  for filling in FillingListing(given) {
+    count += 1
+    for piece in filling.pieces {
+      for cell in piece.cells {
+        digest = (digest * 31 + 20 * cell.x + cell.y).floor_mod(1_000_003)
+      }
+    }
+  }
+
+  (count, digest)
+}
