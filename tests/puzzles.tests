@@ -131,13 +131,16 @@ pub fn made_up_with_pins(lattice: Lattice, handling: Sameness, seed: u32) -> Puz
 }
 
 // Makes a wall of dominoes, up to this many cells each way. It has some windows and pinned pieces,
-// and may have a few dominoes too many or too few. It can often be filled, and often only just.
+// and may have sloping corners, or a few dominoes too many or too few. It can often be filled, and
+// often only just.
 pub fn made_up_wall(side: Int, seed: u32) -> Puzzle {
   var rng = random.new(seed)
   (width, height) = (side - rng.below(side / 2), side - rng.below(side / 2))
   var open = Set.of(rectangle(width, height))
   var given = puzzle([], [], [Sameness.one_sided, :free][rng.below(2)])
-  for _ in 0..rng.below(1 + open.size / 6) {
+  slope = rng.below(2) * rng.below(min(width, height) / 2)
+  open.retain(cell => min(cell.x, width - 1 - cell.x) + min(cell.y, height - 1 - cell.y) >= slope)
+  for _ in 0..rng.below(1 + rng.below(1 + open.size / 4)) {
     piece = if rng.below(open.size) < 2 { made_up_piece(edit rng) } else { pair(edit rng) }
     cells = slid_by(piece.cells, Cell(rng.below(width), rng.below(height)))
     if not cells.all(cell => open.has(cell)) { continue }

@@ -1,12 +1,13 @@
 // Trays of dominoes, which have to be quick.
-import polyforms { Cell, Filling, FillingListing, Puzzle }
+import polyforms { Cell, Filling, FillingListing, Puzzle, Sameness }
 import ./filling_model { Layout }
-import ./puzzles { diamond, dominoes, pin, puzzle, rectangle }
+import ./puzzles { diamond, dominoes, made_up_wall, pin, puzzle, rectangle }
 
-// The first few fillings, or all if there are fewer. The search may take 3 steps a cell for each.
+// The first few fillings, or all if there are fewer. The search may take 3 steps a cell for each,
+// and as many for each of its copies that count as the same.
 fn first_fillings(given: Puzzle, wanted: Int) -> List<Filling> {
   var listing = FillingListing(given), listed = List<Filling>()
-  for _ in 0..=3 * given.tray.size * wanted {
+  for _ in 0..=3 * given.tray.size * wanted * given.sameness.motions(:square).size {
     match listing.step() {
       :found(filling) => listed.push(filling)
       :searching => {}
@@ -17,6 +18,12 @@ fn first_fillings(given: Puzzle, wanted: Int) -> List<Filling> {
   }
 
   panic("the search stalled after {listed.size} fillings")
+}
+
+test "any wall of dominoes soon gives ten fillings, or its end" (sameness: Sameness, seed: u32) {
+  given = Puzzle { ..made_up_wall(each(12, 40), seed), sameness }
+  fillings = first_fillings(given, 10)
+  expect Set.of(fillings.map(places)).size == fillings.size
 }
 
 fn pinned_wall() -> Puzzle {
