@@ -15,6 +15,7 @@ None.
 9. Pausing and resuming never skips or repeats a filling.
 10. Every filling that's listed has my pinned pieces just where I put them.
 11. A puzzle without pins lists the same fillings as it did before there were pins, in the same order and as fast, and the bookmarks that I've saved still resume.
+12. On squares, when the pieces that aren't pinned are all dominoes that may be turned, each of the first ten fillings, or the end of the listing, comes within seconds. That holds for any outline and any pins, in a tray of up to 1,600 cells.
 
 ## Other rules
 ### Shapes
@@ -37,7 +38,7 @@ None.
 - The order of fillings is the same in every run and has to stay so, since saved bookmarks depend on it.
 - A puzzle is checked before anything is listed, so a piece of another lattice is refused even with an empty tray. The reason is the first bad cell of the tray, or else the first bad piece, or else the first bad pin.
 - Copies of a piece add no steps to the search, once there are as many as the tray could hold. That's counted by cells: those that aren't pinned, divided by the piece's, and rounded down.
-- A bookmark holds its whole puzzle, with its pins. It's refused unless that puzzle's search stops at its place. One that's been changed to another real place, or to another puzzle's, resumes from there.
+- A bookmark holds its whole puzzle, with its pins. It's refused unless that puzzle's search stops at its place, or would if it skipped no dead ends. One that's been changed to another real place, or to another puzzle's, resumes from there.
 
 ### Pins
 - Pins choose the fillings, and the sameness then applies among those. So a filling is never dropped for a copy that breaks a pin. Two that keep the pins are still compared by their places alone, and the motion between them needn't take a pin to a pin.

@@ -49,6 +49,9 @@ internal fn Board.new(take puzzle: Puzzle) -> Board fails NotAPuzzle {
 // Whether the supply has too few cells for the tray.
 internal fn Board.is_short_of_pieces(self) -> Bool { @supply.area < @tray.open_count() }
 
+// Whether the place isn't a pin's.
+internal fn Board.is_open(self, place: Place) -> Bool { place.cells[0] >= @tray.pinned_count }
+
 // Returns the places whose first cell has this number, in order. A pinned cell only has its pin's,
 // and any other only has those of the pieces in the supply.
 internal fn Board.places_from(self, first: Size) -> List<Place> {

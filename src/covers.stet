@@ -9,7 +9,7 @@ internal type Cover {
   // The places that start at each cell. They're only worked out once that cell has been the first
   // gap, since large pieces in a large tray have too many places to hold.
   options: List<List<Place>?>,
-  is_covered: List<Bool>,
+  internal readonly is_covered: List<Bool>,
   // How many pieces of each kind haven't been laid.
   spare: List<Size>,
   moves: List<Move> = [],
@@ -77,11 +77,11 @@ internal fn Cover.next_fit(self, from: Size) -> Size? {
   none
 }
 
-// Returns the cells of one of the options at the gap.
-internal fn Cover.cells_of(self, option: Size) -> List<Size> {
-  claim option < @choices().size and result == @choices()[option].cells
+// Returns one of the options at the gap.
+internal fn Cover.place_of(self, option: Size) -> read Place {
+  claim option < @choices().size and result == @choices()[option]
 
-  options_at(@options, @gap)[option].cells
+  options_at(@options, @gap)[option]
 }
 
 // Returns the option at the gap that has these cells, if it has room and a piece to spare.

@@ -7,6 +7,7 @@ import ./covers { Cover }
 import ./fillings { Filling, PlacedPiece }
 import ./lattices { Cell }
 import ./layouts
+import ./lookaheads { Lookahead }
 import ./puzzles { NotAPuzzle, Puzzle, SavedPuzzle, places_of }
 import ./symmetries { Symmetry }
 
@@ -14,6 +15,7 @@ import ./symmetries { Symmetry }
 pub type FillingListing {
   cover: Cover,
   symmetries: List<Symmetry>,
+  lookahead: Lookahead?,
   // This counts every spare copy, since saved bookmarks come from any search that passed it.
   is_worth_searching: Bool,
   // The option to try next at the cover's first gap.
@@ -34,7 +36,12 @@ pub fn FillingListing.new(take puzzle: Puzzle) -> FillingListing fails NotAPuzzl
 
   is_worth_searching = puzzle.is_worth_searching()
   board = Board(puzzle)
-  FillingListing { symmetries: symmetries.of_board(board), cover: Cover(board), is_worth_searching }
+  FillingListing {
+    symmetries: symmetries.of_board(board),
+    lookahead: Lookahead.of(board),
+    cover: Cover(board),
+    is_worth_searching,
+  }
 }
 
 pub FillingListing is Iterator {
@@ -69,17 +76,16 @@ pub fn FillingListing.step(edit self) -> FillingProgress {
   if not @is_worth_searching or @cover.board.is_short_of_pieces() { return :finished }
 
   proof covers.no_option_is_missing(@cover)
-  option = @cover.next_fit(@candidate) else {
+  option = @next_option() else {
     proof taking_back_loses_nothing(before)
     if @cover.is_empty() { return :finished }
-    @candidate = @cover.take_back() + 1
+    @take_back()
     return :searching
   }
 
   spec place = @cover.choices()[option]
   prove before.tries_next(place)
-  @cover.lay(option)
-  @candidate = 0
+  @lay(option)
   if not @cover.is_full() {
     proof laying_loses_nothing(before, place)
     return :searching
@@ -94,6 +100,31 @@ pub fn FillingListing.step(edit self) -> FillingProgress {
   filling = @cover.board.filling(places)
   proof finding_lists_one_filling(before, place, places, filling)
   :found(filling)
+}
+
+// Returns the next option that fits, or none if there's no point in trying another.
+fn FillingListing.next_option(edit self) -> Size? {
+  option = try @cover.next_fit(@candidate)
+  if edit @lookahead is some(lookahead) and lookahead.sees_dead_end(@cover) { return none }
+  option
+}
+
+fn FillingListing.lay(edit self, option: Size) {
+  if edit @lookahead is some(lookahead) {
+    lookahead.note_laid(@cover.board, @cover.place_of(option))
+  }
+
+  @cover.lay(option)
+  @candidate = 0
+}
+
+fn FillingListing.take_back(edit self) {
+  option = @cover.take_back()
+  if edit @lookahead is some(lookahead) {
+    lookahead.note_taken_back(@cover.board, @cover.place_of(option))
+  }
+
+  @candidate = option + 1
 }
 
 // A place in a listing, which can be saved and then resumed by another run of the program.
@@ -120,7 +151,7 @@ pub fn FillingListing.bookmark(self) -> FillingBookmark {
   FillingBookmark {
     puzzle: @cover.board.puzzle.saved(),
     laid: @cover.places().map(place => place.cells),
-    taken_back: if @candidate == 0 { [] } else { @cover.cells_of(@candidate - 1) },
+    taken_back: if @candidate == 0 { [] } else { @cover.place_of(@candidate - 1).cells },
   }
 }
 
@@ -154,7 +185,7 @@ pub fn FillingListing.resume(bookmark: FillingBookmark) -> FillingListing fails 
       }
     }
 
-    listing.cover.lay(listing.option_with(cells))
+    listing.lay(listing.option_with(cells))
   }
 
   if not bookmark.taken_back.is_empty() {

@@ -153,6 +153,30 @@ internal fn Tray.covered_by(self, shape: Shape, first: Size) -> List<Size>? {
   numbers
 }
 
+// The numbers of the squares beside one. A side has none if it's on a pin or the tray's edge.
+internal type Neighbors = [Size?; 4]
+
+// Returns each cell's neighbors, in order, for a tray of squares.
+internal fn Tray.open_neighbors(self) -> List<Neighbors> {
+  steps = @lattice.steps_from(Cell(0, 0)).sorted_by(step => @sweep.key(step))
+  List.filled_by(@size(), number => {
+    cell = @cell(number)
+    [
+      @open_number(cell, steps[0]),
+      @open_number(cell, steps[1]),
+      @open_number(cell, steps[2]),
+      @open_number(cell, steps[3]),
+    ]
+  })
+}
+
+// Returns the number of the cell that's a step away, if that's in the tray and clear of the pins.
+fn Tray.open_number(self, from: Cell, step: Cell) -> Size? {
+  if not from.can_add(step) { return none }
+  number = try @numbered.position(from.plus(step))
+  if number < @pinned_count { none } else { number }
+}
+
 // If a motion and a slide take the tray onto itself, returns the number that each cell goes to.
 internal fn Tray.images_under(self, motion: Motion) -> List<Size>? {
   claim if result is some(numbers) {

@@ -1,20 +1,25 @@
-import json
+import json { Json }
 import polyforms {
-  Cell, DamagedBookmark, Filling, FillingBookmark, FillingListing, Lattice, Puzzle, Sameness,
+  Cell, DamagedBookmark, Filling, FillingBookmark, FillingListing, Lattice, PlacedPiece, Puzzle,
+  Sameness, Shape,
 }
 import ./filling_model { Layout }
 import ./model
-import ./plain_search { PlainSearch }
+import ./plain_search { PlainSearch, Stop }
 import ./puzzles {
-  dominoes, every_shape, made_up, made_up_wall, made_up_wall_with_module, made_up_with_pins, pin,
-  pinned_dominoes, puzzle, rectangle, slid_by, soma_cube,
+  diamond, dominoes, every_shape, made_up, made_up_wall, made_up_wall_with_module,
+  made_up_with_pins, pin, pinned_dominoes, pinned_wall, puzzle, rectangle, slid_by, soma_cube,
 }
 
 fn resumed(saved: Str) -> FillingListing {
   FillingListing.resume(json.decode<FillingBookmark>(saved))
 }
 
-fn list_with_pauses(given: Puzzle, steps_between: Int) -> List<Filling> {
+fn list_with_pauses(
+  given: Puzzle,
+  steps_between: Int,
+  wanted: Int = Int.max_value(),
+) -> List<Filling> {
   var listing = FillingListing(given), listed = List<Filling>()
   loop {
     listing = resumed(json.encode(listing.bookmark()))
@@ -27,6 +32,8 @@ fn list_with_pauses(given: Puzzle, steps_between: Int) -> List<Filling> {
           return listed
         }
       }
+
+      if listed.size == wanted { return listed }
     }
   }
 }
@@ -74,6 +81,13 @@ test "a paused listing keeps its pins, and lists a tray that they cover just onc
   listed = list_with_pauses(given, 1)
   expect listed == FillingListing(given).list()
   expect (listed.size == 1) == (pins.size == 8)
+}
+
+test "a pinned wall and a diamond have the same first fillings when they're paused every 100 steps" {
+  given = each(pinned_wall(), puzzle(diamond(32), dominoes(272)))
+  var listing = FillingListing(given)
+  expect list_with_pauses(given, 100, 2).map(filling => some(filling))
+    == [listing.next(), listing.next()]
 }
 
 test "the Soma cube has the same solutions when it's paused every 1,000 steps" {
@@ -221,7 +235,20 @@ test "a bookmark with a bad pin, or with a piece where its pin should be, is ref
   expect resumed(pinned_sample().replace(right, wrong)) fails DamagedBookmark {}
 }
 
-test "a bookmark with any digit changed is refused, or is a place in its own puzzle's search" {
+data Saved { puzzle: SavedPuzzle, laid: List<List<Int>>, taken_back: List<Int> }
+
+data SavedPuzzle {
+  lattice: Lattice,
+  tray: List<Cell>,
+  pieces: List<List<Cell>>,
+  handling: Sameness,
+  sameness: Sameness,
+  pins: List<PlacedPiece> = [],
+}
+
+Saved is Json
+
+test "a bookmark with any digit changed is refused, or is a stop of its own puzzle's first search" {
   text: Text = each(sample, pinned_sample())
   for at, byte in text.bytes {
     if not byte.is_digit() { continue }
@@ -230,9 +257,10 @@ test "a bookmark with any digit changed is refused, or is a place in its own puz
       listing = resumed(saved) catch _ { continue }
       expect json.encode(listing.bookmark()) == saved
 
-      (head, _) = saved.cut_text(`"laid"`)
-      var fresh = resumed(head + `"laid":[],"taken_back":[]}`)
-      while fresh.bookmark() != listing.bookmark() { expect fresh.step() != :finished }
+      Saved { puzzle: own, laid, taken_back } = json.decode<Saved>(saved)
+      pieces = own.pieces.map(cells => Shape.of(own.lattice, cells))
+      given = Puzzle { ..puzzle(own.tray, pieces, own.handling, own.lattice), pins: own.pins }
+      expect PlainSearch.run(given).stops.has(Stop { laid, taken_back })
     }
   }
 }

@@ -69,11 +69,10 @@ fn PlainSearch.options(self, gaps: [Int], used: [Size]) -> List<(List<Int>, Size
     tried.extend(outlines)
     for outline in outlines {
       for cell in outline {
-        (x, y) = (first.x - cell.x, first.y - cell.y)
-        z = if @puzzle.lattice == :cubic { first.z - cell.z } else { 0 }
-        place = @numbers(outline.map(at => Cell { x: at.x + x, y: at.y + y, z: at.z + z }))
+        if @puzzle.lattice != :cubic and cell.z != first.z { continue }
+        place = @numbers(outline.filter_map(at => slid(at, cell, first)))
         if place.size == outline.size and place[0] == gaps[0] and place.all(at => gaps.has(at)) {
-          options.push_unique((place, position))
+          options.push((place, position))
         }
       }
     }
@@ -85,4 +84,13 @@ fn PlainSearch.options(self, gaps: [Int], used: [Size]) -> List<(List<Int>, Size
 // The numbers of those of the cells that are in the tray, in order.
 fn PlainSearch.numbers(self, cells: [Cell]) -> List<Int> {
   cells.filter_map(cell => @numbered.find(cell)).map(number => Int(number)).sorted()
+}
+
+// Slides a cell as far as it is from one cell to another, unless that's beyond Int's range.
+fn slid(cell: Cell, from: Cell, to: Cell) -> Cell? {
+  Cell {
+    x: try to.x.checked_add(cell.x - from.x),
+    y: try to.y.checked_add(cell.y - from.y),
+    z: try to.z.checked_add(cell.z - from.z),
+  }
 }

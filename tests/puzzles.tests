@@ -43,6 +43,12 @@ pub fn pinned_dominoes(take pins: List<PlacedPiece>) -> Puzzle {
   Puzzle { ..puzzle(rectangle(4, 4), dominoes(8)), pins }
 }
 
+// A large wall, where the first dominoes that fit leave no way to fill the cells around the pins.
+pub fn pinned_wall() -> Puzzle {
+  pins = [pin(0, [(39, 19), (39, 20)]), pin(1, [(37, 18), (38, 18)])]
+  Puzzle { ..puzzle(rectangle(40, 40), dominoes(800)), pins }
+}
+
 // The same puzzle without its pinned pieces, or the cells that they cover.
 pub fn with_pins_cut_out(given: Puzzle) -> Puzzle {
   var rest = Puzzle { ..given, pins: [] }

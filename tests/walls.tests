@@ -1,7 +1,7 @@
 // Trays of dominoes, which have to be quick.
 import polyforms { Cell, Filling, FillingListing, Puzzle, Sameness }
 import ./filling_model { Layout }
-import ./puzzles { diamond, dominoes, made_up_wall, pin, puzzle, rectangle }
+import ./puzzles { diamond, dominoes, made_up_wall, pin, pinned_wall, puzzle, rectangle }
 
 // The first few fillings, or all if there are fewer. The search may take 3 steps a cell for each,
 // and as many for each of its copies that count as the same.
@@ -24,11 +24,6 @@ test "any wall of dominoes soon gives ten fillings, or its end" (sameness: Samen
   given = Puzzle { ..made_up_wall(each(12, 40), seed), sameness }
   fillings = first_fillings(given, 10)
   expect Set.of(fillings.map(places)).size == fillings.size
-}
-
-fn pinned_wall() -> Puzzle {
-  pins = [pin(0, [(39, 19), (39, 20)]), pin(1, [(37, 18), (38, 18)])]
-  Puzzle { ..puzzle(rectangle(40, 40), dominoes(800)), pins }
 }
 
 fn places(filling: Filling) -> Layout { filling.pieces.map(piece => piece.cells).sorted() }
