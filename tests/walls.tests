@@ -1,5 +1,5 @@
 // Trays of dominoes, which have to be quick.
-import polyforms { Cell, Filling, FillingListing, Puzzle, Sameness }
+import polyforms { Cell, Filling, FillingListing, Puzzle, Sameness, Shape }
 import ./filling_model { Layout }
 import ./puzzles { diamond, dominoes, made_up_wall, pin, pinned_wall, puzzle, rectangle }
 
@@ -55,6 +55,21 @@ test "a diamond gives ten fillings, and the second turns two dominoes of the fir
 // The digest is of the order from before the search looked ahead.
 test "a small diamond has its published count of fillings, in the order that it always had" {
   expect count_and_digest(puzzle(diamond(10), dominoes(30))) == (32_768, 247_032)
+}
+
+fn block(side: Int) -> Shape { Shape.of(:square, rectangle(side, side)) }
+
+test "a wall with a block and just enough dominoes gives a filling that uses them all" {
+  (side, across, count) = each((40, 4, 792), (20, 6, 182))
+  pieces = each([block(across)] + dominoes(count), dominoes(count) + [block(across)])
+  expect first_fillings(puzzle(rectangle(side, side), pieces), 1)[0].pieces.size == count + 1
+}
+
+test "a small wall with a block has the fillings that it always had, in the same order" {
+  (count, expected) = each((10, (374, 218_742)), (18, (7_102, 584_185)))
+  given = puzzle(rectangle(6, 6), [block(4)] + dominoes(count))
+  expect count_and_digest(given) == expected
+  expect FillingListing(given).filter(filling => filling.pieces[0].position == 0).size == 374
 }
 
 fn count_and_digest(given: Puzzle) -> (Int, Int) {
