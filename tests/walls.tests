@@ -59,6 +59,24 @@ test "a small diamond has its published count of fillings, in the order that it 
 
 fn block(side: Int) -> Shape { Shape.of(:square, rectangle(side, side)) }
 
+type Side = Int where 1 <= it <= 40
+
+test "any rectangle with one block soon gives ten fillings, or its end" (
+  width: Side,
+  height: Side,
+  across: Side,
+  sameness: Sameness,
+) {
+  // One case in two is made to fit.
+  side = each(across, 1 + (across - 1) % min(width, height))
+  rest = width * height - side * side
+  pieces = [block(side)] + dominoes(max(0, rest.ceil_div(2)))
+  fillings = first_fillings(Puzzle { ..puzzle(rectangle(width, height), pieces), sameness }, 10)
+  if side <= min(width, height) and rest % 2 == 0 {
+    expect fillings.size > 0 and fillings.all(filling => filling.pieces.size == pieces.size)
+  }
+}
+
 test "a wall with a block and just enough dominoes gives a filling that uses them all" {
   (side, across, count) = each((40, 4, 792), (20, 6, 182))
   pieces = each([block(across)] + dominoes(count), dominoes(count) + [block(across)])
