@@ -16,6 +16,8 @@ None.
 10. Every filling that's listed has my pinned pieces just where I put them.
 11. A puzzle without pins lists the same fillings as it did before there were pins, in the same order and as fast, and the bookmarks that I've saved still resume.
 12. On squares, when the pieces that aren't pinned are all dominoes that may be turned, each of the first ten fillings, or the end of the listing, comes within seconds. That holds for any outline and any pins, in a tray of up to 1,600 cells.
+13. A plain rectangle with one square block and just enough dominoes gives its first filling without a wait, and needs no pin.
+14. Pinning a piece costs about what cutting out its cells does, in time and in memory.
 
 ## Other rules
 ### Shapes

@@ -14,7 +14,7 @@ internal type Cover {
   spare: List<Size>,
   moves: List<Move> = [],
   // The first gap's number, or the tray's size if it's full.
-  gap: Size = 0,
+  internal readonly gap: Size = 0,
   internal readonly laid: ProofOnly<List<Place>> = proof_only([]),
 }
   // All of it follows from the places that have been laid.
@@ -104,7 +104,11 @@ fn Cover.fits(self, place: Place) -> Bool {
 
   claim result == @board.can_add(@laid, place)
 
-  @spare[place.kind] > 0 and not place.cells.any(number => @is_covered[number])
+  @spare[place.kind] > 0 and @has_room_for(place)
+}
+
+internal fn Cover.has_room_for(self, place: Place) -> Bool {
+  not place.cells.any(number => @is_covered[number])
 }
 
 internal fn Cover.lay(edit self, option: Size) {

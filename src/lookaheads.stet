@@ -1,4 +1,5 @@
-// Spots dead ends in a tray of squares that's being filled with dominoes.
+// Spots dead ends in a tray of squares that's being filled with dominoes, and perhaps one module,
+// which is a piece of any other size.
 //
 // Its answer depends only on the pieces that are laid, so a resumed listing takes the same steps.
 import ./boards { Board, Place }
@@ -6,29 +7,74 @@ import ./covers { Cover }
 import ./pairings { Pairing }
 import ./trays { Neighbors }
 
-internal type Lookahead { neighbors: List<Neighbors>, pairing: Pairing }
+internal type Lookahead {
+  neighbors: List<Neighbors>,
+  pairing: Pairing,
+  // The module's number of cells, or 0 if there's none.
+  module_size: Size,
+  // It's 1 while the module is laid, and otherwise 0.
+  modules_laid: Size = 0,
+  room: Room,
+}
 
-// Returns none unless the supply only has dominoes that may be turned.
+// The module's places whose first cell has this number or a later one. They're worked out from the
+// end of the tray, which fills last, and only until one is empty.
+type Room { from: Size, places: List<Place> = [] }
+
+// Returns none unless the supply only has dominoes that may be turned, and at most one module.
 internal fn Lookahead.of(board: Board) -> Lookahead? {
   if board.puzzle.lattice != :square or board.puzzle.handling == :fixed { return none }
-  if board.supply.lots.any(lot => lot.count > 0 and lot.size != 2) { return none }
+
+  modules = board.supply.lots.filter(lot => lot.count > 0 and lot.size != 2)
+  if modules.sum(lot => lot.count) > 1 { return none }
 
   tray = board.tray
-  Lookahead { neighbors: tray.open_neighbors(), pairing: Pairing(tray.pinned_count, tray.size()) }
+  Lookahead {
+    neighbors: tray.open_neighbors(),
+    pairing: Pairing(tray.pinned_count, tray.size()),
+    module_size: modules.sum(lot => lot.size),
+    room: Room { from: tray.size() },
+  }
 }
 
 internal fn Lookahead.note_laid(edit self, board: Board, place: Place) {
-  if board.is_open(place) { @pairing.cover(place.cells) }
+  if not board.is_open(place) { return }
+  if place.cells.size != 2 { @modules_laid += 1 }
+  @pairing.cover(place.cells)
 }
 
 internal fn Lookahead.note_taken_back(edit self, board: Board, place: Place) {
-  if board.is_open(place) { @pairing.uncover(place.cells) }
+  if not board.is_open(place) { return }
+  if place.cells.size != 2 { @modules_laid -= 1 }
+  @pairing.uncover(place.cells)
 }
 
-// Whether the pieces that are laid leave no way to finish.
+// Whether it's plain that the pieces that are laid leave no way to finish. It misses no dead end
+// once there are only dominoes left.
 internal fn Lookahead.sees_dead_end(edit self, cover: Cover) -> Bool {
-  @pairing.find_crowd(@neighbors, cover.is_covered) is some(crowd)
-    and is_crowd(cover, @neighbors, crowd)
+  if @module_size == 0 or @modules_laid > 0 {
+    crowd = @pairing.find_crowd(@neighbors, cover.is_covered) else return false
+    return is_crowd(cover, @neighbors, crowd)
+  }
+
+  // If the dominoes are too few by themselves, the module has to go somewhere, and to leave them an
+  // even number of cells.
+  open_count = cover.board.tray.open_count()
+  if cover.board.supply.area - @module_size >= open_count { return false }
+  open_count % 2 != @module_size % 2 or not @room.has_empty_place(cover)
+}
+
+fn Room.has_empty_place(edit self, cover: Cover) -> Bool {
+  if @places.any(place => cover.has_room_for(place)) { return true }
+
+  while @from > max(cover.gap, cover.board.tray.pinned_count) {
+    @from -= 1
+    places = cover.board.places_from(@from).filter(place => place.cells.size != 2)
+    @places.extend(places)
+    if places.any(place => cover.has_room_for(place)) { return true }
+  }
+
+  false
 }
 
 // Whether these are empty cells that have too few empty neighbors to share a domino with one each.

@@ -138,11 +138,14 @@ fn layouts(take listing: FillingListing) -> List<Layout> {
   (take listing).map(filling => filling.pieces.map(piece => piece.cells).sorted())
 }
 
-test "a bookmark is refused unless the search comes to its place" {
+test "a bookmark is refused unless the first search came to its place" {
   singles = List.filled(each(0, 1, 2), every_shape(:square, 1)[0])
   unpinned = puzzle(rectangle(2, 2), dominoes(each(1, 2)) + singles, each(Sameness.fixed, :free))
   given = each(unpinned, Puzzle { ..unpinned, pins: [pin(0, [(1, 1), (0, 1)])] })
-  real = every_bookmark(given)
+  stops = PlainSearch.run(given).stops.keys()
+  real = Set.of(stops.map(stop => at_place(given, stop.laid, stop.taken_back)))
+  expect real.has_all(every_bookmark(given))
+
   places: List<List<Int>> = [
     [],
     [0],
