@@ -1,7 +1,8 @@
 // Fills trays that are too large for the other tests.
 import json
 import polyforms {
-  Cell, FillingBookmark, FillingListing, Listing, PlacedPiece, Puzzle, Query, Sameness, Shape,
+  Cell, Filling, FillingBookmark, FillingListing, Listing, PlacedPiece, Puzzle, Query, Sameness,
+  Shape,
 }
 
 fn rectangle(width: Int, height: Int) -> List<Cell> {
@@ -80,9 +81,10 @@ fn check_large_pins(side: Int, width: Int, height: Int, unpinned: Int) {
   }
 }
 
-// Pins a large block in the corner of a wall of dominoes. Steps don't show what that costs, so it's
-// timed against the same wall with the corner cut out, with plenty to spare for a busy machine.
-fn check_pinned_block() {
+// A wall of dominoes has a large block, which is pinned in a corner or else just has to be used.
+// Steps don't show what that costs, so it's timed against the same wall with the corner cut out,
+// with plenty to spare for a busy machine.
+fn check_large_block(is_pinned: Bool) {
   (wall, block) = (rectangle(400, 400), rectangle(100, 100))
   cut_out = Puzzle {
     lattice: :square,
@@ -92,16 +94,25 @@ fn check_pinned_block() {
     sameness: :fixed,
   }
 
-  pins: List<PlacedPiece> = [PlacedPiece { position: 0, cells: block.sorted() }]
+  pins: List<PlacedPiece> = if is_pinned {
+    [PlacedPiece { position: 0, cells: block.sorted() }]
+  } else {
+    []
+  }
+
   pieces = [Shape.of(:square, block)] + cut_out.pieces
-  var listing = FillingListing(cut_out)
   start = Clock.monotonic()
-  _ = listing.next()
+  _ = first_filling(cut_out)
   middle = Clock.monotonic()
-  listing = FillingListing(Puzzle { ..cut_out, tray: wall, pieces, pins })
-  first = listing.next() else panic("there's no first filling")
-  if first.pieces.size != 75_001 or first.pieces[0] != pins[0] { panic("the block has moved") }
-  if Clock.monotonic() - middle > (middle - start) * 10 + 2s { panic("the pin took too long") }
+  first = first_filling(Puzzle { ..cut_out, tray: wall, pieces, pins })
+  if Clock.monotonic() - middle > (middle - start) * 10 + 2s { panic("the block took too long") }
+  if first.pieces.size != 75_001 { panic("a piece is left over") }
+  if first.pieces[..pins.size] != pins { panic("the block has moved") }
+}
+
+fn first_filling(puzzle: Puzzle) -> Filling {
+  var listing = FillingListing(puzzle)
+  listing.next() else panic("there's no first filling")
 }
 
 // The published counts on two more lattices: pentominoes in a box, and hexiamonds in a rhombus.
@@ -149,5 +160,6 @@ fn main() {
   check_large_pins(400, 2, 1, 0)
   check_large_pins(400, 2, 1, 200)
   check_large_pins(400, 200, 100, 1)
-  check_pinned_block()
+  check_large_block(is_pinned: true)
+  check_large_block(is_pinned: false)
 }
