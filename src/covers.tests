@@ -1,0 +1,16 @@
+import ../tests/puzzles { dominoes, puzzle, rectangle }
+import ../tests/samples { Picks, grown }
+
+type Side = Int where 1 <= it <= 8
+
+// Time and memory go on the places that a cover works out and holds.
+test "laying rows of dominoes holds no place of a larger piece" (half: Side, picks: Picks) {
+  larger = grown(:square, [0, 0] + picks)
+  tray = rectangle(2 * half, 2 * half + 1)
+  var cover = Cover(Board(puzzle(tray, [larger] + dominoes(tray.size / 2))))
+  while not cover.is_full() {
+    cover.lay(cover.next_fit(0) else panic("a domino always fits"))
+  }
+
+  expect cover.options.filter_map(places => places).flatten().all(place => place.cells.size == 2)
+}
