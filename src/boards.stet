@@ -53,8 +53,8 @@ internal fn Board.is_short_of_pieces(self) -> Bool { @supply.area < @tray.open_c
 internal fn Board.is_open(self, place: Place) -> Bool { place.cells[0] >= @tray.pinned_count }
 
 // Returns the places whose first cell has this number, in order. A pinned cell only has its pin's,
-// and any other only has those of the pieces in the supply.
-internal fn Board.places_from(self, first: Size) -> List<Place> {
+// and any other only has those of the supply's pieces that have at most `largest` cells.
+internal fn Board.places_from(self, first: Size, largest: Int = Int.max_value()) -> List<Place> {
   proved require first <= @tray.size()
 
   claim @are_places_from(first, result)
@@ -78,7 +78,7 @@ internal fn Board.places_from(self, first: Size) -> List<Place> {
 
     invariant places.all_distinct(place => place)
 
-    if @tray.covered_by(shape, first) is some(cells) {
+    if shape.size() <= largest and @tray.covered_by(shape, first) is some(cells) {
       place = Place { cells, kind }
       prove every other: Shape {
         if @takes_place(other, place) { other == shape }
@@ -104,6 +104,17 @@ internal fn Board.places_from(self, first: Size) -> List<Place> {
   prove every place in places { @suits_pins(place) } by { open_place_suits_pins(self, place) }
 
   prove are_rising(places)
+  places
+}
+
+// Returns the first few of those places, or none of them, without working out any large one. A
+// place that has no cell beyond the next number comes before all that do.
+internal fn Board.early_places_from(self, first: Size) -> List<Place> {
+  proved require first <= @tray.size()
+
+  if first < @tray.pinned_count { return [] }
+  var places = @places_from(first, largest: 2)
+  places.retain(place => place.cells[place.cells.size - 1] <= first + 1)
   places
 }
 

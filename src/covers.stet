@@ -6,9 +6,11 @@ import ./boards { Board, Place, count_of_kind, is_taken }
 
 internal type Cover {
   internal readonly board: Board,
-  // The places that start at each cell. They're only worked out once that cell has been the first
-  // gap, since large pieces in a large tray have too many places to hold.
+  // The places that start at each cell. Large pieces in a large tray have too many to hold, so the
+  // early ones are worked out once that cell has been the first gap, and the rest if those won't
+  // do.
   options: List<List<Place>?>,
+  has_all_options: List<Bool>,
   internal readonly is_covered: List<Bool>,
   // How many pieces of each kind haven't been laid.
   spare: List<Size>,
@@ -35,10 +37,11 @@ internal fn Cover.new(take board: Board) -> Cover {
   claim identical(result.board, old board) and result.laid == []
 
   var options = List<List<Place>?>.filled(board.tray.size() + 1, none)
-  options[0] = board.places_from(0)
+  options[0] = board.early_places_from(0)
+  has_all_options = List.filled(options.size, false)
   is_covered = List.filled(board.tray.size(), false)
   spare: List<Size> = board.stock.kinds.map(positions => positions.size)
-  Cover { board, options, is_covered, spare }
+  Cover { board, options, has_all_options, is_covered, spare }
 }
 
 internal fn Cover.is_empty(self) -> Bool {
@@ -65,7 +68,19 @@ fn options_at(options: [List<Place>?], gap: Size) -> [Place] {
 }
 
 // Returns the first option at the gap, from this one on, that has room and a piece to spare.
-internal fn Cover.next_fit(self, from: Size) -> Size? {
+internal inline fn Cover.next_fit(edit self, from: Size) -> Size? {
+  if @next_known_fit(from) is some(option) { return option }
+  if @has_all_options[@gap] { return none }
+  @add_all_options()
+  @next_known_fit(from)
+}
+
+fn Cover.add_all_options(edit self) {
+  @options[@gap] = @board.places_from(@gap)
+  @has_all_options[@gap] = true
+}
+
+fn Cover.next_known_fit(self, from: Size) -> Size? {
   claim if result is some(option) { from <= option and @can_lay(option) }
   claim every option in from..(result else @choices().size) { not @can_lay(option) }
 
@@ -85,7 +100,7 @@ internal fn Cover.place_of(self, option: Size) -> read Place {
 }
 
 // Returns the option at the gap that has these cells, if it has room and a piece to spare.
-internal fn Cover.find_fit(self, cells: [Size]) -> Size? {
+internal fn Cover.find_fit(edit self, cells: [Size]) -> Size? {
   claim if result is some(option) { @can_lay(option) and @choices()[option].cells == cells }
   claim every place: Place {
     if @board.can_add(@laid, place) and place.cells == cells {
@@ -96,7 +111,9 @@ internal fn Cover.find_fit(self, cells: [Size]) -> Size? {
     if result is some(option) { boards.cells_decide_place(@board, place, @choices()[option]) }
   }
 
-  options_at(@options, @gap).find_where(place => place.cells == cells and @fits(place))
+  var option = try @next_fit(0)
+  while @place_of(option).cells != cells { option = try @next_fit(option + 1) }
+  option
 }
 
 fn Cover.fits(self, place: Place) -> Bool {
@@ -129,7 +146,7 @@ internal fn Cover.lay(edit self, option: Size) {
     @gap += 1
   }
 
-  if @options[@gap] is none { @options[@gap] = @board.places_from(@gap) }
+  if @options[@gap] is none { @options[@gap] = @board.early_places_from(@gap) }
 }
 
 // Takes back the last piece, and returns which option it was in.

@@ -185,7 +185,8 @@ pub fn FillingListing.resume(bookmark: FillingBookmark) -> FillingListing fails 
       }
     }
 
-    listing.lay(listing.option_with(cells))
+    option = listing.option_with(cells)
+    listing.lay(option)
   }
 
   if not bookmark.taken_back.is_empty() {
@@ -195,7 +196,7 @@ pub fn FillingListing.resume(bookmark: FillingBookmark) -> FillingListing fails 
   listing
 }
 
-fn FillingListing.option_with(self, cells: [Size]) -> Size fails DamagedBookmark {
+fn FillingListing.option_with(edit self, cells: [Size]) -> Size fails DamagedBookmark {
   claim if succeeds {
     @is_worth_searching and @cover.can_lay(result) and @cover.choices()[result].cells == cells
   }
