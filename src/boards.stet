@@ -1,5 +1,5 @@
 // A puzzle in the terms that the search uses: numbered cells, and kinds of piece.
-part proofs/boards, proofs/pins
+part proofs/boards, proofs/pins, proofs/supplies
 
 import ./fillings { Filling, PlacedPiece }
 import ./lattices { Cell, Point }
@@ -23,6 +23,7 @@ internal type Board {
   claim @tray.lattice == @puzzle.lattice
   claim every cell: Cell { @tray.has(cell) == @puzzle.tray.has(cell) }
   claim @pins.is_of(@puzzle.pins) and @tray.begins_with(@pins.by_cell)
+  claim @supply.is_of(@puzzle.pieces, @stock, @pins, @tray.open_count())
   // A puzzle has just one board, so a bookmark's numbers mean the same in every run.
   claim identical(@tray, Tray(@puzzle.lattice, @puzzle.tray, @pins.by_cell))
   claim identical(@stock, Stock(@puzzle.pieces, @puzzle.handling))
@@ -47,17 +48,30 @@ internal fn Board.new(take puzzle: Puzzle) -> Board fails NotAPuzzle {
 }
 
 // Whether the supply has too few cells for the tray.
-internal fn Board.is_short_of_pieces(self) -> Bool { @supply.area < @tray.open_count() }
+internal fn Board.is_short_of_pieces(self) -> Bool {
+  claim every cover: List<Place> {
+    if result { not @is_cover(cover) }
+  } by {
+    if @is_cover(cover) { cover_is_supplied(self, cover) }
+  }
+
+  @supply.area < @tray.open_count()
+}
 
 // Whether the place isn't a pin's.
-internal fn Board.is_open(self, place: Place) -> Bool { place.cells[0] >= @tray.pinned_count }
+internal fn Board.is_open(self, place: Place) -> Bool {
+  place.cells.first() is some(first) and first >= @tray.pinned_count
+}
 
 // Returns the places whose first cell has this number, in order. A pinned cell only has its pin's,
 // and any other only has those of the supply's pieces that have at most `largest` cells.
 internal fn Board.places_from(self, first: Size, largest: Int = Int.max_value()) -> List<Place> {
   proved require first <= @tray.size()
 
-  claim @are_places_from(first, result)
+  claim are_rising(result) and every place: Place {
+    result.has(place)
+      == (@is_option(first, place) and (first < @tray.pinned_count or place.cells.size <= largest))
+  }
 
   var places = List<Place>()
   if first == @tray.size() { return places }
@@ -68,11 +82,16 @@ internal fn Board.places_from(self, first: Size, largest: Int = Int.max_value())
   }
 
   proof orientations_are_on_the_lattice(self)
+  proof supply_is_from_the_stock(self)
   for shape, kind in @supply.orientations {
     invariant every place in places { @has_place(place) and place.cells[0] == first }
     invariant every place: Place {
       places.has(place) == any done: Shape {
-        not _rest.has(done) and @takes_place(done, place) and place.cells[0] == first
+        @supply.orientations.has(done)
+          and not _rest.has(done)
+          and done.size() <= largest
+          and @takes_place(done, place)
+          and place.cells[0] == first
       }
     }
 
@@ -91,17 +110,23 @@ internal fn Board.places_from(self, first: Size, largest: Int = Int.max_value())
   }
 
   prove every place: Place {
-    places.has(place) == (@has_place(place) and place.cells[0] == first)
+    places.has(place) == (@is_option(first, place) and place.cells.size <= largest)
+  } by {
+    prove every shape: Shape {
+      if @takes_place(shape, place) { shape.cells.size == place.cells.size }
+    } by {
+      place_is_as_large(self, shape, place)
+    }
+
+    if @has_place(place) and place.cells[0] == first { open_place_suits_pins(self, place) }
   }
 
   proof places_give_an_order(places)
   places.sort()
   prove places.all_distinct(place => place)
   prove every place: Place {
-    places.has(place) == (@has_place(place) and place.cells[0] == first)
+    places.has(place) == (@is_option(first, place) and place.cells.size <= largest)
   }
-
-  prove every place in places { @suits_pins(place) } by { open_place_suits_pins(self, place) }
 
   prove are_rising(places)
   places
@@ -112,9 +137,18 @@ internal fn Board.places_from(self, first: Size, largest: Int = Int.max_value())
 internal fn Board.early_places_from(self, first: Size) -> List<Place> {
   proved require first <= @tray.size()
 
+  claim @are_early_places_from(first, result)
+
   if first < @tray.pinned_count { return [] }
   var places = @places_from(first, largest: 2)
   places.retain(place => place.cells[place.cells.size - 1] <= first + 1)
+  prove are_rising(places)
+  prove every place in places { @is_option(first, place) and is_short(place) }
+  prove every place: Place {
+    if @is_option(first, place) and is_short(place) { places.has(place) }
+  }
+
+  proof short_places_come_first(self, first, places)
   places
 }
 
@@ -337,17 +371,36 @@ spec fn Board.are_right_spots(self, spots: [Spot]) -> Bool {
     }
 }
 
-internal spec fn Board.are_places_from(self, first: Int, places: [Place]) -> Bool {
+// Whether the search has to think of a place, when this cell is the first gap.
+internal spec fn Board.is_option(self, first: Int, place: Place) -> Bool {
+  @has_place(place)
+    and @suits_pins(place)
+    and place.cells[0] == first
+    and (first < @tray.pinned_count or @supply.lots[place.kind].count > 0)
+}
+
+// Whether these are the first few options, in order.
+internal spec fn Board.are_early_places_from(self, first: Int, places: [Place]) -> Bool {
   opaque
 
   claim if result {
-    every place in places {
-      @has_place(place) and @suits_pins(place) and place.cells[0] == first
-    }
+    every place in places { @is_option(first, place) }
   }
 
-  are_rising(places) and every place: Place {
-    places.has(place) == (@has_place(place) and @suits_pins(place) and place.cells[0] == first)
+  are_rising(places)
+    and (every place in places { @is_option(first, place) })
+    and every other: Place {
+      if @is_option(first, other) and not places.has(other) {
+        every place in places { place < other }
+      }
+    }
+}
+
+internal spec fn Board.has_every_option(self, first: Int, places: [Place]) -> Bool {
+  opaque
+
+  every place: Place {
+    if @is_option(first, place) { places.has(place) }
   }
 }
 

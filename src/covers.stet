@@ -21,7 +21,9 @@ internal type Cover {
 }
   // All of it follows from the places that have been laid.
   claim @board.is_start(@laid) and are_moves(@options, @moves, @laid)
-  claim are_options(@board, @options) and @gap <= @board.tray.size() and @options[@gap] is not none
+  claim are_options(@board, @options, @has_all_options)
+    and @gap <= @board.tray.size()
+    and @options[@gap] is not none
   claim @is_covered.size == @board.tray.size() and @spare.size == @board.stock.kinds.size
   claim every number in 0..@is_covered.size { @is_covered[number] == is_taken(@laid, number) }
   claim every kind in 0..@spare.size {
@@ -69,6 +71,15 @@ fn options_at(options: [List<Place>?], gap: Size) -> [Place] {
 
 // Returns the first option at the gap, from this one on, that has room and a piece to spare.
 internal inline fn Cover.next_fit(edit self, from: Size) -> Size? {
+  claim @goes_on_from(old self)
+  claim if result is some(option) { from <= option and @can_lay(option) }
+  claim every option in from..(result else @choices().size) { not @can_lay(option) }
+  claim every place: Place {
+    if result is none and @board.can_add(@laid, place) { @choices().has(place) }
+  } by {
+    no_option_is_missing(self)
+  }
+
   if @next_known_fit(from) is some(option) { return option }
   if @has_all_options[@gap] { return none }
   @add_all_options()
@@ -76,7 +87,12 @@ internal inline fn Cover.next_fit(edit self, from: Size) -> Size? {
 }
 
 fn Cover.add_all_options(edit self) {
-  @options[@gap] = @board.places_from(@gap)
+  claim @goes_on_from(old self) and @has_all_options[@gap]
+
+  places = @board.places_from(@gap)
+  proof boards.early_places_are_a_prefix(@board, @gap, @choices(), places)
+  prove @board.are_early_places_from(@gap, places) and @board.has_every_option(@gap, places)
+  @options[@gap] = places
   @has_all_options[@gap] = true
 }
 
@@ -101,18 +117,26 @@ internal fn Cover.place_of(self, option: Size) -> read Place {
 
 // Returns the option at the gap that has these cells, if it has room and a piece to spare.
 internal fn Cover.find_fit(edit self, cells: [Size]) -> Size? {
+  claim @goes_on_from(old self)
   claim if result is some(option) { @can_lay(option) and @choices()[option].cells == cells }
   claim every place: Place {
     if @board.can_add(@laid, place) and place.cells == cells {
       result is some(option) and @choices()[option] == place
     }
   } by {
-    no_option_is_missing(self)
     if result is some(option) { boards.cells_decide_place(@board, place, @choices()[option]) }
   }
 
   var option = try @next_fit(0)
-  while @place_of(option).cells != cells { option = try @next_fit(option + 1) }
+  while @place_of(option).cells != cells {
+    invariant @goes_on_from(old self) and @can_lay(option)
+    invariant every earlier in 0..option {
+      not (@can_lay(earlier) and @choices()[earlier].cells == cells)
+    }
+
+    option = try @next_fit(option + 1)
+  }
+
   option
 }
 
@@ -125,6 +149,8 @@ fn Cover.fits(self, place: Place) -> Bool {
 }
 
 internal fn Cover.has_room_for(self, place: Place) -> Bool {
+  claim result == every number in place.cells { not is_taken(@laid, number) }
+
   not place.cells.any(number => @is_covered[number])
 }
 
@@ -175,25 +201,48 @@ fn mark(edit is_covered: [Bool], numbers: [Size], value: Bool) {
 
 // The claims above are written in these terms.
 
-// The options at the gap.
+// Whether all that has changed is that more of the options at the gap may have been worked out.
+internal spec fn Cover.goes_on_from(self, before: Cover) -> Bool {
+  identical(@board, before.board)
+    and @laid == before.laid
+    and before.choices().size <= @choices().size
+    and every option in 0..before.choices().size { @choices()[option] == before.choices()[option] }
+}
+
+// The options at the gap that have been worked out.
 internal spec fn Cover.choices(self) -> [Place] { @options[@gap] else [] }
 
 internal spec fn Cover.can_lay(self, option: Int) -> Bool {
   0 <= option < @choices().size and @board.can_add(@laid, @choices()[option])
 }
 
-// The options are in order, and have every place that could come next.
+// The options are in order. A place that could come next is among them, or else comes after them
+// all.
 internal proof fn no_option_is_missing(cover: Cover) {
   claim boards.are_rising(cover.choices())
   claim every place: Place {
-    if cover.board.can_add(cover.laid, place) { cover.choices().has(place) }
+    if cover.board.can_add(cover.laid, place) and not cover.choices().has(place) {
+      not cover.has_all_options[cover.gap] and every choice in cover.choices() { choice < place }
+    }
+  } by {
+    if cover.board.can_add(cover.laid, place) {
+      boards.next_place_is_supplied(cover.board, cover.laid, place)
+      prove place.cells[0] == cover.gap
+    }
   }
 }
 
-spec fn are_options(board: Board, options: [List<Place>?]) -> Bool {
-  options.size == board.tray.size() + 1 and every gap in 0..options.size {
-    if options[gap] is some(places) { board.are_places_from(gap, places) }
-  }
+spec fn are_options(board: Board, options: [List<Place>?], has_all: [Bool]) -> Bool {
+  options.size == board.tray.size() + 1
+    and has_all.size == options.size
+    and every gap in 0..options.size {
+      if options[gap] is some(places) {
+        board.are_early_places_from(gap, places)
+          and (not has_all[gap] or board.has_every_option(gap, places))
+      } else {
+        not has_all[gap]
+      }
+    }
 }
 
 spec fn are_moves(options: [List<Place>?], moves: [Move], laid: [Place]) -> Bool {

@@ -18,16 +18,60 @@ internal data Lot { count: Size, size: Size }
 
 // `room` is the number of cells that aren't pinned.
 internal fn Supply.new(pieces: [Shape], stock: Stock, pins: Pins, room: Size) -> Supply {
-  lots = stock.kinds.map(positions => {
+  claim result.is_of(pieces, stock, pins, room)
+
+  var lots = List<Lot>()
+  for kind, positions in stock.kinds {
+    invariant lots.size == kind and every earlier in 0..kind {
+      lots[earlier].is_of(pieces, stock.kinds[earlier], pins, room)
+    }
+
     size = pieces[positions[0]].cells.size
     unpinned = positions.count(position => not pins.has_piece(position))
-    Lot { count: min(unpinned, room / size), size }
-  })
+    lots.push(Lot { count: min(unpinned, room / size), size })
+  }
 
   var orientations = Map<Shape, Size>()
   for shape, kind in stock.orientations {
+    invariant every other: Shape {
+      orientations.get(other) == if _rest.has(other) { none } else { kind_in(lots, stock, other) }
+    }
+
     if lots[kind].count > 0 { orientations[shape] = kind }
   }
 
   Supply { lots, orientations, area: lots.sum(lot => lot.count * lot.size) }
+}
+
+// The claims above are written in these terms.
+
+internal spec fn Supply.is_of(self, pieces: [Shape], stock: Stock, pins: Pins, room: Int) -> Bool {
+  opaque
+
+  claim if result { @lots.size == stock.kinds.size }
+
+  @lots.size == stock.kinds.size
+    and (every kind in 0..@lots.size { @lots[kind].is_of(pieces, stock.kinds[kind], pins, room) })
+    and (every shape: Shape { @orientations.get(shape) == kind_in(@lots, stock, shape) })
+    and @area == @lots.sum(lot => lot.count * lot.size)
+}
+
+internal spec fn Lot.is_of(
+  self,
+  pieces: [Shape],
+  positions: [Size],
+  pins: Pins,
+  room: Int,
+) -> Bool {
+  positions.size > 0
+    and positions[0] < pieces.size
+    and @size == pieces[positions[0]].cells.size
+    and @size > 0
+    and @count == min(positions.count(position => not pins.has_piece(position)), room / @size)
+}
+
+// A shape's kind, if the supply has any of that.
+spec fn kind_in(lots: [Lot], stock: Stock, shape: Shape) -> Size? {
+  kind = try stock.orientations.get(shape)
+  if kind < lots.size and lots[kind].count > 0 { kind } else { none }
 }
