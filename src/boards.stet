@@ -431,6 +431,17 @@ internal spec fn Board.is_cover(self, laid: [Place]) -> Bool {
   laid.size > 0 and @is_start(laid) and every number in 0..@tray.size() { is_taken(laid, number) }
 }
 
+// Whether no cover starts with these places.
+internal spec fn Board.is_dead_end(self, laid: [Place]) -> Bool {
+  opaque
+
+  every cover: List<Place> { not @finishes(laid, cover) }
+}
+
+internal spec fn Board.finishes(self, laid: [Place], cover: [Place]) -> Bool {
+  @is_cover(cover) and laid.size <= cover.size and cover[..laid.size] == laid
+}
+
 // Whether the places, in any order, have each of the tray's cells once.
 internal spec fn Board.is_split_into(self, places: [Place]) -> Bool {
   places.size > 0

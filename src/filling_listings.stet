@@ -22,6 +22,7 @@ pub type FillingListing {
   candidate: Size = 0,
 }
   claim symmetries.are_of(@cover.board, @symmetries)
+  claim if @lookahead is some(lookahead) { lookahead.is_at(@cover.board, @cover.laid) }
   claim @is_worth_searching == @cover.board.puzzle.has_enough_cells()
   claim @is_worth_searching or (@cover.laid == [] and @candidate == 0)
   claim @candidate == 0 or @cover.can_lay(@candidate - 1)
@@ -75,7 +76,6 @@ pub fn FillingListing.step(edit self) -> FillingProgress {
 
   if not @is_worth_searching or @cover.board.is_short_of_pieces() { return :finished }
 
-  proof covers.no_option_is_missing(@cover)
   option = @next_option() else {
     proof taking_back_loses_nothing(before)
     if @cover.is_empty() { return :finished }
@@ -104,12 +104,26 @@ pub fn FillingListing.step(edit self) -> FillingProgress {
 
 // Returns the next option that fits, or none if there's no point in trying another.
 fn FillingListing.next_option(edit self) -> Size? {
-  option = try @cover.next_fit(@candidate)
+  claim identical(@search(), (old self).search())
+  claim if result is some(option) {
+    @cover.can_lay(option) and @search().tries_next(@cover.choices()[option])
+  } else {
+    @search().has_nothing_to_try()
+  }
+
+  fit = @cover.next_fit(@candidate)
+  proof next_fit_is_tried_next(self, fit)
+  option = try fit
   if edit @lookahead is some(lookahead) and lookahead.sees_dead_end(@cover) { return none }
   option
 }
 
 fn FillingListing.lay(edit self, option: Size) {
+  proved require @is_worth_searching and @cover.can_lay(option)
+
+  claim identical(@cover.board, old @cover.board) and @candidate == 0
+  claim @cover.laid == old @cover.laid + [(old @cover).choices()[option]]
+
   if edit @lookahead is some(lookahead) {
     lookahead.note_laid(@cover.board, @cover.place_of(option))
   }
@@ -119,6 +133,8 @@ fn FillingListing.lay(edit self, option: Size) {
 }
 
 fn FillingListing.take_back(edit self) {
+  claim identical(@search(), (old self).search().taken_back())
+
   option = @cover.take_back()
   if edit @lookahead is some(lookahead) {
     lookahead.note_taken_back(@cover.board, @cover.place_of(option))
@@ -197,6 +213,7 @@ pub fn FillingListing.resume(bookmark: FillingBookmark) -> FillingListing fails 
 }
 
 fn FillingListing.option_with(edit self, cells: [Size]) -> Size fails DamagedBookmark {
+  claim identical(@search(), (old self).search())
   claim if succeeds {
     @is_worth_searching and @cover.can_lay(result) and @cover.choices()[result].cells == cells
   }

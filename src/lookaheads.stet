@@ -2,9 +2,16 @@
 // which is a piece of any other size.
 //
 // Its answer depends only on the pieces that are laid, so a resumed listing takes the same steps.
-import ./boards { Board, Place }
+part proofs/lookaheads
+
+import ./boards { Board, Place, is_taken }
 import ./covers { Cover }
+import ./lattices { Lattice, point, points }
+import ./layouts { lies_on }
 import ./pairings { Pairing }
+import ./pieces
+import ./puzzles
+import ./shapes { Shape }
 import ./supplies { Lot }
 import ./trays { Neighbors }
 
@@ -24,6 +31,8 @@ type Room { from: Size, places: List<Place> = [] }
 
 // Returns none unless the supply only has dominoes that may be turned, and at most one module.
 internal fn Lookahead.of(board: Board) -> Lookahead? {
+  claim if result is some(lookahead) { lookahead.is_at(board, []) }
+
   if board.puzzle.lattice != :square or board.puzzle.handling == :fixed { return none }
 
   lots = board.supply.lots
@@ -44,12 +53,20 @@ internal fn Lookahead.of(board: Board) -> Lookahead? {
 fn has_modules(lot: Lot) -> Bool { lot.count > 0 and lot.size != 2 }
 
 internal fn Lookahead.note_laid(edit self, board: Board, place: Place) {
+  claim every laid: List<Place> {
+    if (old self).is_at(board, laid) { @is_at(board, laid + [place]) }
+  }
+
   if not board.is_open(place) { return }
   if place.kind == @module { @modules_laid += 1 }
   @pairing.cover(place.cells)
 }
 
 internal fn Lookahead.note_taken_back(edit self, board: Board, place: Place) {
+  claim every laid: List<Place> {
+    if (old self).is_at(board, laid + [place]) { @is_at(board, laid) }
+  }
+
   if not board.is_open(place) { return }
   if place.kind == @module { @modules_laid -= 1 }
   @pairing.uncover(place.cells)
@@ -58,24 +75,46 @@ internal fn Lookahead.note_taken_back(edit self, board: Board, place: Place) {
 // Whether it's plain that the pieces that are laid leave no way to finish. It misses no dead end
 // once there are only dominoes left.
 internal fn Lookahead.sees_dead_end(edit self, cover: Cover) -> Bool {
+  proved require @is_at(cover.board, cover.laid)
+
+  claim @is_at(cover.board, cover.laid)
+  claim if result { cover.board.is_dead_end(cover.laid) }
+
   board = cover.board
   if @module is some(kind) {
     size = board.supply.lots[kind].size
     is_needed = board.supply.area - size < board.tray.open_count()
 
     // The module has to leave the dominoes an even number of cells.
-    if (is_needed or @modules_laid > 0) and size % 2 != board.tray.open_count() % 2 { return true }
-    if @modules_laid == 0 { return is_needed and not @room.has_empty_place(cover, kind) }
+    if (is_needed or @modules_laid > 0) and size % 2 != board.tray.open_count() % 2 {
+      proof odd_cells_are_a_dead_end(board, cover.laid, kind)
+      return true
+    }
+
+    if @modules_laid == 0 {
+      if not is_needed or @room.has_empty_place(cover, kind) { return false }
+      proof no_room_is_a_dead_end(board, cover.laid, kind)
+      return true
+    }
   }
 
+  proof only_dominoes_are_left(board, cover.laid, @module)
   crowd = @pairing.find_crowd(@neighbors, cover.is_covered) else return false
   is_crowd(cover, @neighbors, crowd)
 }
 
 fn Room.has_empty_place(edit self, cover: Cover, kind: Size) -> Bool {
+  proved require @is_of(cover.board, kind)
+
+  claim @is_of(cover.board, kind)
+  claim result or has_no_room(cover.board, cover.laid, kind)
+
   if @places.any(place => cover.has_room_for(place)) { return true }
 
   while @from > max(cover.gap, cover.board.tray.pinned_count) {
+    invariant @is_of(cover.board, kind)
+    invariant every place in @places { not is_empty(cover.laid, place) }
+
     @from -= 1
     places = cover.board.places_from(@from).filter(place => place.kind == kind)
     @places.extend(places)
@@ -87,13 +126,111 @@ fn Room.has_empty_place(edit self, cover: Cover, kind: Size) -> Bool {
 
 // Whether these are empty cells that have too few empty neighbors to share a domino with one each.
 fn is_crowd(cover: Cover, neighbors: [Neighbors], cells: [Size]) -> Bool {
+  proved require cover.board.puzzle.lattice == :square and cover.board.tray.has_neighbors(neighbors)
+  proved require has_only_dominoes_left(cover.board, cover.laid)
+
+  claim if result { cover.board.is_dead_end(cover.laid) }
+
   var beside = Set<Size>()
-  for cell in cells {
+  for at, cell in cells {
+    invariant every done in cells[..at] {
+      is_hemmed_in(cover.board, cover.laid, neighbors, done, beside.keys())
+    }
+
     if cell < cover.board.tray.pinned_count or cover.is_covered[cell] { return false }
-    for side in neighbors[cell] {
-      if side is some(neighbor) and not cover.is_covered[neighbor] { beside.put(neighbor) }
+    for side in 0..4 {
+      invariant every done in cells[..at] {
+        is_hemmed_in(cover.board, cover.laid, neighbors, done, beside.keys())
+      }
+
+      invariant every earlier in 0..side {
+        is_among(cover.laid, neighbors[cell][earlier], beside.keys())
+      }
+
+      if neighbors[cell][side] is some(neighbor) and not cover.is_covered[neighbor] {
+        beside.put(neighbor)
+      }
     }
   }
 
-  beside.size < Set.of(cells).size
+  crowd = Set.of(cells)
+  proof crowd_is_a_dead_end(cover.board, cover.laid, neighbors, crowd.keys(), beside.keys())
+  beside.size < crowd.size
+}
+
+// The claims above are written in these terms.
+
+// Whether it's this board's, and has been told of just these places.
+internal spec fn Lookahead.is_at(self, board: Board, laid: [Place]) -> Bool {
+  board.puzzle.lattice == :square
+    and board.tray.has_neighbors(@neighbors)
+    and is_only_module(board, @module)
+    and if @module is some(kind) {
+      @modules_laid == board.open_count_of(laid, kind) and @room.is_of(board, kind)
+    } else {
+      true
+    }
+}
+
+// Whether the supply has one module of this kind, or none, and otherwise just dominoes.
+spec fn is_only_module(board: Board, module: Size?) -> Bool {
+  opaque
+
+  lots = board.supply.lots
+  (if module is some(kind) { kind < lots.size and lots[kind].count == 1 } else { true })
+    and every kind in 0..lots.size {
+      module == kind or lots[kind].count == 0 or lots[kind].size == 2
+    }
+}
+
+spec fn Room.is_of(self, board: Board, kind: Int) -> Bool {
+  opaque
+
+  @from <= board.tray.size() and every place: Place {
+    if is_open_option(board, place, kind) and place.cells[0] >= @from { @places.has(place) }
+  }
+}
+
+spec fn is_open_option(board: Board, place: Place, kind: Int) -> Bool {
+  place.kind == kind and board.is_open(place) and board.is_option(place.cells[0], place)
+}
+
+spec fn is_empty(laid: [Place], place: Place) -> Bool {
+  every number in place.cells { not is_taken(laid, number) }
+}
+
+spec fn has_no_room(board: Board, laid: [Place], kind: Int) -> Bool {
+  every place: Place {
+    not (is_open_option(board, place, kind) and is_empty(laid, place))
+  }
+}
+
+// Whether any way to finish would only add pins and dominoes.
+spec fn has_only_dominoes_left(board: Board, laid: [Place]) -> Bool {
+  opaque
+
+  every cover: List<Place> {
+    if board.finishes(laid, cover) {
+      every at in laid.size..cover.size {
+        not board.is_open(cover[at]) or cover[at].cells.size == 2
+      }
+    }
+  }
+}
+
+// Whether a cell is empty and clear of the pins, and has no empty neighbor but these.
+spec fn is_hemmed_in(
+  board: Board,
+  laid: [Place],
+  neighbors: [Neighbors],
+  cell: Int,
+  beside: [Size],
+) -> Bool {
+  board.tray.pinned_count <= cell < neighbors.size
+    and not is_taken(laid, cell)
+    and every side in 0..4 { is_among(laid, neighbors[cell][side], beside) }
+}
+
+spec fn is_among(laid: [Place], side: Size?, beside: [Size]) -> Bool {
+  if side is some(neighbor) { is_taken(laid, neighbor) or beside.has(neighbor) } else { true }
 }

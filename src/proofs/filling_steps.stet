@@ -14,6 +14,10 @@ spec fn Search.tries_next(self, place: Place) -> Bool {
   }
 }
 
+spec fn Search.has_nothing_to_try(self) -> Bool {
+  @board.is_dead_end(@laid) or every place: Place { not @has_yet_to_try(place) }
+}
+
 spec fn Search.with_laid(self, place: Place) -> Search {
   Search { ..self, laid: @laid + [place], tried: none }
 }
@@ -33,8 +37,48 @@ proof fn branching_off(laid: [Place], place: Place, cover: [Place]) {
     == (is_below and cover[laid.size] == place)
 }
 
+proof fn next_fit_is_tried_next(listing: FillingListing, fit: Size?) {
+  spec cover = listing.cover
+
+  require if fit is some(option) {
+    listing.candidate <= option and cover.can_lay(option)
+  } else {
+    true
+  }
+
+  require every option in listing.candidate..(fit else cover.choices().size) {
+    not cover.can_lay(option)
+  }
+
+  require every place: Place {
+    if fit is none and cover.board.can_add(cover.laid, place) { cover.choices().has(place) }
+  }
+
+  claim if fit is some(option) {
+    listing.search().tries_next(cover.choices()[option])
+  } else {
+    every place: Place { not listing.search().has_yet_to_try(place) }
+  }
+
+  covers.no_option_is_missing(cover)
+  if fit is some(option) {
+    (search, choices) = (listing.search(), cover.choices())
+    prove search.has_yet_to_try(choices[option])
+    prove every other: Place {
+      if search.has_yet_to_try(other) { not (other < choices[option]) }
+    } by {
+      boards.places_are_ordered(other, choices[option], other)
+      if choices.find(other) is some(at) {
+        boards.places_are_ordered(other, search.tried else other, other)
+        prove cover.can_lay(at) and at >= listing.candidate
+        prove at >= option
+      }
+    }
+  }
+}
+
 proof fn taking_back_loses_nothing(search: Search) {
-  require every place: Place { not search.has_yet_to_try(place) }
+  require search.has_nothing_to_try()
 
   claim search.goes_on_to(search.taken_back(), none)
   claim if search.laid.size == 0 { search.is_finished() }

@@ -79,7 +79,7 @@ proof fn shape_is_made_again(shape: Shape, again: Shape) {
   layouts.one_shape_lies_on(shape, again, shape.cells)
 }
 
-proof fn place_is_a_shape(shape: Shape, cells: [Cell]) {
+internal proof fn place_is_a_shape(shape: Shape, cells: [Cell]) {
   require lies_on(shape, cells)
 
   claim cells.size > 0 and cells.all(cell => shape.lattice.has(cell))
