@@ -142,13 +142,6 @@ internal fn Board.early_places_from(self, first: Size) -> List<Place> {
   if first < @tray.pinned_count { return [] }
   var places = @places_from(first, largest: 2)
   places.retain(place => place.cells[place.cells.size - 1] <= first + 1)
-  prove are_rising(places)
-  prove every place in places { @is_option(first, place) and is_short(place) }
-  prove every place: Place {
-    if @is_option(first, place) and is_short(place) { places.has(place) }
-  }
-
-  proof short_places_come_first(self, first, places)
   places
 }
 

@@ -91,7 +91,6 @@ fn Cover.add_all_options(edit self) {
 
   places = @board.places_from(@gap)
   proof boards.early_places_are_a_prefix(@board, @gap, @choices(), places)
-  prove @board.are_early_places_from(@gap, places) and @board.has_every_option(@gap, places)
   @options[@gap] = places
   @has_all_options[@gap] = true
 }
@@ -227,7 +226,6 @@ internal proof fn no_option_is_missing(cover: Cover) {
   } by {
     if cover.board.can_add(cover.laid, place) {
       boards.next_place_is_supplied(cover.board, cover.laid, place)
-      prove place.cells[0] == cover.gap
     }
   }
 }

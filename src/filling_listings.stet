@@ -84,7 +84,6 @@ pub fn FillingListing.step(edit self) -> FillingProgress {
   }
 
   spec place = @cover.choices()[option]
-  prove before.tries_next(place)
   @lay(option)
   if not @cover.is_full() {
     proof laying_loses_nothing(before, place)

@@ -161,8 +161,6 @@ internal fn Tray.open_neighbors(self) -> List<Neighbors> {
   claim @has_neighbors(result)
 
   steps = Lattice.square.steps_from(Cell(0, 0)).sorted_by(step => @sweep.key(step))
-  prove steps.size == 4 and steps.has(Cell(1, 0)) and steps.has(Cell(-1, 0))
-  prove steps.has(Cell(0, 1)) and steps.has(Cell(0, -1))
   var all = List<Neighbors>()
   all.reserve(@size())
   for number in 0..@size() {
@@ -176,7 +174,6 @@ internal fn Tray.open_neighbors(self) -> List<Neighbors> {
       @open_number(cell, steps[3]),
     ]
 
-    prove @are_beside(number, neighbors)
     all.push(neighbors)
   }
 

@@ -350,31 +350,6 @@ spec fn positions_of_kind(places: [Place], placed: [PlacedPiece], kind: Int, cou
   if places[count - 1].kind == kind { earlier + [placed[count - 1].position] } else { earlier }
 }
 
-// Whether a place has no cell beyond the one after its first.
-spec fn is_short(place: Place) -> Bool {
-  place.cells.size > 0 and place.cells[place.cells.size - 1] <= place.cells[0] + 1
-}
-
-proof fn short_places_come_first(board: Board, first: Int, places: [Place]) {
-  require are_rising(places),
-    every place in places { board.is_option(first, place) and is_short(place) }
-  require every place: Place {
-    if board.is_option(first, place) and is_short(place) { places.has(place) }
-  }
-
-  claim board.are_early_places_from(first, places)
-
-  prove every other: Place {
-    every place in places {
-      if board.is_option(first, other) and not is_short(other) { place < other }
-    }
-  } by {
-    prove place.cells.size <= 2 and other.cells.size >= 2
-    prove place.cells < other.cells
-    places_are_ordered(place, other, other)
-  }
-}
-
 internal proof fn early_places_are_a_prefix(
   board: Board,
   first: Int,
@@ -388,10 +363,5 @@ internal proof fn early_places_are_a_prefix(
 
   rest = all.filter(place => not early.has(place))
   prove are_rising(rest)
-  prove every a in early {
-    every b in rest { a < b }
-  }
-
-  prove are_rising(early + rest)
   members_decide_order(early + rest, all)
 }

@@ -63,15 +63,12 @@ proof fn next_fit_is_tried_next(listing: FillingListing, fit: Size?) {
   covers.no_option_is_missing(cover)
   if fit is some(option) {
     (search, choices) = (listing.search(), cover.choices())
-    prove search.has_yet_to_try(choices[option])
     prove every other: Place {
       if search.has_yet_to_try(other) { not (other < choices[option]) }
     } by {
       boards.places_are_ordered(other, choices[option], other)
       if choices.find(other) is some(at) {
         boards.places_are_ordered(other, search.tried else other, other)
-        prove cover.can_lay(at) and at >= listing.candidate
-        prove at >= option
       }
     }
   }

@@ -7,12 +7,7 @@ proof fn later_place_is_empty(board: Board, laid: [Place], cover: [Place], at: I
 
   claim board.is_option(cover[at].cells[0], cover[at]) and is_empty(laid, cover[at])
 
-  prove board.is_start(cover[..at]) and board.can_add(cover[..at], cover[at])
-
   boards.next_place_is_supplied(board, cover[..at], cover[at])
-  prove every number in cover[at].cells { not is_taken(laid, number) } by {
-    prove not is_taken(cover[..at], number)
-  }
 }
 
 proof fn others_are_dominoes(board: Board, cover: [Place], module: Size?) {
@@ -45,13 +40,7 @@ proof fn only_dominoes_are_left(board: Board, laid: [Place], module: Size?) {
     }
   } by {
     others_are_dominoes(board, cover, module)
-    if module is some(kind) {
-      rest = cover[laid.size..]
-      boards.start_is_supplied(board, cover, kind)
-      prove cover == laid + rest
-      prove board.open_count_of(rest, kind) == 0
-      prove every place in rest { not (place.kind == kind and board.is_open(place)) }
-    }
+    if module is some(kind) { boards.start_is_supplied(board, cover, kind) }
   }
 }
 
@@ -71,15 +60,7 @@ proof fn no_room_is_a_dead_end(board: Board, laid: [Place], kind: Size) {
     if board.finishes(laid, cover) {
       boards.cover_is_supplied(board, cover)
       prove board.open_count_of(cover, kind) > 0
-      prove every at in 0..cover.size {
-        not (cover[at].kind == kind and board.is_open(cover[at]))
-      } by {
-        if at >= laid.size {
-          later_place_is_empty(board, laid, cover, at)
-        } else {
-          prove cover[at] == laid[at]
-        }
-      }
+      prove every at in 0..cover.size { not (cover[at].kind == kind and board.is_open(cover[at])) }
     }
   }
 }
@@ -113,8 +94,6 @@ proof fn odd_cells_are_a_dead_end(board: Board, laid: [Place], kind: Size) {
     if board.finishes(laid, cover) {
       boards.cover_is_supplied(board, cover)
       boards.start_is_supplied(board, cover, kind)
-      prove cover == laid + cover[laid.size..]
-      prove board.open_count_of(cover, kind) == 1
       others_are_dominoes(board, cover, kind)
       prove every place in cover {
         if place.kind == kind { place.cells.size == size }
@@ -195,12 +174,12 @@ proof fn partner_is_beside(
 
   at = index_over(cover, cell)
   place = cover[at]
-  prove place.cells.has(cell) and at >= laid.size
   later_place_is_empty(board, laid, cover, at)
   boards.place_is_pinned_or_open(board, place)
-  prove place.cells.size == 2 and board.is_open(place)
 
+  // The cell is empty and isn't pinned, so what covers it is a domino.
   other = partner(cover, cell)
+  prove place.cells.size == 2 and board.is_open(place)
   prove place.cells == [cell, other] or place.cells == [other, cell]
   domino_joins_neighbors(board, neighbors, place, cell, other)
   prove place.cells.has(other) and not is_taken(laid, other)

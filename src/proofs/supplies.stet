@@ -45,7 +45,6 @@ internal proof fn place_has_its_size(board: Board, place: Place) {
   claim place.cells.size == board.supply.lots[place.kind].size
 
   piece = board.puzzle.pieces[board.stock.kinds[place.kind][0]]
-  prove board.supply.lots[place.kind].size == piece.cells.size
   prove every shape: Shape {
     if board.takes_place(shape, place) { place.cells.size == piece.cells.size }
   } by {
@@ -68,9 +67,7 @@ internal proof fn place_is_pinned_or_open(board: Board, place: Place) {
   if not board.is_open(place) {
     pin = board.puzzle.pins[board.pins.by_cell[board.tray.cell(place.cells[0])]]
     cells = board.tray.cells_at(place.cells)
-    prove board.puzzle.pins.has(pin) and pin.cells.has(cells[0]) and cells.has(cells[0])
     prove have_same_cells(cells, pin.cells)
-    prove every i in 0..cells.size { pin.cells.has(cells[i]) }
     prove every i in 0..cells.size { board.pins.by_cell.has(board.tray.cell(place.cells[i])) }
   }
 }
@@ -107,8 +104,6 @@ internal proof fn start_fits_the_tray(board: Board, laid: [Place]) {
   claim if board.is_cover(laid) { board.open_area(laid) == board.tray.open_count() }
 
   (from, to) = (board.tray.pinned_count, board.tray.size())
-  start_has_no_overlap(board, laid)
-  prove have_no_overlap(laid)
   open_numbers_are_distinct(board, laid)
   numbers = board.open_numbers(laid)
   prove every place in laid {
@@ -179,7 +174,6 @@ proof fn pin_is_in_its_place(board: Board, pin: PlacedPiece, place: Place, numbe
 
   puzzles.pins_are_apart(board.puzzle)
   cells = board.tray.cells_at(place.cells)
-  prove cells.has(board.tray.cell(number))
   prove have_same_cells(cells, pin.cells)
   prove pin.cells.has(cells[0]) and board.pins.by_cell.has(cells[0])
   piece = board.puzzle.pieces[pin.position]
@@ -231,23 +225,14 @@ internal proof fn start_is_supplied(board: Board, laid: [Place], kind: Int) {
   (lot, positions) = (board.supply.lots[kind], board.stock.kinds[kind])
   count = board.open_count_of(laid, kind)
   if laid.find_where(place => board.is_open(place)) is some(at) {
-    prove board.can_add(laid[..at], laid[at])
-    prove every number in 0..board.tray.pinned_count { is_taken(laid, number) } by {
-      prove is_taken(laid[..at], number)
-    }
-
     pins_are_laid_first(board, laid, kind)
     start_is_stocked(board, laid)
     prove count_of_kind(laid, kind)
       == count + laid.count(place => place.kind == kind and not board.is_open(place))
-    prove count <= positions.count(position => not board.pins.has_piece(position))
 
-    start_has_no_overlap(board, laid)
     start_fits_the_tray(board, laid)
     area_goes_by_count(board, laid, kind)
     prove lot.is_of(board.puzzle.pieces, positions, board.pins, board.tray.open_count())
-    prove count * lot.size <= board.tray.open_count()
-    prove count <= board.tray.open_count() / lot.size
   }
 }
 
@@ -256,7 +241,6 @@ internal proof fn next_place_is_supplied(board: Board, laid: [Place], place: Pla
 
   claim board.is_option(place.cells[0], place)
 
-  start_grows(board, laid, place)
   start_is_supplied(board, laid + [place], place.kind)
 }
 
@@ -272,7 +256,6 @@ internal proof fn cover_is_supplied(board: Board, cover: [Place]) {
     }
   }
 
-  start_has_no_overlap(board, cover)
   start_fits_the_tray(board, cover)
   kinds_make_up_the_area(board, cover, lots.size)
   left = range_list(0, lots.size)
@@ -282,14 +265,10 @@ internal proof fn cover_is_supplied(board: Board, cover: [Place]) {
     start_is_supplied(board, cover, kind)
   }
 
-  prove range_list(0, lots.size).sum(kind => lots[kind].count * lots[kind].size)
-    == board.supply.area
   prove left.sum() == board.supply.area - board.tray.open_count()
   prove every kind in 0..lots.size {
     if board.open_count_of(cover, kind) == 0 { lots[kind].count * lots[kind].size <= left.sum() }
   } by {
     area_goes_by_count(board, cover, kind)
-    prove left[kind] == lots[kind].count * lots[kind].size
-    prove left[kind] <= left.sum()
   }
 }
