@@ -16,7 +16,8 @@ pub type FillingListing {
   cover: Cover,
   symmetries: List<Symmetry>,
   lookahead: Lookahead?,
-  // This counts every spare copy, since saved bookmarks come from any search that passed it.
+  // Unlike the supply, this counts every copy of a piece. It decides which bookmarks resume, and
+  // saved ones may come from any search that it let start.
   is_worth_searching: Bool,
   // The option to try next at the cover's first gap.
   candidate: Size = 0,

@@ -174,6 +174,7 @@ proof fn partner_is_beside(
 
   at = index_over(cover, cell)
   place = cover[at]
+  prove place.cells.has(cell) and at >= laid.size
   later_place_is_empty(board, laid, cover, at)
   boards.place_is_pinned_or_open(board, place)
 
