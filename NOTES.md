@@ -1,7 +1,7 @@
 # Notes
 
 ## Open questions
-None.
+- How many copies of a piece could a tray hold? For now that goes by cells alone: those that aren't pinned, divided by the piece's, and rounded down. So a 6 by 6 tray counts as holding nine bars of four squares, though only eight can lie in it, and the ninth adds steps. Finding how many can really lie there is as hard as the puzzle itself.
 
 ## Rules that must always hold
 1. Every shape that qualifies is listed, and none is listed twice, not even as a copy that I said counts as the same.
@@ -14,10 +14,11 @@ None.
 8. Every way to fill my tray that keeps my pins is listed exactly once, under the sameness that I chose.
 9. Pausing and resuming never skips or repeats a filling.
 10. Every filling that's listed has my pinned pieces just where I put them.
-11. A puzzle without pins lists the same fillings as it did before there were pins, in the same order and as fast, and the bookmarks that I've saved still resume.
+11. Every puzzle lists the same fillings as it always has, in the same order, and those that were quick stay about as quick. Every bookmark that I've saved still resumes with the same fillings left, even one from a dead end that the search now skips.
 12. On squares, when the pieces that aren't pinned are all dominoes that may be turned, each of the first ten fillings, or the end of the listing, comes within seconds. That holds for any outline and any pins, in a tray of up to 1,600 cells.
 13. A plain rectangle with one square block and just enough dominoes gives its first filling without a wait, and needs no pin.
 14. Pinning a piece costs about what cutting out its cells does, in time and in memory.
+15. Once there are as many copies of a piece as the tray could hold, more add no steps, on any lattice.
 
 ## Other rules
 ### Shapes
@@ -39,10 +40,9 @@ None.
 - Of the fillings that count as the same, the one that's listed is the first that the search comes to. So the first few never wait for the rest.
 - The order of fillings is the same in every run and has to stay so, since saved bookmarks depend on it.
 - A puzzle is checked before anything is listed, so a piece of another lattice is refused even with an empty tray. The reason is the first bad cell of the tray, or else the first bad piece, or else the first bad pin.
-- Copies of a piece add no steps to the search, once there are as many as the tray could hold. That's counted by cells: those that aren't pinned, divided by the piece's, and rounded down.
 - A bookmark holds its whole puzzle, with its pins. It's refused unless that puzzle's search stops at its place, or would if it skipped no dead ends. One that's been changed to another real place, or to another puzzle's, resumes from there.
 
 ### Pins
 - Pins choose the fillings, and the sameness then applies among those. So a filling is never dropped for a copy that breaks a pin. Two that keep the pins are still compared by their places alone, and the motion between them needn't take a pin to a pin.
 - A pin with several faults is refused for its position first, then for the first of its cells that's outside the tray or in an earlier pin, and then for its shape. A position is a Size, so it can't be negative.
-- The search lays the pins first, at a step each, and then fills what's left as it would fill that tray with the other pieces. So pins can change the order of fillings, but the order in which they're given can't.
+- The search lays the pins first, at a step each, unless it can already see that there's no way to finish. It then fills what's left as it would fill that tray with the other pieces. So pins can change the order of fillings, but the order in which they're given can't.

@@ -102,7 +102,7 @@ A filling's `pieces` has a `PlacedPiece` for each piece that it uses, in the lis
 
 `drawing()` shows the first piece in the list as A, on to Z and then A again, with the small letter for a triangle that points down. It draws the tray's whole bounding box, so it doesn't suit a tray whose parts are very far apart.
 
-`next`, `step`, `bookmark` and `resume` work as they do for shapes. A step lays one piece or takes one back. `resume` fails with `DamagedBookmark` unless the bookmark is a real place in some puzzle's search.
+`next`, `step`, `bookmark` and `resume` work as they do for shapes. A step lays one piece or takes one back. `resume` fails with `DamagedBookmark` unless the bookmark is a real place in some puzzle's search. That includes the dead ends that the search skips, since earlier versions could stop there.
 
 ## Pinning pieces
 A pin is a `PlacedPiece`, like those in a filling: a piece's `position` in the list, and the `cells` of the tray that it has to cover. This pins the last of four dominoes across the middle of a 4 by 2 tray's top row, and draws the one way to finish:
@@ -144,9 +144,23 @@ If the tray and the pieces are sound, the first bad pin is refused with `:bad_pi
 ## Speed
 There's no limit on size, but each extra cell multiplies the number of shapes by 3 to 8. On one core, listing the 901,971 free shapes of 14 squares takes about 2 seconds, and the 346,543 one-sided shapes of 10 cubes about the same. With a box or a test, a step takes time in proportion to the size.
 
-Listing all 9,356 fillings of a 6 by 10 tray with the pentominoes takes about 5 seconds, whichever way round it lies, and no less when some count as the same. The first fillings of a 40 by 40 tray with dominoes take a few milliseconds, and those of a 1,000 by 1,000 tray about 3 seconds. The search tries each kind of piece once at each gap, however many copies you have. It doesn't look ahead, so a large tray that can't be filled, or only with difficulty, can take longer than anyone would wait. Use `step` to be able to give up.
+Listing all 9,356 fillings of a 6 by 10 tray with the pentominoes takes about 5 seconds, whichever way round it lies, and no less when some count as the same. The first fillings of a 40 by 40 tray with dominoes take a few milliseconds, and those of a 1,000 by 1,000 tray about 3 seconds. The search tries each kind of piece once at each gap, however many copies you have. Once you have as many as the cells that aren't pinned could hold, going by their number alone, more add no steps.
 
-Pins are laid first, so the search is that of the cells and pieces that are left. With the cross pinned, the 6 by 10 tray takes about a tenth of a second, and with three pins a few milliseconds.
+Pins are laid first, so the search is that of the cells and pieces that are left, and pinning a piece costs about what cutting out its cells does. With the cross pinned, the 6 by 10 tray takes about a tenth of a second, and with three pins a few milliseconds.
+
+### Trays that are sure to be quick
+- **Dominoes.** The lattice is square, the handling is `:one_sided` or `:free`, and every piece that isn't pinned is a domino. With any outline and any pins, in a tray of up to 1,600 cells, each of the first ten fillings comes within seconds, or else the end of the listing does. It usually takes a few milliseconds.
+- **A rectangle with one block.** The same goes for a plain rectangle of up to 1,600 cells, with one square block and just enough such dominoes. A larger one doesn't stall before its first filling either: 400 by 400, with a block of 100 by 100, takes about 2 seconds.
+- **Too few pieces.** On any lattice, the listing ends in one step if the pieces have too few cells, not counting the copies that the tray couldn't hold. So it does for a 9 by 9 tray with any number of dominoes.
+
+### Trays that can stall
+Any other tray can take longer than anyone would wait, **even if it's easy to fill by hand.** The search covers the tray row by row, and it only looks ahead when it has dominoes and at most one other piece. So it may try countless ways to go on from an early mistake. For example, 400 bent pieces of three squares give no filling in five minutes, in a tray that's 30 wide and 40 high, though two of them make a brick of 3 by 2.
+
+If a tray stalls, you can:
+- Fill it in parts. Half of that tray, 30 by 20, takes 200 steps.
+- Join pieces into simpler ones. With 200 bricks, the whole tray takes 200 steps.
+- Pin the large or awkward pieces. If that leaves only dominoes, it's one of the quick trays above.
+- Call `step` in place of `next`, so that you can give up, or save a bookmark and go on later.
 
 ## What's proved
 **Listings of shapes.** src/laws.stet states these of a whole listing, on every lattice, at every size and with any box.
@@ -160,7 +174,7 @@ Pins are laid first, so the search is that of the cells and pieces that are left
 - A puzzle is refused exactly if a tray cell is repeated or off the lattice, a piece is of another lattice, or a pin has one of the faults above.
 - Every filling that's listed covers each cell of your tray once, and nothing else. It uses each piece at most once, facing a way that the handling allows. Its pieces and their cells are in order.
 - Every filling that's listed has each pinned piece, on just the cells that you pinned it to.
-- No two fillings in a listing count as the same, and every way to fill the tray that keeps your pins counts as the same as one that's listed. An empty tray lists nothing.
+- No two fillings in a listing count as the same, and every way to fill the tray that keeps your pins counts as the same as one that's listed. So skipping dead ends loses no filling. An empty tray lists nothing.
 - All of that still holds if you save a bookmark as JSON before any steps that you like, and resume from it. A bookmark that a listing made is never refused, and resumes at just the place where it was made.
 
 **Shapes.**
@@ -183,10 +197,11 @@ Pins are laid first, so the search is that of the cells and pieces that are left
 - That the first shapes of a huge listing come soon. The tests count steps for every size in narrow, flat and square boxes of about 50 cells, and for nearly full ones of up to 2,500, and allow about 25 for each cell. With a test, it depends on how soon yours rejects a dead end.
 - That a listing of shapes doesn't panic. The tests step, save and resume queries and boxes from the smallest to the largest.
 - That `holes` takes memory in proportion to the shape and its holes, however large its box is.
-- That the order of fillings never changes, and which of several interchangeable pieces takes each place. The tests hold the order of some puzzles without pins, and the text of their bookmarks, from before there were pins.
-- That a bookmark for fillings is refused unless the search comes to its place. Small searches are tried at every place and at the near misses.
+- That the order of fillings never changes, and which of several interchangeable pieces takes each place. The tests hold the order of some puzzles without pins, and the text of their bookmarks, from before there were pins. They also compare small puzzles with a plain model of the first search, which skipped no dead ends, and resume from its stops.
+- That a bookmark for fillings is refused unless that first search comes to its place. Small searches are tried at every place and at the near misses.
 - That a listing of fillings doesn't panic, even with a tray at the ends of Int's range.
 - How many steps the searches for fillings take: the pentomino trays, with and without pins, the first fillings of a large tray, spare copies, and pieces with too few cells.
+- That the trays above are quick, and that a pin costs little. The search is proved to skip only dead ends, but spotting them is only tested. The tests draw walls of dominoes and rectangles with a block, up to 40 by 40, and allow 3 steps a cell for each filling or copy of one. A script times a large block, with and without a pin.
 - Drawings, which reason is given for a refusal and which pin it names, and the order of holes and of symmetries.
 
 Listings of shapes and of fillings, motions and holes are also compared with a slow model and with published counts, in case a claim is wrong.

@@ -51,6 +51,11 @@ test "the search is as short whichever way round the tray lies" {
   expect steps_for(puzzle(rectangle(20, 3), pentominoes)) == steps
 }
 
+test "the README's ways around a tray that stalls take a step for each piece" {
+  (height, marks) = each((20, ["#.", "##"]), (40, ["###", "###"]))
+  expect steps_for(puzzle(rectangle(30, height), List.filled(200, squares(marks))), 1) == 200
+}
+
 test "a bad puzzle is refused, with the reason" {
   expect FillingListing(puzzle([Cell(0, 0), Cell(1, 0), Cell(0, 0)], dominoes(2))) fails :repeated(
     Cell { x: 0, y: 0, z: 0 }
