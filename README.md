@@ -150,7 +150,7 @@ Pins are laid first, so the search is that of the cells and pieces that are left
 
 ### Trays that are sure to be quick
 - **Dominoes.** The lattice is square, the handling is `:one_sided` or `:free`, and every piece that isn't pinned is a domino. With any outline and any pins, in a tray of up to 1,600 cells, each of the first ten fillings comes within seconds, or else the end of the listing does. It usually takes a few milliseconds.
-- **A rectangle with one block.** The same goes for a plain rectangle of up to 1,600 cells, with one square block and just enough such dominoes. A larger one doesn't stall before its first filling either: 400 by 400, with a block of 100 by 100, takes about 2 seconds.
+- **A rectangle with one block.** The same goes for a plain rectangle of up to 1,600 cells, with one square block and just enough such dominoes. A larger one doesn't stall before its first filling either: 400 by 400, with a block of 100 by 100, takes under a second.
 - **Too few pieces.** On any lattice, the listing ends in one step if the pieces have too few cells, not counting the copies that the tray couldn't hold. So it does for a 9 by 9 tray with any number of dominoes.
 
 ### Trays that can stall

@@ -107,6 +107,8 @@ internal fn Tray.covered_by(self, shape: Shape, first: Size) -> List<Size>? {
     if result is some(found) { first_cell_decides(self, shape, numbers, found) }
   }
 
+  if @ends_too_soon_for(shape, first) { return none }
+
   lead = try shape.cells.min_by(cell => @sweep.key(cell))
   target = @cell(first)
   prove every numbers: List<Size> {
@@ -152,6 +154,24 @@ internal fn Tray.covered_by(self, shape: Shape, first: Size) -> List<Size>? {
   proof layouts.order_does_not_matter(shape, @cells_at(unsorted), @cells_at(numbers))
   numbers
 }
+
+// Whether there are plainly too few rows for a shape, from this cell's on. Trying a large shape's
+// cells at each cell of those rows would take seconds.
+fn Tray.ends_too_soon_for(self, shape: Shape, first: Size) -> Bool {
+  proved require @pinned_count <= first < @size()
+
+  claim every numbers: List<Size> {
+    if @holds(shape, numbers) and numbers[0] == first { not result }
+  } by {
+    place_is_within_the_rows(self, shape, numbers)
+  }
+
+  rows = @row(shape.cells[shape.cells.size - 1]) - @row(shape.cells[0])
+  max(rows, -rows) > @row(@cell(@size() - 1)) - @row(@cell(first))
+}
+
+// Which of the sweep's rows a cell is in. Two may be further apart than an Int can say.
+fn Tray.row(self, cell: Cell) -> i128 { @sweep.key(cell).x }
 
 // The numbers of the squares beside one. A side has none if it's on a pin or the tray's edge.
 internal type Neighbors = [Size?; 4]

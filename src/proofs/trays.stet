@@ -56,6 +56,18 @@ proof fn lead_lands_first(tray: Tray, shape: Shape, lead: Cell, numbers: [Size])
   }
 }
 
+proof fn place_is_within_the_rows(tray: Tray, shape: Shape, numbers: [Size]) {
+  require tray.holds(shape, numbers), numbers[0] >= tray.pinned_count
+
+  spec (low, high) = (tray.row(tray.cell(numbers[0])), tray.row(tray.cell(tray.size() - 1)))
+  claim every a in shape.cells {
+    every b in shape.cells { tray.row(a) - tray.row(b) <= high - low }
+  }
+
+  cells = tray.cells_at(numbers)
+  prove every i in 0..cells.size { low <= tray.row(cells[i]) <= high }
+}
+
 proof fn first_cell_decides(tray: Tray, shape: Shape, a: [Size], b: [Size]) {
   require tray.holds(shape, a), tray.holds(shape, b), a[0] == b[0], a[0] >= tray.pinned_count
 
