@@ -147,6 +147,10 @@ internal fn Tray.covered_by(self, shape: Shape, first: Size) -> List<Size>? {
   numbers.sort()
   prove numbers.all_distinct(number => number)
   prove every number: Size { numbers.has(number) == unsorted.has(number) }
+  prove every i in 0..numbers.size {
+    @cells_at(unsorted).has(@cell(numbers[i])) and @cells_at(numbers).has(@cell(unsorted[i]))
+  }
+
   prove every cell: Cell {
     @cells_at(numbers).has(cell) == @cells_at(unsorted).has(cell)
   }
