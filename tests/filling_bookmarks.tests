@@ -238,6 +238,12 @@ test "a bookmark with a bad pin, or with a piece where its pin should be, is ref
   expect resumed(pinned_sample().replace(right, wrong)) fails DamagedBookmark {}
 }
 
+test "decode_saved reads a bookmark with pins, and refuses one whose key for them is damaged" {
+  saved = json.encode(FillingListing(pinned_dominoes([pin(5, [(1, 1), (2, 1)])])).bookmark())
+  expect FillingListing.resume(json.decode_saved<FillingBookmark>(saved)).count() == 6
+  expect json.decode_saved<FillingBookmark>(saved.replace("pins", "pint")) fails json.Error { .. }
+}
+
 data Saved { puzzle: SavedPuzzle, laid: List<List<Int>>, taken_back: List<Int> }
 
 data SavedPuzzle {

@@ -84,6 +84,11 @@ test "every way to fill or nearly fill a box is listed" {
   }
 }
 
+test "897 free shapes of 33 squares fit a 6 by 6 box" {
+  box = BoundingBox { width: 6, height: 6 }
+  expect Listing(Query { lattice: :square, size: 33, sameness: :free, box }).count() == 897
+}
+
 fn count_in_cube(size: Size, side: Size) -> Int {
   box = BoundingBox { width: side, height: side, depth: side }
   Listing(Query { lattice: :cubic, size, sameness: :free, box }).count()

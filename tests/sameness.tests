@@ -22,6 +22,27 @@ test "dominoes fill a 4 by 4 tray" {
   expect counts(puzzle(rectangle(4, 4), dominoes(8), :fixed)) == [1, 1, 1]
 }
 
+test "dominoes and one single square fill a 5 by 5 tray" {
+  expect counts(puzzle(rectangle(5, 5), [squares(["#"])] + dominoes(12))) == [2_180, 552, 282]
+}
+
+test "two blocks fill a 5 by 4 tray with just enough dominoes, and in more ways with spare ones" {
+  blocks = List.filled(2, squares(["##", "##"]))
+  expect counts(puzzle(rectangle(5, 4), blocks + dominoes(6))) == [193, 102, 57]
+  expect counts(puzzle(rectangle(5, 4), blocks + dominoes(10))) == [514, 267, 151]
+}
+
+test "a block and dominoes that may only be slid fill a 6 by 4 tray" {
+  pieces = [squares(["##", "##"])] + dominoes(10)
+  expect counts(puzzle(rectangle(6, 4), pieces, :fixed)) == [9, 5, 4]
+}
+
+test "pairs of cubes fill a 3 by 2 by 2 box" {
+  box = model.block(:cubic, Cell(0, 0, 0), Cell(2, 1, 1))
+  pairs = List.filled(6, every_shape(:cubic, 2)[0])
+  expect counts(puzzle(box, pairs, :one_sided, :cubic)) == [32, 7, 7]
+}
+
 test "a filling is listed even if its mirror image needs pieces that aren't there" {
   (l, j) = (squares(["#..", "###"]), squares(["..#", "###"]))
   tray = rectangle(4, 2)

@@ -13,6 +13,15 @@ test "a tray that no number of one piece fills ends in one step, with any spare 
   expect FillingListing(puzzle(rectangle(side, side), pieces)).step() == :finished
 }
 
+test "a 6 by 6 tray counts as holding nine bars of four squares, though only eight can lie in it" {
+  bar = squares(["####"])
+  trays = [8, 9, 1_000].map(count => puzzle(rectangle(6, 6), List.filled(count, bar)))
+  expect trays.all(given => FillingListing(given).count() == 0)
+
+  steps = trays.map(given => steps_for(given))
+  expect steps[0] == 1 and steps[1] > 1 and steps[2] == steps[1]
+}
+
 test "copies of a piece add no steps, once the cells that aren't pinned could hold no more" (
   lattice: Lattice,
   handling: Sameness,

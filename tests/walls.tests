@@ -35,6 +35,12 @@ test "a wall with two pins near its edge gives ten fillings" {
   expect fillings.all(filling => filling.pieces[..2] == given.pins)
 }
 
+test "a wall whose pins shut in a corner finishes at its first step" {
+  pins = [pin(0, [(7, 9), (8, 9)]), pin(1, [(9, 7), (9, 8)])]
+  given = Puzzle { ..puzzle(rectangle(10, 10), dominoes(50)), pins }
+  expect FillingListing(given).step() == :finished
+}
+
 test "a wall with three pins gives the first filling that it always did" {
   pins = [pin(0, [(13, 3), (13, 4)]), pin(1, [(12, 2), (12, 3)]), pin(2, [(10, 2), (11, 2)])]
   given = Puzzle { ..puzzle(rectangle(14, 14), dominoes(98)), pins }
