@@ -1,4 +1,4 @@
-import ../tests/puzzles as samples
+import ../tests/helpers/puzzles as samples
 import ./lattices { Lattice }
 import ./motions { Sameness }
 

@@ -1,5 +1,5 @@
-import ../tests/puzzles { dominoes, puzzle, rectangle }
-import ../tests/samples { Picks, grown }
+import ../tests/helpers/puzzles { dominoes, puzzle, rectangle }
+import ../tests/helpers/samples { Picks, grown }
 
 type Side = Int where 1 <= it <= 8
 

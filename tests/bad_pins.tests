@@ -1,7 +1,7 @@
 // Which pins are refused, and why.
 import polyforms { Cell, FillingListing, NotAPuzzle, PinFault, PlacedPiece, Puzzle, Shape }
-import ./puzzles { dominoes, pin, pinned_dominoes, puzzle, rectangle }
-import ./samples { squares }
+import ./helpers/puzzles { dominoes, pin, pinned_dominoes, puzzle, rectangle }
+import ./helpers/samples { squares }
 
 fn refusal(given: Puzzle) -> NotAPuzzle? {
   _ = FillingListing(given) catch reason { return reason }

@@ -1,6 +1,6 @@
 import json
 import polyforms { Bookmark, BoundingBox, Lattice, Listing, Query, Sameness, Shape }
-import ./samples { Rule, resume, start }
+import ./helpers/samples { Rule, resume, start }
 
 test "saving and resuming before every step changes nothing" {
   box: BoundingBox? = each(none, some(BoundingBox { width: 2, height: 3, depth: 2 }))

@@ -2,7 +2,7 @@
 // package. If one changes, a saved listing may skip or repeat shapes, so mend the code.
 import json
 import polyforms { Bookmark, BoundingBox, Lattice, Listing, Query, Sameness }
-import ./samples { Rule, model_limit, resume, start }
+import ./helpers/samples { Rule, model_limit, resume, start }
 
 fn mixed(digest: Int, text: Str) -> Int {
   var sum = digest

@@ -1,6 +1,6 @@
 import polyforms { Cell, FillingListing, Lattice, Shape }
-import ./puzzles { dominoes, puzzle, rectangle, slid_by }
-import ./samples { squares }
+import ./helpers/puzzles { dominoes, puzzle, rectangle, slid_by }
+import ./helpers/samples { squares }
 
 fn lines(lattice: Lattice, cells: [Cell]) -> List<Text> {
   Shape.of(lattice, cells).drawing().lines().map(line => "{line}")

@@ -1,7 +1,7 @@
 import polyforms { Cell, FillingListing, Lattice, NotAPuzzle, PlacedPiece, Puzzle, Sameness, Shape }
-import ./filling_model
-import ./puzzles { dominoes, every_shape, made_up, puzzle, rectangle, steps_for }
-import ./samples { squares }
+import ./helpers/filling_model
+import ./helpers/puzzles { dominoes, every_shape, made_up, puzzle, rectangle, steps_for }
+import ./helpers/samples { squares }
 
 test "a filling gives each piece's position and cells, in the list's order" {
   tray = rectangle(4, 1) + [Cell(0, 1), Cell(1, 1)]

@@ -1,8 +1,8 @@
 import polyforms { BoundingBox, Cell, Lattice, Shape }
 import random
 import tasks
-import ./model
-import ./samples { squares }
+import ./helpers/model
+import ./helpers/samples { squares }
 
 test "a gap at a corner doesn't let a hole out, but one in a side does" {
   expect squares(["###", "#.#", "##."]).holes() == [[Cell(1, 1)]]

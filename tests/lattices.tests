@@ -1,5 +1,5 @@
 import polyforms { Cell, Lattice }
-import ./model
+import ./helpers/model
 
 test "a cell's neighbors are the cells nearest to it" {
   lattice = each(Lattice.all)

@@ -1,6 +1,6 @@
 // How soon a listing's first shapes come. It's counted in steps, which are the same on any machine.
 import polyforms { BoundingBox, Lattice, Listing, Query, Sameness }
-import ./samples { Rule, start }
+import ./helpers/samples { Rule, start }
 
 // Takes some shapes, or all that there are, and returns how many it got.
 fn take_within(take unread: Listing, wanted: Int, step_limit: Int) -> Int {

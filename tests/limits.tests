@@ -1,8 +1,8 @@
 // No proof rules out a panic in a listing, so these try queries and bookmarks of every size.
 import json
 import polyforms { Bookmark, BoundingBox, Lattice, Query, Sameness }
-import ./model
-import ./samples { Rule, obeys, resume, start }
+import ./helpers/model
+import ./helpers/samples { Rule, obeys, resume, start }
 
 type Extent = nothing | one | few | several | large | largest
 

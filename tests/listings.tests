@@ -1,6 +1,6 @@
 import polyforms { Cell, Lattice, Listing, Query, Sameness, Shape }
-import ./model
-import ./samples { model_limit }
+import ./helpers/model
+import ./helpers/samples { model_limit }
 
 test "every shape is listed once" {
   (lattice, sameness) = (each(Lattice.all), each(Sameness.all))

@@ -1,5 +1,5 @@
 import polyforms { Cell, Lattice, Motion, Sameness }
-import ./model
+import ./helpers/model
 
 fn motion_counts(lattice: Lattice) -> List<Int> {
   Sameness.all.map(sameness => sameness.motions(lattice).size)

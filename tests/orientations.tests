@@ -1,6 +1,6 @@
 import polyforms { Cell, Lattice, Sameness, Shape }
-import ./model
-import ./samples { Picks, grown, squares }
+import ./helpers/model
+import ./helpers/samples { Picks, grown, squares }
 
 test "a shape has the orientations that geometry gives it, and the least is its standard form" (
   lattice: Lattice,

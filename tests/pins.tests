@@ -1,8 +1,8 @@
 // Fillings that have some pieces pinned.
 import polyforms { Cell, FillingListing, Lattice, PlacedPiece, Puzzle, Sameness, Shape }
-import ./filling_model
-import ./model
-import ./puzzles {
+import ./helpers/filling_model
+import ./helpers/model
+import ./helpers/puzzles {
   dominoes, every_shape, made_up_with_pins, pin, pinned_dominoes, puzzle, rectangle, soma_cube,
   steps_for,
 }

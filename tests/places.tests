@@ -1,8 +1,8 @@
 // Tries every place that a bookmark can name, in small listings.
 import json
 import polyforms { Bookmark, BoundingBox, Cell, Lattice, Listing, Query, Shape }
-import ./model
-import ./samples { Rule, obeys, resume, start }
+import ./helpers/model
+import ./helpers/samples { Rule, obeys, resume, start }
 
 data Place { path: List<Int>, candidate: Int }
 

@@ -1,6 +1,6 @@
 import polyforms { BoundingBox, Cell, Lattice, Listing, Query, Sameness, Shape }
-import ./model
-import ./samples { Rule, model_limit, obeys }
+import ./helpers/model
+import ./helpers/samples { Rule, model_limit, obeys }
 
 // Expects one of the orientations that qualify for each shape that has any.
 fn expect_just(take listing: Listing, qualifying: [List<Cell>]) {

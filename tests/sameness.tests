@@ -1,12 +1,12 @@
 // Which fillings count as the same.
 import polyforms { Cell, FillingListing, Lattice, Puzzle, Sameness, Shape }
-import ./filling_model { class_of }
-import ./model
-import ./puzzles {
+import ./helpers/filling_model { class_of }
+import ./helpers/model
+import ./helpers/puzzles {
   counts, dominoes, every_shape, made_up, made_up_with_pins, pin, puzzle, rectangle, slid_by,
   soma_cube, steps_for,
 }
-import ./samples { squares }
+import ./helpers/samples { squares }
 
 test "pentominoes fill a 3 by 20 tray in two ways" {
   expect counts(puzzle(rectangle(3, 20), every_shape(:square, 5))) == [8, 4, 2]

@@ -1,6 +1,6 @@
 import polyforms { Cell, Lattice, Shape }
-import ./model
-import ./samples { Picks, grown, squares }
+import ./helpers/model
+import ./helpers/samples { Picks, grown, squares }
 
 test "a shape's cells are in order, and slid up against the axes" {
   expect squares([".##", "..#"]).cells == [Cell(0, 1), Cell(1, 0), Cell(1, 1)]
