@@ -1,4 +1,5 @@
-import ../tests/helpers/puzzles as samples
+import ../tests/helpers/drawn_puzzles { made_up_wall, made_up_with_pins }
+import ../tests/helpers/puzzles as by_hand
 import ./lattices { Lattice }
 import ./motions { Sameness }
 
@@ -16,6 +17,6 @@ test "pinning pieces leaves the search just the places that cutting them out wou
   handling: Sameness,
   seed: u32,
 ) {
-  given = each(samples.made_up_with_pins(lattice, handling, seed), samples.made_up_wall(8, seed))
-  expect open_places(given) == open_places(samples.with_pins_cut_out(given))
+  given = each(made_up_with_pins(lattice, handling, seed), made_up_wall(8, seed))
+  expect open_places(given) == open_places(by_hand.with_pins_cut_out(given))
 }

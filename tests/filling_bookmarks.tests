@@ -3,12 +3,15 @@ import polyforms {
   Cell, DamagedBookmark, Filling, FillingBookmark, FillingListing, Lattice, PlacedPiece, Puzzle,
   Sameness, Shape,
 }
+import ./helpers/drawn_puzzles {
+  made_up, made_up_wall, made_up_wall_with_module, made_up_with_pins,
+}
 import ./helpers/filling_model { Layout }
 import ./helpers/model
 import ./helpers/plain_search { PlainSearch, Stop }
 import ./helpers/puzzles {
-  diamond, dominoes, every_shape, made_up, made_up_wall, made_up_wall_with_module,
-  made_up_with_pins, pin, pinned_dominoes, pinned_wall, puzzle, rectangle, slid_by, soma_cube,
+  diamond, dominoes, every_shape, pin, pinned_dominoes, pinned_wall, puzzle, rectangle, slid_by,
+  soma_cube,
 }
 
 fn resumed(saved: Str) -> FillingListing {

@@ -1,6 +1,8 @@
 import polyforms { Cell, FillingListing, Lattice, NotAPuzzle, PlacedPiece, Puzzle, Sameness, Shape }
+import ./helpers/drawn_puzzles { made_up }
 import ./helpers/filling_model
-import ./helpers/puzzles { dominoes, every_shape, made_up, puzzle, rectangle, steps_for }
+import ./helpers/measures { steps_for }
+import ./helpers/puzzles { dominoes, every_shape, puzzle, rectangle }
 import ./helpers/samples { squares }
 
 test "a filling gives each piece's position and cells, in the list's order" {

@@ -1,10 +1,12 @@
 // Fillings that have some pieces pinned.
 import polyforms { Cell, FillingListing, Lattice, PlacedPiece, Puzzle, Sameness, Shape }
+import ./helpers/drawn_puzzles { made_up_with_pins }
 import ./helpers/filling_model
+import ./helpers/measures { steps_for }
 import ./helpers/model
 import ./helpers/puzzles {
-  dominoes, every_shape, made_up_with_pins, pin, pinned_dominoes, puzzle, rectangle, soma_cube,
-  steps_for,
+  dominoes, every_shape, hexagon_of_triangles, pin, pinned_dominoes, puzzle, rectangle,
+  ring_of_hexagons, soma_cube,
 }
 
 // Also pins the first piece that could lie on these cells, whose z is 0.
@@ -65,19 +67,13 @@ test "a piece of the Soma cube is pinned" {
 }
 
 test "a rhombus is pinned in a hexagon of triangles" {
-  around = model.block(:triangular, Cell(-2, -2), Cell(1, 1))
-  tray = around.filter(cell => -2 <= cell.x + cell.y + cell.z <= 1)
-  hexagon = puzzle(tray, List.filled(12, every_shape(:triangular, 2)[0]), :free, :triangular)
   pinned = PlacedPiece { position: 11, cells: [Cell(0, 0, 0), Cell(0, 0, 1)] }
-  expect FillingListing(Puzzle { ..hexagon, pins: [pinned] }).count() == 8
+  expect FillingListing(Puzzle { ..hexagon_of_triangles(), pins: [pinned] }).count() == 8
 }
 
 test "a bend is pinned in a ring of hexagons" {
-  tray = model.neighbors(:hexagonal, Cell(-5, 7))
-  pair = Shape.of(:hexagonal, [Cell(0, 0), Cell(1, 0)])
-  bend = Shape.of(:hexagonal, [Cell(0, 0), Cell(1, 0), Cell(1, 1)])
-  ring = puzzle(tray, [pair, pair, pair, bend, bend], :free, :hexagonal)
-  listing = FillingListing(Puzzle { ..ring, pins: [pin(4, [(-6, 7), (-6, 8), (-5, 8)])] })
+  pinned = pin(4, [(-6, 7), (-6, 8), (-5, 8)])
+  listing = FillingListing(Puzzle { ..ring_of_hexagons(), pins: [pinned] })
   expect listing.map(filling => filling.pieces.map(piece => piece.position)) == [[3, 4]]
 }
 

@@ -1,10 +1,12 @@
 // Which fillings count as the same.
 import polyforms { Cell, FillingListing, Lattice, Puzzle, Sameness, Shape }
+import ./helpers/drawn_puzzles { made_up, made_up_with_pins }
 import ./helpers/filling_model { class_of }
+import ./helpers/measures { counts, steps_for }
 import ./helpers/model
 import ./helpers/puzzles {
-  counts, dominoes, every_shape, made_up, made_up_with_pins, pin, puzzle, rectangle, slid_by,
-  soma_cube, steps_for,
+  dominoes, every_shape, hexagon_of_triangles, pin, puzzle, rectangle, ring_of_hexagons, slid_by,
+  soma_cube,
 }
 import ./helpers/samples { squares }
 
@@ -69,21 +71,16 @@ test "fillings that keep the pins are compared by their places alone" {
 }
 
 test "rhombi fill a hexagon of triangles" {
-  around = model.block(:triangular, Cell(-2, -2), Cell(1, 1))
-  tray = around.filter(cell => -2 <= cell.x + cell.y + cell.z <= 1)
-  rhombi = List.filled(12, every_shape(:triangular, 2)[0])
-  expect tray.size == 24
-  expect counts(puzzle(tray, rhombi, :free, :triangular)) == [20, 6, 6]
+  hexagon = hexagon_of_triangles()
+  expect hexagon.tray.size == 24
+  expect counts(hexagon) == [20, 6, 6]
 }
 
 test "a ring of hexagons is filled where it lies" {
-  tray = model.neighbors(:hexagonal, Cell(-5, 7))
-  pair = Shape.of(:hexagonal, [Cell(0, 0), Cell(1, 0)])
-  bend = Shape.of(:hexagonal, [Cell(0, 0), Cell(1, 0), Cell(1, 1)])
-  ring = puzzle(tray, [pair, pair, pair, bend, bend], :free, :hexagonal)
+  ring = ring_of_hexagons()
   expect counts(ring) == [5, 2, 2]
   for filling in FillingListing(Puzzle { ..ring, sameness: each(Sameness.all) }) {
-    expect filling.pieces.flat_map(piece => piece.cells).sorted() == tray
+    expect filling.pieces.flat_map(piece => piece.cells).sorted() == ring.tray
   }
 }
 

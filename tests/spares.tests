@@ -1,10 +1,9 @@
 // Puzzles with more copies of a piece than the tray could hold.
 import polyforms { FillingListing, Lattice, PlacedPiece, Puzzle, Sameness, Shape }
+import ./helpers/drawn_puzzles { made_up, made_up_wall_with_module, made_up_with_pins }
+import ./helpers/measures { steps_for }
 import ./helpers/model
-import ./helpers/puzzles {
-  made_up, made_up_wall_with_module, made_up_with_pins, puzzle, rectangle, steps_for,
-  with_pins_cut_out,
-}
+import ./helpers/puzzles { puzzle, rectangle, with_pins_cut_out }
 import ./helpers/samples { squares }
 
 test "a tray that no number of one piece fills ends in one step, with any spare copies" {

@@ -1,7 +1,8 @@
 // Trays of dominoes, which have to be quick.
 import polyforms { Cell, Filling, FillingListing, Puzzle, Sameness, Shape }
+import ./helpers/drawn_puzzles { made_up_wall }
 import ./helpers/filling_model { Layout }
-import ./helpers/puzzles { diamond, dominoes, made_up_wall, pin, pinned_wall, puzzle, rectangle }
+import ./helpers/puzzles { diamond, dominoes, pin, pinned_wall, puzzle, rectangle }
 
 // The first few fillings, or all if there are fewer. The search may take 3 steps a cell for each,
 // and as many for each of its copies that count as the same.
