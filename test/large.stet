@@ -1,6 +1,7 @@
 // Runs listings that are too large for the other tests.
 import json
 import polyforms { Bookmark, BoundingBox, Lattice, Listing, Query, Sameness, Shape }
+import ../tests/helpers/measures { take_within }
 
 // The counts are the published ones.
 const known_counts: List<(Lattice, Sameness, Size, Int)> = [
@@ -30,20 +31,7 @@ fn check_huge_shapes(lattice: Lattice) {
 // The sizes that nearly fill a box are the ones whose shapes are hardest to find.
 fn check_crowded_box(lattice: Lattice, box: BoundingBox, capacity: Size) {
   for size in capacity - 20..=capacity {
-    var listing = Listing(Query { lattice, size, sameness: :free, box }), found = 0, steps = 0
-    while found < 3 {
-      match listing.step() {
-        :found(_) => found += 1
-        :searching => {}
-        :finished => break
-      }
-
-      steps += 1
-      if steps > 25 * size {
-        panic("the first shapes of {size} cells in {box} took too long")
-      }
-    }
-
+    found = take_within(Listing(Query { lattice, size, sameness: :free, box }), 3, 25 * size)
     if found == 0 { panic("there's no shape of {size} cells in {box}") }
   }
 }

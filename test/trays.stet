@@ -4,6 +4,7 @@ import polyforms {
   Cell, Filling, FillingBookmark, FillingListing, Listing, PlacedPiece, Puzzle, Query, Sameness,
   Shape,
 }
+import ../tests/helpers/measures
 
 fn rectangle(width: Int, height: Int) -> List<Cell> {
   List.filled_by(width * height, at => Cell(at % width, at / width))
@@ -15,18 +16,9 @@ const step_limit = 55_000_000
 
 fn check_pentominoes(take tray: List<Cell>, sameness: Sameness, expected: Int) {
   pieces = Listing(Query { lattice: :square, size: 5, sameness: :free }).list()
-  var listing = FillingListing(Puzzle { lattice: :square, tray, pieces, handling: :free, sameness })
-  var count = 0
-  for _ in 0..step_limit {
-    match listing.step() {
-      :found(_) => count += 1
-      :searching => {}
-      :finished if count == expected => return
-      :finished => panic("listed {count} fillings, and not {expected}")
-    }
-  }
-
-  panic("listing {expected} fillings took too long")
+  puzzle = Puzzle { lattice: :square, tray, pieces, handling: :free, sameness }
+  count = measures.run(puzzle, step_limit: step_limit).fillings.size
+  if count != expected { panic("listed {count} fillings, and not {expected}") }
 }
 
 // Takes the first filling of a square tray, and then checks that a bookmark goes on in the same

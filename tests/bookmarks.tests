@@ -1,6 +1,6 @@
 import json
 import polyforms { Bookmark, BoundingBox, Lattice, Listing, Query, Sameness, Shape }
-import ./helpers/samples { Rule, resume, start }
+import ./helpers/samples { Rule, Stop, bookmark_at, resume, start }
 
 test "saving and resuming before every step changes nothing" {
   box: BoundingBox? = each(none, some(BoundingBox { width: 2, height: 3, depth: 2 }))
@@ -35,25 +35,20 @@ test "the shapes before a pause and those after it make up the whole listing" (
   expect (take listing).list() == after
 }
 
-fn saved(path: Str, candidate: Int) -> Bookmark {
-  query = `{"lattice":"square","size":4,"sameness":"free","box":{"width":3,"height":3,"depth":1}}`
-  json.decode<Bookmark>(
-    `{"query":` + query + `,"has_test":false,"path":` + path + `,"candidate":` + "{candidate}}"
-  )
-}
-
 test "a bookmark from a place that the search never reaches is refused" {
-  (path, candidate) = each(
-    ("[1]", 2),          // No cell has that number yet.
-    ("[0,2,1]", 3),      // The numbers are out of order.
-    ("[0,1,2,3,4]", 5),  // The shape is too large.
-    ("[0,1,3,6]", 7),    // The shape is too wide.
-    ("[0,1]", 1),        // That cell has been tried.
-    ("[0,1]", 99),
-    ("[0,1,2,3]", 5),  // The shape is full, so nothing is tried beside it.
+  stop = each(
+    Stop { path: [1], candidate: 2 },              // No cell has that number yet.
+    Stop { path: [0, 2, 1], candidate: 3 },        // The numbers are out of order.
+    Stop { path: [0, 1, 2, 3, 4], candidate: 5 },  // The shape is too large.
+    Stop { path: [0, 1, 3, 6], candidate: 7 },     // The shape is too wide.
+    Stop { path: [0, 1], candidate: 1 },           // That cell has been tried.
+    Stop { path: [0, 1], candidate: 99 },
+    Stop { path: [0, 1, 2, 3], candidate: 5 },  // The shape is full, so nothing is tried beside it.
   )
 
-  expect Listing.resume(saved(path, candidate)) fails :not_in_listing
+  box = BoundingBox { width: 3, height: 3 }
+  query = Query { lattice: :square, size: 4, sameness: :free, box }
+  expect Listing.resume(bookmark_at(stop, query, none)) fails :not_in_listing
 }
 
 test "a listing resumes with a test exactly if it had one" {

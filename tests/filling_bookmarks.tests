@@ -6,7 +6,7 @@ import polyforms {
 import ./helpers/drawn_puzzles {
   made_up, made_up_wall, made_up_wall_with_module, made_up_with_pins,
 }
-import ./helpers/filling_model { Layout }
+import ./helpers/filling_model { layout_of }
 import ./helpers/model
 import ./helpers/plain_search { PlainSearch, Stop }
 import ./helpers/puzzles {
@@ -129,16 +129,12 @@ test "so does that of a wall" (seed: u32) {
 
 fn expect_first_search(given: Puzzle) {
   search = PlainSearch.run(given)
-  expect layouts(FillingListing(given)) == search.layouts
+  expect FillingListing(given).map(layout_of) == search.layouts
   for at in 0..search.stops.size by 1 + search.stops.size / 8 {
     stop = search.stops.key_at(at)
-    rest = resumed(at_place(given, stop.laid, stop.taken_back))
-    expect layouts(rest) == search.layouts[search.stops[stop]..]
+    rest = resumed(at_place(given, stop.laid, stop.taken_back)).map(layout_of)
+    expect rest == search.layouts[search.stops[stop]..]
   }
-}
-
-fn layouts(take listing: FillingListing) -> List<Layout> {
-  (take listing).map(filling => filling.pieces.map(piece => piece.cells).sorted())
 }
 
 test "a bookmark is refused unless the first search came to its place" {

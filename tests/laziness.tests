@@ -1,23 +1,7 @@
 // How soon a listing's first shapes come. It's counted in steps, which are the same on any machine.
 import polyforms { BoundingBox, Lattice, Listing, Query, Sameness }
+import ./helpers/measures { take_within }
 import ./helpers/samples { Rule, start }
-
-// Takes some shapes, or all that there are, and returns how many it got.
-fn take_within(take unread: Listing, wanted: Int, step_limit: Int) -> Int {
-  var listing = unread, found = 0, steps = 0
-  while found < wanted {
-    match listing.step() {
-      :found(_) => found += 1
-      :searching => {}
-      :finished => break
-    }
-
-    steps += 1
-    expect steps <= step_limit
-  }
-
-  found
-}
 
 test "shapes come as soon in a tall box as in a wide one" {
   (width, height) = each((2, 50), (50, 2))

@@ -2,7 +2,7 @@
 import json
 import polyforms { Bookmark, BoundingBox, Lattice, Query, Sameness }
 import ./helpers/model
-import ./helpers/samples { Rule, obeys, resume, start }
+import ./helpers/samples { Rule, Stop, bookmark_at, obeys, resume, start }
 
 type Extent = nothing | one | few | several | large | largest
 
@@ -47,9 +47,7 @@ test "a bookmark with any numbers in it is refused, or is resumed at just that p
   candidate: Number,
 ) {
   path = numbers.keys().filter(number => number < candidate).sorted()
-  (head, _) = json.encode(start(query, none).bookmark()).cut_text(`"path"`)
-  tail = `"path":` + json.encode(path) + `,"candidate":` + "{candidate}}"
-  bookmark = json.decode<Bookmark>(head + tail)
+  bookmark = bookmark_at(Stop { path, candidate }, query, none)
   var listing = resume(bookmark, none) catch e {
     expect e == :not_in_listing
     return

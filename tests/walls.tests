@@ -1,38 +1,27 @@
 // Trays of dominoes, which have to be quick.
 import polyforms { Cell, Filling, FillingListing, Puzzle, Sameness, Shape }
 import ./helpers/drawn_puzzles { made_up_wall }
-import ./helpers/filling_model { Layout }
+import ./helpers/filling_model { layout_of }
+import ./helpers/measures
 import ./helpers/puzzles { diamond, dominoes, pin, pinned_wall, puzzle, rectangle }
 
 // The first few fillings, or all if there are fewer. The search may take 3 steps a cell for each,
 // and as many for each of its copies that count as the same.
 fn first_fillings(given: Puzzle, wanted: Int) -> List<Filling> {
-  var listing = FillingListing(given), listed = List<Filling>()
-  for _ in 0..=3 * given.tray.size * wanted * given.sameness.motions(:square).size {
-    match listing.step() {
-      :found(filling) => listed.push(filling)
-      :searching => {}
-      :finished => return listed
-    }
-
-    if listed.size == wanted { return listed }
-  }
-
-  panic("the search stalled after {listed.size} fillings")
+  step_limit = 1 + 3 * given.tray.size * wanted * given.sameness.motions(:square).size
+  measures.run(given, wanted, step_limit).fillings
 }
 
 test "any wall of dominoes soon gives ten fillings, or its end" (sameness: Sameness, seed: u32) {
   given = Puzzle { ..made_up_wall(each(12, 40), seed), sameness }
   fillings = first_fillings(given, 10)
-  expect Set.of(fillings.map(places)).size == fillings.size
+  expect Set.of(fillings.map(layout_of)).size == fillings.size
 }
-
-fn places(filling: Filling) -> Layout { filling.pieces.map(piece => piece.cells).sorted() }
 
 test "a wall with two pins near its edge gives ten fillings" {
   given = pinned_wall()
   fillings = first_fillings(given, 10)
-  expect Set.of(fillings.map(places)).size == 10
+  expect Set.of(fillings.map(layout_of)).size == 10
   expect fillings.all(filling => filling.pieces[..2] == given.pins)
 }
 
@@ -51,7 +40,7 @@ test "a wall with three pins gives the first filling that it always did" {
 }
 
 test "a diamond gives ten fillings, and the second turns two dominoes of the first" {
-  layouts = first_fillings(puzzle(diamond(32), dominoes(272)), 10).map(places)
+  layouts = first_fillings(puzzle(diamond(32), dominoes(272)), 10).map(layout_of)
   expect Set.of(layouts).size == 10
   expect layouts[0].filter(place => not layouts[1].has(place))
     == [[Cell(-1, 14), Cell(-1, 15)], [Cell(0, 14), Cell(0, 15)]]

@@ -1,9 +1,11 @@
 // A slow, plain way to fill a tray, which calls none of the package's functions.
-import polyforms { Cell, Lattice, PlacedPiece, Puzzle }
+import polyforms { Cell, Filling, Lattice, PlacedPiece, Puzzle }
 import ./model
 
 // The cells of each piece's place, with everything in order.
 pub type Layout = List<List<Cell>>
+
+pub fn layout_of(filling: Filling) -> Layout { filling.pieces.map(piece => piece.cells).sorted() }
 
 // Each way that a piece may face.
 type Outlines = List<List<Cell>>

@@ -1,4 +1,5 @@
 // Shapes and listings for the tests to try.
+import json
 import polyforms { Bookmark, Cell, Lattice, Listing, Query, Shape }
 import ./model
 
@@ -56,4 +57,14 @@ pub fn start(query: Query, rule: Rule?) -> Listing {
 pub fn resume(bookmark: Bookmark, rule: Rule?) -> Listing {
   chosen = rule else return Listing.resume(bookmark)
   Listing.resume_with_test(bookmark, obeys(_, chosen))
+}
+
+// Where a step left a search for shapes, in the numbers that a bookmark uses.
+pub data Stop { path: List<Int>, candidate: Int }
+
+// Makes a bookmark with these numbers, whether or not a search ever stops there.
+pub fn bookmark_at(stop: Stop, query: Query, rule: Rule?) -> Bookmark {
+  (head, _) = json.encode(start(query, rule).bookmark()).cut_text(`"path"`)
+  tail = `"path":` + json.encode(stop.path) + `,"candidate":` + "{stop.candidate}}"
+  json.decode<Bookmark>(head + tail)
 }

@@ -1,25 +1,15 @@
-// Tries every place that a bookmark can name, in small listings.
-import json
+// Tries every stop that a bookmark can name, in small listings.
 import polyforms { Bookmark, BoundingBox, Cell, Lattice, Listing, Query, Shape }
 import ./helpers/model
-import ./helpers/samples { Rule, obeys, resume, start }
+import ./helpers/samples { Rule, Stop, bookmark_at, obeys, resume, start }
 
-data Place { path: List<Int>, candidate: Int }
-
-fn bookmark_at(place: Place, query: Query, rule: Rule?) -> Bookmark {
-  at_start = json.encode(start(query, rule).bookmark())
-  (head, _) = at_start.cut_text(`"path"`)
-  tail = `"path":` + json.encode(place.path) + `,"candidate":` + "{place.candidate}}"
-  json.decode<Bookmark>(head + tail)
-}
-
-// A plain version of the package's first search, for fixed shapes. Any of its places may be in a
+// A plain version of the package's first search, for fixed shapes. Any of its stops may be in a
 // saved bookmark, so this has to stay as it is.
 type FirstSearch {
   query: Query,
   rule: Rule?,
-  // Each place that it came to, with how many shapes it had listed by then.
-  places: Map<Place, Int> = Map(),
+  // Each stop that it came to, with how many shapes it had listed by then.
+  stops: Map<Stop, Int> = Map(),
   shapes: List<List<Cell>> = [],
 }
 
@@ -39,7 +29,7 @@ fn FirstSearch.grow(edit self, path: [Int], numbered: [Cell]) {
     @shapes.push(model.slid(lattice, path.map(at => numbered[at])))
   }
 
-  @places[Place { path, candidate: first }] = @shapes.size
+  @stops[Stop { path, candidate: first }] = @shapes.size
   if is_full { return }
 
   for number in first..numbered.size {
@@ -50,7 +40,7 @@ fn FirstSearch.grow(edit self, path: [Int], numbered: [Cell]) {
       @grow(path + [number], numbered + fresh)
     }
 
-    @places[Place { path, candidate: number + 1 }] = @shapes.size
+    @stops[Stop { path, candidate: number + 1 }] = @shapes.size
   }
 }
 
@@ -94,7 +84,7 @@ fn sample_query() -> Query {
 
 fn sample_rule() -> Rule? { each(none, some(Rule.no_three_in_a_column)) }
 
-test "a listing stops at the places of the first search, and only a box lets it skip any" {
+test "a listing comes to the stops of the first search, and only a box lets it skip any" {
   (query, rule) = (sample_query(), sample_rule())
   var listing = start(query, rule), reached = List<Bookmark>()
   loop {
@@ -102,29 +92,29 @@ test "a listing stops at the places of the first search, and only a box lets it 
     if listing.step() == :finished { break }
   }
 
-  places = FirstSearch.run(query, rule).places.keys().map(place => bookmark_at(place, query, rule))
-  expect reached == places.filter(place => query.box is none or reached.has(place))
+  stops = FirstSearch.run(query, rule).stops.keys().map(stop => bookmark_at(stop, query, rule))
+  expect reached == stops.filter(stop => query.box is none or reached.has(stop))
 }
 
-test "a bookmark for any place of the first search goes on with the shapes that it had left" {
+test "a bookmark for any stop of the first search goes on with the shapes that it had left" {
   (query, rule) = (sample_query(), sample_rule())
   search = FirstSearch.run(query, rule)
-  for place, listed in search.places {
-    rest = resume(bookmark_at(place, query, rule), rule).map(shape => shape.cells)
+  for stop, listed in search.stops {
+    rest = resume(bookmark_at(stop, query, rule), rule).map(shape => shape.cells)
     expect rest == search.shapes[listed..]
   }
 }
 
-test "a bookmark that's a slip away from a place, and isn't one, is refused" {
+test "a bookmark that's a slip away from a stop, and isn't one, is refused" {
   (query, rule) = (sample_query(), sample_rule())
-  places = FirstSearch.run(query, rule).places
-  beyond = (places.keys().map(place => place.candidate).max() else 0) + 3
-  for path in Set.of(places.keys().map(place => place.path)) {
+  stops = FirstSearch.run(query, rule).stops
+  beyond = (stops.keys().map(stop => stop.candidate).max() else 0) + 3
+  for path in Set.of(stops.keys().map(stop => stop.path)) {
     for number in 0..beyond {
-      other_candidate = Place { path, candidate: number }
-      longer_path = Place { path: path + [number], candidate: number + 1 }
-      for place in [other_candidate, longer_path].filter(place => not places.has(place)) {
-        expect resume(bookmark_at(place, query, rule), rule) fails :not_in_listing
+      other_candidate = Stop { path, candidate: number }
+      longer_path = Stop { path: path + [number], candidate: number + 1 }
+      for stop in [other_candidate, longer_path].filter(stop => not stops.has(stop)) {
+        expect resume(bookmark_at(stop, query, rule), rule) fails :not_in_listing
       }
     }
   }
