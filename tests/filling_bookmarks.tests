@@ -1,3 +1,4 @@
+// Pausing and resuming listings of fillings.
 import json { Json }
 import polyforms {
   Cell, DamagedBookmark, Filling, FillingBookmark, FillingListing, Lattice, PlacedPiece, Puzzle,
@@ -7,12 +8,12 @@ import ./helpers/drawn_puzzles {
   made_up, made_up_wall, made_up_wall_with_module, made_up_with_pins,
 }
 import ./helpers/filling_model { layout_of }
-import ./helpers/model
 import ./helpers/plain_search { PlainSearch, Stop }
 import ./helpers/puzzles {
   diamond, dominoes, every_shape, pin, pinned_dominoes, pinned_wall, puzzle, rectangle, slid_by,
   soma_cube,
 }
+import ./recorded { pinned_sample, sample }
 
 fn resumed(saved: Str) -> FillingListing {
   FillingListing.resume(json.decode<FillingBookmark>(saved))
@@ -179,17 +180,6 @@ test "a bookmark is refused unless the first search came to its place" {
   expect accepted == real
 }
 
-// The search of a 3 by 2 tray, just after it has taken a domino back.
-const sample = `{"puzzle":{"lattice":"square","tray":[{"x":0,"y":0,"z":0},{"x":0,"y":1,"z":0},`
-  + `{"x":1,"y":0,"z":0},{"x":1,"y":1,"z":0},{"x":2,"y":0,"z":0},{"x":2,"y":1,"z":0}],"pieces":[`
-  + `[{"x":0,"y":0,"z":0},{"x":1,"y":0,"z":0}],[{"x":0,"y":0,"z":0},{"x":1,"y":0,"z":0}],`
-  + `[{"x":0,"y":0,"z":0},{"x":1,"y":0,"z":0}]],"handling":"free","sameness":"fixed"},`
-  + `"laid":[[0,1]],"taken_back":[2,3]}`
-
-test "a bookmark that was saved as text goes on with the rest of its fillings" {
-  expect resumed(sample).map(filling => filling.drawing()) == ["A C C\nA B B", "B B C\nA A C"]
-}
-
 test "a bookmark from a search that's now skipped still resumes, and lists nothing" {
   given = puzzle(rectangle(5, 5), dominoes(13))
   stop = PlainSearch.run(given).stops.key_at(100)
@@ -210,19 +200,6 @@ test "a bookmark with a damaged puzzle is refused" {
 
   expect sample.contains(right)
   expect resumed(sample.replace(right, wrong)) fails DamagedBookmark {}
-}
-
-// The same puzzle with its first piece pinned at the right, just after the pin has been laid.
-fn pinned_sample() -> Text {
-  (head, _) = sample.cut_text(`},"laid"`)
-  head
-    + `,"pins":[{"position":0,"cells":[{"x":2,"y":1,"z":0},{"x":2,"y":0,"z":0}]}]},`
-    + `"laid":[[0,1]],"taken_back":[]}`
-}
-
-test "a bookmark with pins that was saved as text goes on with its fillings" {
-  expect resumed(pinned_sample()).map(filling => filling.drawing())
-    == ["B C A\nB C A", "C C A\nB B A"]
 }
 
 test "a bookmark with a bad pin, or with a piece where its pin should be, is refused" {
@@ -271,34 +248,4 @@ test "a bookmark with any digit changed is refused, or is a stop of its own puzz
       expect PlainSearch.run(given).stops.has(Stop { laid, taken_back })
     }
   }
-}
-
-// A saved bookmark depends on the order of the search, so a change that breaks this one would make
-// users' listings skip or repeat fillings.
-test "the order of each lattice's fillings doesn't change" {
-  expect Lattice.all.map(lattice => order_digest(lattice, 0)) == [328433, 679, 472779, 208679]
-}
-
-test "nor does their order with a pin" {
-  expect Lattice.all.map(lattice => order_digest(lattice, 1)) == [410313, 694061, 623996, 663836]
-}
-
-// The pins are taken from the first filling that's listed without them.
-fn order_digest(lattice: Lattice, pin_count: Int) -> Int {
-  pieces = [1, 2, 3, 4].flat_map(size => every_shape(lattice, size))
-  var digest = 0
-  for far in [Cell(1, 2, 3), Cell(3, 1, 2), Cell(2, 3, 1), Cell(2, 2, 2)] {
-    tray = model.block(lattice, Cell(1, 1, 1), far)
-    var given = Puzzle { ..puzzle(tray, pieces, :free, lattice), sameness: :free }
-    var unpinned = FillingListing(given)
-    if unpinned.next() is some(first) { given.pins = first.pieces.first_items(pin_count).list() }
-
-    var listing = FillingListing(given)
-    while listing.next() is some(filling) {
-      text = json.encode(listing.bookmark()) + filling.drawing()
-      for byte in text.bytes { digest = (digest * 31 + byte) % 1_000_003 }
-    }
-  }
-
-  digest
 }

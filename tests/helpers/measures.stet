@@ -30,6 +30,13 @@ pub fn run(given: Puzzle, wanted: Int = Int.max_value(), step_limit: Int = Int.m
 // How many steps it takes to find this many fillings, or else to finish.
 pub fn steps_for(given: Puzzle, wanted: Int = Int.max_value()) -> Int { run(given, wanted).steps }
 
+// The first few fillings of a wall, or all if there are fewer. The search may take 3 steps a cell
+// for each, and as many for each of its copies that count as the same.
+pub fn first_fillings(given: Puzzle, wanted: Int) -> List<Filling> {
+  step_limit = 1 + 3 * given.tray.size * wanted * given.sameness.motions(:square).size
+  run(given, wanted, step_limit).fillings
+}
+
 // Takes this many shapes, or all if there are fewer, and returns how many it got. It panics if that
 // takes too many steps.
 pub fn take_within(take unread: Listing, wanted: Int, step_limit: Int) -> Int {

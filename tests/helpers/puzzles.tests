@@ -24,6 +24,8 @@ pub fn every_shape(lattice: Lattice, size: Size) -> List<Shape> {
 // They lie along x.
 pub fn dominoes(count: Size) -> List<Shape> { List.filled(count, squares(["##"])) }
 
+pub fn block(side: Int) -> Shape { Shape.of(:square, rectangle(side, side)) }
+
 pub fn puzzle(
   take tray: List<Cell>,
   take pieces: List<Shape>,
