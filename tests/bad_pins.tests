@@ -72,7 +72,7 @@ test "a bad pin is refused even if there's nothing to search" {
   expect refusal(Puzzle { ..given, pieces: [] }) == :bad_pin(0, :no_such_piece)
 }
 
-test "each fault has its own words, which say which pin has it" {
+test "each of a pin's faults has its own words, which say which pin has it" {
   faults = [
     PinFault.no_such_piece,
     :piece_already_pinned,

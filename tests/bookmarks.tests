@@ -3,7 +3,7 @@ import json
 import polyforms { Bookmark, BoundingBox, Lattice, Listing, Query, Sameness, Shape }
 import ./helpers/samples { Rule, Stop, bookmark_at, resume, start }
 
-test "saving and resuming before every step changes nothing" {
+test "saving and resuming before every step changes no shape" {
   box: BoundingBox? = each(none, some(BoundingBox { width: 2, height: 3, depth: 2 }))
   query = Query { lattice: each(Lattice.all), size: 5, sameness: each(Sameness.all), box }
   rule: Rule? = each(none, some(Rule.no_three_in_a_column))

@@ -1,3 +1,4 @@
+// Pictures of shapes and of fillings.
 import polyforms { Cell, FillingListing, Lattice, Shape }
 import ./helpers/puzzles { dominoes, puzzle, rectangle, slid_by }
 import ./helpers/samples { squares }

@@ -51,11 +51,19 @@ test "saving and resuming before every step changes no filling" (
   expect_same_steps(Puzzle { ..made_up(lattice, handling, seed), sameness })
 }
 
-test "nor does it with pins" (lattice: Lattice, handling: Sameness, sameness: Sameness, seed: u32) {
+test "saving and resuming before every step changes no filling of a pinned puzzle" (
+  lattice: Lattice,
+  handling: Sameness,
+  sameness: Sameness,
+  seed: u32,
+) {
   expect_same_steps(Puzzle { ..made_up_with_pins(lattice, handling, seed), sameness })
 }
 
-test "nor does it in a wall" (sameness: Sameness, seed: u32) {
+test "saving and resuming before every step changes no filling of a wall" (
+  sameness: Sameness,
+  seed: u32,
+) {
   expect_same_steps(Puzzle {
     ..each(made_up_wall(6, seed), made_up_wall_with_module(seed)),
     sameness,
@@ -114,21 +122,23 @@ fn at_place(given: Puzzle, laid: [List<Int>], taken_back: [Int]) -> Text {
   head + `"laid":` + json.encode(laid) + `,"taken_back":` + json.encode(taken_back) + "}"
 }
 
-test "a listing keeps the first search's order, and resumes from that search's stops" (
+test "a listing keeps the plain search's order, and resumes from that search's stops" (
   lattice: Lattice,
   handling: Sameness,
   seed: u32,
 ) {
-  expect_first_search(
+  expect_plain_search(
     each(made_up(lattice, handling, seed), made_up_with_pins(lattice, handling, seed))
   )
 }
 
-test "so does that of a wall" (seed: u32) {
-  expect_first_search(each(made_up_wall(5, seed), made_up_wall_with_module(seed)))
+test "a wall's listing keeps the plain search's order, and resumes from that search's stops" (
+  seed: u32,
+) {
+  expect_plain_search(each(made_up_wall(5, seed), made_up_wall_with_module(seed)))
 }
 
-fn expect_first_search(given: Puzzle) {
+fn expect_plain_search(given: Puzzle) {
   search = PlainSearch.run(given)
   expect FillingListing(given).map(layout_of) == search.layouts
   for at in 0..search.stops.size by 1 + search.stops.size / 8 {
@@ -138,7 +148,7 @@ fn expect_first_search(given: Puzzle) {
   }
 }
 
-test "a bookmark is refused unless the first search came to its place" {
+test "a bookmark is refused unless the plain search came to its place" {
   singles = List.filled(each(0, 1, 2), every_shape(:square, 1)[0])
   unpinned = puzzle(rectangle(2, 2), dominoes(each(1, 2)) + singles, each(Sameness.fixed, :free))
   given = each(unpinned, Puzzle { ..unpinned, pins: [pin(0, [(1, 1), (0, 1)])] })
@@ -180,7 +190,7 @@ test "a bookmark is refused unless the first search came to its place" {
   expect accepted == real
 }
 
-test "a bookmark from a search that's now skipped still resumes, and lists nothing" {
+test "a bookmark from a search that's skipped still resumes, and lists nothing" {
   given = puzzle(rectangle(5, 5), dominoes(13))
   stop = PlainSearch.run(given).stops.key_at(100)
   expect stop.laid.size == 10
@@ -233,7 +243,7 @@ data SavedPuzzle {
 
 Saved is Json
 
-test "a bookmark with any digit changed is refused, or is a stop of its own puzzle's first search" {
+test "a bookmark with any digit changed is refused, or is a stop of its own puzzle's plain search" {
   text: Text = each(sample, pinned_sample())
   for at, byte in text.bytes {
     if not byte.is_digit() { continue }

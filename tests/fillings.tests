@@ -1,3 +1,4 @@
+// What a listing of fillings gives, and which puzzles it refuses.
 import polyforms { Cell, FillingListing, Lattice, NotAPuzzle, PlacedPiece, Puzzle, Sameness, Shape }
 import ./helpers/drawn_puzzles { made_up }
 import ./helpers/filling_model
@@ -73,7 +74,7 @@ test "a bad puzzle is refused, with the reason" {
   expect FillingListing(puzzle(tray, dominoes(1) + [hexagons])) fails :piece_of_other_lattice(1)
 }
 
-test "each reason for a refusal has its own words" {
+test "each reason to refuse a puzzle has its own words" {
   reasons = [NotAPuzzle.repeated(Cell(0, 0)), :off_lattice(Cell(0, 0)), :piece_of_other_lattice(0)]
   expect Set.of(reasons.map(reason => "{reason}")).size == 3
 }

@@ -1,3 +1,4 @@
+// A shape's holes and its bounding box.
 import polyforms { BoundingBox, Cell, Lattice, Shape }
 import random
 import tasks

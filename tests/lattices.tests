@@ -1,3 +1,4 @@
+// Which cells a lattice has, and which of them touch.
 import polyforms { Cell, Lattice }
 import ./helpers/model
 

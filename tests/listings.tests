@@ -1,3 +1,4 @@
+// Which shapes a listing gives, against the model and the published counts.
 import polyforms { Cell, Lattice, Listing, Query, Sameness, Shape }
 import ./helpers/model
 import ./helpers/samples { model_limit }

@@ -1,3 +1,4 @@
+// Turns and mirrorings of cells.
 import polyforms { Cell, Lattice, Motion, Sameness }
 import ./helpers/model
 

@@ -1,3 +1,4 @@
+// A shape's orientations, standard form and symmetries.
 import polyforms { Cell, Lattice, Sameness, Shape }
 import ./helpers/model
 import ./helpers/samples { Picks, grown, squares }

@@ -1,3 +1,4 @@
+// Listings of shapes that have a box or a test.
 import polyforms { BoundingBox, Cell, Lattice, Listing, Query, Sameness, Shape }
 import ./helpers/model
 import ./helpers/samples { Rule, model_limit, obeys }

@@ -19,7 +19,7 @@ test "the Soma cube has 240 solutions" {
   expect counts(soma_cube()) == [11_520, 480, 240]
 }
 
-test "dominoes fill a 4 by 4 tray" {
+test "dominoes fill a 4 by 4 tray in 36 ways, or in one if they may only be slid" {
   expect counts(puzzle(rectangle(4, 4), dominoes(each(8, 20)))) == [36, 12, 9]
   expect counts(puzzle(rectangle(4, 4), dominoes(8), :fixed)) == [1, 1, 1]
 }
@@ -142,7 +142,9 @@ test "of the model's fillings that count as the same, just the first to be found
   }
 }
 
-test "the same holds of the fillings that keep some pins" (seed: u32) {
+test "of the pinned fillings that count as the same, just the first to be found is listed" (
+  seed: u32,
+) {
   for lattice in Lattice.all {
     for handling in Sameness.all { expect_firsts(made_up_with_pins(lattice, handling, seed)) }
   }

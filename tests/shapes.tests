@@ -1,3 +1,4 @@
+// Making a shape from cells.
 import polyforms { Cell, Lattice, Shape }
 import ./helpers/model
 import ./helpers/samples { Picks, grown, squares }

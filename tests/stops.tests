@@ -3,8 +3,8 @@ import polyforms { Bookmark, BoundingBox, Cell, Lattice, Listing, Query, Shape }
 import ./helpers/model
 import ./helpers/samples { Rule, Stop, bookmark_at, obeys, resume, start }
 
-// A plain version of the package's first search, for fixed shapes. Any of its stops may be in a
-// saved bookmark, so this has to stay as it is.
+// A slow model of the plain search for fixed shapes (rule 8 in NOTES.md). Any of its stops may be
+// in a saved bookmark, so this has to stay as it is.
 type FirstSearch {
   query: Query,
   rule: Rule?,
@@ -84,7 +84,7 @@ fn sample_query() -> Query {
 
 fn sample_rule() -> Rule? { each(none, some(Rule.no_three_in_a_column)) }
 
-test "a listing comes to the stops of the first search, and only a box lets it skip any" {
+test "a listing comes to the stops of the plain search, and only a box lets it skip any" {
   (query, rule) = (sample_query(), sample_rule())
   var listing = start(query, rule), reached = List<Bookmark>()
   loop {
@@ -96,7 +96,7 @@ test "a listing comes to the stops of the first search, and only a box lets it s
   expect reached == stops.filter(stop => query.box is none or reached.has(stop))
 }
 
-test "a bookmark for any stop of the first search goes on with the shapes that it had left" {
+test "a bookmark for any stop of the plain search goes on with the shapes that it had left" {
   (query, rule) = (sample_query(), sample_rule())
   search = FirstSearch.run(query, rule)
   for stop, listed in search.stops {

@@ -1,5 +1,5 @@
-// A plain version of the first search for fillings, which never looked ahead. Listings have to keep
-// its order, and any of its stops may be in a saved bookmark, so this has to stay as it is.
+// A slow model of the plain search for fillings (rule 8 in NOTES.md). Listings have to keep its
+// order, and any of its stops may be in a saved bookmark, so this has to stay as it is.
 import polyforms { Cell, Puzzle }
 import ./filling_model { Layout }
 import ./model
