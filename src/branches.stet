@@ -1,8 +1,8 @@
 // What a branch of the search is, for claims. None of this runs.
 part proofs/branches, proofs/order
 
+import ./connectivity { has_all, have_same_members, is_chain, is_one_piece }
 import ./lattices { Lattice, Point }
-import ./pieces { has_all, have_same_members, is_chain, is_one_piece }
 
 // The numbers of the cells that have been placed, in order.
 internal spec data Branch { lattice: Lattice, path: List<Int> }

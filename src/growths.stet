@@ -7,9 +7,9 @@ part proofs/growths, proofs/room
 
 import ./boxes { BoundingBox, Span }
 import ./branches { Branch, origin_point }
+import ./connectivity { have_same_members }
 import ./lattices { Cell, Lattice, Point, point, points }
 import ./motions { Motion }
-import ./pieces { have_same_members }
 import ./shapes { Shape, slides_onto }
 
 internal type Growth {

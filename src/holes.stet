@@ -2,8 +2,8 @@
 part proofs/holes
 
 import ./boxes { Span }
+import ./connectivity { has_all, is_chain, is_one_piece }
 import ./lattices { Cell, Lattice, Point, point, points }
-import ./pieces { has_all, is_chain, is_one_piece }
 
 // Returns the cells of each hole, with both lists in order.
 internal fn find(lattice: Lattice, cells: [Cell]) -> List<List<Cell>> {

@@ -4,10 +4,10 @@ part laws, proofs/pauses, proofs/pruning, proofs/repeats, proofs/steps
 import json { Json }
 import ./boxes { BoundingBox }
 import ./branches { Branch }
+import ./connectivity { have_same_members }
 import ./growths { Growth }
 import ./lattices { Lattice, points }
 import ./motions { Motion, Sameness }
-import ./pieces { have_same_members }
 import ./shapes { Shape }
 
 // Which shapes to list. A shape fits the box if any orientation that counts as the same does, and

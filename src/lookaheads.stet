@@ -5,11 +5,11 @@
 part proofs/lookaheads
 
 import ./boards { Board, Place, is_taken }
+import ./connectivity
 import ./covers { Cover }
 import ./lattices { Lattice, point, points }
 import ./layouts { lies_on }
 import ./pairings { Pairing }
-import ./pieces
 import ./puzzles
 import ./shapes { Shape }
 import ./supplies { Lot }

@@ -2,11 +2,11 @@
 part proofs/puzzles
 
 import json { Json }
+import ./connectivity
 import ./fillings { PlacedPiece }
 import ./lattices { Cell, Lattice, Point, point, points }
 import ./layouts { lies_on }
 import ./motions { Motion, Sameness }
-import ./pieces as connected
 import ./shapes { Shape }
 
 // Which tray to fill, and with what.
@@ -117,7 +117,7 @@ fn can_cover(piece: Shape, handling: Sameness, cells: [Cell]) -> Bool {
     if lies_on(other, cells) and other.lattice == piece.lattice {
       cells.size > 0
         and cells.all(cell => piece.lattice.has(cell))
-        and connected.is_one_piece(piece.lattice, points(cells))
+        and connectivity.is_one_piece(piece.lattice, points(cells))
     }
   } by {
     place_is_a_shape(other, cells)

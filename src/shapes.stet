@@ -3,12 +3,12 @@ part proofs/anchors, proofs/congruence, proofs/shapes
 
 import ./boxes { BoundingBox, Span }
 import ./branches { Branch, is_anchored }
+import ./connectivity { have_same_members, is_one_piece }
 import ./drawings
 import ./geometry { Matrix, center }
 import ./holes
 import ./lattices { Cell, Lattice, Point, point, points }
 import ./motions { Motion, Sameness }
-import ./pieces { have_same_members, is_one_piece }
 
 // The cells are in order, and slid so that the least x and y are 0, as is the least z of cubes. So
 // two shapes are equal exactly if one slides onto the other.
@@ -57,7 +57,7 @@ pub fn Shape.of(lattice: Lattice, cells: [Cell]) -> Shape fails NotAShape {
     if not given.add(cell) { fail :repeated(cell) }
   }
 
-  if not pieces.are_connected(lattice, cells) { fail :disconnected }
+  if not connectivity.are_connected(lattice, cells) { fail :disconnected }
   Shape.of_connected(lattice, cells)
 }
 
@@ -72,7 +72,7 @@ internal fn Shape.of_connected(lattice: Lattice, cells: [Cell]) -> Shape {
     lattice.is_slide(slide) and slides_onto(cells, slide, result.cells)
   }
 
-  proof pieces.piece_is_compact(lattice, points(cells))
+  proof connectivity.piece_is_compact(lattice, points(cells))
   corner = lattice.slide_to(Span.of(cells).low)
   prove every cell in cells {
     points(cells).has(point(cell))

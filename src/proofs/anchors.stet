@@ -25,7 +25,7 @@ internal proof fn anchoring_keeps_shape(shape: Shape) {
   cells_are_in_order(shape)
   anchor = shape.anchor()
   prove points(shape.cells).map(at => at.minus(anchor)) == shape.anchored()
-  pieces.moves_as_one_piece(
+  connectivity.moves_as_one_piece(
     shape.lattice,
     points(shape.cells),
     at => at.minus(anchor),
@@ -61,7 +61,7 @@ internal proof fn anchored_by_least(shape: Shape, cells: [Point], slide: Point, 
 }
 
 internal proof fn anchored_inside_is_part(piece: Shape, whole: Shape) {
-  require piece.lattice == whole.lattice, pieces.has_all(whole.anchored(), piece.anchored())
+  require piece.lattice == whole.lattice, connectivity.has_all(whole.anchored(), piece.anchored())
 
   claim is_part_of(piece, whole)
 

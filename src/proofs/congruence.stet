@@ -22,11 +22,11 @@ proof fn landing_maps_centers(motion: Motion, from: Shape, slide: Point, to: Sha
 
   prove (every i in 0..from.cells.size {
     any b in to.cells { lands(motion, from.cells[i], slide, b) }
-  }) == pieces.has_all(slid, moved)
+  }) == connectivity.has_all(slid, moved)
 
   prove (every j in 0..to.cells.size {
     any a in from.cells { lands(motion, a, slide, to.cells[j]) }
-  }) == pieces.has_all(moved, slid)
+  }) == connectivity.has_all(moved, slid)
 }
 
 proof fn same_shapes_are_congruent(sameness: Sameness, a: Shape, b: Shape) {

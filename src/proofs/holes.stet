@@ -57,7 +57,12 @@ proof fn piece_grows(
   claim is_empty_piece(lattice, walls, after)
 
   if not before.has(next) {
-    pieces.chain_grows(lattice, points(before.keys()), before.position(cell) else 0, point(next))
+    connectivity.chain_grows(
+      lattice,
+      points(before.keys()),
+      before.position(cell) else 0,
+      point(next),
+    )
   }
 }
 
@@ -88,7 +93,7 @@ proof fn sealed_region_has_piece(
 
   claim has_all(region, piece)
 
-  pieces.spreads_through_piece(lattice, piece, region)
+  connectivity.spreads_through_piece(lattice, piece, region)
 }
 
 spec type Direction = right | left | up | down | front | back
@@ -204,7 +209,7 @@ proof fn open_region_is_outside(
   claim every cell in open { is_outside(lattice, walls, cell) }
 
   piece = points(open.keys())
-  pieces.chain_is_one_piece(lattice, piece, piece)
+  connectivity.chain_is_one_piece(lattice, piece, piece)
   prove every region: List<Cell> {
     every cell in open {
       if is_sealed(lattice, points(walls), points(region)) { not region.has(cell) }

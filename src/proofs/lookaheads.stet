@@ -126,7 +126,7 @@ proof fn domino_joins_neighbors(
   boards.orientations_are_on_the_lattice(board)
   prove every shape: Shape {
     if board.takes_place(shape, place) {
-      pieces.is_one_piece(:square, points(cells)) and from.z == to.z
+      connectivity.is_one_piece(:square, points(cells)) and from.z == to.z
     }
   } by {
     puzzles.place_is_a_shape(shape, cells)
@@ -135,7 +135,7 @@ proof fn domino_joins_neighbors(
   prove from != to
     and (points(cells) == [point(from), point(to)] or points(cells) == [point(to), point(from)])
   if not Lattice.square.touch(point(from), point(to)) {
-    pieces.spreads_through_piece(:square, points(cells), [point(from)])
+    connectivity.spreads_through_piece(:square, points(cells), [point(from)])
   }
 
   prove Lattice.square.touch(point(from), point(to)) and from.z == to.z

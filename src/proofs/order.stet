@@ -90,7 +90,7 @@ internal proof fn spent_branch_leads_nowhere(branch: Branch, target: [Point]) {
       which_are_numbered(branch, to)
     }
 
-    pieces.spreads_through_piece(branch.lattice, target, cells)
+    connectivity.spreads_through_piece(branch.lattice, target, cells)
     pigeonhole(target, at => at, cells)
   }
 }

@@ -83,11 +83,11 @@ internal proof fn place_is_a_shape(shape: Shape, cells: [Cell]) {
   require lies_on(shape, cells)
 
   claim cells.size > 0 and cells.all(cell => shape.lattice.has(cell))
-  claim connected.is_one_piece(shape.lattice, points(cells))
+  claim connectivity.is_one_piece(shape.lattice, points(cells))
 
   prove every slide: Point {
     if shapes.slides_onto(cells, slide, shape.cells) {
-      connected.is_one_piece(shape.lattice, points(cells))
+      connectivity.is_one_piece(shape.lattice, points(cells))
     }
   } by {
     shapes.slides_as_one_piece(

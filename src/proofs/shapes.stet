@@ -142,7 +142,7 @@ internal proof fn slides_as_one_piece(lattice: Lattice, from: [Cell], slide: Poi
 
   claim is_one_piece(lattice, points(to))
 
-  pieces.moves_as_one_piece(lattice, points(from), at => at.minus(slide), points(to))
+  connectivity.moves_as_one_piece(lattice, points(from), at => at.minus(slide), points(to))
 }
 
 proof fn turns_as_one_piece(motion: Motion, shape: Shape, images: [Cell]) {
@@ -169,7 +169,7 @@ proof fn turns_as_one_piece(motion: Motion, shape: Shape, images: [Cell]) {
 
   prove points(shape.cells).map(at => motion.image(at)) == points(images)
 
-  pieces.moves_as_one_piece(
+  connectivity.moves_as_one_piece(
     shape.lattice,
     points(shape.cells),
     at => motion.image(at),
@@ -182,7 +182,7 @@ proof fn cells_are_near_origin(shape: Shape) {
     cell.x < shape.cells.size and cell.y < shape.cells.size and cell.z <= shape.cells.size
   }
 
-  pieces.piece_is_compact(shape.lattice, points(shape.cells))
+  connectivity.piece_is_compact(shape.lattice, points(shape.cells))
 }
 
 proof fn dropping_repeats_leaves_order(lattice: Lattice, sorted: [Shape]) {

@@ -1,5 +1,5 @@
 // Whether cells are in one piece.
-part proofs/pieces
+part proofs/connectivity
 
 import ./lattices { Cell, Lattice, Point, point, points }
 

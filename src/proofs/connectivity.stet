@@ -1,5 +1,5 @@
 // Facts about cells that are in one piece.
-part of pieces
+part of connectivity
 
 internal proof fn chain_is_one_piece(lattice: Lattice, chain: [Point], cells: [Point]) {
   require is_chain(lattice, chain), have_same_members(chain, cells)
