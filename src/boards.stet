@@ -6,7 +6,8 @@ import ./lattices { Cell, Point }
 import ./layouts { lies_on }
 import ./motions { Motion }
 import ./pins { Pins }
-import ./puzzles { NotAPuzzle, Puzzle, are_apart, are_in_order, have_same_cells, places_of }
+import ./puzzles { NotAPuzzle, Puzzle, are_apart, have_same_cells, places_of }
+import ./rising { is_rising }
 import ./shapes { Shape }
 import ./stocks { Stock }
 import ./supplies { Supply }
@@ -68,7 +69,7 @@ internal fn Board.is_open(self, place: Place) -> Bool {
 internal fn Board.places_from(self, first: Size, largest: Int = Int.max_value()) -> List<Place> {
   proved require first <= @tray.size()
 
-  claim are_rising(result) and every place: Place {
+  claim is_rising(result) and every place: Place {
     result.has(place)
       == (@is_option(first, place) and (first < @tray.pinned_count or place.cells.size <= largest))
   }
@@ -128,7 +129,7 @@ internal fn Board.places_from(self, first: Size, largest: Int = Int.max_value())
     places.has(place) == (@is_option(first, place) and place.cells.size <= largest)
   }
 
-  prove are_rising(places)
+  prove is_rising(places)
   places
 }
 
@@ -346,7 +347,7 @@ spec fn Board.has_spot(self, spot: Spot) -> Bool {
 
   claim if result { spot.kind < @stock.kinds.size and spot.cells.size > 0 }
 
-  are_in_order(spot.cells)
+  is_rising(spot.cells)
     and @puzzle.suits_pins(spot.cells)
     and (every cell in spot.cells { @puzzle.tray.has(cell) })
     and any shape: Shape {
@@ -380,7 +381,7 @@ internal spec fn Board.are_early_places_from(self, first: Int, places: [Place]) 
     every place in places { @is_option(first, place) }
   }
 
-  are_rising(places)
+  is_rising(places)
     and (every place in places { @is_option(first, place) })
     and every other: Place {
       if @is_option(first, other) and not places.has(other) {
@@ -394,12 +395,6 @@ internal spec fn Board.has_every_option(self, first: Int, places: [Place]) -> Bo
 
   every place: Place {
     if @is_option(first, place) { places.has(place) }
-  }
-}
-
-internal spec fn are_rising(places: [Place]) -> Bool {
-  every later in 0..places.size {
-    every earlier in 0..later { places[earlier] < places[later] }
   }
 }
 

@@ -3,6 +3,7 @@
 // Each piece covers the first gap, which is the empty cell with the least number. So there's just
 // one order in which any filling's pieces can be laid.
 import ./boards { Board, Place, count_of_kind, is_taken }
+import ./rising { is_rising }
 
 internal type Cover {
   internal readonly board: Board,
@@ -218,7 +219,7 @@ internal spec fn Cover.can_lay(self, option: Int) -> Bool {
 // The options are in order. A place that could come next is among them, or else comes after them
 // all.
 internal proof fn no_option_is_missing(cover: Cover) {
-  claim boards.are_rising(cover.choices())
+  claim is_rising(cover.choices())
   claim every place: Place {
     if cover.board.can_add(cover.laid, place) and not cover.choices().has(place) {
       not cover.has_all_options[cover.gap] and every choice in cover.choices() { choice < place }

@@ -20,7 +20,7 @@ internal type Growth {
   placements: List<Placement> = [],
 }
   // All of it follows from the numbers that have been placed.
-  claim @placements.size <= @full_size and are_in_order(@lattice, @placements)
+  claim @placements.size <= @full_size and match_their_branch(@lattice, @placements)
   claim has_numbers(@numbered, branch_of(@lattice, @placements), @full_size)
   claim every number in 0..@numbered.size {
     @numbered.value_at(number) == branch_of(@lattice, @placements).path.has(number)
@@ -307,7 +307,8 @@ spec fn has_numbers(numbered: Map<Cell, Bool>, branch: Branch, full_size: Int) -
     == if branch.path.size == full_size { branch.parent().numbering() } else { branch.numbering() }
 }
 
-spec fn are_in_order(lattice: Lattice, placements: [Placement]) -> Bool {
+// Whether each placement has the cell, the count and the span that its numbers lead to.
+spec fn match_their_branch(lattice: Lattice, placements: [Placement]) -> Bool {
   decreases placements.size
   claim if result { branch_of(lattice, placements).is_valid() }
   claim if result {
@@ -317,7 +318,7 @@ spec fn are_in_order(lattice: Lattice, placements: [Placement]) -> Bool {
   last = placements.last() else return true
   earlier = placements[..placements.size - 1]
   before = branch_of(lattice, earlier)
-  are_in_order(lattice, earlier)
+  match_their_branch(lattice, earlier)
     and before.first_open() <= last.number < last.numbered_before
     and last.numbered_before == before.numbering().size
     and point(last.cell) == before.numbering()[last.number]

@@ -7,6 +7,7 @@ import ./fillings { PlacedPiece }
 import ./lattices { Cell, Lattice, Point, point, points }
 import ./layouts { lies_on }
 import ./motions { Motion, Sameness }
+import ./rising { is_rising }
 import ./shapes { Shape }
 
 // Which tray to fill, and with what.
@@ -292,7 +293,7 @@ internal spec fn Puzzle.suits_pins(self, cells: [Cell]) -> Bool {
 // Whether it's one of the pieces, lying in the tray and facing a way that the handling allows.
 internal spec fn Puzzle.allows(self, piece: PlacedPiece) -> Bool {
   piece.position < @pieces.size
-    and are_in_order(piece.cells)
+    and is_rising(piece.cells)
     and (every cell in piece.cells { @tray.has(cell) })
     and any shape: Shape {
       shapes.are_same(@handling, @pieces[piece.position], shape) and lies_on(shape, piece.cells)
@@ -317,10 +318,4 @@ internal spec fn are_apart(a: [Cell], b: [Cell]) -> Bool {
 
 internal spec fn have_same_cells(a: [Cell], b: [Cell]) -> Bool {
   every cell: Cell { a.has(cell) == b.has(cell) }
-}
-
-internal spec fn are_in_order(cells: [Cell]) -> Bool {
-  every later in 0..cells.size {
-    every earlier in 0..later { cells[earlier] < cells[later] }
-  }
 }

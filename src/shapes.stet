@@ -9,6 +9,7 @@ import ./geometry { Matrix, center }
 import ./holes
 import ./lattices { Cell, Lattice, Point, point, points }
 import ./motions { Motion, Sameness }
+import ./rising { is_rising }
 
 // The cells are in order, and slid so that the least x and y are 0, as is the least z of cubes. So
 // two shapes are equal exactly if one slides onto the other.
@@ -163,7 +164,7 @@ pub fn Shape.standard_form(self, sameness: Sameness) -> Shape {
 pub fn Shape.orientations(self, sameness: Sameness) -> List<Shape> {
   claim never panics
   claim every other: Shape { result.has(other) == are_same(sameness, self, other) }
-  claim are_in_order(result)
+  claim is_rising(result.map(shape => shape.cells))
 
   var images = sameness.motions(@lattice).map(motion => @moved(motion))
   prove every other: Shape { images.has(other) == are_same(sameness, self, other) }
@@ -228,13 +229,6 @@ spec fn maps_centers(matrix: Matrix, from: Shape, slide: Point, to: Shape) -> Bo
       from.cells.map(cell => matrix.apply(center(from.lattice, point(cell)))),
       to.cells.map(cell => center(to.lattice, point(cell).plus(slide))),
     )
-}
-
-// Each comes strictly before the next, so none is there twice.
-spec fn are_in_order(shapes: [Shape]) -> Bool {
-  every later in 0..shapes.size {
-    every earlier in 0..later { shapes[earlier].cells < shapes[later].cells }
-  }
 }
 
 spec fn is_standard_form(sameness: Sameness, shape: Shape, form: Shape) -> Bool {

@@ -1,8 +1,8 @@
 // A puzzle's pieces, sorted into kinds. Those of one kind count as the same under the handling, so
 // the search only has to choose a kind, however many copies of it there are.
 import ./motions { Sameness }
+import ./rising { is_rising }
 import ./shapes { Shape, are_same }
-import ./trays { is_rising }
 
 internal type Stock {
   // For each kind, its pieces' positions in the puzzle's list, in order.

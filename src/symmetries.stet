@@ -6,9 +6,10 @@ import ./boards { Board, Place, are_sorted, have_no_overlap, share_no_cell }
 import ./lattices { Point }
 import ./layouts { maps, maps_all }
 import ./motions { Motion }
+import ./rising { is_rising }
 import ./shapes { Shape }
 import ./stocks
-import ./trays { are_images, is_rising }
+import ./trays { are_images }
 
 internal type Symmetry {
   // The number that each cell goes to.

@@ -4,6 +4,7 @@ part proofs/trays
 import ./lattices { Cell, Lattice, Point, point }
 import ./layouts { lies_on }
 import ./motions { Motion }
+import ./rising { is_rising }
 import ./shapes { Shape }
 
 // A cell's number is its position in the set. The pinned cells come first, so the search lays every
@@ -330,11 +331,5 @@ internal spec fn Tray.is_mapped(self, motion: Motion, slide: Point, images: [Siz
 internal spec fn are_images(images: [Size], from: [Size], to: [Size]) -> Bool {
   (every number in from { number < images.size and to.has(images[number]) }) and every image in to {
     any number in from { number < images.size and images[number] == image }
-  }
-}
-
-internal spec fn is_rising(numbers: [Size]) -> Bool {
-  every later in 0..numbers.size {
-    every earlier in 0..later { numbers[earlier] < numbers[later] }
   }
 }

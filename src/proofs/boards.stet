@@ -97,7 +97,7 @@ internal proof fn places_give_an_order(places: [Place]) {
 internal proof fn cover_is_a_split(board: Board, laid: [Place]) {
   require board.is_cover(laid)
 
-  claim board.is_split_into(laid) and are_rising(laid) and board.is_stocked_for(laid)
+  claim board.is_split_into(laid) and is_rising(laid) and board.is_stocked_for(laid)
   claim board.all_suit_pins(laid)
 
   start_has_no_overlap(board, laid)
@@ -126,7 +126,7 @@ proof fn start_is_stocked(board: Board, laid: [Place]) {
 internal proof fn sorted_split_is_a_cover(board: Board, places: [Place]) {
   require board.is_split_into(places), are_sorted(places)
 
-  claim are_rising(places)
+  claim is_rising(places)
   claim if board.is_stocked_for(places) and board.all_suit_pins(places) { board.is_cover(places) }
 
   prove every later in 0..places.size {
@@ -168,8 +168,8 @@ internal proof fn cells_decide_place(board: Board, a: Place, b: Place) {
 }
 
 internal proof fn members_decide_order(a: [Place], b: [Place]) {
-  require are_rising(a),
-    are_rising(b),
+  require is_rising(a),
+    is_rising(b),
     every place in a { b.has(place) },
     every place in b { a.has(place) }
 
@@ -356,12 +356,12 @@ internal proof fn early_places_are_a_prefix(
   early: [Place],
   all: [Place],
 ) {
-  require board.are_early_places_from(first, early), are_rising(all)
+  require board.are_early_places_from(first, early), is_rising(all)
   require every place: Place { all.has(place) == board.is_option(first, place) }
 
   claim early.size <= all.size and all[..early.size] == early
 
   rest = all.filter(place => not early.has(place))
-  prove are_rising(rest)
+  prove is_rising(rest)
   members_decide_order(early + rest, all)
 }

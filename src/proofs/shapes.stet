@@ -193,7 +193,7 @@ proof fn dropping_repeats_leaves_order(lattice: Lattice, sorted: [Shape]) {
 
   decreases sorted.size
 
-  claim are_in_order(sorted.deduped())
+  claim is_rising(sorted.deduped().map(shape => shape.cells))
   claim every shape: Shape { sorted.deduped().has(shape) == sorted.has(shape) }
 
   if sorted.last() is some(last) {

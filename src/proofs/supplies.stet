@@ -85,7 +85,7 @@ spec fn Board.open_numbers(self, places: [Place]) -> [Size] {
 }
 
 proof fn open_numbers_are_distinct(board: Board, places: [Place]) {
-  require have_no_overlap(places), every place in places { trays.is_rising(place.cells) }
+  require have_no_overlap(places), every place in places { is_rising(place.cells) }
   decreases places.size
 
   claim board.open_numbers(places).all_distinct(number => number)

@@ -72,7 +72,7 @@ proof fn image_is_alike(board: Board, symmetry: Symmetry, places: [Place], image
 
   claim board.is_split_into(images)
     and board.puzzle.are_alike(board.layout(places), board.layout(images))
-  claim boards.are_rising(images)
+  claim is_rising(images)
     and if board.is_stocked_for(images) and board.all_suit_pins(images) {
       board.is_cover(images)
     } else {
@@ -133,7 +133,7 @@ proof fn places_are_moved(
 proof fn one_image(board: Board, symmetry: Symmetry, places: [Place], a: [Place], b: [Place]) {
   require symmetry.takes_all(places, a),
     symmetry.takes_all(places, b),
-    boards.are_rising(a),
+    is_rising(a),
     board.is_cover(b)
 
   claim a == b
@@ -199,10 +199,7 @@ proof fn tray_is_kept(board: Board, motion: Motion, slide: Point, from: [Place],
 }
 
 proof fn stillness_keeps_a_cover(board: Board, from: [Place], to: [Place]) {
-  require board.is_split_into(from),
-    board.is_split_into(to),
-    boards.are_rising(from),
-    boards.are_rising(to)
+  require board.is_split_into(from), board.is_split_into(to), is_rising(from), is_rising(to)
   require maps_all(
     Motion.identity(board.puzzle.lattice),
     Point { x: 0, y: 0, z: 0 },
