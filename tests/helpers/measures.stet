@@ -5,7 +5,7 @@ import polyforms { Filling, FillingListing, Listing, Puzzle, Sameness }
 
 // How many fillings there are when they're the same if fixed, one-sided and free.
 pub fn counts(given: Puzzle) -> List<Int> {
-  Sameness.all.map(sameness => FillingListing(Puzzle { ..given, sameness }).count())
+  Sameness.all.map(sameness => FillingListing(Puzzle { ..copy given, sameness }).count())
 }
 
 // The step that finishes a listing is counted too.
