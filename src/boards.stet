@@ -405,7 +405,7 @@ internal spec fn Board.is_start(self, laid: [Place]) -> Bool {
   every at in 0..laid.size { @can_add(laid[..at], laid[at]) }
 }
 
-// Whether a place covers the first gap, suits the pins, has room, and has a piece to spare.
+// Whether a place covers the first gap, suits the pins, is empty, and has a piece to spare.
 internal spec fn Board.can_add(self, laid: [Place], place: Place) -> Bool {
   @has_place(place)
     and @suits_pins(place)

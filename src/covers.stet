@@ -70,7 +70,7 @@ fn options_at(options: [List<Place>?], gap: Size) -> [Place] {
   if options[gap] is some(places) { places } else { panic("the search hasn't been to this cell") }
 }
 
-// Returns the first option at the gap, from this one on, that has room and a piece to spare.
+// Returns the first option at the gap, from this one on, that is empty and has a piece to spare.
 internal inline fn Cover.next_fit(edit self, from: Size) -> Size? {
   claim @goes_on_from(old self)
   claim if result is some(option) { from <= option and @can_lay(option) }
@@ -115,7 +115,7 @@ internal fn Cover.place_of(self, option: Size) -> read Place {
   options_at(@options, @gap)[option]
 }
 
-// Returns the option at the gap that has these cells, if it has room and a piece to spare.
+// Returns the option at the gap that has these cells, if it is empty and has a piece to spare.
 internal fn Cover.find_fit(edit self, cells: [Size]) -> Size? {
   claim @goes_on_from(old self)
   claim if result is some(option) { @can_lay(option) and @choices()[option].cells == cells }
@@ -145,10 +145,10 @@ fn Cover.fits(self, place: Place) -> Bool {
 
   claim result == @board.can_add(@laid, place)
 
-  @spare[place.kind] > 0 and @has_room_for(place)
+  @spare[place.kind] > 0 and @is_empty_at(place)
 }
 
-internal fn Cover.has_room_for(self, place: Place) -> Bool {
+internal fn Cover.is_empty_at(self, place: Place) -> Bool {
   claim result == every number in place.cells { not is_taken(@laid, number) }
 
   not place.cells.any(number => @is_covered[number])

@@ -15,19 +15,13 @@ import ./shapes { Shape }
 import ./supplies { Lot }
 import ./trays { Neighbors }
 
-internal type Lookahead {
-  neighbors: List<Neighbors>,
-  pairing: Pairing,
-  // The module's kind, if there is one.
-  module: Size?,
-  // It's 1 while the module is laid, and otherwise 0.
-  modules_laid: Size = 0,
-  room: Room,
-}
+internal type Lookahead { neighbors: List<Neighbors>, pairing: Pairing, module: Module? }
+
+type Module { kind: Size, is_laid: Bool = false, places: LastPlaces }
 
 // The module's places whose first cell has this number or a later one. They're worked out from the
 // end of the tray, which fills last, and only until one is empty.
-type Room { from: Size, places: List<Place> = [] }
+type LastPlaces { from: Size, known: List<Place> = [] }
 
 // Returns none unless the supply only has dominoes that may be turned, and at most one module.
 internal fn Lookahead.of(board: Board) -> Lookahead? {
@@ -36,17 +30,17 @@ internal fn Lookahead.of(board: Board) -> Lookahead? {
   if board.puzzle.lattice != :square or board.puzzle.handling == :fixed { return none }
 
   lots = board.supply.lots
-  module = lots.find_where(lot => has_modules(lot))
-  if module is some(kind) {
+  tray = board.tray
+  var module: Module? = none
+  if lots.find_where(lot => has_modules(lot)) is some(kind) {
     if lots[kind].count > 1 or lots[kind + 1..].any(lot => has_modules(lot)) { return none }
+    module = Module { kind, places: LastPlaces { from: tray.size() } }
   }
 
-  tray = board.tray
   Lookahead {
     neighbors: tray.open_neighbors(),
     pairing: Pairing(tray.pinned_count, tray.size()),
     module,
-    room: Room { from: tray.size() },
   }
 }
 
@@ -58,17 +52,24 @@ internal fn Lookahead.note_laid(edit self, board: Board, place: Place) {
   }
 
   if not board.is_open(place) { return }
-  if place.kind == @module { @modules_laid += 1 }
+  if edit @module is some(module) and module.kind == place.kind { module.is_laid = true }
   @pairing.cover(place.cells)
 }
 
 internal fn Lookahead.note_taken_back(edit self, board: Board, place: Place) {
   claim every laid: List<Place> {
-    if (old self).is_at(board, laid + [place]) { @is_at(board, laid) }
+    if board.is_start(laid + [place]) and (old self).is_at(board, laid + [place]) {
+      @is_at(board, laid)
+    }
+  } by {
+    // There's only one module, so none is laid once it's taken back.
+    if (old @module) is some(module) {
+      boards.start_is_supplied(board, laid + [place], module.kind)
+    }
   }
 
   if not board.is_open(place) { return }
-  if place.kind == @module { @modules_laid -= 1 }
+  if edit @module is some(module) and module.kind == place.kind { module.is_laid = false }
   @pairing.uncover(place.cells)
 }
 
@@ -81,44 +82,45 @@ internal fn Lookahead.sees_dead_end(edit self, cover: Cover) -> Bool {
   claim if result { cover.board.is_dead_end(cover.laid) }
 
   board = cover.board
-  if @module is some(kind) {
+  if edit @module is some(module) {
+    kind = module.kind
     size = board.supply.lots[kind].size
     is_needed = board.supply.area - size < board.tray.open_count()
 
     // The module has to leave the dominoes an even number of cells.
-    if (is_needed or @modules_laid > 0) and size % 2 != board.tray.open_count() % 2 {
+    if (is_needed or module.is_laid) and size % 2 != board.tray.open_count() % 2 {
       proof odd_cells_are_a_dead_end(board, cover.laid, kind)
       return true
     }
 
-    if @modules_laid == 0 {
-      if not is_needed or @room.has_empty_place(cover, kind) { return false }
-      proof no_room_is_a_dead_end(board, cover.laid, kind)
+    if not module.is_laid {
+      if not is_needed or module.places.has_empty(cover, kind) { return false }
+      proof no_empty_place_is_a_dead_end(board, cover.laid, kind)
       return true
     }
   }
 
-  proof only_dominoes_are_left(board, cover.laid, @module)
+  proof only_dominoes_are_left(board, cover.laid, @module?.kind)
   crowd = @pairing.find_crowd(@neighbors, cover.is_covered) else return false
   is_crowd(cover, @neighbors, crowd)
 }
 
-fn Room.has_empty_place(edit self, cover: Cover, kind: Size) -> Bool {
+fn LastPlaces.has_empty(edit self, cover: Cover, kind: Size) -> Bool {
   proved require @is_of(cover.board, kind)
 
   claim @is_of(cover.board, kind)
-  claim result or has_no_room(cover.board, cover.laid, kind)
+  claim result or has_no_empty_place(cover.board, cover.laid, kind)
 
-  if @places.any(place => cover.has_room_for(place)) { return true }
+  if @known.any(place => cover.is_empty_at(place)) { return true }
 
   while @from > max(cover.gap, cover.board.tray.pinned_count) {
     invariant @is_of(cover.board, kind)
-    invariant every place in @places { not is_empty(cover.laid, place) }
+    invariant every place in @known { not is_empty(cover.laid, place) }
 
     @from -= 1
     places = cover.board.places_from(@from).filter(place => place.kind == kind)
-    @places.extend(places)
-    if places.any(place => cover.has_room_for(place)) { return true }
+    @known.extend(places)
+    if places.any(place => cover.is_empty_at(place)) { return true }
   }
 
   false
@@ -164,9 +166,10 @@ fn is_crowd(cover: Cover, neighbors: [Neighbors], cells: [Size]) -> Bool {
 internal spec fn Lookahead.is_at(self, board: Board, laid: [Place]) -> Bool {
   board.puzzle.lattice == :square
     and board.tray.has_neighbors(@neighbors)
-    and is_only_module(board, @module)
-    and if @module is some(kind) {
-      @modules_laid == board.open_count_of(laid, kind) and @room.is_of(board, kind)
+    and is_only_module(board, @module?.kind)
+    and if @module is some(module) {
+      module.is_laid == (board.open_count_of(laid, module.kind) > 0)
+        and module.places.is_of(board, module.kind)
     } else {
       true
     }
@@ -183,11 +186,11 @@ spec fn is_only_module(board: Board, module: Size?) -> Bool {
     }
 }
 
-spec fn Room.is_of(self, board: Board, kind: Int) -> Bool {
+spec fn LastPlaces.is_of(self, board: Board, kind: Int) -> Bool {
   opaque
 
   @from <= board.tray.size() and every place: Place {
-    if is_open_option(board, place, kind) and place.cells[0] >= @from { @places.has(place) }
+    if is_open_option(board, place, kind) and place.cells[0] >= @from { @known.has(place) }
   }
 }
 
@@ -199,7 +202,7 @@ spec fn is_empty(laid: [Place], place: Place) -> Bool {
   every number in place.cells { not is_taken(laid, number) }
 }
 
-spec fn has_no_room(board: Board, laid: [Place], kind: Int) -> Bool {
+spec fn has_no_empty_place(board: Board, laid: [Place], kind: Int) -> Bool {
   every place: Place {
     not (is_open_option(board, place, kind) and is_empty(laid, place))
   }

@@ -16,19 +16,19 @@ internal type Supply {
 // How many pieces of a kind could be laid, and how many cells each has.
 internal data Lot { count: Size, size: Size }
 
-// `room` is the number of cells that aren't pinned.
-internal fn Supply.new(pieces: [Shape], stock: Stock, pins: Pins, room: Size) -> Supply {
-  claim result.is_of(pieces, stock, pins, room)
+// `open_count` is the number of cells that aren't pinned.
+internal fn Supply.new(pieces: [Shape], stock: Stock, pins: Pins, open_count: Size) -> Supply {
+  claim result.is_of(pieces, stock, pins, open_count)
 
   var lots = List<Lot>()
   for kind, positions in stock.kinds {
     invariant lots.size == kind and every earlier in 0..kind {
-      lots[earlier].is_of(pieces, stock.kinds[earlier], pins, room)
+      lots[earlier].is_of(pieces, stock.kinds[earlier], pins, open_count)
     }
 
     size = pieces[positions[0]].cells.size
     unpinned = positions.count(position => not pins.has_piece(position))
-    lots.push(Lot { count: min(unpinned, room / size), size })
+    lots.push(Lot { count: min(unpinned, open_count / size), size })
   }
 
   var orientations = Map<Shape, Size>()
@@ -45,13 +45,21 @@ internal fn Supply.new(pieces: [Shape], stock: Stock, pins: Pins, room: Size) ->
 
 // The claims above are written in these terms.
 
-internal spec fn Supply.is_of(self, pieces: [Shape], stock: Stock, pins: Pins, room: Int) -> Bool {
+internal spec fn Supply.is_of(
+  self,
+  pieces: [Shape],
+  stock: Stock,
+  pins: Pins,
+  open_count: Int,
+) -> Bool {
   opaque
 
   claim if result { @lots.size == stock.kinds.size }
 
   @lots.size == stock.kinds.size
-    and (every kind in 0..@lots.size { @lots[kind].is_of(pieces, stock.kinds[kind], pins, room) })
+    and (every kind in 0..@lots.size {
+      @lots[kind].is_of(pieces, stock.kinds[kind], pins, open_count)
+    })
     and (every shape: Shape { @orientations.get(shape) == kind_in(@lots, stock, shape) })
     and @area == @lots.sum(lot => lot.count * lot.size)
 }
@@ -61,13 +69,13 @@ internal spec fn Lot.is_of(
   pieces: [Shape],
   positions: [Size],
   pins: Pins,
-  room: Int,
+  open_count: Int,
 ) -> Bool {
   positions.size > 0
     and positions[0] < pieces.size
     and @size == pieces[positions[0]].cells.size
     and @size > 0
-    and @count == min(positions.count(position => not pins.has_piece(position)), room / @size)
+    and @count == min(positions.count(position => not pins.has_piece(position)), open_count / @size)
 }
 
 // A shape's kind, if the supply has any of that.

@@ -113,7 +113,7 @@ internal fn Tray.covered_by(self, shape: Shape, first: Size) -> List<Size>? {
   lead = try shape.cells.min_by(cell => @sweep.key(cell))
   target = @cell(first)
   prove every numbers: List<Size> {
-    if @holds(shape, numbers) and numbers[0] == first { @has_room_for(shape, lead, first) }
+    if @holds(shape, numbers) and numbers[0] == first { @holds_when_slid(shape, lead, first) }
   } by {
     lead_lands_first(self, shape, lead, numbers)
   }

@@ -50,9 +50,9 @@ spec fn needs_module(board: Board, kind: Int) -> Bool {
     and board.supply.area - board.supply.lots[kind].size < board.tray.open_count()
 }
 
-proof fn no_room_is_a_dead_end(board: Board, laid: [Place], kind: Size) {
+proof fn no_empty_place_is_a_dead_end(board: Board, laid: [Place], kind: Size) {
   require is_only_module(board, kind), needs_module(board, kind)
-  require board.open_count_of(laid, kind) == 0, has_no_room(board, laid, kind)
+  require board.open_count_of(laid, kind) == 0, has_no_empty_place(board, laid, kind)
 
   claim board.is_dead_end(laid)
 

@@ -16,7 +16,7 @@ internal proof fn every_cell_has_a_number(tray: Tray) {
 }
 
 // Whether the shape is all in the tray once its lead cell has slid to this one.
-spec fn Tray.has_room_for(self, shape: Shape, lead: Cell, first: Size) -> Bool {
+spec fn Tray.holds_when_slid(self, shape: Shape, lead: Cell, first: Size) -> Bool {
   first < @size()
     and @lattice.is_slide(point(@cell(first)).minus(point(lead)))
     and every cell in shape.cells {
@@ -44,12 +44,12 @@ proof fn lead_lands_first(tray: Tray, shape: Shape, lead: Cell, numbers: [Size])
   require shape.lattice == tray.lattice, tray.holds(shape, numbers), tray.is_lead(shape, lead)
   require numbers[0] >= tray.pinned_count
 
-  claim tray.has_room_for(shape, lead, numbers[0])
+  claim tray.holds_when_slid(shape, lead, numbers[0])
 
   prove every slide: Point {
     if tray.lattice.is_slide(slide)
         and shapes.slides_onto(tray.cells_at(numbers), slide, shape.cells) {
-      tray.has_room_for(shape, lead, numbers[0])
+      tray.holds_when_slid(shape, lead, numbers[0])
     }
   } by {
     lead_decides_slide(tray, shape, lead, numbers, slide)
