@@ -12,8 +12,8 @@ import ./layouts { lies_on }
 import ./pairings { Pairing }
 import ./puzzles
 import ./shapes { Shape }
+import ./square_neighbors { Neighbors, are_beside, has_neighbors, open_neighbors }
 import ./supplies { Lot }
-import ./trays { Neighbors }
 
 internal type Lookahead { neighbors: List<Neighbors>, pairing: Pairing, module: Module? }
 
@@ -38,7 +38,7 @@ internal fn Lookahead.of(board: Board) -> Lookahead? {
   }
 
   Lookahead {
-    neighbors: tray.open_neighbors(),
+    neighbors: open_neighbors(tray),
     pairing: Pairing(tray.pinned_count, tray.size()),
     module,
   }
@@ -128,7 +128,8 @@ fn LastPlaces.has_empty(edit self, cover: Cover, kind: Size) -> Bool {
 
 // Whether these are empty cells that have too few empty neighbors to share a domino with one each.
 fn is_crowd(cover: Cover, neighbors: [Neighbors], cells: [Size]) -> Bool {
-  proved require cover.board.puzzle.lattice == :square and cover.board.tray.has_neighbors(neighbors)
+  proved require cover.board.puzzle.lattice == :square
+    and has_neighbors(cover.board.tray, neighbors)
   proved require has_only_dominoes_left(cover.board, cover.laid)
 
   claim if result { cover.board.is_dead_end(cover.laid) }
@@ -165,7 +166,7 @@ fn is_crowd(cover: Cover, neighbors: [Neighbors], cells: [Size]) -> Bool {
 // Whether it's this board's, and has been told of just these places.
 internal spec fn Lookahead.is_at(self, board: Board, laid: [Place]) -> Bool {
   board.puzzle.lattice == :square
-    and board.tray.has_neighbors(@neighbors)
+    and has_neighbors(board.tray, @neighbors)
     and is_only_module(board, @module?.kind)
     and if @module is some(module) {
       module.is_laid == (board.open_count_of(laid, module.kind) > 0)

@@ -1,6 +1,6 @@
 // One way to split a tray's empty squares into pairs of neighbors, which is mended as pieces come
 // and go. Nothing here is proved, since what it finds is checked before the search relies on it.
-import ./trays { Neighbors }
+import ./square_neighbors { Neighbors }
 
 internal type Pairing {
   partners: List<Size?>,

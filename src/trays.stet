@@ -178,35 +178,13 @@ fn Tray.ends_too_soon_for(self, shape: Shape, first: Size) -> Bool {
 // Which of the sweep's rows a cell is in. Two may be further apart than an Int can say.
 fn Tray.row(self, cell: Cell) -> i128 { @sweep.key(cell).x }
 
-// The numbers of the squares beside one. A side has none if it's on a pin or the tray's edge.
-internal type Neighbors = [Size?; 4]
-
-// Returns each cell's neighbors, in order, for a tray of squares.
-internal fn Tray.open_neighbors(self) -> List<Neighbors> {
-  claim @has_neighbors(result)
-
-  steps = Lattice.square.steps_from(Cell(0, 0)).sorted_by(step => @sweep.key(step))
-  var all = List<Neighbors>()
-  all.reserve(@size())
-  for number in 0..@size() {
-    invariant all.size == number and every done in 0..number { @are_beside(done, all[done]) }
-
-    cell = @cell(number)
-    neighbors: Neighbors = [
-      @open_number(cell, steps[0]),
-      @open_number(cell, steps[1]),
-      @open_number(cell, steps[2]),
-      @open_number(cell, steps[3]),
-    ]
-
-    all.push(neighbors)
-  }
-
-  all
+// Returns some steps in the order in which the sweep meets the cells that they lead to.
+internal fn Tray.in_sweep_order(self, steps: [Cell]) -> List<Cell> {
+  steps.sorted_by(step => @sweep.key(step))
 }
 
 // Returns the number of the cell that's a step away, if that's in the tray and clear of the pins.
-fn Tray.open_number(self, from: Cell, step: Cell) -> Size? {
+internal fn Tray.open_number(self, from: Cell, step: Cell) -> Size? {
   claim every number in @pinned_count..@size() {
     if point(@cell(number)) == point(from).plus(point(step)) { result == number }
   }
@@ -277,24 +255,6 @@ internal spec fn Tray.begins_with(self, pinned: Map<Cell, Size>) -> Bool {
   opaque
 
   every number in 0..@size() { (number < @pinned_count) == pinned.has(@cell(number)) }
-}
-
-internal spec fn Tray.has_neighbors(self, all: [Neighbors]) -> Bool {
-  opaque
-
-  all.size == @size() and every number in 0..all.size { @are_beside(number, all[number]) }
-}
-
-// Whether no square that's beside this one, and clear of the pins, is left out.
-internal spec fn Tray.are_beside(self, number: Int, neighbors: Neighbors) -> Bool {
-  opaque
-
-  0 <= number < @size() and every other in @pinned_count..@size() {
-    if @cell(number).z == @cell(other).z
-        and Lattice.square.touch(point(@cell(number)), point(@cell(other))) {
-      any side in 0..4 { neighbors[side] == other }
-    }
-  }
 }
 
 // Whether these are the numbers of some of the tray's cells, in order.

@@ -114,7 +114,7 @@ proof fn domino_joins_neighbors(
   a: Size,
   b: Size,
 ) {
-  require board.puzzle.lattice == :square, board.tray.has_neighbors(neighbors)
+  require board.puzzle.lattice == :square, has_neighbors(board.tray, neighbors)
   require board.has_place(place),
     board.is_open(place),
     place.cells == [a, b] or place.cells == [b, a]
@@ -139,7 +139,7 @@ proof fn domino_joins_neighbors(
   }
 
   prove Lattice.square.touch(point(from), point(to)) and from.z == to.z
-  prove board.tray.pinned_count <= b < board.tray.size() and board.tray.are_beside(a, neighbors[a])
+  prove board.tray.pinned_count <= b < board.tray.size() and are_beside(board.tray, a, neighbors[a])
 }
 
 // The index of the place that has a cell.
@@ -164,7 +164,7 @@ proof fn partner_is_beside(
   cell: Size,
   beside: [Size],
 ) {
-  require board.puzzle.lattice == :square, board.tray.has_neighbors(neighbors)
+  require board.puzzle.lattice == :square, has_neighbors(board.tray, neighbors)
   require board.finishes(laid, cover), has_only_dominoes_left(board, laid)
   require is_hemmed_in(board, laid, neighbors, cell, beside)
 
@@ -196,7 +196,7 @@ proof fn crowd_is_a_dead_end(
   crowd: [Size],
   beside: [Size],
 ) {
-  require board.puzzle.lattice == :square, board.tray.has_neighbors(neighbors)
+  require board.puzzle.lattice == :square, has_neighbors(board.tray, neighbors)
   require has_only_dominoes_left(board, laid), crowd.all_distinct(cell => cell)
   require every cell in crowd { is_hemmed_in(board, laid, neighbors, cell, beside) }
 
