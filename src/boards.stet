@@ -1,12 +1,12 @@
 // A puzzle in the terms that the search uses: numbered cells, and kinds of piece.
 part proofs/boards, proofs/pins, proofs/supplies
 
-import ./fillings { Filling, PlacedPiece }
+import ./fillings { PlacedPiece }
 import ./lattices { Cell, Point }
 import ./layouts { lies_on }
 import ./motions { Motion }
 import ./pins { Pins }
-import ./puzzles { NotAPuzzle, Puzzle, are_apart, have_same_cells, places_of }
+import ./puzzles { NotAPuzzle, Puzzle, have_same_cells, places_of }
 import ./rising { is_rising }
 import ./shapes { Shape }
 import ./stocks { Stock }
@@ -18,7 +18,7 @@ internal type Board {
   internal readonly tray: Tray,
   internal readonly stock: Stock,
   internal readonly supply: Supply,
-  pins: Pins,
+  internal readonly pins: Pins,
 }
   claim @puzzle.is_sound() and @stock.is_of(@puzzle.pieces, @puzzle.handling)
   claim @tray.lattice == @puzzle.lattice
@@ -196,111 +196,6 @@ internal fn Board.has_pieces_for(self, places: [Place]) -> Bool {
   true
 }
 
-// Gives each place a piece. Of each kind, the earliest piece that isn't pinned takes the place that
-// comes first.
-internal fn Board.filling(self, places: [Place]) -> Filling {
-  proved require @is_cover(places)
-
-  claim result.lattice == @puzzle.lattice and @puzzle.is_filled_by(result.pieces)
-  claim @puzzle.are_alike(@layout(places), places_of(result.pieces))
-
-  var spots = places.map(place => @spot(place))
-  proof spots_fill_the_tray(self, places, spots)
-  spec unsorted = spots
-  spots.sort_with((a, b) => a.cells < b.cells)
-
-  var pieces = @with_pieces(spots)
-  spec given = pieces
-  pieces.sort_by(piece => piece.position)
-  proof sorting_makes_a_filling(self, spots, given, pieces)
-  prove every i in 0..places.size {
-    any piece in pieces { piece.cells == unsorted[i].cells }
-  } by {
-    prove any piece in given { piece.cells == unsorted[i].cells }
-  }
-
-  prove every piece in pieces {
-    any i in 0..places.size { piece.cells == unsorted[i].cells }
-  } by {
-    prove any spot in spots { piece.cells == spot.cells }
-  }
-
-  proof same_cells_are_alike(self, places, pieces)
-  Filling(@puzzle.lattice, pieces)
-}
-
-// A place in the tray's own coordinates.
-data Spot { cells: List<Cell>, kind: Size }
-
-fn Board.spot(self, place: Place) -> Spot {
-  proved require @has_place(place) and @suits_pins(place)
-
-  claim @has_spot(result) and result.kind == place.kind
-  claim every cell: Cell {
-    result.cells.has(cell) == @tray.cells_at(place.cells).has(cell)
-  }
-
-  var cells = place.cells.map(number => @tray.cell(number))
-  prove cells == @tray.cells_at(place.cells)
-  cells.sort()
-  prove every cell: Cell { cells.has(cell) == @tray.cells_at(place.cells).has(cell) }
-  prove every shape: Shape {
-    if @tray.holds(shape, place.cells) { lies_on(shape, cells) }
-  } by {
-    layouts.order_does_not_matter(shape, @tray.cells_at(place.cells), cells)
-  }
-
-  prove @puzzle.suits_pins(cells)
-  Spot { cells, kind: place.kind }
-}
-
-// Gives each spot in turn its pinned piece, or else the earliest of its kind that's left.
-fn Board.with_pieces(self, spots: [Spot]) -> List<PlacedPiece> {
-  proved require @are_right_spots(spots)
-
-  claim result.size == spots.size and result.all_distinct(piece => piece.position)
-  claim every i in 0..spots.size {
-    result[i].cells == spots[i].cells and @puzzle.allows(result[i]) and @obeys_pins(result[i])
-  }
-
-  var used = List<Size>.filled(@stock.kinds.size, 0), pieces = List<PlacedPiece>()
-  pieces.reserve(spots.size)
-  for at, spot in spots {
-    invariant pieces.size == at and used.size == @stock.kinds.size
-    invariant every i in 0..at {
-      pieces[i].cells == spots[i].cells and @puzzle.allows(pieces[i]) and @obeys_pins(pieces[i])
-    }
-
-    invariant pieces.all_distinct(piece => piece.position)
-    invariant every piece in pieces {
-      @pins.has_piece(piece.position) or any kind in 0..used.size {
-        any n in 0..@stock.kinds[kind].size {
-          n < used[kind] and @stock.kinds[kind][n] == piece.position
-        }
-      }
-    }
-
-    if @pins.index_at(spot.cells[0]) is some(index) {
-      piece = PlacedPiece { position: @puzzle.pins[index].position, cells: spot.cells }
-      proof pinned_piece_will_do(self, spot, piece, index)
-      pieces.push(piece)
-      continue
-    }
-
-    positions = @stock.kinds[spot.kind]
-    var next = used[spot.kind]
-    while @pins.has_piece(positions[next]) { next += 1 }
-    position = positions[next]
-    proof stocks.no_piece_is_there_twice(@stock, @puzzle.pieces, @puzzle.handling, spot.kind, next)
-    piece = PlacedPiece { position, cells: spot.cells }
-    proof unpinned_piece_will_do(self, spot, piece)
-    pieces.push(piece)
-    used[spot.kind] = next + 1
-  }
-
-  pieces
-}
-
 // The claims above are written in these terms.
 
 // Whether a piece of the place's kind can lie there.
@@ -327,42 +222,6 @@ internal spec fn Board.suits_pins(self, place: Place) -> Bool {
 
 internal spec fn Board.all_suit_pins(self, places: [Place]) -> Bool {
   every place in places { @suits_pins(place) }
-}
-
-// Whether a piece is on each pin's cells if it's that pin's, and otherwise clear of them.
-spec fn Board.obeys_pins(self, piece: PlacedPiece) -> Bool {
-  opaque
-
-  every pin in @puzzle.pins {
-    if piece.position == pin.position {
-      have_same_cells(piece.cells, pin.cells)
-    } else {
-      are_apart(piece.cells, pin.cells)
-    }
-  }
-}
-
-spec fn Board.has_spot(self, spot: Spot) -> Bool {
-  opaque
-
-  claim if result { spot.kind < @stock.kinds.size and spot.cells.size > 0 }
-
-  is_rising(spot.cells)
-    and @puzzle.suits_pins(spot.cells)
-    and (every cell in spot.cells { @puzzle.tray.has(cell) })
-    and any shape: Shape {
-      @stock.orientations.get(shape) == spot.kind and lies_on(shape, spot.cells)
-    }
-}
-
-spec fn Board.are_right_spots(self, spots: [Spot]) -> Bool {
-  (every spot in spots { @has_spot(spot) })
-    and (every cell in @puzzle.tray {
-      any spot in spots { spot.cells.has(cell) }
-    })
-    and every later in 0..spots.size {
-      every earlier in 0..later { are_apart(spots[earlier].cells, spots[later].cells) }
-    }
 }
 
 // Whether the search has to think of a place, when this cell is the first gap.

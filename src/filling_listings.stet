@@ -2,6 +2,7 @@
 part filling_laws, proofs/filling_steps
 
 import json { Json }
+import ./assignments
 import ./boards { Board, Place }
 import ./covers { Cover }
 import ./fillings { Filling, PlacedPiece }
@@ -97,7 +98,7 @@ pub fn FillingListing.step(edit self) -> FillingProgress {
     return :searching
   }
 
-  filling = @cover.board.filling(places)
+  filling = assignments.filling(@cover.board, places)
   proof finding_lists_one_filling(before, place, places, filling)
   :found(filling)
 }

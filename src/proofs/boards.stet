@@ -1,4 +1,4 @@
-// Why a cover of the tray's numbers gives a filling of the puzzle.
+// Why the covers of the tray's numbers match the puzzle's fillings.
 part of boards
 
 internal proof fn start_grows(board: Board, laid: [Place], place: Place) {
@@ -9,7 +9,7 @@ internal proof fn start_grows(board: Board, laid: [Place], place: Place) {
   }
 }
 
-proof fn start_has_no_overlap(board: Board, laid: [Place]) {
+internal proof fn start_has_no_overlap(board: Board, laid: [Place]) {
   require board.is_start(laid)
 
   claim every place in laid { board.has_place(place) and board.suits_pins(place) }
@@ -18,56 +18,6 @@ proof fn start_has_no_overlap(board: Board, laid: [Place]) {
       every number in laid[later].cells { not laid[earlier].cells.has(number) }
     }
   }
-}
-
-proof fn spots_fill_the_tray(board: Board, places: [Place], spots: [Spot]) {
-  require board.is_cover(places), spots.size == places.size
-  require every i in 0..spots.size {
-    board.has_spot(spots[i]) and every cell: Cell {
-      spots[i].cells.has(cell) == board.tray.cells_at(places[i].cells).has(cell)
-    }
-  }
-
-  claim board.are_right_spots(spots)
-
-  start_has_no_overlap(board, places)
-  prove every i in 0..spots.size {
-    every number in 0..board.tray.size() {
-      spots[i].cells.has(board.tray.cell(number)) == places[i].cells.has(number)
-    }
-  } by {
-    trays.cells_go_by_number(board.tray, places[i].cells)
-  }
-
-  trays.every_cell_has_a_number(board.tray)
-
-  prove every later in 0..spots.size {
-    every earlier in 0..later { are_apart(spots[earlier].cells, spots[later].cells) }
-  }
-}
-
-proof fn sorting_makes_a_filling(
-  board: Board,
-  spots: [Spot],
-  given: [PlacedPiece],
-  sorted: [PlacedPiece],
-) {
-  require board.are_right_spots(spots), given.size == spots.size
-  require given.all_distinct(piece => piece.position)
-  require every i in 0..spots.size {
-    given[i].cells == spots[i].cells
-      and board.puzzle.allows(given[i])
-      and board.obeys_pins(given[i])
-  }
-
-  require is_permutation(sorted, given)
-  require every later in 0..sorted.size {
-    every earlier in 0..later { sorted[earlier].position <= sorted[later].position }
-  }
-
-  claim board.puzzle.is_filled_by(sorted)
-
-  pins_are_kept(board, sorted)
 }
 
 internal proof fn orientations_are_on_the_lattice(board: Board) {
@@ -189,13 +139,13 @@ internal proof fn layout_has_the_tray(board: Board, places: [Place]) {
   }
 }
 
-spec fn Board.has_cells(self, place: Place, piece: PlacedPiece) -> Bool {
+internal spec fn Board.has_cells(self, place: Place, piece: PlacedPiece) -> Bool {
   every cell: Cell {
     piece.cells.has(cell) == @tray.cells_at(place.cells).has(cell)
   }
 }
 
-proof fn same_cells_are_alike(board: Board, places: [Place], placed: [PlacedPiece]) {
+internal proof fn same_cells_are_alike(board: Board, places: [Place], placed: [PlacedPiece]) {
   require every piece in placed { board.puzzle.allows(piece) }
   require every place in places {
     any piece in placed { board.has_cells(place, piece) }

@@ -42,58 +42,6 @@ proof fn pin_has_one_place(board: Board, pin: PlacedPiece, place: Place, number:
   prove board.puzzle.suits_pins(board.tray.cells_at(place.cells))
 }
 
-proof fn pinned_piece_will_do(board: Board, spot: Spot, piece: PlacedPiece, index: Size) {
-  require board.has_spot(spot), board.pins.by_cell.get(spot.cells[0]) == index
-  require index < board.puzzle.pins.size, piece.position == board.puzzle.pins[index].position
-  require piece.cells == spot.cells
-
-  spec pin = board.puzzle.pins[index]
-  claim board.puzzle.allows(piece) and board.obeys_pins(piece)
-  claim board.pins.has_piece(piece.position)
-  claim every other: PlacedPiece {
-    if board.obeys_pins(other) and other.position == piece.position {
-      other.cells.has(spot.cells[0])
-    }
-  }
-
-  puzzles.pins_are_apart(board.puzzle)
-  prove board.puzzle.pins.has(pin) and pin.cells.has(spot.cells[0])
-  prove have_same_cells(spot.cells, pin.cells)
-  prove every shape: Shape {
-    if lies_on(shape, pin.cells) { lies_on(shape, spot.cells) }
-  } by {
-    layouts.order_does_not_matter(shape, pin.cells, spot.cells)
-  }
-}
-
-proof fn unpinned_piece_will_do(board: Board, spot: Spot, piece: PlacedPiece) {
-  require board.has_spot(spot), not board.pins.by_cell.has(spot.cells[0])
-  require not board.pins.has_piece(piece.position), piece.cells == spot.cells
-
-  claim board.obeys_pins(piece)
-
-  prove every pin in board.puzzle.pins {
-    pin.position != piece.position and not pin.cells.has(spot.cells[0])
-  }
-}
-
-// Some piece has a pin's first cell, and only the pinned one may.
-proof fn pins_are_kept(board: Board, placed: [PlacedPiece]) {
-  require every piece in placed { board.obeys_pins(piece) }
-  require every cell in board.puzzle.tray {
-    any piece in placed { piece.cells.has(cell) }
-  }
-
-  claim board.puzzle.has_pins_in(placed)
-
-  puzzles.pins_are_apart(board.puzzle)
-  prove every pin in board.puzzle.pins {
-    any piece in placed {
-      piece.position == pin.position and have_same_cells(piece.cells, pin.cells)
-    }
-  }
-}
-
 proof fn places_suit_pins(board: Board, places: [Place], placed: [PlacedPiece]) {
   require board.puzzle.is_filled_by(placed), places.size == placed.size
   require every i in 0..placed.size { board.has_cells(places[i], placed[i]) }
