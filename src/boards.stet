@@ -1,4 +1,5 @@
-// A puzzle in the terms that the search uses: numbered cells, and kinds of piece.
+// A puzzle in the terms that the search uses: numbered cells, kinds of piece, and the places where
+// those can lie.
 part proofs/boards, proofs/pins, proofs/supplies
 
 import ./fillings { PlacedPiece }
@@ -147,7 +148,7 @@ internal fn Board.early_places_from(self, first: Size) -> List<Place> {
 }
 
 // Returns the place of the pin that has the cell with this number.
-fn Board.pinned_place(self, number: Size) -> Place {
+internal fn Board.pinned_place(self, number: Size) -> Place {
   proved require number < @tray.pinned_count
 
   claim @has_place(result) and @suits_pins(result)
@@ -161,39 +162,6 @@ fn Board.pinned_place(self, number: Size) -> Place {
   place = Place { cells, kind: @stock.orientations[@puzzle.pieces[pin.position]] }
   proof pin_has_one_place(self, pin, place, number)
   place
-}
-
-// Whether each of these places is a pin's, or else is clear of the pins.
-internal fn Board.keeps_pins(self, places: [Place]) -> Bool {
-  proved require every place in places { @has_place(place) }
-
-  claim result == @all_suit_pins(places)
-
-  prove every place in places {
-    if place.cells[0] >= @tray.pinned_count { @suits_pins(place) }
-  }
-
-  places.all(place => {
-    first = place.cells[0]
-    first >= @tray.pinned_count or place == @pinned_place(first)
-  })
-}
-
-// Whether there are enough pieces of each kind for these places.
-internal fn Board.has_pieces_for(self, places: [Place]) -> Bool {
-  claim result == @is_stocked_for(places)
-
-  var spare: List<Size> = @stock.kinds.map(positions => positions.size)
-  for at, place in places {
-    invariant spare.size == @stock.kinds.size and every kind in 0..spare.size {
-      spare[kind] == @stock.kinds[kind].size - count_of_kind(places[..at], kind)
-    }
-
-    if spare[place.kind] == 0 { return false }
-    spare[place.kind] -= 1
-  }
-
-  true
 }
 
 // The claims above are written in these terms.

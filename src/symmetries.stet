@@ -2,7 +2,7 @@
 // as the same.
 part proofs/symmetries
 
-import ./boards { Board, Place, are_sorted, have_no_overlap, share_no_cell }
+import ./boards { Board, Place, are_sorted, count_of_kind, have_no_overlap, share_no_cell }
 import ./lattices { Point }
 import ./layouts { maps, maps_all }
 import ./motions { Motion }
@@ -82,7 +82,7 @@ internal fn is_repeat(board: Board, symmetries: [Symmetry], places: [Place]) -> 
 
     image = symmetry.moved(places) else continue
     proof image_is_alike(board, symmetry, places, image)
-    if image < places and board.has_pieces_for(image) and board.keeps_pins(image) { return true }
+    if image < places and has_pieces_for(board, image) and keeps_pins(board, image) { return true }
 
     prove every other: List<Place> {
       if board.is_cover(other) and symmetry.takes_all(places, other) { other == image }
@@ -98,6 +98,39 @@ internal fn is_repeat(board: Board, symmetries: [Symmetry], places: [Place]) -> 
   }
 
   false
+}
+
+// Whether each of these places is a pin's, or else is clear of the pins.
+fn keeps_pins(board: Board, places: [Place]) -> Bool {
+  proved require every place in places { board.has_place(place) }
+
+  claim result == board.all_suit_pins(places)
+
+  prove every place in places {
+    if place.cells[0] >= board.tray.pinned_count { board.suits_pins(place) }
+  }
+
+  places.all(place => {
+    first = place.cells[0]
+    first >= board.tray.pinned_count or place == board.pinned_place(first)
+  })
+}
+
+// Whether there are enough pieces of each kind for these places.
+fn has_pieces_for(board: Board, places: [Place]) -> Bool {
+  claim result == board.is_stocked_for(places)
+
+  var spare: List<Size> = board.stock.kinds.map(positions => positions.size)
+  for at, place in places {
+    invariant spare.size == board.stock.kinds.size and every kind in 0..spare.size {
+      spare[kind] == board.stock.kinds[kind].size - count_of_kind(places[..at], kind)
+    }
+
+    if spare[place.kind] == 0 { return false }
+    spare[place.kind] -= 1
+  }
+
+  true
 }
 
 // Returns the places' images, in order, or none if one of those has no piece.
