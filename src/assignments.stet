@@ -149,7 +149,7 @@ spec fn has_spot(board: Board, spot: Spot) -> Bool {
     and board.puzzle.suits_pins(spot.cells)
     and (every cell in spot.cells { board.puzzle.tray.has(cell) })
     and any shape: Shape {
-      board.stock.orientations.get(shape) == spot.kind and lies_on(shape, spot.cells)
+      board.stock.kind_by_shape.get(shape) == spot.kind and lies_on(shape, spot.cells)
     }
 }
 

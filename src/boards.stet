@@ -159,7 +159,7 @@ internal fn Board.pinned_place(self, number: Size) -> Place {
   pin = @puzzle.pins[@pins.by_cell[@tray.cell(number)]]
   proof puzzles.pins_are_apart(@puzzle)
   cells = @tray.numbers(pin.cells)
-  place = Place { cells, kind: @stock.orientations[@puzzle.pieces[pin.position]] }
+  place = Place { cells, kind: @stock.kind_by_shape[@puzzle.pieces[pin.position]] }
   proof pin_has_one_place(self, pin, place, number)
   place
 }
@@ -178,7 +178,7 @@ internal spec fn Board.has_place(self, place: Place) -> Bool {
 }
 
 internal spec fn Board.takes_place(self, shape: Shape, place: Place) -> Bool {
-  @stock.orientations.get(shape) == place.kind and @tray.holds(shape, place.cells)
+  @stock.kind_by_shape.get(shape) == place.kind and @tray.holds(shape, place.cells)
 }
 
 // Whether a place is a pin's, or else is clear of the pins.

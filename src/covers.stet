@@ -13,7 +13,7 @@ internal type Cover {
   options: List<List<Place>?>,
   has_all_options: List<Bool>,
   internal readonly is_covered: List<Bool>,
-  // How many pieces of each kind haven't been laid.
+  // How many of the stock's pieces of each kind haven't been laid.
   spare: List<Size>,
   moves: List<Move> = [],
   // The first gap's number, or the tray's size if it's full.
@@ -43,7 +43,7 @@ internal fn Cover.new(take board: Board) -> Cover {
   options[0] = board.early_places_from(0)
   has_all_options = List.filled(options.size, false)
   is_covered = List.filled(board.tray.size(), false)
-  spare: List<Size> = board.stock.kinds.map(positions => positions.size)
+  spare = board.stock.counts()
   Cover { board, options, has_all_options, is_covered, spare }
 }
 

@@ -1,5 +1,8 @@
 // A puzzle's pieces, sorted into kinds. Those of one kind count as the same under the handling, so
 // the search only has to choose a kind, however many copies of it there are.
+//
+// The stock has every piece, even a pinned one. Laying a pin uses up a piece like any other place,
+// so the pieces that are left are counted from here. For what the search tries, see supplies.stet.
 import ./motions { Sameness }
 import ./rising { is_rising }
 import ./shapes { Shape, are_same }
@@ -7,57 +10,60 @@ import ./shapes { Shape, are_same }
 internal type Stock {
   // For each kind, its pieces' positions in the puzzle's list, in order.
   internal readonly kinds: List<List<Size>>,
-  // Each way that a piece may face, and that piece's kind.
-  internal readonly orientations: Map<Shape, Size>,
+  // The kind of any piece, facing any way that it may.
+  internal readonly kind_by_shape: Map<Shape, Size>,
 }
 
 internal fn Stock.new(pieces: [Shape], handling: Sameness) -> Stock {
   claim result.is_of(pieces, handling)
 
-  var kinds = List<List<Size>>(), orientations = Map<Shape, Size>()
+  var kinds = List<List<Size>>(), kind_by_shape = Map<Shape, Size>()
   for position, piece in pieces {
-    invariant are_kinds_of(kinds, orientations, pieces, handling, position)
+    invariant are_kinds_of(kinds, kind_by_shape, pieces, handling, position)
 
-    if orientations.get(piece) is some(kind) {
+    if kind_by_shape.get(piece) is some(kind) {
       proof shares_its_kind(handling, pieces[kinds[kind][0]], piece)
       kinds[kind].push(position)
     } else {
       proof shapes.same_as_itself(handling, piece)
       prove every shape: Shape {
-        if orientations.has(shape) { not are_same(handling, piece, shape) }
+        if kind_by_shape.has(shape) { not are_same(handling, piece, shape) }
       } by {
-        if orientations.get(shape) is some(kind) and are_same(handling, piece, shape) {
+        if kind_by_shape.get(shape) is some(kind) and are_same(handling, piece, shape) {
           shapes.same_both_ways(handling, piece, shape)
           shapes.same_in_turn(handling, pieces[kinds[kind][0]], shape, piece)
         }
       }
 
-      spec known = orientations
+      spec known = kind_by_shape
       ways = piece.orientations(handling)
       for done, shape in ways {
         invariant every other: Shape {
-          orientations.get(other)
+          kind_by_shape.get(other)
             == if ways[..done].has(other) { some(kinds.size) } else { known.get(other) }
         }
 
-        orientations[shape] = kinds.size
+        kind_by_shape[shape] = kinds.size
       }
 
       kinds.push([position])
     }
   }
 
-  Stock { kinds, orientations }
+  Stock { kinds, kind_by_shape }
 }
 
+// How many pieces there are of each kind.
+internal fn Stock.counts(self) -> List<Size> { @kinds.map(positions => positions.size) }
+
 internal spec fn Stock.is_of(self, pieces: [Shape], handling: Sameness) -> Bool {
-  are_kinds_of(@kinds, @orientations, pieces, handling, pieces.size)
+  are_kinds_of(@kinds, @kind_by_shape, pieces, handling, pieces.size)
 }
 
 // Whether the first few pieces have been sorted into kinds.
 spec fn are_kinds_of(
   kinds: [List<Size>],
-  orientations: Map<Shape, Size>,
+  kind_by_shape: Map<Shape, Size>,
   pieces: [Shape],
   handling: Sameness,
   count: Int,
@@ -65,17 +71,17 @@ spec fn are_kinds_of(
   count <= pieces.size
     and (every positions in kinds { positions.size > 0 and is_rising(positions) })
     and (every shape: Shape {
-      if orientations.get(shape) is some(kind) { kind < kinds.size }
+      if kind_by_shape.get(shape) is some(kind) { kind < kinds.size }
     })
     and (every kind in 0..kinds.size {
       every position in kinds[kind] {
         position < count and every shape: Shape {
-          (orientations.get(shape) == kind) == are_same(handling, pieces[position], shape)
+          (kind_by_shape.get(shape) == kind) == are_same(handling, pieces[position], shape)
         }
       }
     })
     and every position in 0..count {
-      orientations.get(pieces[position]) is some(kind) and kinds[kind].has(position)
+      kind_by_shape.get(pieces[position]) is some(kind) and kinds[kind].has(position)
     }
 }
 
@@ -116,14 +122,14 @@ internal proof fn same_shapes_have_one_kind(
 ) {
   require stock.is_of(pieces, handling), are_same(handling, a, b)
 
-  claim stock.orientations.get(a) == stock.orientations.get(b)
+  claim stock.kind_by_shape.get(a) == stock.kind_by_shape.get(b)
 
   shapes.same_both_ways(handling, a, b)
-  if stock.orientations.get(a) is some(kind) {
+  if stock.kind_by_shape.get(a) is some(kind) {
     shapes.same_in_turn(handling, pieces[stock.kinds[kind][0]], a, b)
   }
 
-  if stock.orientations.get(b) is some(kind) {
+  if stock.kind_by_shape.get(b) is some(kind) {
     shapes.same_in_turn(handling, pieces[stock.kinds[kind][0]], b, a)
   }
 }

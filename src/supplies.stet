@@ -1,5 +1,8 @@
-// The pieces that the search can choose from, once it has laid the pins. Copies that there's no
-// room for are left out, so nothing that's decided from the supply can depend on them.
+// The part of the stock that could go in the cells that aren't pinned. It leaves out the pinned
+// pieces, and the copies that those cells couldn't hold.
+//
+// The places to try and the dead ends to skip are decided from the supply, so that neither a pinned
+// piece nor a spare copy adds any work.
 import ./pins { Pins }
 import ./shapes { Shape }
 import ./stocks { Stock }
@@ -7,7 +10,8 @@ import ./stocks { Stock }
 internal type Supply {
   // One for each kind of piece.
   internal readonly lots: List<Lot>,
-  // Each way that a piece of the supply may face, and its kind.
+  // The shapes to try at each gap, with their kinds. Picking them from the stock each time would
+  // make every gap pay for every kind of pinned piece.
   internal readonly orientations: Map<Shape, Size>,
   // How many cells the pieces have in all.
   internal readonly area: Size,
@@ -32,7 +36,7 @@ internal fn Supply.new(pieces: [Shape], stock: Stock, pins: Pins, open_count: Si
   }
 
   var orientations = Map<Shape, Size>()
-  for shape, kind in stock.orientations {
+  for shape, kind in stock.kind_by_shape {
     invariant every other: Shape {
       orientations.get(other) == if _rest.has(other) { none } else { kind_in(lots, stock, other) }
     }
@@ -80,6 +84,6 @@ internal spec fn Lot.is_of(
 
 // A shape's kind, if the supply has any of that.
 spec fn kind_in(lots: [Lot], stock: Stock, shape: Shape) -> Size? {
-  kind = try stock.orientations.get(shape)
+  kind = try stock.kind_by_shape.get(shape)
   if kind < lots.size and lots[kind].count > 0 { kind } else { none }
 }

@@ -62,7 +62,7 @@ fn Symmetry.of(board: Board, motion: Motion) -> Symmetry? {
 
     image = board.puzzle.pieces[positions[0]].moved(motion)
     proof one_piece_speaks_for_its_kind(board, motion, kind, image)
-    kinds.push(board.stock.orientations.get(image))
+    kinds.push(board.stock.kind_by_shape.get(image))
   }
 
   Symmetry { cells, kinds }
@@ -120,7 +120,7 @@ fn keeps_pins(board: Board, places: [Place]) -> Bool {
 fn has_pieces_for(board: Board, places: [Place]) -> Bool {
   claim result == board.is_stocked_for(places)
 
-  var spare: List<Size> = board.stock.kinds.map(positions => positions.size)
+  var spare = board.stock.counts()
   for at, place in places {
     invariant spare.size == board.stock.kinds.size and every kind in 0..spare.size {
       spare[kind] == board.stock.kinds[kind].size - count_of_kind(places[..at], kind)
@@ -226,10 +226,10 @@ spec fn becomes(board: Board, motion: Motion, kind: Int, other: Size?) -> Bool {
 
   every shape: Shape {
     every image: Shape {
-      if board.stock.orientations.get(shape) is some(own)
+      if board.stock.kind_by_shape.get(shape) is some(own)
           and own == kind
           and shapes.takes(motion, shape, image) {
-        board.stock.orientations.get(image) == other
+        board.stock.kind_by_shape.get(image) == other
       }
     }
   }

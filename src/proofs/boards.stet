@@ -22,9 +22,9 @@ internal proof fn start_has_no_overlap(board: Board, laid: [Place]) {
 
 internal proof fn orientations_are_on_the_lattice(board: Board) {
   claim every shape: Shape {
-    if board.stock.orientations.has(shape) { shape.lattice == board.puzzle.lattice }
+    if board.stock.kind_by_shape.has(shape) { shape.lattice == board.puzzle.lattice }
   } by {
-    if board.stock.orientations.get(shape) is some(kind) {
+    if board.stock.kind_by_shape.get(shape) is some(kind) {
       prove shapes.are_same(
         board.puzzle.handling,
         board.puzzle.pieces[board.stock.kinds[kind][0]],
@@ -216,7 +216,7 @@ spec fn Board.place_of(self, piece: PlacedPiece) -> Place {
   shape = @puzzle.pieces.get(piece.position) else return Place { cells: [], kind: 0 }
   Place {
     cells: @tray.numbers_of(piece.cells, @tray.size()),
-    kind: @stock.orientations.get(shape) else 0,
+    kind: @stock.kind_by_shape.get(shape) else 0,
   }
 }
 

@@ -12,7 +12,7 @@ proof fn pin_has_one_place(board: Board, pin: PlacedPiece, place: Place, number:
   require board.puzzle.pins.has(pin), board.puzzle.can_pin(pin)
   require number < board.tray.size(), pin.cells.has(board.tray.cell(number))
   require board.tray.has_numbers(place.cells), board.has_cells(place, pin)
-  require board.stock.orientations.get(board.puzzle.pieces[pin.position]) == place.kind
+  require board.stock.kind_by_shape.get(board.puzzle.pieces[pin.position]) == place.kind
 
   claim board.has_place(place) and board.suits_pins(place)
   claim every other: Place {

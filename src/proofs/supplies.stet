@@ -14,7 +14,7 @@ internal spec fn Board.open_area(self, places: [Place]) -> Int {
 proof fn supply_is_from_the_stock(board: Board) {
   claim every shape: Shape {
     board.supply.orientations.get(shape)
-      == if board.stock.orientations.get(shape) is some(kind)
+      == if board.stock.kind_by_shape.get(shape) is some(kind)
           and board.supply.lots[kind].count > 0 {
             some(kind)
           } else {
@@ -177,7 +177,7 @@ proof fn pin_is_in_its_place(board: Board, pin: PlacedPiece, place: Place, numbe
   prove have_same_cells(cells, pin.cells)
   prove pin.cells.has(cells[0]) and board.pins.by_cell.has(cells[0])
   piece = board.puzzle.pieces[pin.position]
-  own = Place { cells: place.cells, kind: board.stock.orientations[piece] }
+  own = Place { cells: place.cells, kind: board.stock.kind_by_shape[piece] }
   pin_has_one_place(board, pin, own, number)
   cells_decide_place(board, own, place)
 }

@@ -5,15 +5,15 @@ proof fn one_piece_speaks_for_its_kind(board: Board, motion: Motion, kind: Int, 
   require 0 <= kind < board.stock.kinds.size
   require shapes.takes(motion, board.puzzle.pieces[board.stock.kinds[kind][0]], moved)
 
-  claim becomes(board, motion, kind, board.stock.orientations.get(moved))
+  claim becomes(board, motion, kind, board.stock.kind_by_shape.get(moved))
 
   piece = board.puzzle.pieces[board.stock.kinds[kind][0]]
   prove every shape: Shape {
     every image: Shape {
-      if board.stock.orientations.get(shape) is some(own)
+      if board.stock.kind_by_shape.get(shape) is some(own)
           and own == kind
           and shapes.takes(motion, shape, image) {
-        board.stock.orientations.get(image) == board.stock.orientations.get(moved)
+        board.stock.kind_by_shape.get(image) == board.stock.kind_by_shape.get(moved)
       }
     }
   } by {
