@@ -1,6 +1,6 @@
 // A puzzle in the terms that the search uses: numbered cells, kinds of piece, and the places where
 // those can lie.
-part proofs/boards, proofs/pins, proofs/supplies
+part proofs/areas, proofs/boards, proofs/pins, proofs/supplies
 
 import ./fillings { PlacedPiece }
 import ./lattices { Cell, Point }
@@ -56,6 +56,8 @@ internal fn Board.is_short_of_pieces(self) -> Bool {
   } by {
     if @is_cover(cover) { cover_is_supplied(self, cover) }
   }
+
+  claim result or @tray.size() == 0 or @puzzle.has_enough_cells() by { supply_is_no_larger(self) }
 
   @supply.area < @tray.open_count()
 }

@@ -17,16 +17,12 @@ pub type FillingListing {
   cover: Cover,
   symmetries: List<Symmetry>,
   lookahead: Lookahead?,
-  // Unlike the supply, this counts every copy of a piece. It decides which bookmarks resume, and
-  // saved ones may come from any search that it let start.
-  is_worth_searching: Bool,
   // The option to try next at the cover's first gap.
   candidate: Size = 0,
 }
   claim symmetries.are_of(@cover.board, @symmetries)
   claim if @lookahead is some(lookahead) { lookahead.is_at(@cover.board, @cover.laid) }
-  claim @is_worth_searching == @cover.board.puzzle.has_enough_cells()
-  claim @is_worth_searching or (@cover.laid == [] and @candidate == 0)
+  claim @cover.board.puzzle.has_enough_cells() or (@cover.laid == [] and @candidate == 0)
   claim @candidate == 0 or @cover.can_lay(@candidate - 1)
 
 // What one step of the search came to.
@@ -37,13 +33,11 @@ pub fn FillingListing.new(take puzzle: Puzzle) -> FillingListing fails NotAPuzzl
   claim succeeds == (old puzzle).is_sound()
   claim if succeeds { result.search().is_at_start(old puzzle) }
 
-  is_worth_searching = puzzle.is_worth_searching()
   board = Board(puzzle)
   FillingListing {
     symmetries: symmetries.of_board(board),
     lookahead: Lookahead.of(board),
     cover: Cover(board),
-    is_worth_searching,
   }
 }
 
@@ -76,7 +70,7 @@ pub fn FillingListing.step(edit self) -> FillingProgress {
 
   claim if result is :finished { @search().is_finished() }
 
-  if not @is_worth_searching or @cover.board.is_short_of_pieces() { return :finished }
+  if @cover.board.is_short_of_pieces() { return :finished }
 
   option = @next_option() else {
     proof taking_back_loses_nothing(before)
@@ -120,7 +114,7 @@ fn FillingListing.next_option(edit self) -> Size? {
 }
 
 fn FillingListing.lay(edit self, option: Size) {
-  proved require @is_worth_searching and @cover.can_lay(option)
+  proved require @cover.board.puzzle.has_enough_cells() and @cover.can_lay(option)
 
   claim identical(@cover.board, old @cover.board) and @candidate == 0
   claim @cover.laid == old @cover.laid + [(old @cover).choices()[option]]
@@ -163,7 +157,7 @@ DamagedBookmark is Shown {
 }
 
 pub fn FillingListing.bookmark(self) -> FillingBookmark {
-  claim result.is_at(@search()) and @search().is_reachable()
+  claim result.is_at(@search()) and @search().is_plain_stop()
 
   FillingBookmark {
     puzzle: @cover.board.puzzle.saved(),
@@ -173,31 +167,35 @@ pub fn FillingListing.bookmark(self) -> FillingBookmark {
 }
 
 // Returns a listing of just the fillings that hadn't been listed when the bookmark was made. It
-// lays the bookmark's pieces again, and refuses any step that a search wouldn't take.
+// lays the bookmark's pieces again, and refuses any step that the plain search wouldn't take.
 pub fn FillingListing.resume(bookmark: FillingBookmark) -> FillingListing fails DamagedBookmark {
   claim if succeeds {
-    bookmark.is_at(result.search()) and result.search().is_reachable()
+    bookmark.is_at(result.search()) and result.search().is_plain_stop()
   }
 
   claim every goal: Search {
-    if bookmark.is_at(goal) and goal.is_reachable() {
+    if bookmark.is_at(goal) and goal.is_plain_stop() {
       succeeds and identical(result.search(), goal)
     }
   }
 
   puzzle = bookmark.puzzle.restored() else fail DamagedBookmark {}
   var listing = FillingListing(puzzle) catch _ { fail DamagedBookmark {} }
+  if bookmark.laid.is_empty() and bookmark.taken_back.is_empty() { return listing }
+  if not plain_search_starts(listing.cover.board.puzzle) { fail DamagedBookmark {} }
+
   for done, cells in bookmark.laid {
     invariant bookmark.puzzle.is_of(listing.cover.board.puzzle) and listing.candidate == 0
+    invariant listing.cover.board.puzzle.has_enough_cells()
     invariant have_cells(listing.cover.laid, bookmark.laid[..done])
     invariant every goal: Search {
-      if bookmark.is_at(goal) and goal.is_reachable() {
+      if bookmark.is_at(goal) and goal.is_plain_stop() {
         identical(listing.cover.board, goal.board) and listing.cover.laid == goal.laid[..done]
       }
     }
 
     prove every goal: Search {
-      if bookmark.is_at(goal) and goal.is_reachable() {
+      if bookmark.is_at(goal) and goal.is_plain_stop() {
         goal.board.can_add(goal.laid[..done], goal.laid[done]) and goal.laid[done].cells == cells
       }
     }
@@ -213,19 +211,26 @@ pub fn FillingListing.resume(bookmark: FillingBookmark) -> FillingListing fails 
   listing
 }
 
+// Whether the plain search takes any step. It counts every copy of a piece, so it starts on some
+// puzzles that `step` finishes at once, and bookmarks from those have to resume.
+fn plain_search_starts(puzzle: Puzzle) -> Bool {
+  claim result == puzzle.has_enough_cells()
+
+  0 < puzzle.tray.size <= puzzle.pieces.sum(piece => piece.size())
+}
+
 fn FillingListing.option_with(edit self, cells: [Size]) -> Size fails DamagedBookmark {
   claim identical(@search(), (old self).search())
   claim if succeeds {
-    @is_worth_searching and @cover.can_lay(result) and @cover.choices()[result].cells == cells
+    @cover.can_lay(result) and @cover.choices()[result].cells == cells
   }
 
   claim every place: Place {
-    if @is_worth_searching and @cover.board.can_add(@cover.laid, place) and place.cells == cells {
+    if @cover.board.can_add(@cover.laid, place) and place.cells == cells {
       succeeds and @cover.choices()[result] == place
     }
   }
 
-  if not @is_worth_searching { fail DamagedBookmark {} }
   @cover.find_fit(cells) else fail DamagedBookmark {}
 }
 
@@ -239,8 +244,9 @@ spec fn FillingListing.search(self) -> Search {
   Search { board: @cover.board, laid: @cover.laid, tried }
 }
 
-// Whether the search stops here. It lays each piece that it can, unless it never starts.
-spec fn Search.is_reachable(self) -> Bool {
+// Whether the plain search stops here (rule 8 in NOTES.md). If it starts at all, it lays each piece
+// that it can.
+spec fn Search.is_plain_stop(self) -> Bool {
   @board.is_start(@laid)
     and (if @tried is some(place) { @board.can_add(@laid, place) } else { true })
     and (@board.puzzle.has_enough_cells() or (@laid == [] and @tried is none))

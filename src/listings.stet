@@ -132,7 +132,7 @@ pub fn Listing.step(edit self) -> Progress {
 }
 
 // Whether the growing shape is inside the box, and hasn't left too many gaps there to be finished.
-// Bookmarks are judged by this, so making it stricter would refuse some that have been saved. New
+// This is part of the plain search, so making it stricter would refuse some saved bookmarks. New
 // ways to abandon a branch belong in `is_dead_end`.
 fn Query.has_room(self, growth: Growth) -> Bool {
   proved require growth.lattice == @lattice and growth.branch().path.size > 0
@@ -247,7 +247,7 @@ CannotResume is Shown {
 
 pub fn Listing.bookmark(self) -> Bookmark {
   claim result.has_test == (@keep is not none) and identical(result.search(@keep), @search())
-  claim result.search(@keep).is_reachable()
+  claim result.search(@keep).is_plain_stop()
 
   Bookmark {
     query: @query,
@@ -259,7 +259,7 @@ pub fn Listing.bookmark(self) -> Bookmark {
 
 // Returns a listing of just the shapes that hadn't been listed when the bookmark was made.
 pub fn Listing.resume(bookmark: Bookmark) -> Listing fails CannotResume {
-  claim succeeds == (not bookmark.has_test and bookmark.search(none).is_reachable())
+  claim succeeds == (not bookmark.has_test and bookmark.search(none).is_plain_stop())
   claim if succeeds { identical(result.search(), bookmark.search(none)) }
 
   if bookmark.has_test { fail :needs_test }
@@ -269,20 +269,20 @@ pub fn Listing.resume(bookmark: Bookmark) -> Listing fails CannotResume {
 // Resumes a listing that had a test. A bookmark can't hold a function, so pass the same one again.
 pub fn Listing.resume_with_test(bookmark: Bookmark, take keep: fn(Shape) -> Bool) -> Listing
     fails CannotResume {
-  claim succeeds == (bookmark.has_test and bookmark.search(keep).is_reachable())
+  claim succeeds == (bookmark.has_test and bookmark.search(keep).is_plain_stop())
   claim if succeeds { identical(result.search(), bookmark.search(keep)) }
 
   if not bookmark.has_test { fail :had_no_test }
   Listing.with_test(bookmark.query, keep).advanced_to(bookmark)
 }
 
-// Grows the bookmark's shape again in a new listing, and refuses any step that a search wouldn't
-// take.
+// Grows the bookmark's shape again in a new listing, and refuses any step that the plain search
+// wouldn't take.
 fn Listing.advanced_to(take self, bookmark: Bookmark) -> Listing fails CannotResume {
   proved require @query == bookmark.query
 
   spec goal = bookmark.search(old @keep)
-  claim succeeds == goal.is_reachable()
+  claim succeeds == goal.is_plain_stop()
   claim if succeeds { identical(result.search(), goal) }
 
   var growth = Growth(@query.lattice, @query.size)
@@ -319,9 +319,9 @@ spec fn Bookmark.search(self, keep: Test?) -> Search {
   }
 }
 
-// Whether the first version of the search stops here. It's every place that this one does, and some
-// more.
-spec fn Search.is_reachable(self) -> Bool {
+// Whether the plain search stops here (rule 8 in NOTES.md). It places each cell that the box has
+// room for and the test passes.
+spec fn Search.is_plain_stop(self) -> Bool {
   @branch.is_place(@candidate, @query.size) and is_admitted(@query, @keep, @branch)
 }
 

@@ -134,13 +134,6 @@ fn can_cover(piece: Shape, handling: Sameness, cells: [Cell]) -> Bool {
   piece.orientations(handling).has(shape)
 }
 
-// Whether there's a tray to fill, and the pieces have enough cells for it.
-internal fn Puzzle.is_worth_searching(self) -> Bool {
-  claim result == @has_enough_cells()
-
-  0 < @tray.size <= @pieces.sum(piece => piece.size())
-}
-
 // A puzzle as a bookmark holds it. Saved cells may not be a shape, so they're checked when it's
 // restored.
 internal data SavedPuzzle {

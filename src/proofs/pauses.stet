@@ -7,11 +7,11 @@ proof fn reached_on_the_way(goal: Search, done: Int) {
   spec before = goal.branch.first(done)
   spec after = goal.branch.first(done + 1)
   claim after == before.child(goal.branch.path[done]) and after.parent() == before
-  claim if goal.is_reachable() {
+  claim if goal.is_plain_stop() {
     after.is_valid() and is_admitted(goal.query, goal.keep, after)
   }
 
-  if goal.is_reachable() {
+  if goal.is_plain_stop() {
     earlier_cells_are_admitted(goal.query, goal.keep, goal.branch, done + 1)
   }
 }

@@ -9,13 +9,13 @@ internal proof fn filling_needs_enough_cells(puzzle: Puzzle, placed: [PlacedPiec
   covered = cells_of(placed)
   pigeonhole(puzzle.tray, cell => cell, covered)
   prove every piece in placed { piece.cells.size <= puzzle.pieces[piece.position].cells.size } by {
-    place_is_no_larger(puzzle, piece)
+    place_is_no_larger(puzzle.pieces[piece.position], puzzle.handling, piece.cells)
   }
 
   places_are_no_larger(puzzle.pieces, placed, puzzle.pieces.size)
 }
 
-spec fn cells_of(placed: [PlacedPiece]) -> [Cell] {
+internal spec fn cells_of(placed: [PlacedPiece]) -> [Cell] {
   decreases placed.size
   claim every piece in placed {
     every cell in piece.cells { result.has(cell) }
@@ -25,24 +25,22 @@ spec fn cells_of(placed: [PlacedPiece]) -> [Cell] {
   cells_of(placed[..placed.size - 1]) + last.cells
 }
 
-proof fn place_is_no_larger(puzzle: Puzzle, piece: PlacedPiece) {
-  require puzzle.allows(piece)
+internal proof fn place_is_no_larger(given: Shape, handling: Sameness, cells: [Cell]) {
+  require is_outline(given, handling, cells)
 
-  spec given = puzzle.pieces[piece.position]
-  claim piece.cells.size <= given.cells.size
+  claim cells.size <= given.cells.size
 
   prove every shape: Shape {
     every motion: Motion {
       every slide: Point {
-        if shapes.takes(motion, given, shape)
-            and shapes.slides_onto(piece.cells, slide, shape.cells) {
-          piece.cells.size <= given.cells.size
+        if shapes.takes(motion, given, shape) and shapes.slides_onto(cells, slide, shape.cells) {
+          cells.size <= given.cells.size
         }
       }
     }
   } by {
     prove shape == given.moved(motion)
-    pigeonhole(piece.cells, cell => point(cell).minus(slide), points(shape.cells))
+    pigeonhole(cells, cell => point(cell).minus(slide), points(shape.cells))
   }
 }
 

@@ -39,22 +39,30 @@ proof fn place_is_as_large(board: Board, shape: Shape, place: Place) {
   }
 }
 
+proof fn shape_has_its_size(board: Board, shape: Shape, kind: Int) {
+  require board.stock.kind_by_shape.get(shape) is some(own) and own == kind
+
+  claim shape.cells.size == board.supply.lots[kind].size
+
+  piece = board.puzzle.pieces[board.stock.kinds[kind][0]]
+  prove shapes.are_same(board.puzzle.handling, piece, shape)
+  prove every motion: Motion {
+    if shapes.takes(motion, piece, shape) { shape.cells.size == piece.cells.size }
+  } by {
+    prove shape == piece.moved(motion)
+  }
+}
+
 internal proof fn place_has_its_size(board: Board, place: Place) {
   require board.has_place(place)
 
   claim place.cells.size == board.supply.lots[place.kind].size
 
-  piece = board.puzzle.pieces[board.stock.kinds[place.kind][0]]
   prove every shape: Shape {
-    if board.takes_place(shape, place) { place.cells.size == piece.cells.size }
+    if board.takes_place(shape, place) { place.cells.size == board.supply.lots[place.kind].size }
   } by {
     place_is_as_large(board, shape, place)
-    prove shapes.are_same(board.puzzle.handling, piece, shape)
-    prove every motion: Motion {
-      if shapes.takes(motion, piece, shape) { shape.cells.size == piece.cells.size }
-    } by {
-      prove shape == piece.moved(motion)
-    }
+    shape_has_its_size(board, shape, place.kind)
   }
 }
 
