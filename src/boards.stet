@@ -74,7 +74,8 @@ internal fn Board.places_from(self, first: Size, largest: Int = Int.max_value())
 
   claim is_rising(result) and every place: Place {
     result.has(place)
-      == (@is_option(first, place) and (first < @tray.pinned_count or place.cells.size <= largest))
+      == (@is_place_from(first, place)
+        and (first < @tray.pinned_count or place.cells.size <= largest))
   }
 
   var places = List<Place>()
@@ -114,7 +115,7 @@ internal fn Board.places_from(self, first: Size, largest: Int = Int.max_value())
   }
 
   prove every place: Place {
-    places.has(place) == (@is_option(first, place) and place.cells.size <= largest)
+    places.has(place) == (@is_place_from(first, place) and place.cells.size <= largest)
   } by {
     prove every shape: Shape {
       if @takes_place(shape, place) { shape.cells.size == place.cells.size }
@@ -129,7 +130,7 @@ internal fn Board.places_from(self, first: Size, largest: Int = Int.max_value())
   places.sort()
   prove places.all_distinct(place => place)
   prove every place: Place {
-    places.has(place) == (@is_option(first, place) and place.cells.size <= largest)
+    places.has(place) == (@is_place_from(first, place) and place.cells.size <= largest)
   }
 
   prove is_rising(places)
@@ -195,35 +196,35 @@ internal spec fn Board.all_suit_pins(self, places: [Place]) -> Bool {
 }
 
 // Whether the search has to think of a place, when this cell is the first gap.
-internal spec fn Board.is_option(self, first: Int, place: Place) -> Bool {
+internal spec fn Board.is_place_from(self, first: Int, place: Place) -> Bool {
   @has_place(place)
     and @suits_pins(place)
     and place.cells[0] == first
     and (first < @tray.pinned_count or @supply.lots[place.kind].count > 0)
 }
 
-// Whether these are the first few options, in order.
+// Whether these are the first few of those places, in order.
 internal spec fn Board.are_early_places_from(self, first: Int, places: [Place]) -> Bool {
   opaque
 
   claim if result {
-    every place in places { @is_option(first, place) }
+    every place in places { @is_place_from(first, place) }
   }
 
   is_rising(places)
-    and (every place in places { @is_option(first, place) })
+    and (every place in places { @is_place_from(first, place) })
     and every other: Place {
-      if @is_option(first, other) and not places.has(other) {
+      if @is_place_from(first, other) and not places.has(other) {
         every place in places { place < other }
       }
     }
 }
 
-internal spec fn Board.has_every_option(self, first: Int, places: [Place]) -> Bool {
+internal spec fn Board.are_all_places_from(self, first: Int, places: [Place]) -> Bool {
   opaque
 
   every place: Place {
-    if @is_option(first, place) { places.has(place) }
+    if @is_place_from(first, place) { places.has(place) }
   }
 }
 

@@ -2,6 +2,8 @@
 //
 // Each piece covers the first gap, which is the empty cell with the least number. So there's just
 // one order in which any filling's pieces can be laid.
+//
+// The places that start at a gap come in order, and an index is a position among those.
 import ./boards { Board, Place, count_of_kind, is_taken }
 import ./rising { is_rising }
 
@@ -33,8 +35,8 @@ internal type Cover {
   claim every number in 0..@gap { @is_covered[number] }
   claim @gap == @is_covered.size or not @is_covered[@gap]
 
-// A piece was laid in this one of the options at this gap.
-data Move { gap: Size, option: Size }
+// A piece was laid in the place that has this index, among those at this gap.
+data Move { gap: Size, index: Size }
 
 internal fn Cover.new(take board: Board) -> Cover {
   claim identical(result.board, old board) and result.laid == []
@@ -63,84 +65,85 @@ internal fn Cover.is_full(self) -> Bool {
 internal fn Cover.places(self) -> List<Place> {
   claim result == @laid
 
-  @moves.map(move => options_at(@options, move.gap)[move.option])
+  @moves.map(move => options_at(@options, move.gap)[move.index])
 }
 
 fn options_at(options: [List<Place>?], gap: Size) -> [Place] {
   if options[gap] is some(places) { places } else { panic("the search hasn't been to this cell") }
 }
 
-// Returns the first option at the gap, from this one on, that is empty and has a piece to spare.
-internal inline fn Cover.next_fit(edit self, from: Size) -> Size? {
+// Returns the first index, from this one on, whose place is empty and has a piece to spare.
+internal inline fn Cover.index_to_lay(edit self, from: Size) -> Size? {
   claim @goes_on_from(old self)
-  claim if result is some(option) { from <= option and @can_lay(option) }
-  claim every option in from..(result else @choices().size) { not @can_lay(option) }
+  claim if result is some(index) { from <= index and @can_lay(index) }
+  claim every index in from..(result else @gap_places().size) { not @can_lay(index) }
   claim every place: Place {
-    if result is none and @board.can_add(@laid, place) { @choices().has(place) }
+    if result is none and @board.can_add(@laid, place) { @gap_places().has(place) }
   } by {
-    no_option_is_missing(self)
+    no_place_is_missing(self)
   }
 
-  if @next_known_fit(from) is some(option) { return option }
+  if @known_index_to_lay(from) is some(index) { return index }
   if @has_all_options[@gap] { return none }
   @add_all_options()
-  @next_known_fit(from)
+  @known_index_to_lay(from)
 }
 
 fn Cover.add_all_options(edit self) {
   claim @goes_on_from(old self) and @has_all_options[@gap]
 
   places = @board.places_from(@gap)
-  proof boards.early_places_are_a_prefix(@board, @gap, @choices(), places)
+  proof boards.early_places_are_a_prefix(@board, @gap, @gap_places(), places)
   @options[@gap] = places
   @has_all_options[@gap] = true
 }
 
-fn Cover.next_known_fit(self, from: Size) -> Size? {
-  claim if result is some(option) { from <= option and @can_lay(option) }
-  claim every option in from..(result else @choices().size) { not @can_lay(option) }
+fn Cover.known_index_to_lay(self, from: Size) -> Size? {
+  claim if result is some(index) { from <= index and @can_lay(index) }
+  claim every index in from..(result else @gap_places().size) { not @can_lay(index) }
 
   places = options_at(@options, @gap)
-  for option in from..places.size {
-    if @fits(places[option]) { return option }
+  for index in from..places.size {
+    if @can_take(places[index]) { return index }
   }
 
   none
 }
 
-// Returns one of the options at the gap.
-internal fn Cover.place_of(self, option: Size) -> read Place {
-  claim option < @choices().size and result == @choices()[option]
+internal fn Cover.place_at(self, index: Size) -> read Place {
+  claim index < @gap_places().size and result == @gap_places()[index]
 
-  options_at(@options, @gap)[option]
+  options_at(@options, @gap)[index]
 }
 
-// Returns the option at the gap that has these cells, if it is empty and has a piece to spare.
-internal fn Cover.find_fit(edit self, cells: [Size]) -> Size? {
+// Returns the index of the place that has these cells, if it's empty and has a piece to spare.
+internal fn Cover.index_of(edit self, cells: [Size]) -> Size? {
   claim @goes_on_from(old self)
-  claim if result is some(option) { @can_lay(option) and @choices()[option].cells == cells }
+  claim if result is some(index) { @can_lay(index) and @gap_places()[index].cells == cells }
   claim every place: Place {
     if @board.can_add(@laid, place) and place.cells == cells {
-      result is some(option) and @choices()[option] == place
+      result is some(index) and @gap_places()[index] == place
     }
   } by {
-    if result is some(option) { boards.cells_decide_place(@board, place, @choices()[option]) }
+    if result is some(index) {
+      boards.cells_decide_place(@board, place, @gap_places()[index])
+    }
   }
 
-  var option = try @next_fit(0)
-  while @place_of(option).cells != cells {
-    invariant @goes_on_from(old self) and @can_lay(option)
-    invariant every earlier in 0..option {
-      not (@can_lay(earlier) and @choices()[earlier].cells == cells)
+  var index = try @index_to_lay(0)
+  while @place_at(index).cells != cells {
+    invariant @goes_on_from(old self) and @can_lay(index)
+    invariant every earlier in 0..index {
+      not (@can_lay(earlier) and @gap_places()[earlier].cells == cells)
     }
 
-    option = try @next_fit(option + 1)
+    index = try @index_to_lay(index + 1)
   }
 
-  option
+  index
 }
 
-fn Cover.fits(self, place: Place) -> Bool {
+fn Cover.can_take(self, place: Place) -> Bool {
   proved require @board.has_place(place) and @board.suits_pins(place) and place.cells[0] == @gap
 
   claim result == @board.can_add(@laid, place)
@@ -154,17 +157,17 @@ internal fn Cover.is_empty_at(self, place: Place) -> Bool {
   not place.cells.any(number => @is_covered[number])
 }
 
-internal fn Cover.lay(edit self, option: Size) {
-  proved require @can_lay(option)
+internal fn Cover.lay(edit self, index: Size) {
+  proved require @can_lay(index)
 
-  claim identical(@board, old @board) and @laid == old @laid + [(old self).choices()[option]]
+  claim identical(@board, old @board) and @laid == old @laid + [(old self).gap_places()[index]]
 
-  place = options_at(@options, @gap)[option]
+  place = options_at(@options, @gap)[index]
   proof boards.start_grows(@board, @laid, place)
   @laid = proof_only(@laid + [place])
   mark(edit @is_covered, place.cells, true)
   @spare[place.kind] -= 1
-  @moves.push(Move { gap: @gap, option })
+  @moves.push(Move { gap: @gap, index })
 
   while @gap < @is_covered.size and @is_covered[@gap] {
     invariant @gap <= @is_covered.size and every number in 0..@gap { @is_covered[number] }
@@ -175,20 +178,20 @@ internal fn Cover.lay(edit self, option: Size) {
   if @options[@gap] is none { @options[@gap] = @board.early_places_from(@gap) }
 }
 
-// Takes back the last piece, and returns which option it was in.
+// Takes back the last piece, and returns its place's index.
 internal fn Cover.take_back(edit self) -> Size {
   claim identical(@board, old @board)
     and @can_lay(result)
-    and old @laid == @laid + [@choices()[result]]
+    and old @laid == @laid + [@gap_places()[result]]
 
   last = @moves.pop() else panic("there's no piece to take back")
-  place = options_at(@options, last.gap)[last.option]
+  place = options_at(@options, last.gap)[last.index]
   @laid = proof_only(@laid[..@laid.size - 1])
   proof boards.start_grows(@board, @laid, place)
   mark(edit @is_covered, place.cells, false)
   @spare[place.kind] += 1
   @gap = last.gap
-  last.option
+  last.index
 }
 
 fn mark(edit is_covered: [Bool], numbers: [Size], value: Bool) {
@@ -201,28 +204,30 @@ fn mark(edit is_covered: [Bool], numbers: [Size], value: Bool) {
 
 // The claims above are written in these terms.
 
-// Whether all that has changed is that more of the options at the gap may have been worked out.
+// Whether all that has changed is that more of the places at the gap may have been worked out.
 internal spec fn Cover.goes_on_from(self, before: Cover) -> Bool {
   identical(@board, before.board)
     and @laid == before.laid
-    and before.choices().size <= @choices().size
-    and every option in 0..before.choices().size { @choices()[option] == before.choices()[option] }
+    and before.gap_places().size <= @gap_places().size
+    and every index in 0..before.gap_places().size {
+      @gap_places()[index] == before.gap_places()[index]
+    }
 }
 
-// The options at the gap that have been worked out.
-internal spec fn Cover.choices(self) -> [Place] { @options[@gap] else [] }
+// The places at the gap that have been worked out.
+internal spec fn Cover.gap_places(self) -> [Place] { @options[@gap] else [] }
 
-internal spec fn Cover.can_lay(self, option: Int) -> Bool {
-  0 <= option < @choices().size and @board.can_add(@laid, @choices()[option])
+internal spec fn Cover.can_lay(self, index: Int) -> Bool {
+  0 <= index < @gap_places().size and @board.can_add(@laid, @gap_places()[index])
 }
 
-// The options are in order. A place that could come next is among them, or else comes after them
-// all.
-internal proof fn no_option_is_missing(cover: Cover) {
-  claim is_rising(cover.choices())
+// The gap's places are in order. A place that could come next is among them, or else comes after
+// them all.
+internal proof fn no_place_is_missing(cover: Cover) {
+  claim is_rising(cover.gap_places())
   claim every place: Place {
-    if cover.board.can_add(cover.laid, place) and not cover.choices().has(place) {
-      not cover.has_all_options[cover.gap] and every choice in cover.choices() { choice < place }
+    if cover.board.can_add(cover.laid, place) and not cover.gap_places().has(place) {
+      not cover.has_all_options[cover.gap] and every known in cover.gap_places() { known < place }
     }
   } by {
     if cover.board.can_add(cover.laid, place) {
@@ -237,7 +242,7 @@ spec fn are_options(board: Board, options: [List<Place>?], has_all: [Bool]) -> B
     and every gap in 0..options.size {
       if options[gap] is some(places) {
         board.are_early_places_from(gap, places)
-          and (not has_all[gap] or board.has_every_option(gap, places))
+          and (not has_all[gap] or board.are_all_places_from(gap, places))
       } else {
         not has_all[gap]
       }
@@ -248,7 +253,7 @@ spec fn are_moves(options: [List<Place>?], moves: [Move], laid: [Place]) -> Bool
   moves.size == laid.size and every at in 0..moves.size {
     moves[at].gap < options.size
       and options[moves[at].gap] is some(places)
-      and moves[at].option < places.size
-      and places[moves[at].option] == laid[at]
+      and moves[at].index < places.size
+      and places[moves[at].index] == laid[at]
   }
 }

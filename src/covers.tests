@@ -9,7 +9,7 @@ test "laying rows of dominoes holds no place of a larger piece" (half: Side, pic
   tray = rectangle(2 * half, 2 * half + 1)
   var cover = Cover(Board(puzzle(tray, [larger] + dominoes(tray.size / 2))))
   while not cover.is_full() {
-    cover.lay(cover.next_fit(0) else panic("a domino always fits"))
+    cover.lay(cover.index_to_lay(0) else panic("a domino always fits"))
   }
 
   expect cover.options.filter_map(places => places).flatten().all(place => place.cells.size == 2)

@@ -17,13 +17,13 @@ pub type FillingListing {
   cover: Cover,
   symmetries: List<Symmetry>,
   lookahead: Lookahead?,
-  // The option to try next at the cover's first gap.
-  candidate: Size = 0,
+  // The index of the first place at the cover's gap that hasn't been tried.
+  untried: Size = 0,
 }
   claim symmetries.are_of(@cover.board, @symmetries)
   claim if @lookahead is some(lookahead) { lookahead.is_at(@cover.board, @cover.laid) }
-  claim @cover.board.puzzle.has_enough_cells() or (@cover.laid == [] and @candidate == 0)
-  claim @candidate == 0 or @cover.can_lay(@candidate - 1)
+  claim @cover.board.puzzle.has_enough_cells() or (@cover.laid == [] and @untried == 0)
+  claim @untried == 0 or @cover.can_lay(@untried - 1)
 
 // What one step of the search came to.
 pub type FillingProgress = found(Filling) | searching | finished
@@ -72,15 +72,15 @@ pub fn FillingListing.step(edit self) -> FillingProgress {
 
   if @cover.board.is_short_of_pieces() { return :finished }
 
-  option = @next_option() else {
+  index = @next_index() else {
     proof taking_back_loses_nothing(before)
     if @cover.is_empty() { return :finished }
     @take_back()
     return :searching
   }
 
-  spec place = @cover.choices()[option]
-  @lay(option)
+  spec place = @cover.gap_places()[index]
+  @lay(index)
   if not @cover.is_full() {
     proof laying_loses_nothing(before, place)
     return :searching
@@ -97,45 +97,45 @@ pub fn FillingListing.step(edit self) -> FillingProgress {
   :found(filling)
 }
 
-// Returns the next option that fits, or none if there's no point in trying another.
-fn FillingListing.next_option(edit self) -> Size? {
+// Returns the index of the next place to try, or none if there's no point in trying another.
+fn FillingListing.next_index(edit self) -> Size? {
   claim identical(@search(), (old self).search())
-  claim if result is some(option) {
-    @cover.can_lay(option) and @search().tries_next(@cover.choices()[option])
+  claim if result is some(index) {
+    @cover.can_lay(index) and @search().tries_next(@cover.gap_places()[index])
   } else {
     @search().has_nothing_to_try()
   }
 
-  fit = @cover.next_fit(@candidate)
-  proof next_fit_is_tried_next(self, fit)
-  option = try fit
+  found = @cover.index_to_lay(@untried)
+  proof first_to_lay_is_tried_next(self, found)
+  index = try found
   if edit @lookahead is some(lookahead) and lookahead.sees_dead_end(@cover) { return none }
-  option
+  index
 }
 
-fn FillingListing.lay(edit self, option: Size) {
-  proved require @cover.board.puzzle.has_enough_cells() and @cover.can_lay(option)
+fn FillingListing.lay(edit self, index: Size) {
+  proved require @cover.board.puzzle.has_enough_cells() and @cover.can_lay(index)
 
-  claim identical(@cover.board, old @cover.board) and @candidate == 0
-  claim @cover.laid == old @cover.laid + [(old @cover).choices()[option]]
+  claim identical(@cover.board, old @cover.board) and @untried == 0
+  claim @cover.laid == old @cover.laid + [(old @cover).gap_places()[index]]
 
   if edit @lookahead is some(lookahead) {
-    lookahead.note_laid(@cover.board, @cover.place_of(option))
+    lookahead.note_laid(@cover.board, @cover.place_at(index))
   }
 
-  @cover.lay(option)
-  @candidate = 0
+  @cover.lay(index)
+  @untried = 0
 }
 
 fn FillingListing.take_back(edit self) {
   claim identical(@search(), (old self).search().taken_back())
 
-  option = @cover.take_back()
+  index = @cover.take_back()
   if edit @lookahead is some(lookahead) {
-    lookahead.note_taken_back(@cover.board, @cover.place_of(option))
+    lookahead.note_taken_back(@cover.board, @cover.place_at(index))
   }
 
-  @candidate = option + 1
+  @untried = index + 1
 }
 
 // A place in a listing, which can be saved and then resumed by another run of the program.
@@ -162,7 +162,7 @@ pub fn FillingListing.bookmark(self) -> FillingBookmark {
   FillingBookmark {
     puzzle: @cover.board.puzzle.saved(),
     laid: @cover.places().map(place => place.cells),
-    taken_back: if @candidate == 0 { [] } else { @cover.place_of(@candidate - 1).cells },
+    taken_back: if @untried == 0 { [] } else { @cover.place_at(@untried - 1).cells },
   }
 }
 
@@ -185,7 +185,7 @@ pub fn FillingListing.resume(bookmark: FillingBookmark) -> FillingListing fails 
   if not plain_search_starts(listing.cover.board.puzzle) { fail DamagedBookmark {} }
 
   for done, cells in bookmark.laid {
-    invariant bookmark.puzzle.is_of(listing.cover.board.puzzle) and listing.candidate == 0
+    invariant bookmark.puzzle.is_of(listing.cover.board.puzzle) and listing.untried == 0
     invariant listing.cover.board.puzzle.has_enough_cells()
     invariant have_cells(listing.cover.laid, bookmark.laid[..done])
     invariant every goal: Search {
@@ -200,12 +200,12 @@ pub fn FillingListing.resume(bookmark: FillingBookmark) -> FillingListing fails 
       }
     }
 
-    option = listing.option_with(cells)
-    listing.lay(option)
+    index = listing.index_of(cells)
+    listing.lay(index)
   }
 
   if not bookmark.taken_back.is_empty() {
-    listing.candidate = listing.option_with(bookmark.taken_back) + 1
+    listing.untried = listing.index_of(bookmark.taken_back) + 1
   }
 
   listing
@@ -219,19 +219,19 @@ fn plain_search_starts(puzzle: Puzzle) -> Bool {
   0 < puzzle.tray.size <= puzzle.pieces.sum(piece => piece.size())
 }
 
-fn FillingListing.option_with(edit self, cells: [Size]) -> Size fails DamagedBookmark {
+fn FillingListing.index_of(edit self, cells: [Size]) -> Size fails DamagedBookmark {
   claim identical(@search(), (old self).search())
   claim if succeeds {
-    @cover.can_lay(result) and @cover.choices()[result].cells == cells
+    @cover.can_lay(result) and @cover.gap_places()[result].cells == cells
   }
 
   claim every place: Place {
     if @cover.board.can_add(@cover.laid, place) and place.cells == cells {
-      succeeds and @cover.choices()[result] == place
+      succeeds and @cover.gap_places()[result] == place
     }
   }
 
-  @cover.find_fit(cells) else fail DamagedBookmark {}
+  @cover.index_of(cells) else fail DamagedBookmark {}
 }
 
 // The claims above are written in these terms.
@@ -240,7 +240,7 @@ fn FillingListing.option_with(edit self, cells: [Size]) -> Size fails DamagedBoo
 spec data Search { board: Board, laid: List<Place>, tried: Place? }
 
 spec fn FillingListing.search(self) -> Search {
-  tried: Place? = if @candidate == 0 { none } else { @cover.choices().get(@candidate - 1) }
+  tried: Place? = if @untried == 0 { none } else { @cover.gap_places().get(@untried - 1) }
   Search { board: @cover.board, laid: @cover.laid, tried }
 }
 

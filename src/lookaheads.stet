@@ -191,12 +191,12 @@ spec fn LastPlaces.is_of(self, board: Board, kind: Int) -> Bool {
   opaque
 
   @from <= board.tray.size() and every place: Place {
-    if is_open_option(board, place, kind) and place.cells[0] >= @from { @known.has(place) }
+    if is_open_place_of(board, place, kind) and place.cells[0] >= @from { @known.has(place) }
   }
 }
 
-spec fn is_open_option(board: Board, place: Place, kind: Int) -> Bool {
-  place.kind == kind and board.is_open(place) and board.is_option(place.cells[0], place)
+spec fn is_open_place_of(board: Board, place: Place, kind: Int) -> Bool {
+  place.kind == kind and board.is_open(place) and board.is_place_from(place.cells[0], place)
 }
 
 spec fn is_empty(laid: [Place], place: Place) -> Bool {
@@ -205,7 +205,7 @@ spec fn is_empty(laid: [Place], place: Place) -> Bool {
 
 spec fn has_no_empty_place(board: Board, laid: [Place], kind: Int) -> Bool {
   every place: Place {
-    not (is_open_option(board, place, kind) and is_empty(laid, place))
+    not (is_open_place_of(board, place, kind) and is_empty(laid, place))
   }
 }
 

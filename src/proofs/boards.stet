@@ -307,7 +307,7 @@ internal proof fn early_places_are_a_prefix(
   all: [Place],
 ) {
   require board.are_early_places_from(first, early), is_rising(all)
-  require every place: Place { all.has(place) == board.is_option(first, place) }
+  require every place: Place { all.has(place) == board.is_place_from(first, place) }
 
   claim early.size <= all.size and all[..early.size] == early
 

@@ -37,37 +37,37 @@ proof fn branching_off(laid: [Place], place: Place, cover: [Place]) {
     == (is_below and cover[laid.size] == place)
 }
 
-proof fn next_fit_is_tried_next(listing: FillingListing, fit: Size?) {
+proof fn first_to_lay_is_tried_next(listing: FillingListing, found: Size?) {
   spec cover = listing.cover
 
-  require if fit is some(option) {
-    listing.candidate <= option and cover.can_lay(option)
+  require if found is some(index) {
+    listing.untried <= index and cover.can_lay(index)
   } else {
     true
   }
 
-  require every option in listing.candidate..(fit else cover.choices().size) {
-    not cover.can_lay(option)
+  require every index in listing.untried..(found else cover.gap_places().size) {
+    not cover.can_lay(index)
   }
 
   require every place: Place {
-    if fit is none and cover.board.can_add(cover.laid, place) { cover.choices().has(place) }
+    if found is none and cover.board.can_add(cover.laid, place) { cover.gap_places().has(place) }
   }
 
-  claim if fit is some(option) {
-    listing.search().tries_next(cover.choices()[option])
+  claim if found is some(index) {
+    listing.search().tries_next(cover.gap_places()[index])
   } else {
     every place: Place { not listing.search().has_yet_to_try(place) }
   }
 
-  covers.no_option_is_missing(cover)
-  if fit is some(option) {
-    (search, choices) = (listing.search(), cover.choices())
+  covers.no_place_is_missing(cover)
+  if found is some(index) {
+    (search, gap_places) = (listing.search(), cover.gap_places())
     prove every other: Place {
-      if search.has_yet_to_try(other) { not (other < choices[option]) }
+      if search.has_yet_to_try(other) { not (other < gap_places[index]) }
     } by {
-      boards.places_are_ordered(other, choices[option], other)
-      if choices.find(other) is some(at) {
+      boards.places_are_ordered(other, gap_places[index], other)
+      if gap_places.find(other) is some(at) {
         boards.places_are_ordered(other, search.tried else other, other)
       }
     }

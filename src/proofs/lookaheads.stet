@@ -5,7 +5,7 @@ part of lookaheads
 proof fn later_place_is_empty(board: Board, laid: [Place], cover: [Place], at: Int) {
   require board.finishes(laid, cover), laid.size <= at < cover.size
 
-  claim board.is_option(cover[at].cells[0], cover[at]) and is_empty(laid, cover[at])
+  claim board.is_place_from(cover[at].cells[0], cover[at]) and is_empty(laid, cover[at])
 
   boards.next_place_is_supplied(board, cover[..at], cover[at])
 }

@@ -247,7 +247,7 @@ internal proof fn start_is_supplied(board: Board, laid: [Place], kind: Int) {
 internal proof fn next_place_is_supplied(board: Board, laid: [Place], place: Place) {
   require board.is_start(laid), board.can_add(laid, place)
 
-  claim board.is_option(place.cells[0], place)
+  claim board.is_place_from(place.cells[0], place)
 
   start_is_supplied(board, laid + [place], place.kind)
 }
