@@ -5,15 +5,12 @@
 //
 // The places that start at a gap come in order, and an index is a position among those.
 import ./boards { Board, Place, count_of_kind, is_taken }
+import ./place_tables { PlaceTable }
 import ./rising { is_rising }
 
 internal type Cover {
   internal readonly board: Board,
-  // The places that start at each cell. Large pieces in a large tray have too many to hold, so the
-  // early ones are worked out once that cell has been the first gap, and the rest if those won't
-  // do.
-  options: List<List<Place>?>,
-  has_all_options: List<Bool>,
+  internal readonly by_gap: PlaceTable,
   internal readonly is_covered: List<Bool>,
   // How many of the stock's pieces of each kind haven't been laid.
   spare: List<Size>,
@@ -23,10 +20,8 @@ internal type Cover {
   internal readonly laid: ProofOnly<List<Place>> = proof_only([]),
 }
   // All of it follows from the places that have been laid.
-  claim @board.is_start(@laid) and are_moves(@options, @moves, @laid)
-  claim are_options(@board, @options, @has_all_options)
-    and @gap <= @board.tray.size()
-    and @options[@gap] is not none
+  claim @board.is_start(@laid) and are_moves(@by_gap, @moves, @laid)
+  claim @by_gap.is_of(@board) and @by_gap.is_visited(@gap) and @gap <= @board.tray.size()
   claim @is_covered.size == @board.tray.size() and @spare.size == @board.stock.kinds.size
   claim every number in 0..@is_covered.size { @is_covered[number] == is_taken(@laid, number) }
   claim every kind in 0..@spare.size {
@@ -41,12 +36,11 @@ data Move { gap: Size, index: Size }
 internal fn Cover.new(take board: Board) -> Cover {
   claim identical(result.board, old board) and result.laid == []
 
-  var options = List<List<Place>?>.filled(board.tray.size() + 1, none)
-  options[0] = board.early_places_from(0)
-  has_all_options = List.filled(options.size, false)
+  var by_gap = PlaceTable(board)
+  by_gap.visit(board, 0)
   is_covered = List.filled(board.tray.size(), false)
   spare = board.stock.counts()
-  Cover { board, options, has_all_options, is_covered, spare }
+  Cover { board, by_gap, is_covered, spare }
 }
 
 internal fn Cover.is_empty(self) -> Bool {
@@ -65,11 +59,7 @@ internal fn Cover.is_full(self) -> Bool {
 internal fn Cover.places(self) -> List<Place> {
   claim result == @laid
 
-  @moves.map(move => options_at(@options, move.gap)[move.index])
-}
-
-fn options_at(options: [List<Place>?], gap: Size) -> [Place] {
-  if options[gap] is some(places) { places } else { panic("the search hasn't been to this cell") }
+  @moves.map(move => @by_gap.at(move.gap)[move.index])
 }
 
 // Returns the first index, from this one on, whose place is empty and has a piece to spare.
@@ -84,25 +74,16 @@ internal inline fn Cover.index_to_lay(edit self, from: Size) -> Size? {
   }
 
   if @known_index_to_lay(from) is some(index) { return index }
-  if @has_all_options[@gap] { return none }
-  @add_all_options()
+  if @by_gap.has_all_at(@gap) { return none }
+  @by_gap.complete(@board, @gap)
   @known_index_to_lay(from)
-}
-
-fn Cover.add_all_options(edit self) {
-  claim @goes_on_from(old self) and @has_all_options[@gap]
-
-  places = @board.places_from(@gap)
-  proof boards.early_places_are_a_prefix(@board, @gap, @gap_places(), places)
-  @options[@gap] = places
-  @has_all_options[@gap] = true
 }
 
 fn Cover.known_index_to_lay(self, from: Size) -> Size? {
   claim if result is some(index) { from <= index and @can_lay(index) }
   claim every index in from..(result else @gap_places().size) { not @can_lay(index) }
 
-  places = options_at(@options, @gap)
+  places = @by_gap.at(@gap)
   for index in from..places.size {
     if @can_take(places[index]) { return index }
   }
@@ -113,7 +94,7 @@ fn Cover.known_index_to_lay(self, from: Size) -> Size? {
 internal fn Cover.place_at(self, index: Size) -> read Place {
   claim index < @gap_places().size and result == @gap_places()[index]
 
-  options_at(@options, @gap)[index]
+  @by_gap.at(@gap)[index]
 }
 
 // Returns the index of the place that has these cells, if it's empty and has a piece to spare.
@@ -162,7 +143,7 @@ internal fn Cover.lay(edit self, index: Size) {
 
   claim identical(@board, old @board) and @laid == old @laid + [(old self).gap_places()[index]]
 
-  place = options_at(@options, @gap)[index]
+  place = @by_gap.at(@gap)[index]
   proof boards.start_grows(@board, @laid, place)
   @laid = proof_only(@laid + [place])
   mark(edit @is_covered, place.cells, true)
@@ -175,7 +156,7 @@ internal fn Cover.lay(edit self, index: Size) {
     @gap += 1
   }
 
-  if @options[@gap] is none { @options[@gap] = @board.early_places_from(@gap) }
+  @by_gap.visit(@board, @gap)
 }
 
 // Takes back the last piece, and returns its place's index.
@@ -185,7 +166,7 @@ internal fn Cover.take_back(edit self) -> Size {
     and old @laid == @laid + [@gap_places()[result]]
 
   last = @moves.pop() else panic("there's no piece to take back")
-  place = options_at(@options, last.gap)[last.index]
+  place = @by_gap.at(last.gap)[last.index]
   @laid = proof_only(@laid[..@laid.size - 1])
   proof boards.start_grows(@board, @laid, place)
   mark(edit @is_covered, place.cells, false)
@@ -215,7 +196,7 @@ internal spec fn Cover.goes_on_from(self, before: Cover) -> Bool {
 }
 
 // The places at the gap that have been worked out.
-internal spec fn Cover.gap_places(self) -> [Place] { @options[@gap] else [] }
+internal spec fn Cover.gap_places(self) -> [Place] { @by_gap.known_at(@gap) }
 
 internal spec fn Cover.can_lay(self, index: Int) -> Bool {
   0 <= index < @gap_places().size and @board.can_add(@laid, @gap_places()[index])
@@ -227,7 +208,7 @@ internal proof fn no_place_is_missing(cover: Cover) {
   claim is_rising(cover.gap_places())
   claim every place: Place {
     if cover.board.can_add(cover.laid, place) and not cover.gap_places().has(place) {
-      not cover.has_all_options[cover.gap] and every known in cover.gap_places() { known < place }
+      not cover.by_gap.has_all_at(cover.gap) and every known in cover.gap_places() { known < place }
     }
   } by {
     if cover.board.can_add(cover.laid, place) {
@@ -236,24 +217,10 @@ internal proof fn no_place_is_missing(cover: Cover) {
   }
 }
 
-spec fn are_options(board: Board, options: [List<Place>?], has_all: [Bool]) -> Bool {
-  options.size == board.tray.size() + 1
-    and has_all.size == options.size
-    and every gap in 0..options.size {
-      if options[gap] is some(places) {
-        board.are_early_places_from(gap, places)
-          and (not has_all[gap] or board.are_all_places_from(gap, places))
-      } else {
-        not has_all[gap]
-      }
-    }
-}
-
-spec fn are_moves(options: [List<Place>?], moves: [Move], laid: [Place]) -> Bool {
+spec fn are_moves(by_gap: PlaceTable, moves: [Move], laid: [Place]) -> Bool {
   moves.size == laid.size and every at in 0..moves.size {
-    moves[at].gap < options.size
-      and options[moves[at].gap] is some(places)
-      and moves[at].index < places.size
-      and places[moves[at].index] == laid[at]
+    by_gap.is_visited(moves[at].gap)
+      and moves[at].index < by_gap.known_at(moves[at].gap).size
+      and by_gap.known_at(moves[at].gap)[moves[at].index] == laid[at]
   }
 }

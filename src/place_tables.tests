@@ -1,5 +1,6 @@
 import ../tests/helpers/puzzles { dominoes, puzzle, rectangle }
 import ../tests/helpers/samples { Picks, grown }
+import ./covers { Cover }
 
 type Side = Int where 1 <= it <= 8
 
@@ -12,5 +13,13 @@ test "laying rows of dominoes holds no place of a larger piece" (half: Side, pic
     cover.lay(cover.index_to_lay(0) else panic("a domino always fits"))
   }
 
-  expect cover.options.filter_map(places => places).flatten().all(place => place.cells.size == 2)
+  held = cover.by_gap.entries.flat_map(places_in)
+  expect held.all(place => place.cells.size == 2)
+}
+
+fn places_in(entry: Entry) -> List<Place> {
+  match entry {
+    :unvisited => []
+    :early(places) | :all(places) => places
+  }
 }
