@@ -68,23 +68,47 @@ internal fn Board.is_open(self, place: Place) -> Bool {
 }
 
 // Returns the places whose first cell has this number, in order. A pinned cell only has its pin's,
-// and any other only has those of the supply's pieces that have at most `largest` cells.
-internal fn Board.places_from(self, first: Size, largest: Int = Int.max_value()) -> List<Place> {
+// and any other only has those of the supply's pieces.
+internal fn Board.places_from(self, first: Size) -> List<Place> {
   proved require first <= @tray.size()
 
+  claim is_rising(result)
+    and every place: Place { result.has(place) == @is_place_from(first, place) }
+
+  if first >= @tray.pinned_count { return @open_places_from(first, largest: Int.max_value()) }
+  place = @pinned_place(first)
+  if place.cells[0] == first { [place] } else { [] }
+}
+
+// The most cells that an early place has. It's a domino's, so that laying rows of those never works
+// out the places of a larger piece.
+const early_size = 2
+
+// Returns the first few of a cell's places, or none of them, without working out any large one.
+// They're the small ones that skip no number, since those come before all the others.
+internal fn Board.early_places_from(self, first: Size) -> List<Place> {
+  proved require first <= @tray.size()
+
+  claim @are_early_places_from(first, result)
+
+  if first < @tray.pinned_count { return [] }
+  var places = @open_places_from(first, largest: early_size)
+  places.retain(place => place.skips_no_number())
+  places
+}
+
+fn Place.skips_no_number(self) -> Bool { @cells[@cells.size - 1] - @cells[0] < @cells.size }
+
+// For a cell that isn't pinned, returns those of its places that have at most `largest` cells.
+fn Board.open_places_from(self, first: Size, largest: Int) -> List<Place> {
+  proved require @tray.pinned_count <= first <= @tray.size()
+
   claim is_rising(result) and every place: Place {
-    result.has(place)
-      == (@is_place_from(first, place)
-        and (first < @tray.pinned_count or place.cells.size <= largest))
+    result.has(place) == (@is_place_from(first, place) and place.cells.size <= largest)
   }
 
   var places = List<Place>()
   if first == @tray.size() { return places }
-  if first < @tray.pinned_count {
-    place = @pinned_place(first)
-    if place.cells[0] == first { places.push(place) }
-    return places
-  }
 
   proof orientations_are_on_the_lattice(self)
   proof supply_is_from_the_stock(self)
@@ -134,19 +158,6 @@ internal fn Board.places_from(self, first: Size, largest: Int = Int.max_value())
   }
 
   prove is_rising(places)
-  places
-}
-
-// Returns the first few of those places, or none of them, without working out any large one. A
-// place that has no cell beyond the next number comes before all that do.
-internal fn Board.early_places_from(self, first: Size) -> List<Place> {
-  proved require first <= @tray.size()
-
-  claim @are_early_places_from(first, result)
-
-  if first < @tray.pinned_count { return [] }
-  var places = @places_from(first, largest: 2)
-  places.retain(place => place.cells[place.cells.size - 1] <= first + 1)
   places
 }
 
