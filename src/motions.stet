@@ -140,7 +140,10 @@ fn Source.strip(self, lattice: Lattice, cell: Cell) -> Int {
   if not @is_reversed { strip } else if lattice == :triangular { -1 - strip } else { -strip }
 }
 
-// What `apply` gives, for a cell whose image may not fit in an Int.
+// What `apply` gives, for a cell whose image may not fit in an Int, as a tray's may not.
+//
+// `apply` could call this, but a listing of shapes spends much of its time there, and takes 30 to
+// 50% longer in i128. The two can't drift apart, since both are proved to give `image`.
 internal fn Motion.apply_far(self, cell: Cell) -> FarCell {
   claim result.point() == @image(point(cell))
 
