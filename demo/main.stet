@@ -46,6 +46,6 @@ fn main() {
   if listing.next() is some(shape) { show(shape) }
 
   saved = json.encode(listing.bookmark())
-  rest = Listing.resume(json.decode<Bookmark>(saved))
+  rest = Listing.resume(json.decode_saved<Bookmark>(saved))
   Console.print("After a pause, there are {rest.count()} more.")
 }

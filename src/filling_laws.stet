@@ -49,6 +49,13 @@ fn saved_and_resumed(take listing: FillingListing) -> FillingListing fails Damag
   FillingListing.resume(json.try_decode<FillingBookmark>(saved) else fail DamagedBookmark {})
 }
 
+// `json.decode_saved` is stricter than the reader above, and gives back every bookmark too.
+internal fn read_back_as_saved(bookmark: FillingBookmark) -> FillingBookmark fails json.Error {
+  claim succeeds and result == bookmark
+
+  json.decode_saved<FillingBookmark>(json.encode(bookmark))
+}
+
 // Each is a filling of the puzzle that keeps its pins, no two count as the same, and each such
 // filling counts as one of them. An empty tray has none.
 spec fn is_right_list(puzzle: Puzzle, listed: [Filling]) -> Bool {

@@ -52,6 +52,13 @@ fn saved_and_resumed(take listing: Listing) -> Listing fails CannotResume {
   Listing.resume_with_test(bookmark, test)
 }
 
+// `json.decode_saved` is stricter than the reader above, and gives back every bookmark too.
+internal fn read_back_as_saved(bookmark: Bookmark) -> Bookmark fails json.Error {
+  claim succeeds and result == bookmark
+
+  json.decode_saved<Bookmark>(json.encode(bookmark))
+}
+
 // Each shape qualifies, no two count as the same, and each shape that qualifies counts as one of
 // them.
 spec fn is_right_list(query: Query, keep: Test?, listed: [Shape]) -> Bool {
