@@ -186,7 +186,6 @@ pub fn FillingListing.resume(bookmark: FillingBookmark) -> FillingListing fails 
 
   for done, cells in bookmark.laid {
     invariant bookmark.puzzle.is_of(listing.cover.board.puzzle) and listing.untried == 0
-    invariant listing.cover.board.puzzle.has_enough_cells()
     invariant have_cells(listing.cover.laid, bookmark.laid[..done])
     invariant every goal: Search {
       if bookmark.is_at(goal) and goal.is_plain_stop() {

@@ -17,10 +17,8 @@ proof fn some_pieces_are_no_larger(pieces: [Shape], positions: [Int]) {
     earlier = pieces[..pieces.size - 1]
     if positions.find(earlier.size) is some(at) {
       some_pieces_are_no_larger(earlier, positions.without(at))
-      prove area_at(earlier, positions.without(at)) == area_at(pieces, positions.without(at))
     } else {
       some_pieces_are_no_larger(earlier, positions)
-      prove area_at(earlier, positions) == area_at(pieces, positions)
     }
   }
 }
@@ -101,8 +99,6 @@ proof fn pins_are_no_larger(board: Board, pins: [PlacedPiece]) {
       board.puzzle.handling,
       last.cells,
     )
-    prove pins.map(pin => Int(pin.position))
-      == earlier.map(pin => Int(pin.position)) + [last.position]
   }
 }
 
